@@ -1,0 +1,130 @@
+// What an egg can be told, and how an order is written out.
+import ./crew { Egg }
+import ./kitchen { Place, Prop, Signal }
+
+pub type Action = go(Place) | hold(Prop) | signal(Signal) | wait
+
+// `anybody` and `everybody` leave out the egg that has the order.
+pub type Who = egg(Egg) | you | anybody | everybody | cat
+
+pub type Doing =
+  | signals(Signal)
+  | holds(Prop)
+  | at(Place)
+  | not_at(Place)
+  | here
+  | away
+  | in_sight
+  | out_of_sight
+
+pub type Count = Int where it >= 1
+
+// Something that an egg can notice.
+pub type Cue = about(Who, Doing) | beats_passed(Count) | beat_over(Count)
+
+// Each clause lists cues that are joined by "and", and is empty if the order hasn't that clause.
+pub data Order {
+  action: Action,
+  after: List<Cue> = [],
+  when: List<Cue> = [],
+  until: List<Cue> = [],
+  unless: List<Cue> = [],
+}
+
+// Returns what's wrong with an order that's good English but can't be carried out.
+pub fn Order.objection(self) -> Str? {
+  if @until.is_empty() and @action is :hold(_) | :wait {
+    return "Until when? Add something like \"until Meg whistles\" or \"for 3 beats\"."
+  }
+
+  cues = @after + @when + @until + @unless
+  if cues.any(cue => cue is :about(:cat, :signals(_) | :holds(_))) {
+    return "The cat is not in on the job."
+  }
+
+  none
+}
+
+pub fn Order.text(self) -> Text {
+  var text = ""
+  if not @after.is_empty() { text.add("after {all_of(@after)}, ") }
+  if not @when.is_empty() { text.add("when {all_of(@when)}, ") }
+  text.add(@action.text())
+  match @until[..] {
+    [] => {}
+    [:beats_passed(count)] => text.add(" for {beats(count)}")
+    else => text.add(" until {all_of(@until)}")
+  }
+
+  if not @unless.is_empty() { text.add(", unless {all_of(@unless)}") }
+  text
+}
+
+pub fn Action.text(self) -> Text {
+  match self {
+    :go(place) => "go to the {place.name}"
+    :hold(prop) => "hold the {prop.name}"
+    :signal(signal) => signal.name
+    :wait => "wait"
+  }
+}
+
+pub fn beats(count: Int) -> Text {
+  if count == 1 { "1 beat" } else { "{count} beats" }
+}
+
+fn all_of(cues: [Cue]) -> Text { cues.map(cue => cue.text()).join(" and ") }
+
+fn Cue.text(self) -> Text {
+  match self {
+    :beats_passed(count) => "{beats(count)} {if count == 1 { "has" } else { "have" }} passed"
+    :beat_over(beat) => "beat {beat} is over"
+    :about(:cat, :at(:basket)) => "the cat is asleep"
+    :about(:cat, :not_at(:basket)) => "the cat is awake"
+    :about(:everybody, :away) => "you are alone"
+    :about(:you, doing) => "you {doing.verb_phrase("are", "")}"
+    :about(who, doing) => "{who.title()} {doing.verb_phrase("is", "s")}"
+  }
+}
+
+pub fn Who.title(self) -> Str {
+  match self {
+    :egg(egg) => egg.title
+    :you => "you"
+    :anybody => "somebody"
+    :everybody => "everybody"
+    :cat => "the cat"
+  }
+}
+
+// `be` is the form of "to be" that suits the subject, and `ending` is what other verbs end with.
+pub fn Doing.verb_phrase(self, be: Str, ending: Str) -> Text {
+  match self {
+    :signals(signal) => "{signal.name}{ending}"
+    :holds(prop) => "hold{ending} the {prop.name}"
+    :at(place) => "{be} {place.phrase()}"
+    :not_at(place) => "{be} not {place.phrase()}"
+    :here => "{be} here"
+    :away => "{be} away"
+    :in_sight => "{be} in sight"
+    :out_of_sight => "{be} out of sight"
+  }
+}
+
+test "an order is written with its clauses in a fixed order" {
+  order = Order {
+    action: :hold(:flap),
+    after: [:beat_over(4)],
+    when: [:about(:egg(:meg), :signals(:hum)), :about(:cat, :at(:basket))],
+    until: [:about(:everybody, :at(:garden))],
+    unless: [:about(:everybody, :away)],
+  }
+
+  expect order.text()
+    == "after beat 4 is over, when Meg hums and the cat is asleep, hold the flap until everybody "
+      + "is in the garden, unless you are alone"
+}
+
+expect Order { action: :wait, until: [:beats_passed(1)] }.text() == "wait for 1 beat"
+expect Order { action: :hold(:towel) }.objection() is not none
+expect Order { action: :go(:mat) }.objection() is none

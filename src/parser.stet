@@ -1,0 +1,293 @@
+// Reads orders from the player's English.
+import ./crew { Egg }
+import ./kitchen { Place, Prop, Signal }
+import ./orders { Action, Count, Cue, Doing, Order, Who }
+
+// What the egg says when it doesn't follow.
+pub data Puzzled { reply: Text }
+
+// Reads one or more orders, with "then", "and" or a full stop between them.
+pub fn parse(sentences: Str) -> List<Order> {
+  var words = Words { items: split_words(sentences) }, parsed = List<Order>()
+  loop {
+    while words.eat(". then and") {}
+    if words.is_done() { break }
+    parsed.push(words.order())
+  }
+
+  if parsed.is_empty() { fail Puzzled { reply: "Yes? And do what?" } }
+  parsed
+}
+
+// A full stop becomes a word of its own, and commas are dropped.
+fn split_words(sentences: Str) -> List<Text> {
+  var text = sentences.lower_ascii()
+  for stop in [".", ";", "!"] { text = text.replace(stop, " . ") }
+  for mark in [",", "\""] { text = text.replace(mark, " ") }
+  text = text.replace("’", "'").replace("can't", "cannot").replace("n't", " not")
+  text.replace("'s", " is").replace("'re", " are").words().map(word => Text(word))
+}
+
+type Words { items: List<Text>, next: Size = 0 }
+
+fn Words.is_done(self) -> Bool { @next >= @items.size }
+
+// The end of the line reads as a full stop.
+fn Words.peek(self, ahead: Int = 0) -> Str { @items.get(@next + ahead) else "." }
+
+// Moves past the next word if it's one of `choices`, which has spaces between them.
+fn Words.eat(edit self, choices: Str) -> Bool {
+  if @is_done() or not choices.words().has(@peek()) { return false }
+  @next += 1
+  true
+}
+
+// Moves past the next words if they are all of `phrase`.
+fn Words.eat_phrase(edit self, phrase: Str) -> Bool {
+  wanted = phrase.words().list()
+  for ahead, word in wanted {
+    if @peek(ahead) != word { return false }
+  }
+
+  @next += wanted.size
+  true
+}
+
+fn Words.skip(edit self, choices: Str) { _ = @eat(choices) }
+
+fn Words.puzzled(self, wanted: Str) -> Puzzled {
+  found = if @peek() == "." { "you stopped" } else { "you said \"{@peek()}\"" }
+  Puzzled { reply: "I was expecting {wanted}, and {found}." }
+}
+
+const clause_words = "when after once until till for unless"
+const go_words = "go roll run slide climb jump head"
+const action_words = "{go_words} escape hold open whistle knock hum wait stay"
+const place_words = "at on in by"
+
+fn Words.order(edit self) -> Order {
+  var order = Order { action: :wait }
+  @clauses(edit order)
+  @skip("then")
+  order.action = @action()
+  if order.action == :wait and number(@peek()) is not none { @clause(edit order.until) }
+  @clauses(edit order)
+  if @peek() == "or" {
+    fail Puzzled { reply: "No \"or\", please. An egg likes to be sure." }
+  }
+
+  if @peek() is not "." | "then" | "and" { fail @puzzled("\"then\" or the end of the order") }
+  if order.objection() is some(reply) { fail Puzzled { reply } }
+  order
+}
+
+fn Words.clauses(edit self, edit order: Order) {
+  loop {
+    if @eat("when") {
+      @clause(edit order.when)
+    } else if @eat("after once") {
+      @clause(edit order.after)
+    } else if @eat("until till for") {
+      @clause(edit order.until)
+    } else if @eat("unless") {
+      @clause(edit order.unless)
+    } else {
+      return
+    }
+  }
+}
+
+fn Words.clause(edit self, edit cues: List<Cue>) {
+  if not cues.is_empty() {
+    fail Puzzled { reply: "That's two clauses of one kind. Join them with \"and\"." }
+  }
+
+  cues.append(@cues())
+  while @peek() == "and" and not starts_order(@peek(1)) {
+    @next += 1
+    cues.append(@cues())
+  }
+}
+
+fn starts_order(word: Str) -> Bool {
+  word == "then" or clause_words.words().has(word) or action_words.words().has(word)
+}
+
+fn Words.action(edit self) -> Action {
+  if @eat(go_words) { return :go(@destination()) }
+  if @eat("escape") { return :go(:garden) }
+  if @eat("wait stay") { return :wait }
+  if @eat("hold open") { return :hold(@held_prop()) }
+  :signal(@signal() else fail @puzzled("go, hold, whistle, knock, hum or wait"))
+}
+
+fn Words.destination(edit self) -> Place {
+  @skip("back over")
+  is_down = @eat("down")
+  is_out = not is_down and @eat("out outside")
+  if is_down { _ = @prop() }
+  if @eat("to into onto") { return @place() }
+  if is_down { :floor } else if is_out { :garden } else { fail @puzzled("\"to\" and a place") }
+}
+
+// Reads one cue, or one for each subject of a phrase such as "Meg and Dippy are here".
+fn Words.cues(edit self) -> List<Cue> {
+  if @clock_cue() is some(cue) { return [cue] }
+  if @idiom() is some(cue) { return [cue] }
+  var subjects: List<Who> = [@who()]
+  while Egg.from_name(@peek(if @peek() == "and" { 1 } else { 0 })) is not none {
+    @skip("and")
+    subjects.push(@who())
+  }
+
+  doing = @doing()
+  subjects.map(who => :about(who, doing))
+}
+
+fn Words.clock_cue(edit self) -> Cue? {
+  if @eat("beat") {
+    beat = @count()
+    _ = @eat_phrase("is over")
+    return :beat_over(beat)
+  }
+
+  if @eat_phrase("a beat") { return :beats_passed(1) }
+  if number(@peek()) is none { return none }
+  count = @count()
+  if not @eat("beat beats") { fail @puzzled("\"beats\"") }
+  _ = @eat_phrase("have passed") or @eat_phrase("has passed")
+  :beats_passed(count)
+}
+
+// Reads a cue that doesn't begin with whom it's about.
+fn Words.idiom(edit self) -> Cue? {
+  if @eat_phrase("you are alone") { return :about(:everybody, :away) }
+  if @eat_phrase("the coast is clear") { return :about(:cat, :out_of_sight) }
+  if @eat_phrase("you cannot see") { return :about(@who(), :out_of_sight) }
+  if @eat_phrase("you see") or @eat_phrase("you can see") {
+    who = @who()
+    return :about(who, if @eat(place_words) { :at(@place()) } else { :in_sight })
+  }
+
+  if @prop() is some(prop) {
+    @skip("is")
+    if not @eat("held open opens") { fail @puzzled("\"is held\"") }
+    return :about(:anybody, :holds(prop))
+  }
+
+  _ = @eat_phrase("you hear")
+  if @peek() is "a" | "the" and Signal.from_name(@peek(1)) is some(signal) {
+    @next += 2
+    return :about(:anybody, :signals(signal))
+  }
+
+  none
+}
+
+fn Words.who(edit self) -> Who {
+  if Egg.from_name(@peek()) is some(egg) {
+    @next += 1
+    return :egg(egg)
+  }
+
+  if @eat("you") { return :you }
+  if @eat("somebody someone anybody anyone") { return :anybody }
+  if @eat("everybody everyone") or @eat_phrase("the others") {
+    @skip("else")
+    return :everybody
+  }
+
+  @skip("the")
+  if not @eat("cat") {
+    fail @puzzled("an egg's name, somebody, everybody or the cat")
+  }
+
+  :cat
+}
+
+fn Words.doing(edit self) -> Doing {
+  @skip("to")
+  @skip("is are be has have")
+  if @eat("not") { return opposite(@state()) }
+  if @signal() is some(signal) { return :signals(signal) }
+  if @eat("hold holds held holding open opens opened") { return :holds(@held_prop()) }
+  if @eat("reach reaches reached") or @eat_phrase("gets to") { return :at(@place()) }
+  if @eat("arrive arrives arrived") {
+    return if @eat(place_words) { :at(@place()) } else { :here }
+  }
+
+  if @eat("leave leaves left") {
+    return if @peek() == "the" { :not_at(@place()) } else { :away }
+  }
+
+  @state()
+}
+
+fn Words.state(edit self) -> Doing {
+  if @eat_phrase("in sight") { return :in_sight }
+  if @eat_phrase("out of sight") or @eat("gone") { return :out_of_sight }
+  if @eat(place_words) { return :at(@place()) }
+  if @eat("off") or @eat_phrase("out of") { return :not_at(@place()) }
+  if @eat("here") { return :here }
+  if @eat("away") { return :away }
+  if @eat("down") { return :at(:floor) }
+  if @eat("out outside") { return :at(:garden) }
+  if @eat("asleep sleeps") { return :at(:basket) }
+  if @eat_phrase("wakes up") or @eat("awake wakes") { return :not_at(:basket) }
+  fail @puzzled("something to notice, like \"whistles\", \"is here\" or \"is on the floor\"")
+}
+
+fn opposite(state: Doing) -> Doing {
+  match state {
+    :at(place) => :not_at(place)
+    :not_at(place) => :at(place)
+    :here => :away
+    :away => :here
+    :in_sight => :out_of_sight
+    :out_of_sight => :in_sight
+    :signals(_) | :holds(_) => panic("Words.state reads only where somebody is")
+  }
+}
+
+fn Words.signal(edit self) -> Signal? {
+  if @eat("whistle whistles whistled whistling") { return :whistle }
+  if @eat("knock knocks knocked knocking") { return :knock }
+  if @eat("hum hums hummed humming") { return :hum }
+  none
+}
+
+fn Words.prop(edit self) -> Prop? {
+  start = @next
+  @skip("the")
+  if @eat("towel") or @eat_phrase("tea towel") { return :towel }
+  if @eat("flap") or @eat_phrase("cat flap") { return :flap }
+  @next = start
+  none
+}
+
+fn Words.held_prop(edit self) -> Prop {
+  @skip("the")
+  prop = @prop() else fail @puzzled("the towel or the flap")
+  if prop == :flap { @skip("open") }
+  prop
+}
+
+fn Words.place(edit self) -> Place {
+  @skip("the")
+  place = Place.from_name(@peek()) else fail @puzzled("a place on the map")
+  @next += 1
+  place
+}
+
+fn Words.count(edit self) -> Count {
+  count = number(@peek()) else fail @puzzled("a number from 1 up")
+  @next += 1
+  count
+}
+
+const number_words = "one two three four five six seven eight nine ten"
+
+fn number(word: Str) -> Count? {
+  if number_words.words().list().find(word) is some(index) { return Count.of(index + 1) }
+  Count.of(try word.to_int())
+}

@@ -1,0 +1,67 @@
+fn understood(sentences: Str) -> Text {
+  parsed = parse(sentences) catch e { return e.reply }
+  parsed.map(order => order.text()).join(" / ")
+}
+
+test "any order that's written out reads back the same, or is objected to" (order: Order) {
+  if order.objection() is some(reply) {
+    expect understood(order.text()) == reply
+  } else {
+    expect parse(order.text()) == [order]
+  }
+}
+
+test "orders follow each other" {
+  expect understood("Go to the counter and hold the tea towel till Meg's down. Then jump down!")
+    == "go to the counter / hold the towel until Meg is on the floor / go to the floor"
+  expect understood("when Meg whistles, then hum, and when Meg knocks, escape")
+    == "when Meg whistles, hum / when Meg knocks, go to the garden"
+  expect understood("wait until you hear a hum and knock") == "wait until somebody hums / knock"
+}
+
+test "cues are joined by and" {
+  expect understood("wait until you hear a hum and a knock")
+    == "wait until somebody hums and somebody knocks"
+  expect understood("hum once Meg, Pickle and Dippy have left the mat")
+    == "after Meg is not on the mat and Pickle is not on the mat and Dippy is not on the mat, hum"
+}
+
+test "there is more than one way to say it" {
+  expect understood("wait for Meg to whistle") == "wait until Meg whistles"
+  expect understood("wait three beats") == "wait for 3 beats"
+  expect understood("wait 1000 beats") == "wait for 1000 beats"
+  expect understood("slide down the towel when the towel is held")
+    == "when somebody holds the towel, go to the floor"
+  expect understood("hold the cat flap open until everyone else is out")
+    == "hold the flap until everybody is in the garden"
+  expect understood("knock when the coast is clear unless you can't see Meg")
+    == "when the cat is out of sight, knock, unless Meg is out of sight"
+  expect understood("after beat 9 hum when the cat isn't asleep")
+    == "after beat 9 is over, when the cat is awake, hum"
+}
+
+test "an egg says what it didn't follow" {
+  expect understood(" . ") == "Yes? And do what?"
+  expect understood("go to Paris") == "I was expecting a place on the map, and you said \"paris\"."
+  expect understood("when Meg hums")
+    == "I was expecting go, hold, whistle, knock, hum or wait, and you stopped."
+  expect understood("hum, when Meg hums, knock")
+    == "I was expecting \"then\" or the end of the order, and you said \"knock\"."
+  expect understood("hum when Meg hums or Dippy hums").starts_with("No \"or\"")
+  expect understood("hum unless Meg hums unless Dippy hums").starts_with("That's two clauses")
+  expect understood("hold the towel").starts_with("Until when?")
+  expect understood("hum when the cat whistles") == "The cat is not in on the job."
+  expect parse("wait for 0 beats") fails Puzzled { .. }
+  expect parse("wait until beat 99999999999999999999") fails Puzzled { .. }
+}
+
+const vocabulary = """
+  when after until unless for and then . go to the a hold wait whistle hums meg dippy you everybody
+  cat is are not see hear on off floor towel flap held beat beats 2 down out of sight here leaves
+  """
+
+test "any jumble of words is refused, or understood in a way that reads back" (picks: List<u8>) {
+  known = vocabulary.words().list()
+  parsed = parse(picks.map(pick => known[Int(pick) % known.size]).join(" ")) catch _ { return }
+  expect parse(parsed.map(order => order.text()).join(". ")) == parsed
+}
