@@ -12,8 +12,43 @@ pub const opening = """
   """
 
 pub const help = """
-  map, crew                 look over the kitchen, or the eggs
-  quit                      leave them to it
+  THE BRIEFING
+    map, crew               look over the kitchen, or the eggs
+    Meg: ORDER              add an order. Also "Meg and Dippy:", "everybody:"
+    help orders             how to word an order
+    orders, orders Meg      read the orders back
+    amend Meg 2: ORDER      replace Meg's second order
+    insert Meg 2: ORDER     put a new one in front of it
+    strike Meg 2            cross it out. Also "strike Meg", "strike all"
+    undo                    take back the last change
+    quit                    leave them to it
+  """
+
+pub const orders_help = """
+  An egg carries out its orders one after another. Each has one action:
+
+    go to PLACE   hold the towel   hold the flap   whistle   knock   hum   wait
+
+  and any of these clauses:
+
+    when CUE     wait to begin until it's so. A cue that came earlier is missed.
+    after CUE    the same, but it counts if the egg noticed it at any time.
+    until CUE    keep at it until it's so. Also "for 3 beats".
+    unless CUE   don't begin if it's so. The egg skips the order or, if it has
+                 a "when", lets that cue go by and waits for the next.
+
+  A cue is something to see or hear. Join cues with "and".
+
+    Meg whistles      Meg is on the floor       Meg is here       you see Meg
+    Meg holds the flap    Meg is not on the mat    Meg is away    Meg is gone
+    the cat is asleep     the coast is clear       you are alone
+    3 beats have passed   beat 12 is over
+
+  In place of Meg: any egg, somebody, everybody or the cat. An egg can't tell
+  who made a sound unless it can see where it came from.
+
+    Scotch: hold the towel until Meg is on the floor, then go to the garden.
+    Meg: when Scotch holds the towel, go to the floor unless you see the cat.
   """
 
 const kitchen_notes = """

@@ -1,0 +1,50 @@
+// Types the lines into a new game, and returns the reply to the last.
+fn last_reply(lines: [Str]) -> Text {
+  var game = Game.new(), reply = ""
+  for line in lines { reply = game.reply(line) }
+  reply
+}
+
+test "orders are added, and read back as they were understood" {
+  expect last_reply(["Meg, go down", "MEG:\thum till Dippy's here; escape"]) == """
+    Meg:
+      1  go to the floor.
+      2  hum until Dippy is here.
+      3  go to the garden.
+    """
+  expect last_reply(["Meg, Dippy and Meg: hum"]) == "Meg:\n  1  hum.\nDippy:\n  1  hum."
+  expect last_reply(["everybody: hum", "orders Pickle"]) == "Pickle:\n  1  hum."
+}
+
+test "orders can be amended, inserted, struck and restored" {
+  brief = "Meg: hum then knock"
+  expect last_reply([brief, "amend Meg 1: whistle"]) == "Meg:\n  1  whistle.\n  2  knock."
+  expect last_reply([brief, "insert Meg 2 whistle"])
+    == "Meg:\n  1  hum.\n  2  whistle.\n  3  knock."
+  expect last_reply([brief, "strike Meg 1"]) == "Meg:\n  1  knock."
+  expect last_reply([brief, "strike Meg"]) == "Meg has no orders."
+  expect last_reply([brief, "strike all", "undo", "orders Meg"]) == last_reply([brief])
+}
+
+test "a line that's refused says why, and leaves the plan alone" {
+  (line, reply) = each(
+    ("Meg: knock then fly", "Meg: I was expecting go, hold,"),
+    ("amend Meg 1", "Meg: Yes? And do what?"),
+    ("amend Meg 2: knock", "Meg has 1 order, and none is number \"2\"."),
+    ("strike Meg 0", "Meg has 1 order, and none is number \"0\"."),
+    ("strike Humpty", "No egg is called \"humpty\"."),
+    ("insert", "Name an egg and an order's number"),
+    ("and then", "Six blank faces."),
+  )
+
+  expect last_reply(["Meg: hum", line]).starts_with(reply)
+  expect last_reply(["Meg: hum", line, "orders"]) == last_reply(["Meg: hum", "orders"])
+}
+
+expect last_reply(["undo"]) == "There is nothing to take back."
+expect not last_reply(["strike \u{1b}[2J"]).contains("\u{1b}")
+
+test "the orders in the help are understood" {
+  examples = pages.orders_help.lines().last_items(2).map(line => last_reply([line]))
+  expect examples[0].starts_with("Scotch:\n") and examples[1].starts_with("Meg:\n")
+}
