@@ -1,0 +1,117 @@
+// The state of the kitchen at the end of a beat, and how the eggs' deeds change it.
+import arrays
+import ./crew { Egg, crew_size }
+import ./evening { Beat, Evening, cat_place, last_beat, noise }
+import ./kitchen { Place, Prop, Signal, can_hold, is_through_flap }
+
+pub type Occasion = rehearsal | real_night
+pub type Deed = idle | roll(Place) | hold(Prop) | signal(Signal)
+pub type Mishap = fell | collided | caught
+pub type Fate = in_play | benched(Mishap, Beat) | lost(Mishap, Beat)
+
+// Where an egg is, and what it did or tried to do on this beat.
+pub data Figure { place: Place = :carton, deed: Deed = :idle, fate: Fate = :in_play }
+
+pub data Scene { beat: Beat, figures: [Figure; crew_size], cat: Place, noise: Signal? }
+
+pub fn Scene.opening(evening: Evening) -> Scene {
+  Scene { beat: 0, figures: [Figure {}; crew_size], cat: cat_place(evening, 0), noise: none }
+}
+
+pub fn Scene.figure(self, egg: Egg) -> Figure { @figures[Int(egg)] }
+pub fn Scene.is_in_play(self, egg: Egg) -> Bool { @figure(egg).fate == :in_play }
+pub fn Scene.is_free(self, egg: Egg) -> Bool { @is_in_play(egg) and @figure(egg).place == :garden }
+
+// Returns what went wrong for the egg on this very beat.
+pub fn Scene.fresh_mishap(self, egg: Egg) -> Mishap? {
+  match @figure(egg).fate {
+    :benched(mishap, beat) | :lost(mishap, beat) if beat == @beat => mishap
+    else => none
+  }
+}
+
+// An egg is there to see and be seen up to the beat of its mishap, and no longer.
+pub fn Scene.is_present(self, egg: Egg) -> Bool {
+  @is_in_play(egg) or @fresh_mishap(egg) is not none
+}
+
+// Plays one beat, in which all the eggs act at once.
+pub fn Scene.advance(
+  self,
+  deeds: [Deed; crew_size],
+  evening: Evening,
+  occasion: Occasion,
+) -> Scene {
+  require @beat < last_beat
+
+  claim result.beat == @beat + 1
+  claim every egg: Egg {
+    result.figure(egg).deed == if @is_in_play(egg) { deeds[Int(egg)] } else { :idle }
+  }
+
+  // No egg is lost in a rehearsal.
+  claim every egg: Egg {
+    if occasion == :rehearsal and result.figure(egg).fate is :lost(_, _) {
+      @figure(egg).fate is :lost(_, _)
+    }
+  }
+
+  beat = @beat + 1
+  cat = cat_place(evening, beat)
+  step = Step {
+    beat,
+    occasion,
+    cat_from: @cat,
+    cat_to: cat,
+    is_towel_held: Egg.all.any(egg => @is_holding(egg, deeds[Int(egg)], :towel)),
+    is_flap_held: Egg.all.any(egg => @is_holding(egg, deeds[Int(egg)], :flap)),
+    going_down: Egg.all.count(egg => @is_in_play(egg) and @figure(egg).drops(deeds[Int(egg)])),
+  }
+
+  figures: [Figure; crew_size] =
+    arrays.filled_by(at => step.apply(Egg.all[at], @figures[at], deeds[at]))
+  Scene { beat, figures, cat, noise: noise(evening, beat) }
+}
+
+fn Scene.is_holding(self, egg: Egg, deed: Deed, prop: Prop) -> Bool {
+  @is_in_play(egg) and deed == :hold(prop) and can_hold(@figure(egg).place, prop)
+}
+
+fn Figure.drops(self, deed: Deed) -> Bool { @place == :counter and deed == :roll(:floor) }
+
+// What's going on around the eggs during one beat.
+type Step {
+  beat: Beat,
+  occasion: Occasion,
+  cat_from: Place,
+  cat_to: Place,
+  is_towel_held: Bool,
+  is_flap_held: Bool,
+  going_down: Int,
+}
+
+fn Step.apply(self, egg: Egg, figure: Figure, deed: Deed) -> Figure {
+  if figure.fate != :in_play { return Figure { ..figure, deed: :idle } }
+  place = match deed {
+    :roll(next) if @is_flap_held or not is_through_flap(figure.place, next) => next
+    else => figure.place
+  }
+
+  mishap = @mishap(egg, figure, deed, place) else return Figure { place, deed }
+  fate: Fate = match @occasion {
+    :rehearsal => :benched(mishap, @beat)
+    :real_night => :lost(mishap, @beat)
+  }
+
+  Figure { place, deed, fate }
+}
+
+fn Step.mishap(self, egg: Egg, figure: Figure, deed: Deed, place: Place) -> Mishap? {
+  if figure.drops(deed) and egg != :scotch {
+    if not @is_towel_held { return :fell }
+    if @going_down > 1 { return :collided }
+  }
+
+  meets_head_on = figure.place == @cat_to and place == @cat_from
+  if place == @cat_to or meets_head_on { :caught } else { none }
+}
