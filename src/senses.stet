@@ -1,0 +1,146 @@
+// What one egg can see and hear of a scene, and which cues that amounts to.
+import arrays
+import ./crew { Egg, crew_size }
+import ./evening { Beat }
+import ./kitchen { Place, Signal }
+import ./orders { Doing, Who }
+import ./scene { Deed, Mishap, Scene }
+
+pub data Sighting { place: Place, deed: Deed, mishap: Mishap? }
+
+pub data View {
+  viewer: Egg,
+  beat: Beat,
+  place: Place,
+  eggs: [Sighting?; crew_size],  // This includes the viewer.
+  cat: Place?,
+  mimic: Signal?,            // The viewer saw the kettle, the pipes or the fridge make this.
+  unseen_sounds: [Bool; 3],  // For each signal, whether it was heard from out of sight.
+}
+
+pub fn View.sighting(self, egg: Egg) -> Sighting? { @eggs[Int(egg)] }
+pub fn View.heard_unseen(self, signal: Signal) -> Bool { @unseen_sounds[Int(signal)] }
+
+// The number of places from one to the other, going along a row or between the rows.
+spec fn apart(a: Place, b: Place) -> Int {
+  max(a.column - b.column, b.column - a.column) + if a.is_high == b.is_high { 0 } else { 1 }
+}
+
+// Says that the view has all that the egg could see or hear of the scene, and nothing else.
+pub spec fn is_true_view(view: View, scene: Scene, viewer: Egg) -> Bool {
+  here = scene.figure(viewer).place
+  view.viewer == viewer
+    and view.beat == scene.beat
+    and view.place == here
+    and view.cat == (if apart(here, scene.cat) <= 1 { some(scene.cat) } else { none })
+    and (every egg: Egg {
+      figure = scene.figure(egg)
+      if scene.is_present(egg) and apart(here, figure.place) <= 1 {
+        view.sighting(egg)
+          == Sighting { place: figure.place, deed: figure.deed, mishap: scene.fresh_mishap(egg) }
+      } else {
+        view.sighting(egg) is none
+      }
+    })
+    and (every signal: Signal {
+      is_mimicked = scene.noise == signal
+      (view.mimic == signal) == (is_mimicked and apart(here, signal.mimic_place) <= 1)
+        and view.heard_unseen(signal)
+          == ((is_mimicked and 1 < apart(here, signal.mimic_place) <= signal.carries)
+            or any egg: Egg {
+              scene.figure(egg).deed == :signal(signal)
+                and 1 < apart(here, scene.figure(egg).place) <= signal.carries
+            })
+    })
+}
+
+pub fn look(scene: Scene, viewer: Egg) -> View {
+  claim is_true_view(result, scene, viewer)
+
+  place = scene.figure(viewer).place
+  View {
+    viewer,
+    beat: scene.beat,
+    place,
+    eggs: arrays.filled_by(at => sight(scene, place, Egg.all[at])),
+    cat: if place.sees(scene.cat) { scene.cat } else { none },
+    mimic: if scene.noise is some(signal) and place.sees(signal.mimic_place) {
+      signal
+    } else {
+      none
+    },
+    unseen_sounds: arrays.filled_by(at => hears_unseen(scene, place, Signal.all[at])),
+  }
+}
+
+fn sight(scene: Scene, from: Place, egg: Egg) -> Sighting? {
+  figure = scene.figure(egg)
+  if not scene.is_present(egg) or not from.sees(figure.place) { return none }
+  Sighting { place: figure.place, deed: figure.deed, mishap: scene.fresh_mishap(egg) }
+}
+
+fn hears_unseen(scene: Scene, from: Place, signal: Signal) -> Bool {
+  hears_mimic(scene, from, signal) or Egg.all.any(egg => hears_egg(scene, from, signal, egg))
+}
+
+// Whether the signal's mimic is heard at `from`, and is out of sight.
+pub fn hears_mimic(scene: Scene, from: Place, signal: Signal) -> Bool {
+  scene.noise == signal and is_heard_unseen(from, signal, signal.mimic_place)
+}
+
+// Whether the egg's signal is heard at `from`, while the egg is out of sight.
+pub fn hears_egg(scene: Scene, from: Place, signal: Signal, egg: Egg) -> Bool {
+  figure = scene.figure(egg)
+  figure.deed == :signal(signal) and is_heard_unseen(from, signal, figure.place)
+}
+
+fn is_heard_unseen(from: Place, signal: Signal, source: Place) -> Bool {
+  from.hears(signal, source) and not from.sees(source)
+}
+
+// Whether the viewer believes that `who` is doing this.
+pub fn View.suggests(self, who: Who, doing: Doing) -> Bool {
+  match who {
+    :egg(egg) => @suggests_of(egg, doing)
+    :you => @suggests_of(@viewer, doing)
+    :anybody => @viewer.others().any(egg => @suggests_of(egg, doing))
+    :everybody => @viewer.others().all(egg => @suggests_of(egg, doing))
+    :cat => @shows(@cat, :idle, doing)
+  }
+}
+
+fn View.suggests_of(self, egg: Egg, doing: Doing) -> Bool {
+  if @sighting(egg) is some(seen) { return @shows(seen.place, seen.deed, doing) }
+
+  // A sound from out of sight could be from any egg that's out of sight.
+  if doing is :signals(signal) { @heard_unseen(signal) } else { @shows(none, :idle, doing) }
+}
+
+// `seen_at` is none for somebody who is out of sight.
+fn View.shows(self, seen_at: Place?, deed: Deed, doing: Doing) -> Bool {
+  match doing {
+    :signals(signal) => deed == :signal(signal)
+    :holds(prop) => deed == :hold(prop)
+    :at(place) => seen_at == place
+    :not_at(place) => seen_at != place and (seen_at is not none or @place.sees(place))
+    :here => seen_at == @place
+    :away => seen_at != @place
+    :in_sight => seen_at is not none
+    :out_of_sight => seen_at is none
+  }
+}
+
+// Whatever an egg does out of sight and out of earshot, the view is the same.
+pub proof fn distant_egg_is_unnoticed(a: Scene, b: Scene, viewer: Egg, distant: Egg) {
+  require a.beat == b.beat and a.cat == b.cat and a.noise == b.noise
+  require every egg: Egg { egg == distant or a.figure(egg) == b.figure(egg) }
+  require is_beyond_notice(a, viewer, distant) and is_beyond_notice(b, viewer, distant)
+
+  claim look(a, viewer) == look(b, viewer)
+}
+
+spec fn is_beyond_notice(scene: Scene, viewer: Egg, distant: Egg) -> Bool {
+  figure = scene.figure(distant)
+  apart(scene.figure(viewer).place, figure.place)
+    > if figure.deed is :signal(signal) { signal.carries } else { 1 }
+}
