@@ -1,0 +1,90 @@
+import ./plans { Sketches, briefed, rehearse, sketched, winning_orders }
+
+// Lists Meg's deeds in a rehearsal, each after its beat.
+fn megs_deeds(lines: Str) -> Text {
+  active = rehearse(lines).frames.filter(frame => frame.turn(:meg).deed != :idle)
+  active.map(frame => "{frame.scene.beat} {frame.turn(:meg).deed}").join(", ")
+}
+
+test "orders are carried out one after another, a beat at a time" {
+  expect megs_deeds("Meg: hum then go to the sink then knock")
+    == "1 signal(hum), 2 roll(counter), 3 roll(sink), 4 signal(knock)"
+}
+
+test "when misses a cue that came early, and after remembers it" {
+  expect megs_deeds("Dippy: knock\nMeg: when Dippy knocks, hum") == "2 signal(hum)"
+  expect megs_deeds("Dippy: knock\nMeg: wait 3 beats. When Dippy knocks, hum") == ""
+  expect megs_deeds("Dippy: knock\nMeg: wait 3 beats. After Dippy knocks, hum") == "4 signal(hum)"
+}
+
+test "until keeps an egg at it, and stops it short" {
+  expect megs_deeds("Dippy: after beat 1, knock\nMeg: hum until Dippy knocks")
+    == "1 signal(hum), 2 signal(hum)"
+  expect megs_deeds("Meg: go to the sink until you are alone") == "1 roll(counter)"
+  expect megs_deeds("Meg: hold the towel for 2 beats")
+    == "1 roll(counter), 2 hold(towel), 3 hold(towel)"
+}
+
+test "the signal that starts an order doesn't also stop it" {
+  expect megs_deeds("Dippy: hum. Wait 1 beat. Hum\nMeg: when Dippy hums, knock until Dippy hums")
+    == "2 signal(knock), 3 signal(knock)"
+}
+
+test "unless skips an order, or with when, lets one cue go by" {
+  expect megs_deeds("Meg: hum unless Dippy is here. Knock unless Dippy is away")
+    == "1 signal(knock)"
+  expect megs_deeds("""
+    Dippy: knock, then go to the counter, then knock
+    Meg: when Dippy knocks, hum, unless Dippy is here
+    """)
+    == "4 signal(hum)"
+}
+
+test "an egg that can't climb back goes on to its next order" {
+  frames = rehearse("Scotch: jump down. Go to the sink. Hum").frames
+  expect frames[3].turn(:scotch).deed == :signal(:hum)
+  expect frames[3].turn(:scotch).decisions.any(decision => decision.verdict == :found_no_way)
+}
+
+test "the kettle fools an egg that can't see it" {
+  expect megs_deeds("Florence: go to the stove\nMeg: go to the sink. When Florence whistles, hum")
+    == "1 roll(counter), 2 roll(sink), 6 signal(hum)"
+  expect megs_deeds("Florence: go to the stove\nMeg: when Florence whistles, hum") == ""
+}
+
+test "a drill ends when the orders run out, or when the cook comes in" {
+  expect Drill.run(Plan.new(), :ordinary, :rehearsal).frames.size == 1
+  expect rehearse("Meg: wait 5 beats. Hum").last_scene().beat == 6
+  expect rehearse("Meg: wait until Dippy hums").last_scene().beat == 40
+}
+
+test "the escape can be made on every evening" {
+  drill = Drill.run(briefed(winning_orders), each(Evening.all), each(Occasion.all))
+  expect drill.is_clean()
+}
+
+test "a rehearsal goes just as the night would, but for the losses" (
+  sketches: Sketches,
+  evening: Evening,
+) {
+  rehearsal = Drill.run(sketched(sketches), evening, :rehearsal)
+  night = Drill.run(sketched(sketches), evening, :real_night)
+  expect rehearsal.frames.size == night.frames.size
+  for beat, frame in night.frames {
+    var softened = copy frame
+    for edit figure in softened.scene.figures {
+      if figure.fate is :lost(mishap, at) { figure.fate = :benched(mishap, at) }
+    }
+
+    expect rehearsal.frames[beat] == softened
+  }
+}
+
+test "orders that the others can't notice change nothing for them" (sketches: Sketches) {
+  // Meg stays put and makes no sound, whichever of these she is given.
+  var quiet = sketched(sketches), curious = sketched(sketches)
+  quiet.splice(:meg, 0, 4, briefed("Meg: wait until beat 50").part(:meg))
+  curious.splice(:meg, 0, 4, briefed("Meg: wait until Dippy hums. Wait 50 beats").part(:meg))
+  expect Drill.run(quiet, :ordinary, :rehearsal).frames.map(frame => frame.scene)
+    == Drill.run(curious, :ordinary, :rehearsal).frames.map(frame => frame.scene)
+}

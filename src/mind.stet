@@ -1,0 +1,206 @@
+// How an egg decides what to do. It's given its own orders and its own view, and never the scene.
+import ./crew { Egg }
+import ./evening { Beat }
+import ./kitchen { Place, Signal, can_hold, is_through_flap }
+import ./orders { Action, Cue, Order }
+import ./scene { Deed }
+import ./senses { View }
+
+pub data Mind {
+  memory: List<View> = [],  // One view for each beat so far.
+  step: Size = 0,           // The index of the order that it has got to.
+  has_begun: Bool = false,
+  since: Int = 0,  // The beat from which "3 beats have passed" is counted.
+}
+
+// A cue, and the beat on which the egg noticed it.
+pub data Evidence { cue: Cue, beat: Beat }
+
+pub type Verdict = began | stopped | skipped | held_back | found_no_way
+
+// Something that an egg decided about the order with this index, and on what evidence.
+pub data Decision { order: Size, verdict: Verdict, evidence: List<Evidence> = [] }
+
+// An egg is waiting for all of the cues to be so, or if `is_veto`, for that to end.
+pub data Wait { cues: List<Cue>, is_veto: Bool = false }
+
+// What an egg does on one beat, and why.
+pub data Turn {
+  mind: Mind = Mind {},  // Its mind afterward.
+  order: Size = 0,       // The index of the order that it's following, unless it has run out.
+  deed: Deed = :idle,
+  wait: Wait? = none,
+  decisions: List<Decision> = [],
+}
+
+// Whether doing the deed is a way to carry out the action.
+pub spec fn serves(deed: Deed, action: Action) -> Bool {
+  match deed {
+    :idle => true
+    :roll(_) => action is :go(_) | :hold(_)
+    :hold(prop) => action == :hold(prop)
+    :signal(signal) => action == :signal(signal)
+  }
+}
+
+// Decides on the next beat's deed, from the view of the beat that has just ended.
+pub fn think(orders: [Order], mind: Mind, view: View) -> Turn {
+  claim result.deed == :idle
+    or (result.order < orders.size and serves(result.deed, orders[result.order].action))
+  claim result.mind.memory == mind.memory + [view]
+
+  var turn = Turn { mind: Mind { ..mind, memory: mind.memory + [view] } }
+
+  // An order that's skipped or already done takes no time, so the egg goes straight to the next.
+  for index in mind.step..orders.size {
+    invariant turn.deed == :idle and turn.mind.memory == mind.memory + [view]
+
+    turn.order = index
+    if turn.follow(orders[index], view) == :busy { return turn }
+    turn.mind.move_on(view.beat)
+  }
+
+  turn.order = orders.size
+  turn
+}
+
+// Whether an order takes up this beat, or is over before it.
+type Progress = busy | over
+
+fn Turn.follow(edit self, order: Order, view: View) -> Progress {
+  claim if old @deed == :idle {
+    serves(@deed, order.action) and (result == :busy or @deed == :idle)
+  }
+
+  claim @mind.memory == old @mind.memory and @order == old @order
+
+  is_new = not @mind.has_begun
+  if is_new and @try_to_begin(order, view) is some(progress) { return progress }
+  if order.action is :hold(prop) and not can_hold(view.place, prop) {
+    @mind.since = view.beat + 1  // The way there doesn't count toward "for 3 beats".
+    return @head_for(if prop == :towel { :counter } else { :mat }, view)
+  }
+
+  until = @mind.assess(order.until, view)
+  if until.is_met() and not (is_new and starts_and_stops_alike(order)) {
+    @decide(:stopped, until.found)
+    return :over
+  }
+
+  match order.action {
+    :go(goal) => return @head_for(goal, view)
+    :hold(prop) => @deed = :hold(prop)
+    :signal(signal) => @deed = :signal(signal)
+    :wait => {}
+  }
+
+  if order.until.is_empty() {
+    @mind.move_on(view.beat + 1)
+  } else if not until.is_met() and (order.action == :wait or @mind.since < view.beat) {
+    // On its first beat of holding or signaling, an egg is doing something new and not yet waiting.
+    @wait = Wait { cues: until.missing }
+  }
+
+  :busy
+}
+
+// In "when Meg hums, knock until Meg hums", the hum that starts the order mustn't also stop it.
+fn starts_and_stops_alike(order: Order) -> Bool {
+  starts = order.when + order.after
+  Signal.all.any(signal => listens_for(starts, signal) and listens_for(order.until, signal))
+}
+
+fn listens_for(cues: [Cue], signal: Signal) -> Bool {
+  cues.any(cue => cue is :about(_, doing) and doing == :signals(signal))
+}
+
+// Returns none if the order has now begun.
+fn Turn.try_to_begin(edit self, order: Order, view: View) -> Progress? {
+  after = @mind.recall(order.after, view)
+  when = @mind.assess(order.when, view)
+  if not after.missing.is_empty() or not when.missing.is_empty() {
+    @wait = Wait { cues: after.missing + when.missing }
+    return :busy
+  }
+
+  unless = @mind.assess(order.unless, view)
+  if unless.is_met() and order.when.is_empty() {
+    @decide(:skipped, unless.found)
+    return :over
+  }
+
+  if unless.is_met() {
+    @decide(:held_back, unless.found)
+    @wait = Wait { cues: unless.found.map(evidence => evidence.cue), is_veto: true }
+    return :busy
+  }
+
+  @decide(:began, after.found + when.found)
+  @mind.has_begun = true
+  @mind.since = view.beat
+  none
+}
+
+fn Turn.head_for(edit self, goal: Place, view: View) -> Progress {
+  next = view.place.step_toward(goal) else {
+    if view.place != goal { @decide(:found_no_way, []) }
+    return :over
+  }
+
+  if is_through_flap(view.place, next) and not view.suggests(:anybody, :holds(:flap)) {
+    @wait = Wait { cues: [:about(:anybody, :holds(:flap))] }
+  } else {
+    @deed = :roll(next)
+  }
+
+  :busy
+}
+
+fn Turn.decide(edit self, verdict: Verdict, take evidence: List<Evidence>) {
+  @decisions.push(Decision { order: @order, verdict, evidence })
+}
+
+fn Mind.move_on(edit self, beat: Int) {
+  @step += 1
+  @has_begun = false
+  @since = beat
+}
+
+// A clause's cues, sorted into those that the egg has noticed and those that it hasn't.
+type Assessment { found: List<Evidence> = [], missing: List<Cue> = [] }
+
+// A clause that the order doesn't have is never met.
+fn Assessment.is_met(self) -> Bool { @missing.is_empty() and not @found.is_empty() }
+
+fn Mind.assess(self, cues: [Cue], view: View) -> Assessment { @search(cues, view.viewer, [view]) }
+fn Mind.recall(self, cues: [Cue], view: View) -> Assessment { @search(cues, view.viewer, @memory) }
+
+fn Mind.search(self, cues: [Cue], viewer: Egg, views: [View]) -> Assessment {
+  var assessment = Assessment {}
+  for cue in cues.flat_map(cue => one_by_one(cue, viewer)) {
+    if views.last_where(view => @notices(cue, view)) is some(view) {
+      assessment.found.push(Evidence { cue, beat: view.beat })
+    } else {
+      assessment.missing.push_unique(cue)
+    }
+  }
+
+  assessment
+}
+
+// Puts names in place of "you" and "everybody", so that a wait says who is still missing.
+fn one_by_one(cue: Cue, viewer: Egg) -> List<Cue> {
+  match cue {
+    :about(:everybody, doing) => viewer.others().map(egg => :about(:egg(egg), doing))
+    :about(:you, doing) => [:about(:egg(viewer), doing)]
+    else => [cue]
+  }
+}
+
+fn Mind.notices(self, cue: Cue, view: View) -> Bool {
+  match cue {
+    :about(who, doing) => view.suggests(who, doing)
+    :beats_passed(count) => view.beat - @since >= count
+    :beat_over(beat) => view.beat >= beat
+  }
+}

@@ -1,0 +1,95 @@
+// Plans that several modules' tests use.
+import ./briefing
+import ./crew { Egg }
+import ./drill { Drill }
+import ./evening { Evening }
+import ./orders { Action, Cue, Order, Who }
+import ./plan { Plan }
+
+// Reads a plan from the lines that a player would type.
+pub fn briefed(lines: Str) -> Plan {
+  var plan = Plan.new()
+  for line in lines.lower_ascii().replace(":", " ").replace(",", " ").lines() {
+    amended = briefing.amend(plan, line.words().list()) catch e { panic("{e.reply}") }
+    plan = (amended else panic("not an order: {line}")).plan
+  }
+
+  plan
+}
+
+pub fn rehearse(lines: Str, evening: Evening = :ordinary) -> Drill {
+  Drill.run(briefed(lines), evening, :rehearsal)
+}
+
+// Dippy stays in the carton, where he sees who whistles and the counter sees him pass it on.
+pub const winning_orders = """
+  Florence: go to the stove. When the cat is asleep, whistle. Go to the counter.
+  Florence: when Dippy is on the floor, go to the garden
+  Dippy: when Florence whistles, hum. Go to the counter. When Pickle is on the floor, escape
+  Scotch: hold the towel until Florence is on the floor, then go to the garden
+  Benedict, Meg and Pickle: go to the counter
+  Benedict: when Dippy hums, hold the flap until Meg holds the flap, then go to the garden
+  Meg: when Benedict is on the floor, go to the garden. Hold the flap until everybody is out
+  Pickle: when Meg is on the floor, go to the garden
+  """
+
+// Freely generated orders mostly wait for something that never comes. These are drawn from few
+// choices, so that the eggs move, signal, wait for each other and come to grief.
+pub data Sketch { action: u8, clause: u8, who: u8, doing: u8 }
+pub type Sketches = [[Sketch; 4]; 6]
+
+const actions: List<Action> = [
+  :go(:counter),
+  :go(:stove),
+  :go(:garden),
+  :go(:floor),
+  :go(:sink),
+  :hold(:towel),
+  :hold(:flap),
+  :signal(:whistle),
+  :signal(:knock),
+  :signal(:hum),
+  :wait,
+]
+
+fn Sketch.cue(self) -> Cue {
+  crowd: List<Who> = Egg.all.map(egg => Who.egg(egg)) + [Who.anybody, Who.everybody]
+  who = crowd[Int(@who) % crowd.size]
+  match @doing % 11 {
+    0 => :about(who, :signals(:whistle))
+    1 => :about(who, :signals(:knock))
+    2 => :about(who, :signals(:hum))
+    3 => :about(who, :at(:counter))
+    4 => :about(who, :at(:floor))
+    5 => :about(who, :holds(:towel))
+    6 => :about(who, :away)
+    7 => :about(who, :in_sight)
+    8 => :about(:cat, :not_at(:floor))
+    9 => :beat_over(Int(@who % 20) + 1)
+    else => :beats_passed(Int(@who % 4) + 1)
+  }
+}
+
+fn Sketch.order(self) -> Order {
+  var order = Order { action: actions[Int(@action) % actions.size] }
+  match @clause % 7 {
+    0 => order.when = [@cue()]
+    1 => order.after = [@cue()]
+    2 => order.until = [@cue()]
+    3 => order.unless = [@cue()]
+    4 => order = Order { ..order, when: [@cue()], unless: [:about(:cat, :in_sight)] }
+    else => {}
+  }
+
+  if order.objection() is not none { order.until = [:beats_passed(Int(@doing % 6) + 1)] }
+  order
+}
+
+pub fn sketched(sketches: Sketches) -> Plan {
+  var plan = Plan.new()
+  for egg in Egg.all {
+    plan.splice(egg, 0, 0, sketches[Int(egg)].map(sketch => sketch.order()))
+  }
+
+  plan
+}
