@@ -1,0 +1,166 @@
+// Establishes the facts of a drill: who was waiting for whom, and who mistook which sound.
+import ./circles { Links, circles }
+import ./crew { Egg }
+import ./drill { Drill }
+import ./kitchen { Signal }
+import ./mind { Evidence, Wait }
+import ./orders { Action, Cue, Doing, Who }
+import ./senses { hears_egg, hears_mimic, look }
+
+// Returns the eggs that `waiter` was waiting for on this beat.
+pub fn awaited(drill: Drill, beat: Size, waiter: Egg) -> List<Egg> {
+  require beat < drill.frames.size
+
+  claim if drill.frames[beat].turn(waiter).wait is some(wait) {
+    every cue in wait.cues {
+      if cue is :about(:egg(named), _) { result.has(named) }
+    }
+  } else {
+    result.is_empty()
+  }
+
+  wait = drill.frames[beat].turn(waiter).wait else return []
+  Egg.all.filter(egg => wait.cues.any(cue => match cue {
+    :about(:egg(named), _) => named == egg
+    :about(:anybody, doing) => hopes(drill, beat, waiter, doing).has(egg)
+    else => false
+  }))
+}
+
+// Returns the eggs that "somebody" stands for: those that still have an order to do it. If any of
+// them isn't held up by other eggs, it's only those, since they may yet come and end the wait.
+fn hopes(drill: Drill, beat: Size, waiter: Egg, doing: Doing) -> List<Egg> {
+  frame = drill.frames[beat]
+  able = waiter.others().filter(egg => {
+    frame.scene.is_in_play(egg)
+      and drill.plan.part(egg)[frame.turn(egg).order..]
+        .any(order => may_lead_to(order.action, doing))
+  })
+
+  unhindered = able.filter(egg => not is_held_up(frame.turn(egg).wait))
+  if unhindered.is_empty() { able } else { unhindered }
+}
+
+fn may_lead_to(action: Action, doing: Doing) -> Bool {
+  match doing {
+    :signals(signal) => action == :signal(signal)
+    :holds(prop) => action == :hold(prop)
+    else => action is :go(_) | :hold(_)
+  }
+}
+
+fn is_held_up(wait: Wait?) -> Bool {
+  wait is some(waiting) and waiting.cues.any(cue => cue is :about(:egg(_) | :anybody, _))
+}
+
+pub fn circles_on(drill: Drill, beat: Size) -> List<List<Egg>> {
+  require beat < drill.frames.size
+
+  circles(waits_on(drill, beat))
+}
+
+fn waits_on(drill: Drill, beat: Size) -> Links {
+  require beat < drill.frames.size
+
+  claim every waiter: Egg, egg: Egg {
+    result.has(waiter, egg) == awaited(drill, beat, waiter).has(egg)
+  }
+
+  lists = Egg.all.map(waiter => awaited(drill, beat, waiter))
+  Links.new((waiter, egg) => lists[Int(waiter)].has(egg))
+}
+
+// A circle, with the first and last beats of an unbroken run on which it stood.
+pub data Standoff { members: List<Egg>, from: Size, to: Size }
+
+spec fn reports(standoffs: [Standoff], members: [Egg], beat: Int) -> Bool {
+  any standoff in standoffs {
+    standoff.members == members and standoff.from <= beat <= standoff.to
+  }
+}
+
+pub fn standoffs(drill: Drill) -> List<Standoff> {
+  // Every circle on every beat is reported.
+  claim every beat in 0..drill.frames.size {
+    every members in circles_on(drill, beat) { reports(result, members, beat) }
+  }
+
+  var found = List<Standoff>()
+  for beat in 0..drill.frames.size {
+    invariant every earlier in 0..beat {
+      every members in circles_on(drill, earlier) { reports(found, members, earlier) }
+    }
+
+    record(edit found, circles_on(drill, beat), beat)
+  }
+
+  found
+}
+
+fn record(edit found: List<Standoff>, standing: [List<Egg>], beat: Size) {
+  claim every members in standing { reports(found, members, beat) }
+  claim only_grows(old found, found)
+
+  for at, members in standing {
+    invariant only_grows(old found, found)
+    invariant every done in standing[..at] { reports(found, done, beat) }
+
+    if found.find_where(each => each.members == members and each.from <= each.to == beat - 1)
+        is some(index) {
+      found[index].to = beat
+    } else {
+      found.push(Standoff { members, from: beat, to: beat })
+    }
+  }
+}
+
+spec fn only_grows(before: [Standoff], after: [Standoff]) -> Bool {
+  before.size <= after.size and every at, standoff in before {
+    after[at].members == standoff.members
+      and after[at].from == standoff.from
+      and after[at].to >= standoff.to
+  }
+}
+
+// A sound that the listener took for somebody's signal, and what really made it.
+pub data MixUp {
+  listener: Egg,
+  signal: Signal,
+  heard_on: Size,
+  taken_for: Who,
+  signalers: List<Egg>,
+  was_mimic: Bool,
+}
+
+// Returns the mistakes behind what the egg decided on this beat.
+pub fn mix_ups(drill: Drill, beat: Size, listener: Egg) -> List<MixUp> {
+  var found = List<MixUp>()
+  for decision in drill.frames[beat].turn(listener).decisions {
+    for evidence in decision.evidence {
+      if mix_up(drill, listener, evidence) is some(mistake) { found.push_unique(mistake) }
+    }
+  }
+
+  found
+}
+
+fn mix_up(drill: Drill, listener: Egg, evidence: Evidence) -> MixUp? {
+  :about(taken_for, :signals(signal)) = evidence.cue else return none
+  scene = drill.frames[evidence.beat].scene
+  view = look(scene, listener)
+  is_genuine = Egg.all.any(egg => {
+    is_meant = taken_for == :egg(egg) or (taken_for == :anybody and egg != listener)
+    is_meant
+      and (view.sighting(egg)?.deed == :signal(signal) or hears_egg(scene, view.place, signal, egg))
+  })
+
+  if is_genuine { return none }
+  MixUp {
+    listener,
+    signal,
+    heard_on: evidence.beat,
+    taken_for,
+    signalers: Egg.all.filter(egg => hears_egg(scene, view.place, signal, egg)),
+    was_mimic: hears_mimic(scene, view.place, signal),
+  }
+}

@@ -1,0 +1,79 @@
+import ./evening { Evening }
+import ./plans { Sketches, rehearse, sketched, winning_orders }
+
+test "a circle is reported for as long as it stands, without those who only wait on it" {
+  drill = rehearse("""
+    Meg: go to the counter. When Dippy hums, knock
+    Dippy: when Scotch is on the counter, hum
+    Scotch: hum until Meg knocks
+    Pickle: when Meg knocks, hum
+    """)
+  expect standoffs(drill) == [Standoff { members: [:scotch, :meg, :dippy], from: 2, to: 40 }]
+}
+
+test "two circles at once are both reported, even one that the kettle breaks" {
+  drill = rehearse("""
+    Meg: go to the sink. When Dippy whistles, knock
+    Dippy: when Meg knocks, whistle
+    Pickle: when Pickle hums, hum
+    """)
+  expect standoffs(drill) == [
+    Standoff { members: [:pickle], from: 1, to: 40 },
+    Standoff { members: [:meg, :dippy], from: 3, to: 5 },
+  ]
+}
+
+test "waiting for somebody is waiting for whoever has the order" {
+  stuck = "Meg: when you hear a hum, knock\nDippy: when you hear a knock, hum"
+  expect standoffs(rehearse(stuck)) == [Standoff { members: [:meg, :dippy], from: 1, to: 40 }]
+
+  rescued = rehearse("{stuck}\nPickle: wait 3 beats, then hum")
+  expect standoffs(rescued).is_empty() and awaited(rescued, 2, :meg) == [:pickle]
+}
+
+test "waiting for everybody is waiting for those who are missing" {
+  drill =
+    rehearse("Meg: wait until everybody is on the counter\nDippy and Scotch: go to the counter")
+  expect awaited(drill, 2, :meg) == [:benedict, :florence, :pickle]
+}
+
+test "an egg that's held back by unless is waiting too" {
+  drill = rehearse("""
+    Meg: when Dippy is here, hum, unless Pickle is here
+    Pickle: when Meg hums, go to the sink
+    """)
+  expect standoffs(drill).map(standoff => standoff.members) == [[:meg, :pickle]]
+}
+
+test "a plan that runs like clockwork has no standoff" {
+  expect standoffs(rehearse(winning_orders, each(Evening.all))).is_empty()
+}
+
+test "no standoff is reported on a beat when it didn't stand" (sketches: Sketches) {
+  drill = Drill.run(sketched(sketches), :ordinary, :rehearsal)
+  for standoff in standoffs(drill) {
+    for beat in standoff.from..=standoff.to { expect circles_on(drill, beat).has(standoff.members) }
+  }
+}
+
+const meg_listens = "Meg: go to the sink. When Florence whistles, hum"
+
+test "a mistaken whistle is traced to the kettle, or to another egg" {
+  kettle = MixUp {
+    listener: :meg,
+    signal: :whistle,
+    heard_on: 5,
+    taken_for: :egg(:florence),
+    signalers: [],
+    was_mimic: true,
+  }
+
+  expect mix_ups(rehearse(meg_listens), 6, :meg) == [kettle]
+  expect mix_ups(rehearse("{meg_listens}\nDippy: after beat 2, whistle"), 4, :meg)
+    == [MixUp { ..kettle, heard_on: 3, signalers: [:dippy], was_mimic: false }]
+}
+
+test "the right whistle is no mistake, even if the kettle joins in" {
+  drill = rehearse("{meg_listens}\nFlorence: after beat 4, whistle")
+  expect drill.frames[6].turn(:meg).deed == :signal(:hum) and mix_ups(drill, 6, :meg).is_empty()
+}
