@@ -73,9 +73,9 @@ pub fn beats(count: Int) -> Text {
   if count == 1 { "1 beat" } else { "{count} beats" }
 }
 
-fn all_of(cues: [Cue]) -> Text { cues.map(cue => cue.text()).join(" and ") }
+pub fn all_of(cues: [Cue]) -> Text { cues.map(cue => cue.text()).join(" and ") }
 
-fn Cue.text(self) -> Text {
+pub fn Cue.text(self) -> Text {
   match self {
     :beats_passed(count) => "{beats(count)} {if count == 1 { "has" } else { "have" }} passed"
     :beat_over(beat) => "beat {beat} is over"

@@ -16,3 +16,21 @@ pub fn numbered(number: Int, text: Str) -> Text {
 }
 
 expect numbered(7, "egg ".repeat(19)) == "  7  {"egg ".repeat(17)}egg\n     egg"
+
+// Returns a phrase such as "Meg, Pickle and Dippy".
+pub fn listed(items: [Text]) -> Text {
+  if items.size <= 1 { return items.join("") }
+  "{items[..items.size - 1].join(", ")} and {items[items.size - 1]}"
+}
+
+pub fn capitalized(text: Str) -> Text {
+  text.first_bytes(1).upper_ascii() + text[text.first_bytes(1).size..]
+}
+
+pub fn span(from: Int, to: Int) -> Text {
+  if from == to { "on beat {from}" } else { "from beat {from} to {to}" }
+}
+
+expect listed(["a"]) == "a" and listed(["a", "b"]) == "a and b"
+expect listed(["a", "b", "c"]) == "a, b and c"
+expect capitalized("the cat") == "The cat"

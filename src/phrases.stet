@@ -1,0 +1,51 @@
+// Wording that the tale, the testimony and the findings share.
+import ./crew { Egg }
+import ./inquiry { MixUp }
+import ./mind { Wait }
+import ./orders { Cue, beats }
+import ./prose
+
+pub fn names(eggs: [Egg]) -> Text { prose.listed(eggs.map(egg => Text(egg.title))) }
+
+// Returns the eggs' names, and the form of the verb that suits their number.
+pub fn subject(eggs: [Egg], singular: Str, plural: Str) -> Text {
+  "{names(eggs)} {if eggs.size == 1 { singular } else { plural }}"
+}
+
+// Returns a phrase such as "waiting for Meg and Dippy to be on the floor".
+pub fn waiting(wait: Wait) -> Text {
+  if wait.is_veto {
+    return "holding back until it's no longer so that {orders.all_of(wait.cues)}"
+  }
+
+  var subjects = Map<Text, List<Text>>()
+  for cue in wait.cues {
+    (who, what) = awaited_event(cue)
+    subjects.get_or_insert(what, []).push(who)
+  }
+
+  "waiting for {subjects.map((what, who) => "{prose.listed(who)} to {what}").join(", and for ")}"
+}
+
+fn awaited_event(cue: Cue) -> (Text, Text) {
+  match cue {
+    :beats_passed(count) => (beats(count), "pass")
+    :beat_over(beat) => ("beat {beat}", "be over")
+    :about(:cat, :at(:basket)) => ("the cat", "fall asleep")
+    :about(:cat, :not_at(:basket)) => ("the cat", "wake up")
+    :about(who, :not_at(place)) => (who.title(), "leave the {place.name}")
+    :about(who, doing) => (who.title(), doing.verb_phrase("be", ""))
+  }
+}
+
+// Returns a phrase such as "Florence's" or "a signal".
+pub fn belief(mix_up: MixUp) -> Text {
+  if mix_up.taken_for is :egg(egg) { "{egg.title}'s" } else { "a signal" }
+}
+
+// Returns a phrase such as "the kettle" or "Dippy".
+pub fn truth(mix_up: MixUp) -> Text {
+  var sources = mix_up.signalers.map(egg => Text(egg.title))
+  if mix_up.was_mimic { sources.push(mix_up.signal.mimic) }
+  prose.listed(sources)
+}

@@ -1,0 +1,223 @@
+// Tells a drill as a caper. Only what changes from one beat to the next is told.
+import ./crew { Egg }
+import ./drill { Drill }
+import ./inquiry
+import ./kitchen { Place, Prop, Signal }
+import ./phrases { names, subject }
+import ./prose
+import ./scene { Deed, Figure, Mishap, Occasion, Scene }
+
+pub fn tell(drill: Drill) -> List<Text> {
+  var lines = List<Text>(), background = List<Text>()
+  for beat in 1..drill.frames.size {
+    episode = Episode {
+      drill,
+      beat,
+      before: drill.frames[beat - 1].scene,
+      now: drill.frames[beat].scene,
+    }
+
+    action = episode.mix_ups() + episode.second_thoughts() + episode.deeds()
+    outcome = episode.mishaps() + episode.standoffs()
+    sentences = action + episode.household() + outcome
+    if sentences.is_empty() { continue }
+
+    // The cat's rounds are only worth telling if the eggs have more to do afterward.
+    background.push(prose.numbered(beat, sentences.join(" ")))
+    if not action.is_empty() or not outcome.is_empty() {
+      lines.append(replace(edit background, []))
+    }
+  }
+
+  lines
+}
+
+// One beat of the drill, with the scenes on either side of it.
+type Episode { drill: read Drill, beat: Size, before: Scene, now: Scene }
+
+// Picks one of several wordings, so that a tale doesn't repeat itself but is the same each time.
+fn Episode.vary(self, wordings: [Str]) -> Str { wordings[@beat % wordings.size] }
+
+fn Episode.mix_ups(self) -> List<Text> {
+  Egg.all.flat_map(egg => inquiry.mix_ups(@drill, @beat, egg)).map(mix_up => {
+    verb = if mix_up.heard_on == @beat - 1 { "hears" } else { "remembers" }
+    "{mix_up.listener.title} {verb} a {mix_up.signal.name}, and takes it for "
+      + "{phrases.belief(mix_up)}. It was {phrases.truth(mix_up)}."
+  })
+}
+
+fn Episode.second_thoughts(self) -> List<Text> {
+  var sentences = List<Text>()
+  for egg in Egg.all {
+    earlier = @drill.frames[@beat - 1].turn(egg).decisions
+    for decision in @drill.frames[@beat].turn(egg).decisions {
+      number = decision.order + 1
+      match decision.verdict {
+        :skipped => sentences.push("{egg.title} thinks better of order {number}.")
+        :held_back
+          if not earlier.any(each => each.order == decision.order and each.verdict == :held_back) =>
+            sentences.push("{egg.title} has the cue for order {number}, but holds back.")
+        :found_no_way =>
+          sentences.push("{egg.title} looks up at the counter. So much for order {number}.")
+        :held_back | :began | :stopped => {}
+      }
+    }
+  }
+
+  sentences
+}
+
+// Returns the eggs in play for which `changed` is true of how they stood before, and stand now.
+fn Episode.eggs_where(self, changed: fn(Figure, Figure) -> Bool) -> List<Egg> {
+  Egg.all.filter(egg => @before.is_in_play(egg) and changed(@before.figure(egg), @now.figure(egg)))
+}
+
+fn Episode.deeds(self) -> List<Text> {
+  var sentences = List<Text>()
+  for prop in Prop.all {
+    deed = Deed.hold(prop)
+    quitters = @eggs_where((was, now) => was.deed == deed and now.deed != deed)
+    if not quitters.is_empty() {
+      sentences.push("{subject(quitters, "lets", "let")} go of the {prop.name}.")
+    }
+
+    holders = @eggs_where((was, now) => was.deed != deed and now.deed == deed)
+    if not holders.is_empty() { sentences.push(holding(holders, prop)) }
+  }
+
+  for signal in Signal.all {
+    deed = Deed.signal(signal)
+    signalers = @eggs_where((was, now) => was.deed != deed and now.deed == deed)
+    if not signalers.is_empty() { sentences.push(@signaling(signalers, signal)) }
+  }
+
+  for place in Place.all {
+    movers = @eggs_where((was, now) => was.place != place and now.place == place)
+    droppers = movers.filter(egg => @before.figure(egg).place.is_high != place.is_high)
+    rollers = movers.filter(egg => not droppers.has(egg))
+    if not droppers.is_empty() { sentences.push(@dropping(droppers)) }
+    if not rollers.is_empty() { sentences.push(@rolling(rollers, place)) }
+  }
+
+  shut_out = @eggs_where((_, now) => now.deed is :roll(place) and place != now.place)
+  if not shut_out.is_empty() { sentences.push("The flap swings shut on {names(shut_out)}.") }
+  sentences
+}
+
+fn holding(eggs: [Egg], prop: Prop) -> Text {
+  match prop {
+    :towel => "{subject(eggs, "takes", "take")} a grip on the towel."
+    :flap => "{subject(eggs, "shoulders", "shoulder")} the flap open."
+  }
+}
+
+fn Episode.signaling(self, eggs: [Egg], signal: Signal) -> Text {
+  manner = match signal {
+    :whistle => @vary(["like a professional", "two notes, rising", "no mean feat without lips"])
+    :knock => @vary(["as hard as an egg dares", "using the only thing to hand", "with a wince"])
+    :hum => @vary(["innocently", "a shade flat", "as if it meant nothing"])
+  }
+
+  "{subject(eggs, "{signal.name}s", signal.name)}, {manner}."
+}
+
+fn Episode.dropping(self, eggs: [Egg]) -> Text {
+  if Egg.all.any(egg => @now.figure(egg).deed == :hold(:towel)) {
+    "{subject(eggs, "rides", "ride")} the towel down to the floor."
+  } else if eggs == [Egg.scotch] {
+    "Scotch steps off the counter, hits the floor, and bounces."
+  } else {
+    "{subject(eggs, "steps", "step")} smartly off the counter."
+  }
+}
+
+fn Episode.rolling(self, eggs: [Egg], place: Place) -> Text {
+  if place == :garden {
+    return "{subject(eggs, "is", "are")} through the flap, and {@vary(["out", "away", "over the wall"])}."
+  }
+
+  verb = @vary(["creep", "roll", "sidle", "wobble", "steal"])
+  "{subject(eggs, "{verb}s", verb)} to the {place.name}."
+}
+
+fn Episode.household(self) -> List<Text> {
+  var sentences = List<Text>()
+  if @now.noise is some(signal) { sentences.push(mimicry(signal)) }
+  if @now.cat != @before.cat {
+    sentences.push(
+      if @now.cat == :basket {
+        "The cat turns round twice in its basket, and sleeps."
+      } else if @before.cat == :basket {
+        "The cat wakes, and makes for the {@now.cat.name}."
+      } else {
+        "The cat {@vary(["pads", "strolls", "drifts"])} to the {@now.cat.name}."
+      }
+    )
+  }
+
+  sentences
+}
+
+table mimicry(signal: Signal) -> Str {
+  :whistle => "The kettle, which nobody has briefed, whistles."
+  :knock   => "Somewhere behind the basket, the pipes knock."
+  :hum     => "The fridge shudders, and hums."
+}
+
+fn Episode.mishaps(self) -> List<Text> {
+  Egg.all.filter_map(egg => {
+    misfortune(try @now.fresh_mishap(egg), @drill.occasion).replace("EGG", egg.title)
+  })
+}
+
+table misfortune(mishap: Mishap, occasion: Occasion) -> Str {
+  :fell     | :rehearsal  => "Nobody has the towel. EGG hits the cushion, and is benched."
+  :fell     | :real_night => "Nobody has the towel. There is no cushion tonight, and no more EGG."
+  :collided | :rehearsal  => "The towel takes one at a time. EGG hits the cushion, and is benched."
+  :collided | :real_night => "The towel takes one at a time. It was EGG that cracked."
+  :caught   | :rehearsal  => "A paw comes down on EGG. It's only the oven glove, but EGG is benched."
+  :caught   | :real_night => "A paw comes down on EGG, who is last seen going under the fridge."
+}
+
+fn Episode.standoffs(self) -> List<Text> {
+  standing = inquiry.circles_on(@drill, @beat)
+  earlier = inquiry.circles_on(@drill, @beat - 1)
+  broken =
+    earlier.filter(members => not standing.any(others => members.all(egg => others.has(egg))))
+  broken.map(members => "The standoff is over for {names(members)}.")
+    + standing.filter(members => not earlier.has(members)).map(members => @standoff(members))
+}
+
+fn Episode.standoff(self, members: [Egg]) -> Text {
+  waits = members.map(egg => {
+    wait = @drill.frames[@beat].turn(egg).wait else panic("an egg in a circle is waiting")
+    "{egg.title} is {phrases.waiting(wait)}."
+  })
+
+  remark = if members.size == 1 {
+    "It may be a while."
+  } else {
+    @vary(["It is all very polite.", "Nobody blinks. Nobody can.", "Each is sure of the plan."])
+  }
+
+  "STANDOFF: {names(members)}. {waits.join(" ")} {remark}"
+}
+
+// Says how the drill ended, and accounts for every egg.
+pub fn roll_call(drill: Drill) -> List<Text> {
+  scene = drill.last_scene()
+  var groups = Map<Text, List<Text>>()
+  for egg in Egg.all {
+    figure = scene.figure(egg)
+    (heading, detail): (Text, Text) = match figure.fate {
+      :benched(mishap, _) => ("Benched", " ({mishap.name})")
+      :lost(mishap, _) => ("Lost", " ({mishap.name})")
+      :in_play if scene.is_free(egg) => ("In the garden", "")
+      :in_play => ("Still inside", " ({figure.place.name})")
+    }
+
+    groups.get_or_insert(heading, []).push("{egg.title}{detail}")
+  }
+
+  groups.map((heading, eggs) => prose.paragraph("{heading}: {prose.listed(eggs)}."))
+}

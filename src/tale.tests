@@ -1,0 +1,63 @@
+import ./evening { Evening }
+import ./plans { Sketches, briefed, rehearse, sketched }
+
+// Undoes the wrapping of lines.
+fn flat(lines: [Text]) -> Text { lines.join(" ").words().list().join(" ") }
+
+test "a mistaken whistle is told, and the tale stops when the eggs do" {
+  drill = rehearse("""
+    Meg: go to the counter. When Florence whistles, go down
+    Florence: go to the stove, then wait 30 beats
+    """)
+  expect tell(drill).join("\n") == """
+      1  Florence rolls to the stove. Meg rolls to the counter.
+      3  The cat pads to the floor.
+      5  The kettle, which nobody has briefed, whistles.
+      6  Meg hears a whistle, and takes it for Florence's. It was the kettle. Meg
+         steps smartly off the counter. Nobody has the towel. Meg hits the
+         cushion, and is benched.
+    """
+}
+
+test "a standoff is told when it forms, and when it breaks" {
+  told = flat(tell(rehearse("""
+    Meg: go to the sink. When Dippy whistles, knock
+    Dippy: when Meg knocks, whistle
+    """)))
+  expect told.contains(
+    "STANDOFF: Meg and Dippy. Meg is waiting for Dippy to whistle. Dippy is waiting for Meg to knock."
+  )
+  expect told.contains("The standoff is over for Meg and Dippy.")
+}
+
+test "every ring of eggs is told with all of its members" {
+  size = each(1..=6)
+  stride = each(1, size - 1)  // Each egg waits for the next, or each for the one before.
+  ring = Egg.all[..size]
+  lines = ring.map(egg => "{egg.name}: when {ring[(Int(egg) + stride) % size].name} hums, hum")
+  expect flat(tell(rehearse(lines.join("\n")))).starts_with("1 STANDOFF: {names(ring)}.")
+}
+
+test "the tale names every circle, and the roll call every egg once" (
+  sketches: Sketches,
+  evening: Evening,
+  occasion: Occasion,
+) {
+  drill = Drill.run(sketched(sketches), evening, occasion)
+  told = flat(tell(drill))
+  for standoff in inquiry.standoffs(drill) {
+    expect told.contains("STANDOFF: {names(standoff.members)}.")
+  }
+
+  roll = flat(roll_call(drill))
+  expect Egg.all.all(egg => roll.count(egg.title) == 1)
+  expect occasion == :real_night or not roll.contains("Lost")
+}
+
+test "the same fall benches an egg in rehearsal, and loses it on the night" {
+  plan = briefed("Meg: go down\nScotch: after beat 13, go to the mat")
+  inside = "Still inside: Benedict (carton), Florence (carton), Scotch (mat), Pickle (carton) and "
+    + "Dippy (carton)."
+  expect flat(roll_call(Drill.run(plan, :ordinary, :rehearsal))) == "{inside} Benched: Meg (fell)."
+  expect flat(roll_call(Drill.run(plan, :ordinary, :real_night))) == "{inside} Lost: Meg (fell)."
+}
