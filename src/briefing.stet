@@ -1,4 +1,5 @@
 // The commands that change the plan.
+import printf
 import ./crew { Egg }
 import ./orders { Order }
 import ./parser
@@ -9,6 +10,24 @@ pub data Refusal { reply: Text }
 
 // The plan as a command leaves it, and the eggs whose orders it changed.
 pub data Amended { plan: Plan, eggs: List<Egg> }
+
+// Splits a line into lower-case words. Replies quote them, so they are made safe to print.
+pub fn words_of(line: Str) -> List<Text> {
+  var text = printf.replace_control_chars(line.replace("\t", " ")).lower_ascii()
+  for mark in [":", ",", "?"] { text = text.replace(mark, " ") }
+  text.words().map(word => Text(word))
+}
+
+// Reads a plan of the program's own, from the lines that a player would type.
+pub fn written_plan(lines: Str) -> Plan {
+  var plan = Plan.new()
+  for line in lines.lines() {
+    amended = amend(plan, words_of(line).map(word => word[..])) catch e { panic("{e.reply}") }
+    plan = (amended else panic("not an order: {line}")).plan
+  }
+
+  plan
+}
 
 // Returns none if the words aren't a command that changes the plan.
 pub fn amend(take plan: Plan, words: [Str]) -> Amended? {

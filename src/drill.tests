@@ -1,4 +1,5 @@
-import ./plans { Sketches, briefed, rehearse, sketched, winning_orders }
+import ./briefing { written_plan }
+import ./plans { Sketches, rehearse, sketched, winning_orders }
 
 // Lists Meg's deeds in a rehearsal, each after its beat.
 fn megs_deeds(lines: Str) -> Text {
@@ -59,7 +60,7 @@ test "a drill ends when the orders run out, or when the cook comes in" {
 }
 
 test "the escape can be made on every evening" {
-  drill = Drill.run(briefed(winning_orders), each(Evening.all), each(Occasion.all))
+  drill = Drill.run(written_plan(winning_orders), each(Evening.all), each(Occasion.all))
   expect drill.is_clean()
 }
 
@@ -83,8 +84,8 @@ test "a rehearsal goes just as the night would, but for the losses" (
 test "orders that the others can't notice change nothing for them" (sketches: Sketches) {
   // Meg stays put and makes no sound, whichever of these she is given.
   var quiet = sketched(sketches), curious = sketched(sketches)
-  quiet.splice(:meg, 0, 4, briefed("Meg: wait until beat 50").part(:meg))
-  curious.splice(:meg, 0, 4, briefed("Meg: wait until Dippy hums. Wait 50 beats").part(:meg))
+  quiet.splice(:meg, 0, 4, written_plan("Meg: wait until beat 50").part(:meg))
+  curious.splice(:meg, 0, 4, written_plan("Meg: wait until Dippy hums. Wait 50 beats").part(:meg))
   expect Drill.run(quiet, :ordinary, :rehearsal).frames.map(frame => frame.scene)
     == Drill.run(curious, :ordinary, :rehearsal).frames.map(frame => frame.scene)
 }

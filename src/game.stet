@@ -1,24 +1,27 @@
 // One sitting of the game: takes each line that the player types, and returns the reply.
-import printf
 import ./briefing { Refusal }
 import ./crew { Egg }
+import ./drill { Drill }
+import ./evening { Evening }
 import ./pages
 import ./plan { Plan }
 import ./prose
+import ./tale
 
 pub type Game {
   plan: Plan = Plan.new(),
-  earlier_plan: Plan? = none,  // What "undo" goes back to.
+  earlier_plan: Plan? = none,    // What "undo" goes back to.
+  evening: Evening = :ordinary,  // What "drill" rehearses next.
+  cleared: List<Evening> = [],   // The evenings on which this very plan has worked.
+  last_drill: Drill? = none,
   pub readonly has_quit: Bool = false,
 }
 
 pub fn Game.new() -> Game { Game {} }
 
 pub fn Game.reply(edit self, line: Str) -> Text {
-  // Replies quote the player's words, so those have to be safe to print.
-  var text = printf.replace_control_chars(line.replace("\t", " ")).lower_ascii()
-  for mark in [":", ",", "?"] { text = text.replace(mark, " ") }
-  @obey(text.words().list()) catch refusal { prose.paragraph(refusal.reply) }
+  words = briefing.words_of(line)
+  @obey(words.map(word => word[..])) catch refusal { prose.paragraph(refusal.reply) }
 }
 
 fn Game.obey(edit self, words: [Str]) -> Text {
@@ -33,6 +36,12 @@ fn Game.obey(edit self, words: [Str]) -> Text {
     ["crew"] => pages.crew()
     ["orders" | "plan"] => @listing(Egg.all)
     ["orders" | "plan", name] => @listing(briefing.eggs_named(name))
+    ["napkin"] => {
+      @adopt(briefing.written_plan(pages.napkin))
+      "{pages.napkin_preface}\n\n{@listing(Egg.all)}"
+    }
+    ["drill" | "rehearse"] => @rehearse(@evening)
+    ["drill" | "rehearse", name] => @rehearse(evening_named(name))
     ["undo"] => {
       earlier = @earlier_plan else fail Refusal { reply: "There is nothing to take back." }
       @adopt(earlier)
@@ -51,6 +60,37 @@ fn Game.obey(edit self, words: [Str]) -> Text {
   }
 }
 
-fn Game.adopt(edit self, take plan: Plan) { @earlier_plan = replace(edit @plan, plan) }
+fn Game.adopt(edit self, take plan: Plan) {
+  if plan != @plan { @cleared.clear() }
+  @earlier_plan = replace(edit @plan, plan)
+}
 
 fn Game.listing(self, eggs: [Egg]) -> Text { eggs.flat_map(egg => @plan.listing(egg)).join("\n") }
+
+fn evening_named(name: Str) -> Evening {
+  Evening.from_name(name)
+    else fail Refusal { reply: "An evening can be ordinary, chilly or restless." }
+}
+
+fn Game.rehearse(edit self, evening: Evening) -> Text {
+  claim if fails { identical(self, old self) }
+
+  if @plan.is_empty() { fail Refusal { reply: pages.no_orders } }
+  drill = Drill.run(@plan, evening, :rehearsal)
+  if drill.is_clean() { @cleared.push_unique(evening) }
+  untried = Evening.all.filter(each => not @cleared.has(each))
+  @evening = if drill.is_clean() and untried.first() is some(next) { next } else { evening }
+
+  verdict = if not drill.is_clean() {
+    "All six are counted back into the carton, whole. There will have to be an \"inquiry\"."
+  } else if untried.is_empty() {
+    "Clean again. This plan has worked on every kind of evening. Say \"night\" when you're ready."
+  } else {
+    "A clean run! All six are counted back into the carton, pleased with themselves. But will it "
+      + "work on {@evening.title}? Say \"drill\" to find out."
+  }
+
+  told = tale.whole(drill, verdict)
+  @last_drill = drill
+  told
+}

@@ -1,3 +1,5 @@
+import ./plans { winning_orders }
+
 // Types the lines into a new game, and returns the reply to the last.
 fn last_reply(lines: [Str]) -> Text {
   var game = Game.new(), reply = ""
@@ -48,3 +50,29 @@ test "the orders in the help are understood" {
   examples = pages.orders_help.lines().last_items(2).map(line => last_reply([line]))
   expect examples[0].starts_with("Scotch:\n") and examples[1].starts_with("Meg:\n")
 }
+
+fn flat(text: Str) -> Text { text.words().list().join(" ") }
+
+test "the napkin's plan ends in a standoff and a mistaken whistle" {
+  told = flat(last_reply(["napkin", "drill"]))
+  expect told.contains("STANDOFF: Benedict, Scotch and Meg.")
+  expect told.contains("Dippy hears a whistle, and takes it for Florence's. It was the kettle.")
+  expect told.contains("Benedict, Scotch and Meg are waiting still.")
+  expect told.contains("All six are counted back into the carton")
+}
+
+test "drill repeats an evening until it goes well, and then moves on" {
+  expect last_reply(["napkin", "drill chilly", "drill"]).starts_with("A REHEARSAL, for a chilly")
+
+  lines = winning_orders.lines()
+  expect last_reply(lines + ["drill", "drill"]).starts_with("A REHEARSAL, for a chilly")
+  expect last_reply(lines + ["drill", "drill", "drill"]).contains("every kind of evening")
+}
+
+test "an amended plan has to be rehearsed afresh" {
+  told = last_reply(winning_orders.lines() + ["drill", "drill", "Meg: hum", "drill"])
+  expect flat(told).contains("But will it work on an ordinary evening?")
+}
+
+expect last_reply(["drill"]) == pages.no_orders
+expect last_reply(["napkin", "drill damp"]) == "An evening can be ordinary, chilly or restless."

@@ -8,7 +8,8 @@ pub const opening = """
   Somebody has written "omelette" on the calendar. Six eggs mean to be in the
   garden before it comes to that, and they have asked you to run the job.
 
-  Type "help" to see what you can say.
+  Give each egg its orders, hold a "drill", and find out what went wrong. Start
+  with the "map", then Benedict's plan on the "napkin". Or ask for "help".
   """
 
 pub const help = """
@@ -21,6 +22,9 @@ pub const help = """
     insert Meg 2: ORDER     put a new one in front of it
     strike Meg 2            cross it out. Also "strike Meg", "strike all"
     undo                    take back the last change
+    napkin                  start over from Benedict's plan
+  THE JOB
+    drill                   rehearse. Also "drill ordinary", chilly or restless
     quit                    leave them to it
   """
 
@@ -51,6 +55,23 @@ pub const orders_help = """
     Meg: when Scotch holds the towel, go to the floor unless you see the cat.
   """
 
+pub const no_orders = "Nobody has any orders yet. Try \"Meg: go to the counter\", or \"napkin\"."
+
+pub const napkin_preface = "Benedict unfolds the napkin. \"It's foolproof,\" he says."
+
+// This goes wrong in three ways: a standoff, a mistaken whistle, and a doorman who is left behind.
+pub const napkin = """
+  Benedict: go to the counter. When Meg is here, knock. When Meg is on the floor, go to the garden.
+  Florence: go to the stove. When the cat is asleep, whistle. Go to the counter.
+  Florence: when Pickle is on the floor, go to the garden.
+  Scotch: go to the counter. When Benedict knocks, hold the towel until Florence is on the floor.
+  Scotch: go to the garden.
+  Meg: when Scotch holds the towel, go to the counter. When Dippy is on the floor, go to the garden.
+  Pickle: go to the counter. When Benedict is on the floor, go to the garden.
+  Dippy: go to the counter. When Florence whistles, hold the flap until everybody is in the garden.
+  Dippy: go to the garden.
+  """
+
 const kitchen_notes = """
   An egg rolls one place in a beat. It sees its own place and those beside,
   above and below it. A hum carries 2 places, a knock 3 and a whistle 5.
@@ -58,6 +79,9 @@ const kitchen_notes = """
   The only way down is the tea towel. Somebody on the counter has to hold it,
   it takes one egg at a time, and there is no way back up. The flap opens only
   while somebody holds it, from the mat or from the garden.
+
+  The cat prowls the lower row, and takes one nap in its basket. The cook comes
+  in after beat 40. All six eggs start in the carton.
   """
 
 pub fn map() -> Text { "{kitchen.drawing}\n\n{kitchen_notes}" }

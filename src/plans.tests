@@ -1,24 +1,13 @@
 // Plans that several modules' tests use.
-import ./briefing
+import ./briefing { written_plan }
 import ./crew { Egg }
 import ./drill { Drill }
 import ./evening { Evening }
 import ./orders { Action, Cue, Order, Who }
 import ./plan { Plan }
 
-// Reads a plan from the lines that a player would type.
-pub fn briefed(lines: Str) -> Plan {
-  var plan = Plan.new()
-  for line in lines.lower_ascii().replace(":", " ").replace(",", " ").lines() {
-    amended = briefing.amend(plan, line.words().list()) catch e { panic("{e.reply}") }
-    plan = (amended else panic("not an order: {line}")).plan
-  }
-
-  plan
-}
-
 pub fn rehearse(lines: Str, evening: Evening = :ordinary) -> Drill {
-  Drill.run(briefed(lines), evening, :rehearsal)
+  Drill.run(written_plan(lines), evening, :rehearsal)
 }
 
 // Dippy stays in the carton, where he sees who whistles and the counter sees him pass it on.

@@ -1,13 +1,43 @@
 // Tells a drill as a caper. Only what changes from one beat to the next is told.
 import ./crew { Egg }
 import ./drill { Drill }
+import ./evening { last_beat }
 import ./inquiry
 import ./kitchen { Place, Prop, Signal }
 import ./phrases { names, subject }
 import ./prose
 import ./scene { Deed, Figure, Mishap, Occasion, Scene }
 
-pub fn tell(drill: Drill) -> List<Text> {
+// Returns the tale with its heading, its roll call and the closing words.
+pub fn whole(drill: Drill, closing: Str) -> Text {
+  var ending = roll_call(drill)
+  if drill.last_scene().beat == last_beat {
+    stuck = inquiry.circles_on(drill, drill.frames.size - 1)
+    waiting = stuck.map(members => " {subject(members, "is", "are")} waiting still.").join("")
+    ending.insert(0, prose.paragraph("{out_of_time(drill.occasion)}{waiting}"))
+  }
+
+  sections = [heading(drill), tell(drill).join("\n"), ending.join("\n"), prose.paragraph(closing)]
+  sections.filter(section => not section.is_empty()).join("\n\n")
+}
+
+fn heading(drill: Drill) -> Text {
+  cat = drill.frames[0].scene.cat.phrase()
+  match drill.occasion {
+    :rehearsal => "A REHEARSAL, for {drill.evening.title}\n" + prose.paragraph(
+      "There is a cushion under the counter. The cat, played by an oven glove on a string, is {cat}."
+    )
+    :real_night => "THE REAL NIGHT, and it's {drill.evening.title}\n"
+      + "No cushion. No oven glove. The cat is {cat}, playing itself."
+  }
+}
+
+table out_of_time(occasion: Occasion) -> Str {
+  :rehearsal  => "The egg timer runs out. On the night, that would be the cook."
+  :real_night => "The light goes on. It's the cook."
+}
+
+fn tell(drill: Drill) -> List<Text> {
   var lines = List<Text>(), background = List<Text>()
   for beat in 1..drill.frames.size {
     episode = Episode {
@@ -118,7 +148,9 @@ fn Episode.signaling(self, eggs: [Egg], signal: Signal) -> Text {
     :hum => @vary(["innocently", "a shade flat", "as if it meant nothing"])
   }
 
-  "{subject(eggs, "{signal.name}s", signal.name)}, {manner}."
+  goes_on = @drill.frames.get(@beat + 1) is some(next)
+    and eggs.all(egg => next.turn(egg).deed == :signal(signal))
+  "{subject(eggs, "{signal.name}s", signal.name)}, {if goes_on { "over and over" } else { manner }}."
 }
 
 fn Episode.dropping(self, eggs: [Egg]) -> Text {
@@ -133,7 +165,7 @@ fn Episode.dropping(self, eggs: [Egg]) -> Text {
 
 fn Episode.rolling(self, eggs: [Egg], place: Place) -> Text {
   if place == :garden {
-    return "{subject(eggs, "is", "are")} through the flap, and {@vary(["out", "away", "over the wall"])}."
+    return "{subject(eggs, "is", "are")} through the flap, and {@vary(["out", "away", "breathing night air"])}."
   }
 
   verb = @vary(["creep", "roll", "sidle", "wobble", "steal"])
@@ -204,20 +236,20 @@ fn Episode.standoff(self, members: [Egg]) -> Text {
 }
 
 // Says how the drill ended, and accounts for every egg.
-pub fn roll_call(drill: Drill) -> List<Text> {
+fn roll_call(drill: Drill) -> List<Text> {
   scene = drill.last_scene()
   var groups = Map<Text, List<Text>>()
   for egg in Egg.all {
     figure = scene.figure(egg)
-    (heading, detail): (Text, Text) = match figure.fate {
+    (group, detail): (Text, Text) = match figure.fate {
       :benched(mishap, _) => ("Benched", " ({mishap.name})")
       :lost(mishap, _) => ("Lost", " ({mishap.name})")
       :in_play if scene.is_free(egg) => ("In the garden", "")
       :in_play => ("Still inside", " ({figure.place.name})")
     }
 
-    groups.get_or_insert(heading, []).push("{egg.title}{detail}")
+    groups.get_or_insert(group, []).push("{egg.title}{detail}")
   }
 
-  groups.map((heading, eggs) => prose.paragraph("{heading}: {prose.listed(eggs)}."))
+  groups.map((group, eggs) => prose.paragraph("{group}: {prose.listed(eggs)}."))
 }

@@ -1,5 +1,6 @@
+import ./briefing { written_plan }
 import ./evening { Evening }
-import ./plans { Sketches, briefed, rehearse, sketched }
+import ./plans { Sketches, rehearse, sketched }
 
 // Undoes the wrapping of lines.
 fn flat(lines: [Text]) -> Text { lines.join(" ").words().list().join(" ") }
@@ -55,7 +56,7 @@ test "the tale names every circle, and the roll call every egg once" (
 }
 
 test "the same fall benches an egg in rehearsal, and loses it on the night" {
-  plan = briefed("Meg: go down\nScotch: after beat 13, go to the mat")
+  plan = written_plan("Meg: go down\nScotch: after beat 13, go to the mat")
   inside = "Still inside: Benedict (carton), Florence (carton), Scotch (mat), Pickle (carton) and "
     + "Dippy (carton)."
   expect flat(roll_call(Drill.run(plan, :ordinary, :rehearsal))) == "{inside} Benched: Meg (fell)."
