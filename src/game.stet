@@ -3,10 +3,12 @@ import ./briefing { Refusal }
 import ./crew { Egg }
 import ./drill { Drill }
 import ./evening { Evening }
+import ./orders
 import ./pages
 import ./plan { Plan }
 import ./prose
 import ./tale
+import ./testimony
 
 pub type Game {
   plan: Plan = Plan.new(),
@@ -42,6 +44,9 @@ fn Game.obey(edit self, words: [Str]) -> Text {
     }
     ["drill" | "rehearse"] => @rehearse(@evening)
     ["drill" | "rehearse", name] => @rehearse(evening_named(name))
+    ["ask" | "question", name] => @question(name, none)
+    ["ask" | "question", name, .., beat] => @question(name, beat)
+    ["ask" | "question"] => fail Refusal { reply: "Ask whom? Try \"ask Meg\"." }
     ["undo"] => {
       earlier = @earlier_plan else fail Refusal { reply: "There is nothing to take back." }
       @adopt(earlier)
@@ -93,4 +98,23 @@ fn Game.rehearse(edit self, evening: Evening) -> Text {
   told = tale.whole(drill, verdict)
   @last_drill = drill
   told
+}
+
+fn Game.drill_on_record(self) -> read Drill {
+  @last_drill else fail Refusal { reply: "Nothing has gone wrong yet. Hold a \"drill\" first." }
+}
+
+fn Game.question(self, name: Str, beat_word: Str?) -> Text {
+  drill = @drill_on_record()
+  eggs = briefing.eggs_named(name)
+  word = beat_word else return eggs.map(egg => testimony.story(drill, egg)).join("\n\n")
+  beat = beat_named(drill, word)
+  eggs.map(egg => testimony.close_up(drill, egg, beat)).join("\n")
+}
+
+fn beat_named(drill: Drill, word: Str) -> Size {
+  if word.to_int() is some(beat) and 1 <= beat < drill.frames.size { return beat }
+  fail Refusal {
+    reply: "The drill lasted {orders.beats(drill.frames.size - 1)}, and none is number \"{word}\".",
+  }
 }

@@ -76,3 +76,11 @@ test "an amended plan has to be rehearsed afresh" {
 
 expect last_reply(["drill"]) == pages.no_orders
 expect last_reply(["napkin", "drill damp"]) == "An evening can be ordinary, chilly or restless."
+
+test "the eggs are questioned about the last drill, even after their orders have changed" {
+  expect last_reply(["ask Meg"]).starts_with("Nothing has gone wrong yet.")
+  expect last_reply(["Meg: hum", "drill", "strike Meg", "ask Meg"]).contains("  1  I hummed.")
+  expect last_reply(["Meg: hum", "drill", "ask Dippy about beat 1"]).contains("I saw Meg hum.")
+  expect last_reply(["Meg: hum", "drill", "ask Dippy 2"])
+    == "The drill lasted 1 beat, and none is number \"2\"."
+}
