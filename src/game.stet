@@ -3,6 +3,7 @@ import ./briefing { Refusal }
 import ./crew { Egg }
 import ./drill { Drill }
 import ./evening { Evening }
+import ./findings
 import ./orders
 import ./pages
 import ./plan { Plan }
@@ -47,6 +48,11 @@ fn Game.obey(edit self, words: [Str]) -> Text {
     ["ask" | "question", name] => @question(name, none)
     ["ask" | "question", name, .., beat] => @question(name, beat)
     ["ask" | "question"] => fail Refusal { reply: "Ask whom? Try \"ask Meg\"." }
+    ["inquiry"] => findings.report(@drill_on_record())
+    ["inquiry", .., beat] => {
+      drill = @drill_on_record()
+      findings.reconstruction(drill, beat_named(drill, beat))
+    }
     ["undo"] => {
       earlier = @earlier_plan else fail Refusal { reply: "There is nothing to take back." }
       @adopt(earlier)

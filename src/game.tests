@@ -1,4 +1,4 @@
-import ./plans { winning_orders }
+import ./plans { flat, winning_orders }
 
 // Types the lines into a new game, and returns the reply to the last.
 fn last_reply(lines: [Str]) -> Text {
@@ -51,8 +51,6 @@ test "the orders in the help are understood" {
   expect examples[0].starts_with("Scotch:\n") and examples[1].starts_with("Meg:\n")
 }
 
-fn flat(text: Str) -> Text { text.words().list().join(" ") }
-
 test "the napkin's plan ends in a standoff and a mistaken whistle" {
   told = flat(last_reply(["napkin", "drill"]))
   expect told.contains("STANDOFF: Benedict, Scotch and Meg.")
@@ -83,4 +81,11 @@ test "the eggs are questioned about the last drill, even after their orders have
   expect last_reply(["Meg: hum", "drill", "ask Dippy about beat 1"]).contains("I saw Meg hum.")
   expect last_reply(["Meg: hum", "drill", "ask Dippy 2"])
     == "The drill lasted 1 beat, and none is number \"2\"."
+}
+
+test "an inquiry needs a drill" {
+  expect last_reply(["inquiry"]).starts_with("Nothing has gone wrong yet.")
+  expect last_reply(["napkin", "drill", "inquiry"]).starts_with("THE INQUIRY FINDS")
+  expect last_reply(["napkin", "drill", "inquiry into beat 40"]).contains("BEAT 40")
+  expect last_reply(["napkin", "drill", "inquiry 41"]).starts_with("The drill lasted 40 beats")
 }

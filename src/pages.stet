@@ -25,6 +25,8 @@ pub const help = """
     napkin                  start over from Benedict's plan
   THE JOB
     drill                   rehearse. Also "drill ordinary", chilly or restless
+    inquiry                 find out who was waiting for whom
+    inquiry into beat 6     where everybody stood just then
     ask Meg                 hear her testimony. Also "ask everybody"
     ask Meg about beat 6    all that she did, saw and heard just then
     quit                    leave them to it

@@ -1,8 +1,9 @@
 // Wording that the tale, the testimony and the findings share.
 import ./crew { Egg }
 import ./inquiry { MixUp }
+import ./kitchen { Signal }
 import ./mind { Wait }
-import ./orders { Cue, beats }
+import ./orders { Cue, Doing, beats }
 import ./prose
 
 pub fn names(eggs: [Egg]) -> Text { prose.listed(eggs.map(egg => Text(egg.title))) }
@@ -48,4 +49,18 @@ pub fn truth(mix_up: MixUp) -> Text {
   var sources = mix_up.signalers.map(egg => Text(egg.title))
   if mix_up.was_mimic { sources.push(mix_up.signal.mimic) }
   prose.listed(sources)
+}
+
+pub table past_tense(signal: Signal) -> Str {
+  :whistle => "whistled"
+  :knock   => "knocked"
+  :hum     => "hummed"
+}
+
+pub fn in_the_past(doing: Doing) -> Text {
+  match doing {
+    :signals(signal) => past_tense(signal)
+    :holds(prop) => "was holding the {prop.name}"
+    else => doing.verb_phrase("was", "")
+  }
 }

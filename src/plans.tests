@@ -1,4 +1,4 @@
-// Plans that several modules' tests use.
+// Plans and helpers that several modules' tests use.
 import ./briefing { written_plan }
 import ./crew { Egg }
 import ./drill { Drill }
@@ -9,6 +9,9 @@ import ./plan { Plan }
 pub fn rehearse(lines: Str, evening: Evening = :ordinary) -> Drill {
   Drill.run(written_plan(lines), evening, :rehearsal)
 }
+
+// Undoes the wrapping of lines.
+pub fn flat(text: Str) -> Text { text.words().list().join(" ") }
 
 // Dippy stays in the carton, where he sees who whistles and the counter sees him pass it on.
 pub const winning_orders = """

@@ -9,9 +9,10 @@ fn wrap(text: Str, width: Int) -> List<Text> {
 
 pub fn paragraph(text: Str) -> Text { wrap(text, line_width).join("\n") }
 
-// Returns a paragraph with a number in its margin.
-pub fn numbered(number: Int, text: Str) -> Text {
-  margin = "{"{number}".pad_start(3)}  "
+pub fn numbered(number: Int, text: Str) -> Text { with_margin("{"{number}".pad_start(3)}  ", text) }
+pub fn bulleted(text: Str) -> Text { with_margin("  - ", text) }
+
+fn with_margin(margin: Str, text: Str) -> Text {
   margin + wrap(text, line_width - margin.size).join("\n" + " ".repeat(margin.size))
 }
 

@@ -2,8 +2,7 @@ import ./briefing { written_plan }
 import ./evening { Evening }
 import ./plans { Sketches, rehearse, sketched }
 
-// Undoes the wrapping of lines.
-fn flat(lines: [Text]) -> Text { lines.join(" ").words().list().join(" ") }
+fn flat(lines: [Text]) -> Text { plans.flat(lines.join(" ")) }
 
 test "a mistaken whistle is told, and the tale stops when the eggs do" {
   drill = rehearse("""

@@ -3,8 +3,8 @@ import ./crew { Egg }
 import ./drill { Drill }
 import ./kitchen { Signal }
 import ./mind { Decision, Evidence, Turn }
-import ./orders { Doing, beats }
-import ./phrases
+import ./orders { beats }
+import ./phrases { in_the_past, past_tense }
 import ./prose
 import ./scene { Mishap }
 import ./senses { Sighting, View, is_true_view, look }
@@ -136,12 +136,6 @@ table misadventure(mishap: Mishap) -> Str {
   :caught   => "got caught by the cat"
 }
 
-table past_tense(signal: Signal) -> Str {
-  :whistle => "whistled"
-  :knock   => "knocked"
-  :hum     => "hummed"
-}
-
 // Returns none where the deed or the wait already says it all.
 fn Statement.reason(self, decision: Decision) -> Text? {
   order = "order {decision.order + 1}"
@@ -165,15 +159,7 @@ fn Statement.grounds(self, evidence: Evidence) -> Text {
       "I took the {signal.name}{then} for {egg.title}'s"
     :about(:anybody, :signals(signal)) => "I had heard a {signal.name}{then}"
     :about(:cat, :at(:basket)) => "the cat was asleep{then}"
+    :about(who, :here) => "{who.title()} was with me{then}"
     :about(who, doing) => "{who.title()} {in_the_past(doing)}{then}"
-  }
-}
-
-fn in_the_past(doing: Doing) -> Text {
-  match doing {
-    :signals(signal) => "had {past_tense(signal)}"
-    :holds(prop) => "was holding the {prop.name}"
-    :here => "was with me"
-    else => doing.verb_phrase("was", "")
   }
 }

@@ -1,6 +1,6 @@
 import ./evening { Evening }
 import ./kitchen { Place }
-import ./plans { Sketches, rehearse, sketched }
+import ./plans { Sketches, flat, rehearse, sketched }
 import ./scene { Scene }
 
 const mistaken = """
@@ -36,7 +36,7 @@ test "an egg can be asked about one beat" {
 
 test "an egg says when it noticed a cue that it acted on later" {
   told = story(rehearse("Dippy: knock\nMeg: wait 3 beats. After Dippy knocks, hum"), :meg)
-  expect told.words().list().join(" ").contains("because Dippy had knocked on beat 1. I hummed.")
+  expect flat(told).contains("because Dippy knocked on beat 1. I hummed.")
 }
 
 // Reads a printed story back, as a sentence for each beat that it's said to be true of.

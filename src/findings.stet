@@ -1,0 +1,158 @@
+// The inquiry's report. Unlike a witness, it has the whole record to go on.
+import ./crew { Egg }
+import ./drill { Drill }
+import ./evening { last_beat }
+import ./inquiry { Standoff }
+import ./mind { Wait }
+import ./orders { Cue, Doing, Who }
+import ./phrases { names }
+import ./prose
+import ./scene { Scene }
+import ./senses { look }
+
+pub fn report(drill: Drill) -> Text {
+  sections = [
+    section("Mistaken signals", mistakes(drill)),
+    section("Standoffs", inquiry.standoffs(drill).map(standoff => circle(drill, standoff))),
+    section("Mishaps", Egg.all.filter_map(egg => mishap(drill, egg))),
+    section("Left behind", Egg.all.filter_map(egg => straggler(drill, egg))),
+  ]
+
+  found = sections.filter_map(each => each).join("\n")
+  "THE INQUIRY FINDS\n{if found.is_empty() { "Nobody to blame. It is a little disappointed." } else { found }}"
+}
+
+fn section(title: Str, items: [Text]) -> Text? {
+  if items.is_empty() { return none }
+  "{title}\n{items.map(item => prose.bulleted(item)).join("\n")}"
+}
+
+fn mistakes(drill: Drill) -> List<Text> {
+  var items = List<Text>()
+  for beat in 1..drill.frames.size {
+    for mix_up in Egg.all.flat_map(egg => inquiry.mix_ups(drill, beat, egg)) {
+      items.push_unique(
+        "{mix_up.listener.title} took the {mix_up.signal.name} on beat {mix_up.heard_on} for "
+          + "{phrases.belief(mix_up)}. It was {phrases.truth(mix_up)}, out of sight."
+      )
+    }
+  }
+
+  items
+}
+
+fn circle(drill: Drill, standoff: Standoff) -> Text {
+  waits = standoff.members.map(egg => {
+    wait = drill.frames[standoff.from].turn(egg).wait else panic("an egg in a circle is waiting")
+    was_waiting(drill, standoff.from, egg, wait)
+  })
+
+  "{names(standoff.members)}, {prose.span(standoff.from, standoff.to)}. {waits.join(" ")}"
+}
+
+fn was_waiting(drill: Drill, beat: Size, egg: Egg, wait: Wait) -> Text {
+  turn = drill.frames[beat].turn(egg)
+  awaited = inquiry.awaited(drill, beat, egg)
+  whom = if not wait.cues.any(cue => cue is :about(:anybody, _)) {
+    ""
+  } else if awaited.is_empty() {
+    ", which nobody else was going to do"
+  } else {
+    ", which meant {names(awaited)}"
+  }
+
+  "{egg.title} (order {turn.order + 1}) was {phrases.waiting(wait)}{whom}."
+}
+
+fn mishap(drill: Drill, egg: Egg) -> Text? {
+  frame = try drill.frames.first_where(frame => frame.scene.fresh_mishap(egg) is not none)
+  scene = frame.scene
+  what = match try scene.fresh_mishap(egg) {
+    :fell => "went down while nobody was holding the towel"
+    :collided => "was on the towel at the same time as another egg"
+    :caught => "was caught by the cat {scene.figure(egg).place.phrase()}"
+  }
+
+  turn = frame.turn(egg)
+  doing = if turn.wait is some(wait) {
+    was_waiting(drill, scene.beat, egg, wait)
+  } else if turn.order < drill.plan.part(egg).size {
+    "That was order {turn.order + 1}."
+  } else {
+    "{egg.title} had run out of orders."
+  }
+
+  "On beat {scene.beat}, {egg.title} {what}. {doing}"
+}
+
+// Explains why an egg was still in the kitchen at the end.
+fn straggler(drill: Drill, egg: Egg) -> Text? {
+  scene = drill.last_scene()
+  if not scene.is_in_play(egg) or scene.is_free(egg) { return none }
+  turn = drill.frames[scene.beat].turn(egg)
+  if turn.wait is some(wait) {
+    causes = if wait.is_veto { [] } else { wait.cues.filter_map(cue => cause(drill, egg, cue)) }
+    return ([was_waiting(drill, scene.beat, egg, wait)] + causes).join(" ")
+  }
+
+  lack = if scene.beat == last_beat and turn.deed != :idle { "time" } else { "orders" }
+  "{egg.title} ran out of {lack} {scene.figure(egg).place.phrase()}."
+}
+
+// Says why a cue never came, if there's more to it than that it didn't happen.
+fn cause(drill: Drill, waiter: Egg, cue: Cue) -> Text? {
+  :about(who, doing) = cue else return none
+  event = "{prose.capitalized(who.title())} {phrases.in_the_past(doing)}"
+  last = drill.frames.size - 1
+  for frame in reverse drill.frames[..last] {
+    if look(frame.scene, waiter).suggests(who, doing)
+        and happened(frame.scene, waiter, who, doing) {
+      return "{event} on beat {frame.scene.beat}, when {waiter.title} wasn't ready for it."
+    }
+  }
+
+  if drill.frames[..last].last_where(frame => happened(frame.scene, waiter, who, doing))
+      is some(frame) {
+    sense = if doing is :signals(_) { "hear" } else { "see" }
+    return "{event} on beat {frame.scene.beat}, but {waiter.title} was too far off to {sense} it."
+  }
+
+  if who is :egg(egg) and not drill.last_scene().is_in_play(egg) {
+    return "{egg.title} was out of the running."
+  }
+
+  none
+}
+
+// Whether a signal was really given, a prop held or a place reached, whoever noticed.
+fn happened(scene: Scene, waiter: Egg, who: Who, doing: Doing) -> Bool {
+  if who == :cat { return doing == :at(scene.cat) }
+  Egg.all.any(egg => {
+    figure = scene.figure(egg)
+    (who == :egg(egg) or (who == :anybody and egg != waiter))
+      and scene.is_present(egg)
+      and match doing {
+        :signals(signal) => figure.deed == :signal(signal)
+        :holds(prop) => figure.deed == :hold(prop)
+        :at(place) => figure.place == place
+        else => false
+      }
+  })
+}
+
+// Returns where everybody was at the end of one beat, and whom they were waiting for.
+pub fn reconstruction(drill: Drill, beat: Size) -> Text {
+  scene = drill.frames[beat].scene
+  eggs = Egg.all.map(egg => {
+    figure = scene.figure(egg)
+    if not scene.is_present(egg) { return "{egg.title} was out of the running." }
+    holding = if figure.deed is :hold(prop) { ", holding the {prop.name}" } else { "" }
+    position = "{figure.place.phrase()}{holding}"
+    wait = drill.frames[beat].turn(egg).wait else return "{egg.title} was {position}."
+    "{prose.capitalized(position)}, {was_waiting(drill, beat, egg, wait)}"
+  })
+
+  circles = inquiry.circles_on(drill, beat).map(members => "In a standoff: {names(members)}.")
+  items = eggs + ["The cat was {scene.cat.phrase()}."] + circles
+  "THE INQUIRY RECONSTRUCTS BEAT {beat}\n{items.map(item => prose.bulleted(item)).join("\n")}"
+}

@@ -1,0 +1,81 @@
+import ./evening { Evening }
+import ./pages
+import ./plans { Sketches, flat, rehearse, sketched, winning_orders }
+
+test "the report on the napkin's plan" {
+  expect report(rehearse(pages.napkin)) == """
+    THE INQUIRY FINDS
+    Mistaken signals
+      - Dippy took the whistle on beat 5 for Florence's. It was the kettle, out of
+        sight.
+    Standoffs
+      - Benedict, Scotch and Meg, from beat 2 to 40. Benedict (order 2) was
+        waiting for Meg to be here. Scotch (order 2) was waiting for Benedict to
+        knock. Meg (order 1) was waiting for Scotch to hold the towel.
+    Mishaps
+      - On beat 6, Dippy went down while nobody was holding the towel. That was
+        order 2.
+    Left behind
+      - Benedict (order 2) was waiting for Meg to be here.
+      - Florence (order 4) was waiting for Pickle to be on the floor.
+      - Scotch (order 2) was waiting for Benedict to knock.
+      - Meg (order 1) was waiting for Scotch to hold the towel.
+      - Pickle (order 2) was waiting for Benedict to be on the floor.
+    """
+}
+
+test "a clean run leaves nobody to blame" {
+  expect report(rehearse(winning_orders)).contains("Nobody to blame.")
+}
+
+test "the report says why a wait never ended" {
+  (lines, finding) = each(
+    (
+      "Dippy: hum\nMeg: wait 3 beats. When Dippy hums, knock",
+      "Dippy hummed on beat 1, when Meg wasn't ready for it.",
+    ),
+    (
+      "Dippy: go to the stove. Wait 5 beats. Hum\nMeg: go to the sink. When Dippy hums, knock",
+      "Dippy hummed on beat 7, but Meg was too far off to hear it.",
+    ),
+    ("Meg: when the cat is asleep, hum", "on beat 29, but Meg was too far off to see it."),
+    ("Dippy: go down\nMeg: when Dippy hums, knock", "Dippy was out of the running."),
+    (
+      "Scotch: after beat 13, escape",
+      "somebody to hold the flap, which nobody else was going to do.",
+    ),
+    ("Meg: hum", "Meg ran out of orders in the carton."),
+    ("Meg: after beat 39, go to the sink", "Meg ran out of time on the counter."),
+  )
+
+  expect flat(report(rehearse(lines))).contains(finding)
+}
+
+test "one beat can be reconstructed" {
+  told = flat(reconstruction(rehearse(pages.napkin), 7))
+  expect told.contains("- In the carton, Meg (order 1) was waiting for Scotch to hold the towel.")
+  expect told.ends_with(
+    "- Dippy was out of the running. - The cat was on the floor. "
+      + "- In a standoff: Benedict, Scotch and Meg."
+  )
+}
+
+test "the report names every circle, and accounts for every egg that didn't get out" (
+  sketches: Sketches,
+  evening: Evening,
+) {
+  drill = Drill.run(sketched(sketches), evening, :rehearsal)
+  told = flat(report(drill))
+  for beat in 1..drill.frames.size {
+    for members in inquiry.circles_on(drill, beat) {
+      expect told.contains("- {names(members)}, from beat")
+        or told.contains("- {names(members)}, on")
+      expect flat(reconstruction(drill, beat)).contains("In a standoff: {names(members)}.")
+    }
+  }
+
+  for egg in Egg.all {
+    entries = [mishap(drill, egg), straggler(drill, egg)].count(entry => entry is not none)
+    expect entries == if drill.last_scene().is_free(egg) { 0 } else { 1 }
+  }
+}
