@@ -1,4 +1,5 @@
 // One sitting of the game: takes each line that the player types, and returns the reply.
+import random
 import ./briefing { Refusal }
 import ./crew { Egg }
 import ./drill { Drill }
@@ -12,6 +13,7 @@ import ./tale
 import ./testimony
 
 pub type Game {
+  luck: random.Rng,  // Decides only what kind of evening the real night is.
   plan: Plan = Plan.new(),
   earlier_plan: Plan? = none,    // What "undo" goes back to.
   evening: Evening = :ordinary,  // What "drill" rehearses next.
@@ -20,7 +22,7 @@ pub type Game {
   pub readonly has_quit: Bool = false,
 }
 
-pub fn Game.new() -> Game { Game {} }
+pub fn Game.new(seed: u64) -> Game { Game { luck: random.new(seed) } }
 
 pub fn Game.reply(edit self, line: Str) -> Text {
   words = briefing.words_of(line)
@@ -39,6 +41,15 @@ fn Game.obey(edit self, words: [Str]) -> Text {
     ["crew"] => pages.crew()
     ["orders" | "plan"] => @listing(Egg.all)
     ["orders" | "plan", name] => @listing(briefing.eggs_named(name))
+    ["night"] => @escape()
+    ["again"] => {
+      if not @is_over() {
+        fail Refusal { reply: "These six haven't had their \"night\" yet." }
+      }
+
+      @last_drill = none
+      pages.fresh_carton
+    }
     ["napkin"] => {
       @adopt(briefing.written_plan(pages.napkin))
       "{pages.napkin_preface}\n\n{@listing(Egg.all)}"
@@ -71,7 +82,12 @@ fn Game.obey(edit self, words: [Str]) -> Text {
   }
 }
 
+fn Game.is_over(self) -> Bool { @last_drill is some(drill) and drill.occasion == :real_night }
+
 fn Game.adopt(edit self, take plan: Plan) {
+  claim if fails { identical(self, old self) }
+
+  if @is_over() { fail Refusal { reply: pages.too_late } }
   if plan != @plan { @cleared.clear() }
   @earlier_plan = replace(edit @plan, plan)
 }
@@ -83,10 +99,15 @@ fn evening_named(name: Str) -> Evening {
     else fail Refusal { reply: "An evening can be ordinary, chilly or restless." }
 }
 
+fn Game.check_ready(self) {
+  if @is_over() { fail Refusal { reply: pages.too_late } }
+  if @plan.is_empty() { fail Refusal { reply: pages.no_orders } }
+}
+
 fn Game.rehearse(edit self, evening: Evening) -> Text {
   claim if fails { identical(self, old self) }
 
-  if @plan.is_empty() { fail Refusal { reply: pages.no_orders } }
+  @check_ready()
   drill = Drill.run(@plan, evening, :rehearsal)
   if drill.is_clean() { @cleared.push_unique(evening) }
   untried = Evening.all.filter(each => not @cleared.has(each))
@@ -106,6 +127,17 @@ fn Game.rehearse(edit self, evening: Evening) -> Text {
   told
 }
 
+fn Game.escape(edit self) -> Text {
+  claim if fails { identical(self, old self) }
+
+  @check_ready()
+  drill = Drill.run(@plan, Evening.all[@luck.below(Evening.all.size)], :real_night)
+  free = Egg.all.count(egg => drill.last_scene().is_free(egg))
+  told = "{tale.whole(drill, pages.epilogue(free))}\n\n{pages.afterward}"
+  @last_drill = drill
+  told
+}
+
 fn Game.drill_on_record(self) -> read Drill {
   @last_drill else fail Refusal { reply: "Nothing has gone wrong yet. Hold a \"drill\" first." }
 }
@@ -113,9 +145,18 @@ fn Game.drill_on_record(self) -> read Drill {
 fn Game.question(self, name: Str, beat_word: Str?) -> Text {
   drill = @drill_on_record()
   eggs = briefing.eggs_named(name)
-  word = beat_word else return eggs.map(egg => testimony.story(drill, egg)).join("\n\n")
-  beat = beat_named(drill, word)
-  eggs.map(egg => testimony.close_up(drill, egg, beat)).join("\n")
+  beat = beat_word.map(word => beat_named(drill, word))
+  answers = eggs.map(egg => {
+    if drill.last_scene().figure(egg).fate is :lost(_, _) {
+      "{egg.title} is no longer in a position to help the inquiry."
+    } else if beat is some(number) {
+      testimony.close_up(drill, egg, number)
+    } else {
+      testimony.story(drill, egg)
+    }
+  })
+
+  answers.join("\n\n")
 }
 
 fn beat_named(drill: Drill, word: Str) -> Size {

@@ -1,8 +1,8 @@
 import ./plans { flat, winning_orders }
 
 // Types the lines into a new game, and returns the reply to the last.
-fn last_reply(lines: [Str]) -> Text {
-  var game = Game.new(), reply = ""
+fn last_reply(lines: [Str], seed: u64 = 0) -> Text {
+  var game = Game.new(seed), reply = ""
   for line in lines { reply = game.reply(line) }
   reply
 }
@@ -88,4 +88,58 @@ test "an inquiry needs a drill" {
   expect last_reply(["napkin", "drill", "inquiry"]).starts_with("THE INQUIRY FINDS")
   expect last_reply(["napkin", "drill", "inquiry into beat 40"]).contains("BEAT 40")
   expect last_reply(["napkin", "drill", "inquiry 41"]).starts_with("The drill lasted 40 beats")
+}
+
+test "a plan that works in every rehearsal works on the night" (seed: u64) {
+  told = last_reply(winning_orders.lines() + ["night"], seed)
+  expect told.contains("In the garden: Benedict, Florence, Scotch, Meg, Pickle and Dippy.")
+  expect flat(told).contains("has toast.")
+}
+
+test "the night can fall on any kind of evening" {
+  var headings = Set<Text>()
+  for seed in 0..20 {
+    headings.add(last_reply(["Meg: hum", "night"], u64(seed)).lines()[0])
+  }
+
+  expect headings.size == 3
+}
+
+test "after the night there are only questions, until the player starts again" {
+  night = ["Meg: go down", "night"]
+  expect last_reply(night).contains("Lost: Meg (fell).")
+  expect last_reply(night + ["ask Meg"]) == "Meg is no longer in a position to help the inquiry."
+  expect last_reply(night + ["inquiry"]).contains("On beat 2, Meg went down")
+  expect last_reply(night + [each("drill", "night", "Meg: hum", "undo", "napkin")])
+    == pages.too_late
+  expect last_reply(night + ["again", "drill"]).contains("Benched: Meg (fell).")
+  expect last_reply(["again"]).starts_with("These six haven't")
+}
+
+test "the napkin's plan can be mended" {
+  told = last_reply([
+    "napkin",
+    "amend Meg 1: go to the counter",
+    "amend Dippy 1: when Florence whistles, go to the counter",
+    "amend Dippy 2: hold the flap until Meg holds the flap",
+    "Meg: hold the flap until everybody is in the garden",
+    "drill",
+    "drill",
+    "drill",
+  ])
+  expect told.contains("every kind of evening")
+}
+
+const commands: List<Text> = [
+  "napkin", "drill", "drill restless", "night", "again", "undo", "inquiry", "inquiry 3", "ask all",
+  "ask all 1", "strike all", "strike Meg 1", "Meg: go down", "all: hum", "orders", "help",
+  "help orders", "map", "crew",
+]
+
+test "any run of commands is answered in lines that fit a terminal" (picks: [u8; 8], seed: u64) {
+  var game = Game.new(seed)
+  for pick in picks {
+    reply = game.reply(commands[Int(pick) % commands.size])
+    expect not reply.is_empty() and reply.lines().all(line => line.size <= 80)
+  }
 }

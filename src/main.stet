@@ -6,12 +6,14 @@ import ./game { Game }
 import ./pages
 
 // Brief six eggs on their escape, rehearse it, and find out who was waiting for whom.
-data Options {}
+data Options {
+  seed: u64?,  // fix the draw of the real night's evening
+}
 
 Options is cli.Cli
 
-fn play() {
-  var game = Game.new()
+fn play(seed: u64) {
+  var game = Game.new(seed)
   has_prompt = Terminal.is_terminal(:input)
   io.write_stdout("{pages.opening}\n\n")
   while not game.has_quit {
@@ -23,7 +25,7 @@ fn play() {
 }
 
 fn main() -> u8 {
-  _ = cli.read<Options>("eggs") catch e { return cli.report(e) }
-  play() catch e { return io.report(1, "eggs: {e}") }
+  options = cli.read<Options>("eggs") catch e { return cli.report(e) }
+  play(options.seed else u64(Random.below(1 << 32))) catch e { return io.report(1, "eggs: {e}") }
   0
 }

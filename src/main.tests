@@ -15,3 +15,13 @@ test "stops at the end of the input, and refuses an unknown option" with scenari
     expect run_command("--poach").exit_code == 2
   })
 }
+
+test "a seed fixes the real night" with scenarios {
+  scenarios.run(main, autostart: false, () => {
+    seed = each(0..4)
+    var game = Game.new(u64(seed))
+    _ = game.reply("napkin")
+    expect run_command("--seed {seed}", input: "napkin\nnight\n").stdout
+      .contains(game.reply("night"))
+  })
+}

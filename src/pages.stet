@@ -29,6 +29,8 @@ pub const help = """
     inquiry into beat 6     where everybody stood just then
     ask Meg                 hear her testimony. Also "ask everybody"
     ask Meg about beat 6    all that she did, saw and heard just then
+    night                   do it for real, on whatever evening comes
+    again                   after the night, start over with the same orders
     quit                    leave them to it
   """
 
@@ -60,6 +62,36 @@ pub const orders_help = """
   """
 
 pub const no_orders = "Nobody has any orders yet. Try \"Meg: go to the counter\", or \"napkin\"."
+
+pub const too_late = "The night has been and gone. Say \"again\" for a fresh carton."
+
+pub const afterward = "THE END. There is still time for an \"inquiry\", or to try \"again\"."
+
+pub const fresh_carton = """
+  Next week there is a new carton. The six inside look strangely familiar, and
+  somebody has left the old orders under the lid.
+  """
+
+// `free` is the number of eggs that reached the garden.
+pub fn epilogue(free: Int) -> Text {
+  text = match free {
+    6 => """
+      Six eggs roll down the path in the moonlight, and not one looks back. In the morning the cook
+      opens the carton, stands there for some time, and has toast.
+      """
+    5 => """
+      Five eggs wait by the gate a good deal longer than is wise. Then they go. They never work
+      together again.
+      """
+    0 => "Morning comes, and the calendar turns out to have been right."
+    else => """
+      Somebody made it, and will tell the story for years, a little differently each time. About
+      breakfast, the less said the better.
+      """
+  }
+
+  text.replace("\n", " ")
+}
 
 pub const napkin_preface = "Benedict unfolds the napkin. \"It's foolproof,\" he says."
 
