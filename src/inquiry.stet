@@ -5,6 +5,7 @@ import ./drill { Drill }
 import ./kitchen { Signal }
 import ./mind { Evidence, Wait }
 import ./orders { Action, Cue, Doing, Who }
+import ./scene { Scene }
 import ./senses { hears_egg, hears_mimic, look }
 
 // Returns the eggs that `waiter` was waiting for on this beat.
@@ -27,8 +28,8 @@ pub fn awaited(drill: Drill, beat: Size, waiter: Egg) -> List<Egg> {
   }))
 }
 
-// Returns the eggs that "somebody" stands for: those that still have an order to do it. If any of
-// them isn't held up by other eggs, it's only those, since they may yet come and end the wait.
+// Returns the eggs that "somebody" stands for: those that still have an order to do it. But if an
+// egg that's held up by nobody goes on to do it, the wait was for that egg, and is no standoff.
 fn hopes(drill: Drill, beat: Size, waiter: Egg, doing: Doing) -> List<Egg> {
   frame = drill.frames[beat]
   able = waiter.others().filter(egg => {
@@ -37,8 +38,18 @@ fn hopes(drill: Drill, beat: Size, waiter: Egg, doing: Doing) -> List<Egg> {
         .any(order => may_lead_to(order.action, doing))
   })
 
-  unhindered = able.filter(egg => not is_held_up(frame.turn(egg).wait))
-  if unhindered.is_empty() { able } else { unhindered }
+  rescuers = able.filter(egg => {
+    not is_held_up(frame.turn(egg).wait)
+      and drill.frames[beat..].any(later => obliges(later.scene, egg, waiter, doing))
+  })
+
+  if rescuers.is_empty() { able } else { rescuers }
+}
+
+// Whether the egg is really doing it, where the waiter can notice.
+fn obliges(scene: Scene, egg: Egg, waiter: Egg, doing: Doing) -> Bool {
+  if doing is :signals(signal) and scene.figure(egg).deed != :signal(signal) { return false }
+  look(scene, waiter).suggests(:egg(egg), doing)
 }
 
 fn may_lead_to(action: Action, doing: Doing) -> Bool {
@@ -55,6 +66,8 @@ fn is_held_up(wait: Wait?) -> Bool {
 
 pub fn circles_on(drill: Drill, beat: Size) -> List<List<Egg>> {
   require beat < drill.frames.size
+
+  claim result == circles(waits_on(drill, beat))
 
   circles(waits_on(drill, beat))
 }

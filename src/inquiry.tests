@@ -29,6 +29,10 @@ test "waiting for somebody is waiting for whoever has the order" {
 
   rescued = rehearse("{stuck}\nPickle: wait 3 beats, then hum")
   expect standoffs(rescued).is_empty() and awaited(rescued, 2, :meg) == [:pickle]
+
+  // Pickle can't see the basket, so his help never comes.
+  abandoned = rehearse("{stuck}\nPickle: when the cat is asleep, hum")
+  expect standoffs(abandoned) == standoffs(rehearse(stuck))
 }
 
 test "waiting for everybody is waiting for those who are missing" {
