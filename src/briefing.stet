@@ -55,6 +55,7 @@ pub fn amend(take plan: Plan, words: [Str]) -> Amended? {
     ["amend" | "insert" | "strike", ..] => fail Refusal {
       reply: "Name an egg and an order's number, as in \"{words[0]} Meg 2\".",
     }
+    ["tell", ..] => add_orders(plan, words[1..])
     else => add_orders(plan, words)
   }
 }

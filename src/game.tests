@@ -15,6 +15,7 @@ test "orders are added, and read back as they were understood" {
       3  go to the garden.
     """
   expect last_reply(["Meg, Dippy and Meg: hum"]) == "Meg:\n  1  hum.\nDippy:\n  1  hum."
+  expect last_reply(["tell Meg to hum"]) == "Meg:\n  1  hum."
   expect last_reply(["everybody: hum", "orders Pickle"]) == "Pickle:\n  1  hum."
 }
 

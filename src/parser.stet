@@ -10,7 +10,7 @@ pub data Puzzled { reply: Text }
 pub fn parse(sentences: Str) -> List<Order> {
   var words = Words { items: split_words(sentences) }, parsed = List<Order>()
   loop {
-    while words.eat(". then and") {}
+    while words.eat(". then and to") {}
     if words.is_done() { break }
     parsed.push(words.order())
   }
@@ -56,6 +56,14 @@ fn Words.eat_phrase(edit self, phrase: Str) -> Bool {
 fn Words.skip(edit self, choices: Str) { _ = @eat(choices) }
 
 fn Words.puzzled(self, wanted: Str) -> Puzzled {
+  if @peek() == "if" {
+    return Puzzled { reply: "No \"if\", please. Is it \"when\" or \"unless\"?" }
+  }
+
+  if @peek() == "or" {
+    return Puzzled { reply: "No \"or\", please. An egg likes to be sure." }
+  }
+
   found = if @peek() == "." { "you stopped" } else { "you said \"{@peek()}\"" }
   Puzzled { reply: "I was expecting {wanted}, and {found}." }
 }

@@ -48,6 +48,7 @@ test "an egg says what it didn't follow" {
   expect understood("hum, when Meg hums, knock")
     == "I was expecting \"then\" or the end of the order, and you said \"knock\"."
   expect understood("hum when Meg hums or Dippy hums").starts_with("No \"or\"")
+  expect understood("if Meg hums, hum").starts_with("No \"if\"")
   expect understood("hum unless Meg hums unless Dippy hums").starts_with("That's two clauses")
   expect understood("hold the towel").starts_with("Until when?")
   expect understood("hum when the cat whistles") == "The cat is not in on the job."

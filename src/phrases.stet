@@ -15,9 +15,7 @@ pub fn subject(eggs: [Egg], singular: Str, plural: Str) -> Text {
 
 // Returns a phrase such as "waiting for Meg and Dippy to be on the floor".
 pub fn waiting(wait: Wait) -> Text {
-  if wait.is_veto {
-    return "holding back until it's no longer so that {orders.all_of(wait.cues)}"
-  }
+  if wait.is_veto { return "held back by \"unless {orders.all_of(wait.cues)}\"" }
 
   var subjects = Map<Text, List<Text>>()
   for cue in wait.cues {

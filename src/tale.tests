@@ -30,6 +30,18 @@ test "a standoff is told when it forms, and when it breaks" {
   expect told.contains("The standoff is over for Meg and Dippy.")
 }
 
+test "an order that's skipped, held back or impossible is told once" {
+  told = flat(tell(rehearse("""
+    Meg: hum unless Dippy is here. When Dippy is here, knock, unless Pickle is here
+    Pickle: when Meg knocks, go to the sink
+    Scotch: jump down. Go to the sink
+    """)))
+  expect told.count("Meg thinks better of order 1.") == 1
+  expect told.count("Meg has the cue for order 2, but holds back.") == 1
+  expect told.contains("Meg is held back by \"unless Pickle is here\".")
+  expect told.count("So much for order 2.") == 1
+}
+
 test "every ring of eggs is told with all of its members" {
   size = each(1..=6)
   stride = each(1, size - 1)  // Each egg waits for the next, or each for the one before.
