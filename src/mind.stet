@@ -167,7 +167,7 @@ fn Mind.move_on(edit self, beat: Int) {
 }
 
 // A clause's cues, sorted into those that the egg has noticed and those that it hasn't.
-type Assessment { found: List<Evidence> = [], missing: List<Cue> = [] }
+type Assessment { found: List<Evidence>, missing: List<Cue> }
 
 // A clause that the order doesn't have is never met.
 fn Assessment.is_met(self) -> Bool { @missing.is_empty() and not @found.is_empty() }
@@ -176,16 +176,16 @@ fn Mind.assess(self, cues: [Cue], view: View) -> Assessment { @search(cues, view
 fn Mind.recall(self, cues: [Cue], view: View) -> Assessment { @search(cues, view.viewer, @memory) }
 
 fn Mind.search(self, cues: [Cue], viewer: Egg, views: [View]) -> Assessment {
-  var assessment = Assessment {}
+  var found = List<Evidence>(), missing = Set<Cue>()
   for cue in cues.flat_map(cue => one_by_one(cue, viewer)) {
     if views.last_where(view => @notices(cue, view)) is some(view) {
-      assessment.found.push(Evidence { cue, beat: view.beat })
+      found.push(Evidence { cue, beat: view.beat })
     } else {
-      assessment.missing.push_unique(cue)
+      missing.add(cue)
     }
   }
 
-  assessment
+  Assessment { found, missing: missing.keys() }
 }
 
 // Puts names in place of "you" and "everybody", so that a wait says who is still missing.

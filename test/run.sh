@@ -6,7 +6,40 @@ expect_text() {
   grep -qF -- "$1" out || { echo "expected '$1', but got:"; tail -n 40 out; exit 1; }
 }
 
+# Bytes that aren't text, and a last line with no ending.
 printf 'map\n\377\376\ncrew' | "$PROGRAM" > out
 expect_text 'basket ---- bowl'
 expect_text 'Six blank faces.'
 expect_text 'Hard-boiled.'
+
+# A whole game, from the napkin to the garden.
+"$PROGRAM" > out <<'END'
+napkin
+drill
+inquiry
+ask Dippy
+amend Meg 1: go to the counter
+amend Dippy 1: when Florence whistles, go to the counter
+amend Dippy 2: hold the flap until Meg holds the flap
+Meg: hold the flap until everybody is in the garden
+drill
+drill
+drill
+night
+END
+expect_text 'STANDOFF: Benedict, Scotch and Meg.'
+expect_text 'Dippy took the whistle on beat 5 for Florence'
+expect_text 'I heard a whistle from out of sight.'
+expect_text 'every kind of evening'
+expect_text 'Six eggs roll down the path'
+
+# Nothing limits the number of orders or cues, so try far more than anybody would type.
+awk 'BEGIN {
+  printf "everybody: "
+  for (i = 1; i <= 10000; i++) printf "hum unless Meg is here. "
+  printf "wait until "
+  for (i = 1; i <= 10000; i++) printf "beat %d and ", i
+  print "Meg knocks\ndrill\ninquiry\nask everybody"
+}' | timeout 50 "$PROGRAM" > out
+expect_text 'STANDOFF: Meg.'
+expect_text 'Did I do it right?'
