@@ -1,5 +1,5 @@
 // Establishes the facts of a drill: who was waiting for whom, and who mistook which sound.
-import ./circles { Links, circles }
+import ./circles { Links, circles, every_circle_is_found, is_circle }
 import ./crew { Egg }
 import ./drill { Drill }
 import ./kitchen { Signal }
@@ -67,8 +67,6 @@ fn is_held_up(wait: Wait?) -> Bool {
 pub fn circles_on(drill: Drill, beat: Size) -> List<List<Egg>> {
   require beat < drill.frames.size
 
-  claim result == circles(waits_on(drill, beat))
-
   circles(waits_on(drill, beat))
 }
 
@@ -108,6 +106,25 @@ pub fn standoffs(drill: Drill) -> List<Standoff> {
   }
 
   found
+}
+
+// If some eggs wait in a circle on a beat, one of that beat's standoffs names them all.
+pub proof fn every_circle_is_reported(drill: Drill, beat: Size, circle: [Egg]) {
+  require beat < drill.frames.size
+  require standoffs(drill) returns _, circles_on(drill, beat) returns _
+  require waits_on(drill, beat) returns _
+  require is_circle(waits_on(drill, beat), circle)
+
+  claim any standoff in standoffs(drill) {
+    standoff.from <= beat <= standoff.to and every egg in circle { standoff.members.has(egg) }
+  }
+
+  every_circle_is_found(waits_on(drill, beat), circle)
+  prove any members in circles_on(drill, beat) {
+    every egg in circle { members.has(egg) }
+  }
+
+  prove every members in circles_on(drill, beat) { reports(standoffs(drill), members, beat) }
 }
 
 fn record(edit found: List<Standoff>, standing: [List<Egg>], beat: Size) {
