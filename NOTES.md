@@ -13,3 +13,26 @@
 4. No egg is lost in a rehearsal.
 5. An egg takes an order as I said it, or tells me why it can't, and then the plan is unchanged.
 6. The escape can be made, and a plan that works in every rehearsal works on the real night.
+
+## Other rules
+- An egg acts on what it saw and heard on the beat before. So it answers a signal one beat later, and
+  falls if the towel is let go on the very beat that it steps off.
+- An order that's skipped, or is already done, takes no time. The next one may use the same cue.
+- The signal that starts an order doesn't also stop it, as in "when Meg hums, knock until Meg hums".
+- `unless` is looked at only as an order begins. Its cues, like any joined by "and", must all be so.
+- "3 beats have passed" counts from when the order came up. In `until`, it counts from when the order
+  began, or from when the egg reached what it's to hold.
+- An egg that's told to hold something goes there first. One that's told to go back up skips the order.
+- `hold` and `wait` are refused without an `until` or a `for`. Commas in an order mean nothing.
+- An egg in front of a shut flap is waiting for somebody to hold it.
+- A wait for "somebody" is a wait for each egg that still has an order to do it. But if one that's
+  held up by nobody goes on to do it, the wait was for that egg.
+- Circles that share an egg are reported as one standoff. An egg that waits for itself is a circle too.
+- Two eggs on the towel at once both come to grief, unless one is Scotch, who is unhurt.
+- The cat catches an egg that shares its place or meets it head on, even in its sleep. It ignores signals.
+- An egg is still seen on the beat of its mishap, so others may follow it down. Then it's gone.
+- A drill ends after beat 40, or once no egg is in play indoors, or every egg has run out of orders.
+- `drill` repeats an evening until the plan works on it, and then takes the next. Changing the plan
+  clears that tally. `undo` goes back one change, and a second `undo` restores it.
+- Questions are about the last drill, whatever has been amended since. A lost egg can't be questioned.
+- After the real night, the orders can't be changed or rehearsed until `again`. Nothing is saved.

@@ -7,7 +7,7 @@ pub const last_beat = 40
 // Beat 0 is the moment before anybody moves.
 pub type Beat = Int where 0 <= it <= last_beat
 
-// The naps are timed so that counting beats won't get the crew out on all three.
+// No beat falls in all three naps, so a plan does better to watch the cat than to count beats.
 pub table Evening | title: Str {
   ordinary        | "an ordinary evening"
   chilly          | "a chilly evening"
