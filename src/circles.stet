@@ -132,6 +132,8 @@ pub proof fn every_circle_is_found(waits: Links, circle: [Egg]) {
 
   last = circle.size - 1
   chain_leads(waits, circle, 0, last)
+
+  // The circle leads from its first egg to each of the others, and on back to the first.
   prove every at in 1..last {
     leads(waits, circle[0], circle[at], crew_size)
       and leads(waits, circle[at], circle[0], crew_size)

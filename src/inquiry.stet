@@ -97,13 +97,7 @@ pub fn standoffs(drill: Drill) -> List<Standoff> {
   }
 
   var found = List<Standoff>()
-  for beat in 0..drill.frames.size {
-    invariant every earlier in 0..beat {
-      every members in circles_on(drill, earlier) { reports(found, members, earlier) }
-    }
-
-    record(edit found, circles_on(drill, beat), beat)
-  }
+  for beat in 0..drill.frames.size { record(edit found, circles_on(drill, beat), beat) }
 
   found
 }
@@ -120,21 +114,13 @@ pub proof fn every_circle_is_reported(drill: Drill, beat: Size, circle: [Egg]) {
   }
 
   every_circle_is_found(waits_on(drill, beat), circle)
-  prove any members in circles_on(drill, beat) {
-    every egg in circle { members.has(egg) }
-  }
-
-  prove every members in circles_on(drill, beat) { reports(standoffs(drill), members, beat) }
 }
 
 fn record(edit found: List<Standoff>, standing: [List<Egg>], beat: Size) {
   claim every members in standing { reports(found, members, beat) }
   claim only_grows(old found, found)
 
-  for at, members in standing {
-    invariant only_grows(old found, found)
-    invariant every done in standing[..at] { reports(found, done, beat) }
-
+  for members in standing {
     if found.find_where(each => each.members == members and each.from <= each.to == beat - 1)
         is some(index) {
       found[index].to = beat

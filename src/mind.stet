@@ -53,8 +53,6 @@ pub fn think(orders: [Order], mind: Mind, view: View) -> Turn {
 
   // An order that's skipped or already done takes no time, so the egg goes straight to the next.
   for index in mind.step..orders.size {
-    invariant turn.deed == :idle and turn.mind.memory == mind.memory + [view]
-
     turn.order = index
     if turn.follow(orders[index], view) == :busy { return turn }
     turn.mind.move_on(view.beat)

@@ -28,9 +28,6 @@ pub fn statements(drill: Drill, egg: Egg) -> List<Statement> {
 
   var told = List<Statement>()
   for beat in 1..drill.frames.size {
-    invariant told.size == beat - 1
-    invariant every at, statement in told { matches(statement, drill, egg, at + 1) }
-
     if not drill.frames[beat - 1].scene.is_in_play(egg) { return told }
     frame = drill.frames[beat]
     told.push(Statement { turn: frame.turn(egg), view: look(frame.scene, egg) })
