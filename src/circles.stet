@@ -1,14 +1,11 @@
 // Finds the circles among eggs that are waiting for each other.
-import arrays
-import ./crew { Egg, crew_size }
+import ./crew { Egg, crew_size, per_egg }
 
 // For each pair of eggs, whether the first is waiting for the second.
 pub type Links { rows: [[Bool; crew_size]; crew_size] }
 
 pub fn Links.new(is_linked: fn(Egg, Egg) -> Bool) -> Links {
-  Links {
-    rows: arrays.filled_by(from => arrays.filled_by(to => is_linked(Egg.all[from], Egg.all[to]))),
-  }
+  Links { rows: per_egg(from => per_egg(to => is_linked(from, to))) }
 }
 
 pub fn Links.has(self, from: Egg, to: Egg) -> Bool { @rows[Int(from)][Int(to)] }

@@ -11,8 +11,13 @@ pub table Egg | title: Str | about: Str {
 
 pub const crew_size = 6
 
+// Returns a value for each egg, to be looked up by `Int(egg)`.
+pub fn per_egg<T>(value: fn(Egg) -> T) -> [T; crew_size] {
+  [value(:benedict), value(:florence), value(:scotch), value(:meg), value(:pickle), value(:dippy)]
+}
+
 // Returns the rest of the crew.
 pub fn Egg.others(self) -> List<Egg> { Egg.all.filter(egg => egg != self) }
 
-expect Egg.all.size == crew_size
+expect per_egg(egg => egg)[..] == Egg.all[..]
 expect Egg.meg.others() == [:benedict, :florence, :scotch, :pickle, :dippy]

@@ -1,6 +1,5 @@
 // Runs the plan from the first beat to the last, and keeps the record that the inquiry reads.
-import arrays
-import ./crew { Egg, crew_size }
+import ./crew { Egg, crew_size, per_egg }
 import ./evening { Evening, last_beat }
 import ./mind { Turn, think }
 import ./plan { Plan }
@@ -67,8 +66,8 @@ fn Frame.next(self, plan: Plan, evening: Evening, occasion: Occasion) -> Frame {
   claim follows(plan, self, result) and result.scene.beat == @scene.beat + 1
   claim if occasion == :rehearsal and nobody_is_lost(@scene) { nobody_is_lost(result.scene) }
 
-  turns: [Turn; crew_size] = arrays.filled_by(at => @next_turn(plan, Egg.all[at]))
-  Frame { turns, scene: @scene.advance(arrays.map(turns, turn => turn.deed), evening, occasion) }
+  turns = per_egg(egg => @next_turn(plan, egg))
+  Frame { turns, scene: @scene.advance(per_egg(egg => turns[Int(egg)].deed), evening, occasion) }
 }
 
 fn Frame.next_turn(self, plan: Plan, egg: Egg) -> Turn {

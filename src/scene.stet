@@ -1,6 +1,5 @@
 // The state of the kitchen at the end of a beat, and how the eggs' deeds change it.
-import arrays
-import ./crew { Egg, crew_size }
+import ./crew { Egg, crew_size, per_egg }
 import ./evening { Beat, Evening, cat_place, last_beat, noise }
 import ./kitchen { Place, Prop, Signal, can_hold, is_through_flap }
 
@@ -68,8 +67,7 @@ pub fn Scene.advance(
     going_down: Egg.all.count(egg => @is_in_play(egg) and @figure(egg).drops(deeds[Int(egg)])),
   }
 
-  figures: [Figure; crew_size] =
-    arrays.filled_by(at => step.apply(Egg.all[at], @figures[at], deeds[at]))
+  figures = per_egg(egg => step.apply(egg, @figure(egg), deeds[Int(egg)]))
   Scene { beat, figures, cat, noise: noise(evening, beat) }
 }
 

@@ -1,6 +1,5 @@
 // What one egg can see and hear of a scene, and which cues that amounts to.
-import arrays
-import ./crew { Egg, crew_size }
+import ./crew { Egg, crew_size, per_egg }
 import ./evening { Beat }
 import ./kitchen { Place, Signal }
 import ./orders { Doing, Who }
@@ -62,14 +61,18 @@ pub fn look(scene: Scene, viewer: Egg) -> View {
     viewer,
     beat: scene.beat,
     place,
-    eggs: arrays.filled_by(at => sight(scene, place, Egg.all[at])),
+    eggs: per_egg(egg => sight(scene, place, egg)),
     cat: if place.sees(scene.cat) { scene.cat } else { none },
     mimic: if scene.noise is some(signal) and place.sees(signal.mimic_place) {
       signal
     } else {
       none
     },
-    unseen_sounds: arrays.filled_by(at => hears_unseen(scene, place, Signal.all[at])),
+    unseen_sounds: [
+      hears_unseen(scene, place, :whistle),
+      hears_unseen(scene, place, :knock),
+      hears_unseen(scene, place, :hum),
+    ],
   }
 }
 
