@@ -19,7 +19,8 @@ pub fn report(drill: Drill) -> Text {
   ]
 
   found = sections.filter_map(each => each).join("\n")
-  "THE INQUIRY FINDS\n{if found.is_empty() { "Nobody to blame. It is a little disappointed." } else { found }}"
+  body = if found.is_empty() { "Nobody to blame. It is a little disappointed." } else { found }
+  "THE INQUIRY FINDS\n{body}"
 }
 
 fn section(title: Str, items: [Text]) -> Text? {

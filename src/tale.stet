@@ -25,7 +25,8 @@ fn heading(drill: Drill) -> Text {
   cat = drill.frames[0].scene.cat.phrase()
   match drill.occasion {
     :rehearsal => "A REHEARSAL, for {drill.evening.title}\n" + prose.paragraph(
-      "There is a cushion under the counter. The cat, played by an oven glove on a string, is {cat}."
+      "There is a cushion under the counter. "
+        + "The cat, played by an oven glove on a string, is {cat}."
     )
     :real_night => "THE REAL NIGHT, and it's {drill.evening.title}\n"
       + "No cushion. No oven glove. The cat is {cat}, playing itself."
@@ -150,7 +151,8 @@ fn Episode.signaling(self, eggs: [Egg], signal: Signal) -> Text {
 
   goes_on = @drill.frames.get(@beat + 1) is some(next)
     and eggs.all(egg => next.turn(egg).deed == :signal(signal))
-  "{subject(eggs, "{signal.name}s", signal.name)}, {if goes_on { "over and over" } else { manner }}."
+  how = if goes_on { "over and over" } else { manner }
+  "{subject(eggs, "{signal.name}s", signal.name)}, {how}."
 }
 
 fn Episode.dropping(self, eggs: [Egg]) -> Text {
@@ -165,7 +167,8 @@ fn Episode.dropping(self, eggs: [Egg]) -> Text {
 
 fn Episode.rolling(self, eggs: [Egg], place: Place) -> Text {
   if place == :garden {
-    return "{subject(eggs, "is", "are")} through the flap, and {@vary(["out", "away", "breathing night air"])}."
+    flourish = @vary(["out", "away", "breathing night air"])
+    return "{subject(eggs, "is", "are")} through the flap, and {flourish}."
   }
 
   verb = @vary(["creep", "roll", "sidle", "wobble", "steal"])
