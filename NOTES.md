@@ -24,6 +24,8 @@
   began, or from when the egg reached what it's to hold.
 - An egg that's told to hold something goes there first. One that's told to go back up skips the order.
 - `hold` and `wait` are refused without an `until` or a `for`. Commas in an order mean nothing.
+- An order is for the eggs named before the colon. With no colon, several names need an "and" before
+  the last.
 - An egg in front of a shut flap is waiting for somebody to hold it.
 - A wait for "somebody" is a wait for each egg that still has an order to do it. But if one that's
   held up by nobody goes on to do it, the wait was for that egg.

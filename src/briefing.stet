@@ -11,35 +11,57 @@ pub data Refusal { reply: Text }
 // The plan as a command leaves it, and the eggs whose orders it changed.
 pub data Amended { plan: Plan, eggs: List<Egg> }
 
-// Splits a line into lower-case words. Replies quote them, so they are made safe to print.
-pub fn words_of(line: Str) -> List<Text> {
+// Splits a line into lower-case words and marks. Replies quote them, so they are made safe to
+// print.
+fn tokens_of(line: Str) -> List<Text> {
   var text = printf.replace_control_chars(line.replace("\t", " ")).lower_ascii()
-  for mark in [":", ",", "?"] { text = text.replace(mark, " ") }
+  for mark in [":", ",", "?"] { text = text.replace(mark, " {mark} ") }
   text.words().map(word => Text(word))
+}
+
+fn is_mark(token: Str) -> Bool { token is ":" | "," | "?" }
+
+pub fn words_of(line: Str) -> List<Text> { tokens_of(line).filter(token => not is_mark(token)) }
+
+// Returns the tokens that are left without the first `count` words, and the marks around those.
+fn after_words(tokens: [Text], count: Int) -> [Text] {
+  var passed = 0
+  for at, token in tokens {
+    if is_mark(token) { continue }
+    if passed == count { return tokens[at..] }
+    passed += 1
+  }
+
+  tokens[tokens.size..]
 }
 
 // Reads a plan of the program's own, from the lines that a player would type.
 pub fn written_plan(lines: Str) -> Plan {
   var plan = Plan.new()
   for line in lines.lines() {
-    amended = amend(plan, words_of(line).map(word => word[..])) catch e { panic("{e.reply}") }
+    amended = amend(plan, line) catch e { panic("{e.reply}") }
     plan = (amended else panic("not an order: {line}")).plan
   }
 
   plan
 }
 
-// Returns none if the words aren't a command that changes the plan.
-pub fn amend(take plan: Plan, words: [Str]) -> Amended? {
-  match words {
+// Returns none if the line isn't a command that changes the plan.
+pub fn amend(take plan: Plan, line: Str) -> Amended? {
+  // The orders that are read back are the only ones that changed.
+  claim if succeeds and result is some(amended) { changes_only(old plan, amended) }
+
+  tokens = tokens_of(line)
+  words = words_of(line)
+  match words[..] {
     ["amend", name, number, ..] => {
       (egg, index) = find_order(plan, name, number)
-      plan.splice(egg, index, index + 1, read_orders(egg, words[3..]))
+      plan.splice(egg, index, index + 1, read_orders(egg, after_words(tokens, 3)))
       Amended { plan, eggs: [egg] }
     }
     ["insert", name, number, ..] => {
       (egg, index) = find_order(plan, name, number)
-      plan.splice(egg, index, index, read_orders(egg, words[3..]))
+      plan.splice(egg, index, index, read_orders(egg, after_words(tokens, 3)))
       Amended { plan, eggs: [egg] }
     }
     ["strike", name, number] => {
@@ -55,20 +77,35 @@ pub fn amend(take plan: Plan, words: [Str]) -> Amended? {
     ["amend" | "insert" | "strike", ..] => fail Refusal {
       reply: "Name an egg and an order's number, as in \"{words[0]} Meg 2\".",
     }
-    ["tell", ..] => add_orders(plan, words[1..])
-    else => add_orders(plan, words)
+    ["tell", ..] => add_orders(plan, after_words(tokens, 1))
+    else => add_orders(plan, after_words(tokens, 0))
   }
 }
 
-// Handles a line such as "meg and dippy go to the counter".
-fn add_orders(take plan: Plan, words: [Str]) -> Amended? {
-  address = words[..words.find_where(word => not is_name(word) and word != "and") else words.size]
+spec fn changes_only(before: Plan, amended: Amended) -> Bool {
+  every egg: Egg {
+    amended.eggs.has(egg) or amended.plan.part(egg) == before.part(egg)
+  }
+}
+
+// Handles a line such as "meg and dippy: go to the counter". A colon ends the names.
+fn add_orders(take plan: Plan, tokens: [Text]) -> Amended? {
+  claim if succeeds and result is some(amended) { changes_only(old plan, amended) }
+
+  length = tokens.find_where(token => not is_name(token) and token is not "and" | ",")
+  address = tokens[..length else tokens.size]
+  rest = tokens[address.size..]
   var eggs = List<Egg>()
-  for name in address.filter(word => word != "and") {
+  for name in address.filter(token => is_name(token)) {
     for egg in eggs_named(name) { eggs.push_unique(egg) }
   }
 
-  orders = read_orders(try eggs.first(), words[address.size..])
+  listener = try eggs.first()
+  if rest.first() != ":" and not is_plainly_address(address) {
+    fail Refusal { reply: "Who is that for? Put a colon after the names, as in \"Meg: hum\"." }
+  }
+
+  orders = read_orders(listener, rest)
   for egg in eggs {
     end = plan.part(egg).size
     plan.splice(egg, end, end, orders)
@@ -77,8 +114,14 @@ fn add_orders(take plan: Plan, words: [Str]) -> Amended? {
   Amended { plan, eggs }
 }
 
-fn read_orders(listener: Egg, words: [Str]) -> List<Order> {
-  parser.parse(words.join(" ")) catch e { fail Refusal { reply: "{listener.title}: {e.reply}" } }
+// "Meg and Dippy hum" is for them both, but "Meg, Dippy hums" may only be news for Meg.
+fn is_plainly_address(address: [Text]) -> Bool {
+  last = address.find_last_where(token => is_name(token)) else return false
+  address.count(token => is_name(token)) == 1 or address[last - 1] == "and"
+}
+
+fn read_orders(listener: Egg, tokens: [Text]) -> List<Order> {
+  parser.parse(tokens.join(" ")) catch e { fail Refusal { reply: "{listener.title}: {e.reply}" } }
 }
 
 fn find_order(plan: Plan, name: Str, number: Str) -> (Egg, Size) {

@@ -25,15 +25,15 @@ pub type Game {
 pub fn Game.new(seed: u64) -> Game { Game { luck: random.new(seed) } }
 
 pub fn Game.reply(edit self, line: Str) -> Text {
-  words = briefing.words_of(line)
-  @obey(words.map(word => word[..])) catch refusal { prose.paragraph(refusal.reply) }
+  @obey(line) catch refusal { prose.paragraph(refusal.reply) }
 }
 
-fn Game.obey(edit self, words: [Str]) -> Text {
+fn Game.obey(edit self, line: Str) -> Text {
   // A command that's refused changes nothing.
   claim if fails { identical(self, old self) }
 
-  match words {
+  words = briefing.words_of(line)
+  match words[..] {
     [] => ""
     ["help"] => pages.help
     ["help", "orders"] => pages.orders_help
@@ -74,7 +74,7 @@ fn Game.obey(edit self, words: [Str]) -> Text {
       "The lid of the carton closes. You were never here."
     }
     else => {
-      amended = briefing.amend(@plan, words)
+      amended = briefing.amend(@plan, line)
         else fail Refusal { reply: "Six blank faces. Type \"help\" to see what you can say." }
       @adopt(amended.plan)
       @listing(amended.eggs)

@@ -15,6 +15,7 @@ test "orders are added, and read back as they were understood" {
       3  go to the garden.
     """
   expect last_reply(["Meg, Dippy and Meg: hum"]) == "Meg:\n  1  hum.\nDippy:\n  1  hum."
+  expect last_reply(["Meg and Dippy, hum"]) == last_reply(["Meg Dippy: hum"])
   expect last_reply(["tell Meg to hum"]) == "Meg:\n  1  hum."
   expect last_reply(["everybody: hum", "orders Pickle"]) == "Pickle:\n  1  hum."
 }
@@ -38,6 +39,11 @@ test "a line that's refused says why, and leaves the plan alone" {
     ("strike Humpty", "No egg is called \"humpty\"."),
     ("insert", "Name an egg and an order's number"),
     ("and then", "Six blank faces."),
+    ("Meg: Dippy whistle", "Meg: I was expecting go, hold,"),
+    ("Meg: and Dippy whistle", "Meg: I was expecting go, hold,"),
+    ("Meg: everybody: whistle", "Meg: I was expecting go, hold,"),
+    ("Meg, Dippy whistles", "Who is that for?"),
+    ("tell Meg Dippy whistles", "Who is that for?"),
   )
 
   expect last_reply(["Meg: hum", line]).starts_with(reply)

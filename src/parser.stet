@@ -23,7 +23,7 @@ pub fn parse(sentences: Str) -> List<Order> {
 fn split_words(sentences: Str) -> List<Text> {
   var text = sentences.lower_ascii()
   for stop in [".", ";", "!"] { text = text.replace(stop, " . ") }
-  for mark in [",", "\""] { text = text.replace(mark, " ") }
+  for mark in [",", ":", "?", "\""] { text = text.replace(mark, " ") }
   text = text.replace("’", "'").replace("can't", "cannot").replace("n't", " not")
   text.replace("'s", " is").replace("'re", " are").words().map(word => Text(word))
 }
