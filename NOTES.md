@@ -23,7 +23,9 @@
 - "3 beats have passed" counts from when the order came up. In `until`, it counts from when the order
   began, or from when the egg reached what it's to hold.
 - An egg that's told to hold something goes there first. One that's told to go back up skips the order.
-- `hold` and `wait` are refused without an `until` or a `for`. Commas in an order mean nothing.
+- `hold` and `wait` are refused without an `until` or a `for`.
+- A comma may come between the parts of an order, or in a list of names that ends with "and". One
+  inside a cue or an action is refused. A colon or a question mark in an order counts as a comma.
 - An order is for the eggs named before the colon. With no colon, several names need an "and" before
   the last.
 - An egg in front of a shut flap is waiting for somebody to hold it.

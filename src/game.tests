@@ -42,6 +42,8 @@ test "a line that's refused says why, and leaves the plan alone" {
     ("Meg: Dippy whistle", "Meg: I was expecting go, hold,"),
     ("Meg: and Dippy whistle", "Meg: I was expecting go, hold,"),
     ("Meg: everybody: whistle", "Meg: I was expecting go, hold,"),
+    ("Meg: after Dippy, hum, then knock", "Meg: I was expecting something to notice"),
+    ("amend Meg 1: after Dippy, hum, then knock", "Meg: I was expecting something to notice"),
     ("Meg, Dippy whistles", "Who is that for?"),
     ("tell Meg Dippy whistles", "Who is that for?"),
   )

@@ -10,7 +10,7 @@ pub data Puzzled { reply: Text }
 pub fn parse(sentences: Str) -> List<Order> {
   var words = Words { items: split_words(sentences) }, parsed = List<Order>()
   loop {
-    while words.eat(". then and to") {}
+    while words.eat(". , then and to") {}
     if words.is_done() { break }
     parsed.push(words.order())
   }
@@ -19,13 +19,20 @@ pub fn parse(sentences: Str) -> List<Order> {
   parsed
 }
 
-// A full stop becomes a word of its own, and commas are dropped.
+// A full stop or a comma becomes a word of its own, and any other pause counts as a comma.
 fn split_words(sentences: Str) -> List<Text> {
   var text = sentences.lower_ascii()
   for stop in [".", ";", "!"] { text = text.replace(stop, " . ") }
-  for mark in [",", ":", "?", "\""] { text = text.replace(mark, " ") }
-  text = text.replace("’", "'").replace("can't", "cannot").replace("n't", " not")
-  text.replace("'s", " is").replace("'re", " are").words().map(word => Text(word))
+  for pause in [",", ":", "?"] { text = text.replace(pause, " , ") }
+  text = text.replace("\"", " ").replace("’", "'").replace("can't", "cannot").replace("n't", " not")
+
+  var words = List<Text>()
+  for word in text.replace("'s", " is").replace("'re", " are").words() {
+    is_needless = word == "," and words.last() is some("," | "and" | "then")
+    if not is_needless { words.push(word) }
+  }
+
+  words
 }
 
 type Words { items: List<Text>, next: Size = 0 }
@@ -64,7 +71,12 @@ fn Words.puzzled(self, wanted: Str) -> Puzzled {
     return Puzzled { reply: "No \"or\", please. An egg likes to be sure." }
   }
 
-  found = if @peek() == "." { "you stopped" } else { "you said \"{@peek()}\"" }
+  found: Text = match @peek() {
+    "." => "you stopped"
+    "," => "you paused"
+    else => "you said \"{@peek()}\""
+  }
+
   Puzzled { reply: "I was expecting {wanted}, and {found}." }
 }
 
@@ -91,6 +103,7 @@ fn Words.order(edit self) -> Order {
 
 fn Words.clauses(edit self, edit order: Order) {
   loop {
+    @skip(",")
     if @eat("when") {
       @clause(edit order.when)
     } else if @eat("after once") {
@@ -110,10 +123,10 @@ fn Words.clause(edit self, edit cues: List<Cue>) {
     fail Puzzled { reply: "That's two clauses of one kind. Join them with \"and\"." }
   }
 
-  cues.append(@cues())
-  while @peek() == "and" and not starts_order(@peek(1)) {
-    @next += 1
+  loop {
     cues.append(@cues())
+    @skip(",")
+    if starts_order(@peek(1)) or not @eat("and") { return }
   }
 }
 
@@ -142,14 +155,31 @@ fn Words.destination(edit self) -> Place {
 fn Words.cues(edit self) -> List<Cue> {
   if @clock_cue() is some(cue) { return [cue] }
   if @idiom() is some(cue) { return [cue] }
-  var subjects: List<Who> = [@who()]
-  while Egg.from_name(@peek(if @peek() == "and" { 1 } else { 0 })) is not none {
-    @skip("and")
+  subjects = @subjects()
+  doing = @doing()
+  subjects.map(who => :about(who, doing))
+}
+
+// A list needs its "and", or "after Meg, Dippy hums" would be taken to mean that both of them hum.
+fn Words.subjects(edit self) -> List<Who> {
+  var subjects: List<Who> = [@who()], is_complete = true
+  while @has_name_ahead() {
+    @skip(",")
+    is_complete = @eat("and")
     subjects.push(@who())
   }
 
-  doing = @doing()
-  subjects.map(who => :about(who, doing))
+  if not is_complete {
+    fail Puzzled { reply: "Who does what? Join the names with \"and\"." }
+  }
+
+  subjects
+}
+
+fn Words.has_name_ahead(self) -> Bool {
+  var ahead = if @peek() == "," { 1 } else { 0 }
+  if @peek(ahead) == "and" { ahead += 1 }
+  Egg.from_name(@peek(ahead)) is not none
 }
 
 fn Words.clock_cue(edit self) -> Cue? {

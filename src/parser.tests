@@ -56,9 +56,44 @@ test "an egg says what it didn't follow" {
   expect parse("wait until beat 99999999999999999999") fails Puzzled { .. }
 }
 
+test "a comma doesn't come between an egg and what it's to do" {
+  sentence =
+    each("after Dippy, hum, then knock", "after Dippy: hum, then knock", "wait for Meg, hum")
+  expect understood(sentence).starts_with("I was expecting something to notice")
+  expect understood(sentence).ends_with("and you paused.")
+}
+
+test "a comma doesn't make a list of names without an and" {
+  expect understood("after Dippy, Pickle whistles, hum").starts_with("Who does what?")
+  expect understood("hum when Meg, Pickle, and Dippy knock")
+    == "when Meg knocks and Pickle knocks and Dippy knocks, hum"
+}
+
+test "a comma is harmless between orders and between their parts" {
+  expect understood(", hum, and, when Meg hums,, and Dippy hums, then, knock, until Meg hums,")
+    == "hum / when Meg hums and Dippy hums, knock until Meg hums"
+}
+
+test "a comma inside a cue or an action is refused, and anywhere else changes nothing" (
+  order: Order,
+) {
+  if order.objection() is not none { return }
+  words = order.text().words().map(word => Text(word))
+  for at in 1..words.size {
+    sentence = "{words[..at].join(" ")}, {words[at..].join(" ")}"
+    is_between_parts =
+      words[at - 1].ends_with(",") or words[at - 1] == "and" or words[at] is "and" | "until" | "for"
+    if is_between_parts {
+      expect parse(sentence) == [order]
+    } else {
+      expect parse(sentence) fails Puzzled { .. }
+    }
+  }
+}
+
 const vocabulary = """
   when after until unless for and then . go to the a hold wait whistle hums meg dippy you everybody
-  cat is are not see hear on off floor towel flap held beat beats 2 down out of sight here leaves
+  cat is are not see hear on off floor towel flap held beat beats 2 down out of sight here leaves ,
   """
 
 test "any jumble of words is refused, or understood in a way that reads back" (picks: List<u8>) {
