@@ -146,7 +146,7 @@ fn Words.destination(edit self) -> Place {
   @skip("back over")
   is_down = @eat("down")
   is_out = not is_down and @eat("out outside")
-  if is_down { _ = @prop() }
+  if is_down and @prop() == :flap { fail Puzzled { reply: "The way down is the towel." } }
   if @eat("to into onto") { return @place() }
   if is_down { :floor } else if is_out { :garden } else { fail @puzzled("\"to\" and a place") }
 }
@@ -201,9 +201,13 @@ fn Words.clock_cue(edit self) -> Cue? {
 fn Words.idiom(edit self) -> Cue? {
   if @eat_phrase("you are alone") { return :about(:everybody, :away) }
   if @eat_phrase("the coast is clear") { return :about(:cat, :out_of_sight) }
-  if @eat_phrase("you cannot see") { return :about(@who(), :out_of_sight) }
+  if @eat_phrase("you cannot see") { return :about(@who_is_unseen(), :out_of_sight) }
   if @eat_phrase("you see") or @eat_phrase("you can see") {
     who = @who()
+    if action_words.words().has(@peek()) {
+      fail Puzzled { reply: "Who is to {@peek()}? If it's me, put a comma in front of it." }
+    }
+
     return :about(who, if @eat(place_words) { :at(@place()) } else { :in_sight })
   }
 
@@ -220,6 +224,14 @@ fn Words.idiom(edit self) -> Cue? {
   }
 
   none
+}
+
+// Whoever can't see anybody has everybody out of sight, and the other way round.
+fn Words.who_is_unseen(edit self) -> Who {
+  if @eat("anybody anyone") { return :everybody }
+  if not @eat("everybody everyone") { return @who() }
+  @skip("else")
+  :anybody
 }
 
 fn Words.who(edit self) -> Who {

@@ -91,6 +91,22 @@ test "a comma inside a cue or an action is refused, and anywhere else changes no
   }
 }
 
+test "not seeing anybody isn't the same as not seeing everybody" {
+  expect understood("hum when you can't see anybody") == "when everybody is out of sight, hum"
+  expect understood("hum when you can't see the others") == "when everybody is out of sight, hum"
+  expect understood("hum when you can't see everyone else") == "when somebody is out of sight, hum"
+  expect understood("hum when you can't see somebody") == "when somebody is out of sight, hum"
+}
+
+test "what an egg is to see done isn't taken for what it's to do" {
+  expect understood("when you see Dippy whistle, then hum").starts_with("Who is to whistle?")
+  expect understood("when you see the cat go to the mat, then hum").starts_with("Who is to go?")
+  expect understood("when you see Dippy, whistle, then hum")
+    == "when Dippy is in sight, whistle / hum"
+}
+
+expect understood("go down the flap") == "The way down is the towel."
+
 const vocabulary = """
   when after until unless for and then . go to the a hold wait whistle hums meg dippy you everybody
   cat is are not see hear on off floor towel flap held beat beats 2 down out of sight here leaves ,
