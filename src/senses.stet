@@ -101,8 +101,73 @@ fn is_heard_unseen(from: Place, signal: Signal, source: Place) -> Bool {
   from.hears(signal, source) and not from.sees(source)
 }
 
+// What a cue means to an egg that has this view.
+pub spec fn seems(view: View, who: Who, doing: Doing) -> Bool {
+  match who {
+    :egg(egg) => egg_seems(view, egg, doing)
+    :you => egg_seems(view, view.viewer, doing)
+    :anybody => any egg: Egg { egg != view.viewer and egg_seems(view, egg, doing) }
+    :everybody => every egg: Egg { egg == view.viewer or egg_seems(view, egg, doing) }
+    :cat => seems_placed(view.place, view.cat, doing)
+  }
+}
+
+spec fn egg_seems(view: View, egg: Egg, doing: Doing) -> Bool {
+  match (view.sighting(egg), doing) {
+    (some(seen), :signals(signal)) => seen.deed == :signal(signal)
+    (some(seen), :holds(prop)) => seen.deed == :hold(prop)
+    (some(seen), _) => seems_placed(view.place, seen.place, doing)
+    (none, :signals(signal)) => view.heard_unseen(signal)
+    (none, _) => seems_placed(view.place, none, doing)
+  }
+}
+
+// `seen_at` is none for somebody who is out of sight.
+spec fn seems_placed(here: Place, seen_at: Place?, doing: Doing) -> Bool {
+  if seen_at is some(there) {
+    doing == :in_sight
+      or doing == :at(there)
+      or (doing is :not_at(place) and place != there)
+      or doing == if there == here { Doing.here } else { Doing.away }
+  } else {
+    doing is :away | :out_of_sight or (doing is :not_at(place) and apart(here, place) <= 1)
+  }
+}
+
+// Says that the egg really is doing this. "Here" and "in sight" are as the viewer stands.
+pub spec fn is_so(scene: Scene, viewer: Egg, egg: Egg, doing: Doing) -> Bool {
+  here = scene.figure(viewer).place
+  figure = scene.figure(egg)
+  is_present = scene.is_present(egg)
+  match doing {
+    :signals(signal) => figure.deed == :signal(signal)
+    :holds(prop) => figure.deed == :hold(prop)
+    :at(place) => is_present and figure.place == place
+    :not_at(place) => not is_present or figure.place != place
+    :here => is_present and figure.place == here
+    :away => not is_present or figure.place != here
+    :in_sight => is_present and apart(here, figure.place) <= 1
+    :out_of_sight => not is_present or apart(here, figure.place) > 1
+  }
+}
+
+// An egg is never wrong about another, except in who made a sound from out of sight. And it misses
+// nothing about one that's in sight.
+pub proof fn only_sounds_mislead(view: View, scene: Scene, viewer: Egg, egg: Egg, doing: Doing) {
+  require is_true_view(view, scene, viewer)
+
+  spec is_seen = is_so(scene, viewer, egg, :in_sight)
+  claim if seems(view, :egg(egg), doing) and not is_so(scene, viewer, egg, doing) {
+    not is_seen and doing is :signals(signal) and view.heard_unseen(signal)
+  }
+
+  claim if is_seen and is_so(scene, viewer, egg, doing) { seems(view, :egg(egg), doing) }
+}
+
 // Whether the viewer believes that `who` is doing this.
 pub fn View.suggests(self, who: Who, doing: Doing) -> Bool {
+  claim result == seems(self, who, doing)
+
   match who {
     :egg(egg) => @suggests_of(egg, doing)
     :you => @suggests_of(@viewer, doing)
