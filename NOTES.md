@@ -19,10 +19,14 @@
   falls if the towel is let go on the very beat that it steps off.
 - An order that's skipped, or is already done, takes no time. The next one may use the same cue.
 - The signal that starts an order doesn't also stop it, as in "when Meg hums, knock until Meg hums".
+  If one kind of signal is named for both, whoever is to give it, `until` waits for the second beat.
+- The cues of an `after` may each have been noticed on a different beat, and so may each egg of
+  "everybody". Those of the other clauses have to be so at once.
 - `unless` is looked at only as an order begins. Its cues, like any joined by "and", must all be so.
 - "3 beats have passed" counts from when the order came up. In `until`, it counts from when the order
   began, or from when the egg reached what it's to hold.
-- An egg that's told to hold something goes there first. One that's told to go back up skips the order.
+- An egg that's told to hold something goes there first, and ignores its `until` on the way. One
+  that's told to go back up skips the order.
 - `hold` and `wait` are refused without an `until` or a `for`.
 - A comma may come between the parts of an order, or in a list of names that ends with "and". One
   inside a cue or an action is refused. A colon or a question mark in an order counts as a comma.

@@ -1,4 +1,8 @@
 // How an egg decides what to do. It's given its own orders and its own view, and never the scene.
+import ./clauses {
+  Situation, ever_shows, has_one_signal_for_both, has_part, is_part_of, lacks, mentions, obeys,
+  shows, shows_all, situation,
+}
 import ./crew { Egg }
 import ./evening { Beat }
 import ./kitchen { Place, Signal, can_hold, is_through_flap }
@@ -49,10 +53,20 @@ pub fn think(orders: [Order], mind: Mind, view: View) -> Turn {
     or (result.order < orders.size and serves(result.deed, orders[result.order].action))
   claim result.mind.memory == mind.memory + [view]
 
+  // It does just what the clauses of its orders call for, and neither early nor late.
+  claim obeys(orders, mind, view, result)
+
   var turn = Turn { mind: Mind { ..mind, memory: mind.memory + [view] } }
 
   // An order that's skipped or already done takes no time, so the egg goes straight to the next.
   for index in mind.step..orders.size {
+    invariant turn.mind.step == index and turn.deed == :idle
+    invariant turn.mind.memory == mind.memory + [view]
+    invariant turn.mind.has_begun == (index == mind.step and mind.has_begun)
+    invariant turn.mind.since == if index == mind.step { mind.since } else { view.beat }
+    invariant every done in mind.step..index { situation(orders, mind, view, done).is_over() }
+
+    prove turn.mind.facing(orders[index], view) == situation(orders, mind, view, index)
     turn.order = index
     if turn.follow(orders[index], view) == :busy { return turn }
     turn.mind.move_on(view.beat)
@@ -65,12 +79,22 @@ pub fn think(orders: [Order], mind: Mind, view: View) -> Turn {
 // Whether an order takes up this beat, or is over before it.
 type Progress = busy | over
 
+spec fn Mind.facing(self, order: Order, view: View) -> Situation {
+  Situation { order, view, memory: @memory, has_begun: @has_begun, since: @since }
+}
+
 fn Turn.follow(edit self, order: Order, view: View) -> Progress {
   claim if old @deed == :idle {
     serves(@deed, order.action) and (result == :busy or @deed == :idle)
   }
 
   claim @mind.memory == old @mind.memory and @order == old @order
+
+  spec now = (old @mind).facing(order, view)
+  claim (result == :over) == now.is_over()
+  claim if result == :over { @mind.step == old @mind.step }
+  claim if result == :busy { now.leaves(old @mind.step, @mind) }
+  claim if result == :busy and old @deed == :idle { @deed == now.deed() }
 
   is_new = not @mind.has_begun
   if is_new and @try_to_begin(order, view) is some(progress) { return progress }
@@ -104,16 +128,33 @@ fn Turn.follow(edit self, order: Order, view: View) -> Progress {
 
 // In "when Meg hums, knock until Meg hums", the hum that starts the order mustn't also stop it.
 fn starts_and_stops_alike(order: Order) -> Bool {
+  claim result == has_one_signal_for_both(order)
+
   starts = order.when + order.after
   Signal.all.any(signal => listens_for(starts, signal) and listens_for(order.until, signal))
 }
 
 fn listens_for(cues: [Cue], signal: Signal) -> Bool {
+  claim result == mentions(cues, signal)
+
   cues.any(cue => cue is :about(_, doing) and doing == :signals(signal))
 }
 
 // Returns none if the order has now begun.
 fn Turn.try_to_begin(edit self, order: Order, view: View) -> Progress? {
+  require not @mind.has_begun
+
+  spec now = (old @mind).facing(order, view)
+  claim (result is none) == now.begins() and (result == :over) == now.is_skipped()
+  claim @mind
+    == if result is none {
+      Mind { ..old @mind, has_begun: true, since: view.beat }
+    } else {
+      old @mind
+    }
+
+  claim @deed == old @deed and @order == old @order
+
   after = @mind.recall(order.after, view)
   when = @mind.assess(order.when, view)
   if not after.missing.is_empty() or not when.missing.is_empty() {
@@ -170,12 +211,38 @@ type Assessment { found: List<Evidence>, missing: List<Cue> }
 // A clause that the order doesn't have is never met.
 fn Assessment.is_met(self) -> Bool { @missing.is_empty() and not @found.is_empty() }
 
-fn Mind.assess(self, cues: [Cue], view: View) -> Assessment { @search(cues, view.viewer, [view]) }
-fn Mind.recall(self, cues: [Cue], view: View) -> Assessment { @search(cues, view.viewer, @memory) }
+fn Mind.assess(self, cues: [Cue], view: View) -> Assessment {
+  claim result.missing.is_empty() == shows_all(view, @since, cues)
+  claim result.is_met() == (cues.size > 0 and shows_all(view, @since, cues))
+
+  proof clauses.clause_is_its_parts(view, @since, cues)
+  @search(cues, view.viewer, [view])
+}
+
+fn Mind.recall(self, cues: [Cue], view: View) -> Assessment {
+  claim result.missing.is_empty()
+    == every part: Cue { not lacks(@memory, @since, cues, view.viewer, part) }
+
+  @search(cues, view.viewer, @memory)
+}
 
 fn Mind.search(self, cues: [Cue], viewer: Egg, views: [View]) -> Assessment {
+  claim every part: Cue {
+    result.missing.has(part) == lacks(views, @since, cues, viewer, part)
+  }
+
+  claim (result.found.is_empty() and result.missing.is_empty()) == cues.is_empty()
+
   var found = List<Evidence>(), missing = Set<Cue>()
-  for cue in cues.flat_map(cue => one_by_one(cue, viewer)) {
+  parts = cues.flat_map(cue => one_by_one(cue, viewer))
+  prove every part: Cue { parts.has(part) == has_part(cues, viewer, part) }
+  prove parts.is_empty() == cues.is_empty()
+  for at, cue in parts {
+    invariant (found.is_empty() and missing.is_empty()) == (at == 0)
+    invariant every part: Cue {
+      missing.has(part) == (parts[..at].has(part) and not ever_shows(views, @since, part))
+    }
+
     if views.last_where(view => @notices(cue, view)) is some(view) {
       found.push(Evidence { cue, beat: view.beat })
     } else {
@@ -188,6 +255,9 @@ fn Mind.search(self, cues: [Cue], viewer: Egg, views: [View]) -> Assessment {
 
 // Puts names in place of "you" and "everybody", so that a wait says who is still missing.
 fn one_by_one(cue: Cue, viewer: Egg) -> List<Cue> {
+  claim result.size > 0
+  claim every part: Cue { result.has(part) == is_part_of(part, cue, viewer) }
+
   match cue {
     :about(:everybody, doing) => viewer.others().map(egg => :about(:egg(egg), doing))
     :about(:you, doing) => [:about(:egg(viewer), doing)]
@@ -196,6 +266,8 @@ fn one_by_one(cue: Cue, viewer: Egg) -> List<Cue> {
 }
 
 fn Mind.notices(self, cue: Cue, view: View) -> Bool {
+  claim result == shows(view, @since, cue)
+
   match cue {
     :about(who, doing) => view.suggests(who, doing)
     :beats_passed(count) => view.beat - @since >= count
