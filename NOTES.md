@@ -33,7 +33,8 @@
 - "When you see Meg whistle" is refused, since either of them might be the one to whistle.
 - An order is for the eggs named before the colon. With no colon, several names need an "and" before
   the last.
-- An egg in front of a shut flap is waiting for somebody to hold it.
+- An egg in front of a shut flap is waiting for somebody to hold it. One that holds or signals until
+  a cue is waiting for it from its second beat of doing so. One that is rolling is not waiting.
 - A wait for "somebody" is a wait for each egg that still has an order to do it. But if one that's
   held up by nobody goes on to do it, the wait was for that egg.
 - Circles that share an egg are reported as one standoff. An egg that waits for itself is a circle too.

@@ -2,7 +2,7 @@
 // code with it but the map of the kitchen.
 import ./crew { Egg }
 import ./kitchen { Place, Signal, can_hold, is_through_flap }
-import ./mind { Mind, Turn }
+import ./mind { Evidence, Mind, Turn, Wait }
 import ./orders { Cue, Order }
 import ./scene { Deed }
 import ./senses { View, seems }
@@ -205,4 +205,43 @@ pub spec fn obeys(orders: [Order], mind: Mind, view: View, turn: Turn) -> Bool {
     } else {
       turn.deed == :idle and turn.mind.step >= orders.size
     }
+}
+
+// Says that this part of a cue is one that's holding the egg up, in an order that isn't over.
+pub spec fn Situation.is_held_up_by(self, part: Cue) -> Bool {
+  if @is_vetoed() { return has_part(@order.unless, @view.viewer, part) }
+  if not @is_under_way() {
+    return lacks(@memory, @since, @order.after, @view.viewer, part)
+      or lacks([@view], @since, @order.when, @view.viewer, part)
+  }
+
+  if @goal() is not none {
+    return @is_shut_in() and part == :about(:anybody, :holds(:flap))
+  }
+
+  (@order.action == :wait or @began_on() < @view.beat)
+    and lacks([@view], @began_on(), @order.until, @view.viewer, part)
+}
+
+// Says that there's a wait just if the egg is held up, and that it lists just what's holding it up.
+pub spec fn Situation.has_wait(self, wait: Wait?) -> Bool {
+  if wait is some(waiting) {
+    waiting.cues.size > 0
+      and waiting.is_veto == @is_vetoed()
+      and every part: Cue { waiting.cues.has(part) == @is_held_up_by(part) }
+  } else {
+    every part: Cue { not @is_held_up_by(part) }
+  }
+}
+
+pub spec fn waits_rightly(orders: [Order], mind: Mind, view: View, turn: Turn) -> Bool {
+  if turn.order < orders.size {
+    situation(orders, mind, view, turn.order).has_wait(turn.wait)
+  } else {
+    turn.wait is none
+  }
+}
+
+pub spec fn cites(evidence: [Evidence], part: Cue) -> Bool {
+  any item in evidence { item.cue == part }
 }

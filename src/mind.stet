@@ -1,7 +1,7 @@
 // How an egg decides what to do. It's given its own orders and its own view, and never the scene.
 import ./clauses {
-  Situation, ever_shows, has_one_signal_for_both, has_part, is_part_of, lacks, mentions, obeys,
-  shows, shows_all, situation,
+  Situation, cites, ever_shows, has_one_signal_for_both, has_part, is_part_of, lacks, mentions,
+  obeys, shows, shows_all, situation, waits_rightly,
 }
 import ./crew { Egg }
 import ./evening { Beat }
@@ -56,11 +56,20 @@ pub fn think(orders: [Order], mind: Mind, view: View) -> Turn {
   // It does just what the clauses of its orders call for, and neither early nor late.
   claim obeys(orders, mind, view, result)
 
+  // An egg that's held up has a wait, which lists just the cues that are holding it up.
+  claim waits_rightly(orders, mind, view, result)
+
+  // No egg stands idle without saying what for, unless it has run out of orders or been told to
+  // wait.
+  claim if result.deed == :idle and result.wait is none and result.order < orders.size {
+    orders[result.order].action == :wait
+  }
+
   var turn = Turn { mind: Mind { ..mind, memory: mind.memory + [view] } }
 
   // An order that's skipped or already done takes no time, so the egg goes straight to the next.
   for index in mind.step..orders.size {
-    invariant turn.mind.step == index and turn.deed == :idle
+    invariant turn.mind.step == index and turn.deed == :idle and turn.wait is none
     invariant turn.mind.memory == mind.memory + [view]
     invariant turn.mind.has_begun == (index == mind.step and mind.has_begun)
     invariant turn.mind.since == if index == mind.step { mind.since } else { view.beat }
@@ -95,6 +104,11 @@ fn Turn.follow(edit self, order: Order, view: View) -> Progress {
   claim if result == :over { @mind.step == old @mind.step }
   claim if result == :busy { now.leaves(old @mind.step, @mind) }
   claim if result == :busy and old @deed == :idle { @deed == now.deed() }
+  claim if old @wait is none {
+    if result == :busy { now.has_wait(@wait) } else { @wait is none }
+  }
+
+  claim if result == :busy and @deed == :idle and @wait is none { order.action == :wait }
 
   is_new = not @mind.has_begun
   if is_new and @try_to_begin(order, view) is some(progress) { return progress }
@@ -154,6 +168,7 @@ fn Turn.try_to_begin(edit self, order: Order, view: View) -> Progress? {
     }
 
   claim @deed == old @deed and @order == old @order
+  claim if result == :busy { @wait is not none and now.has_wait(@wait) } else { @wait == old @wait }
 
   after = @mind.recall(order.after, view)
   when = @mind.assess(order.when, view)
@@ -211,7 +226,19 @@ type Assessment { found: List<Evidence>, missing: List<Cue> }
 // A clause that the order doesn't have is never met.
 fn Assessment.is_met(self) -> Bool { @missing.is_empty() and not @found.is_empty() }
 
+// Says that each part of the clause is found if one of the views has it, and is missing if none
+// has.
+spec fn Assessment.sorts(self, views: [View], since: Int, cues: [Cue], viewer: Egg) -> Bool {
+  (every part: Cue {
+    @missing.has(part) == lacks(views, since, cues, viewer, part)
+  })
+    and every part: Cue {
+      cites(@found, part) == (has_part(cues, viewer, part) and ever_shows(views, since, part))
+    }
+}
+
 fn Mind.assess(self, cues: [Cue], view: View) -> Assessment {
+  claim result.sorts([view], @since, cues, view.viewer)
   claim result.missing.is_empty() == shows_all(view, @since, cues)
   claim result.is_met() == (cues.size > 0 and shows_all(view, @since, cues))
 
@@ -220,6 +247,7 @@ fn Mind.assess(self, cues: [Cue], view: View) -> Assessment {
 }
 
 fn Mind.recall(self, cues: [Cue], view: View) -> Assessment {
+  claim result.sorts(@memory, @since, cues, view.viewer)
   claim result.missing.is_empty()
     == every part: Cue { not lacks(@memory, @since, cues, view.viewer, part) }
 
@@ -227,10 +255,7 @@ fn Mind.recall(self, cues: [Cue], view: View) -> Assessment {
 }
 
 fn Mind.search(self, cues: [Cue], viewer: Egg, views: [View]) -> Assessment {
-  claim every part: Cue {
-    result.missing.has(part) == lacks(views, @since, cues, viewer, part)
-  }
-
+  claim result.sorts(views, @since, cues, viewer)
   claim (result.found.is_empty() and result.missing.is_empty()) == cues.is_empty()
 
   var found = List<Evidence>(), missing = Set<Cue>()
@@ -241,6 +266,10 @@ fn Mind.search(self, cues: [Cue], viewer: Egg, views: [View]) -> Assessment {
     invariant (found.is_empty() and missing.is_empty()) == (at == 0)
     invariant every part: Cue {
       missing.has(part) == (parts[..at].has(part) and not ever_shows(views, @since, part))
+    }
+
+    invariant every part: Cue {
+      cites(found, part) == (parts[..at].has(part) and ever_shows(views, @since, part))
     }
 
     if views.last_where(view => @notices(cue, view)) is some(view) {
