@@ -2,7 +2,7 @@
 // code with it but the map of the kitchen.
 import ./crew { Egg }
 import ./kitchen { Place, Signal, can_hold, is_through_flap }
-import ./mind { Evidence, Mind, Turn, Wait }
+import ./mind { Decision, Evidence, Mind, Turn, Verdict, Wait }
 import ./orders { Cue, Order }
 import ./scene { Deed }
 import ./senses { View, seems }
@@ -244,4 +244,71 @@ pub spec fn waits_rightly(orders: [Order], mind: Mind, view: View, turn: Turn) -
 
 pub spec fn cites(evidence: [Evidence], part: Cue) -> Bool {
   any item in evidence { item.cue == part }
+}
+
+// Says that the evidence is for a part of the clause, and is in the view of the beat that it names.
+pub spec fn backs(item: Evidence, views: [View], since: Int, cues: [Cue], viewer: Egg) -> Bool {
+  has_part(cues, viewer, item.cue)
+    and any view in views { view.beat == item.beat and shows(view, since, item.cue) }
+}
+
+pub spec fn Situation.calls_for(self, verdict: Verdict) -> Bool {
+  match verdict {
+    :began => @begins()
+    :stopped => @stops()
+    :skipped => @is_skipped()
+    :held_back => @is_vetoed() and not @is_skipped()
+    :found_no_way => @finds_no_way()
+  }
+}
+
+pub spec fn Situation.is_ground(self, verdict: Verdict, item: Evidence) -> Bool {
+  viewer = @view.viewer
+  match verdict {
+    :began => backs(item, @memory, @since, @order.after, viewer)
+      or backs(item, [@view], @since, @order.when, viewer)
+    :stopped => backs(item, [@view], @began_on(), @order.until, viewer)
+    :skipped | :held_back => backs(item, [@view], @since, @order.unless, viewer)
+    :found_no_way => false
+  }
+}
+
+pub spec fn Situation.rests_on(self, verdict: Verdict, part: Cue) -> Bool {
+  viewer = @view.viewer
+  match verdict {
+    :began => has_part(@order.after, viewer, part) or has_part(@order.when, viewer, part)
+    :stopped => has_part(@order.until, viewer, part)
+    :skipped | :held_back => has_part(@order.unless, viewer, part)
+    :found_no_way => false
+  }
+}
+
+// Says that the decision is the right one, and that its evidence is true and leaves nothing out.
+pub spec fn Situation.warrants(self, decision: Decision) -> Bool {
+  @calls_for(decision.verdict)
+    and (every item in decision.evidence { @is_ground(decision.verdict, item) })
+    and every part: Cue {
+      if @rests_on(decision.verdict, part) { cites(decision.evidence, part) }
+    }
+}
+
+// Says that each verdict that the order with this index calls for is among the decisions.
+pub spec fn Situation.is_on_record(self, index: Int, decisions: [Decision]) -> Bool {
+  every verdict: Verdict {
+    if @calls_for(verdict) {
+      any decision in decisions { decision.order == index and decision.verdict == verdict }
+    }
+  }
+}
+
+// Says that the turn has every decision about the orders that came up, and only warranted ones.
+pub spec fn gives_true_reasons(orders: [Order], mind: Mind, view: View, turn: Turn) -> Bool {
+  end = min(turn.order + 1, orders.size)
+  (every decision in turn.decisions {
+    mind.step <= decision.order < end
+      and situation(orders, mind, view, decision.order).warrants(decision)
+  })
+    and every index in mind.step..end {
+      situation(orders, mind, view, index).is_on_record(index, turn.decisions)
+    }
 }

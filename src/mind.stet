@@ -1,7 +1,7 @@
 // How an egg decides what to do. It's given its own orders and its own view, and never the scene.
 import ./clauses {
-  Situation, cites, ever_shows, has_one_signal_for_both, has_part, is_part_of, lacks, mentions,
-  obeys, shows, shows_all, situation, waits_rightly,
+  Situation, backs, cites, ever_shows, gives_true_reasons, has_one_signal_for_both, has_part,
+  is_part_of, lacks, mentions, obeys, shows, shows_all, situation, waits_rightly,
 }
 import ./crew { Egg }
 import ./evening { Beat }
@@ -59,6 +59,9 @@ pub fn think(orders: [Order], mind: Mind, view: View) -> Turn {
   // An egg that's held up has a wait, which lists just the cues that are holding it up.
   claim waits_rightly(orders, mind, view, result)
 
+  // The evidence for each decision is what the egg noticed, on the beat that it names.
+  claim gives_true_reasons(orders, mind, view, result)
+
   // No egg stands idle without saying what for, unless it has run out of orders or been told to
   // wait.
   claim if result.deed == :idle and result.wait is none and result.order < orders.size {
@@ -75,6 +78,15 @@ pub fn think(orders: [Order], mind: Mind, view: View) -> Turn {
     invariant turn.mind.since == if index == mind.step { mind.since } else { view.beat }
     invariant every done in mind.step..index { situation(orders, mind, view, done).is_over() }
 
+    invariant every decision in turn.decisions {
+      mind.step <= decision.order < index
+        and situation(orders, mind, view, decision.order).warrants(decision)
+    }
+
+    invariant every done in mind.step..index {
+      situation(orders, mind, view, done).is_on_record(done, turn.decisions)
+    }
+
     prove turn.mind.facing(orders[index], view) == situation(orders, mind, view, index)
     turn.order = index
     if turn.follow(orders[index], view) == :busy { return turn }
@@ -90,6 +102,13 @@ type Progress = busy | over
 
 spec fn Mind.facing(self, order: Order, view: View) -> Situation {
   Situation { order, view, memory: @memory, has_begun: @has_begun, since: @since }
+}
+
+// Says that `after` has the decisions of `before`, and warranted ones about the order at `index`.
+spec fn adds_warranted(before: [Decision], after: [Decision], index: Int, now: Situation) -> Bool {
+  (every decision in before { after.has(decision) }) and every decision in after {
+    before.has(decision) or (decision.order == index and now.warrants(decision))
+  }
 }
 
 fn Turn.follow(edit self, order: Order, view: View) -> Progress {
@@ -109,6 +128,8 @@ fn Turn.follow(edit self, order: Order, view: View) -> Progress {
   }
 
   claim if result == :busy and @deed == :idle and @wait is none { order.action == :wait }
+  claim adds_warranted(old @decisions, @decisions, @order, now)
+  claim now.is_on_record(@order, @decisions)
 
   is_new = not @mind.has_begun
   if is_new and @try_to_begin(order, view) is some(progress) { return progress }
@@ -169,6 +190,12 @@ fn Turn.try_to_begin(edit self, order: Order, view: View) -> Progress? {
 
   claim @deed == old @deed and @order == old @order
   claim if result == :busy { @wait is not none and now.has_wait(@wait) } else { @wait == old @wait }
+  claim adds_warranted(old @decisions, @decisions, @order, now)
+  claim every verdict: Verdict {
+    if verdict is :began | :skipped | :held_back and now.calls_for(verdict) {
+      any decision in @decisions { decision.order == @order and decision.verdict == verdict }
+    }
+  }
 
   after = @mind.recall(order.after, view)
   when = @mind.assess(order.when, view)
@@ -232,6 +259,7 @@ spec fn Assessment.sorts(self, views: [View], since: Int, cues: [Cue], viewer: E
   (every part: Cue {
     @missing.has(part) == lacks(views, since, cues, viewer, part)
   })
+    and (every item in @found { backs(item, views, since, cues, viewer) })
     and every part: Cue {
       cites(@found, part) == (has_part(cues, viewer, part) and ever_shows(views, since, part))
     }
@@ -271,6 +299,8 @@ fn Mind.search(self, cues: [Cue], viewer: Egg, views: [View]) -> Assessment {
     invariant every part: Cue {
       cites(found, part) == (parts[..at].has(part) and ever_shows(views, @since, part))
     }
+
+    invariant every item in found { backs(item, views, @since, cues, viewer) }
 
     if views.last_where(view => @notices(cue, view)) is some(view) {
       found.push(Evidence { cue, beat: view.beat })
