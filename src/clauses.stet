@@ -207,6 +207,15 @@ pub spec fn obeys(orders: [Order], mind: Mind, view: View, turn: Turn) -> Bool {
     }
 }
 
+pub proof fn rolls_one_step(orders: [Order], mind: Mind, view: View, turn: Turn) {
+  require obeys(orders, mind, view, turn)
+
+  claim if turn.deed is :roll(to) {
+    view.place.distance(to) == 1
+      and (view.place.is_high == to.is_high or (view.place == :counter and to == :floor))
+  }
+}
+
 // Says that this part of a cue is one that's holding the egg up, in an order that isn't over.
 pub spec fn Situation.is_held_up_by(self, part: Cue) -> Bool {
   if @is_vetoed() { return has_part(@order.unless, @view.viewer, part) }

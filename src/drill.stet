@@ -1,9 +1,10 @@
 // Runs the plan from the first beat to the last, and keeps the record that the inquiry reads.
+import ./clauses { gives_true_reasons, obeys, waits_rightly }
 import ./crew { Egg, crew_size, per_egg }
-import ./evening { Evening, last_beat }
+import ./evening { Evening, cat_place, last_beat }
 import ./mind { Turn, think }
 import ./plan { Plan }
-import ./scene { Occasion, Scene }
+import ./scene { Figure, Occasion, Scene, leads_to }
 import ./senses { look }
 
 // One beat: what each egg chose to do, and how the kitchen stood afterward.
@@ -29,6 +30,19 @@ pub type Drill {
   // An egg acts only on its own orders and what it could see or hear.
   claim every egg: Egg { @frames[0].turn(egg) == Turn {} }
   claim every beat in 1..@frames.size { follows(@plan, @frames[beat - 1], @frames[beat]) }
+  claim every beat in 1..@frames.size { all_are_dutiful(@plan, @frames[beat - 1], @frames[beat]) }
+
+  // The eggs start in the carton, and each scene comes of the one before by the kitchen's rules.
+  claim is_opening(@frames[0].scene, @evening)
+  claim every beat in 1..@frames.size {
+    leads_to(@frames[beat - 1].scene, @frames[beat].scene, @evening, @occasion)
+  }
+
+spec fn is_opening(scene: Scene, evening: Evening) -> Bool {
+  scene.cat == cat_place(evening, 0) and scene.noise is none and every egg: Egg {
+    scene.figure(egg) == Figure { place: :carton, deed: :idle, fate: :in_play }
+  }
+}
 
 spec fn nobody_is_lost(scene: Scene) -> Bool {
   every egg: Egg { scene.figure(egg).fate is not :lost(_, _) }
@@ -43,6 +57,21 @@ spec fn follows(plan: Plan, before: Frame, frame: Frame) -> Bool {
       } else {
         frame.turn(egg) == Turn {}
       }
+  }
+}
+
+// Says that the egg's turn is what the clauses of its orders call for, given what it had noticed.
+pub spec fn is_dutiful(plan: Plan, before: Frame, frame: Frame, egg: Egg) -> Bool {
+  (mind, view, turn) = (before.turn(egg).mind, look(before.scene, egg), frame.turn(egg))
+  turn.mind.memory == mind.memory + [view]
+    and obeys(plan.part(egg), mind, view, turn)
+    and waits_rightly(plan.part(egg), mind, view, turn)
+    and gives_true_reasons(plan.part(egg), mind, view, turn)
+}
+
+spec fn all_are_dutiful(plan: Plan, before: Frame, frame: Frame) -> Bool {
+  every egg: Egg {
+    if before.scene.is_in_play(egg) { is_dutiful(plan, before, frame, egg) }
   }
 }
 
@@ -64,6 +93,8 @@ fn Frame.next(self, plan: Plan, evening: Evening, occasion: Occasion) -> Frame {
   require @scene.beat < last_beat
 
   claim follows(plan, self, result) and result.scene.beat == @scene.beat + 1
+  claim all_are_dutiful(plan, self, result)
+  claim leads_to(@scene, result.scene, evening, occasion)
   claim if occasion == :rehearsal and nobody_is_lost(@scene) { nobody_is_lost(result.scene) }
 
   turns = per_egg(egg => @next_turn(plan, egg))
@@ -87,3 +118,37 @@ fn Frame.has_nobody_inside(self) -> Bool {
 pub fn Drill.last_scene(self) -> Scene { @frames[@frames.size - 1].scene }
 
 pub fn Drill.is_clean(self) -> Bool { Egg.all.all(egg => @last_scene().is_free(egg)) }
+
+// No egg gets further than the next place in a beat, or climbs, or gets down but from the counter.
+pub proof fn nobody_leaps(drill: Drill, beat: Int, egg: Egg) {
+  require 1 <= beat < drill.frames.size
+
+  spec from = drill.frames[beat - 1].scene.figure(egg).place
+  spec to = drill.frames[beat].scene.figure(egg).place
+  claim from.distance(to) <= 1
+  claim from.is_high == to.is_high or (from == :counter and to == :floor)
+
+  (before, frame) = (drill.frames[beat - 1], drill.frames[beat])
+  prove follows(drill.plan, before, frame) and all_are_dutiful(drill.plan, before, frame)
+  prove leads_to(before.scene, frame.scene, drill.evening, drill.occasion)
+  if before.scene.is_in_play(egg) {
+    prove to == from or frame.turn(egg).deed == :roll(to)
+    clauses.rolls_one_step(
+      drill.plan.part(egg),
+      before.turn(egg).mind,
+      look(before.scene, egg),
+      frame.turn(egg),
+    )
+  }
+}
+
+// An egg that has had a mishap stays as it was for the rest of the drill.
+pub proof fn mishaps_are_final(drill: Drill, beat: Int, later: Int, egg: Egg) {
+  require 0 <= beat <= later < drill.frames.size
+  decreases later
+
+  claim drill.frames[beat].scene.is_in_play(egg)
+    or drill.frames[later].scene.figure(egg).fate == drill.frames[beat].scene.figure(egg).fate
+
+  if beat < later { mishaps_are_final(drill, beat, later - 1, egg) }
+}

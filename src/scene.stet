@@ -34,6 +34,52 @@ pub fn Scene.is_present(self, egg: Egg) -> Bool {
   @is_in_play(egg) or @fresh_mishap(egg) is not none
 }
 
+// Says that one scene leads to the other by the rules of the kitchen, given the deeds in the
+// second.
+pub spec fn leads_to(before: Scene, after: Scene, evening: Evening, occasion: Occasion) -> Bool {
+  after.beat == before.beat + 1
+    and after.cat == cat_place(evening, after.beat)
+    and after.noise == noise(evening, after.beat)
+    and every egg: Egg {
+      if before.is_in_play(egg) {
+        after.figure(egg).place == place_reached(before, after, egg)
+          and after.figure(egg).fate == match (mishap_met(before, after, egg), occasion) {
+            (none, _) => Fate.in_play
+            (some(mishap), :rehearsal) => Fate.benched(mishap, after.beat)
+            (some(mishap), :real_night) => Fate.lost(mishap, after.beat)
+          }
+      } else {
+        after.figure(egg) == Figure { ..before.figure(egg), deed: :idle }
+      }
+    }
+}
+
+spec fn is_held(before: Scene, after: Scene, prop: Prop) -> Bool {
+  any egg: Egg {
+    after.figure(egg).deed == :hold(prop) and can_hold(before.figure(egg).place, prop)
+  }
+}
+
+spec fn place_reached(before: Scene, after: Scene, egg: Egg) -> Place {
+  from = before.figure(egg).place
+  :roll(to) = after.figure(egg).deed else return from
+  if is_through_flap(from, to) and not is_held(before, after, :flap) { from } else { to }
+}
+
+spec fn goes_down(before: Scene, after: Scene, egg: Egg) -> Bool {
+  before.figure(egg).place == :counter and after.figure(egg).deed == :roll(:floor)
+}
+
+spec fn mishap_met(before: Scene, after: Scene, egg: Egg) -> Mishap? {
+  if goes_down(before, after, egg) and egg != :scotch {
+    if not is_held(before, after, :towel) { return :fell }
+    if (any other: Egg { other != egg and goes_down(before, after, other) }) { return :collided }
+  }
+
+  (from, to) = (before.figure(egg).place, after.figure(egg).place)
+  if to == after.cat or (from == after.cat and to == before.cat) { :caught } else { none }
+}
+
 // Plays one beat, in which all the eggs act at once.
 pub fn Scene.advance(
   self,
@@ -44,6 +90,7 @@ pub fn Scene.advance(
   require @beat < last_beat
 
   claim result.beat == @beat + 1
+  claim leads_to(self, result, evening, occasion)
   claim every egg: Egg {
     result.figure(egg).deed == if @is_in_play(egg) { deeds[Int(egg)] } else { :idle }
   }
