@@ -38,6 +38,18 @@ pub type Drill {
     leads_to(@frames[beat - 1].scene, @frames[beat].scene, @evening, @occasion)
   }
 
+  // A drill goes on until it has reason to end, and no longer.
+  claim every beat in 1..@frames.size { not @frames[beat].is_at_rest() }
+  claim every beat in 1..@frames.size - 1 { not @frames[beat].has_nobody_inside() }
+  claim may_end_on(@plan, @frames[@frames.size - 1])
+
+spec fn may_end_on(plan: Plan, frame: Frame) -> Bool {
+  frame.scene.beat == last_beat or frame.has_nobody_inside() or every egg: Egg {
+    not frame.scene.is_in_play(egg)
+      or is_still(think(plan.part(egg), frame.turn(egg).mind, look(frame.scene, egg)))
+  }
+}
+
 spec fn is_opening(scene: Scene, evening: Evening) -> Bool {
   scene.cat == cat_place(evening, 0) and scene.noise is none and every egg: Egg {
     scene.figure(egg) == Figure { place: :carton, deed: :idle, fate: :in_play }
@@ -108,7 +120,13 @@ fn Frame.next_turn(self, plan: Plan, egg: Egg) -> Turn {
 
 // Whether every egg had run out of orders, or out of luck, before this beat.
 fn Frame.is_at_rest(self) -> Bool {
+  claim result == every egg: Egg { is_still(@turn(egg)) }
+
   @turns.all(turn => turn.deed == :idle and turn.wait is none and turn.decisions.is_empty())
+}
+
+spec fn is_still(turn: Turn) -> Bool {
+  turn.deed == :idle and turn.wait is none and turn.decisions.size == 0
 }
 
 fn Frame.has_nobody_inside(self) -> Bool {
@@ -117,7 +135,17 @@ fn Frame.has_nobody_inside(self) -> Bool {
 
 pub fn Drill.last_scene(self) -> Scene { @frames[@frames.size - 1].scene }
 
-pub fn Drill.is_clean(self) -> Bool { Egg.all.all(egg => @last_scene().is_free(egg)) }
+pub fn Drill.is_clean(self) -> Bool {
+  claim result == all_are_out(@last_scene())
+
+  Egg.all.all(egg => @last_scene().is_free(egg))
+}
+
+pub spec fn all_are_out(scene: Scene) -> Bool {
+  every egg: Egg {
+    scene.figure(egg).place == :garden and scene.figure(egg).fate == :in_play
+  }
+}
 
 // No egg gets further than the next place in a beat, or climbs, or gets down but from the counter.
 pub proof fn nobody_leaps(drill: Drill, beat: Int, egg: Egg) {
@@ -151,4 +179,62 @@ pub proof fn mishaps_are_final(drill: Drill, beat: Int, later: Int, egg: Egg) {
     or drill.frames[later].scene.figure(egg).fate == drill.frames[beat].scene.figure(egg).fate
 
   if beat < later { mishaps_are_final(drill, beat, later - 1, egg) }
+}
+
+// If a plan works in one drill, it works in any other on that evening, such as the real night.
+pub proof fn what_works_once_works_again(first: Drill, second: Drill) {
+  require first.plan == second.plan and first.evening == second.evening
+  require all_are_out(first.last_scene())
+
+  claim all_are_out(second.last_scene())
+
+  last = first.frames.size - 1
+  goes_the_same_way(first, second, last)
+  prove last > 0 and second.frames[last].has_nobody_inside()
+}
+
+proof fn goes_the_same_way(first: Drill, second: Drill, beat: Int) {
+  require first.plan == second.plan and first.evening == second.evening
+  require all_are_out(first.last_scene()) and 0 <= beat < first.frames.size
+  decreases beat
+
+  claim beat < second.frames.size and is_alike(first.frames[beat], second.frames[beat])
+
+  if beat > 0 {
+    goes_the_same_way(first, second, beat - 1)
+    prove every egg: Egg { first.frames[beat].scene.is_in_play(egg) } by {
+      mishaps_are_final(first, beat, first.frames.size - 1, egg)
+    }
+
+    prove follows(first.plan, first.frames[beat - 1], first.frames[beat])
+    prove first.frames[beat - 1] == second.frames[beat - 1]
+    prove not first.frames[beat].is_at_rest()
+    prove any egg: Egg { not is_still(first.frames[beat].turn(egg)) }
+    prove first.frames[beat - 1].scene.beat != last_beat
+    prove not first.frames[beat - 1].has_nobody_inside()
+    prove not may_end_on(first.plan, first.frames[beat - 1])
+    prove beat < second.frames.size
+    prove follows(first.plan, first.frames[beat - 1], second.frames[beat])
+    prove every egg: Egg {
+      first.frames[beat].turn(egg) == second.frames[beat].turn(egg)
+    }
+
+    scene.occasion_only_matters_in_mishaps(
+      first.frames[beat - 1].scene,
+      first.frames[beat].scene,
+      second.frames[beat].scene,
+      first.evening,
+      first.occasion,
+      second.occasion,
+    )
+  }
+}
+
+spec fn is_alike(a: Frame, b: Frame) -> Bool {
+  a.scene.beat == b.scene.beat
+    and a.scene.cat == b.scene.cat
+    and a.scene.noise == b.scene.noise
+    and every egg: Egg {
+      a.turn(egg) == b.turn(egg) and a.scene.figure(egg) == b.scene.figure(egg)
+    }
 }

@@ -80,6 +80,23 @@ spec fn mishap_met(before: Scene, after: Scene, egg: Egg) -> Mishap? {
   if to == after.cat or (from == after.cat and to == before.cat) { :caught } else { none }
 }
 
+// The same deeds lead to the same scene on either occasion, if they lead to no mishap on one.
+pub proof fn occasion_only_matters_in_mishaps(
+  before: Scene,
+  a: Scene,
+  b: Scene,
+  evening: Evening,
+  first: Occasion,
+  second: Occasion,
+) {
+  require leads_to(before, a, evening, first) and leads_to(before, b, evening, second)
+  require every egg: Egg {
+    a.is_in_play(egg) and a.figure(egg).deed == b.figure(egg).deed
+  }
+
+  claim every egg: Egg { a.figure(egg) == b.figure(egg) }
+}
+
 // Plays one beat, in which all the eggs act at once.
 pub fn Scene.advance(
   self,
