@@ -2,13 +2,14 @@
 import random
 import ./briefing { Refusal }
 import ./crew { Egg }
-import ./drill { Drill }
+import ./drill { Drill, all_are_out, what_works_once_works_again }
 import ./evening { Evening }
 import ./findings
 import ./orders
 import ./pages
 import ./plan { Plan }
 import ./prose
+import ./scene { Occasion }
 import ./tale
 import ./testimony
 
@@ -21,6 +22,28 @@ pub type Game {
   last_drill: Drill? = none,
   pub readonly has_quit: Bool = false,
 }
+  // An evening is never counted as cleared on the strength of some other plan.
+  claim every evening in @cleared { works_in_rehearsal(@plan, evening) }
+
+spec fn works_in_rehearsal(plan: Plan, evening: Evening) -> Bool {
+  Drill.run(plan, evening, :rehearsal) returns _
+    and all_are_out(Drill.run(plan, evening, :rehearsal).last_scene())
+}
+
+spec fn works_in_every_rehearsal(plan: Plan) -> Bool {
+  every evening: Evening { works_in_rehearsal(plan, evening) }
+}
+
+// Says that the drill on record is a run of the plan as it stands, on this occasion.
+spec fn Game.has_run(self, occasion: Occasion) -> Bool {
+  @last_drill is some(drill) and drill.plan == @plan and drill.occasion == occasion
+}
+
+spec fn Game.has_all_out(self) -> Bool {
+  @last_drill is some(drill) and all_are_out(drill.last_scene())
+}
+
+spec fn Game.is_ready(self) -> Bool { not @is_over() and not @plan.is_empty() }
 
 pub fn Game.new(seed: u64) -> Game { Game { luck: random.new(seed) } }
 
@@ -31,6 +54,28 @@ pub fn Game.reply(edit self, line: Str) -> Text {
 fn Game.obey(edit self, line: Str) -> Text {
   // A command that's refused changes nothing.
   claim if fails { identical(self, old self) }
+
+  spec said = briefing.words_of(line)
+  spec is_night = said.size == 1 and said[0] == "night"
+  spec is_drill = said.size > 0 and said[0] is "drill" | "rehearse"
+
+  // "drill" rehearses the plan as it stands, on the evening that it names, if any.
+  claim if is_drill and said.size == 1 { succeeds == (old self).is_ready() }
+  claim if is_drill and 1 <= said.size <= 2 and succeeds {
+    @has_run(:rehearsal) and @plan == old @plan
+  }
+
+  claim if is_drill and said.size == 2 and succeeds {
+    @last_drill?.evening == Evening.from_name(said[1])
+  }
+
+  // Only "night" puts the eggs at risk.
+  claim is_night or not @is_over() or @last_drill == old @last_drill
+
+  // A plan that works in every rehearsal works on the night.
+  claim if is_night { succeeds == (old self).is_ready() }
+  claim if is_night and succeeds { @has_run(:real_night) and @plan == old @plan }
+  claim if is_night and succeeds and works_in_every_rehearsal(@plan) { @has_all_out() }
 
   words = briefing.words_of(line)
   match words[..] {
@@ -106,6 +151,10 @@ fn Game.check_ready(self) {
 
 fn Game.rehearse(edit self, evening: Evening) -> Text {
   claim if fails { identical(self, old self) }
+  claim succeeds == (old self).is_ready()
+  claim if succeeds {
+    @has_run(:rehearsal) and @last_drill?.evening == evening and @plan == old @plan
+  }
 
   @check_ready()
   drill = Drill.run(@plan, evening, :rehearsal)
@@ -129,9 +178,18 @@ fn Game.rehearse(edit self, evening: Evening) -> Text {
 
 fn Game.escape(edit self) -> Text {
   claim if fails { identical(self, old self) }
+  claim succeeds == (old self).is_ready()
+  claim if succeeds { @has_run(:real_night) and @plan == old @plan }
+  claim if succeeds and works_in_every_rehearsal(@plan) { @has_all_out() }
 
   @check_ready()
   drill = Drill.run(@plan, Evening.all[@luck.below(Evening.all.size)], :real_night)
+  proof {
+    if works_in_rehearsal(@plan, drill.evening) {
+      what_works_once_works_again(Drill.run(@plan, drill.evening, :rehearsal), drill)
+    }
+  }
+
   free = Egg.all.count(egg => drill.last_scene().is_free(egg))
   told = "{tale.whole(drill, pages.epilogue(free))}\n\n{pages.afterward}"
   @last_drill = drill
