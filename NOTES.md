@@ -36,7 +36,10 @@
 - An egg in front of a shut flap is waiting for somebody to hold it. One that holds or signals until
   a cue is waiting for it from its second beat of doing so. One that is rolling is not waiting.
 - A wait for "somebody" is a wait for each egg that still has an order to do it. But if one that's
-  held up by nobody goes on to do it, the wait was for that egg.
+  held up by nobody goes on to do it, the wait was for that egg. For a cue about where somebody is,
+  any order to go or to hold counts as one to do it.
+- An egg that's held back by `unless` is waiting for the eggs that it names. There, "somebody" is each
+  egg that it has just noticed doing it.
 - Circles that share an egg are reported as one standoff. An egg that waits for itself is a circle too.
 - Two eggs on the towel at once both come to grief, unless one is Scotch, who is unhurt.
 - The cat catches an egg that shares its place or meets it head on, even in its sleep. It ignores signals.

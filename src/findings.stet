@@ -53,13 +53,13 @@ fn circle(drill: Drill, standoff: Standoff) -> Text {
 
 fn was_waiting(drill: Drill, beat: Size, egg: Egg, wait: Wait) -> Text {
   turn = drill.frames[beat].turn(egg)
-  awaited = inquiry.awaited(drill, beat, egg)
-  whom = if not wait.cues.any(cue => cue is :about(:anybody, _)) {
-    ""
-  } else if awaited.is_empty() {
+  somebodies = inquiry.somebodies(drill, beat, egg, wait)
+  whom: Text = if not somebodies.is_empty() {
+    ", which meant {names(somebodies)}"
+  } else if not wait.is_veto and wait.cues.any(cue => cue is :about(:anybody, _)) {
     ", which nobody else was going to do"
   } else {
-    ", which meant {names(awaited)}"
+    ""
   }
 
   "{egg.title} (order {turn.order + 1}) was {phrases.waiting(wait)}{whom}."

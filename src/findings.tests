@@ -51,6 +51,29 @@ test "the report says why a wait never ended" {
   expect flat(report(rehearse(lines))).contains(finding)
 }
 
+test "the report says whom somebody stood for, and adds no other egg" {
+  (lines, finding) = each(
+    (
+      "Meg: when Dippy hums and somebody knocks, hum",
+      "somebody to knock, which nobody else was going to do.",
+    ),
+    (
+      "Meg: when Dippy hums and somebody knocks, hum\nPickle: when Scotch hums, knock",
+      "somebody to knock, which meant Pickle.",
+    ),
+    (
+      "Meg: when beat 5 is over, hum unless somebody is on the stove\nPickle: go to the stove",
+      "\"unless somebody is on the stove\", which meant Pickle.",
+    ),
+    (
+      "Meg: go to the sink. When beat 5 is over, hum unless you hear a whistle",
+      "held back by \"unless somebody whistles\".",
+    ),
+  )
+
+  expect flat(reconstruction(rehearse(lines), 6)).contains(finding)
+}
+
 test "one beat can be reconstructed" {
   told = flat(reconstruction(rehearse(pages.napkin), 7))
   expect told.contains("- In the carton, Meg (order 1) was waiting for Scotch to hold the towel.")

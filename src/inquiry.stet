@@ -21,14 +21,26 @@ pub fn awaited(drill: Drill, beat: Size, waiter: Egg) -> List<Egg> {
   }
 
   wait = drill.frames[beat].turn(waiter).wait else return []
-  Egg.all.filter(egg => wait.cues.any(cue => match cue {
-    :about(:egg(named), _) => named == egg
+  unnamed = somebodies(drill, beat, waiter, wait)
+  Egg.all.filter(egg => {
+    unnamed.has(egg) or wait.cues.any(cue => cue is :about(:egg(named), _) and named == egg)
+  })
+}
+
+// Returns the eggs that "somebody" stands for in the wait. If it's in an `unless`, they are the
+// ones that the waiter has just noticed doing it.
+pub fn somebodies(drill: Drill, beat: Size, waiter: Egg, wait: Wait) -> List<Egg> {
+  require beat < drill.frames.size
+
+  waiter.others().filter(egg => wait.cues.any(cue => match cue {
+    :about(:anybody, doing) if wait.is_veto =>
+      obliges(drill.frames[beat - 1].scene, egg, waiter, doing)
     :about(:anybody, doing) => hopes(drill, beat, waiter, doing).has(egg)
     else => false
   }))
 }
 
-// Returns the eggs that "somebody" stands for: those that still have an order to do it. But if an
+// Returns the eggs that might yet oblige the waiter: those that still have an order to. But if an
 // egg that's held up by nobody goes on to do it, the wait was for that egg, and is no standoff.
 fn hopes(drill: Drill, beat: Size, waiter: Egg, doing: Doing) -> List<Egg> {
   frame = drill.frames[beat]

@@ -49,6 +49,17 @@ test "an egg that's held back by unless is waiting too" {
   expect standoffs(drill).map(standoff => standoff.members) == [[:meg, :pickle]]
 }
 
+test "held back by somebody is waiting for whoever is in the way, and not for a passer-by" {
+  drill = rehearse("""
+    Meg: when beat 2 is over, hum, unless somebody is on the counter
+    Dippy: go to the counter. When Meg hums, {each("go to the sink", "knock")}
+    Pickle: wait 10 beats. Go to the sink
+    """)
+  expect standoffs(drill) == [Standoff { members: [:meg, :dippy], from: 3, to: 40 }]
+  expect awaited(drill, 5, :meg) == [:dippy]
+  expect awaited(drill, 12, :meg) == [:pickle, :dippy]
+}
+
 test "a plan that runs like clockwork has no standoff" {
   expect standoffs(rehearse(winning_orders, each(Evening.all))).is_empty()
 }
