@@ -7,11 +7,16 @@ import ./mind { Evidence, Wait }
 import ./orders { Action, Cue, Doing, Who }
 import ./scene { Scene }
 import ./senses { hears_egg, hears_mimic, look }
+import ./waiting {
+  comes_through, has_order_to, has_somebody_for, is_held_up_by, is_hoped_for, is_noticed_doing,
+  is_somebody, is_waiting_for, waits_are_real,
+}
 
 // Returns the eggs that `waiter` was waiting for on this beat.
 pub fn awaited(drill: Drill, beat: Size, waiter: Egg) -> List<Egg> {
   require beat < drill.frames.size
 
+  claim every egg: Egg { result.has(egg) == is_waiting_for(drill, beat, waiter, egg) }
   claim if drill.frames[beat].turn(waiter).wait is some(wait) {
     every cue in wait.cues {
       if cue is :about(:egg(named), _) { result.has(named) }
@@ -32,17 +37,39 @@ pub fn awaited(drill: Drill, beat: Size, waiter: Egg) -> List<Egg> {
 pub fn somebodies(drill: Drill, beat: Size, waiter: Egg, wait: Wait) -> List<Egg> {
   require beat < drill.frames.size
 
-  waiter.others().filter(egg => wait.cues.any(cue => match cue {
-    :about(:anybody, doing) if wait.is_veto =>
-      obliges(drill.frames[beat - 1].scene, egg, waiter, doing)
-    :about(:anybody, doing) => hopes(drill, beat, waiter, doing).has(egg)
-    else => false
+  claim every egg: Egg {
+    result.has(egg) == has_somebody_for(drill, beat, waiter, wait, egg)
+  }
+
+  waiter.others().filter(egg => wait.cues.any(cue => {
+    cue is :about(:anybody, doing) and stands_for(drill, beat, waiter, wait.is_veto, egg, doing)
   }))
+}
+
+fn stands_for(
+  drill: Drill,
+  beat: Size,
+  waiter: Egg,
+  is_veto: Bool,
+  egg: Egg,
+  doing: Doing,
+) -> Bool {
+  claim result == is_somebody(drill, beat, waiter, is_veto, egg, doing)
+
+  if is_veto {
+    return obliges(drill.frames[beat - 1].scene, egg, waiter, doing)
+  }
+
+  hopes(drill, beat, waiter, doing).has(egg)
 }
 
 // Returns the eggs that might yet oblige the waiter: those that still have an order to. But if an
 // egg that's held up by nobody goes on to do it, the wait was for that egg, and is no standoff.
 fn hopes(drill: Drill, beat: Size, waiter: Egg, doing: Doing) -> List<Egg> {
+  claim every egg: Egg {
+    result.has(egg) == is_hoped_for(drill, beat, waiter, egg, doing)
+  }
+
   frame = drill.frames[beat]
   able = waiter.others().filter(egg => {
     frame.scene.is_in_play(egg)
@@ -50,16 +77,29 @@ fn hopes(drill: Drill, beat: Size, waiter: Egg, doing: Doing) -> List<Egg> {
         .any(order => may_lead_to(order.action, doing))
   })
 
-  rescuers = able.filter(egg => {
-    not is_held_up(frame.turn(egg).wait)
-      and drill.frames[beat..].any(later => obliges(later.scene, egg, waiter, doing))
-  })
+  rescuers = able.filter(egg => rescues(drill, beat, waiter, egg, doing))
+  prove every egg: Egg {
+    able.has(egg) == has_order_to(drill, beat, waiter, egg, doing)
+  }
+
+  prove every egg: Egg {
+    rescuers.has(egg) == (able.has(egg) and comes_through(drill, beat, waiter, egg, doing))
+  }
 
   if rescuers.is_empty() { able } else { rescuers }
 }
 
+fn rescues(drill: Drill, beat: Size, waiter: Egg, egg: Egg, doing: Doing) -> Bool {
+  claim result == comes_through(drill, beat, waiter, egg, doing)
+
+  not is_held_up(drill.frames[beat].turn(egg).wait)
+    and drill.frames[beat..].any(later => obliges(later.scene, egg, waiter, doing))
+}
+
 // Whether the egg is really doing it, where the waiter can notice.
 fn obliges(scene: Scene, egg: Egg, waiter: Egg, doing: Doing) -> Bool {
+  claim result == is_noticed_doing(scene, egg, waiter, doing)
+
   if doing is :signals(signal) and scene.figure(egg).deed != :signal(signal) { return false }
   look(scene, waiter).suggests(:egg(egg), doing)
 }
@@ -89,6 +129,10 @@ fn waits_on(drill: Drill, beat: Size) -> Links {
     result.has(waiter, egg) == awaited(drill, beat, waiter).has(egg)
   }
 
+  claim every waiter: Egg, egg: Egg {
+    result.has(waiter, egg) == is_waiting_for(drill, beat, waiter, egg)
+  }
+
   lists = Egg.all.map(waiter => awaited(drill, beat, waiter))
   Links.new((waiter, egg) => lists[Int(waiter)].has(egg))
 }
@@ -102,14 +146,26 @@ spec fn reports(standoffs: [Standoff], members: [Egg], beat: Int) -> Bool {
   }
 }
 
+spec fn stood(drill: Drill, standoff: Standoff) -> Bool {
+  standoff.from <= standoff.to < drill.frames.size
+    and every beat in standoff.from..=standoff.to { circles_on(drill, beat).has(standoff.members) }
+}
+
 pub fn standoffs(drill: Drill) -> List<Standoff> {
   // Every circle on every beat is reported.
   claim every beat in 0..drill.frames.size {
     every members in circles_on(drill, beat) { reports(result, members, beat) }
   }
 
+  // A standoff is reported only for beats on which it stood.
+  claim every standoff in result { stood(drill, standoff) }
+
   var found = List<Standoff>()
-  for beat in 0..drill.frames.size { record(edit found, circles_on(drill, beat), beat) }
+  for beat in 0..drill.frames.size {
+    invariant every standoff in found { stood(drill, standoff) }
+
+    record(edit found, circles_on(drill, beat), beat)
+  }
 
   found
 }
@@ -128,9 +184,31 @@ pub proof fn every_circle_is_reported(drill: Drill, beat: Size, circle: [Egg]) {
   every_circle_is_found(waits_on(drill, beat), circle)
 }
 
+// If each egg in a ring is held up by a cue about the next, a standoff names them all.
+pub proof fn no_deadlock_goes_unreported(drill: Drill, beat: Size, ring: [Egg]) {
+  require 1 <= beat < drill.frames.size
+  require standoffs(drill) returns _, circles_on(drill, beat) returns _
+  require waits_on(drill, beat) returns _
+  require ring.size >= 2 and ring[0] == ring[ring.size - 1]
+  require every at in 1..ring.size { is_held_up_by(drill, beat, ring[at - 1], ring[at]) }
+
+  claim any standoff in standoffs(drill) {
+    standoff.from <= beat <= standoff.to and every egg in ring { standoff.members.has(egg) }
+  }
+
+  prove every at in 1..ring.size { waits_on(drill, beat).has(ring[at - 1], ring[at]) } by {
+    waits_are_real(drill, beat, ring[at - 1], ring[at])
+  }
+
+  every_circle_is_reported(drill, beat, ring)
+}
+
 fn record(edit found: List<Standoff>, standing: [List<Egg>], beat: Size) {
   claim every members in standing { reports(found, members, beat) }
   claim only_grows(old found, found)
+  claim every standoff in found {
+    (old found).has(standoff) or is_fresh(standoff, old found, standing, beat)
+  }
 
   for members in standing {
     if found.find_where(each => each.members == members and each.from <= each.to == beat - 1)
@@ -140,6 +218,18 @@ fn record(edit found: List<Standoff>, standing: [List<Egg>], beat: Size) {
       found.push(Standoff { members, from: beat, to: beat })
     }
   }
+}
+
+// Says that the standoff stands on this beat, and either begins on it or stood up to the one
+// before.
+spec fn is_fresh(standoff: Standoff, before: [Standoff], standing: [List<Egg>], beat: Int) -> Bool {
+  standing.has(standoff.members)
+    and standoff.to == beat
+    and (standoff.from == beat or any earlier in before {
+      earlier.members == standoff.members
+        and earlier.from == standoff.from
+        and earlier.to == beat - 1
+    })
 }
 
 spec fn only_grows(before: [Standoff], after: [Standoff]) -> Bool {

@@ -1,0 +1,101 @@
+// What it means for one egg to be waiting for another. The inquiry is proved to keep to this.
+import ./clauses { situation }
+import ./crew { Egg }
+import ./drill { Drill, is_dutiful }
+import ./mind { Wait }
+import ./orders { Doing }
+import ./scene { Scene }
+import ./senses { look, seems }
+
+// Says that on this beat, a cue in the waiter's wait names the egg, or has "somebody" for it.
+pub spec fn is_waiting_for(drill: Drill, beat: Size, waiter: Egg, egg: Egg) -> Bool {
+  drill.frames.get(beat) is some(frame)
+    and frame.turn(waiter).wait is some(wait)
+    and (names(wait, egg) or has_somebody_for(drill, beat, waiter, wait, egg))
+}
+
+pub spec fn names(wait: Wait, egg: Egg) -> Bool {
+  any cue in wait.cues { cue is :about(:egg(named), _) and named == egg }
+}
+
+pub spec fn has_somebody_for(drill: Drill, beat: Size, waiter: Egg, wait: Wait, egg: Egg) -> Bool {
+  egg != waiter and any cue in wait.cues {
+    cue is :about(:anybody, doing) and is_somebody(drill, beat, waiter, wait.is_veto, egg, doing)
+  }
+}
+
+pub spec fn is_somebody(
+  drill: Drill,
+  beat: Size,
+  waiter: Egg,
+  is_veto: Bool,
+  egg: Egg,
+  doing: Doing,
+) -> Bool {
+  if not is_veto { return is_hoped_for(drill, beat, waiter, egg, doing) }
+  drill.frames.get(beat - 1) is some(before) and is_noticed_doing(before.scene, egg, waiter, doing)
+}
+
+// The egg seems to the waiter to be doing it, and that isn't because of some other sound.
+pub spec fn is_noticed_doing(scene: Scene, egg: Egg, waiter: Egg, doing: Doing) -> Bool {
+  seems(look(scene, waiter), :egg(egg), doing)
+    and if doing is :signals(signal) { scene.figure(egg).deed == :signal(signal) }
+}
+
+// Of the eggs that have an order to do it, these are the ones that come through, or else all.
+pub spec fn is_hoped_for(drill: Drill, beat: Size, waiter: Egg, egg: Egg, doing: Doing) -> Bool {
+  has_order_to(drill, beat, waiter, egg, doing)
+    and (comes_through(drill, beat, waiter, egg, doing) or every other: Egg {
+      not has_order_to(drill, beat, waiter, other, doing)
+        or not comes_through(drill, beat, waiter, other, doing)
+    })
+}
+
+pub spec fn has_order_to(drill: Drill, beat: Size, waiter: Egg, egg: Egg, doing: Doing) -> Bool {
+  egg != waiter
+    and drill.frames.get(beat) is some(frame)
+    and frame.scene.is_in_play(egg)
+    and any index in frame.turn(egg).order..drill.plan.part(egg).size {
+      match drill.plan.part(egg)[index].action {
+        :signal(signal) => doing == :signals(signal)
+        :hold(prop) => doing == :holds(prop) or doing is not :signals(_) | :holds(_)
+        :go(_) => doing is not :signals(_) | :holds(_)
+        :wait => false
+      }
+    }
+}
+
+// The egg isn't waiting for any egg, and does it now or later.
+pub spec fn comes_through(drill: Drill, beat: Size, waiter: Egg, egg: Egg, doing: Doing) -> Bool {
+  drill.frames.get(beat) is some(frame)
+    and (if frame.turn(egg).wait is some(wait) {
+      every cue in wait.cues { cue is not :about(:egg(_) | :anybody, _) }
+    })
+    and any later in drill.frames[beat..] { is_noticed_doing(later.scene, egg, waiter, doing) }
+}
+
+// Says that the waiter's order is held up by a cue about the egg, going by its orders and senses.
+pub spec fn is_held_up_by(drill: Drill, beat: Int, waiter: Egg, egg: Egg) -> Bool {
+  if not 1 <= beat < drill.frames.size { return false }
+  before = drill.frames[beat - 1]
+  orders = drill.plan.part(waiter)
+  index = drill.frames[beat].turn(waiter).order
+  now = situation(orders, before.turn(waiter).mind, look(before.scene, waiter), index)
+  before.scene.is_in_play(waiter)
+    and index < orders.size
+    and any doing: Doing { now.is_held_up_by(:about(:egg(egg), doing)) }
+}
+
+// A wait names an egg just if a cue about that egg is holding the waiter up.
+pub proof fn waits_are_real(drill: Drill, beat: Size, waiter: Egg, egg: Egg) {
+  require 1 <= beat < drill.frames.size
+
+  claim is_held_up_by(drill, beat, waiter, egg)
+    == (drill.frames[beat].turn(waiter).wait is some(wait) and names(wait, egg))
+
+  prove if drill.frames[beat - 1].scene.is_in_play(waiter) {
+    is_dutiful(drill.plan, drill.frames[beat - 1], drill.frames[beat], waiter)
+  } else {
+    drill.frames[beat].turn(waiter).wait is none
+  }
+}
