@@ -6,6 +6,7 @@ import ./mind { Decision, Evidence, Turn }
 import ./orders { beats }
 import ./phrases { in_the_past, past_tense }
 import ./prose
+import ./reasons { evidence_is_true, has_true_evidence, has_true_memory, memory_is_true }
 import ./scene { Mishap }
 import ./senses { Sighting, View, is_true_view, look }
 
@@ -17,6 +18,8 @@ spec fn matches(statement: Statement, drill: Drill, egg: Egg, beat: Int) -> Bool
   statement.turn == drill.frames[beat].turn(egg)
     and statement.turn.deed == drill.frames[beat].scene.figure(egg).deed
     and is_true_view(statement.view, drill.frames[beat].scene, egg)
+    and has_true_evidence(drill, egg, beat)
+    and has_true_memory(drill, egg, beat)
 }
 
 // Returns a statement for each beat from 1, up to the end of the drill or the egg's mishap.
@@ -29,6 +32,8 @@ pub fn statements(drill: Drill, egg: Egg) -> List<Statement> {
   var told = List<Statement>()
   for beat in 1..drill.frames.size {
     if not drill.frames[beat - 1].scene.is_in_play(egg) { return told }
+    proof memory_is_true(drill, egg, beat)
+    proof evidence_is_true(drill, egg, beat)
     frame = drill.frames[beat]
     told.push(Statement { turn: frame.turn(egg), view: look(frame.scene, egg) })
   }
