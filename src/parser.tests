@@ -74,8 +74,12 @@ test "a comma is harmless between orders and between their parts" {
     == "hum / when Meg hums and Dippy hums, knock until Meg hums"
 }
 
+// Each gap is tried in turn, so a long order would be slow.
+type ShortOrder = Order
+  where [it.after.size, it.when.size, it.until.size, it.unless.size].all(size => size <= 2)
+
 test "a comma inside a cue or an action is refused, and anywhere else changes nothing" (
-  order: Order,
+  order: ShortOrder,
 ) {
   if order.objection() is not none { return }
   words = order.text().words().map(word => Text(word))
