@@ -3,6 +3,7 @@ import ./briefing { written_plan }
 import ./crew { Egg }
 import ./drill { Drill }
 import ./evening { Evening }
+import ./kitchen { Signal }
 import ./orders { Action, Cue, Order, Who }
 import ./plan { Plan }
 
@@ -45,9 +46,9 @@ const actions: List<Action> = [
 ]
 
 fn Sketch.cue(self) -> Cue {
-  crowd: List<Who> = Egg.all.map(egg => Who.egg(egg)) + [Who.anybody, Who.everybody]
+  crowd: List<Who> = Egg.all.map(egg => Who.egg(egg)) + [Who.anybody, Who.everybody, Who.you]
   who = crowd[Int(@who) % crowd.size]
-  match @doing % 11 {
+  match @doing % 17 {
     0 => :about(who, :signals(:whistle))
     1 => :about(who, :signals(:knock))
     2 => :about(who, :signals(:hum))
@@ -58,18 +59,28 @@ fn Sketch.cue(self) -> Cue {
     7 => :about(who, :in_sight)
     8 => :about(:cat, :not_at(:floor))
     9 => :beat_over(Int(@who % 20) + 1)
+    10 => :about(who, :here)
+    11 => :about(who, :out_of_sight)
+    12 => :about(who, :not_at(:carton))
+    13 => :about(who, :holds(:flap))
+    14 => :about(:cat, :at(:basket))
+    15 => :about(:anybody, :signals(Signal.all[Int(@who) % Signal.all.size]))
     else => :beats_passed(Int(@who % 4) + 1)
   }
 }
 
 fn Sketch.order(self) -> Order {
   var order = Order { action: actions[Int(@action) % actions.size] }
-  match @clause % 7 {
+  second = Sketch { ..self, who: @who / 9, doing: @doing / 15 }.cue()
+  match @clause % 12 {
     0 => order.when = [@cue()]
     1 => order.after = [@cue()]
     2 => order.until = [@cue()]
     3 => order.unless = [@cue()]
     4 => order = Order { ..order, when: [@cue()], unless: [:about(:cat, :in_sight)] }
+    5 => order = Order { ..order, when: [@cue()], unless: [second] }
+    6 => order = Order { ..order, when: [@cue()], until: [second] }
+    7 => order.after = [@cue(), second]
     else => {}
   }
 

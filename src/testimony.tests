@@ -1,7 +1,8 @@
 import ./evening { Evening }
 import ./kitchen { Place }
+import ./orders { Cue, Doing }
 import ./plans { Sketches, flat, rehearse, sketched }
-import ./scene { Scene }
+import ./scene { Deed, Scene }
 
 const mistaken = """
   Florence: go to the stove
@@ -104,6 +105,89 @@ fn truth(scene: Scene, witness: Egg) -> List<Text> {
   facts
 }
 
+// How an honest witness would put it, or none if it isn't so. `place` is none for an egg that's
+// gone.
+fn honest_state(here: Place, place: Place?, deed: Deed, doing: Doing) -> Text? {
+  is_seen = place is some(there) and steps(here, there) <= 1
+  match doing {
+    :signals(:whistle) if is_seen and deed == :signal(:whistle) => "whistled"
+    :signals(:knock) if is_seen and deed == :signal(:knock) => "knocked"
+    :signals(:hum) if is_seen and deed == :signal(:hum) => "hummed"
+    :holds(prop) if is_seen and deed == :hold(prop) => "was holding the {prop.name}"
+    :at(spot) if is_seen and place == spot => "was {spot.phrase()}"
+    :not_at(spot) if place != spot and (is_seen or steps(here, spot) <= 1) =>
+      "was not {spot.phrase()}"
+    :here if place == here => "was with me"
+    :away if place != here => "was away"
+    :in_sight if is_seen => "was in sight"
+    :out_of_sight if not is_seen => "was out of sight"
+    else => none
+  }
+}
+
+// How an honest witness would cite a cue of this scene, or none if it couldn't have noticed it.
+// `then` says when that was.
+fn honest_ground(scene: Scene, witness: Egg, cue: Cue, then: Str) -> Text? {
+  here = scene.figure(witness).place
+  places =
+    Egg.all.map(egg => if scene.is_present(egg) { some(scene.figure(egg).place) } else { none })
+  told = truth(scene, witness)
+  match cue {
+    :beats_passed(1) => "1 beat had passed"
+    :beats_passed(count) if count <= scene.beat => "{count} beats had passed"
+    :beat_over(beat) if beat <= scene.beat => "beat {beat} was over"
+    :about(:cat, :at(:basket)) if scene.cat == :basket and steps(here, :basket) <= 1 =>
+      "the cat was asleep{then}"
+    :about(:cat, doing) => "the cat {try honest_state(here, scene.cat, :idle, doing)}{then}"
+    :about(:anybody, :signals(signal))
+      if told.any(
+        fact => fact.starts_with("I saw ") and fact.ends_with(signal.name)
+          or fact.starts_with("I heard a {signal.name}")
+      ) => "I had heard a {signal.name}{then}"
+    :about(:anybody, doing) => {
+      states = witness.others()
+        .filter_map(egg => honest_state(here, places[Int(egg)], scene.figure(egg).deed, doing))
+      "somebody {try states.first()}{then}"
+    }
+    :about(:egg(egg), :signals(signal))
+      if honest_state(here, places[Int(egg)], :idle, :out_of_sight) is not none
+        and told.has("I heard a {signal.name} from out of sight") =>
+          "I took the {signal.name}{then} for {egg.title}'s"
+    :about(:egg(egg), doing) =>
+      "{egg.title} {try honest_state(here, places[Int(egg)], scene.figure(egg).deed, doing)}{then}"
+    else => none
+  }
+}
+
+fn honest_reason(drill: Drill, witness: Egg, beat: Int, decision: Decision) -> Text? {
+  grounds = decision.evidence.map(item => {
+    then: Text = if item.beat == beat - 1 { "" } else { " on beat {item.beat}" }
+    honest_ground(drill.frames[item.beat].scene, witness, item.cue, then) else "that isn't so"
+  })
+
+  rest = "order {decision.order + 1} because {prose.listed(grounds)}"
+  match decision.verdict {
+    :began if not grounds.is_empty() => "I began {rest}"
+    :stopped => "I was done with {rest}"
+    :skipped => "I skipped {rest}"
+    :found_no_way => "I gave up on order {decision.order + 1} because there's no way back up"
+    :began | :held_back => none
+  }
+}
+
+// All that an honest witness would say of one beat, but for who was where.
+fn honest_account(drill: Drill, witness: Egg, beat: Int) -> List<Text> {
+  turn = drill.frames[beat].turn(witness)
+  var facts = turn.decisions.filter_map(decision => honest_reason(drill, witness, beat, decision))
+  if turn.wait is some(wait) {
+    facts.push("I was {phrases.waiting(wait)}")
+  } else if turn.deed == :idle {
+    facts.push("I had nothing more to do")
+  }
+
+  facts + truth(drill.frames[beat].scene, witness)
+}
+
 test "the printed testimony is the truth, the whole truth and nothing but" (
   sketches: Sketches,
   evening: Evening,
@@ -113,16 +197,53 @@ test "the printed testimony is the truth, the whole truth and nothing but" (
   var expected = List<(Int, Text)>()
   for beat in 1..drill.frames.size {
     if not drill.frames[beat - 1].scene.is_in_play(witness) { continue }
-    for fact in truth(drill.frames[beat].scene, witness) { expected.push((beat, fact)) }
-    turn = drill.frames[beat].turn(witness)
-    if turn.wait is some(wait) {
-      expected.push((beat, "I was {phrases.waiting(wait)}"))
-    } else if turn.deed == :idle {
-      expected.push((beat, "I had nothing more to do"))
-    }
+    for fact in honest_account(drill, witness, beat) { expected.push((beat, fact)) }
   }
 
-  // The reasons for its decisions are left to the tests above.
-  sworn = read_back(story(drill, witness)).filter(((_, fact)) => not fact.contains(" because "))
-  expect sworn.sorted() == expected.sorted()
+  expect read_back(story(drill, witness)).sorted() == expected.sorted()
+}
+
+test "what an egg says of one beat is the truth too, with everybody that it could see" (
+  sketches: Sketches,
+  evening: Evening,
+  witness: Egg,
+) {
+  drill = Drill.run(sketched(sketches), evening, :rehearsal)
+  for beat in 1..drill.frames.size {
+    if not drill.frames[beat - 1].scene.is_in_play(witness) { continue }
+    scene = drill.frames[beat].scene
+    here = scene.figure(witness).place
+    company = witness.others().filter_map(egg => {
+      figure = scene.figure(egg)
+      if not scene.is_present(egg) or steps(here, figure.place) > 1 { return none }
+      holding: Text = if figure.deed is :hold(prop) { " holding the {prop.name}" } else { "" }
+      "{egg.title} {figure.place.phrase()}{holding}"
+    })
+
+    seen: Text = if company.is_empty() { "no other egg" } else { prose.listed(company) }
+    expected =
+      honest_account(drill, witness, beat) + ["I was {here.phrase()}", "I could see {seen}"]
+    printed = flat(close_up(drill, witness, beat))
+    said = printed.trim_prefix("{witness.title}, on beat {beat}: {beat} ").trim_suffix(".")
+    expect said.split_text(". ").map(fact => Text(fact)).sorted() == expected.sorted()
+  }
+}
+
+test "each kind of reason is put into words" {
+  (lines, reason) = each(
+    ("Meg: hum unless Dippy is here", "I skipped order 1 because Dippy was with me."),
+    ("Meg: hum for 2 beats. Knock", "I was done with order 1 because 2 beats had passed."),
+    ("Meg: go to the stove. When the cat is asleep, hum", "order 2 because the cat was asleep."),
+    ("Dippy: hum\nMeg: when you hear a hum, knock", "order 1 because I had heard a hum."),
+    (
+      "Meg: go to the sink. Wait 9 beats. After Dippy whistles, hum",
+      "I began order 3 because I took the whistle on beat 5 for Dippy's.",
+    ),
+    (
+      "Dippy: hold the towel for 3 beats\nMeg: after beat 1, when the towel is held, hum",
+      "because beat 1 was over and somebody was holding the towel.",
+    ),
+  )
+
+  expect flat(story(rehearse(lines), :meg)).contains(reason)
 }

@@ -1,0 +1,30 @@
+import ./parser
+
+// Reads a wait back with the parser, which shares no wording with `waiting`.
+fn read_back(phrase: Str) -> Set<Cue> {
+  var cues = Set<Cue>()
+  for group in phrase.trim_prefix("waiting for ").split_text(", and for ") {
+    (subjects, some(what)) = group.cut_text(" to ") else panic("a wait says what for")
+    for who in subjects.replace(" and ", ", ").split_text(", ") {
+      cue: Text = match what {
+        "pass" => "{who} have passed"
+        "be over" => "{who} is over"
+        "fall asleep" => "{who} is asleep"
+        "wake up" => "{who} is awake"
+        else => "{who} to {what}"
+      }
+
+      cues.extend(parser.parse("wait for {cue}")[0].until)
+    }
+  }
+
+  cues
+}
+
+test "a wait is worded with each of its cues, and no other" (first: Cue, others: List<Cue>) {
+  cues = others + [first]
+
+  // No order can have these.
+  if cues.any(cue => cue is :about(:cat, :signals(_) | :holds(_))) { return }
+  expect read_back(waiting(Wait { cues })) == Set.of(cues)
+}
