@@ -89,3 +89,23 @@ test "orders that the others can't notice change nothing for them" (sketches: Sk
   expect Drill.run(quiet, :ordinary, :rehearsal).frames.map(frame => frame.scene)
     == Drill.run(curious, :ordinary, :rehearsal).frames.map(frame => frame.scene)
 }
+
+test "a drill doesn't end early while an egg in the kitchen has something left to do" (
+  sketches: Sketches,
+  evening: Evening,
+) {
+  // With no clause that could hold them up for good, the eggs usually finish early.
+  var brisk = sketches
+  for edit part in brisk {
+    for edit sketch in part {
+      sketch.doing = if sketch.doing % 2 == 0 { 9 } else { 16 }
+    }
+  }
+
+  drill = Drill.run(sketched(brisk), evening, :rehearsal)
+  last = drill.frames[drill.frames.size - 1]
+  if last.scene.beat == last_beat or last.has_nobody_inside() { return }
+  for egg in Egg.all.filter(egg => last.scene.is_in_play(egg)) {
+    expect last.next_turn(drill.plan, egg).order == drill.plan.part(egg).size
+  }
+}
