@@ -229,6 +229,15 @@ test "what an egg says of one beat is the truth too, with everybody that it coul
   }
 }
 
+// Generated plans seldom get an egg to the flap, or a witness to where it can see that.
+test "an egg says which prop it saw held" {
+  drill = rehearse("""
+    Meg: go to the sink. When Scotch holds the flap, hum
+    Scotch: after beat 13, hold the flap for 2 beats
+    """)
+  expect flat(story(drill, :meg)).contains("I began order 2 because Scotch was holding the flap.")
+}
+
 test "each kind of reason is put into words" {
   (lines, reason) = each(
     ("Meg: hum unless Dippy is here", "I skipped order 1 because Dippy was with me."),
