@@ -181,6 +181,38 @@ pub proof fn mishaps_are_final(drill: Drill, beat: Int, later: Int, egg: Egg) {
   if beat < later { mishaps_are_final(drill, beat, later - 1, egg) }
 }
 
+// An egg can be seen on just those beats that it began in play, and its mishap only as it happens.
+pub proof fn eggs_vanish_after_a_mishap(drill: Drill, beat: Int, egg: Egg) {
+  require 1 <= beat < drill.frames.size
+
+  spec was_in_play = drill.frames[beat - 1].scene.figure(egg).fate == :in_play
+  spec now = drill.frames[beat].scene
+  claim now.is_present(egg) == was_in_play
+  claim (now.fresh_mishap(egg) is not none) == (was_in_play and now.figure(egg).fate != :in_play)
+
+  mishaps_are_past(drill, beat - 1, egg)
+  prove leads_to(drill.frames[beat - 1].scene, now, drill.evening, drill.occasion)
+}
+
+proof fn mishaps_are_past(drill: Drill, beat: Int, egg: Egg) {
+  require 0 <= beat < drill.frames.size
+  decreases beat
+
+  claim if drill.frames[beat].scene.figure(egg).fate is :benched(_, at) | :lost(_, at) {
+    at <= beat
+  }
+
+  if beat > 0 {
+    mishaps_are_past(drill, beat - 1, egg)
+    prove leads_to(
+      drill.frames[beat - 1].scene,
+      drill.frames[beat].scene,
+      drill.evening,
+      drill.occasion,
+    )
+  }
+}
+
 // If a plan works in one drill, it works in any other on that evening, such as the real night.
 pub proof fn what_works_once_works_again(first: Drill, second: Drill) {
   require first.plan == second.plan and first.evening == second.evening
