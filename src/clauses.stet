@@ -63,7 +63,6 @@ pub proof fn clause_is_its_parts(view: View, since: Int, cues: [Cue]) {
   claim shows_all(view, since, cues)
     == every part: Cue { not lacks([view], since, cues, view.viewer, part) }
 
-  prove every part: Cue { ever_shows([view], since, part) == shows(view, since, part) }
   prove every cue in cues {
     shows(view, since, cue) == every part: Cue {
       if is_part_of(part, cue, view.viewer) { shows(view, since, part) }

@@ -157,7 +157,6 @@ pub proof fn nobody_leaps(drill: Drill, beat: Int, egg: Egg) {
   claim from.is_high == to.is_high or (from == :counter and to == :floor)
 
   (before, frame) = (drill.frames[beat - 1], drill.frames[beat])
-  prove follows(drill.plan, before, frame) and all_are_dutiful(drill.plan, before, frame)
   prove leads_to(before.scene, frame.scene, drill.evening, drill.occasion)
   if before.scene.is_in_play(egg) {
     prove to == from or frame.turn(egg).deed == :roll(to)
@@ -191,7 +190,6 @@ pub proof fn eggs_vanish_after_a_mishap(drill: Drill, beat: Int, egg: Egg) {
   claim (now.fresh_mishap(egg) is not none) == (was_in_play and now.figure(egg).fate != :in_play)
 
   mishaps_are_past(drill, beat - 1, egg)
-  prove leads_to(drill.frames[beat - 1].scene, now, drill.evening, drill.occasion)
 }
 
 proof fn mishaps_are_past(drill: Drill, beat: Int, egg: Egg) {
@@ -202,15 +200,7 @@ proof fn mishaps_are_past(drill: Drill, beat: Int, egg: Egg) {
     at <= beat
   }
 
-  if beat > 0 {
-    mishaps_are_past(drill, beat - 1, egg)
-    prove leads_to(
-      drill.frames[beat - 1].scene,
-      drill.frames[beat].scene,
-      drill.evening,
-      drill.occasion,
-    )
-  }
+  if beat > 0 { mishaps_are_past(drill, beat - 1, egg) }
 }
 
 // If a plan works in one drill, it works in any other on that evening, such as the real night.
@@ -222,6 +212,8 @@ pub proof fn what_works_once_works_again(first: Drill, second: Drill) {
 
   last = first.frames.size - 1
   goes_the_same_way(first, second, last)
+
+  // With everybody out, the second drill ends on this beat too.
   prove last > 0 and second.frames[last].has_nobody_inside()
 }
 
@@ -241,9 +233,10 @@ proof fn goes_the_same_way(first: Drill, second: Drill, beat: Int) {
     prove follows(first.plan, first.frames[beat - 1], first.frames[beat])
     prove first.frames[beat - 1] == second.frames[beat - 1]
     prove not first.frames[beat].is_at_rest()
-    prove any egg: Egg { not is_still(first.frames[beat].turn(egg)) }
     prove first.frames[beat - 1].scene.beat != last_beat
     prove not first.frames[beat - 1].has_nobody_inside()
+
+    // The first drill had no reason to end here, so nor has the second.
     prove not may_end_on(first.plan, first.frames[beat - 1])
     prove beat < second.frames.size
     prove follows(first.plan, first.frames[beat - 1], second.frames[beat])

@@ -161,11 +161,7 @@ pub fn standoffs(drill: Drill) -> List<Standoff> {
   claim every standoff in result { stood(drill, standoff) }
 
   var found = List<Standoff>()
-  for beat in 0..drill.frames.size {
-    invariant every standoff in found { stood(drill, standoff) }
-
-    record(edit found, circles_on(drill, beat), beat)
-  }
+  for beat in 0..drill.frames.size { record(edit found, circles_on(drill, beat), beat) }
 
   found
 }

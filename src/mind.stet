@@ -73,9 +73,8 @@ pub fn think(orders: [Order], mind: Mind, view: View) -> Turn {
   // An order that's skipped or already done takes no time, so the egg goes straight to the next.
   for index in mind.step..orders.size {
     invariant turn.mind.step == index and turn.deed == :idle and turn.wait is none
-    invariant turn.mind.memory == mind.memory + [view]
-    invariant turn.mind.has_begun == (index == mind.step and mind.has_begun)
-    invariant turn.mind.since == if index == mind.step { mind.since } else { view.beat }
+
+    // Only an order that's over is passed.
     invariant every done in mind.step..index { situation(orders, mind, view, done).is_over() }
 
     invariant every decision in turn.decisions {
@@ -288,7 +287,6 @@ fn Mind.search(self, cues: [Cue], viewer: Egg, views: [View]) -> Assessment {
 
   var found = List<Evidence>(), missing = Set<Cue>()
   parts = cues.flat_map(cue => one_by_one(cue, viewer))
-  prove every part: Cue { parts.has(part) == has_part(cues, viewer, part) }
   prove parts.is_empty() == cues.is_empty()
   for at, cue in parts {
     invariant (found.is_empty() and missing.is_empty()) == (at == 0)

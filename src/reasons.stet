@@ -38,7 +38,6 @@ pub proof fn memory_is_true(drill: Drill, egg: Egg, beat: Int) {
   claim has_true_memory(drill, egg, beat)
 
   if beat > 0 {
-    if beat > 1 { mishaps_are_final(drill, beat - 2, beat - 1, egg) }
     memory_is_true(drill, egg, beat - 1)
     prove is_dutiful(drill.plan, drill.frames[beat - 1], drill.frames[beat], egg)
   }
@@ -62,8 +61,6 @@ pub proof fn evidence_is_true(drill: Drill, egg: Egg, beat: Int) {
       look(before.scene, egg),
       decision.order,
     )
-    prove now.warrants(decision)
-    prove now.memory == turn.mind.memory and now.view == now.memory[beat - 1]
     prove now.is_ground(decision.verdict, item)
     prove any view in now.memory {
       view.beat == item.beat and (item.cue is :beats_passed(_) or clauses.shows(view, 0, item.cue))
@@ -117,8 +114,6 @@ pub proof fn nobody_acts_before_its_cue(drill: Drill, egg: Egg, beat: Int) {
           prove every part: Cue {
             if now.rests_on(:began, part) { cites(decision.evidence, part) }
           }
-
-          prove every item in decision.evidence { was_noticed(drill, egg, item, beat) }
         }
       }
     }
