@@ -5,6 +5,9 @@
   mishap only benches an egg in a rehearsal, and loses it on the night. Is that too harsh?
 - The brief doesn't say how `when` differs from `after`, or what `unless` calls off. README.md gives
   the meanings that were chosen.
+- Whom is an egg waiting for, if its cue is that "somebody" is in a place? Here it's any egg that still
+  has an order to move, even one whose way doesn't lead there. That errs toward naming too many in a
+  standoff. Should the inquiry trace their routes?
 
 ## Rules that must always hold
 1. An egg acts only on its own orders and what it could see or hear.

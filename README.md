@@ -55,21 +55,41 @@ you're ready. There is no cushion on the night.
 
 ## What's proved
 
-- **An egg acts only on its own orders and what it could see or hear.** On every beat, its deed is
-  worked out from its own orders, its memory and its view, and serves one of those orders. Its view
-  has all that's in sight or earshot, and nothing else. That the four clauses mean what the table
-  says is only tested.
-- **A circle of waiting eggs is found with every member,** on every beat, and is among the drill's
-  standoffs. The search names no egg that isn't in a circle. An egg whose wait names another counts
-  as waiting for it. When an egg is waiting, whom "somebody" stands for, and the printing of the
-  names are only tested.
-- **The facts of each egg's testimony match the drill exactly,** for every beat that it was there:
-  what it did, why, and what it saw and heard. Putting them into words is only tested, by reading
-  printed testimony back and comparing it with generated drills. The wording of an egg's reasons is
-  tested by examples alone.
-- **No egg is lost on any beat of a rehearsal.** The printed roll call is only tested.
-- A command that's refused changes nothing.
+The numbers are those of the rules in NOTES.md.
 
-The proofs are about calls that return, so they don't rule out a crash. Also only tested: that orders
-are understood as written, the rules of the towel, the flap and the cat, the tale and the inquiry's
-explanations, that a rehearsal goes just as the night would, and that the game can be won.
+1. **An egg acts only on its own orders and what it could see or hear.**
+   - On every beat, its deed is worked out from its own orders, its memory and its view. Its view has
+     all that's in sight or earshot, and nothing else, and it remembers just its earlier views.
+   - It does just what the four clauses call for, as src/clauses.stet spells them out. It never acts
+     on an order before it has noticed the cues of its `when` and `after`. Unless it's told to wait,
+     it never stands idle over an order without a cue that's holding it up.
+   - It's never wrong about another egg, except in who made a sound from out of sight.
+   - Each step is to a neighboring place. That the steps arrive is only tested, for every route.
+2. **A circle of waiting eggs is found with every member,** on every beat, and is among the drill's
+   standoffs.
+   - An egg that's held up has a wait, which lists just the cues that are holding it up. It counts as
+     waiting for just the eggs that those name, or that "somebody" stands for (src/waiting.stet).
+   - No standoff names an egg that isn't in the circle, or a beat on which it didn't stand.
+   - Printing the standoffs and the waits is only tested.
+3. **The facts of each egg's testimony match the drill exactly,** for every beat that it was there:
+   what it did, why, and what it saw and heard.
+   - Each decision is the one that its order called for, and none is left out. Its evidence covers
+     the whole clause, and is what the egg noticed on the beat that it names.
+   - Putting the facts into words is only tested, by reading printed testimony back, with its
+     reasons, and comparing it with generated drills.
+4. **No egg is lost on any beat of a rehearsal.** `drill` runs a rehearsal of the plan as it stands,
+   and no command but `night` puts a real night on record. The printed roll call is only tested.
+5. **A command that's refused changes nothing.** Adding, amending, inserting or striking orders
+   changes those of no egg but the ones that it lists for reading back. That a line is understood as
+   it was meant, and is given to the right eggs, is only tested.
+6. **A plan that gets all six out in every rehearsal gets them out on the night,** and an evening
+   counts as cleared only if the present plan works on it. That there is such a plan is only tested,
+   on every evening.
+
+Each scene also follows from the one before by the rules of the towel, the flap and the cat, with the
+evening's own cat and noises. No egg skips a place or climbs, and a mishap is final.
+
+The proofs take the map and the cat's timetable as given. They are about calls that return, so they
+don't rule out a crash: indexes and sums are checked at run time. Also only tested: the tale, the
+inquiry's explanations and mistaken signals, that a drill isn't cut short while an egg has orders
+left, and that a rehearsal with mishaps in it goes just as the night would.
