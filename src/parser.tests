@@ -109,6 +109,18 @@ test "what an egg is to see done isn't taken for what it's to do" {
     == "when Dippy is in sight, whistle / hum"
 }
 
+test "an egg isn't set to whistle by being told to watch for a whistle" {
+  (sentence, reply) = each(
+    ("when you see Dippy whistling, then go down", "Who is whistling?"),
+    ("when Dippy is on the stove humming, then go down", "Who is humming?"),
+    ("when you can't see Dippy whistle, then hum", "Who is to whistle?"),
+    ("when you see Dippy on the stove whistle, then hum", "Who is to whistle?"),
+    ("wait for Dippy to reach the counter and whistle, then go down", "Who is to whistle?"),
+  )
+
+  expect understood(sentence).starts_with(reply)
+}
+
 expect understood("go down the flap") == "The way down is the towel."
 
 const vocabulary = """
