@@ -121,6 +121,59 @@ test "an egg isn't set to whistle by being told to watch for a whistle" {
   expect understood(sentence).starts_with(reply)
 }
 
+// Returns ways to say that Dippy does something. `verb` has its plain, -s, -ing and past forms.
+fn said_of_dippy(verb: [Str]) -> List<Text> {
+  var phrases = List<Text>()
+  for form in verb {
+    for opening in ["you see", "you can see", "you can't see", "you hear"] {
+      phrases.push("{opening} Dippy {form}")
+    }
+
+    phrases.push("you see Dippy on the stove {form}")
+    phrases.push("you hear Dippy knock and {form}")
+    phrases.push("Dippy to reach the stove and {form}")
+    phrases.push("Dippy to be here and {form}")
+    phrases.push("Pickle and Dippy arrive and {form}")
+  }
+
+  // A plain verb would be an order here, as in "when Dippy is here whistle".
+  for form in verb[1..] {
+    for state in ["is here", "is on the stove", "arrives", "leaves", "holds the towel"] {
+      phrases.push("Dippy {state} {form}")
+      phrases.push("Dippy {state}, {form}")
+      phrases.push("Dippy {state} and {form}")
+    }
+  }
+
+  phrases
+}
+
+test "whatever another egg is said to do, the listener does only what it was told to" {
+  verb = each(
+    "whistle/whistles/whistling/whistled",
+    "knock/knocks/knocking/knocked",
+    "hum/hums/humming/hummed",
+    "go down/goes down/going down/gone down",
+    "escape/escapes/escaping/escaped",
+  )
+
+  (opening, told): (Str, List<Action>) = each(
+    ("when", [:go(:sink)]),
+    ("after", [:go(:sink)]),
+    ("wait until", [:wait, :go(:sink)]),
+    ("wait for", [:wait, :go(:sink)]),
+    ("go to the mat unless", [:go(:mat), :go(:sink)]),
+  )
+
+  for phrase in said_of_dippy(verb.split('/').list()) {
+    for pause in [",", ", then", " then", " and then"] {
+      sentence = "{opening} {phrase}{pause} go to the sink"
+      parsed = parse(sentence) catch _ { continue }
+      expect (sentence, parsed.map(order => order.action)) == (sentence, told)
+    }
+  }
+}
+
 expect understood("go down the flap") == "The way down is the towel."
 
 const vocabulary = """
