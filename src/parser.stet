@@ -85,6 +85,11 @@ const go_words = "go roll run slide climb jump head"
 const action_words = "{go_words} escape hold open whistle knock hum wait stay"
 const place_words = "at on in by"
 
+// What a cue can have after its names that's in the same form as an order's verb.
+const plain_verbs = "to be hold open whistle knock hum reach arrive leave"
+
+fn is_action(word: Str) -> Bool { action_words.words().has(word) }
+
 fn Words.order(edit self) -> Order {
   var order = Order { action: :wait }
   @clauses(edit order)
@@ -131,7 +136,7 @@ fn Words.clause(edit self, edit cues: List<Cue>) {
 }
 
 fn starts_order(word: Str) -> Bool {
-  word == "then" or clause_words.words().has(word) or action_words.words().has(word)
+  word == "then" or clause_words.words().has(word) or is_action(word)
 }
 
 fn Words.action(edit self) -> Action {
@@ -139,7 +144,16 @@ fn Words.action(edit self) -> Action {
   if @eat("escape") { return :go(:garden) }
   if @eat("wait stay") { return :wait }
   if @eat("hold open") { return :hold(@held_prop()) }
-  :signal(@signal() else fail @puzzled("go, hold, whistle, knock, hum or wait"))
+
+  // Only the plain verb is an order. In "when Meg is here humming", it's Meg who hums.
+  word = Text(@peek())
+  signal = @signal() else fail @puzzled("go, hold, whistle, knock, hum or wait")
+  if word != signal.name {
+    be = if word.ends_with("ing") { "is " } else { "" }
+    fail Puzzled { reply: "Who {be}{word}? If it's me, say \"{signal.name}\"." }
+  }
+
+  :signal(signal)
 }
 
 fn Words.destination(edit self) -> Place {
@@ -154,9 +168,17 @@ fn Words.destination(edit self) -> Place {
 // Reads one cue, or one for each subject of a phrase such as "Meg and Dippy are here".
 fn Words.cues(edit self) -> List<Cue> {
   if @clock_cue() is some(cue) { return [cue] }
+  if @sight_cue() is some(cue) { return [cue] }
   if @idiom() is some(cue) { return [cue] }
   subjects = @subjects()
+  has_plain_verb = plain_verbs.words().has(@peek())
   doing = @doing()
+
+  // In "wait for Meg to arrive and hum", either of them might be the one to hum.
+  if has_plain_verb and subjects != [Who.you] and @peek() == "and" and is_action(@peek(1)) {
+    fail Puzzled { reply: "Who is to {@peek(1)}? If it's me, say \"then {@peek(1)}\"." }
+  }
+
   subjects.map(who => :about(who, doing))
 }
 
@@ -197,20 +219,28 @@ fn Words.clock_cue(edit self) -> Cue? {
   :beats_passed(count)
 }
 
-// Reads a cue that doesn't begin with whom it's about.
+// Reads a cue that begins with "you see" or "you can't see".
+fn Words.sight_cue(edit self) -> Cue? {
+  cue: Cue = if @eat_phrase("you cannot see") {
+    :about(@who_is_unseen(), :out_of_sight)
+  } else if @eat_phrase("you see") or @eat_phrase("you can see") {
+    who = @who()
+    :about(who, if @eat(place_words) { :at(@place()) } else { :in_sight })
+  } else {
+    return none
+  }
+
+  if is_action(@peek()) {
+    fail Puzzled { reply: "Who is to {@peek()}? If it's me, put a comma in front of it." }
+  }
+
+  cue
+}
+
+// Reads any other cue that doesn't begin with whom it's about.
 fn Words.idiom(edit self) -> Cue? {
   if @eat_phrase("you are alone") { return :about(:everybody, :away) }
   if @eat_phrase("the coast is clear") { return :about(:cat, :out_of_sight) }
-  if @eat_phrase("you cannot see") { return :about(@who_is_unseen(), :out_of_sight) }
-  if @eat_phrase("you see") or @eat_phrase("you can see") {
-    who = @who()
-    if action_words.words().has(@peek()) {
-      fail Puzzled { reply: "Who is to {@peek()}? If it's me, put a comma in front of it." }
-    }
-
-    return :about(who, if @eat(place_words) { :at(@place()) } else { :in_sight })
-  }
-
   if @prop() is some(prop) {
     @skip("is")
     if not @eat("held open opens") { fail @puzzled("\"is held\"") }
