@@ -174,6 +174,13 @@ test "whatever another egg is said to do, the listener does only what it was tol
   }
 }
 
+test "to see two eggs on the floor isn't to see the first of them anywhere" {
+  expect understood("when you see Pickle and Dippy on the floor, go down")
+    .starts_with("Is that said of them all?")
+  expect understood("when you see Pickle and Dippy is on the floor, go down")
+    == "when Pickle is in sight and Dippy is on the floor, go to the floor"
+}
+
 expect understood("go down the flap") == "The way down is the towel."
 
 const vocabulary = """
