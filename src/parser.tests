@@ -181,6 +181,44 @@ test "to see two eggs on the floor isn't to see the first of them anywhere" {
     == "when Pickle is in sight and Dippy is on the floor, go to the floor"
 }
 
+test "what's said of a list of names is taken to be said of each" {
+  opening = each("", "you see", "you can see", "you can't see", "you hear")
+  ending =
+    each("", "on the floor", "are on the floor", "whistle", "holding the towel", "down", "leave")
+  names = ["Pickle", "Dippy", "the cat", "somebody", "everybody else", "the others"]
+  for first in names {
+    for second in names {
+      for list in ["{first} and {second}", "{first}, and {second}", "Meg, {first} and {second}"] {
+        parsed = parse("when {opening} {list} {ending}, go down") catch _ { continue }
+        cues = parsed[0].when
+        states = cues.filter_map(cue => if cue is :about(_, doing) { doing } else { none })
+        expect states.size >= 2 and states.all(state => state == states[0])
+      }
+    }
+  }
+}
+
+test "a cue that has a verb of its own can follow any other" {
+  cues = [
+    "you see Pickle",
+    "you can't see Pickle",
+    "you see the cat on the mat",
+    "Dippy hums",
+    "Dippy has left",
+    "the cat's asleep",
+    "the cat flap is open",
+    "everybody else is out",
+    "you are alone",
+    "the coast is clear",
+    "you hear a knock",
+    "3 beats have passed",
+  ]
+
+  (first, second) = (each(cues), each(cues))
+  expect parse("wait until {first} and {second}")[0].until
+    == parse("wait until {first}")[0].until + parse("wait until {second}")[0].until
+}
+
 expect understood("go down the flap") == "The way down is the towel."
 
 const vocabulary = """
