@@ -234,7 +234,29 @@ fn Words.sight_cue(edit self) -> Cue? {
     fail Puzzled { reply: "Who is to {@peek()}? If it's me, put a comma in front of it." }
   }
 
+  if cue is not :about(_, :at(_)) and @may_list_more() {
+    fail Puzzled {
+      reply: "Is that said of them all? Put the names first, as in \"Meg and Dippy are in sight\".",
+    }
+  }
+
   cue
+}
+
+// Whether "and" comes next, with a name that has no verb of its own. "You see Meg and Dippy on the
+// floor" is about them both, but "you see Meg and Dippy is on the floor" is two cues.
+fn Words.may_list_more(edit self) -> Bool {
+  start = @next
+  @skip(",")
+  who: Who? = if @eat("and") and @prop() is none {
+    @who() catch _ { none }
+  } else {
+    none
+  }
+
+  has_singular_verb = @peek().ends_with("s")
+  @next = start
+  who is some(named) and named != :you and not has_singular_verb
 }
 
 // Reads any other cue that doesn't begin with whom it's about.
