@@ -219,6 +219,15 @@ test "a cue that has a verb of its own can follow any other" {
     == parse("wait until {first}")[0].until + parse("wait until {second}")[0].until
 }
 
+test "a clause that could go with either of two actions is refused" {
+  sentence = each(
+    "go to the counter, when Dippy hums, then go down",
+    "go down when Scotch holds the towel and when the cat is asleep, then escape",
+  )
+
+  expect understood(sentence).starts_with("Which order is that clause for?")
+}
+
 expect understood("go down the flap") == "The way down is the towel."
 
 const vocabulary = """
