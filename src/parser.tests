@@ -228,6 +228,59 @@ test "a clause that could go with either of two actions is refused" {
   expect understood(sentence).starts_with("Which order is that clause for?")
 }
 
+// Returns each way to word a pair of clauses, or one, or none, with the order that has them.
+fn clause_wordings(action: Action, joints: [Str]) -> List<(Text, Order)> {
+  kinds = ["when", "after", "until", "unless"]
+  var wordings: List<(Text, Order)> = [("", Order { action })]
+  for first in kinds {
+    single = Order { action }.with_clause(first, :meg)
+    wordings.push(("{first} Meg hums", single))
+    for second in kinds.filter(kind => kind != first) {
+      for joint in joints {
+        pair = single.with_clause(second, :dippy)
+        wordings.push(("{first} Meg hums{joint} {second} Dippy hums", pair))
+      }
+    }
+  }
+
+  wordings
+}
+
+fn Order.with_clause(self, kind: Str, hummer: Egg) -> Order {
+  cues: List<Cue> = [:about(:egg(hummer), :signals(:hum))]
+  match kind {
+    "when" => Order { ..self, when: cues }
+    "after" => Order { ..self, after: cues }
+    "until" => Order { ..self, until: cues }
+    else => Order { ..self, unless: cues }
+  }
+}
+
+test "a clause between two actions goes with the one that it was meant for, or is refused" {
+  (pause, joint) = (each("", ","), each(".", ", then", " then", " and", ", and", ","))
+  for (trailing, first) in clause_wordings(:signal(:knock), ["", ",", " and"]) {
+    for (leading, second) in clause_wordings(:go(:floor), [","]) {
+      // English has "when X, then do Y", but not "unless X, then do Y".
+      may_say_then = leading.words().list().last_items(3).first() is some("when" | "after")
+      for has_then in [false, true] {
+        // Nor does a comma alone join two orders, unless the second has its own "then".
+        if (has_then and not may_say_then) or (joint == "," and not has_then) { continue }
+        sentence =
+          "knock{pause} {trailing}{joint} {leading}, {if has_then { "then" } else { "" }} go down"
+        parsed = parse(sentence) catch _ {
+          // A full stop leaves no doubt, and nor does "then" after an order with no pause in it.
+          is_plain =
+            joint == "." or (joint.ends_with("then") and pause == "" and not trailing.contains(","))
+          expect not is_plain or trailing.contains(" and ")
+          continue
+        }
+
+        expect parsed == [first, second]
+      }
+    }
+  }
+}
+
 expect understood("go down the flap") == "The way down is the towel."
 
 const vocabulary = """
