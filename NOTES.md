@@ -35,6 +35,8 @@
   inside a cue or an action is refused. A colon or a question mark in an order counts as a comma.
 - "When you see Meg whistle" and "wait for Meg to arrive and whistle" are refused, since either of them
   might be the one to whistle. An order's verb is the plain one, and never "whistles" or "whistling".
+- A clause that could go with either of two actions is refused, as in "hum, when Meg hums, then knock"
+  and "hum when Meg hums and when Dippy hums, then knock". A full stop settles it.
 - "You see" takes one name. "You see Meg and Dippy on the floor" is refused, and has to be "Meg and
   Dippy are on the floor".
 - An order is for the eggs named before the colon. With no colon, several names need an "and" before

@@ -88,6 +88,7 @@ const place_words = "at on in by"
 // What a cue can have after its names that's in the same form as an order's verb.
 const plain_verbs = "to be hold open whistle knock hum reach arrive leave"
 
+fn is_clause_word(word: Str) -> Bool { clause_words.words().has(word) }
 fn is_action(word: Str) -> Bool { action_words.words().has(word) }
 
 fn Words.order(edit self) -> Order {
@@ -96,7 +97,13 @@ fn Words.order(edit self) -> Order {
   @skip("then")
   order.action = @action()
   if order.action == :wait and number(@peek()) is not none { @clause(edit order.until) }
+  start = @next
   @clauses(edit order)
+  ends_in_clause = @items[start..@next].any(word => is_clause_word(word))
+  if @may_open_next_order(start) or (ends_in_clause and @may_add_clause()) {
+    fail Puzzled { reply: "Which order is that clause for? Put a full stop between the orders." }
+  }
+
   if @peek() == "or" {
     fail Puzzled { reply: "No \"or\", please. An egg likes to be sure." }
   }
@@ -104,6 +111,27 @@ fn Words.order(edit self) -> Order {
   if @peek() is not "." | "then" | "and" { fail @puzzled("\"then\" or the end of the order") }
   if order.objection() is some(reply) { fail Puzzled { reply } }
   order
+}
+
+// Whether the clauses just read, from `start` on, might be meant for the next action, as in "hum,
+// when Meg hums, then knock".
+fn Words.may_open_next_order(self, start: Size) -> Bool {
+  said = @items[start..@next]
+  last = said.find_last_where(word => is_clause_word(word)) else return false
+  if said[last] is not "when" | "after" | "once" or @peek() != "then" { return false }
+  is_action(@peek(1)) and any at in 1..=last { said[at - 1] == "," and is_clause_word(said[at]) }
+}
+
+// Whether the clause ahead might be meant for the last action, as in "hum when Meg hums and when
+// Dippy hums, then knock".
+fn Words.may_add_clause(edit self) -> Bool {
+  start = @next
+  if not is_clause_word(@peek(1)) or not @eat("and") { return false }
+  var unused = Order { action: :wait }
+  @clauses(edit unused)
+  has_then = @peek() == "then"
+  @next = start
+  has_then
 }
 
 fn Words.clauses(edit self, edit order: Order) {
@@ -135,9 +163,7 @@ fn Words.clause(edit self, edit cues: List<Cue>) {
   }
 }
 
-fn starts_order(word: Str) -> Bool {
-  word == "then" or clause_words.words().has(word) or is_action(word)
-}
+fn starts_order(word: Str) -> Bool { word == "then" or is_clause_word(word) or is_action(word) }
 
 fn Words.action(edit self) -> Action {
   if @eat(go_words) { return :go(@destination()) }
