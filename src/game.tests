@@ -30,6 +30,12 @@ test "orders can be amended, inserted, struck and restored" {
   expect last_reply([brief, "strike all", "undo", "orders Meg"]) == last_reply([brief])
 }
 
+test "a command that leaves the orders as they were doesn't use up the undo" {
+  brief = "Meg: hum then knock"
+  change = each("strike all", "napkin", "amend Meg 1: whistle")
+  expect last_reply([brief, change, change, "undo", "orders Meg"]) == last_reply([brief])
+}
+
 test "a line that's refused says why, and leaves the plan alone" {
   (line, reply) = each(
     ("Meg: knock then fly", "Meg: I was expecting go, hold,"),
