@@ -43,6 +43,11 @@ spec fn Game.has_all_out(self) -> Bool {
   @last_drill is some(drill) and all_are_out(drill.last_scene())
 }
 
+// Says that "undo" now leads to the plan of `before` if that has changed, and else where it did.
+spec fn Game.keeps_undo(self, before: Game) -> Bool {
+  @earlier_plan == if @plan == before.plan { before.earlier_plan } else { some(before.plan) }
+}
+
 spec fn Game.is_ready(self) -> Bool { not @is_over() and not @plan.is_empty() }
 
 pub fn Game.new(seed: u64) -> Game { Game { luck: random.new(seed) } }
@@ -57,6 +62,7 @@ fn Game.obey(edit self, line: Str) -> Text {
 
   spec said = briefing.words_of(line)
   spec is_night = said.size == 1 and said[0] == "night"
+  spec is_undo = said.size == 1 and said[0] == "undo"
   spec is_drill = said.size > 0 and said[0] is "drill" | "rehearse"
 
   // "drill" rehearses the plan as it stands, on the evening that it names, if any.
@@ -68,6 +74,14 @@ fn Game.obey(edit self, line: Str) -> Text {
   claim if is_drill and said.size == 2 and succeeds {
     @last_drill?.evening == Evening.from_name(said[1])
   }
+
+  // "undo" always goes back to the orders as they were before they last changed.
+  claim @keeps_undo(old self)
+  claim if is_undo {
+    succeeds == (old @earlier_plan is not none and not (old self).is_over())
+  }
+
+  claim if is_undo and succeeds { @plan == old @earlier_plan }
 
   // Only "night" puts the eggs at risk.
   claim is_night or not @is_over() or @last_drill == old @last_drill
@@ -131,6 +145,9 @@ fn Game.is_over(self) -> Bool { @last_drill is some(drill) and drill.occasion ==
 
 fn Game.adopt(edit self, take plan: Plan) {
   claim if fails { identical(self, old self) }
+  claim succeeds == not (old self).is_over()
+  claim if succeeds { @plan == old plan }
+  claim @keeps_undo(old self)
 
   if @is_over() { fail Refusal { reply: pages.too_late } }
   if plan != @plan { @cleared.clear() }
