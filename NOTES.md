@@ -54,6 +54,7 @@
 - An egg is still seen on the beat of its mishap, so others may follow it down. Then it's gone.
 - A drill ends after beat 40, or once no egg is in play indoors, or every egg has run out of orders.
 - `drill` repeats an evening until the plan works on it, and then takes the next. Changing the plan
-  clears that tally. `undo` goes back one change, and a second `undo` restores it.
+  clears that tally. `undo` goes back one change, and a second `undo` restores it. A command that
+  leaves the orders as they were isn't a change.
 - Questions are about the last drill, whatever has been amended since. A lost egg can't be questioned.
 - After the real night, the orders can't be changed or rehearsed until `again`. Nothing is saved.

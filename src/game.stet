@@ -150,7 +150,8 @@ fn Game.adopt(edit self, take plan: Plan) {
   claim @keeps_undo(old self)
 
   if @is_over() { fail Refusal { reply: pages.too_late } }
-  if plan != @plan { @cleared.clear() }
+  if plan == @plan { return }
+  @cleared.clear()
   @earlier_plan = replace(edit @plan, plan)
 }
 
