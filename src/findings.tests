@@ -46,6 +46,10 @@ test "the report says why a wait never ended" {
     ),
     ("Meg: hum", "Meg ran out of orders in the carton."),
     ("Meg: after beat 39, go to the sink", "Meg ran out of time on the counter."),
+    (
+      "Dippy: after beat 38, hum\nMeg: when Dippy hums, wait until Dippy hums. Knock",
+      "Meg ran out of time in the carton.",
+    ),
   )
 
   expect flat(report(rehearse(lines))).contains(finding)

@@ -256,3 +256,8 @@ test "each kind of reason is put into words" {
 
   expect flat(story(rehearse(lines), :meg)).contains(reason)
 }
+
+test "an egg that's listening for a second signal doesn't say that it has nothing more to do" {
+  drill = rehearse("Dippy: hum\nMeg: when Dippy hums, wait until Dippy hums. Knock")
+  expect flat(story(drill, :meg)).contains("2 I began order 1 because Dippy hummed. I waited. 3 ")
+}
