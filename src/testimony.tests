@@ -1,4 +1,5 @@
 import ./evening { Evening }
+import ./findings
 import ./kitchen { Place }
 import ./orders { Cue, Doing }
 import ./plans { Sketches, flat, rehearse, sketched }
@@ -181,8 +182,10 @@ fn honest_account(drill: Drill, witness: Egg, beat: Int) -> List<Text> {
   var facts = turn.decisions.filter_map(decision => honest_reason(drill, witness, beat, decision))
   if turn.wait is some(wait) {
     facts.push("I was {phrases.waiting(wait)}")
-  } else if turn.deed == :idle {
+  } else if turn.order == drill.plan.part(witness).size {
     facts.push("I had nothing more to do")
+  } else if turn.deed == :idle {
+    facts.push("I waited")
   }
 
   facts + truth(drill.frames[beat].scene, witness)
@@ -260,4 +263,16 @@ test "each kind of reason is put into words" {
 test "an egg that's listening for a second signal doesn't say that it has nothing more to do" {
   drill = rehearse("Dippy: hum\nMeg: when Dippy hums, wait until Dippy hums. Knock")
   expect flat(story(drill, :meg)).contains("2 I began order 1 because Dippy hummed. I waited. 3 ")
+}
+
+test "neither an egg nor the inquiry says that it's finished while it has an order left" {
+  action = each("wait", "knock", "go to the sink", "hold the towel")
+  start = each("when Dippy hums", "after you hear a hum", "when beat 39 is over")
+  stop = each("Dippy hums", "Dippy knocks", "Dippy is here", "2 beats have passed")
+  drill = rehearse("""
+    Dippy: after beat {each(1, 38)}, hum
+    Meg: {start}, {action} until {stop}. Wait until beat 99
+    """)
+  expect not flat(story(drill, :meg)).contains("nothing more to do")
+  expect not flat(findings.report(drill)).contains("Meg ran out of orders")
 }
