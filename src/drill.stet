@@ -135,6 +135,11 @@ fn Frame.has_nobody_inside(self) -> Bool {
 
 pub fn Drill.last_scene(self) -> Scene { @frames[@frames.size - 1].scene }
 
+// Whether an egg that was in play was still following an order on this beat.
+pub fn Drill.has_orders_left(self, egg: Egg, beat: Size) -> Bool {
+  @frames[beat].turn(egg).order < @plan.part(egg).size
+}
+
 pub fn Drill.is_clean(self) -> Bool {
   claim result == all_are_out(@last_scene())
 

@@ -77,7 +77,7 @@ fn mishap(drill: Drill, egg: Egg) -> Text? {
   turn = frame.turn(egg)
   doing = if turn.wait is some(wait) {
     was_waiting(drill, scene.beat, egg, wait)
-  } else if turn.order < drill.plan.part(egg).size {
+  } else if drill.has_orders_left(egg, scene.beat) {
     "That was order {turn.order + 1}."
   } else {
     "{egg.title} had run out of orders."
@@ -96,7 +96,8 @@ fn straggler(drill: Drill, egg: Egg) -> Text? {
     return ([was_waiting(drill, scene.beat, egg, wait)] + causes).join(" ")
   }
 
-  lack = if scene.beat == last_beat and turn.deed != :idle { "time" } else { "orders" }
+  was_cut_short = scene.beat == last_beat and drill.has_orders_left(egg, scene.beat)
+  lack = if was_cut_short { "time" } else { "orders" }
   "{egg.title} ran out of {lack} {scene.figure(egg).place.phrase()}."
 }
 

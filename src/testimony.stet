@@ -11,12 +11,13 @@ import ./scene { Mishap }
 import ./senses { Sighting, View, is_true_view, look }
 
 // An egg's account of one beat: what it chose to do, and what it saw and heard.
-pub data Statement { turn: Turn, view: View }
+pub data Statement { turn: Turn, view: View, has_orders_left: Bool }
 
 // Says that the statement is what happened to the egg on that beat.
 spec fn matches(statement: Statement, drill: Drill, egg: Egg, beat: Int) -> Bool {
   statement.turn == drill.frames[beat].turn(egg)
     and statement.turn.deed == drill.frames[beat].scene.figure(egg).deed
+    and statement.has_orders_left == (statement.turn.order < drill.plan.part(egg).size)
     and is_true_view(statement.view, drill.frames[beat].scene, egg)
     and has_true_evidence(drill, egg, beat)
     and has_true_memory(drill, egg, beat)
@@ -35,7 +36,8 @@ pub fn statements(drill: Drill, egg: Egg) -> List<Statement> {
     proof memory_is_true(drill, egg, beat)
     proof evidence_is_true(drill, egg, beat)
     frame = drill.frames[beat]
-    told.push(Statement { turn: frame.turn(egg), view: look(frame.scene, egg) })
+    has_orders_left = drill.has_orders_left(egg, beat)
+    told.push(Statement { turn: frame.turn(egg), view: look(frame.scene, egg), has_orders_left })
   }
 
   told
@@ -102,7 +104,8 @@ fn Statement.facts(self) -> List<Text> {
     :roll(_) => facts.push("I ran into the flap")
     :hold(prop) => facts.push("I held the {prop.name}")
     :signal(signal) => facts.push("I {past_tense(signal)}")
-    :idle => if @turn.wait is none { facts.push("I had nothing more to do") }
+    :idle if not @has_orders_left => facts.push("I had nothing more to do")
+    :idle => if @turn.wait is none { facts.push("I waited") }
   }
 
   if @turn.wait is some(wait) { facts.push("I was {phrases.waiting(wait)}") }
