@@ -35,6 +35,18 @@ test "waiting for somebody is waiting for whoever has the order" {
   expect standoffs(abandoned) == standoffs(rehearse(stuck))
 }
 
+test "somebody on the stove isn't an egg that will never go there" {
+  meg = "Meg: when somebody is on the stove, hum"
+  expect standoffs(rehearse("{meg}\nScotch: hold the towel until Meg hums")).is_empty()
+  expect standoffs(rehearse("{meg}\nScotch: hold the towel until Meg hums. Go to the stove"))
+    == [Standoff { members: [:scotch, :meg], from: 3, to: 40 }]
+}
+
+test "somebody on the floor is an egg that lands there, even if it falls" {
+  drill = rehearse("Dippy: go down\nMeg: go to the counter. When somebody is on the floor, hum")
+  expect awaited(drill, 2, :meg) == [:dippy]
+}
+
 test "waiting for everybody is waiting for those who are missing" {
   drill =
     rehearse("Meg: wait until everybody is on the counter\nDippy and Scotch: go to the counter")
