@@ -1,4 +1,7 @@
-import ./evening { Evening }
+import ./evening { Evening, last_beat }
+import ./kitchen { Place }
+import ./mind { Mind, think }
+import ./orders { Order }
 import ./plans { Sketches, rehearse, sketched, winning_orders }
 
 test "a circle is reported for as long as it stands, without those who only wait on it" {
@@ -45,6 +48,64 @@ test "somebody on the stove isn't an egg that will never go there" {
 test "somebody on the floor is an egg that lands there, even if it falls" {
   drill = rehearse("Dippy: go down\nMeg: go to the counter. When somebody is on the floor, hum")
   expect awaited(drill, 2, :meg) == [:dippy]
+}
+
+// Returns the scene after each step that Scotch takes, if nothing stands in his way.
+fn scotchs_steps(orders: [Order], start: Scene) -> List<Scene> {
+  var scene = start, mind = Mind {}, steps = List<Scene>()
+  scene.figures[Int(Egg.dippy)].place = :garden
+  scene.figures[Int(Egg.dippy)].deed = :hold(:flap)
+  for beat in 0..last_beat {
+    scene.beat = beat
+    turn = think(orders, mind, look(scene, :scotch))
+    mind = turn.mind
+    if turn.deed is :roll(place) {
+      scene.figures[Int(Egg.scotch)].place = place
+      steps.push(scene)
+    }
+  }
+
+  steps
+}
+
+test "a wait for somebody to be somewhere is for an egg just if its orders would take it there" (
+  actions: [Action; 3],
+  doing: Doing,
+) {
+  if doing is :signals(_) | :holds(_) { return }
+  errands = actions.map(action => {
+    Order { action, until: if action is :go(_) { [] } else { [:beats_passed(1)] } }
+  })
+
+  for post in Place.all.filter(place => place.is_high) {
+    drill = rehearse("""
+      Meg: go to the {post.name}. When {Cue.about(:anybody, doing).text()}, knock
+      Scotch: wait until Benedict hums. {errands.map(order => order.text()).join(". ")}
+      """)
+    if drill.frames[4].turn(:meg).wait is none { continue }
+
+    // Scotch knows best where he is, and Meg whether he's near her.
+    judge: Egg = if doing is :at(_) | :not_at(_) { :scotch } else { :meg }
+    would = scotchs_steps(errands, drill.frames[3].scene)
+      .any(scene => look(scene, judge).suggests(:egg(:scotch), doing))
+    expect awaited(drill, 4, :meg) == if would { [Egg.scotch] } else { [] }
+  }
+}
+
+test "a wait for somebody is never for nobody, if an egg goes on to get there" (
+  sketches: Sketches,
+  evening: Evening,
+  place: Place,
+) {
+  drill = Drill.run(sketched(sketches), evening, :rehearsal)
+  wait = Wait { cues: [:about(:anybody, :at(place))] }
+  arrivals = drill.frames.filter(frame => {
+    Egg.meg.others().any(egg => frame.turn(egg).deed == :roll(place))
+  })
+
+  for beat in 1..=(arrivals.last()?.scene.beat else 0) {
+    expect not somebodies(drill, beat, :meg, wait).is_empty()
+  }
 }
 
 test "waiting for everybody is waiting for those who are missing" {
