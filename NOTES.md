@@ -5,9 +5,6 @@
   mishap only benches an egg in a rehearsal, and loses it on the night. Is that too harsh?
 - The brief doesn't say how `when` differs from `after`, or what `unless` calls off. README.md gives
   the meanings that were chosen.
-- Whom is an egg waiting for, if its cue is that "somebody" is in a place? Here it's any egg that still
-  has an order to move, even one whose way doesn't lead there. That errs toward naming too many in a
-  standoff. Should the inquiry trace their routes?
 
 ## Rules that must always hold
 1. An egg acts only on its own orders and what it could see or hear.
@@ -45,7 +42,7 @@
   a cue is waiting for it from its second beat of doing so. One that is rolling is not waiting.
 - A wait for "somebody" is a wait for each egg that still has an order to do it. But if one that's
   held up by nobody goes on to do it, the wait was for that egg. For a cue about where somebody is,
-  any order to go or to hold counts as one to do it.
+  that's an egg whose route leads through such a place, taking each `until` and `unless` either way.
 - An egg that's held back by `unless` is waiting for the eggs that it names. There, "somebody" is each
   egg that it has just noticed doing it.
 - Circles that share an egg are reported as one standoff. An egg that waits for itself is a circle too.

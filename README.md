@@ -70,7 +70,8 @@ The numbers are those of the rules in NOTES.md.
    - An egg that's held up has a wait, which lists just the cues that are holding it up. It counts as
      waiting for just the eggs that those name, or that "somebody" stands for (src/waiting.stet).
    - No standoff names an egg that isn't in the circle, or a beat on which it didn't stand.
-   - Printing the standoffs and the waits is only tested.
+   - Tracing an egg's route, to tell whether it could be the "somebody" in a place, is only tested.
+     So is printing the standoffs and the waits.
 3. **The facts of each egg's testimony match the drill exactly,** for every beat that it was there:
    what it did, why, and what it saw and heard.
    - Each decision is the one that its order called for, and none is left out. Its evidence covers

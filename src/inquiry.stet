@@ -4,7 +4,8 @@ import ./crew { Egg }
 import ./drill { Drill }
 import ./kitchen { Signal }
 import ./mind { Evidence, Wait }
-import ./orders { Action, Cue, Doing, Who }
+import ./orders { Cue, Doing, Who }
+import ./routes { places_ahead }
 import ./scene { Scene }
 import ./senses { hears_egg, hears_mimic, look }
 import ./waiting {
@@ -70,13 +71,7 @@ fn hopes(drill: Drill, beat: Size, waiter: Egg, doing: Doing) -> List<Egg> {
     result.has(egg) == is_hoped_for(drill, beat, waiter, egg, doing)
   }
 
-  frame = drill.frames[beat]
-  able = waiter.others().filter(egg => {
-    frame.scene.is_in_play(egg)
-      and drill.plan.part(egg)[frame.turn(egg).order..]
-        .any(order => may_lead_to(order.action, doing))
-  })
-
+  able = waiter.others().filter(egg => may_oblige(drill, beat, waiter, egg, doing))
   rescuers = able.filter(egg => rescues(drill, beat, waiter, egg, doing))
   prove every egg: Egg {
     able.has(egg) == has_order_to(drill, beat, waiter, egg, doing)
@@ -104,11 +99,18 @@ fn obliges(scene: Scene, egg: Egg, waiter: Egg, doing: Doing) -> Bool {
   look(scene, waiter).suggests(:egg(egg), doing)
 }
 
-fn may_lead_to(action: Action, doing: Doing) -> Bool {
+// Whether the egg has an order to do it, as the beat begins.
+fn may_oblige(drill: Drill, beat: Size, waiter: Egg, egg: Egg, doing: Doing) -> Bool {
+  claim result == has_order_to(drill, beat, waiter, egg, doing)
+
+  before = drill.frames[beat - 1].scene
+  if egg == waiter or not before.is_in_play(egg) { return false }
+  orders = drill.plan.part(egg)[drill.frames[beat].turn(egg).order..]
   match doing {
-    :signals(signal) => action == :signal(signal)
-    :holds(prop) => action == :hold(prop)
-    else => action is :go(_) | :hold(_)
+    :signals(signal) => orders.any(order => order.action == :signal(signal))
+    :holds(prop) => orders.any(order => order.action == :hold(prop))
+    else => places_ahead(orders, before.figure(egg).place)
+      .any(there => doing.is_met_at(there, before.figure(waiter).place))
   }
 }
 

@@ -1,7 +1,7 @@
 import ./evening { Evening, last_beat }
 import ./kitchen { Place }
 import ./mind { Mind, think }
-import ./orders { Order }
+import ./orders { Action, Order }
 import ./plans { Sketches, rehearse, sketched, winning_orders }
 
 test "a circle is reported for as long as it stands, without those who only wait on it" {

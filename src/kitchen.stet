@@ -80,6 +80,12 @@ table right_of(place: Place) -> Place? {
   :sink or :garden => none
 }
 
+// Where an egg goes to hold it.
+pub table post_for(prop: Prop) -> Place {
+  :towel => :counter
+  :flap  => :mat
+}
+
 // The flap can be held from either side.
 pub table can_hold(place: Place, prop: Prop) -> Bool {
   :counter        | :towel => true

@@ -5,7 +5,7 @@ import ./clauses {
 }
 import ./crew { Egg }
 import ./evening { Beat }
-import ./kitchen { Place, Signal, can_hold, is_through_flap }
+import ./kitchen { Place, Signal, can_hold, is_through_flap, post_for }
 import ./orders { Action, Cue, Order }
 import ./scene { Deed }
 import ./senses { View }
@@ -134,7 +134,7 @@ fn Turn.follow(edit self, order: Order, view: View) -> Progress {
   if is_new and @try_to_begin(order, view) is some(progress) { return progress }
   if order.action is :hold(prop) and not can_hold(view.place, prop) {
     @mind.since = view.beat + 1  // The way there doesn't count toward "for 3 beats".
-    return @head_for(if prop == :towel { :counter } else { :mat }, view)
+    return @head_for(post_for(prop), view)
   }
 
   until = @mind.assess(order.until, view)

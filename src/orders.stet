@@ -17,6 +17,19 @@ pub type Doing =
   | in_sight
   | out_of_sight
 
+// Whether being `there` is all that it takes, for somebody who is watched from `here`.
+pub fn Doing.is_met_at(self, there: Place, here: Place) -> Bool {
+  match self {
+    :signals(_) | :holds(_) => false
+    :at(place) => there == place
+    :not_at(place) => there != place
+    :here => there == here
+    :away => there != here
+    :in_sight => here.sees(there)
+    :out_of_sight => not here.sees(there)
+  }
+}
+
 pub type Count = Int where it >= 1
 
 // Something that an egg can notice.

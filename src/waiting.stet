@@ -4,6 +4,7 @@ import ./crew { Egg }
 import ./drill { Drill, is_dutiful }
 import ./mind { Wait }
 import ./orders { Doing }
+import ./routes { places_ahead }
 import ./scene { Scene }
 import ./senses { look, seems }
 
@@ -51,18 +52,19 @@ pub spec fn is_hoped_for(drill: Drill, beat: Size, waiter: Egg, egg: Egg, doing:
     })
 }
 
+// As the beat begins, one of the egg's orders is to do it, or leads through a place where it's so.
 pub spec fn has_order_to(drill: Drill, beat: Size, waiter: Egg, egg: Egg, doing: Doing) -> Bool {
-  egg != waiter
-    and drill.frames.get(beat) is some(frame)
-    and frame.scene.is_in_play(egg)
-    and any index in frame.turn(egg).order..drill.plan.part(egg).size {
-      match drill.plan.part(egg)[index].action {
-        :signal(signal) => doing == :signals(signal)
-        :hold(prop) => doing == :holds(prop) or doing is not :signals(_) | :holds(_)
-        :go(_) => doing is not :signals(_) | :holds(_)
-        :wait => false
-      }
+  if not 1 <= beat < drill.frames.size { return false }
+  before = drill.frames[beat - 1].scene
+  part = drill.plan.part(egg)
+  orders = part[min(drill.frames[beat].turn(egg).order, part.size)..]
+  egg != waiter and before.is_in_play(egg) and match doing {
+    :signals(signal) => any order in orders { order.action == :signal(signal) }
+    :holds(prop) => any order in orders { order.action == :hold(prop) }
+    else => any there in places_ahead(orders, before.figure(egg).place) {
+      doing.is_met_at(there, before.figure(waiter).place)
     }
+  }
 }
 
 // The egg isn't waiting for any egg, and does it now or later.

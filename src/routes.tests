@@ -1,0 +1,35 @@
+import ./crew { Egg }
+import ./drill { Drill }
+import ./evening { Evening }
+import ./parser
+import ./plans { Sketches, sketched }
+
+fn from_the_carton(sentences: Str) -> List<Place> { places_ahead(parser.parse(sentences), :carton) }
+
+test "a route has the places on the way, and the start only if it comes back" {
+  expect from_the_carton("hum. Wait 1 beat").is_empty()
+  expect from_the_carton("hold the flap for 1 beat") == [:counter, :floor, :mat]
+  expect from_the_carton("go to the stove. Go to the counter") == [:stove, :carton, :counter]
+}
+
+test "a route leads back up only if the way down might not be taken" {
+  expect not from_the_carton("go down. Go to the sink").has(:sink)
+  expect not from_the_carton("when Meg hums, go down unless Meg knocks. Go to the sink").has(:sink)
+  expect from_the_carton("go down unless Meg hums. Go to the sink").has(:sink)
+  expect from_the_carton("go down until Meg hums. Go to the sink").has(:sink)
+}
+
+test "an egg never rolls to a place that wasn't ahead of it" (
+  sketches: Sketches,
+  evening: Evening,
+  egg: Egg,
+) {
+  drill = Drill.run(sketched(sketches), evening, :rehearsal)
+  for beat in 1..drill.frames.size {
+    orders = drill.plan.part(egg)[drill.frames[beat].turn(egg).order..]
+    ahead = places_ahead(orders, drill.frames[beat - 1].scene.figure(egg).place)
+    for later in drill.frames[beat..] {
+      if later.turn(egg).deed is :roll(place) { expect ahead.has(place) }
+    }
+  }
+}
