@@ -66,6 +66,14 @@ test "the report says whom somebody stood for, and adds no other egg" {
       "somebody to knock, which meant Pickle.",
     ),
     (
+      "Meg: when somebody knocks and Dippy hums, hum\nDippy: wait 9 beats. Hum",
+      "for Dippy to hum, and for somebody to knock, which nobody else was going to do.",
+    ),
+    (
+      "Meg: when somebody knocks and somebody hums, hum\nPickle: wait 9 beats. Knock",
+      "to knock, which meant Pickle, and for somebody to hum, which nobody else was going to do.",
+    ),
+    (
       "Meg: when beat 5 is over, hum unless somebody is on the stove\nPickle: go to the stove",
       "\"unless somebody is on the stove\", which meant Pickle.",
     ),
