@@ -1,4 +1,5 @@
 import ./evening { Evening }
+import ./kitchen { Signal }
 import ./pages
 import ./plans { Sketches, flat, rehearse, sketched, winning_orders }
 
@@ -84,6 +85,23 @@ test "the report says whom somebody stood for, and adds no other egg" {
   )
 
   expect flat(reconstruction(rehearse(lines), 6)).contains(finding)
+}
+
+test "whom somebody stood for is said of each such cue, and of no other" (
+  sketches: Sketches,
+  cues: List<Cue>,
+  signal: Signal,
+) {
+  drill = Drill.run(sketched(sketches), :ordinary, :rehearsal)
+  wait = Wait { cues: [Cue.about(:anybody, :signals(signal))] + cues }
+  told = was_waiting(drill, 1, :meg, wait)
+  unnamed = wait.cues.filter(cue => cue is :about(:anybody, _))
+  expect 1 <= told.count(", which ") <= unnamed.size
+  for cue in unnamed {
+    alone = was_waiting(drill, 1, :meg, Wait { cues: [cue] })
+    (_, some(finding)) = alone.cut_text("was waiting ") else panic("a wait says what for")
+    expect told.contains(finding) or told.contains("{finding.trim_suffix(".")}, and for ")
+  }
 }
 
 test "one beat can be reconstructed" {
