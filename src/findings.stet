@@ -52,17 +52,26 @@ fn circle(drill: Drill, standoff: Standoff) -> Text {
 }
 
 fn was_waiting(drill: Drill, beat: Size, egg: Egg, wait: Wait) -> Text {
-  turn = drill.frames[beat].turn(egg)
-  somebodies = inquiry.somebodies(drill, beat, egg, wait)
-  whom: Text = if not somebodies.is_empty() {
-    ", which meant {names(somebodies)}"
-  } else if not wait.is_veto and wait.cues.any(cue => cue is :about(:anybody, _)) {
-    ", which nobody else was going to do"
-  } else {
-    ""
+  opening = "{egg.title} (order {drill.frames[beat].turn(egg).order + 1}) was"
+  if wait.is_veto {
+    return "{opening} {phrases.waiting(wait)}{which_meant(drill, beat, egg, wait) else ""}."
   }
 
-  "{egg.title} (order {turn.order + 1}) was {phrases.waiting(wait)}{whom}."
+  // Each "somebody" is told by itself, so that it's plain which cue a finding is about.
+  named = wait.cues.filter(cue => cue is not :about(:anybody, _))
+  var events: List<Text> = if named.is_empty() { [] } else { [phrases.awaited_events(named)] }
+  for cue in wait.cues.filter(cue => cue is :about(:anybody, _)) {
+    finding =
+      which_meant(drill, beat, egg, Wait { cues: [cue] }) else ", which nobody else was going to do"
+    events.push_unique("{phrases.awaited_events([cue])}{finding}")
+  }
+
+  "{opening} waiting for {events.join(", and for ")}."
+}
+
+fn which_meant(drill: Drill, beat: Size, egg: Egg, wait: Wait) -> Text? {
+  somebodies = inquiry.somebodies(drill, beat, egg, wait)
+  if somebodies.is_empty() { none } else { ", which meant {names(somebodies)}" }
 }
 
 fn mishap(drill: Drill, egg: Egg) -> Text? {

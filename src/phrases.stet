@@ -16,14 +16,18 @@ pub fn subject(eggs: [Egg], singular: Str, plural: Str) -> Text {
 // Returns a phrase such as "waiting for Meg and Dippy to be on the floor".
 pub fn waiting(wait: Wait) -> Text {
   if wait.is_veto { return "held back by \"unless {orders.all_of(wait.cues)}\"" }
+  "waiting for {awaited_events(wait.cues)}"
+}
 
+// Returns a phrase such as "Meg and Dippy to hum, and for the cat to wake up".
+pub fn awaited_events(cues: [Cue]) -> Text {
   var subjects = Map<Text, List<Text>>()
-  for cue in wait.cues {
+  for cue in cues {
     (who, what) = awaited_event(cue)
     subjects.get_or_insert(what, []).push(who)
   }
 
-  "waiting for {subjects.map((what, who) => "{prose.listed(who)} to {what}").join(", and for ")}"
+  subjects.map((what, who) => "{prose.listed(who)} to {what}").join(", and for ")
 }
 
 fn awaited_event(cue: Cue) -> (Text, Text) {
