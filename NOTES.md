@@ -5,6 +5,15 @@
   mishap only benches an egg in a rehearsal, and loses it on the night. Is that too harsh?
 - The brief doesn't say how `when` differs from `after`, or what `unless` calls off. README.md gives
   the meanings that were chosen.
+- Is a circle a standoff if something outside it could break it? Here it is. So Meg, held back by
+  "unless Scotch is here and you see the cat", is in one with Scotch if he's waiting for her, though
+  the cat's moving on would end it. The alternative is to report only circles with no such way out.
+- Should "when you hear a knock" answer to any knock? Here it means "when somebody knocks", so an egg
+  ignores the pipes if it can see them, or can see all five other eggs.
+- Should "when Meg leaves the counter" need her to have been there? Here it means "when Meg is not on
+  the counter", and is read back so. It can be met before she has even arrived.
+- Should `ask` and `inquiry` refuse words that they don't use? Here they take the last word as the
+  beat, so "ask Meg and Dippy about order 2" has Meg alone tell of beat 2.
 
 ## Rules that must always hold
 1. An egg acts only on its own orders and what it could see or hear.
@@ -21,7 +30,8 @@
 - The signal that starts an order doesn't also stop it, as in "when Meg hums, knock until Meg hums".
   If one kind of signal is named for both, whoever is to give it, `until` waits for the second beat.
 - The cues of an `after` may each have been noticed on a different beat, and so may each egg of
-  "everybody". Those of the other clauses have to be so at once.
+  "everybody". Those of the other clauses have to be so at once. An `after` goes by the latest time
+  that it was noticed, so the inquiry may call a signal mistaken though the real one came earlier.
 - `unless` is looked at only as an order begins. Its cues, like any joined by "and", must all be so.
 - "3 beats have passed" counts from when the order came up. In `until`, it counts from when the order
   began, or from when the egg reached what it's to hold.

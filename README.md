@@ -81,8 +81,9 @@ The numbers are those of the rules in NOTES.md.
 4. **No egg is lost on any beat of a rehearsal.** `drill` runs a rehearsal of the plan as it stands,
    and no command but `night` puts a real night on record. The printed roll call is only tested.
 5. **A command that's refused changes nothing.** Adding, amending, inserting or striking orders
-   changes those of no egg but the ones that it lists for reading back. That a line is understood as
-   it was meant, and is given to the right eggs, is only tested.
+   changes those of no egg but the ones that it lists for reading back. `undo` goes back to the orders
+   as they were before they last changed. That a line is understood as it was meant, and is given
+   to the right eggs, is only tested.
 6. **A plan that gets all six out in every rehearsal gets them out on the night,** and an evening
    counts as cleared only if the present plan works on it. That there is such a plan is only tested,
    on every evening.
