@@ -1,5 +1,6 @@
 import ./briefing { written_plan }
 import ./plans { Sketches, rehearse, sketched, winning_orders }
+import ./scene { Deed }
 
 // Lists Meg's deeds in a rehearsal, each after its beat.
 fn megs_deeds(lines: Str) -> Text {
@@ -39,6 +40,41 @@ test "unless skips an order, or with when, lets one cue go by" {
     Meg: when Dippy knocks, hum, unless Dippy is here
     """)
     == "4 signal(hum)"
+}
+
+// Returns the beats on which the egg does the deed.
+fn beats_of(drill: Drill, egg: Egg, deed: Deed) -> List<Int> {
+  drill.frames.filter(frame => frame.turn(egg).deed == deed).map(frame => Int(frame.scene.beat))
+}
+
+test "an egg hasn't left a place before it has got there" {
+  drill = rehearse("""
+    Scotch: hold the towel until Meg leaves the counter
+    Meg: after beat 13 is over, go to the counter, then go down
+    """)
+  expect beats_of(drill, :scotch, :hold(:towel)) == List.filled_by(14, at => at + 2)
+  expect beats_of(drill, :meg, :roll(:floor)) == [15]
+  expect Egg.all.all(egg => drill.last_scene().is_in_play(egg))
+}
+
+fn cat_watch(on_the_floor: Str, in_the_basket: Str) -> Drill {
+  rehearse("""
+    Scotch: go to the counter. when the cat {on_the_floor}, go down
+    Florence: go to the stove. when the cat {in_the_basket}, whistle
+    """)
+}
+
+test "the cat has to arrive before it leaves, and sleep before it wakes up" {
+  drill = cat_watch("leaves the floor", "wakes up")
+  expect beats_of(drill, :scotch, :roll(:floor)) == [10]
+  expect drill.last_scene().figure(:scotch).fate == :benched(:caught, 11)
+  expect beats_of(drill, :florence, :signal(:whistle)) == [31]
+}
+
+test "the cat is not on the floor, and is awake, from the start" {
+  drill = cat_watch("is not on the floor", "is awake")
+  expect beats_of(drill, :scotch, :roll(:floor)) == [2]
+  expect beats_of(drill, :florence, :signal(:whistle)) == [2]
 }
 
 test "an egg that can't climb back goes on to its next order" {

@@ -50,6 +50,8 @@ test "a line that's refused says why, and leaves the plan alone" {
     ("Meg: everybody: whistle", "Meg: I was expecting go, hold,"),
     ("Meg: after Dippy, hum, then knock", "Meg: I was expecting something to notice"),
     ("amend Meg 1: after Dippy, hum, then knock", "Meg: I was expecting something to notice"),
+    ("Meg: when Dippy leaves, hum", "Meg: Which place?"),
+    ("Meg: hum until the cat has left", "Meg: Which place?"),
     ("Meg, Dippy whistles", "Who is that for?"),
     ("tell Meg Dippy whistles", "Who is that for?"),
   )

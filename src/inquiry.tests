@@ -50,6 +50,15 @@ test "somebody on the floor is an egg that lands there, even if it falls" {
   expect awaited(drill, 2, :meg) == [:dippy]
 }
 
+test "somebody who is to leave the counter is an egg whose route leads out of it" {
+  meg = "Meg: when somebody leaves the counter, hum"
+  expect standoffs(rehearse("{meg}\nDippy: when Meg hums, go to the sink"))
+    == [Standoff { members: [:meg, :dippy], from: 1, to: 40 }]
+  for place in ["stove", "counter"] {
+    expect standoffs(rehearse("{meg}\nDippy: when Meg hums, go to the {place}")).is_empty()
+  }
+}
+
 // Returns the scene after each step that Scotch takes, if nothing stands in his way.
 fn scotchs_steps(orders: [Order], start: Scene) -> List<Scene> {
   var scene = start, mind = Mind {}, steps = List<Scene>()

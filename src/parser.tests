@@ -26,6 +26,22 @@ test "cues are joined by and" {
     == "after Meg is not on the mat and Pickle is not on the mat and Dippy is not on the mat, hum"
 }
 
+test "leaving is read back as it was said, and so is not being there" {
+  cue = each(
+    "Meg leaves the counter",
+    "Meg has left the counter",
+    "Meg is not on the counter",
+    "you leave the carton",
+    "you have left the carton",
+    "everybody has left the sink",
+    "the cat leaves the basket",
+    "the cat wakes up",
+    "the cat is awake",
+  )
+
+  expect understood("hum when {cue}") == "when {cue}, hum"
+}
+
 test "there is more than one way to say it" {
   expect understood("wait for Meg to whistle") == "wait until Meg whistles"
   expect understood("wait three beats") == "wait for 3 beats"
