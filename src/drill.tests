@@ -1,4 +1,6 @@
 import ./briefing { written_plan }
+import ./kitchen { Place }
+import ./orders { Who }
 import ./plans { Sketches, rehearse, sketched, winning_orders }
 import ./scene { Deed }
 
@@ -143,5 +145,79 @@ test "a drill doesn't end early while an egg in the kitchen has something left t
   if last.scene.beat == last_beat or last.has_nobody_inside() { return }
   for egg in Egg.all.filter(egg => last.scene.is_in_play(egg)) {
     expect last.next_turn(drill.plan, egg).order == drill.plan.part(egg).size
+  }
+}
+
+type Clause = when | after | until | unless
+
+// Three places for each egg to go to, with how long it lingers at each.
+type Strolls = [[(Place, u8); 3]; 6]
+
+// Meg takes her stroll, out of harm's way, and knocks. Then she has an order to hum, on this cue.
+fn listening_post(strolls: Strolls, clause: Clause, cue: Str, evening: Evening) -> Drill {
+  var lines = List<Text>()
+  for egg in Egg.all {
+    for (place, pause) in strolls[Int(egg)] {
+      if egg == :meg and not place.is_high { continue }
+      lines.push("{egg.name}: go to the {place.name}. Wait {pause % 6 + 1} beats")
+    }
+  }
+
+  lines.push("Meg: knock. Hum {clause.name} {cue}. Wait 99 beats")
+  rehearse(lines.join("\n"), evening)
+}
+
+// Returns the beats on which Meg should hum. `parts` says on which beats each part of her cue is
+// so.
+fn due_hums(drill: Drill, clause: Clause, parts: [List<Bool>]) -> List<Int> {
+  ready = beats_of(drill, :meg, :signal(:knock))[0]
+  var hums = List<Int>()
+  for beat in ready..last_beat {
+    is_so = parts.all(part => if clause == :after { part[..=beat].has(true) } else { part[beat] })
+    match clause {
+      :when | :after => if is_so { return [beat + 1] }
+      :until => if is_so { return hums } else { hums.push(beat + 1) }
+      :unless => return if is_so { [] } else { [beat + 1] }
+    }
+  }
+
+  hums
+}
+
+// For each beat, whether Meg has seen somebody at the place, and can tell now that they aren't.
+fn seen_to_leave(drill: Drill, place: Place, find: fn(Scene) -> Place?) -> List<Bool> {
+  var was_seen_there = false, answers = List<Bool>()
+  for frame in drill.frames {
+    (post, spot) = (frame.scene.figure(:meg).place, find(frame.scene))
+    can_tell = post.distance(place) <= 1 or (spot is some(there) and post.distance(there) <= 1)
+    answers.push(was_seen_there and can_tell and spot != place)
+    if can_tell and spot == place { was_seen_there = true }
+  }
+
+  answers
+}
+
+test "in every clause, leaving is so just when the egg saw them there and can tell they aren't" (
+  strolls: Strolls,
+  clause: Clause,
+  who: Who,
+  evening: Evening,
+) {
+  for place in Place.all {
+    drill = listening_post(strolls, clause, "{who.title()} has left the {place.name}", evening)
+    eggs = Egg.all.map(egg => seen_to_leave(drill, place, scene => {
+      if scene.is_present(egg) { scene.figure(egg).place } else { none }
+    }))
+
+    others = Egg.meg.others().map(egg => eggs[Int(egg)])
+    parts: List<List<Bool>> = match who {
+      :egg(egg) => [eggs[Int(egg)]]
+      :you => [eggs[Int(Egg.meg)]]
+      :anybody => [List.filled_by(drill.frames.size, beat => others.any(each => each[beat]))]
+      :everybody => others
+      :cat => [seen_to_leave(drill, place, scene => scene.cat)]
+    }
+
+    expect beats_of(drill, :meg, :signal(:hum)) == due_hums(drill, clause, parts)
   }
 }

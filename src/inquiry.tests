@@ -101,6 +101,21 @@ test "a wait for somebody to be somewhere is for an egg just if its orders would
   }
 }
 
+test "a wait for somebody to leave is for an egg just if its orders would take it out of there" (
+  stops: [Place; 3],
+) {
+  errands = stops.map(place => Order { action: :go(place) })
+  for place in Place.all {
+    drill = rehearse("""
+      Meg: when somebody leaves the {place.name}, knock
+      Scotch: wait until Benedict hums. {errands.map(order => order.text()).join(". ")}
+      """)
+    steps = scotchs_steps(errands, drill.frames[3].scene).map(scene => scene.figure(:scotch).place)
+    would = ([Place.carton] + steps)[..steps.size].has(place)
+    expect awaited(drill, 4, :meg) == if would { [Egg.scotch] } else { [] }
+  }
+}
+
 test "a wait for somebody is never for nobody, if an egg goes on to get there" (
   sketches: Sketches,
   evening: Evening,
