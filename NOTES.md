@@ -10,8 +10,6 @@
   the cat's moving on would end it. The alternative is to report only circles with no such way out.
 - Should "when you hear a knock" answer to any knock? Here it means "when somebody knocks", so an egg
   ignores the pipes if it can see them, or can see all five other eggs.
-- Should "when Meg leaves the counter" need her to have been there? Here it means "when Meg is not on
-  the counter", and is read back so. It can be met before she has even arrived.
 - Should `ask` and `inquiry` refuse words that they don't use? Here they take the last word as the
   beat, so "ask Meg and Dippy about order 2" has Meg alone tell of beat 2.
 
@@ -22,6 +20,8 @@
 4. No egg is lost in a rehearsal.
 5. An egg takes an order as I said it, or tells me why it can't, and then the plan is unchanged.
 6. The escape can be made, and a plan that works in every rehearsal works on the real night.
+7. An egg knows that somebody has left a place only from what it saw itself, and its testimony says
+   no more than that.
 
 ## Other rules
 - An egg acts on what it saw and heard on the beat before. So it answers a signal one beat later, and
@@ -32,6 +32,10 @@
 - The cues of an `after` may each have been noticed on a different beat, and so may each egg of
   "everybody". Those of the other clauses have to be so at once. An `after` goes by the latest time
   that it was noticed, so the inquiry may call a signal mistaken though the real one came earlier.
+- "Meg leaves the counter", or "has left", is so when the egg has seen her there on an earlier beat,
+  and can tell now that she isn't there. The start in the carton counts, and so does vanishing after
+  a mishap. "Somebody" has to be the same egg both times. "Wakes up" is leaving the basket. Each is
+  read back as said, and "leaves" with no place is refused.
 - `unless` is looked at only as an order begins. Its cues, like any joined by "and", must all be so.
 - "3 beats have passed" counts from when the order came up. In `until`, it counts from when the order
   began, or from when the egg reached what it's to hold.
@@ -53,6 +57,7 @@
 - A wait for "somebody" is a wait for each egg that still has an order to do it. But if one that's
   held up by nobody goes on to do it, the wait was for that egg. For a cue about where somebody is,
   that's an egg whose route leads through such a place, taking each `until` and `unless` either way.
+  For leaving a place, its route has to lead out of it.
 - An egg that's held back by `unless` is waiting for the eggs that it names. There, "somebody" is each
   egg that it has just noticed doing it.
 - Circles that share an egg are reported as one standoff. An egg that waits for itself is a circle too.

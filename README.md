@@ -87,6 +87,9 @@ The numbers are those of the rules in NOTES.md.
 6. **A plan that gets all six out in every rehearsal gets them out on the night,** and an evening
    counts as cleared only if the present plan works on it. That there is such a plan is only tested,
    on every evening.
+7. **An egg takes another to have left a place just if it saw it there itself,** on an earlier beat,
+   and can tell that it isn't there now. The cat is judged by the same rule, from the egg's own views.
+   That the testimony says no more than that is only tested.
 
 Each scene also follows from the one before by the rules of the towel, the flap and the cat, with the
 evening's own cat and noises. No egg skips a place or climbs, and a mishap is final.

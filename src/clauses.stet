@@ -7,21 +7,24 @@ import ./orders { Cue, Order }
 import ./scene { Deed }
 import ./senses { View, seems }
 
-// `since` is the beat from which "3 beats have passed" is counted.
-pub spec fn shows(view: View, since: Int, cue: Cue) -> Bool {
+// What an egg goes by besides a view: the others that it remembers, and the beat from which "3
+// beats have passed" is counted.
+pub spec data Past { memory: List<View>, since: Int }
+
+pub spec fn shows(view: View, past: Past, cue: Cue) -> Bool {
   match cue {
-    :about(who, doing) => seems(view, who, doing)
-    :beats_passed(count) => view.beat >= since + count
+    :about(who, doing) => seems(view, past.memory, who, doing)
+    :beats_passed(count) => view.beat >= past.since + count
     :beat_over(beat) => view.beat >= beat
   }
 }
 
-pub spec fn shows_all(view: View, since: Int, cues: [Cue]) -> Bool {
-  every cue in cues { shows(view, since, cue) }
+pub spec fn shows_all(view: View, past: Past, cues: [Cue]) -> Bool {
+  every cue in cues { shows(view, past, cue) }
 }
 
-pub spec fn ever_shows(views: [View], since: Int, cue: Cue) -> Bool {
-  any view in views { shows(view, since, cue) }
+pub spec fn ever_shows(views: [View], past: Past, cue: Cue) -> Bool {
+  any view in views { shows(view, past, cue) }
 }
 
 // A cue about everybody has a part for each other egg. Any other has one, with a name for "you".
@@ -38,19 +41,19 @@ pub spec fn has_part(cues: [Cue], viewer: Egg, part: Cue) -> Bool {
 }
 
 // Says that the clause calls for this part of a cue, and none of the views has it.
-pub spec fn lacks(views: [View], since: Int, cues: [Cue], viewer: Egg, part: Cue) -> Bool {
-  has_part(cues, viewer, part) and not ever_shows(views, since, part)
+pub spec fn lacks(views: [View], past: Past, cues: [Cue], viewer: Egg, part: Cue) -> Bool {
+  has_part(cues, viewer, part) and not ever_shows(views, past, part)
 }
 
-proof fn cue_is_its_parts(view: View, since: Int, cue: Cue) {
-  claim shows(view, since, cue) == every part: Cue {
-    if is_part_of(part, cue, view.viewer) { shows(view, since, part) }
+proof fn cue_is_its_parts(view: View, past: Past, cue: Cue) {
+  claim shows(view, past, cue) == every part: Cue {
+    if is_part_of(part, cue, view.viewer) { shows(view, past, part) }
   }
 
   if cue is :about(who, doing) {
     prove every egg: Egg {
       part = Cue.about(:egg(egg), doing)
-      shows(view, since, part) == seems(view, :egg(egg), doing)
+      shows(view, past, part) == seems(view, past.memory, :egg(egg), doing)
         and is_part_of(part, cue, view.viewer)
           == (who == :egg(egg)
             or (who == :you and egg == view.viewer)
@@ -59,16 +62,16 @@ proof fn cue_is_its_parts(view: View, since: Int, cue: Cue) {
   }
 }
 
-pub proof fn clause_is_its_parts(view: View, since: Int, cues: [Cue]) {
-  claim shows_all(view, since, cues)
-    == every part: Cue { not lacks([view], since, cues, view.viewer, part) }
+pub proof fn clause_is_its_parts(view: View, past: Past, cues: [Cue]) {
+  claim shows_all(view, past, cues)
+    == every part: Cue { not lacks([view], past, cues, view.viewer, part) }
 
   prove every cue in cues {
-    shows(view, since, cue) == every part: Cue {
-      if is_part_of(part, cue, view.viewer) { shows(view, since, part) }
+    shows(view, past, cue) == every part: Cue {
+      if is_part_of(part, cue, view.viewer) { shows(view, past, part) }
     }
   } by {
-    cue_is_its_parts(view, since, cue)
+    cue_is_its_parts(view, past, cue)
   }
 }
 
@@ -92,10 +95,13 @@ pub spec fn situation(orders: [Order], mind: Mind, view: View, index: Int) -> Si
   }
 }
 
+pub spec fn Situation.past(self) -> Past { Past { memory: @memory, since: @since } }
+
 // All of `when` is so now, and each part of `after` has been so at some time.
 pub spec fn Situation.is_cued(self) -> Bool {
-  shows_all(@view, @since, @order.when)
-    and every part: Cue { not lacks(@memory, @since, @order.after, @view.viewer, part) }
+  shows_all(@view, @past(), @order.when) and every part: Cue {
+    not lacks(@memory, @past(), @order.after, @view.viewer, part)
+  }
 }
 
 // The cue has come, but all of `unless` is so.
@@ -103,7 +109,7 @@ pub spec fn Situation.is_vetoed(self) -> Bool {
   not @has_begun
     and @is_cued()
     and @order.unless.size > 0
-    and shows_all(@view, @since, @order.unless)
+    and shows_all(@view, @past(), @order.unless)
 }
 
 pub spec fn Situation.is_skipped(self) -> Bool { @is_vetoed() and @order.when.size == 0 }
@@ -115,12 +121,14 @@ pub spec fn Situation.began_on(self) -> Int {
   if @has_begun { @since } else { @view.beat }
 }
 
+pub spec fn Situation.until_past(self) -> Past { Past { memory: @memory, since: @began_on() } }
+
 pub spec fn Situation.is_fetching(self) -> Bool {
   @order.action is :hold(prop) and not can_hold(@view.place, prop)
 }
 
 pub spec fn Situation.is_until_so(self) -> Bool {
-  @order.until.size > 0 and shows_all(@view, @began_on(), @order.until)
+  @order.until.size > 0 and shows_all(@view, @until_past(), @order.until)
 }
 
 // `until` isn't looked at on the way to a prop, or as the order begins on the same kind of signal.
@@ -166,7 +174,7 @@ pub spec fn Situation.is_shut_in(self) -> Bool {
   @goal() is some(goal)
     and @view.place.step_toward(goal) is some(next)
     and is_through_flap(@view.place, next)
-    and not seems(@view, :anybody, :holds(:flap))
+    and not seems(@view, @memory, :anybody, :holds(:flap))
 }
 
 // What the egg does about an order that isn't over.
@@ -219,8 +227,8 @@ pub proof fn rolls_one_step(orders: [Order], mind: Mind, view: View, turn: Turn)
 pub spec fn Situation.is_held_up_by(self, part: Cue) -> Bool {
   if @is_vetoed() { return has_part(@order.unless, @view.viewer, part) }
   if not @is_under_way() {
-    return lacks(@memory, @since, @order.after, @view.viewer, part)
-      or lacks([@view], @since, @order.when, @view.viewer, part)
+    return lacks(@memory, @past(), @order.after, @view.viewer, part)
+      or lacks([@view], @past(), @order.when, @view.viewer, part)
   }
 
   if @goal() is not none {
@@ -228,7 +236,7 @@ pub spec fn Situation.is_held_up_by(self, part: Cue) -> Bool {
   }
 
   (@order.action == :wait or @began_on() < @view.beat)
-    and lacks([@view], @began_on(), @order.until, @view.viewer, part)
+    and lacks([@view], @until_past(), @order.until, @view.viewer, part)
 }
 
 // Says that there's a wait just if the egg is held up, and that it lists just what's holding it up.
@@ -255,9 +263,9 @@ pub spec fn cites(evidence: [Evidence], part: Cue) -> Bool {
 }
 
 // Says that the evidence is for a part of the clause, and is in the view of the beat that it names.
-pub spec fn backs(item: Evidence, views: [View], since: Int, cues: [Cue], viewer: Egg) -> Bool {
+pub spec fn backs(item: Evidence, views: [View], past: Past, cues: [Cue], viewer: Egg) -> Bool {
   has_part(cues, viewer, item.cue)
-    and any view in views { view.beat == item.beat and shows(view, since, item.cue) }
+    and any view in views { view.beat == item.beat and shows(view, past, item.cue) }
 }
 
 pub spec fn Situation.calls_for(self, verdict: Verdict) -> Bool {
@@ -273,10 +281,10 @@ pub spec fn Situation.calls_for(self, verdict: Verdict) -> Bool {
 pub spec fn Situation.is_ground(self, verdict: Verdict, item: Evidence) -> Bool {
   viewer = @view.viewer
   match verdict {
-    :began => backs(item, @memory, @since, @order.after, viewer)
-      or backs(item, [@view], @since, @order.when, viewer)
-    :stopped => backs(item, [@view], @began_on(), @order.until, viewer)
-    :skipped | :held_back => backs(item, [@view], @since, @order.unless, viewer)
+    :began => backs(item, @memory, @past(), @order.after, viewer)
+      or backs(item, [@view], @past(), @order.when, viewer)
+    :stopped => backs(item, [@view], @until_past(), @order.until, viewer)
+    :skipped | :held_back => backs(item, [@view], @past(), @order.unless, viewer)
     :found_no_way => false
   }
 }

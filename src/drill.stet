@@ -5,12 +5,15 @@ import ./evening { Evening, cat_place, last_beat }
 import ./mind { Turn, think }
 import ./plan { Plan }
 import ./scene { Figure, Occasion, Scene, leads_to }
-import ./senses { look }
+import ./senses { View, look }
 
 // One beat: what each egg chose to do, and how the kitchen stood afterward.
 pub data Frame { turns: [Turn; crew_size], scene: Scene }
 
 pub fn Frame.turn(self, egg: Egg) -> read Turn { @turns[Int(egg)] }
+
+// Returns the egg's views of the beats before this one, or nothing once it's out of the running.
+pub fn Frame.memory(self, egg: Egg) -> [View] { @turns[Int(egg)].mind.memory }
 
 // `frames` has one frame for each beat, from beat 0.
 pub type Drill {

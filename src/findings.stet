@@ -3,11 +3,11 @@ import ./crew { Egg }
 import ./drill { Drill }
 import ./evening { last_beat }
 import ./inquiry { Standoff }
+import ./kitchen { Place }
 import ./mind { Wait }
 import ./orders { Cue, Doing, Who }
 import ./phrases { names }
 import ./prose
-import ./scene { Scene }
 import ./senses { look }
 
 pub fn report(drill: Drill) -> Text {
@@ -115,17 +115,18 @@ fn cause(drill: Drill, waiter: Egg, cue: Cue) -> Text? {
   :about(who, doing) = cue else return none
   event = "{prose.capitalized(who.title())} {phrases.in_the_past(doing)}"
   last = drill.frames.size - 1
-  for frame in reverse drill.frames[..last] {
-    if look(frame.scene, waiter).suggests(who, doing)
-        and happened(frame.scene, waiter, who, doing) {
-      return "{event} on beat {frame.scene.beat}, when {waiter.title} wasn't ready for it."
+  for beat, frame in reverse drill.frames[..last] {
+    // An egg may notice that somebody has left some time after they did.
+    if look(frame.scene, waiter).suggests(frame.memory(waiter), who, doing)
+        and (doing is :left(_) or happened(drill, beat, waiter, who, doing)) {
+      return "{event} {phrases.dated(cue, beat)}, when {waiter.title} wasn't ready for it."
     }
   }
 
-  if drill.frames[..last].last_where(frame => happened(frame.scene, waiter, who, doing))
-      is some(frame) {
+  for beat in reverse 0..last {
+    if not happened(drill, beat, waiter, who, doing) { continue }
     sense = if doing is :signals(_) { "hear" } else { "see" }
-    return "{event} on beat {frame.scene.beat}, but {waiter.title} was too far off to {sense} it."
+    return "{event} {phrases.dated(cue, beat)}, but {waiter.title} was too far off to {sense} it."
   }
 
   if who is :egg(egg) and not drill.last_scene().is_in_play(egg) {
@@ -135,9 +136,10 @@ fn cause(drill: Drill, waiter: Egg, cue: Cue) -> Text? {
   none
 }
 
-// Whether a signal was really given, a prop held or a place reached, whoever noticed.
-fn happened(scene: Scene, waiter: Egg, who: Who, doing: Doing) -> Bool {
-  if who == :cat { return doing == :at(scene.cat) }
+// Whether a signal was really given, a prop held or a place reached or left, whoever noticed.
+fn happened(drill: Drill, beat: Size, waiter: Egg, who: Who, doing: Doing) -> Bool {
+  (before, scene) = (drill.frames[max(beat - 1, 0)].scene, drill.frames[beat].scene)
+  if who == :cat { return is_there_or_leaving(doing, before.cat, scene.cat) }
   Egg.all.any(egg => {
     figure = scene.figure(egg)
     (who == :egg(egg) or (who == :anybody and egg != waiter))
@@ -145,10 +147,17 @@ fn happened(scene: Scene, waiter: Egg, who: Who, doing: Doing) -> Bool {
       and match doing {
         :signals(signal) => figure.deed == :signal(signal)
         :holds(prop) => figure.deed == :hold(prop)
-        :at(place) => figure.place == place
-        else => false
+        else => is_there_or_leaving(doing, before.figure(egg).place, figure.place)
       }
   })
+}
+
+fn is_there_or_leaving(doing: Doing, from: Place, to: Place) -> Bool {
+  if doing is :left(departure) {
+    from == departure.place() and to != from
+  } else {
+    doing == :at(to)
+  }
 }
 
 // Returns where everybody was at the end of one beat, and whom they were waiting for.

@@ -40,6 +40,14 @@ test "the report says why a wait never ended" {
       "Dippy hummed on beat 7, but Meg was too far off to hear it.",
     ),
     ("Meg: when the cat is asleep, hum", "on beat 29, but Meg was too far off to see it."),
+    (
+      "Meg: when the cat wakes up, hum",
+      "the cat to wake up. The cat had woken up by beat 30, but Meg was too far off to see it.",
+    ),
+    (
+      "Dippy: go to the stove. Go to the carton\nMeg: wait 3 beats. When Dippy leaves the carton, hum",
+      "Dippy had left the carton by beat 1, when Meg wasn't ready for it.",
+    ),
     ("Dippy: go down\nMeg: when Dippy hums, knock", "Dippy was out of the running."),
     (
       "Scotch: after beat 13, escape",

@@ -1,12 +1,11 @@
 // Establishes the facts of a drill: who was waiting for whom, and who mistook which sound.
 import ./circles { Links, circles, every_circle_is_found, is_circle }
 import ./crew { Egg }
-import ./drill { Drill }
+import ./drill { Drill, Frame }
 import ./kitchen { Signal }
 import ./mind { Evidence, Wait }
 import ./orders { Cue, Doing, Who }
-import ./routes { places_ahead }
-import ./scene { Scene }
+import ./routes { steps_ahead }
 import ./senses { hears_egg, hears_mimic, look }
 import ./waiting {
   comes_through, has_order_to, has_somebody_for, is_held_up_by, is_hoped_for, is_noticed_doing,
@@ -57,9 +56,7 @@ fn stands_for(
 ) -> Bool {
   claim result == is_somebody(drill, beat, waiter, is_veto, egg, doing)
 
-  if is_veto {
-    return obliges(drill.frames[beat - 1].scene, egg, waiter, doing)
-  }
+  if is_veto { return obliges(drill.frames[beat - 1], egg, waiter, doing) }
 
   hopes(drill, beat, waiter, doing).has(egg)
 }
@@ -88,15 +85,15 @@ fn rescues(drill: Drill, beat: Size, waiter: Egg, egg: Egg, doing: Doing) -> Boo
   claim result == comes_through(drill, beat, waiter, egg, doing)
 
   not is_held_up(drill.frames[beat].turn(egg).wait)
-    and drill.frames[beat..].any(later => obliges(later.scene, egg, waiter, doing))
+    and drill.frames[beat..].any(later => obliges(later, egg, waiter, doing))
 }
 
 // Whether the egg is really doing it, where the waiter can notice.
-fn obliges(scene: Scene, egg: Egg, waiter: Egg, doing: Doing) -> Bool {
-  claim result == is_noticed_doing(scene, egg, waiter, doing)
+fn obliges(frame: Frame, egg: Egg, waiter: Egg, doing: Doing) -> Bool {
+  claim result == is_noticed_doing(frame, egg, waiter, doing)
 
-  if doing is :signals(signal) and scene.figure(egg).deed != :signal(signal) { return false }
-  look(scene, waiter).suggests(:egg(egg), doing)
+  if doing is :signals(signal) and frame.scene.figure(egg).deed != :signal(signal) { return false }
+  look(frame.scene, waiter).suggests(frame.memory(waiter), :egg(egg), doing)
 }
 
 // Whether the egg has an order to do it, as the beat begins.
@@ -109,8 +106,8 @@ fn may_oblige(drill: Drill, beat: Size, waiter: Egg, egg: Egg, doing: Doing) -> 
   match doing {
     :signals(signal) => orders.any(order => order.action == :signal(signal))
     :holds(prop) => orders.any(order => order.action == :hold(prop))
-    else => places_ahead(orders, before.figure(egg).place)
-      .any(there => doing.is_met_at(there, before.figure(waiter).place))
+    else => steps_ahead(orders, before.figure(egg).place)
+      .any(step => doing.is_met_by_step(step.from, step.to, before.figure(waiter).place))
   }
 }
 

@@ -3,6 +3,7 @@ import ./kitchen { Place }
 import ./mind { Mind, think }
 import ./orders { Action, Order }
 import ./plans { Sketches, rehearse, sketched, winning_orders }
+import ./scene { Scene }
 
 test "a circle is reported for as long as it stands, without those who only wait on it" {
   drill = rehearse("""
@@ -81,7 +82,8 @@ test "a wait for somebody to be somewhere is for an egg just if its orders would
   actions: [Action; 3],
   doing: Doing,
 ) {
-  if doing is :signals(_) | :holds(_) { return }
+  // The next test is about leaving.
+  if doing is :signals(_) | :holds(_) | :left(_) { return }
   errands = actions.map(action => {
     Order { action, until: if action is :go(_) { [] } else { [:beats_passed(1)] } }
   })
@@ -96,7 +98,7 @@ test "a wait for somebody to be somewhere is for an egg just if its orders would
     // Scotch knows best where he is, and Meg whether he's near her.
     judge: Egg = if doing is :at(_) | :not_at(_) { :scotch } else { :meg }
     would = scotchs_steps(errands, drill.frames[3].scene)
-      .any(scene => look(scene, judge).suggests(:egg(:scotch), doing))
+      .any(scene => look(scene, judge).suggests([], :egg(:scotch), doing))
     expect awaited(drill, 4, :meg) == if would { [Egg.scotch] } else { [] }
   }
 }

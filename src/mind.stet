@@ -1,6 +1,6 @@
 // How an egg decides what to do. It's given its own orders and its own view, and never the scene.
 import ./clauses {
-  Situation, backs, cites, ever_shows, gives_true_reasons, has_one_signal_for_both, has_part,
+  Past, Situation, backs, cites, ever_shows, gives_true_reasons, has_one_signal_for_both, has_part,
   is_part_of, lacks, mentions, obeys, shows, shows_all, situation, waits_rightly,
 }
 import ./crew { Egg }
@@ -98,6 +98,8 @@ pub fn think(orders: [Order], mind: Mind, view: View) -> Turn {
 
 // Whether an order takes up this beat, or is over before it.
 type Progress = busy | over
+
+spec fn Mind.past(self) -> Past { Past { memory: @memory, since: @since } }
 
 spec fn Mind.facing(self, order: Order, view: View) -> Situation {
   Situation { order, view, memory: @memory, has_begun: @has_begun, since: @since }
@@ -227,7 +229,8 @@ fn Turn.head_for(edit self, goal: Place, view: View) -> Progress {
     return :over
   }
 
-  if is_through_flap(view.place, next) and not view.suggests(:anybody, :holds(:flap)) {
+  if is_through_flap(view.place, next)
+      and not view.suggests(@mind.memory, :anybody, :holds(:flap)) {
     @wait = Wait { cues: [:about(:anybody, :holds(:flap))] }
   } else {
     @deed = :roll(next)
@@ -254,35 +257,33 @@ fn Assessment.is_met(self) -> Bool { @missing.is_empty() and not @found.is_empty
 
 // Says that each part of the clause is found if one of the views has it, and is missing if none
 // has.
-spec fn Assessment.sorts(self, views: [View], since: Int, cues: [Cue], viewer: Egg) -> Bool {
-  (every part: Cue {
-    @missing.has(part) == lacks(views, since, cues, viewer, part)
-  })
-    and (every item in @found { backs(item, views, since, cues, viewer) })
+spec fn Assessment.sorts(self, views: [View], past: Past, cues: [Cue], viewer: Egg) -> Bool {
+  (every part: Cue { @missing.has(part) == lacks(views, past, cues, viewer, part) })
+    and (every item in @found { backs(item, views, past, cues, viewer) })
     and every part: Cue {
-      cites(@found, part) == (has_part(cues, viewer, part) and ever_shows(views, since, part))
+      cites(@found, part) == (has_part(cues, viewer, part) and ever_shows(views, past, part))
     }
 }
 
 fn Mind.assess(self, cues: [Cue], view: View) -> Assessment {
-  claim result.sorts([view], @since, cues, view.viewer)
-  claim result.missing.is_empty() == shows_all(view, @since, cues)
-  claim result.is_met() == (cues.size > 0 and shows_all(view, @since, cues))
+  claim result.sorts([view], @past(), cues, view.viewer)
+  claim result.missing.is_empty() == shows_all(view, @past(), cues)
+  claim result.is_met() == (cues.size > 0 and shows_all(view, @past(), cues))
 
-  proof clauses.clause_is_its_parts(view, @since, cues)
+  proof clauses.clause_is_its_parts(view, @past(), cues)
   @search(cues, view.viewer, [view])
 }
 
 fn Mind.recall(self, cues: [Cue], view: View) -> Assessment {
-  claim result.sorts(@memory, @since, cues, view.viewer)
+  claim result.sorts(@memory, @past(), cues, view.viewer)
   claim result.missing.is_empty()
-    == every part: Cue { not lacks(@memory, @since, cues, view.viewer, part) }
+    == every part: Cue { not lacks(@memory, @past(), cues, view.viewer, part) }
 
   @search(cues, view.viewer, @memory)
 }
 
 fn Mind.search(self, cues: [Cue], viewer: Egg, views: [View]) -> Assessment {
-  claim result.sorts(views, @since, cues, viewer)
+  claim result.sorts(views, @past(), cues, viewer)
   claim (result.found.is_empty() and result.missing.is_empty()) == cues.is_empty()
 
   var found = List<Evidence>(), missing = Set<Cue>()
@@ -291,14 +292,14 @@ fn Mind.search(self, cues: [Cue], viewer: Egg, views: [View]) -> Assessment {
   for at, cue in parts {
     invariant (found.is_empty() and missing.is_empty()) == (at == 0)
     invariant every part: Cue {
-      missing.has(part) == (parts[..at].has(part) and not ever_shows(views, @since, part))
+      missing.has(part) == (parts[..at].has(part) and not ever_shows(views, @past(), part))
     }
 
     invariant every part: Cue {
-      cites(found, part) == (parts[..at].has(part) and ever_shows(views, @since, part))
+      cites(found, part) == (parts[..at].has(part) and ever_shows(views, @past(), part))
     }
 
-    invariant every item in found { backs(item, views, @since, cues, viewer) }
+    invariant every item in found { backs(item, views, @past(), cues, viewer) }
 
     if views.last_where(view => @notices(cue, view)) is some(view) {
       found.push(Evidence { cue, beat: view.beat })
@@ -323,10 +324,10 @@ fn one_by_one(cue: Cue, viewer: Egg) -> List<Cue> {
 }
 
 fn Mind.notices(self, cue: Cue, view: View) -> Bool {
-  claim result == shows(view, @since, cue)
+  claim result == shows(view, @past(), cue)
 
   match cue {
-    :about(who, doing) => view.suggests(who, doing)
+    :about(who, doing) => view.suggests(@memory, who, doing)
     :beats_passed(count) => view.beat - @since >= count
     :beat_over(beat) => view.beat >= beat
   }

@@ -12,17 +12,29 @@ pub type Doing =
   | holds(Prop)
   | at(Place)
   | not_at(Place)
+  | left(Departure)
   | here
   | away
   | in_sight
   | out_of_sight
 
-// Whether being `there` is all that it takes, for somebody who is watched from `here`.
-pub fn Doing.is_met_at(self, there: Place, here: Place) -> Bool {
+// These differ only in how they are read back.
+pub type Departure = leaves(Place) | has_left(Place) | wakes_up
+
+pub fn Departure.place(self) -> Place {
+  match self {
+    :leaves(place) | :has_left(place) => place
+    :wakes_up => :basket
+  }
+}
+
+// Whether a step to `there` is all that it takes, for somebody who is watched from `here`.
+pub fn Doing.is_met_by_step(self, from: Place, there: Place, here: Place) -> Bool {
   match self {
     :signals(_) | :holds(_) => false
     :at(place) => there == place
     :not_at(place) => there != place
+    :left(departure) => from == departure.place()
     :here => there == here
     :away => there != here
     :in_sight => here.sees(there)
@@ -117,6 +129,9 @@ pub fn Doing.verb_phrase(self, be: Str, ending: Str) -> Text {
     :holds(prop) => "hold{ending} the {prop.name}"
     :at(place) => "{be} {place.phrase()}"
     :not_at(place) => "{be} not {place.phrase()}"
+    :left(:leaves(place)) => "leave{ending} the {place.name}"
+    :left(:has_left(place)) => "{if ending == "s" { "has" } else { "have" }} left the {place.name}"
+    :left(:wakes_up) => "wake{ending} up"
     :here => "{be} here"
     :away => "{be} away"
     :in_sight => "{be} in sight"

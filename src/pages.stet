@@ -52,10 +52,15 @@ pub const orders_help = """
     Meg whistles      Meg is on the floor       Meg is here       you see Meg
     Meg holds the flap    Meg is not on the mat    Meg is away    Meg is gone
     the cat is asleep     the coast is clear       you are alone
+    Meg leaves the mat    the cat wakes up         the cat is awake
     3 beats have passed   beat 12 is over
 
   In place of Meg: any egg, somebody, everybody or the cat. An egg can't tell
   who made a sound unless it can see where it came from.
+
+  "Leaves the mat", or "has left the mat", is so once the egg has seen her there
+  and can tell that she isn't now. "Wakes up" is leaving the basket. "Is not on"
+  and "is awake" can be so from the start.
 
     Scotch: hold the towel until Meg is on the floor, then go to the garden.
     Meg: when Scotch holds the towel, go to the floor unless you see the cat.

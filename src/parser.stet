@@ -86,7 +86,7 @@ const action_words = "{go_words} escape hold open whistle knock hum wait stay"
 const place_words = "at on in by"
 
 // What a cue can have after its names that's in the same form as an order's verb.
-const plain_verbs = "to be hold open whistle knock hum reach arrive leave"
+const plain_verbs = "to be hold open whistle knock hum reach arrive leave wake"
 
 fn is_clause_word(word: Str) -> Bool { clause_words.words().has(word) }
 fn is_action(word: Str) -> Bool { action_words.words().has(word) }
@@ -344,11 +344,20 @@ fn Words.doing(edit self) -> Doing {
     return if @eat(place_words) { :at(@place()) } else { :here }
   }
 
-  if @eat("leave leaves left") {
-    return if @peek() == "the" { :not_at(@place()) } else { :away }
+  if @eat("leave leaves") { return :left(:leaves(@place_left())) }
+  if @eat("left") { return :left(:has_left(@place_left())) }
+  if @eat("wake wakes") {
+    @skip("up")
+    return :left(:wakes_up)
   }
 
   @state()
+}
+
+fn Words.place_left(edit self) -> Place {
+  @place() catch _ {
+    fail Puzzled { reply: "Which place? Name one on the map, as in \"leaves the counter\"." }
+  }
 }
 
 fn Words.state(edit self) -> Doing {
@@ -361,7 +370,7 @@ fn Words.state(edit self) -> Doing {
   if @eat("down") { return :at(:floor) }
   if @eat("out outside") { return :at(:garden) }
   if @eat("asleep sleeps") { return :at(:basket) }
-  if @eat_phrase("wakes up") or @eat("awake wakes") { return :not_at(:basket) }
+  if @eat("awake") { return :not_at(:basket) }
   fail @puzzled("something to notice, like \"whistles\", \"is here\" or \"is on the floor\"")
 }
 
@@ -373,7 +382,7 @@ fn opposite(state: Doing) -> Doing {
     :away => :here
     :in_sight => :out_of_sight
     :out_of_sight => :in_sight
-    :signals(_) | :holds(_) => panic("Words.state reads only where somebody is")
+    :signals(_) | :holds(_) | :left(_) => panic("Words.state reads only where somebody is")
   }
 }
 

@@ -23,7 +23,7 @@ test "cues are joined by and" {
   expect understood("wait until you hear a hum and a knock")
     == "wait until somebody hums and somebody knocks"
   expect understood("hum once Meg, Pickle and Dippy have left the mat")
-    == "after Meg is not on the mat and Pickle is not on the mat and Dippy is not on the mat, hum"
+    == "after Meg has left the mat and Pickle has left the mat and Dippy has left the mat, hum"
 }
 
 test "leaving is read back as it was said, and so is not being there" {
@@ -154,7 +154,10 @@ fn said_of_dippy(verb: [Str]) -> List<Text> {
 
   // A plain verb would be an order here, as in "when Dippy is here whistle".
   for form in verb[1..] {
-    for state in ["is here", "is on the stove", "arrives", "leaves", "holds the towel"] {
+    for state in [
+      "is here", "is on the stove", "arrives", "leaves", "leaves the mat", "wakes up",
+      "holds the towel",
+    ] {
       phrases.push("Dippy {state} {form}")
       phrases.push("Dippy {state}, {form}")
       phrases.push("Dippy {state} and {form}")
@@ -199,8 +202,16 @@ test "to see two eggs on the floor isn't to see the first of them anywhere" {
 
 test "what's said of a list of names is taken to be said of each" {
   opening = each("", "you see", "you can see", "you can't see", "you hear")
-  ending =
-    each("", "on the floor", "are on the floor", "whistle", "holding the towel", "down", "leave")
+  ending = each(
+    "",
+    "on the floor",
+    "are on the floor",
+    "whistle",
+    "holding the towel",
+    "down",
+    "leave",
+    "leave the mat",
+  )
   names = ["Pickle", "Dippy", "the cat", "somebody", "everybody else", "the others"]
   for first in names {
     for second in names {
@@ -220,7 +231,7 @@ test "a cue that has a verb of its own can follow any other" {
     "you can't see Pickle",
     "you see the cat on the mat",
     "Dippy hums",
-    "Dippy has left",
+    "Dippy has left the mat",
     "the cat's asleep",
     "the cat flap is open",
     "everybody else is out",

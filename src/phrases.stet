@@ -24,7 +24,7 @@ pub fn awaited_events(cues: [Cue]) -> Text {
   var subjects = Map<Text, List<Text>>()
   for cue in cues {
     (who, what) = awaited_event(cue)
-    subjects.get_or_insert(what, []).push(who)
+    subjects.get_or_insert(what, []).push_unique(who)
   }
 
   subjects.map((what, who) => "{prose.listed(who)} to {what}").join(", and for ")
@@ -35,8 +35,9 @@ fn awaited_event(cue: Cue) -> (Text, Text) {
     :beats_passed(count) => (beats(count), "pass")
     :beat_over(beat) => ("beat {beat}", "be over")
     :about(:cat, :at(:basket)) => ("the cat", "fall asleep")
-    :about(:cat, :not_at(:basket)) => ("the cat", "wake up")
-    :about(who, :not_at(place)) => (who.title(), "leave the {place.name}")
+    :about(:cat, :not_at(:basket)) => ("the cat", "be awake")
+    :about(who, :not_at(place)) => (who.title(), "not be {place.phrase()}")
+    :about(who, :left(:has_left(place))) => (who.title(), "leave the {place.name}")
     :about(who, doing) => (who.title(), doing.verb_phrase("be", ""))
   }
 }
@@ -63,6 +64,13 @@ pub fn in_the_past(doing: Doing) -> Text {
   match doing {
     :signals(signal) => past_tense(signal)
     :holds(prop) => "was holding the {prop.name}"
+    :left(:wakes_up) => "had woken up"
+    :left(departure) => "had left the {departure.place().name}"
     else => doing.verb_phrase("was", "")
   }
+}
+
+// Says when a cue was so. Somebody who has left may have gone on an earlier beat.
+pub fn dated(cue: Cue, beat: Int) -> Text {
+  "{if cue is :about(_, :left(_)) { "by" } else { "on" }} beat {beat}"
 }

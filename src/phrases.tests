@@ -10,8 +10,7 @@ fn read_back(phrase: Str) -> Set<Cue> {
         "pass" => "{who} have passed"
         "be over" => "{who} is over"
         "fall asleep" => "{who} is asleep"
-        "wake up" => "{who} is awake"
-        else => "{who} to {what}"
+        else => "{who} to {what.replace("not be", "be not")}"
       }
 
       cues.extend(parser.parse("wait for {cue}")[0].until)
@@ -26,5 +25,15 @@ test "a wait is worded with each of its cues, and no other" (first: Cue, others:
 
   // No order can have these.
   if cues.any(cue => cue is :about(:cat, :signals(_) | :holds(_))) { return }
-  expect read_back(waiting(Wait { cues })) == Set.of(cues)
+
+  // A wait is "to leave", however the order put it.
+  meant = cues.map(cue => {
+    if cue is :about(who, :left(:has_left(place))) {
+      :about(who, :left(:leaves(place)))
+    } else {
+      cue
+    }
+  })
+
+  expect read_back(waiting(Wait { cues })) == Set.of(meant)
 }

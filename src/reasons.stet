@@ -2,14 +2,18 @@
 import ./clauses { cites, has_part, situation }
 import ./crew { Egg }
 import ./drill { Drill, is_dutiful, mishaps_are_final }
+import ./kitchen { Place }
 import ./mind { Evidence }
-import ./orders { Cue }
-import ./senses { look, seems }
+import ./orders { Cue, Departure }
+import ./senses { is_so, look, seems }
 
 // Says that the egg noticed the cue on the beat that the evidence names, which was before `beat`.
 pub spec fn was_noticed(drill: Drill, egg: Egg, item: Evidence, beat: Int) -> Bool {
   item.beat < beat <= drill.frames.size and match item.cue {
-    :about(who, doing) => seems(look(drill.frames[item.beat].scene, egg), who, doing)
+    :about(who, doing) => {
+      frame = drill.frames[item.beat]
+      seems(look(frame.scene, egg), frame.memory(egg), who, doing)
+    }
     :beat_over(number) => item.beat >= number
     :beats_passed(_) => true  // `clauses.Situation.is_ground` says where the count starts.
   }
@@ -43,6 +47,35 @@ pub proof fn memory_is_true(drill: Drill, egg: Egg, beat: Int) {
   }
 }
 
+// Says that on this beat, the egg was at the place and in the witness's sight.
+spec fn was_seen_at(drill: Drill, witness: Egg, egg: Egg, place: Place, beat: Int) -> Bool {
+  drill.frames.get(beat) is some(frame)
+    and is_so(frame.scene, witness, egg, :at(place))
+    and is_so(frame.scene, witness, egg, :in_sight)
+}
+
+// A witness takes an egg to have left a place just if it saw the egg there itself, on an earlier
+// beat, and can tell that it isn't there now.
+pub proof fn leaving_is_witnessed(
+  drill: Drill,
+  witness: Egg,
+  egg: Egg,
+  departure: Departure,
+  beat: Int,
+) {
+  require 1 <= beat < drill.frames.size and drill.frames[beat - 1].scene.is_in_play(witness)
+
+  spec now = drill.frames[beat]
+  spec place = departure.place()
+  claim seems(look(now.scene, witness), now.memory(witness), :egg(egg), :left(departure))
+    == ((any earlier in 0..beat { was_seen_at(drill, witness, egg, place, earlier) })
+      and is_so(now.scene, witness, egg, :not_at(place))
+      and (is_so(now.scene, witness, egg, :in_sight)
+        or now.scene.figure(witness).place.sees(place)))
+
+  memory_is_true(drill, witness, beat)
+}
+
 // The evidence for a decision is something that the egg really noticed on that beat.
 pub proof fn evidence_is_true(drill: Drill, egg: Egg, beat: Int) {
   require 1 <= beat < drill.frames.size and drill.frames[beat - 1].scene.is_in_play(egg)
@@ -63,7 +96,16 @@ pub proof fn evidence_is_true(drill: Drill, egg: Egg, beat: Int) {
     )
     prove now.is_ground(decision.verdict, item)
     prove any view in now.memory {
-      view.beat == item.beat and (item.cue is :beats_passed(_) or clauses.shows(view, 0, item.cue))
+      view.beat == item.beat
+        and (item.cue is :beats_passed(_) or clauses.shows(view, now.past(), item.cue))
+    }
+
+    if item.cue is :about(who, doing) {
+      then = drill.frames[item.beat]
+      if item.beat > 0 { mishaps_are_final(drill, item.beat - 1, beat - 1, egg) }
+      memory_is_true(drill, egg, item.beat)
+      prove seems(look(then.scene, egg), now.memory, who, doing)
+      senses.hindsight_adds_nothing(look(then.scene, egg), then.memory(egg), now.memory, who, doing)
     }
   }
 }

@@ -2,11 +2,12 @@
 import ./kitchen { Place, can_hold, post_for }
 import ./orders { Action, Order }
 
-// Returns each place that an egg at `from` could roll into, if its cues came. An `unless` may call
-// off an order and an `until` may cut a walk short, so the next order can start from several
-// places.
-pub fn places_ahead(orders: [Order], from: Place) -> List<Place> {
-  var starts: List<Place> = [from], entered = List<Place>()
+pub data Step { from: Place, to: Place }
+
+// Returns each step that an egg at `from` could take, if its cues came. An `unless` may call off an
+// order and an `until` may cut a walk short, so the next order can start from several places.
+pub fn steps_ahead(orders: [Order], from: Place) -> List<Step> {
+  var starts: List<Place> = [from], steps = List<Step>()
   for order in orders {
     if order.action is not :go(_) | :hold(_) { continue }
     may_be_skipped = order.when.is_empty() and not order.unless.is_empty()
@@ -17,7 +18,7 @@ pub fn places_ahead(orders: [Order], from: Place) -> List<Place> {
       var place = start
       while next_step(order.action, place) is some(next) {
         if may_stop_short { ends.push_unique(place) }
-        entered.push_unique(next)
+        steps.push_unique(Step { from: place, to: next })
         place = next
       }
 
@@ -27,7 +28,7 @@ pub fn places_ahead(orders: [Order], from: Place) -> List<Place> {
     starts = ends
   }
 
-  entered
+  steps
 }
 
 fn next_step(action: Action, place: Place) -> Place? {

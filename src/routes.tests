@@ -4,7 +4,9 @@ import ./evening { Evening }
 import ./parser
 import ./plans { Sketches, sketched }
 
-fn from_the_carton(sentences: Str) -> List<Place> { places_ahead(parser.parse(sentences), :carton) }
+fn from_the_carton(sentences: Str) -> List<Place> {
+  steps_ahead(parser.parse(sentences), :carton).map(step => step.to)
+}
 
 test "a route has the places on the way, and the start only if it comes back" {
   expect from_the_carton("hum. Wait 1 beat").is_empty()
@@ -27,9 +29,10 @@ test "an egg never rolls to a place that wasn't ahead of it" (
   drill = Drill.run(sketched(sketches), evening, :rehearsal)
   for beat in 1..drill.frames.size {
     orders = drill.plan.part(egg)[drill.frames[beat].turn(egg).order..]
-    ahead = places_ahead(orders, drill.frames[beat - 1].scene.figure(egg).place)
+    ahead = steps_ahead(orders, drill.frames[beat - 1].scene.figure(egg).place)
     for later in drill.frames[beat..] {
-      if later.turn(egg).deed is :roll(place) { expect ahead.has(place) }
+      from = drill.frames[later.scene.beat - 1].scene.figure(egg).place
+      if later.turn(egg).deed is :roll(to) { expect ahead.has(Step { from, to }) }
     }
   }
 }

@@ -101,19 +101,36 @@ fn is_heard_unseen(from: Place, signal: Signal, source: Place) -> Bool {
   from.hears(signal, source) and not from.sees(source)
 }
 
-// What a cue means to an egg that has this view.
-pub spec fn seems(view: View, who: Who, doing: Doing) -> Bool {
+// What a cue means to an egg that has this view, and remembers those in `memory`.
+pub spec fn seems(view: View, memory: [View], who: Who, doing: Doing) -> Bool {
   match who {
-    :egg(egg) => egg_seems(view, egg, doing)
-    :you => egg_seems(view, view.viewer, doing)
-    :anybody => any egg: Egg { egg != view.viewer and egg_seems(view, egg, doing) }
-    :everybody => every egg: Egg { egg == view.viewer or egg_seems(view, egg, doing) }
-    :cat => seems_placed(view.place, view.cat, doing)
+    :egg(egg) => egg_seems(view, memory, egg, doing)
+    :you => egg_seems(view, memory, view.viewer, doing)
+    :anybody => any egg: Egg { egg != view.viewer and egg_seems(view, memory, egg, doing) }
+    :everybody => every egg: Egg { egg == view.viewer or egg_seems(view, memory, egg, doing) }
+    :cat => if doing is :left(departure) {
+      seems_placed(view.place, view.cat, :not_at(departure.place()))
+        and saw_cat(memory, view.beat, departure.place())
+    } else {
+      seems_placed(view.place, view.cat, doing)
+    }
   }
 }
 
-spec fn egg_seems(view: View, egg: Egg, doing: Doing) -> Bool {
+spec fn saw_cat(memory: [View], before: Int, place: Place) -> Bool {
+  any earlier in memory { earlier.beat < before and earlier.cat == place }
+}
+
+spec fn saw_egg(memory: [View], before: Int, egg: Egg, place: Place) -> Bool {
+  any earlier in memory {
+    earlier.beat < before and earlier.sighting(egg)?.place == place
+  }
+}
+
+spec fn egg_seems(view: View, memory: [View], egg: Egg, doing: Doing) -> Bool {
   match (view.sighting(egg), doing) {
+    (seen, :left(departure)) => seems_placed(view.place, seen?.place, :not_at(departure.place()))
+      and saw_egg(memory, view.beat, egg, departure.place())
     (some(seen), :signals(signal)) => seen.deed == :signal(signal)
     (some(seen), :holds(prop)) => seen.deed == :hold(prop)
     (some(seen), _) => seems_placed(view.place, seen.place, doing)
@@ -134,7 +151,24 @@ spec fn seems_placed(here: Place, seen_at: Place?, doing: Doing) -> Bool {
   }
 }
 
-// Says that the egg really is doing this. "Here" and "in sight" are as the viewer stands.
+// What a view seems to show doesn't change with what the egg sees afterward.
+pub proof fn hindsight_adds_nothing(view: View, then: [View], now: [View], who: Who, doing: Doing) {
+  require then.size == view.beat <= now.size
+  require every at, each in now { each.beat == at and (at >= then.size or each == then[at]) }
+
+  claim seems(view, then, who, doing) == seems(view, now, who, doing)
+
+  prove every place: Place {
+    saw_cat(then, view.beat, place) == saw_cat(now, view.beat, place)
+  }
+
+  prove every egg: Egg, place: Place {
+    saw_egg(then, view.beat, egg, place) == saw_egg(now, view.beat, egg, place)
+  }
+}
+
+// Says that the egg really is doing this. "Here" and "in sight" are as the viewer stands, and of
+// leaving, one scene shows only that the egg isn't there.
 pub spec fn is_so(scene: Scene, viewer: Egg, egg: Egg, doing: Doing) -> Bool {
   here = scene.figure(viewer).place
   figure = scene.figure(egg)
@@ -144,6 +178,7 @@ pub spec fn is_so(scene: Scene, viewer: Egg, egg: Egg, doing: Doing) -> Bool {
     :holds(prop) => figure.deed == :hold(prop)
     :at(place) => is_present and figure.place == place
     :not_at(place) => not is_present or figure.place != place
+    :left(departure) => not is_present or figure.place != departure.place()
     :here => is_present and figure.place == here
     :away => not is_present or figure.place != here
     :in_sight => is_present and apart(here, figure.place) <= 1
@@ -152,32 +187,52 @@ pub spec fn is_so(scene: Scene, viewer: Egg, egg: Egg, doing: Doing) -> Bool {
 }
 
 // An egg is never wrong about another, except in who made a sound from out of sight. And it misses
-// nothing about one that's in sight.
-pub proof fn only_sounds_mislead(view: View, scene: Scene, viewer: Egg, egg: Egg, doing: Doing) {
+// nothing about one that's in sight, except that it left a place where it was never seen.
+pub proof fn only_sounds_mislead(
+  view: View,
+  memory: [View],
+  scene: Scene,
+  viewer: Egg,
+  egg: Egg,
+  doing: Doing,
+) {
   require is_true_view(view, scene, viewer)
 
   spec is_seen = is_so(scene, viewer, egg, :in_sight)
-  claim if seems(view, :egg(egg), doing) and not is_so(scene, viewer, egg, doing) {
+  claim if seems(view, memory, :egg(egg), doing) and not is_so(scene, viewer, egg, doing) {
     not is_seen and doing is :signals(signal) and view.heard_unseen(signal)
   }
 
-  claim if is_seen and is_so(scene, viewer, egg, doing) { seems(view, :egg(egg), doing) }
-}
-
-// Whether the viewer believes that `who` is doing this.
-pub fn View.suggests(self, who: Who, doing: Doing) -> Bool {
-  claim result == seems(self, who, doing)
-
-  match who {
-    :egg(egg) => @suggests_of(egg, doing)
-    :you => @suggests_of(@viewer, doing)
-    :anybody => @viewer.others().any(egg => @suggests_of(egg, doing))
-    :everybody => @viewer.others().all(egg => @suggests_of(egg, doing))
-    :cat => @shows(@cat, :idle, doing)
+  claim if is_seen and is_so(scene, viewer, egg, doing) {
+    seems(view, memory, :egg(egg), doing)
+      or (doing is :left(departure) and not saw_egg(memory, view.beat, egg, departure.place()))
   }
 }
 
-fn View.suggests_of(self, egg: Egg, doing: Doing) -> Bool {
+// Whether the viewer believes that `who` is doing this.
+pub fn View.suggests(self, memory: [View], who: Who, doing: Doing) -> Bool {
+  claim result == seems(self, memory, who, doing)
+
+  match who {
+    :egg(egg) => @suggests_of(memory, egg, doing)
+    :you => @suggests_of(memory, @viewer, doing)
+    :anybody => @viewer.others().any(egg => @suggests_of(memory, egg, doing))
+    :everybody => @viewer.others().all(egg => @suggests_of(memory, egg, doing))
+    :cat => @shows(@cat, :idle, doing) and @recalls(memory, doing, earlier => earlier.cat)
+  }
+}
+
+fn View.suggests_of(self, memory: [View], egg: Egg, doing: Doing) -> Bool {
+  @shows_egg(egg, doing) and @recalls(memory, doing, earlier => earlier.sighting(egg)?.place)
+}
+
+// Only leaving asks anything of the memory: that somebody was seen there on an earlier beat.
+fn View.recalls(self, memory: [View], doing: Doing, seen_at: fn(View) -> Place?) -> Bool {
+  :left(departure) = doing else return true
+  memory.any(earlier => earlier.beat < @beat and seen_at(earlier) == departure.place())
+}
+
+fn View.shows_egg(self, egg: Egg, doing: Doing) -> Bool {
   if @sighting(egg) is some(seen) { return @shows(seen.place, seen.deed, doing) }
 
   // A sound from out of sight could be from any egg that's out of sight.
@@ -190,12 +245,17 @@ fn View.shows(self, seen_at: Place?, deed: Deed, doing: Doing) -> Bool {
     :signals(signal) => deed == :signal(signal)
     :holds(prop) => deed == :hold(prop)
     :at(place) => seen_at == place
-    :not_at(place) => seen_at != place and (seen_at is not none or @place.sees(place))
+    :not_at(place) => @rules_out(seen_at, place)
+    :left(departure) => @rules_out(seen_at, departure.place())
     :here => seen_at == @place
     :away => seen_at != @place
     :in_sight => seen_at is not none
     :out_of_sight => seen_at is none
   }
+}
+
+fn View.rules_out(self, seen_at: Place?, place: Place) -> Bool {
+  seen_at != place and (seen_at is not none or @place.sees(place))
 }
 
 // Whatever an egg does out of sight and out of earshot, the view is the same.

@@ -10,20 +10,20 @@ fn megs_view(place: Place, florence_does: Deed = :idle, noise: Signal? = none) -
 
 test "a whistle from out of sight could be anybody's who is out of sight" {
   view = megs_view(:counter, :signal(:whistle))
-  expect view.suggests(:egg(:florence), :signals(:whistle))
-  expect view.suggests(:egg(:dippy), :signals(:whistle))
-  expect not view.suggests(:you, :signals(:whistle))
-  expect not view.suggests(:anybody, :signals(:knock))
+  expect view.suggests([], :egg(:florence), :signals(:whistle))
+  expect view.suggests([], :egg(:dippy), :signals(:whistle))
+  expect not view.suggests([], :you, :signals(:whistle))
+  expect not view.suggests([], :anybody, :signals(:knock))
   expect megs_view(:counter, noise: :whistle) == view
 }
 
 test "a whistle from within sight fools nobody" {
-  expect not megs_view(:carton, :signal(:whistle)).suggests(:egg(:dippy), :signals(:whistle))
-  expect not megs_view(:carton, noise: :whistle).suggests(:anybody, :signals(:whistle))
+  expect not megs_view(:carton, :signal(:whistle)).suggests([], :egg(:dippy), :signals(:whistle))
+  expect not megs_view(:carton, noise: :whistle).suggests([], :anybody, :signals(:whistle))
 }
 
 test "an egg that's seen to be silent isn't taken for the pipes" {
-  expect not megs_view(:carton, noise: :knock).suggests(:egg(:florence), :signals(:knock))
+  expect not megs_view(:carton, noise: :knock).suggests([], :egg(:florence), :signals(:knock))
 }
 
 test "a hum doesn't carry to the floor" {
@@ -31,10 +31,10 @@ test "a hum doesn't carry to the floor" {
 }
 
 test "an egg knows where somebody is, or isn't, only by looking" {
-  expect megs_view(:stove).suggests(:cat, :at(:basket))
-  expect not megs_view(:counter).suggests(:cat, :at(:basket))
-  expect megs_view(:counter).suggests(:cat, :not_at(:floor))
-  expect not megs_view(:counter).suggests(:cat, :not_at(:mat))
-  expect megs_view(:counter).suggests(:everybody, :away)
-  expect not megs_view(:stove).suggests(:everybody, :away)
+  expect megs_view(:stove).suggests([], :cat, :at(:basket))
+  expect not megs_view(:counter).suggests([], :cat, :at(:basket))
+  expect megs_view(:counter).suggests([], :cat, :not_at(:floor))
+  expect not megs_view(:counter).suggests([], :cat, :not_at(:mat))
+  expect megs_view(:counter).suggests([], :everybody, :away)
+  expect not megs_view(:stove).suggests([], :everybody, :away)
 }

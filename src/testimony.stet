@@ -156,7 +156,8 @@ fn Statement.reason(self, decision: Decision) -> Text? {
 }
 
 fn Statement.grounds(self, evidence: Evidence) -> Text {
-  then = if evidence.beat == @view.beat - 1 { "" } else { " on beat {evidence.beat}" }
+  is_fresh = evidence.beat == @view.beat - 1
+  then = if is_fresh { "" } else { " {phrases.dated(evidence.cue, evidence.beat)}" }
   match evidence.cue {
     :beats_passed(count) => "{beats(count)} had passed"
     :beat_over(beat) => "beat {beat} was over"

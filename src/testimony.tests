@@ -1,7 +1,7 @@
 import ./evening { Evening }
 import ./findings
 import ./kitchen { Place }
-import ./orders { Cue, Doing }
+import ./orders { Cue, Departure, Doing, Who }
 import ./plans { Sketches, flat, rehearse, sketched }
 import ./scene { Deed, Scene }
 
@@ -160,9 +160,36 @@ fn honest_ground(scene: Scene, witness: Egg, cue: Cue, then: Str) -> Text? {
   }
 }
 
+// How an honest witness would say that somebody had left, or none if it couldn't know that.
+fn honest_departure(
+  drill: Drill,
+  witness: Egg,
+  who: Who,
+  departure: Departure,
+  beat: Int,
+) -> Text? {
+  place = departure.place()
+  suspects = if who == :anybody { witness.others().map(egg => Who.egg(egg)) } else { [who] }
+  has_left = suspects.any(suspect => {
+    honest_ground(drill.frames[beat].scene, witness, :about(suspect, :not_at(place)), "")
+        is not none
+      and drill.frames[..beat].any(earlier => {
+        honest_ground(earlier.scene, witness, :about(suspect, :at(place)), "") is not none
+      })
+  })
+
+  if not has_left { return none }
+  "{who.title()} had {if departure == :wakes_up { "woken up" } else { "left the {place.name}" }}"
+}
+
 fn honest_reason(drill: Drill, witness: Egg, beat: Int, decision: Decision) -> Text? {
   grounds = decision.evidence.map(item => {
     then: Text = if item.beat == beat - 1 { "" } else { " on beat {item.beat}" }
+    if item.cue is :about(who, :left(departure)) {
+      known = honest_departure(drill, witness, who, departure, item.beat) else "that isn't so"
+      return known + then.replace(" on ", " by ")
+    }
+
     honest_ground(drill.frames[item.beat].scene, witness, item.cue, then) else "that isn't so"
   })
 
@@ -246,6 +273,11 @@ test "each kind of reason is put into words" {
     ("Meg: hum unless Dippy is here", "I skipped order 1 because Dippy was with me."),
     ("Meg: hum for 2 beats. Knock", "I was done with order 1 because 2 beats had passed."),
     ("Meg: go to the stove. When the cat is asleep, hum", "order 2 because the cat was asleep."),
+    ("Meg: go to the stove. When the cat wakes up, hum", "order 2 because the cat had woken up."),
+    (
+      "Dippy: go to the stove. Go to the carton\nMeg: wait 5 beats. After Dippy leaves the carton, hum",
+      "order 2 because Dippy had left the carton by beat 1.",
+    ),
     ("Dippy: hum\nMeg: when you hear a hum, knock", "order 1 because I had heard a hum."),
     (
       "Meg: go to the sink. Wait 9 beats. After Dippy whistles, hum",

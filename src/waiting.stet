@@ -1,11 +1,10 @@
 // What it means for one egg to be waiting for another. The inquiry is proved to keep to this.
 import ./clauses { situation }
 import ./crew { Egg }
-import ./drill { Drill, is_dutiful }
+import ./drill { Drill, Frame, is_dutiful }
 import ./mind { Wait }
 import ./orders { Doing }
-import ./routes { places_ahead }
-import ./scene { Scene }
+import ./routes { steps_ahead }
 import ./senses { look, seems }
 
 // Says that on this beat, a cue in the waiter's wait names the egg, or has "somebody" for it.
@@ -34,13 +33,13 @@ pub spec fn is_somebody(
   doing: Doing,
 ) -> Bool {
   if not is_veto { return is_hoped_for(drill, beat, waiter, egg, doing) }
-  drill.frames.get(beat - 1) is some(before) and is_noticed_doing(before.scene, egg, waiter, doing)
+  drill.frames.get(beat - 1) is some(before) and is_noticed_doing(before, egg, waiter, doing)
 }
 
 // The egg seems to the waiter to be doing it, and that isn't because of some other sound.
-pub spec fn is_noticed_doing(scene: Scene, egg: Egg, waiter: Egg, doing: Doing) -> Bool {
-  seems(look(scene, waiter), :egg(egg), doing)
-    and if doing is :signals(signal) { scene.figure(egg).deed == :signal(signal) }
+pub spec fn is_noticed_doing(frame: Frame, egg: Egg, waiter: Egg, doing: Doing) -> Bool {
+  seems(look(frame.scene, waiter), frame.memory(waiter), :egg(egg), doing)
+    and if doing is :signals(signal) { frame.scene.figure(egg).deed == :signal(signal) }
 }
 
 // Of the eggs that have an order to do it, these are the ones that come through, or else all.
@@ -52,7 +51,7 @@ pub spec fn is_hoped_for(drill: Drill, beat: Size, waiter: Egg, egg: Egg, doing:
     })
 }
 
-// As the beat begins, one of the egg's orders is to do it, or leads through a place where it's so.
+// As the beat begins, one of the egg's orders is to do it, or has a step that would make it so.
 pub spec fn has_order_to(drill: Drill, beat: Size, waiter: Egg, egg: Egg, doing: Doing) -> Bool {
   if not 1 <= beat < drill.frames.size { return false }
   before = drill.frames[beat - 1].scene
@@ -61,8 +60,8 @@ pub spec fn has_order_to(drill: Drill, beat: Size, waiter: Egg, egg: Egg, doing:
   egg != waiter and before.is_in_play(egg) and match doing {
     :signals(signal) => any order in orders { order.action == :signal(signal) }
     :holds(prop) => any order in orders { order.action == :hold(prop) }
-    else => any there in places_ahead(orders, before.figure(egg).place) {
-      doing.is_met_at(there, before.figure(waiter).place)
+    else => any step in steps_ahead(orders, before.figure(egg).place) {
+      doing.is_met_by_step(step.from, step.to, before.figure(waiter).place)
     }
   }
 }
@@ -73,7 +72,7 @@ pub spec fn comes_through(drill: Drill, beat: Size, waiter: Egg, egg: Egg, doing
     and (if frame.turn(egg).wait is some(wait) {
       every cue in wait.cues { cue is not :about(:egg(_) | :anybody, _) }
     })
-    and any later in drill.frames[beat..] { is_noticed_doing(later.scene, egg, waiter, doing) }
+    and any later in drill.frames[beat..] { is_noticed_doing(later, egg, waiter, doing) }
 }
 
 // Says that the waiter's order is held up by a cue about the egg, going by its orders and senses.
