@@ -91,6 +91,19 @@ test "the kettle fools an egg that can't see it" {
   expect megs_deeds("Florence: go to the stove\nMeg: when Florence whistles, hum") == ""
 }
 
+test "an egg that's listening for a knock answers any knock, and not just somebody's" {
+  listening = "Meg: go to the counter. when {each("you hear a", "a", "the")} knock, hum"
+  expect beats_of(rehearse(listening, :chilly), :meg, :signal(:hum)) == [4]
+
+  choosy = "Meg: go to the counter. when {each("somebody", "Dippy")} knocks, hum"
+  expect beats_of(rehearse(choosy, :chilly), :meg, :signal(:hum)).is_empty()
+}
+
+test "an egg hears the kettle that it can see, but doesn't answer itself" {
+  expect megs_deeds("Meg: when you hear a whistle, hum") == "6 signal(hum)"
+  expect megs_deeds("Meg: knock. When you hear a knock, hum") == "1 signal(knock)"
+}
+
 test "a drill ends when the orders run out, or when the cook comes in" {
   expect Drill.run(Plan.new(), :ordinary, :rehearsal).frames.size == 1
   expect rehearse("Meg: wait 5 beats. Hum").last_scene().beat == 6

@@ -29,6 +29,12 @@ test "a clean run leaves nobody to blame" {
   expect report(rehearse(winning_orders)).contains("Nobody to blame.")
 }
 
+test "a sound that an egg was listening for is a mistake only if it couldn't see what made it" {
+  pipes = report(rehearse("Meg: go to the counter. when you hear a knock, hum", :chilly))
+  expect flat(pipes).contains("Meg took the knock on beat 3 for a signal. It was the pipes,")
+  expect not report(rehearse("Meg: when you hear a whistle, hum")).contains("Mistaken")
+}
+
 test "the report says why a wait never ended" {
   (lines, finding) = each(
     (

@@ -42,6 +42,12 @@ test "leaving is read back as it was said, and so is not being there" {
   expect understood("hum when {cue}") == "when {cue}, hum"
 }
 
+test "a sound is read back as one to hear, whoever makes it" {
+  cue = each("you hear a knock", "you hear the knock", "a knock", "the knock")
+  expect understood("hum when {cue}") == "when you hear a knock, hum"
+  expect understood("hum when you hear somebody knock") == "when somebody knocks, hum"
+}
+
 test "there is more than one way to say it" {
   expect understood("wait for Meg to whistle") == "wait until Meg whistles"
   expect understood("wait three beats") == "wait for 3 beats"
