@@ -1,5 +1,6 @@
 import ./briefing { written_plan }
-import ./kitchen { Place }
+import ./inquiry
+import ./kitchen { Place, Signal }
 import ./orders { Who }
 import ./plans { Sketches, rehearse, sketched, winning_orders }
 import ./scene { Deed }
@@ -163,7 +164,7 @@ test "a drill doesn't end early while an egg in the kitchen has something left t
 
 type Clause = when | after | until | unless
 
-// Three places for each egg to go to, with how long it lingers at each.
+// Three places for each egg to go to, with a number for how it passes the time at each.
 type Strolls = [[(Place, u8); 3]; 6]
 
 // Meg takes her stroll, out of harm's way, and knocks. Then she has an order to hum, on this cue.
@@ -173,6 +174,9 @@ fn listening_post(strolls: Strolls, clause: Clause, cue: Str, evening: Evening) 
     for (place, pause) in strolls[Int(egg)] {
       if egg == :meg and not place.is_high { continue }
       lines.push("{egg.name}: go to the {place.name}. Wait {pause % 6 + 1} beats")
+      if egg != :meg and Signal.all.get(Int(pause % 7)) is some(signal) {
+        lines.push("{egg.name}: {signal.name}")
+      }
     }
   }
 
@@ -232,5 +236,45 @@ test "in every clause, leaving is so just when the egg saw them there and can te
     }
 
     expect beats_of(drill, :meg, :signal(:hum)) == due_hums(drill, clause, parts)
+  }
+}
+
+// Whether another egg gives the signal within Meg's earshot.
+fn is_given_near_meg(scene: Scene, signal: Signal) -> Bool {
+  Egg.meg.others().any(egg => {
+    figure = scene.figure(egg)
+    figure.deed == :signal(signal)
+      and figure.place.distance(scene.figure(:meg).place) <= signal.carries
+  })
+}
+
+test "in every clause, a sound is heard just if it's within earshot and isn't the egg's own" (
+  strolls: Strolls,
+  clause: Clause,
+  evening: Evening,
+) {
+  for signal in Signal.all {
+    drill = listening_post(strolls, clause, "you hear a {signal.name}", evening)
+    is_heard = drill.frames.map(frame => {
+      distance = frame.scene.figure(:meg).place.distance(signal.mimic_place)
+      is_given_near_meg(frame.scene, signal)
+        or (frame.scene.noise == signal and distance <= signal.carries)
+    })
+
+    expect beats_of(drill, :meg, :signal(:hum)) == due_hums(drill, clause, [is_heard])
+  }
+}
+
+test "a sound that's heard is mistaken just if no egg gave it, and its source was out of sight" (
+  strolls: Strolls,
+  evening: Evening,
+) {
+  for signal in Signal.all {
+    drill = listening_post(strolls, :when, "you hear a {signal.name}", evening)
+    beat = beats_of(drill, :meg, :signal(:hum)).first() else continue
+    scene = drill.frames[beat - 1].scene
+    is_hidden = scene.figure(:meg).place.distance(signal.mimic_place) > 1
+    is_mistaken = is_hidden and not is_given_near_meg(scene, signal)
+    expect inquiry.mix_ups(drill, beat, :meg).size == if is_mistaken { 1 } else { 0 }
   }
 }
