@@ -8,8 +8,6 @@
 - Is a circle a standoff if something outside it could break it? Here it is. So Meg, held back by
   "unless Scotch is here and you see the cat", is in one with Scotch if he's waiting for her, though
   the cat's moving on would end it. The alternative is to report only circles with no such way out.
-- Should "when you hear a knock" answer to any knock? Here it means "when somebody knocks", so an egg
-  ignores the pipes if it can see them, or can see all five other eggs.
 - Should `ask` and `inquiry` refuse words that they don't use? Here they take the last word as the
   beat, so "ask Meg and Dippy about order 2" has Meg alone tell of beat 2.
 
@@ -36,6 +34,10 @@
   and can tell now that she isn't there. The start in the carton counts, and so does vanishing after
   a mishap. "Somebody" has to be the same egg both times. "Wakes up" is leaving the basket. Each is
   read back as said, and "leaves" with no place is refused.
+- "You hear a knock", "a knock" or "the knock" is any knock within earshot but the egg's own, in sight
+  or not, and so for whistles and hums. It's a mistaken signal only if no other egg gave it within
+  earshot and its source was out of sight. Waiting for it is waiting for somebody to knock, and is
+  told so. "Somebody knocks" is only a knock that could have been another egg's.
 - `unless` is looked at only as an order begins. Its cues, like any joined by "and", must all be so.
 - "3 beats have passed" counts from when the order came up. In `until`, it counts from when the order
   began, or from when the egg reached what it's to hold.

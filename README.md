@@ -64,6 +64,7 @@ The numbers are those of the rules in NOTES.md.
      on an order before it has noticed the cues of its `when` and `after`. Unless it's told to wait,
      it never stands idle over an order without a cue that's holding it up.
    - It's never wrong about another egg, except in who made a sound from out of sight.
+   - "You hear a knock" is so for just the knocks within earshot that aren't its own.
    - Each step is to a neighboring place. That the steps arrive is only tested, for every route.
 2. **A circle of waiting eggs is found with every member,** on every beat, and is among the drill's
    standoffs.

@@ -5,7 +5,7 @@ import ./kitchen { Place, Signal, can_hold, is_through_flap }
 import ./mind { Decision, Evidence, Mind, Turn, Verdict, Wait }
 import ./orders { Cue, Order }
 import ./scene { Deed }
-import ./senses { View, seems }
+import ./senses { View, seems, sounds }
 
 // What an egg goes by besides a view: the others that it remembers, and the beat from which "3
 // beats have passed" is counted.
@@ -14,6 +14,7 @@ pub spec data Past { memory: List<View>, since: Int }
 pub spec fn shows(view: View, past: Past, cue: Cue) -> Bool {
   match cue {
     :about(who, doing) => seems(view, past.memory, who, doing)
+    :hears(signal) => sounds(view, signal)
     :beats_passed(count) => view.beat >= past.since + count
     :beat_over(beat) => view.beat >= beat
   }
@@ -147,7 +148,9 @@ pub spec fn has_one_signal_for_both(order: Order) -> Bool {
 }
 
 pub spec fn mentions(cues: [Cue], signal: Signal) -> Bool {
-  any cue in cues { cue is :about(_, :signals(heard)) and heard == signal }
+  any cue in cues {
+    cue is :about(_, :signals(heard)) | :hears(heard) and heard == signal
+  }
 }
 
 // Where the order is taking the egg, if anywhere.

@@ -31,8 +31,10 @@ test "until keeps an egg at it, and stops it short" {
 }
 
 test "the signal that starts an order doesn't also stop it" {
-  expect megs_deeds("Dippy: hum. Wait 1 beat. Hum\nMeg: when Dippy hums, knock until Dippy hums")
-    == "2 signal(knock), 3 signal(knock)"
+  cues = ["Dippy hums", "you hear a hum"]
+  expect megs_deeds(
+    "Dippy: hum. Wait 1 beat. Hum\nMeg: when {each(cues)}, knock until {each(cues)}"
+  ) == "2 signal(knock), 3 signal(knock)"
 }
 
 test "unless skips an order, or with when, lets one cue go by" {

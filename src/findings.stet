@@ -3,11 +3,12 @@ import ./crew { Egg }
 import ./drill { Drill }
 import ./evening { last_beat }
 import ./inquiry { Standoff }
-import ./kitchen { Place }
+import ./kitchen { Place, Signal }
 import ./mind { Wait }
-import ./orders { Cue, Doing, Who }
+import ./orders { Cue, Doing }
 import ./phrases { names }
 import ./prose
+import ./scene { Scene }
 import ./senses { look }
 
 pub fn report(drill: Drill) -> Text {
@@ -58,9 +59,9 @@ fn was_waiting(drill: Drill, beat: Size, egg: Egg, wait: Wait) -> Text {
   }
 
   // Each "somebody" is told by itself, so that it's plain which cue a finding is about.
-  named = wait.cues.filter(cue => cue is not :about(:anybody, _))
+  named = wait.cues.filter(cue => cue.for_somebody() is none)
   var events: List<Text> = if named.is_empty() { [] } else { [phrases.awaited_events(named)] }
-  for cue in wait.cues.filter(cue => cue is :about(:anybody, _)) {
+  for cue in wait.cues.filter(cue => cue.for_somebody() is not none) {
     finding =
       which_meant(drill, beat, egg, Wait { cues: [cue] }) else ", which nobody else was going to do"
     events.push_unique("{phrases.awaited_events([cue])}{finding}")
@@ -112,33 +113,68 @@ fn straggler(drill: Drill, egg: Egg) -> Text? {
 
 // Says why a cue never came, if there's more to it than that it didn't happen.
 fn cause(drill: Drill, waiter: Egg, cue: Cue) -> Text? {
-  :about(who, doing) = cue else return none
-  event = "{prose.capitalized(who.title())} {phrases.in_the_past(doing)}"
   last = drill.frames.size - 1
-  for beat, frame in reverse drill.frames[..last] {
-    // An egg may notice that somebody has left some time after they did.
-    if look(frame.scene, waiter).suggests(frame.memory(waiter), who, doing)
-        and (doing is :left(_) or happened(drill, beat, waiter, who, doing)) {
-      return "{event} {phrases.dated(cue, beat)}, when {waiter.title} wasn't ready for it."
+  for beat in reverse 0..last {
+    if was_truly_noticed(drill, beat, waiter, cue) {
+      return "{event(drill, beat, waiter, cue)}, when {waiter.title} wasn't ready for it."
     }
   }
 
   for beat in reverse 0..last {
-    if not happened(drill, beat, waiter, who, doing) { continue }
-    sense = if doing is :signals(_) { "hear" } else { "see" }
-    return "{event} {phrases.dated(cue, beat)}, but {waiter.title} was too far off to {sense} it."
+    if not happened(drill, beat, waiter, cue) { continue }
+    sense = if cue is :about(_, :signals(_)) | :hears(_) { "hear" } else { "see" }
+    return "{event(drill, beat, waiter, cue)}, but {waiter.title} was too far off to {sense} it."
   }
 
-  if who is :egg(egg) and not drill.last_scene().is_in_play(egg) {
+  if cue is :about(:egg(egg), _) and not drill.last_scene().is_in_play(egg) {
     return "{egg.title} was out of the running."
   }
 
   none
 }
 
-// Whether a signal was really given, a prop held or a place reached or left, whoever noticed.
-fn happened(drill: Drill, beat: Size, waiter: Egg, who: Who, doing: Doing) -> Bool {
+// Returns a phrase such as "Dippy hummed on beat 1".
+fn event(drill: Drill, beat: Size, waiter: Egg, cue: Cue) -> Text {
+  what = match cue {
+    :about(who, doing) => "{who.title()} {phrases.in_the_past(doing)}"
+    :hears(signal) => {
+      scene = drill.frames[beat].scene
+      made = sources(scene, waiter, signal)
+      heard = made.filter(((_, place)) => scene.figure(waiter).place.hears(signal, place))
+      makers = (if heard.is_empty() { made } else { heard }).map(((name, _)) => name)
+      "{prose.listed(makers)} {phrases.past_tense(signal)}"
+    }
+    :beats_passed(_) | :beat_over(_) => panic("only what happened is an event")
+  }
+
+  "{prose.capitalized(what)} {phrases.dated(cue, beat)}"
+}
+
+// Returns all that made the sound, apart from the waiter, and where each was.
+fn sources(scene: Scene, waiter: Egg, signal: Signal) -> List<(Text, Place)> {
+  signalers = waiter.others().filter(egg => scene.figure(egg).deed == :signal(signal))
+  var made = signalers.map(egg => (Text(egg.title), scene.figure(egg).place))
+  if scene.noise == signal { made.push((signal.mimic, signal.mimic_place)) }
+  made
+}
+
+fn was_truly_noticed(drill: Drill, beat: Size, waiter: Egg, cue: Cue) -> Bool {
+  frame = drill.frames[beat]
+  view = look(frame.scene, waiter)
+  match cue {
+    // An egg may notice that somebody has left some time after they did.
+    :about(who, doing) => view.suggests(frame.memory(waiter), who, doing)
+      and (doing is :left(_) or happened(drill, beat, waiter, cue))
+    :hears(signal) => view.hears(signal)
+    :beats_passed(_) | :beat_over(_) => false
+  }
+}
+
+// Whether a sound was really made, a prop held or a place reached or left, whoever noticed.
+fn happened(drill: Drill, beat: Size, waiter: Egg, cue: Cue) -> Bool {
   (before, scene) = (drill.frames[max(beat - 1, 0)].scene, drill.frames[beat].scene)
+  if cue is :hears(signal) { return not sources(scene, waiter, signal).is_empty() }
+  :about(who, doing) = cue else return false
   if who == :cat { return is_there_or_leaving(doing, before.cat, scene.cat) }
   Egg.all.any(egg => {
     figure = scene.figure(egg)

@@ -1,5 +1,4 @@
 import ./evening { Evening }
-import ./kitchen { Signal }
 import ./pages
 import ./plans { Sketches, flat, rehearse, sketched, winning_orders }
 
@@ -54,6 +53,14 @@ test "the report says why a wait never ended" {
       "Dippy: go to the stove. Go to the carton\nMeg: wait 3 beats. When Dippy leaves the carton, hum",
       "Dippy had left the carton by beat 1, when Meg wasn't ready for it.",
     ),
+    (
+      "Meg: wait 9 beats. When you hear a whistle, hum",
+      "The kettle whistled on beat 5, when Meg wasn't ready for it.",
+    ),
+    (
+      "Dippy: go to the stove. Wait 5 beats. Hum\nMeg: go to the sink. When you hear a hum, knock",
+      "Dippy hummed on beat 7, but Meg was too far off to hear it.",
+    ),
     ("Dippy: go down\nMeg: when Dippy hums, knock", "Dippy was out of the running."),
     (
       "Scotch: after beat 13, escape",
@@ -94,7 +101,15 @@ test "the report says whom somebody stood for, and adds no other egg" {
     ),
     (
       "Meg: go to the sink. When beat 5 is over, hum unless you hear a whistle",
+      "held back by \"unless you hear a whistle\".",
+    ),
+    (
+      "Meg: go to the sink. When beat 5 is over, hum unless somebody whistles",
       "held back by \"unless somebody whistles\".",
+    ),
+    (
+      "Meg: when you hear a knock, hum\nPickle: when Scotch hums, knock",
+      "somebody to knock, which meant Pickle.",
     ),
   )
 
@@ -109,7 +124,7 @@ test "whom somebody stood for is said of each such cue, and of no other" (
   drill = Drill.run(sketched(sketches), :ordinary, :rehearsal)
   wait = Wait { cues: [Cue.about(:anybody, :signals(signal))] + cues }
   told = was_waiting(drill, 1, :meg, wait)
-  unnamed = wait.cues.filter(cue => cue is :about(:anybody, _))
+  unnamed = wait.cues.filter(cue => cue is :about(:anybody, _) | :hears(_))
   expect 1 <= told.count(", which ") <= unnamed.size
   for cue in unnamed {
     alone = was_waiting(drill, 1, :meg, Wait { cues: [cue] })

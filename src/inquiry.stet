@@ -41,21 +41,19 @@ pub fn somebodies(drill: Drill, beat: Size, waiter: Egg, wait: Wait) -> List<Egg
     result.has(egg) == has_somebody_for(drill, beat, waiter, wait, egg)
   }
 
-  waiter.others().filter(egg => wait.cues.any(cue => {
-    cue is :about(:anybody, doing) and stands_for(drill, beat, waiter, wait.is_veto, egg, doing)
-  }))
+  Egg.all.filter(egg => is_among_somebodies(drill, beat, waiter, wait, egg))
 }
 
-fn stands_for(
-  drill: Drill,
-  beat: Size,
-  waiter: Egg,
-  is_veto: Bool,
-  egg: Egg,
-  doing: Doing,
-) -> Bool {
-  claim result == is_somebody(drill, beat, waiter, is_veto, egg, doing)
+fn is_among_somebodies(drill: Drill, beat: Size, waiter: Egg, wait: Wait, egg: Egg) -> Bool {
+  claim result == has_somebody_for(drill, beat, waiter, wait, egg)
 
+  egg != waiter and wait.cues.any(cue => stands_for(drill, beat, waiter, wait.is_veto, egg, cue))
+}
+
+fn stands_for(drill: Drill, beat: Size, waiter: Egg, is_veto: Bool, egg: Egg, cue: Cue) -> Bool {
+  claim result == is_somebody(drill, beat, waiter, is_veto, egg, cue)
+
+  doing = cue.for_somebody() else return false
   if is_veto { return obliges(drill.frames[beat - 1], egg, waiter, doing) }
 
   hopes(drill, beat, waiter, doing).has(egg)
@@ -112,7 +110,8 @@ fn may_oblige(drill: Drill, beat: Size, waiter: Egg, egg: Egg, doing: Doing) -> 
 }
 
 fn is_held_up(wait: Wait?) -> Bool {
-  wait is some(waiting) and waiting.cues.any(cue => cue is :about(:egg(_) | :anybody, _))
+  wait is some(waiting)
+    and waiting.cues.any(cue => cue is :about(:egg(_) | :anybody, _) | :hears(_))
 }
 
 pub fn circles_on(drill: Drill, beat: Size) -> List<List<Egg>> {
@@ -258,9 +257,17 @@ pub fn mix_ups(drill: Drill, beat: Size, listener: Egg) -> List<MixUp> {
 }
 
 fn mix_up(drill: Drill, listener: Egg, evidence: Evidence) -> MixUp? {
-  :about(taken_for, :signals(signal)) = evidence.cue else return none
+  (taken_for, signal): (Who, Signal) = match evidence.cue {
+    :about(who, :signals(given)) => (who, given)
+    :hears(sound) => (:anybody, sound)
+    else => return none
+  }
+
   scene = drill.frames[evidence.beat].scene
   view = look(scene, listener)
+
+  // An egg that was listening for any such sound, and saw what made it, wasn't fooled.
+  if evidence.cue is :hears(_) and view.mimic == signal { return none }
   is_genuine = Egg.all.any(egg => {
     is_meant = taken_for == :egg(egg) or (taken_for == :anybody and egg != listener)
     is_meant

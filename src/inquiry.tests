@@ -28,7 +28,8 @@ test "two circles at once are both reported, even one that the kettle breaks" {
 }
 
 test "waiting for somebody is waiting for whoever has the order" {
-  stuck = "Meg: when you hear a hum, knock\nDippy: when you hear a knock, hum"
+  (hum, knock) = each(("you hear a hum", "you hear a knock"), ("somebody hums", "somebody knocks"))
+  stuck = "Meg: when {hum}, knock\nDippy: when {knock}, hum"
   expect standoffs(rehearse(stuck)) == [Standoff { members: [:meg, :dippy], from: 1, to: 40 }]
 
   rescued = rehearse("{stuck}\nPickle: wait 3 beats, then hum")

@@ -173,7 +173,7 @@ fn starts_and_stops_alike(order: Order) -> Bool {
 fn listens_for(cues: [Cue], signal: Signal) -> Bool {
   claim result == mentions(cues, signal)
 
-  cues.any(cue => cue is :about(_, doing) and doing == :signals(signal))
+  cues.any(cue => cue == :hears(signal) or (cue is :about(_, doing) and doing == :signals(signal)))
 }
 
 // Returns none if the order has now begun.
@@ -328,6 +328,7 @@ fn Mind.notices(self, cue: Cue, view: View) -> Bool {
 
   match cue {
     :about(who, doing) => view.suggests(@memory, who, doing)
+    :hears(signal) => view.hears(signal)
     :beats_passed(count) => view.beat - @since >= count
     :beat_over(beat) => view.beat >= beat
   }

@@ -44,8 +44,17 @@ pub fn Doing.is_met_by_step(self, from: Place, there: Place, here: Place) -> Boo
 
 pub type Count = Int where it >= 1
 
-// Something that an egg can notice.
-pub type Cue = about(Who, Doing) | beats_passed(Count) | beat_over(Count)
+// Something that an egg can notice. `hears` is any such sound but its own, whatever made it.
+pub type Cue = about(Who, Doing) | hears(Signal) | beats_passed(Count) | beat_over(Count)
+
+// Returns what an egg that waits for this cue needs "somebody" to do, if anything.
+pub fn Cue.for_somebody(self) -> Doing? {
+  match self {
+    :about(:anybody, doing) => doing
+    :hears(signal) => :signals(signal)
+    else => none
+  }
+}
 
 // Each clause lists cues that are joined by "and", and is empty if the order hasn't that clause.
 pub data Order {
@@ -104,6 +113,7 @@ pub fn Cue.text(self) -> Text {
   match self {
     :beats_passed(count) => "{beats(count)} {if count == 1 { "has" } else { "have" }} passed"
     :beat_over(beat) => "beat {beat} is over"
+    :hears(signal) => "you hear a {signal.name}"
     :about(:cat, :at(:basket)) => "the cat is asleep"
     :about(:cat, :not_at(:basket)) => "the cat is awake"
     :about(:everybody, :away) => "you are alone"

@@ -53,10 +53,12 @@ pub const orders_help = """
     Meg holds the flap    Meg is not on the mat    Meg is away    Meg is gone
     the cat is asleep     the coast is clear       you are alone
     Meg leaves the mat    the cat wakes up         the cat is awake
-    3 beats have passed   beat 12 is over
+    you hear a knock      3 beats have passed      beat 12 is over
 
   In place of Meg: any egg, somebody, everybody or the cat. An egg can't tell
-  who made a sound unless it can see where it came from.
+  who made a sound unless it can see where it came from. "You hear a
+  knock" is any knock but its own, even the pipes. "Somebody knocks" is one that
+  could have been an egg's.
 
   "Leaves the mat", or "has left the mat", is so once the egg has seen her there
   and can tell that she isn't now. "Wakes up" is leaving the basket. "Is not on"

@@ -298,7 +298,7 @@ fn Words.idiom(edit self) -> Cue? {
   _ = @eat_phrase("you hear")
   if @peek() is "a" | "the" and Signal.from_name(@peek(1)) is some(signal) {
     @next += 2
-    return :about(:anybody, :signals(signal))
+    return :hears(signal)
   }
 
   none

@@ -16,12 +16,12 @@ test "orders follow each other" {
     == "go to the counter / hold the towel until Meg is on the floor / go to the floor"
   expect understood("when Meg whistles, then hum, and when Meg knocks, escape")
     == "when Meg whistles, hum / when Meg knocks, go to the garden"
-  expect understood("wait until you hear a hum and knock") == "wait until somebody hums / knock"
+  expect understood("wait until you hear a hum and knock") == "wait until you hear a hum / knock"
 }
 
 test "cues are joined by and" {
   expect understood("wait until you hear a hum and a knock")
-    == "wait until somebody hums and somebody knocks"
+    == "wait until you hear a hum and you hear a knock"
   expect understood("hum once Meg, Pickle and Dippy have left the mat")
     == "after Meg has left the mat and Pickle has left the mat and Dippy has left the mat, hum"
 }

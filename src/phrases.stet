@@ -34,6 +34,7 @@ fn awaited_event(cue: Cue) -> (Text, Text) {
   match cue {
     :beats_passed(count) => (beats(count), "pass")
     :beat_over(beat) => ("beat {beat}", "be over")
+    :hears(signal) => ("somebody", signal.name)
     :about(:cat, :at(:basket)) => ("the cat", "fall asleep")
     :about(:cat, :not_at(:basket)) => ("the cat", "be awake")
     :about(who, :not_at(place)) => (who.title(), "not be {place.phrase()}")

@@ -26,13 +26,11 @@ test "a wait is worded with each of its cues, and no other" (first: Cue, others:
   // No order can have these.
   if cues.any(cue => cue is :about(:cat, :signals(_) | :holds(_))) { return }
 
-  // A wait is "to leave", however the order put it.
-  meant = cues.map(cue => {
-    if cue is :about(who, :left(:has_left(place))) {
-      :about(who, :left(:leaves(place)))
-    } else {
-      cue
-    }
+  // A wait is "to leave" however the order put it, and one for a sound is for somebody to make it.
+  meant = cues.map(cue => match cue {
+    :about(who, :left(:has_left(place))) => Cue.about(who, :left(:leaves(place)))
+    :hears(signal) => Cue.about(:anybody, :signals(signal))
+    else => cue
   })
 
   expect read_back(waiting(Wait { cues })) == Set.of(meant)

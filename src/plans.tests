@@ -48,7 +48,7 @@ const actions: List<Action> = [
 fn Sketch.cue(self) -> Cue {
   crowd: List<Who> = Egg.all.map(egg => Who.egg(egg)) + [Who.anybody, Who.everybody, Who.you]
   who = crowd[Int(@who) % crowd.size]
-  match @doing % 20 {
+  match @doing % 21 {
     0 => :about(who, :signals(:whistle))
     1 => :about(who, :signals(:knock))
     2 => :about(who, :signals(:hum))
@@ -68,13 +68,14 @@ fn Sketch.cue(self) -> Cue {
     17 => :about(who, :left(:leaves(:carton)))
     18 => :about(who, :left(:has_left(:counter)))
     19 => :about(:cat, :left(if @who % 2 == 0 { :wakes_up } else { :leaves(:floor) }))
+    20 => :hears(Signal.all[Int(@who) % Signal.all.size])
     else => :beats_passed(Int(@who % 4) + 1)
   }
 }
 
 fn Sketch.order(self) -> Order {
   var order = Order { action: actions[Int(@action) % actions.size] }
-  second = Sketch { ..self, who: @who / 9, doing: @doing / 13 }.cue()
+  second = Sketch { ..self, who: @who / 9, doing: @doing / 12 }.cue()
   match @clause % 12 {
     0 => order.when = [@cue()]
     1 => order.after = [@cue()]

@@ -258,6 +258,36 @@ fn View.rules_out(self, seen_at: Place?, place: Place) -> Bool {
   seen_at != place and (seen_at is not none or @place.sees(place))
 }
 
+// What "you hear a knock" means to an egg that has this view.
+pub spec fn sounds(view: View, signal: Signal) -> Bool {
+  view.heard_unseen(signal) or view.mimic == signal or any egg: Egg {
+    egg != view.viewer and view.sighting(egg)?.deed == :signal(signal)
+  }
+}
+
+// An egg hears every sound within earshot but its own, whatever made it, in sight or not.
+pub proof fn hears_all_within_earshot(view: View, scene: Scene, viewer: Egg, signal: Signal) {
+  require is_true_view(view, scene, viewer)
+  require every egg: Egg { scene.is_present(egg) or scene.figure(egg).deed == :idle }
+
+  spec here = scene.figure(viewer).place
+  claim sounds(view, signal)
+    == ((scene.noise == signal and apart(here, signal.mimic_place) <= signal.carries)
+      or any egg: Egg {
+        egg != viewer
+          and scene.figure(egg).deed == :signal(signal)
+          and apart(here, scene.figure(egg).place) <= signal.carries
+      })
+}
+
+pub fn View.hears(self, signal: Signal) -> Bool {
+  claim result == sounds(self, signal)
+
+  @heard_unseen(signal)
+    or @mimic == signal
+    or @viewer.others().any(egg => @sighting(egg)?.deed == :signal(signal))
+}
+
 // Whatever an egg does out of sight and out of earshot, the view is the same.
 pub proof fn distant_egg_is_unnoticed(a: Scene, b: Scene, viewer: Egg, distant: Egg) {
   require a.beat == b.beat and a.cat == b.cat and a.noise == b.noise

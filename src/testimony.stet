@@ -163,7 +163,7 @@ fn Statement.grounds(self, evidence: Evidence) -> Text {
     :beat_over(beat) => "beat {beat} was over"
     :about(:egg(egg), :signals(signal)) if @turn.mind.memory[evidence.beat].sighting(egg) is none =>
       "I took the {signal.name}{then} for {egg.title}'s"
-    :about(:anybody, :signals(signal)) => "I had heard a {signal.name}{then}"
+    :about(:anybody, :signals(signal)) | :hears(signal) => "I had heard a {signal.name}{then}"
     :about(:cat, :at(:basket)) => "the cat was asleep{then}"
     :about(who, :here) => "{who.title()} was with me{then}"
     :about(who, doing) => "{who.title()} {in_the_past(doing)}{then}"

@@ -140,7 +140,7 @@ fn honest_ground(scene: Scene, witness: Egg, cue: Cue, then: Str) -> Text? {
     :about(:cat, :at(:basket)) if scene.cat == :basket and steps(here, :basket) <= 1 =>
       "the cat was asleep{then}"
     :about(:cat, doing) => "the cat {try honest_state(here, scene.cat, :idle, doing)}{then}"
-    :about(:anybody, :signals(signal))
+    :about(:anybody, :signals(signal)) | :hears(signal)
       if told.any(
         fact => fact.starts_with("I saw ") and fact.ends_with(signal.name)
           or fact.starts_with("I heard a {signal.name}")

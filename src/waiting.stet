@@ -3,7 +3,7 @@ import ./clauses { situation }
 import ./crew { Egg }
 import ./drill { Drill, Frame, is_dutiful }
 import ./mind { Wait }
-import ./orders { Doing }
+import ./orders { Cue, Doing }
 import ./routes { steps_ahead }
 import ./senses { look, seems }
 
@@ -19,19 +19,25 @@ pub spec fn names(wait: Wait, egg: Egg) -> Bool {
 }
 
 pub spec fn has_somebody_for(drill: Drill, beat: Size, waiter: Egg, wait: Wait, egg: Egg) -> Bool {
-  egg != waiter and any cue in wait.cues {
-    cue is :about(:anybody, doing) and is_somebody(drill, beat, waiter, wait.is_veto, egg, doing)
-  }
+  egg != waiter
+    and any cue in wait.cues { is_somebody(drill, beat, waiter, wait.is_veto, egg, cue) }
 }
 
+// Waiting to hear a knock counts as waiting for somebody to knock.
 pub spec fn is_somebody(
   drill: Drill,
   beat: Size,
   waiter: Egg,
   is_veto: Bool,
   egg: Egg,
-  doing: Doing,
+  cue: Cue,
 ) -> Bool {
+  doing: Doing = match cue {
+    :about(:anybody, wanted) => wanted
+    :hears(signal) => :signals(signal)
+    else => return false
+  }
+
   if not is_veto { return is_hoped_for(drill, beat, waiter, egg, doing) }
   drill.frames.get(beat - 1) is some(before) and is_noticed_doing(before, egg, waiter, doing)
 }
@@ -70,7 +76,7 @@ pub spec fn has_order_to(drill: Drill, beat: Size, waiter: Egg, egg: Egg, doing:
 pub spec fn comes_through(drill: Drill, beat: Size, waiter: Egg, egg: Egg, doing: Doing) -> Bool {
   drill.frames.get(beat) is some(frame)
     and (if frame.turn(egg).wait is some(wait) {
-      every cue in wait.cues { cue is not :about(:egg(_) | :anybody, _) }
+      every cue in wait.cues { cue is not :about(:egg(_) | :anybody, _) | :hears(_) }
     })
     and any later in drill.frames[beat..] { is_noticed_doing(later, egg, waiter, doing) }
 }
