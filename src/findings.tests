@@ -77,6 +77,63 @@ test "the report says why a wait never ended" {
   expect flat(report(rehearse(lines))).contains(finding)
 }
 
+test "a cue that an egg was ready for is blamed on what really stopped it" {
+  both = "Dippy: hum\nPickle: wait for 2 beats, then knock"
+  (lines, finding) = each(
+    (
+      "Meg: when Dippy hums and Pickle knocks, whistle\n{both}",
+      "Dippy hummed on beat 1, but Pickle didn't knock then. "
+        + "Pickle knocked on beat 3, but Dippy didn't hum then.",
+    ),
+    (
+      "Meg: whistle until Dippy hums and Pickle knocks\n{both}",
+      "Dippy hummed on beat 1, but Pickle didn't knock then.",
+    ),
+    (
+      "Meg: after Pickle knocks, when Dippy hums, whistle\n{both}",
+      "Dippy hummed on beat 1, but Meg was still waiting for Pickle to knock.",
+    ),
+    (
+      "Meg: when Dippy hums, knock unless Pickle is here\nDippy: hum",
+      "Dippy hummed on beat 1, but Meg was held back by \"unless Pickle is here\".",
+    ),
+    (
+      // Pickle does hum on beat 3, out of earshot.
+      "Meg: go to the sink. When Dippy knocks and Pickle hums, whistle\n"
+        + "Dippy: wait 2 beats. Knock\nPickle: go to the stove. Wait 1 beat. Hum",
+      "Dippy knocked on beat 3, but Meg was still waiting for Pickle to hum.",
+    ),
+  )
+
+  told = flat(report(rehearse(lines)))
+  expect told.contains(finding)
+  expect not told.contains("wasn't ready")
+}
+
+// The cat leaves nobody waiting on the mat at the end, unless they came back in late.
+test "an egg that the flap shut on isn't said to have been unready" {
+  lines = """
+    Dippy: hold the towel for 30 beats
+    Scotch: after beat 8, hold the flap until Meg holds the flap. Escape
+    Scotch: after beat 33, hold the flap for 2 beats
+    Meg: after beat 9, escape. Hold the flap until Scotch is out. Go to the mat. Escape
+    """
+  expect flat(report(rehearse(lines, :chilly)))
+    .contains("holding the flap on beat 35, but it swung shut before Meg was through.")
+}
+
+test "an egg wasn't ready for a cue that came before it was listening" {
+  order = each(
+    "wait for 3 beats. when Dippy hums, knock",
+    "when beat 3 is over, knock until Dippy hums",
+    "when Dippy hums, knock until Dippy hums and Pickle knocks",
+    "go to the stove. Hold the towel until Dippy hums",
+  )
+
+  expect flat(report(rehearse("Dippy: hum\nMeg: {order}")))
+    .contains("Dippy hummed on beat 1, when Meg wasn't ready for it.")
+}
+
 test "the report says whom somebody stood for, and adds no other egg" {
   (lines, finding) = each(
     (
