@@ -1,4 +1,6 @@
 import ./evening { Evening }
+import ./mind { Turn }
+import ./orders { Action, Order }
 import ./pages
 import ./plans { Sketches, flat, rehearse, sketched, winning_orders }
 
@@ -216,5 +218,122 @@ test "the report names every circle, and accounts for every egg that didn't get 
   for egg in Egg.all {
     entries = [mishap(drill, egg), straggler(drill, egg)].count(entry => entry is not none)
     expect entries == if drill.last_scene().is_free(egg) { 0 } else { 1 }
+  }
+}
+
+// No two of these are worded alike, so a reason can be searched for each.
+const watched: List<Cue> = [
+  :about(:egg(:dippy), :signals(:hum)),
+  :about(:egg(:pickle), :signals(:knock)),
+  :hears(:whistle),
+  :about(:egg(:florence), :at(:counter)),
+  :about(:egg(:florence), :left(:leaves(:carton))),
+  :about(:cat, :at(:floor)),
+  :beat_over(6),
+]
+
+// Where an egg stands, and how long it waits before each thing that it does.
+type Timing { post: u8, pauses: [u8; 3] }
+
+fn Timing.orders(self, deeds: [Str]) -> Text {
+  steps = List.filled_by(deeds.size, at => "wait {@pauses[at] % 4 + 1} beats. {deeds[at]}")
+  "go to the {Place.all[Int(@post % 4)].name}. {steps.join(". ")}"
+}
+
+// Whether Meg could tell on this beat that the cue was so.
+fn was_so(drill: Drill, beat: Int, cue: Cue) -> Bool {
+  frame = drill.frames[beat]
+  match cue {
+    :about(who, doing) => look(frame.scene, :meg).suggests(frame.memory(:meg), who, doing)
+    :hears(signal) => look(frame.scene, :meg).hears(signal)
+    :beat_over(number) => beat >= number
+    :beats_passed(_) => panic("that isn't watched")
+  }
+}
+
+// Checks the reason why a cue that came on this beat didn't end Meg's wait over her last order.
+fn check_reason(drill: Drill, beat: Int, reason: Str) {
+  index = drill.plan.part(:meg).size - 1
+  order = drill.plan.part(:meg)[index]
+  began = drill.frames.find_where(frame => {
+    frame.turn(:meg).decisions.any(each => each.order == index and each.verdict == :began)
+  })
+
+  // An `until` is ignored on the way to a prop, and as the order begins on the same signal.
+  answer: Turn = drill.frames[beat + 1].turn(:meg)
+  starts = order.when + order.after
+  is_shared = watched[..3].any(signal => starts.has(signal) and order.until.has(signal))
+  is_early = answer.order < index
+    or (began is some(start)
+      and (beat + 1 < start or (beat + 1 == start and is_shared) or answer.deed is :roll(_)))
+  expect reason.contains("wasn't ready") == is_early
+  if is_early {
+    is_fetching = answer.order == index and answer.deed is :roll(_)
+    excuse = if is_fetching { " Meg was still on the way to the towel." } else { "" }
+    expect reason == "when Meg wasn't ready for it.{excuse}"
+    return
+  }
+
+  lacking = if began is none {
+    order.when.filter(cue => not was_so(drill, beat, cue))
+      + order.after.filter(cue => not any earlier in 0..=beat { was_so(drill, earlier, cue) })
+  } else {
+    order.until.filter(cue => not was_so(drill, beat, cue))
+  }
+
+  if lacking.is_empty() {
+    expect order.unless.all(cue => was_so(drill, beat, cue))
+    expect reason == "but Meg was held back by \"unless {orders.all_of(order.unless)}\"."
+    return
+  }
+
+  for cue in watched {
+    var is_named = reason.contains(phrases.awaited_events([cue]))
+    if cue is :about(:egg(egg), :signals(signal))
+        and reason.contains("{egg.title} didn't {signal.name} then") {
+      expect drill.frames[beat].scene.figure(egg).deed != :signal(signal)
+      is_named = true
+    }
+
+    expect is_named == lacking.has(cue)
+  }
+}
+
+test "each reason why a cue came to nothing is true, and names just what stopped the egg" (
+  timings: [Timing; 4],
+  picks: [[u8; 2]; 4],
+  evening: Evening,
+) {
+  clauses = picks.map(pair => Set.of(pair.filter_map(pick => watched.get(Int(pick % 10)))).keys())
+  for action in [Action.wait, Action.signal(:hum), Action.hold(:towel)] {
+    for after in [List<Cue>(), clauses[0]] {
+      order = Order { action, after, when: clauses[1], until: clauses[2], unless: clauses[3] }
+      if order.objection() is not none { continue }
+      lines = """
+        Dippy: {timings[0].orders(["hum", "hum", "hum"])}
+        Pickle: {timings[1].orders(["knock", "whistle", "knock"])}
+        Florence: {timings[2].orders(["go to the counter", "go to the stove", "go to the carton"])}
+        Meg: {timings[3].orders([order.text()])}
+        """
+      drill = rehearse(lines, evening)
+      wait = drill.frames[drill.frames.size - 1].turn(:meg).wait else continue
+      if wait.is_veto { continue }
+      for cue in wait.cues {
+        came =
+          drill.frames[..drill.frames.size - 1].any(frame => was_so(drill, frame.scene.beat, cue))
+        told = cause(drill, :meg, cue) else ""
+        if told.is_empty() or told.contains("too far off") {
+          // A signal may seem to have come when it was only the pipes or the fridge.
+          expect not came or cue is :about(_, :signals(_))
+          continue
+        }
+
+        (_, some(rest)) = told.cut_text(" beat ") else panic("a cause has a beat")
+        (number, some(reason)) = rest.cut_text(", ") else panic("a cause has a reason")
+        beat = number.to_int() else panic("a beat is a number")
+        expect was_so(drill, beat, cue)
+        check_reason(drill, beat, reason)
+      }
+    }
   }
 }
