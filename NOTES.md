@@ -20,6 +20,7 @@
 6. The escape can be made, and a plan that works in every rehearsal works on the real night.
 7. An egg knows that somebody has left a place only from what it saw itself, and its testimony says
    no more than that.
+8. Every reason that the inquiry gives is true of the drill.
 
 ## Other rules
 - An egg acts on what it saw and heard on the beat before. So it answers a signal one beat later, and
@@ -63,6 +64,11 @@
 - An egg that's held back by `unless` is waiting for the eggs that it names. There, "somebody" is each
   egg that it has just noticed doing it.
 - Circles that share an egg are reported as one standoff. An egg that waits for itself is a circle too.
+- Of a cue that an egg was left waiting for, the inquiry tells the last time that it came. The egg
+  "wasn't ready" only if it hadn't reached that order or, for an `until`, wasn't yet heeding it, as
+  on its way to a prop. Otherwise the inquiry names the other cues that weren't so, the `unless` that
+  held it back, or the flap's swinging shut. It says "Pickle didn't knock then" only if he didn't,
+  and of any other cue that the egg "was still waiting" for it.
 - Two eggs on the towel at once both come to grief, unless one is Scotch, who is unhurt.
 - The cat catches an egg that shares its place or meets it head on, even in its sleep. It ignores signals.
 - An egg is still seen on the beat of its mishap, so others may follow it down. Then it's gone.

@@ -4,7 +4,7 @@ import ./drill { Drill }
 import ./evening { last_beat }
 import ./inquiry { Standoff }
 import ./kitchen { Place, Signal }
-import ./mind { Wait }
+import ./mind { Wait, starts_and_stops_alike }
 import ./orders { Cue, Doing }
 import ./phrases { names }
 import ./prose
@@ -116,7 +116,7 @@ fn cause(drill: Drill, waiter: Egg, cue: Cue) -> Text? {
   last = drill.frames.size - 1
   for beat in reverse 0..last {
     if was_truly_noticed(drill, beat, waiter, cue) {
-      return "{event(drill, beat, waiter, cue)}, when {waiter.title} wasn't ready for it."
+      return "{event(drill, beat, waiter, cue)}, {hindrance(drill, beat, waiter)}."
     }
   }
 
@@ -131,6 +131,58 @@ fn cause(drill: Drill, waiter: Egg, cue: Cue) -> Text? {
   }
 
   none
+}
+
+// Says why a cue that the waiter noticed on this beat didn't end the wait that it was left with.
+fn hindrance(drill: Drill, beat: Size, waiter: Egg) -> Text {
+  final = drill.frames[drill.frames.size - 1].turn(waiter)
+  order = drill.plan.part(waiter)[final.order]
+  unready = "when {waiter.title} wasn't ready for it"
+
+  // An egg acts on what it noticed on the beat before.
+  answer = drill.frames[beat + 1].turn(waiter)
+  view = look(drill.frames[beat].scene, waiter)
+  if answer.order < final.order { return unready }
+
+  // An order to go somewhere waits only at the flap, once it has begun. Others wait for `until`.
+  is_for_until = final.mind.has_begun and order.action is not :go(_)
+  if not answer.mind.has_begun {
+    if is_for_until { return unready }
+    wait = answer.wait else panic("an egg that can't begin is waiting")
+    if wait.is_veto { return "but {waiter.title} was {phrases.waiting(wait)}" }
+    return shortfall(drill, beat, waiter, wait.cues, answer.mind.misses(order.when, view))
+  }
+
+  if not is_for_until { return "but it swung shut before {waiter.title} was through" }
+  if order.action is :hold(prop) and answer.deed is :roll(_) {
+    return "{unready}. {waiter.title} was still on the way to the {prop.name}"
+  }
+
+  is_new = answer.decisions.any(each => each.order == final.order and each.verdict == :began)
+  if is_new and starts_and_stops_alike(order) { return unready }
+  missing = answer.mind.misses(order.until, view)
+  shortfall(drill, beat, waiter, missing, missing)
+}
+
+// Names the cues that were missing on this beat. Those in `due` had to come on that very beat.
+fn shortfall(drill: Drill, beat: Size, waiter: Egg, missing: [Cue], due: [Cue]) -> Text {
+  var reasons = List<Text>(), awaited = List<Cue>()
+  for cue in missing {
+    // A signal that the waiter missed may have been given all the same, out of earshot.
+    if cue is :about(:egg(egg), :signals(signal))
+        and due.has(cue)
+        and not happened(drill, beat, waiter, cue) {
+      reasons.push_unique("{egg.title} didn't {signal.name} then")
+    } else {
+      awaited.push(cue)
+    }
+  }
+
+  if not awaited.is_empty() {
+    reasons.push("{waiter.title} was still waiting for {phrases.awaited_events(awaited)}")
+  }
+
+  "but {prose.listed(reasons)}"
 }
 
 // Returns a phrase such as "Dippy hummed on beat 1".

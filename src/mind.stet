@@ -163,7 +163,7 @@ fn Turn.follow(edit self, order: Order, view: View) -> Progress {
 }
 
 // In "when Meg hums, knock until Meg hums", the hum that starts the order mustn't also stop it.
-fn starts_and_stops_alike(order: Order) -> Bool {
+pub fn starts_and_stops_alike(order: Order) -> Bool {
   claim result == has_one_signal_for_both(order)
 
   starts = order.when + order.after
@@ -273,6 +273,9 @@ fn Mind.assess(self, cues: [Cue], view: View) -> Assessment {
   proof clauses.clause_is_its_parts(view, @past(), cues)
   @search(cues, view.viewer, [view])
 }
+
+// Returns the parts of the clause that aren't so in this view.
+pub fn Mind.misses(self, cues: [Cue], view: View) -> List<Cue> { @assess(cues, view).missing }
 
 fn Mind.recall(self, cues: [Cue], view: View) -> Assessment {
   claim result.sorts(@memory, @past(), cues, view.viewer)
