@@ -100,6 +100,45 @@ test "the eggs are questioned about the last drill, even after their orders have
     == "The drill lasted 1 beat, and none is number \"2\"."
 }
 
+fn asked(question: Str) -> Text { last_reply(["napkin", "drill", question]) }
+
+test "each egg that's asked answers once, in the order named" {
+  expect asked("ask Dippy and Meg about beat 2")
+    == "{asked("ask Dippy about beat 2")}\n\n{asked("ask Meg about beat 2")}"
+  expect asked("ask Meg and Dippy") == "{asked("ask Meg")}\n\n{asked("ask Dippy")}"
+  expect asked("ask Meg, Dippy and Meg") == asked("ask Meg and Dippy")
+}
+
+test "the words before a beat's number may be left out" {
+  opening = each("", "beat", "about", "into", "about beat", "into beat")
+  expect asked("ask Meg {opening} 5").starts_with("Meg, on beat 5:")
+  expect asked("inquiry {opening} 5").starts_with("THE INQUIRY RECONSTRUCTS BEAT 5")
+}
+
+fn shows_what_to_ask(reply: Str) -> Bool {
+  flat(reply).contains("\"ask Meg about beat 6\"")
+    and flat(reply).contains("\"inquiry into beat 6\"")
+}
+
+test "a question with any other words is refused, and shown what can be asked" {
+  expect shows_what_to_ask(
+    asked(
+      each(
+        "ask Meg and Dippy about order 2",
+        "ask Meg about beats 2 to 4",
+        "ask Meg why",
+        "ask Meg and",
+        "ask Meg about beat",
+        "ask about beat 2",
+        "inquiry into order 2",
+        "inquiry Meg 2",
+      )
+    )
+  )
+}
+
+expect asked("ask Humpty about beat 2").starts_with("No egg is called \"humpty\".")
+
 test "an inquiry needs a drill" {
   expect last_reply(["inquiry"]).starts_with("Nothing has gone wrong yet.")
   expect last_reply(["napkin", "drill", "inquiry"]).starts_with("THE INQUIRY FINDS")
