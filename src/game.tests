@@ -1,3 +1,4 @@
+import ./phrases
 import ./plans { flat, winning_orders }
 
 // Types the lines into a new game, and returns the reply to the last.
@@ -135,6 +136,38 @@ test "a question with any other words is refused, and shown what can be asked" {
       )
     )
   )
+}
+
+const question_words = "about into beat beats order to why 2 4"
+
+test "a question is answered just as it was put, by all who are named, or else is refused" (
+  first: Egg,
+  others: List<Egg>,
+  picks: [u8; 4],
+) {
+  var game = Game.new(0)
+  for line in ["napkin", "drill"] { _ = game.reply(line) }
+  drill = game.last_drill else panic("there has been a drill")
+  named = [first] + others.first_items(3)
+  witnesses = Set.of(named).keys()
+  address = phrases.names(named)
+  expect game.reply("ask {address}")
+    == witnesses.map(egg => testimony.story(drill, egg)).join("\n\n")
+
+  known = question_words.words().list()
+  words = picks.map(pick => known[Int(pick) % known.size])
+  for length in 0..=words.size {
+    middle = words[..length].join(" ")
+    (answer, finding) = (game.reply("ask {address} {middle} 3"), game.reply("inquiry {middle} 3"))
+    if middle is "" | "beat" | "about" | "into" | "about beat" | "into beat" {
+      expect answer == witnesses.map(egg => testimony.close_up(drill, egg, 3)).join("\n\n")
+      expect finding == findings.reconstruction(drill, 3)
+    } else {
+      expect shows_what_to_ask(answer) and shows_what_to_ask(finding)
+    }
+
+    expect shows_what_to_ask(game.reply("ask {address} 3 {middle} {words[0]}"))
+  }
 }
 
 expect asked("ask Humpty about beat 2").starts_with("No egg is called \"humpty\".")
