@@ -8,8 +8,6 @@
 - Is a circle a standoff if something outside it could break it? Here it is. So Meg, held back by
   "unless Scotch is here and you see the cat", is in one with Scotch if he's waiting for her, though
   the cat's moving on would end it. The alternative is to report only circles with no such way out.
-- Should `ask` and `inquiry` refuse words that they don't use? Here they take the last word as the
-  beat, so "ask Meg and Dippy about order 2" has Meg alone tell of beat 2.
 
 ## Rules that must always hold
 1. An egg acts only on its own orders and what it could see or hear.
@@ -76,5 +74,8 @@
 - `drill` repeats an evening until the plan works on it, and then takes the next. Changing the plan
   clears that tally. `undo` goes back one change, and a second `undo` restores it. A command that
   leaves the orders as they were isn't a change.
+- `ask` takes a list of names, with or without its "and", and each egg answers once, in the order
+  named. After the names, or after `inquiry`, there may be only "about beat N" or "into beat N", and
+  either word before N may be left out. Anything else is refused, and shown what can be asked.
 - Questions are about the last drill, whatever has been amended since. A lost egg can't be questioned.
 - After the real night, the orders can't be changed or rehearsed until `again`. Nothing is saved.

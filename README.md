@@ -24,7 +24,7 @@ details, and `help` lists the commands. To begin, watch Benedict's plan go wrong
     drill
     inquiry
     ask Dippy
-    ask Meg about beat 5
+    ask Meg and Dippy about beat 5
     amend Meg 1: go to the counter
     drill
 

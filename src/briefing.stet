@@ -92,14 +92,9 @@ spec fn changes_only(before: Plan, amended: Amended) -> Bool {
 fn add_orders(take plan: Plan, tokens: [Text]) -> Amended? {
   claim if succeeds and result is some(amended) { changes_only(old plan, amended) }
 
-  length = tokens.find_where(token => not is_name(token) and token is not "and" | ",")
-  address = tokens[..length else tokens.size]
+  address = leading_names(tokens)
   rest = tokens[address.size..]
-  var eggs = List<Egg>()
-  for name in address.filter(token => is_name(token)) {
-    for egg in eggs_named(name) { eggs.push_unique(egg) }
-  }
-
+  eggs = eggs_listed(address)
   listener = try eggs.first()
   if rest.first() != ":" and not is_plainly_address(address) {
     fail Refusal { reply: "Who is that for? Put a colon after the names, as in \"Meg: hum\"." }
@@ -112,6 +107,29 @@ fn add_orders(take plan: Plan, tokens: [Text]) -> Amended? {
   }
 
   Amended { plan, eggs }
+}
+
+// Returns the tokens at the start that are names, or that join them.
+fn leading_names(tokens: [Text]) -> [Text] {
+  length = tokens.find_where(token => not is_name(token) and token is not "and" | ",")
+  tokens[..length else tokens.size]
+}
+
+// Returns each egg once, in the order named.
+fn eggs_listed(address: [Text]) -> List<Egg> {
+  var eggs = List<Egg>()
+  for name in address.filter(token => is_name(token)) {
+    for egg in eggs_named(name) { eggs.push_unique(egg) }
+  }
+
+  eggs
+}
+
+// Returns the eggs that are named at the start, and the words after the last name.
+pub fn split_names(words: [Text]) -> (List<Egg>, [Text]) {
+  address = leading_names(words)
+  last = address.find_last_where(word => is_name(word)) else return ([], words)
+  (eggs_listed(address), words[last + 1..])
 }
 
 // "Meg and Dippy hum" is for them both, but "Meg, Dippy hums" may only be news for Meg.
@@ -140,6 +158,8 @@ pub fn eggs_named(name: Str) -> List<Egg> {
   if means_everybody(name) { copy Egg.all[..] } else { [egg_named(name)] }
 }
 
-fn egg_named(name: Str) -> Egg {
-  Egg.from_name(name) else fail Refusal { reply: "No egg is called \"{name}\". Try \"crew\"." }
+fn egg_named(name: Str) -> Egg { Egg.from_name(name) else fail no_such_egg(name) }
+
+pub fn no_such_egg(name: Str) -> Refusal {
+  Refusal { reply: "No egg is called \"{name}\". Try \"crew\"." }
 }

@@ -115,13 +115,12 @@ fn Game.obey(edit self, line: Str) -> Text {
     }
     ["drill" | "rehearse"] => @rehearse(@evening)
     ["drill" | "rehearse", name] => @rehearse(evening_named(name))
-    ["ask" | "question", name] => @question(name, none)
-    ["ask" | "question", name, .., beat] => @question(name, beat)
     ["ask" | "question"] => fail Refusal { reply: "Ask whom? Try \"ask Meg\"." }
+    ["ask" | "question", ..] => @question(words[1..])
     ["inquiry"] => findings.report(@drill_on_record())
-    ["inquiry", .., beat] => {
+    ["inquiry", ..] => {
       drill = @drill_on_record()
-      findings.reconstruction(drill, beat_named(drill, beat))
+      findings.reconstruction(drill, beat_named(drill, words[1..]))
     }
     ["undo"] => {
       earlier = @earlier_plan else fail Refusal { reply: "There is nothing to take back." }
@@ -218,10 +217,19 @@ fn Game.drill_on_record(self) -> read Drill {
   @last_drill else fail Refusal { reply: "Nothing has gone wrong yet. Hold a \"drill\" first." }
 }
 
-fn Game.question(self, name: Str, beat_word: Str?) -> Text {
+fn Game.question(self, words: [Text]) -> Text {
   drill = @drill_on_record()
-  eggs = briefing.eggs_named(name)
-  beat = beat_word.map(word => beat_named(drill, word))
+  (eggs, topic) = briefing.split_names(words)
+  if eggs.is_empty() {
+    is_name_left_out = beat_number(topic) is not none
+    fail if is_name_left_out {
+      Refusal { reply: pages.questions }
+    } else {
+      briefing.no_such_egg(topic[0])
+    }
+  }
+
+  beat: Size? = if topic.is_empty() { none } else { beat_named(drill, topic) }
   answers = eggs.map(egg => {
     if drill.last_scene().figure(egg).fate is :lost(_, _) {
       "{egg.title} is no longer in a position to help the inquiry."
@@ -235,9 +243,19 @@ fn Game.question(self, name: Str, beat_word: Str?) -> Text {
   answers.join("\n\n")
 }
 
-fn beat_named(drill: Drill, word: Str) -> Size {
-  if word.to_int() is some(beat) and 1 <= beat < drill.frames.size { return beat }
+// Reads "about beat 5" or "into beat 5", in which only the number is needed.
+fn beat_number(words: [Text]) -> Int? {
+  match words {
+    [number] | ["about" | "into" | "beat", number] | ["about" | "into", "beat", number] =>
+      number.to_int()
+    else => none
+  }
+}
+
+fn beat_named(drill: Drill, words: [Text]) -> Size {
+  beat = beat_number(words) else fail Refusal { reply: pages.questions }
+  if 1 <= beat < drill.frames.size { return beat }
   fail Refusal {
-    reply: "The drill lasted {orders.beats(drill.frames.size - 1)}, and none is number \"{word}\".",
+    reply: "The drill lasted {orders.beats(drill.frames.size - 1)}, and none is number \"{beat}\".",
   }
 }

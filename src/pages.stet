@@ -28,6 +28,7 @@ pub const help = """
     inquiry                 find out who was waiting for whom
     inquiry into beat 6     where everybody stood just then
     ask Meg                 hear her testimony. Also "ask everybody"
+    ask Meg and Dippy       hear each of them, in that order
     ask Meg about beat 6    all that she did, saw and heard just then
     night                   do it for real, on whatever evening comes
     again                   after the night, start over with the same orders
@@ -69,6 +70,9 @@ pub const orders_help = """
   """
 
 pub const no_orders = "Nobody has any orders yet. Try \"Meg: go to the counter\", or \"napkin\"."
+
+pub const questions = "You can \"ask Meg\", \"ask Meg and Dippy\" or \"ask Meg about beat 6\", "
+  + "and hold an \"inquiry\" or an \"inquiry into beat 6\"."
 
 pub const too_late = "The night has been and gone. Say \"again\" for a fresh carton."
 
