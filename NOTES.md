@@ -1,13 +1,7 @@
 # Notes
 
 ## Open questions
-- The brief says that no egg is lost in a rehearsal, and is silent about the real night. Here a
-  mishap only benches an egg in a rehearsal, and loses it on the night. Is that too harsh?
-- The brief doesn't say how `when` differs from `after`, or what `unless` calls off. README.md gives
-  the meanings that were chosen.
-- Is a circle a standoff if something outside it could break it? Here it is. So Meg, held back by
-  "unless Scotch is here and you see the cat", is in one with Scotch if he's waiting for her, though
-  the cat's moving on would end it. The alternative is to report only circles with no such way out.
+None.
 
 ## Rules that must always hold
 1. An egg acts only on its own orders and what it could see or hear.
@@ -62,6 +56,7 @@
 - An egg that's held back by `unless` is waiting for the eggs that it names. There, "somebody" is each
   egg that it has just noticed doing it.
 - Circles that share an egg are reported as one standoff. An egg that waits for itself is a circle too.
+  A circle is a standoff even if something outside it could break it.
 - Of a cue that an egg was left waiting for, the inquiry tells the last time that it came. The egg
   "wasn't ready" only if it hadn't reached that order or, for an `until`, wasn't yet heeding it, as
   on its way to a prop. Otherwise the inquiry names the other cues that weren't so, the `unless` that
@@ -69,6 +64,7 @@
   and of any other cue that the egg "was still waiting" for it.
 - Two eggs on the towel at once both come to grief, unless one is Scotch, who is unhurt.
 - The cat catches an egg that shares its place or meets it head on, even in its sleep. It ignores signals.
+- A mishap only benches an egg in a rehearsal, but loses it on the real night.
 - An egg is still seen on the beat of its mishap, so others may follow it down. Then it's gone.
 - A drill ends after beat 40, or once no egg is in play indoors, or every egg has run out of orders.
 - `drill` repeats an evening until the plan works on it, and then takes the next. Changing the plan
