@@ -21,13 +21,13 @@ pub fn waiting(wait: Wait) -> Text {
 
 // Returns a phrase such as "Meg and Dippy to hum, and for the cat to wake up".
 pub fn awaited_events(cues: [Cue]) -> Text {
-  var subjects = Map<Text, List<Text>>()
+  var subjects = Map<Text, Set<Text>>()
   for cue in cues {
     (who, what) = awaited_event(cue)
-    subjects.get_or_insert(what, []).push_unique(who)
+    subjects.get_or_insert(what, Set()).add(who)
   }
 
-  subjects.map((what, who) => "{prose.listed(who)} to {what}").join(", and for ")
+  subjects.map((what, who) => "{prose.listed(who.keys())} to {what}").join(", and for ")
 }
 
 fn awaited_event(cue: Cue) -> (Text, Text) {
