@@ -197,6 +197,9 @@ pub proof fn eggs_vanish_after_a_mishap(drill: Drill, beat: Int, egg: Egg) {
   claim now.is_present(egg) == was_in_play
   claim (now.fresh_mishap(egg) is not none) == (was_in_play and now.figure(egg).fate != :in_play)
 
+  // One that has vanished does nothing, which `senses.hears_all_within_earshot` takes as given.
+  claim now.is_present(egg) or now.figure(egg).deed == :idle
+
   mishaps_are_past(drill, beat - 1, egg)
 }
 

@@ -43,3 +43,14 @@ awk 'BEGIN {
 }' | timeout 50 "$PROGRAM" > out
 expect_text 'STANDOFF: Meg.'
 expect_text 'Did I do it right?'
+
+# The same for the cues that look back over the drill, and for the names in a question.
+awk 'BEGIN {
+  printf "Dippy: hum\neverybody: after "
+  for (i = 1; i <= 2000; i++) printf "somebody leaves the stove and everybody has left the sink and "
+  printf "beat 1, when you hear a hum, knock\ndrill\ninquiry\nask "
+  for (i = 1; i <= 10000; i++) printf "Meg, "
+  print "and Dippy about beat 3"
+}' | timeout 50 "$PROGRAM" > out
+expect_text 'Dippy hummed on beat 1, but'
+expect_text 'Dippy, on beat 3:'
