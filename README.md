@@ -71,8 +71,8 @@ The numbers are those of the rules in NOTES.md.
    - An egg that's held up has a wait, which lists just the cues that are holding it up. It counts as
      waiting for just the eggs that those name, or that "somebody" stands for (src/waiting.stet).
    - No standoff names an egg that isn't in the circle, or a beat on which it didn't stand.
-   - Tracing an egg's route, to tell whether it could be the "somebody" in a place, is only tested.
-     So is printing the standoffs and the waits.
+   - Tracing an egg's route, to tell whether it could be the "somebody" who is in a place or
+     leaves one, is only tested. So is printing the standoffs and the waits.
 3. **The facts of each egg's testimony match the drill exactly,** for every beat that it was there:
    what it did, why, and what it saw and heard.
    - Each decision is the one that its order called for, and none is left out. Its evidence covers
@@ -91,11 +91,12 @@ The numbers are those of the rules in NOTES.md.
 7. **An egg takes another to have left a place just if it saw it there itself,** on an earlier beat,
    and can tell that it isn't there now. The cat is judged by the same rule, from the egg's own views.
    That the testimony says no more than that is only tested.
+8. That the inquiry's reasons are true is only tested, by reading them back from generated drills.
 
 Each scene also follows from the one before by the rules of the towel, the flap and the cat, with the
 evening's own cat and noises. No egg skips a place or climbs, and a mishap is final.
 
 The proofs take the map and the cat's timetable as given. They are about calls that return, so they
 don't rule out a crash: indexes and sums are checked at run time. Also only tested: the tale, the
-inquiry's explanations and mistaken signals, that a drill isn't cut short while an egg has orders
+mistaken signals, the reading of questions, that a drill isn't cut short while an egg has orders
 left, and that a rehearsal with mishaps in it goes just as the night would.

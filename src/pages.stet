@@ -57,13 +57,14 @@ pub const orders_help = """
     you hear a knock      3 beats have passed      beat 12 is over
 
   In place of Meg: any egg, somebody, everybody or the cat. An egg can't tell
-  who made a sound unless it can see where it came from. "You hear a
-  knock" is any knock but its own, even the pipes. "Somebody knocks" is one that
-  could have been an egg's.
+  who made a sound unless it can see where it came from.
 
-  "Leaves the mat", or "has left the mat", is so once the egg has seen her there
-  and can tell that she isn't now. "Wakes up" is leaving the basket. "Is not on"
-  and "is awake" can be so from the start.
+  "You hear a knock" is any knock in earshot but the egg's own, even the pipes.
+  "Somebody knocks" is only one that could have been another egg's.
+
+  "Meg leaves the mat", or "has left", is so when the egg has seen her there
+  and can tell that she isn't there now. "Wakes up" is leaving the basket. "Is
+  not on" and "is awake" can be so from the start.
 
     Scotch: hold the towel until Meg is on the floor, then go to the garden.
     Meg: when Scotch holds the towel, go to the floor unless you see the cat.
