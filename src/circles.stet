@@ -135,6 +135,7 @@ pub proof fn every_circle_is_found(waits: Links, circle: [Egg]) {
     leads(waits, circle[0], circle[at], crew_size)
       and leads(waits, circle[at], circle[0], crew_size)
   } by {
+    // The circle leads from its first egg to this one, and from this one round again.
     chain_leads(waits, circle, 0, at)
     chain_leads(waits, circle, at, last)
   }

@@ -243,7 +243,6 @@ proof fn goes_the_same_way(first: Drill, second: Drill, beat: Int) {
 
     prove follows(first.plan, first.frames[beat - 1], first.frames[beat])
     prove first.frames[beat - 1] == second.frames[beat - 1]
-    prove not first.frames[beat].is_at_rest()
     prove first.frames[beat - 1].scene.beat != last_beat
     prove not first.frames[beat - 1].has_nobody_inside()
 

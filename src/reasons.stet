@@ -105,7 +105,6 @@ pub proof fn evidence_is_true(drill: Drill, egg: Egg, beat: Int) {
       then = drill.frames[item.beat]
       if item.beat > 0 { mishaps_are_final(drill, item.beat - 1, beat - 1, egg) }
       memory_is_true(drill, egg, item.beat)
-      prove seems(look(then.scene, egg), now.memory, who, doing)
       senses.hindsight_adds_nothing(look(then.scene, egg), then.memory(egg), now.memory, who, doing)
     }
   }
@@ -139,7 +138,6 @@ pub proof fn nobody_acts_before_its_cue(drill: Drill, egg: Egg, beat: Int) {
     nobody_acts_before_its_cue(drill, egg, beat - 1)
     evidence_is_true(drill, egg, beat)
     prove is_dutiful(drill.plan, before, drill.frames[beat], egg)
-    prove drill.frames[beat].scene.figure(egg).deed == turn.deed
     now = situation(
       drill.plan.part(egg),
       before.turn(egg).mind,
@@ -148,7 +146,6 @@ pub proof fn nobody_acts_before_its_cue(drill: Drill, egg: Egg, beat: Int) {
     )
     if turn.order < drill.plan.part(egg).size {
       prove now.view.viewer == egg and now.order == drill.plan.part(egg)[turn.order]
-      prove if now.has_begun { had_its_cue(drill, egg, turn.order, beat) }
       prove if now.begins() { had_its_cue(drill, egg, turn.order, beat) } by {
         prove now.is_on_record(turn.order, turn.decisions) and now.calls_for(:began)
         if turn.decisions.first_where(each => each.order == turn.order and each.verdict == :began)

@@ -158,6 +158,7 @@ pub proof fn hindsight_adds_nothing(view: View, then: [View], now: [View], who: 
 
   claim seems(view, then, who, doing) == seems(view, now, who, doing)
 
+  // The memory is asked only where the cat and the eggs were seen on earlier beats.
   prove every place: Place {
     saw_cat(then, view.beat, place) == saw_cat(now, view.beat, place)
   }
