@@ -4,15 +4,17 @@
 None.
 
 ## Rules that must always hold
-1. An egg acts only on its own orders and what it could see or hear.
+1. An egg acts only on its own orders and what it could see or hear, in the dark too.
 2. A circle of eggs waiting on each other is reported with every member named.
 3. Each egg's testimony matches the drill exactly.
 4. No egg is lost in a rehearsal.
 5. An egg takes an order as I said it, or tells me why it can't, and then the plan is unchanged.
-6. The escape can be made, and a plan that works in every rehearsal works on the real night.
+6. Every job can be won, and a plan that works in every rehearsal works on the real night.
 7. An egg knows that somebody has left a place only from what it saw itself, and its testimony says
    no more than that.
 8. Every reason that the inquiry gives is true of the drill.
+9. Nothing that I do in one job changes another.
+10. No page or story says what's untrue of the present job.
 
 ## Other rules
 - An egg acts on what it saw and heard on the beat before. So it answers a signal one beat later, and
@@ -63,7 +65,8 @@ None.
   held it back, or the flap's swinging shut. It says "Pickle didn't knock then" only if he didn't,
   and of any other cue that the egg "was still waiting" for it.
 - Two eggs on the towel at once both come to grief, unless one is Scotch, who is unhurt.
-- The cat catches an egg that shares its place or meets it head on, even in its sleep. It ignores signals.
+- The cat catches an egg that shares its place or meets it head on, even in its sleep. It ignores
+  signals, except in job 3.
 - A mishap only benches an egg in a rehearsal, but loses it on the real night.
 - An egg is still seen on the beat of its mishap, so others may follow it down. Then it's gone.
 - A drill ends after beat 40, or once no egg is in play indoors, or every egg has run out of orders.
@@ -74,4 +77,37 @@ None.
   named. After the names, or after `inquiry`, there may be only "about beat N" or "into beat N", and
   either word before N may be left out. Anything else is refused, and shown what can be asked.
 - Questions are about the last drill, whatever has been amended since. A lost egg can't be questioned.
-- After the real night, the orders can't be changed or rehearsed until `again`. Nothing is saved.
+- After a job's real night, its orders can't be changed or rehearsed until `again`. Nothing is saved.
+
+### Choosing a job
+- Anything after `job` but 1, 2 or 3 is refused, with the choices. `job` works even after a night.
+- Each job has its own orders, undo, evenings cleared, last drill and night. It has its own luck too,
+  so a night in one job doesn't change which evening comes in another.
+- A job is pulled off once all six are out on a real night, and stays so. A night that's won points
+  to the first job that's still to be pulled off, if there is one.
+- Each job has its own ending for a night that's won. A new job's napkin fails in the first drill with
+  a standoff and with that job's own trouble, and five changes or fewer can mend it.
+
+### Job 2, Lights Out
+- An egg sees its own place, and a place next to it only if that one is lit. A sound from a dark place
+  next door is from out of sight. Whoever is there is out of sight too, so "the coast is clear" is so
+  with the cat next door, and an egg can't tell that somebody "is not on" a dark place by looking at it.
+- The cat falls asleep when it does in job 1. It wakes, and makes each later move, two beats sooner.
+- The inquiry says that it was too dark just if the egg, from where it stood, would have noticed the
+  cue with the lights on. That counts as a time that the cue came, and goes before "too far off". It's
+  said of an egg that was left waiting or had a mishap while waiting, and of the `unless` of an order
+  that ended in a mishap.
+
+### Job 3, The Decoy
+- The cat sits on the floor until a whistle, knock or hum carries to it, where it stands at the end of
+  that beat. For the next three beats it makes for the lower-row place at or under the sound, or the
+  mat for one in the garden. Then it walks back. In its basket it counts as asleep, and still hears.
+- Each kind of sound draws it once in a drill, and one that doesn't carry to it isn't used up. A new
+  sound replaces the last. Of several new ones on one beat it follows the one furthest left, and all
+  are used up. If they are equally far left, it's put down to the first egg in `crew`, and the kitchen
+  comes last.
+- The cat "ignores" a sound that carries to it and whose kind was used up on an earlier beat. The tale
+  remarks on the first of each kind, and tells all of the cat's moves.
+- An egg that's caught is put down to the sound that the cat was following on that beat, even if it
+  drew the cat no further than the floor. Otherwise the cat was on its way back, up to and including the
+  beat on which it reaches the floor, or else at its post.
