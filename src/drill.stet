@@ -2,6 +2,7 @@
 import ./clauses { gives_true_reasons, obeys, waits_rightly }
 import ./crew { Egg, crew_size, per_egg }
 import ./evening { Evening, cat_place, last_beat }
+import ./job { Job }
 import ./mind { Turn, think }
 import ./plan { Plan }
 import ./scene { Figure, Occasion, Scene, leads_to }
@@ -18,6 +19,7 @@ pub fn Frame.memory(self, egg: Egg) -> [View] { @turns[Int(egg)].mind.memory }
 // `frames` has one frame for each beat, from beat 0.
 pub type Drill {
   pub readonly plan: Plan,
+  pub readonly job: Job,
   pub readonly evening: Evening,
   pub readonly occasion: Occasion,
   pub readonly frames: List<Frame>,
@@ -36,9 +38,9 @@ pub type Drill {
   claim every beat in 1..@frames.size { all_are_dutiful(@plan, @frames[beat - 1], @frames[beat]) }
 
   // The eggs start in the carton, and each scene comes of the one before by the kitchen's rules.
-  claim is_opening(@frames[0].scene, @evening)
+  claim is_opening(@frames[0].scene, @job, @evening)
   claim every beat in 1..@frames.size {
-    leads_to(@frames[beat - 1].scene, @frames[beat].scene, @evening, @occasion)
+    leads_to(@frames[beat - 1].scene, @frames[beat].scene, @job, @evening, @occasion)
   }
 
   // A drill goes on until it has reason to end, and no longer.
@@ -53,10 +55,13 @@ spec fn may_end_on(plan: Plan, frame: Frame) -> Bool {
   }
 }
 
-spec fn is_opening(scene: Scene, evening: Evening) -> Bool {
-  scene.cat == cat_place(evening, 0) and scene.noise is none and every egg: Egg {
-    scene.figure(egg) == Figure { place: :carton, deed: :idle, fate: :in_play }
-  }
+spec fn is_opening(scene: Scene, job: Job, evening: Evening) -> Bool {
+  scene.cat == cat_place(evening, 0)
+    and scene.noise is none
+    and scene.lighting == job.lighting
+    and every egg: Egg {
+      scene.figure(egg) == Figure { place: :carton, deed: :idle, fate: :in_play }
+    }
 }
 
 spec fn nobody_is_lost(scene: Scene) -> Bool {
@@ -90,30 +95,38 @@ spec fn all_are_dutiful(plan: Plan, before: Frame, frame: Frame) -> Bool {
   }
 }
 
-pub fn Drill.run(plan: Plan, evening: Evening, occasion: Occasion) -> Drill {
-  claim result.plan == plan and result.evening == evening and result.occasion == occasion
+pub fn Drill.run(plan: Plan, job: Job, evening: Evening, occasion: Occasion) -> Drill {
+  claim result.plan == plan
+    and result.job == job
+    and result.evening == evening
+    and result.occasion == occasion
 
-  var frames: List<Frame> = [Frame { turns: [Turn {}; crew_size], scene: Scene.opening(evening) }]
+  var frames: List<Frame> = [
+    Frame { turns: [Turn {}; crew_size], scene: Scene.opening(job, evening) },
+  ]
   while frames.size <= last_beat {
-    frame = frames[frames.size - 1].next(plan, evening, occasion)
+    frame = frames[frames.size - 1].next(plan, job, evening, occasion)
     if frame.is_at_rest() { break }
     frames.push(frame)
     if frame.has_nobody_inside() { break }
   }
 
-  Drill { plan, evening, occasion, frames }
+  Drill { plan, job, evening, occasion, frames }
 }
 
-fn Frame.next(self, plan: Plan, evening: Evening, occasion: Occasion) -> Frame {
+fn Frame.next(self, plan: Plan, job: Job, evening: Evening, occasion: Occasion) -> Frame {
   require @scene.beat < last_beat
 
   claim follows(plan, self, result) and result.scene.beat == @scene.beat + 1
   claim all_are_dutiful(plan, self, result)
-  claim leads_to(@scene, result.scene, evening, occasion)
+  claim leads_to(@scene, result.scene, job, evening, occasion)
   claim if occasion == :rehearsal and nobody_is_lost(@scene) { nobody_is_lost(result.scene) }
 
   turns = per_egg(egg => @next_turn(plan, egg))
-  Frame { turns, scene: @scene.advance(per_egg(egg => turns[Int(egg)].deed), evening, occasion) }
+  Frame {
+    turns,
+    scene: @scene.advance(per_egg(egg => turns[Int(egg)].deed), job, evening, occasion),
+  }
 }
 
 fn Frame.next_turn(self, plan: Plan, egg: Egg) -> Turn {
@@ -165,7 +178,7 @@ pub proof fn nobody_leaps(drill: Drill, beat: Int, egg: Egg) {
   claim from.is_high == to.is_high or (from == :counter and to == :floor)
 
   (before, frame) = (drill.frames[beat - 1], drill.frames[beat])
-  prove leads_to(before.scene, frame.scene, drill.evening, drill.occasion)
+  prove leads_to(before.scene, frame.scene, drill.job, drill.evening, drill.occasion)
   if before.scene.is_in_play(egg) {
     prove to == from or frame.turn(egg).deed == :roll(to)
     clauses.rolls_one_step(
@@ -216,7 +229,7 @@ proof fn mishaps_are_past(drill: Drill, beat: Int, egg: Egg) {
 
 // If a plan works in one drill, it works in any other on that evening, such as the real night.
 pub proof fn what_works_once_works_again(first: Drill, second: Drill) {
-  require first.plan == second.plan and first.evening == second.evening
+  require first.plan == second.plan and first.job == second.job and first.evening == second.evening
   require all_are_out(first.last_scene())
 
   claim all_are_out(second.last_scene())
@@ -229,7 +242,7 @@ pub proof fn what_works_once_works_again(first: Drill, second: Drill) {
 }
 
 proof fn goes_the_same_way(first: Drill, second: Drill, beat: Int) {
-  require first.plan == second.plan and first.evening == second.evening
+  require first.plan == second.plan and first.job == second.job and first.evening == second.evening
   require all_are_out(first.last_scene()) and 0 <= beat < first.frames.size
   decreases beat
 
@@ -258,6 +271,7 @@ proof fn goes_the_same_way(first: Drill, second: Drill, beat: Int) {
       first.frames[beat - 1].scene,
       first.frames[beat].scene,
       second.frames[beat].scene,
+      first.job,
       first.evening,
       first.occasion,
       second.occasion,
@@ -269,6 +283,7 @@ spec fn is_alike(a: Frame, b: Frame) -> Bool {
   a.scene.beat == b.scene.beat
     and a.scene.cat == b.scene.cat
     and a.scene.noise == b.scene.noise
+    and a.scene.lighting == b.scene.lighting
     and every egg: Egg {
       a.turn(egg) == b.turn(egg) and a.scene.figure(egg) == b.scene.figure(egg)
     }

@@ -2,7 +2,7 @@ import ./briefing { written_plan }
 import ./inquiry
 import ./kitchen { Place, Signal }
 import ./orders { Who }
-import ./plans { Sketches, rehearse, sketched, winning_orders }
+import ./plans { Sketches, can_see, rehearse, sketched, winning_orders }
 import ./scene { Deed }
 
 // Lists Meg's deeds in a rehearsal, each after its beat.
@@ -107,23 +107,49 @@ test "an egg hears the kettle that it can see, but doesn't answer itself" {
   expect megs_deeds("Meg: knock. When you hear a knock, hum") == "1 signal(knock)"
 }
 
+test "in the dark, an egg sees another leave its own place, but not arrive below" {
+  lines = """
+    Scotch: after beat 15 is over, go down
+    Meg: go to the counter. when Scotch is on the floor, hum
+    Pickle: go to the counter. when Scotch leaves the counter, knock
+    """
+  (dark, lit) = (rehearse(lines, job: :lights_out), rehearse(lines))
+  expect beats_of(dark, :pickle, :signal(:knock)) == [18]
+  expect beats_of(dark, :meg, :signal(:hum)).is_empty()
+  expect beats_of(lit, :pickle, :signal(:knock)) == [18]
+  expect beats_of(lit, :meg, :signal(:hum)) == [18]
+}
+
+test "in the dark, the kettle fools an egg next door" {
+  lines = """
+    Dippy: when Florence whistles, hum
+    Florence: go to the stove. when the cat wakes up, knock
+    """
+  (dark, lit) = (rehearse(lines, job: :lights_out), rehearse(lines))
+  expect beats_of(dark, :dippy, :signal(:hum)) == [6]
+  expect inquiry.mix_ups(dark, 6, :dippy).map(each => (each.taken_for, each.was_mimic))
+    == [(Who.egg(:florence), true)]
+  expect beats_of(lit, :dippy, :signal(:hum)).is_empty()
+}
+
 test "a drill ends when the orders run out, or when the cook comes in" {
-  expect Drill.run(Plan.new(), :ordinary, :rehearsal).frames.size == 1
+  expect Drill.run(Plan.new(), :breakout, :ordinary, :rehearsal).frames.size == 1
   expect rehearse("Meg: wait 5 beats. Hum").last_scene().beat == 6
   expect rehearse("Meg: wait until Dippy hums").last_scene().beat == 40
 }
 
 test "the escape can be made on every evening" {
-  drill = Drill.run(written_plan(winning_orders), each(Evening.all), each(Occasion.all))
+  drill = Drill.run(written_plan(winning_orders), :breakout, each(Evening.all), each(Occasion.all))
   expect drill.is_clean()
 }
 
 test "a rehearsal goes just as the night would, but for the losses" (
   sketches: Sketches,
+  job: Job,
   evening: Evening,
 ) {
-  rehearsal = Drill.run(sketched(sketches), evening, :rehearsal)
-  night = Drill.run(sketched(sketches), evening, :real_night)
+  rehearsal = Drill.run(sketched(sketches), job, evening, :rehearsal)
+  night = Drill.run(sketched(sketches), job, evening, :real_night)
   expect rehearsal.frames.size == night.frames.size
   for beat, frame in night.frames {
     var softened = copy frame
@@ -140,12 +166,13 @@ test "orders that the others can't notice change nothing for them" (sketches: Sk
   var quiet = sketched(sketches), curious = sketched(sketches)
   quiet.splice(:meg, 0, 4, written_plan("Meg: wait until beat 50").part(:meg))
   curious.splice(:meg, 0, 4, written_plan("Meg: wait until Dippy hums. Wait 50 beats").part(:meg))
-  expect Drill.run(quiet, :ordinary, :rehearsal).frames.map(frame => frame.scene)
-    == Drill.run(curious, :ordinary, :rehearsal).frames.map(frame => frame.scene)
+  expect Drill.run(quiet, :breakout, :ordinary, :rehearsal).frames.map(frame => frame.scene)
+    == Drill.run(curious, :breakout, :ordinary, :rehearsal).frames.map(frame => frame.scene)
 }
 
 test "a drill doesn't end early while an egg in the kitchen has something left to do" (
   sketches: Sketches,
+  job: Job,
   evening: Evening,
 ) {
   // With no clause that could hold them up for good, the eggs usually finish early.
@@ -156,7 +183,7 @@ test "a drill doesn't end early while an egg in the kitchen has something left t
     }
   }
 
-  drill = Drill.run(sketched(brisk), evening, :rehearsal)
+  drill = Drill.run(sketched(brisk), job, evening, :rehearsal)
   last = drill.frames[drill.frames.size - 1]
   if last.scene.beat == last_beat or last.has_nobody_inside() { return }
   for egg in Egg.all.filter(egg => last.scene.is_in_play(egg)) {
@@ -170,7 +197,7 @@ type Clause = when | after | until | unless
 type Strolls = [[(Place, u8); 3]; 6]
 
 // Meg takes her stroll, out of harm's way, and knocks. Then she has an order to hum, on this cue.
-fn listening_post(strolls: Strolls, clause: Clause, cue: Str, evening: Evening) -> Drill {
+fn listening_post(strolls: Strolls, clause: Clause, cue: Str, job: Job, evening: Evening) -> Drill {
   var lines = List<Text>()
   for egg in Egg.all {
     for (place, pause) in strolls[Int(egg)] {
@@ -183,7 +210,7 @@ fn listening_post(strolls: Strolls, clause: Clause, cue: Str, evening: Evening) 
   }
 
   lines.push("Meg: knock. Hum {clause.name} {cue}. Wait 99 beats")
-  rehearse(lines.join("\n"), evening)
+  rehearse(lines.join("\n"), evening, job)
 }
 
 // Returns the beats on which Meg should hum. `parts` says on which beats each part of her cue is
@@ -208,7 +235,8 @@ fn seen_to_leave(drill: Drill, place: Place, find: fn(Scene) -> Place?) -> List<
   var was_seen_there = false, answers = List<Bool>()
   for frame in drill.frames {
     (post, spot) = (frame.scene.figure(:meg).place, find(frame.scene))
-    can_tell = post.distance(place) <= 1 or (spot is some(there) and post.distance(there) <= 1)
+    can_tell = can_see(frame.scene, post, place)
+      or (spot is some(there) and can_see(frame.scene, post, there))
     answers.push(was_seen_there and can_tell and spot != place)
     if can_tell and spot == place { was_seen_there = true }
   }
@@ -220,10 +248,11 @@ test "in every clause, leaving is so just when the egg saw them there and can te
   strolls: Strolls,
   clause: Clause,
   who: Who,
+  job: Job,
   evening: Evening,
 ) {
   for place in Place.all {
-    drill = listening_post(strolls, clause, "{who.title()} has left the {place.name}", evening)
+    drill = listening_post(strolls, clause, "{who.title()} has left the {place.name}", job, evening)
     eggs = Egg.all.map(egg => seen_to_leave(drill, place, scene => {
       if scene.is_present(egg) { scene.figure(egg).place } else { none }
     }))
@@ -253,10 +282,11 @@ fn is_given_near_meg(scene: Scene, signal: Signal) -> Bool {
 test "in every clause, a sound is heard just if it's within earshot and isn't the egg's own" (
   strolls: Strolls,
   clause: Clause,
+  job: Job,
   evening: Evening,
 ) {
   for signal in Signal.all {
-    drill = listening_post(strolls, clause, "you hear a {signal.name}", evening)
+    drill = listening_post(strolls, clause, "you hear a {signal.name}", job, evening)
     is_heard = drill.frames.map(frame => {
       distance = frame.scene.figure(:meg).place.distance(signal.mimic_place)
       is_given_near_meg(frame.scene, signal)
@@ -269,13 +299,14 @@ test "in every clause, a sound is heard just if it's within earshot and isn't th
 
 test "a sound that's heard is mistaken just if no egg gave it, and its source was out of sight" (
   strolls: Strolls,
+  job: Job,
   evening: Evening,
 ) {
   for signal in Signal.all {
-    drill = listening_post(strolls, :when, "you hear a {signal.name}", evening)
+    drill = listening_post(strolls, :when, "you hear a {signal.name}", job, evening)
     beat = beats_of(drill, :meg, :signal(:hum)).first() else continue
     scene = drill.frames[beat - 1].scene
-    is_hidden = scene.figure(:meg).place.distance(signal.mimic_place) > 1
+    is_hidden = not can_see(scene, scene.figure(:meg).place, signal.mimic_place)
     is_mistaken = is_hidden and not is_given_near_meg(scene, signal)
     expect inquiry.mix_ups(drill, beat, :meg).size == if is_mistaken { 1 } else { 0 }
   }

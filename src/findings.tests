@@ -1,3 +1,4 @@
+import ./job { Job }
 import ./evening { Evening }
 import ./mind { Turn }
 import ./orders { Action, Order }
@@ -180,7 +181,7 @@ test "whom somebody stood for is said of each such cue, and of no other" (
   cues: List<Cue>,
   signal: Signal,
 ) {
-  drill = Drill.run(sketched(sketches), :ordinary, :rehearsal)
+  drill = Drill.run(sketched(sketches), :breakout, :ordinary, :rehearsal)
   wait = Wait { cues: [Cue.about(:anybody, :signals(signal))] + cues }
   told = was_waiting(drill, 1, :meg, wait)
   unnamed = wait.cues.filter(cue => cue is :about(:anybody, _) | :hears(_))
@@ -203,9 +204,10 @@ test "one beat can be reconstructed" {
 
 test "the report names every circle, and accounts for every egg that didn't get out" (
   sketches: Sketches,
+  job: Job,
   evening: Evening,
 ) {
-  drill = Drill.run(sketched(sketches), evening, :rehearsal)
+  drill = Drill.run(sketched(sketches), job, evening, :rehearsal)
   told = flat(report(drill))
   for beat in 1..drill.frames.size {
     for members in inquiry.circles_on(drill, beat) {

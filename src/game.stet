@@ -26,8 +26,8 @@ pub type Game {
   claim every evening in @cleared { works_in_rehearsal(@plan, evening) }
 
 spec fn works_in_rehearsal(plan: Plan, evening: Evening) -> Bool {
-  Drill.run(plan, evening, :rehearsal) returns _
-    and all_are_out(Drill.run(plan, evening, :rehearsal).last_scene())
+  Drill.run(plan, :breakout, evening, :rehearsal) returns _
+    and all_are_out(Drill.run(plan, :breakout, evening, :rehearsal).last_scene())
 }
 
 spec fn works_in_every_rehearsal(plan: Plan) -> Bool {
@@ -174,7 +174,7 @@ fn Game.rehearse(edit self, evening: Evening) -> Text {
   }
 
   @check_ready()
-  drill = Drill.run(@plan, evening, :rehearsal)
+  drill = Drill.run(@plan, :breakout, evening, :rehearsal)
   if drill.is_clean() { @cleared.push_unique(evening) }
   untried = Evening.all.filter(each => not @cleared.has(each))
   @evening = if drill.is_clean() and untried.first() is some(next) { next } else { evening }
@@ -200,10 +200,10 @@ fn Game.escape(edit self) -> Text {
   claim if succeeds and works_in_every_rehearsal(@plan) { @has_all_out() }
 
   @check_ready()
-  drill = Drill.run(@plan, Evening.all[@luck.below(Evening.all.size)], :real_night)
+  drill = Drill.run(@plan, :breakout, Evening.all[@luck.below(Evening.all.size)], :real_night)
   proof {
     if works_in_rehearsal(@plan, drill.evening) {
-      what_works_once_works_again(Drill.run(@plan, drill.evening, :rehearsal), drill)
+      what_works_once_works_again(Drill.run(@plan, :breakout, drill.evening, :rehearsal), drill)
     }
   }
 

@@ -104,8 +104,9 @@ fn may_oblige(drill: Drill, beat: Size, waiter: Egg, egg: Egg, doing: Doing) -> 
   match doing {
     :signals(signal) => orders.any(order => order.action == :signal(signal))
     :holds(prop) => orders.any(order => order.action == :hold(prop))
-    else => steps_ahead(orders, before.figure(egg).place)
-      .any(step => doing.is_met_by_step(step.from, step.to, before.figure(waiter).place))
+    else => steps_ahead(orders, before.figure(egg).place).any(
+      step => doing.is_met_by_step(step.from, step.to, before.figure(waiter).place, before.lighting)
+    )
   }
 }
 

@@ -1,3 +1,4 @@
+import ./job { Job }
 import ./evening { Evening, last_beat }
 import ./kitchen { Place }
 import ./mind { Mind, think }
@@ -82,6 +83,7 @@ fn scotchs_steps(orders: [Order], start: Scene) -> List<Scene> {
 test "a wait for somebody to be somewhere is for an egg just if its orders would take it there" (
   actions: [Action; 3],
   doing: Doing,
+  job: Job,
 ) {
   // The next test is about leaving.
   if doing is :signals(_) | :holds(_) | :left(_) { return }
@@ -90,10 +92,13 @@ test "a wait for somebody to be somewhere is for an egg just if its orders would
   })
 
   for post in Place.all.filter(place => place.is_high) {
-    drill = rehearse("""
-      Meg: go to the {post.name}. When {Cue.about(:anybody, doing).text()}, knock
-      Scotch: wait until Benedict hums. {errands.map(order => order.text()).join(". ")}
-      """)
+    drill = rehearse(
+      """
+        Meg: go to the {post.name}. When {Cue.about(:anybody, doing).text()}, knock
+        Scotch: wait until Benedict hums. {errands.map(order => order.text()).join(". ")}
+        """,
+      job: job,
+    )
     if drill.frames[4].turn(:meg).wait is none { continue }
 
     // Scotch knows best where he is, and Meg whether he's near her.
@@ -121,10 +126,11 @@ test "a wait for somebody to leave is for an egg just if its orders would take i
 
 test "a wait for somebody is never for nobody, if an egg goes on to get there" (
   sketches: Sketches,
+  job: Job,
   evening: Evening,
   place: Place,
 ) {
-  drill = Drill.run(sketched(sketches), evening, :rehearsal)
+  drill = Drill.run(sketched(sketches), job, evening, :rehearsal)
   wait = Wait { cues: [:about(:anybody, :at(place))] }
   arrivals = drill.frames.filter(frame => {
     Egg.meg.others().any(egg => frame.turn(egg).deed == :roll(place))
@@ -165,7 +171,7 @@ test "a plan that runs like clockwork has no standoff" {
 }
 
 test "no standoff is reported on a beat when it didn't stand" (sketches: Sketches) {
-  drill = Drill.run(sketched(sketches), :ordinary, :rehearsal)
+  drill = Drill.run(sketched(sketches), :breakout, :ordinary, :rehearsal)
   for standoff in standoffs(drill) {
     for beat in standoff.from..=standoff.to { expect circles_on(drill, beat).has(standoff.members) }
   }

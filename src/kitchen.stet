@@ -37,8 +37,16 @@ pub fn Place.distance(self, other: Place) -> Int {
   (@column - other.column).abs() + if @is_high == other.is_high { 0 } else { 1 }
 }
 
-// An egg sees its own place, and the places beside, above and below it.
-pub fn Place.sees(self, other: Place) -> Bool { @distance(other) <= 1 }
+pub type Lighting = on | off
+
+pub fn Place.is_lit(self, lighting: Lighting) -> Bool {
+  lighting == :on or self is :basket | :mat | :garden
+}
+
+// An egg sees its own place, and those of the places beside, above and below it that are lit.
+pub fn Place.sees(self, other: Place, lighting: Lighting) -> Bool {
+  self == other or (@distance(other) <= 1 and other.is_lit(lighting))
+}
 
 pub fn Place.hears(self, signal: Signal, source: Place) -> Bool {
   @distance(source) <= signal.carries

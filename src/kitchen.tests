@@ -19,9 +19,26 @@ test "every route that doesn't lead up arrives" {
 }
 
 test "an egg sees only the places next to its own" {
-  expect Place.all.filter(place => Place.counter.sees(place)) == [:carton, :counter, :sink, :floor]
-  expect Place.all.filter(place => Place.stove.sees(place)) == [:stove, :carton, :basket]
-  expect Place.all.filter(place => Place.garden.sees(place)) == [:mat, :garden]
+  expect Place.all.filter(place => Place.counter.sees(place, :on))
+    == [:carton, :counter, :sink, :floor]
+  expect Place.all.filter(place => Place.stove.sees(place, :on)) == [:stove, :carton, :basket]
+  expect Place.all.filter(place => Place.garden.sees(place, :on)) == [:mat, :garden]
+}
+
+test "in the dark, an egg sees its own place and the lit ones next to it" {
+  (here, seen): (Place, List<Place>) = each(
+    (:stove, [:stove, :basket]),
+    (:carton, [:carton]),
+    (:counter, [:counter]),
+    (:sink, [:sink, :mat]),
+    (:basket, [:basket]),
+    (:bowl, [:basket, :bowl]),
+    (:floor, [:floor, :mat]),
+    (:mat, [:mat, :garden]),
+    (:garden, [:mat, :garden]),
+  )
+
+  expect Place.all.filter(place => here.sees(place, :off)) == seen
 }
 
 test "a whistle carries furthest" {

@@ -1,6 +1,6 @@
 // What an egg can be told, and how an order is written out.
 import ./crew { Egg }
-import ./kitchen { Place, Prop, Signal }
+import ./kitchen { Lighting, Place, Prop, Signal }
 
 pub type Action = go(Place) | hold(Prop) | signal(Signal) | wait
 
@@ -29,7 +29,13 @@ pub fn Departure.place(self) -> Place {
 }
 
 // Whether a step to `there` is all that it takes, for somebody who is watched from `here`.
-pub fn Doing.is_met_by_step(self, from: Place, there: Place, here: Place) -> Bool {
+pub fn Doing.is_met_by_step(
+  self,
+  from: Place,
+  there: Place,
+  here: Place,
+  lighting: Lighting,
+) -> Bool {
   match self {
     :signals(_) | :holds(_) => false
     :at(place) => there == place
@@ -37,8 +43,8 @@ pub fn Doing.is_met_by_step(self, from: Place, there: Place, here: Place) -> Boo
     :left(departure) => from == departure.place()
     :here => there == here
     :away => there != here
-    :in_sight => here.sees(there)
-    :out_of_sight => not here.sees(there)
+    :in_sight => here.sees(there, lighting)
+    :out_of_sight => not here.sees(there, lighting)
   }
 }
 

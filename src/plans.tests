@@ -3,16 +3,24 @@ import ./briefing { written_plan }
 import ./crew { Egg }
 import ./drill { Drill }
 import ./evening { Evening }
-import ./kitchen { Signal }
+import ./job { Job }
+import ./kitchen { Place, Signal }
 import ./orders { Action, Cue, Order, Who }
 import ./plan { Plan }
+import ./scene { Scene }
 
-pub fn rehearse(lines: Str, evening: Evening = :ordinary) -> Drill {
-  Drill.run(written_plan(lines), evening, :rehearsal)
+pub fn rehearse(lines: Str, evening: Evening = :ordinary, job: Job = :breakout) -> Drill {
+  Drill.run(written_plan(lines), job, evening, :rehearsal)
 }
 
 // Undoes the wrapping of lines.
 pub fn flat(text: Str) -> Text { text.words().list().join(" ") }
+
+// The rule of sight as the brief gives it, for tests that work out what an egg should have seen.
+pub fn can_see(scene: Scene, here: Place, there: Place) -> Bool {
+  is_lit = scene.lighting == :on or [Place.basket, Place.mat, Place.garden].has(there)
+  here == there or (is_lit and here.distance(there) == 1)
+}
 
 // Dippy stays in the carton, where he sees who whistles and the counter sees him pass it on.
 pub const winning_orders = """

@@ -72,7 +72,7 @@ pub proof fn leaving_is_witnessed(
     == ((any earlier in 0..beat { was_seen_at(drill, witness, egg, place, earlier) })
       and is_so(now.scene, witness, egg, :not_at(place))
       and (is_so(now.scene, witness, egg, :in_sight)
-        or now.scene.figure(witness).place.sees(place)))
+        or now.scene.figure(witness).place.sees(place, now.scene.lighting)))
 
   memory_is_true(drill, witness, beat)
 }

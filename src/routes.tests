@@ -1,5 +1,6 @@
 import ./crew { Egg }
 import ./drill { Drill }
+import ./job { Job }
 import ./evening { Evening }
 import ./parser
 import ./plans { Sketches, sketched }
@@ -23,10 +24,11 @@ test "a route leads back up only if the way down might not be taken" {
 
 test "an egg never rolls to a place that wasn't ahead of it" (
   sketches: Sketches,
+  job: Job,
   evening: Evening,
   egg: Egg,
 ) {
-  drill = Drill.run(sketched(sketches), evening, :rehearsal)
+  drill = Drill.run(sketched(sketches), job, evening, :rehearsal)
   for beat in 1..drill.frames.size {
     orders = drill.plan.part(egg)[drill.frames[beat].turn(egg).order..]
     ahead = steps_ahead(orders, drill.frames[beat - 1].scene.figure(egg).place)

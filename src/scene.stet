@@ -1,7 +1,8 @@
 // The state of the kitchen at the end of a beat, and how the eggs' deeds change it.
 import ./crew { Egg, crew_size, per_egg }
 import ./evening { Beat, Evening, cat_place, last_beat, noise }
-import ./kitchen { Place, Prop, Signal, can_hold, is_through_flap }
+import ./job { Job }
+import ./kitchen { Lighting, Place, Prop, Signal, can_hold, is_through_flap }
 
 pub type Occasion = rehearsal | real_night
 pub type Deed = idle | roll(Place) | hold(Prop) | signal(Signal)
@@ -11,10 +12,22 @@ pub type Fate = in_play | benched(Mishap, Beat) | lost(Mishap, Beat)
 // Where an egg is, and what it did or tried to do on this beat.
 pub data Figure { place: Place = :carton, deed: Deed = :idle, fate: Fate = :in_play }
 
-pub data Scene { beat: Beat, figures: [Figure; crew_size], cat: Place, noise: Signal? }
+pub data Scene {
+  beat: Beat,
+  figures: [Figure; crew_size],
+  cat: Place,
+  noise: Signal?,
+  lighting: Lighting,
+}
 
-pub fn Scene.opening(evening: Evening) -> Scene {
-  Scene { beat: 0, figures: [Figure {}; crew_size], cat: cat_place(evening, 0), noise: none }
+pub fn Scene.opening(job: Job, evening: Evening) -> Scene {
+  Scene {
+    beat: 0,
+    figures: [Figure {}; crew_size],
+    cat: cat_place(evening, 0),
+    noise: none,
+    lighting: job.lighting,
+  }
 }
 
 pub fn Scene.figure(self, egg: Egg) -> Figure { @figures[Int(egg)] }
@@ -36,10 +49,17 @@ pub fn Scene.is_present(self, egg: Egg) -> Bool {
 
 // Says that one scene leads to the other by the rules of the kitchen, given the deeds in the
 // second.
-pub spec fn leads_to(before: Scene, after: Scene, evening: Evening, occasion: Occasion) -> Bool {
+pub spec fn leads_to(
+  before: Scene,
+  after: Scene,
+  job: Job,
+  evening: Evening,
+  occasion: Occasion,
+) -> Bool {
   after.beat == before.beat + 1
     and after.cat == cat_place(evening, after.beat)
     and after.noise == noise(evening, after.beat)
+    and after.lighting == job.lighting
     and every egg: Egg {
       if before.is_in_play(egg) {
         after.figure(egg).place == place_reached(before, after, egg)
@@ -85,11 +105,12 @@ pub proof fn occasion_only_matters_in_mishaps(
   before: Scene,
   a: Scene,
   b: Scene,
+  job: Job,
   evening: Evening,
   first: Occasion,
   second: Occasion,
 ) {
-  require leads_to(before, a, evening, first) and leads_to(before, b, evening, second)
+  require leads_to(before, a, job, evening, first) and leads_to(before, b, job, evening, second)
   require every egg: Egg {
     a.is_in_play(egg) and a.figure(egg).deed == b.figure(egg).deed
   }
@@ -101,13 +122,14 @@ pub proof fn occasion_only_matters_in_mishaps(
 pub fn Scene.advance(
   self,
   deeds: [Deed; crew_size],
+  job: Job,
   evening: Evening,
   occasion: Occasion,
 ) -> Scene {
   require @beat < last_beat
 
   claim result.beat == @beat + 1
-  claim leads_to(self, result, evening, occasion)
+  claim leads_to(self, result, job, evening, occasion)
   claim every egg: Egg {
     result.figure(egg).deed == if @is_in_play(egg) { deeds[Int(egg)] } else { :idle }
   }
@@ -132,7 +154,7 @@ pub fn Scene.advance(
   }
 
   figures = per_egg(egg => step.apply(egg, @figure(egg), deeds[Int(egg)]))
-  Scene { beat, figures, cat, noise: noise(evening, beat) }
+  Scene { beat, figures, cat, noise: noise(evening, beat), lighting: job.lighting }
 }
 
 fn Scene.is_holding(self, egg: Egg, deed: Deed, prop: Prop) -> Bool {

@@ -1,7 +1,7 @@
 // Plays one beat of an ordinary evening, on which the cat naps from beat 14 to 29.
 fn play(beat: Beat, moves: [(Egg, Place, Deed)], occasion: Occasion = :real_night) -> Scene {
   var scene = Scene {
-    ..Scene.opening(:ordinary),
+    ..Scene.opening(:breakout, :ordinary),
     beat: beat - 1,
     cat: cat_place(:ordinary, beat - 1),
   }
@@ -12,7 +12,7 @@ fn play(beat: Beat, moves: [(Egg, Place, Deed)], occasion: Occasion = :real_nigh
     deeds[Int(egg)] = deed
   }
 
-  scene.advance(deeds, :ordinary, occasion)
+  scene.advance(deeds, :breakout, :ordinary, occasion)
 }
 
 const meg_goes_down: (Egg, Place, Deed) = (:meg, :counter, :roll(:floor))
@@ -34,7 +34,7 @@ test "a rehearsal only benches an egg, which is gone from the next beat on" {
   scene = play(20, [meg_goes_down], :rehearsal)
   expect scene.figure(:meg).fate == :benched(:fell, 20) and scene.is_present(:meg)
 
-  later = scene.advance([Deed.signal(:hum); crew_size], :ordinary, :rehearsal)
+  later = scene.advance([Deed.signal(:hum); crew_size], :breakout, :ordinary, :rehearsal)
   expect not later.is_present(:meg) and later.figure(:meg).deed == :idle
 }
 

@@ -1,7 +1,7 @@
 // What one egg can see and hear of a scene, and which cues that amounts to.
 import ./crew { Egg, crew_size, per_egg }
 import ./evening { Beat }
-import ./kitchen { Place, Signal }
+import ./kitchen { Lighting, Place, Signal }
 import ./orders { Doing, Who }
 import ./scene { Deed, Mishap, Scene }
 
@@ -11,6 +11,7 @@ pub data View {
   viewer: Egg,
   beat: Beat,
   place: Place,
+  lighting: Lighting,
   eggs: [Sighting?; crew_size],  // This includes the viewer.
   cat: Place?,
   mimic: Signal?,            // The viewer saw the kettle, the pipes or the fridge make this.
@@ -25,16 +26,23 @@ spec fn apart(a: Place, b: Place) -> Int {
   max(a.column - b.column, b.column - a.column) + if a.is_high == b.is_high { 0 } else { 1 }
 }
 
+// With the lights off, only the basket, the mat and the garden can be seen from next door.
+pub spec fn is_visible(there: Place, here: Place, lighting: Lighting) -> Bool {
+  reach = if lighting == :on or there is :basket | :mat | :garden { 1 } else { 0 }
+  apart(here, there) <= reach
+}
+
 // Says that the view has all that the egg could see or hear of the scene, and nothing else.
 pub spec fn is_true_view(view: View, scene: Scene, viewer: Egg) -> Bool {
-  here = scene.figure(viewer).place
+  (here, lighting) = (scene.figure(viewer).place, scene.lighting)
   view.viewer == viewer
     and view.beat == scene.beat
     and view.place == here
-    and view.cat == (if apart(here, scene.cat) <= 1 { some(scene.cat) } else { none })
+    and view.lighting == lighting
+    and view.cat == (if is_visible(scene.cat, here, lighting) { some(scene.cat) } else { none })
     and (every egg: Egg {
       figure = scene.figure(egg)
-      if scene.is_present(egg) and apart(here, figure.place) <= 1 {
+      if scene.is_present(egg) and is_visible(figure.place, here, lighting) {
         view.sighting(egg)
           == Sighting { place: figure.place, deed: figure.deed, mishap: scene.fresh_mishap(egg) }
       } else {
@@ -43,14 +51,18 @@ pub spec fn is_true_view(view: View, scene: Scene, viewer: Egg) -> Bool {
     })
     and (every signal: Signal {
       is_mimicked = scene.noise == signal
-      (view.mimic == signal) == (is_mimicked and apart(here, signal.mimic_place) <= 1)
+      (view.mimic == signal) == (is_mimicked and is_visible(signal.mimic_place, here, lighting))
         and view.heard_unseen(signal)
-          == ((is_mimicked and 1 < apart(here, signal.mimic_place) <= signal.carries)
+          == ((is_mimicked and is_only_audible(signal, signal.mimic_place, here, lighting))
             or any egg: Egg {
               scene.figure(egg).deed == :signal(signal)
-                and 1 < apart(here, scene.figure(egg).place) <= signal.carries
+                and is_only_audible(signal, scene.figure(egg).place, here, lighting)
             })
     })
+}
+
+spec fn is_only_audible(signal: Signal, there: Place, here: Place, lighting: Lighting) -> Bool {
+  apart(here, there) <= signal.carries and not is_visible(there, here, lighting)
 }
 
 pub fn look(scene: Scene, viewer: Egg) -> View {
@@ -61,9 +73,10 @@ pub fn look(scene: Scene, viewer: Egg) -> View {
     viewer,
     beat: scene.beat,
     place,
+    lighting: scene.lighting,
     eggs: per_egg(egg => sight(scene, place, egg)),
-    cat: if place.sees(scene.cat) { scene.cat } else { none },
-    mimic: if scene.noise is some(signal) and place.sees(signal.mimic_place) {
+    cat: if place.sees(scene.cat, scene.lighting) { scene.cat } else { none },
+    mimic: if scene.noise is some(signal) and place.sees(signal.mimic_place, scene.lighting) {
       signal
     } else {
       none
@@ -78,7 +91,7 @@ pub fn look(scene: Scene, viewer: Egg) -> View {
 
 fn sight(scene: Scene, from: Place, egg: Egg) -> Sighting? {
   figure = scene.figure(egg)
-  if not scene.is_present(egg) or not from.sees(figure.place) { return none }
+  if not scene.is_present(egg) or not from.sees(figure.place, scene.lighting) { return none }
   Sighting { place: figure.place, deed: figure.deed, mishap: scene.fresh_mishap(egg) }
 }
 
@@ -88,17 +101,17 @@ fn hears_unseen(scene: Scene, from: Place, signal: Signal) -> Bool {
 
 // Whether the signal's mimic is heard at `from`, and is out of sight.
 pub fn hears_mimic(scene: Scene, from: Place, signal: Signal) -> Bool {
-  scene.noise == signal and is_heard_unseen(from, signal, signal.mimic_place)
+  scene.noise == signal and is_heard_unseen(scene, from, signal, signal.mimic_place)
 }
 
 // Whether the egg's signal is heard at `from`, while the egg is out of sight.
 pub fn hears_egg(scene: Scene, from: Place, signal: Signal, egg: Egg) -> Bool {
   figure = scene.figure(egg)
-  figure.deed == :signal(signal) and is_heard_unseen(from, signal, figure.place)
+  figure.deed == :signal(signal) and is_heard_unseen(scene, from, signal, figure.place)
 }
 
-fn is_heard_unseen(from: Place, signal: Signal, source: Place) -> Bool {
-  from.hears(signal, source) and not from.sees(source)
+fn is_heard_unseen(scene: Scene, from: Place, signal: Signal, source: Place) -> Bool {
+  from.hears(signal, source) and not from.sees(source, scene.lighting)
 }
 
 // What a cue means to an egg that has this view, and remembers those in `memory`.
@@ -109,10 +122,10 @@ pub spec fn seems(view: View, memory: [View], who: Who, doing: Doing) -> Bool {
     :anybody => any egg: Egg { egg != view.viewer and egg_seems(view, memory, egg, doing) }
     :everybody => every egg: Egg { egg == view.viewer or egg_seems(view, memory, egg, doing) }
     :cat => if doing is :left(departure) {
-      seems_placed(view.place, view.cat, :not_at(departure.place()))
+      seems_placed(view, view.cat, :not_at(departure.place()))
         and saw_cat(memory, view.beat, departure.place())
     } else {
-      seems_placed(view.place, view.cat, doing)
+      seems_placed(view, view.cat, doing)
     }
   }
 }
@@ -129,25 +142,26 @@ spec fn saw_egg(memory: [View], before: Int, egg: Egg, place: Place) -> Bool {
 
 spec fn egg_seems(view: View, memory: [View], egg: Egg, doing: Doing) -> Bool {
   match (view.sighting(egg), doing) {
-    (seen, :left(departure)) => seems_placed(view.place, seen?.place, :not_at(departure.place()))
+    (seen, :left(departure)) => seems_placed(view, seen?.place, :not_at(departure.place()))
       and saw_egg(memory, view.beat, egg, departure.place())
     (some(seen), :signals(signal)) => seen.deed == :signal(signal)
     (some(seen), :holds(prop)) => seen.deed == :hold(prop)
-    (some(seen), _) => seems_placed(view.place, seen.place, doing)
+    (some(seen), _) => seems_placed(view, seen.place, doing)
     (none, :signals(signal)) => view.heard_unseen(signal)
-    (none, _) => seems_placed(view.place, none, doing)
+    (none, _) => seems_placed(view, none, doing)
   }
 }
 
 // `seen_at` is none for somebody who is out of sight.
-spec fn seems_placed(here: Place, seen_at: Place?, doing: Doing) -> Bool {
+spec fn seems_placed(view: View, seen_at: Place?, doing: Doing) -> Bool {
   if seen_at is some(there) {
     doing == :in_sight
       or doing == :at(there)
       or (doing is :not_at(place) and place != there)
-      or doing == if there == here { Doing.here } else { Doing.away }
+      or doing == if there == view.place { Doing.here } else { Doing.away }
   } else {
-    doing is :away | :out_of_sight or (doing is :not_at(place) and apart(here, place) <= 1)
+    doing is :away | :out_of_sight
+      or (doing is :not_at(place) and is_visible(place, view.place, view.lighting))
   }
 }
 
@@ -182,8 +196,8 @@ pub spec fn is_so(scene: Scene, viewer: Egg, egg: Egg, doing: Doing) -> Bool {
     :left(departure) => not is_present or figure.place != departure.place()
     :here => is_present and figure.place == here
     :away => not is_present or figure.place != here
-    :in_sight => is_present and apart(here, figure.place) <= 1
-    :out_of_sight => not is_present or apart(here, figure.place) > 1
+    :in_sight => is_present and is_visible(figure.place, here, scene.lighting)
+    :out_of_sight => not is_present or not is_visible(figure.place, here, scene.lighting)
   }
 }
 
@@ -256,7 +270,7 @@ fn View.shows(self, seen_at: Place?, deed: Deed, doing: Doing) -> Bool {
 }
 
 fn View.rules_out(self, seen_at: Place?, place: Place) -> Bool {
-  seen_at != place and (seen_at is not none or @place.sees(place))
+  seen_at != place and (seen_at is not none or @place.sees(place, @lighting))
 }
 
 // What "you hear a knock" means to an egg that has this view.
@@ -291,7 +305,7 @@ pub fn View.hears(self, signal: Signal) -> Bool {
 
 // Whatever an egg does out of sight and out of earshot, the view is the same.
 pub proof fn distant_egg_is_unnoticed(a: Scene, b: Scene, viewer: Egg, distant: Egg) {
-  require a.beat == b.beat and a.cat == b.cat and a.noise == b.noise
+  require a.beat == b.beat and a.cat == b.cat and a.noise == b.noise and a.lighting == b.lighting
   require every egg: Egg { egg == distant or a.figure(egg) == b.figure(egg) }
   require is_beyond_notice(a, viewer, distant) and is_beyond_notice(b, viewer, distant)
 
@@ -299,7 +313,7 @@ pub proof fn distant_egg_is_unnoticed(a: Scene, b: Scene, viewer: Egg, distant: 
 }
 
 spec fn is_beyond_notice(scene: Scene, viewer: Egg, distant: Egg) -> Bool {
-  figure = scene.figure(distant)
-  apart(scene.figure(viewer).place, figure.place)
-    > if figure.deed is :signal(signal) { signal.carries } else { 1 }
+  (here, figure) = (scene.figure(viewer).place, scene.figure(distant))
+  not is_visible(figure.place, here, scene.lighting)
+    and if figure.deed is :signal(signal) { apart(here, figure.place) > signal.carries }
 }

@@ -1,6 +1,11 @@
 // Returns Meg's view from `place`, with Florence on the stove and the others in the garden.
-fn megs_view(place: Place, florence_does: Deed = :idle, noise: Signal? = none) -> View {
-  var scene = Scene { ..Scene.opening(:ordinary), cat: :basket, noise }
+fn megs_view(
+  place: Place,
+  florence_does: Deed = :idle,
+  noise: Signal? = none,
+  lighting: Lighting = :on,
+) -> View {
+  var scene = Scene { ..Scene.opening(:breakout, :ordinary), cat: :basket, noise, lighting }
   for edit figure in scene.figures { figure.place = :garden }
   scene.figures[Int(Egg.meg)].place = place
   scene.figures[Int(Egg.florence)].place = :stove
@@ -37,4 +42,17 @@ test "an egg knows where somebody is, or isn't, only by looking" {
   expect not megs_view(:counter).suggests([], :cat, :not_at(:mat))
   expect megs_view(:counter).suggests([], :everybody, :away)
   expect not megs_view(:stove).suggests([], :everybody, :away)
+}
+
+test "a sound from a dark place next door is from out of sight" {
+  view = megs_view(:carton, :signal(:whistle), lighting: :off)
+  expect view.suggests([], :egg(:dippy), :signals(:whistle))
+  expect megs_view(:carton, noise: :whistle, lighting: :off) == view
+  expect megs_view(:stove, noise: :whistle, lighting: :off).mimic == :whistle
+}
+
+test "an egg can't tell that a dark place next door is empty" {
+  expect not megs_view(:counter, lighting: :off).suggests([], :cat, :not_at(:floor))
+  expect megs_view(:floor, lighting: :off).suggests([], :cat, :not_at(:mat))
+  expect megs_view(:stove, lighting: :off).suggests([], :cat, :at(:basket))
 }

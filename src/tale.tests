@@ -1,4 +1,5 @@
 import ./briefing { written_plan }
+import ./job { Job }
 import ./evening { Evening }
 import ./plans { Sketches, rehearse, sketched }
 
@@ -52,10 +53,11 @@ test "every ring of eggs is told with all of its members" {
 
 test "the tale names every circle, and the roll call every egg once" (
   sketches: Sketches,
+  job: Job,
   evening: Evening,
   occasion: Occasion,
 ) {
-  drill = Drill.run(sketched(sketches), evening, occasion)
+  drill = Drill.run(sketched(sketches), job, evening, occasion)
   told = flat(tell(drill))
   for standoff in inquiry.standoffs(drill) {
     expect told.contains("STANDOFF: {names(standoff.members)}.")
@@ -70,6 +72,8 @@ test "the same fall benches an egg in rehearsal, and loses it on the night" {
   plan = written_plan("Meg: go down\nScotch: after beat 13, go to the mat")
   inside = "Still inside: Benedict (carton), Florence (carton), Scotch (mat), Pickle (carton) and "
     + "Dippy (carton)."
-  expect flat(roll_call(Drill.run(plan, :ordinary, :rehearsal))) == "{inside} Benched: Meg (fell)."
-  expect flat(roll_call(Drill.run(plan, :ordinary, :real_night))) == "{inside} Lost: Meg (fell)."
+  expect flat(roll_call(Drill.run(plan, :breakout, :ordinary, :rehearsal)))
+    == "{inside} Benched: Meg (fell)."
+  expect flat(roll_call(Drill.run(plan, :breakout, :ordinary, :real_night)))
+    == "{inside} Lost: Meg (fell)."
 }

@@ -1,8 +1,9 @@
+import ./job { Job }
 import ./evening { Evening }
 import ./findings
 import ./kitchen { Place }
 import ./orders { Cue, Departure, Doing, Who }
-import ./plans { Sketches, flat, rehearse, sketched }
+import ./plans { Sketches, can_see, flat, rehearse, sketched }
 import ./scene { Deed, Scene }
 
 const mistaken = """
@@ -84,7 +85,7 @@ fn truth(scene: Scene, witness: Egg) -> List<Text> {
 
     if figure.fate is :benched(mishap, beat)
         and beat == scene.beat
-        and steps(here, figure.place) <= 1 {
+        and can_see(scene, here, figure.place) {
       name = if egg == witness { "I" } else { egg.title }
       facts.push(match mishap {
         :fell => "{name} fell"
@@ -95,28 +96,28 @@ fn truth(scene: Scene, witness: Egg) -> List<Text> {
   }
 
   for (source, signal, place) in sounds {
-    if steps(here, place) <= 1 {
+    if can_see(scene, here, place) {
       facts.push("I saw {source} {signal.name}")
     } else if steps(here, place) <= signal.carries {
       facts.push_unique("I heard a {signal.name} from out of sight")
     }
   }
 
-  if steps(here, scene.cat) <= 1 { facts.push("I could see the cat {scene.cat.phrase()}") }
+  if can_see(scene, here, scene.cat) { facts.push("I could see the cat {scene.cat.phrase()}") }
   facts
 }
 
 // How an honest witness would put it, or none if it isn't so. `place` is none for an egg that's
 // gone.
-fn honest_state(here: Place, place: Place?, deed: Deed, doing: Doing) -> Text? {
-  is_seen = place is some(there) and steps(here, there) <= 1
+fn honest_state(scene: Scene, here: Place, place: Place?, deed: Deed, doing: Doing) -> Text? {
+  is_seen = place is some(there) and can_see(scene, here, there)
   match doing {
     :signals(:whistle) if is_seen and deed == :signal(:whistle) => "whistled"
     :signals(:knock) if is_seen and deed == :signal(:knock) => "knocked"
     :signals(:hum) if is_seen and deed == :signal(:hum) => "hummed"
     :holds(prop) if is_seen and deed == :hold(prop) => "was holding the {prop.name}"
     :at(spot) if is_seen and place == spot => "was {spot.phrase()}"
-    :not_at(spot) if place != spot and (is_seen or steps(here, spot) <= 1) =>
+    :not_at(spot) if place != spot and (is_seen or can_see(scene, here, spot)) =>
       "was not {spot.phrase()}"
     :here if place == here => "was with me"
     :away if place != here => "was away"
@@ -137,25 +138,25 @@ fn honest_ground(scene: Scene, witness: Egg, cue: Cue, then: Str) -> Text? {
     :beats_passed(1) => "1 beat had passed"
     :beats_passed(count) if count <= scene.beat => "{count} beats had passed"
     :beat_over(beat) if beat <= scene.beat => "beat {beat} was over"
-    :about(:cat, :at(:basket)) if scene.cat == :basket and steps(here, :basket) <= 1 =>
+    :about(:cat, :at(:basket)) if scene.cat == :basket and can_see(scene, here, :basket) =>
       "the cat was asleep{then}"
-    :about(:cat, doing) => "the cat {try honest_state(here, scene.cat, :idle, doing)}{then}"
+    :about(:cat, doing) => "the cat {try honest_state(scene, here, scene.cat, :idle, doing)}{then}"
     :about(:anybody, :signals(signal)) | :hears(signal)
       if told.any(
         fact => fact.starts_with("I saw ") and fact.ends_with(signal.name)
           or fact.starts_with("I heard a {signal.name}")
       ) => "I had heard a {signal.name}{then}"
     :about(:anybody, doing) => {
-      states = witness.others()
-        .filter_map(egg => honest_state(here, places[Int(egg)], scene.figure(egg).deed, doing))
+      states = witness.others().filter_map(
+        egg => honest_state(scene, here, places[Int(egg)], scene.figure(egg).deed, doing)
+      )
       "somebody {try states.first()}{then}"
     }
     :about(:egg(egg), :signals(signal))
-      if honest_state(here, places[Int(egg)], :idle, :out_of_sight) is not none
+      if honest_state(scene, here, places[Int(egg)], :idle, :out_of_sight) is not none
         and told.has("I heard a {signal.name} from out of sight") =>
           "I took the {signal.name}{then} for {egg.title}'s"
-    :about(:egg(egg), doing) =>
-      "{egg.title} {try honest_state(here, places[Int(egg)], scene.figure(egg).deed, doing)}{then}"
+    :about(:egg(egg), doing) => "{egg.title} {try honest_state(scene, here, places[Int(egg)], scene.figure(egg).deed, doing)}{then}"
     else => none
   }
 }
@@ -220,10 +221,11 @@ fn honest_account(drill: Drill, witness: Egg, beat: Int) -> List<Text> {
 
 test "the printed testimony is the truth, the whole truth and nothing but" (
   sketches: Sketches,
+  job: Job,
   evening: Evening,
   witness: Egg,
 ) {
-  drill = Drill.run(sketched(sketches), evening, :rehearsal)
+  drill = Drill.run(sketched(sketches), job, evening, :rehearsal)
   var expected = List<(Int, Text)>()
   for beat in 1..drill.frames.size {
     if not drill.frames[beat - 1].scene.is_in_play(witness) { continue }
@@ -235,17 +237,18 @@ test "the printed testimony is the truth, the whole truth and nothing but" (
 
 test "what an egg says of one beat is the truth too, with everybody that it could see" (
   sketches: Sketches,
+  job: Job,
   evening: Evening,
   witness: Egg,
 ) {
-  drill = Drill.run(sketched(sketches), evening, :rehearsal)
+  drill = Drill.run(sketched(sketches), job, evening, :rehearsal)
   for beat in 1..drill.frames.size {
     if not drill.frames[beat - 1].scene.is_in_play(witness) { continue }
     scene = drill.frames[beat].scene
     here = scene.figure(witness).place
     company = witness.others().filter_map(egg => {
       figure = scene.figure(egg)
-      if not scene.is_present(egg) or steps(here, figure.place) > 1 { return none }
+      if not scene.is_present(egg) or not can_see(scene, here, figure.place) { return none }
       holding: Text = if figure.deed is :hold(prop) { " holding the {prop.name}" } else { "" }
       "{egg.title} {figure.place.phrase()}{holding}"
     })

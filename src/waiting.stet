@@ -67,7 +67,7 @@ pub spec fn has_order_to(drill: Drill, beat: Size, waiter: Egg, egg: Egg, doing:
     :signals(signal) => any order in orders { order.action == :signal(signal) }
     :holds(prop) => any order in orders { order.action == :hold(prop) }
     else => any step in steps_ahead(orders, before.figure(egg).place) {
-      doing.is_met_by_step(step.from, step.to, before.figure(waiter).place)
+      doing.is_met_by_step(step.from, step.to, before.figure(waiter).place, before.lighting)
     }
   }
 }
