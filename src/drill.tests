@@ -2,7 +2,7 @@ import ./briefing { written_plan }
 import ./inquiry
 import ./kitchen { Place, Signal }
 import ./orders { Who }
-import ./plans { Sketches, can_see, rehearse, sketched, winning_orders }
+import ./plans { Sketches, can_see, lights_out_orders, rehearse, sketched, winning_orders }
 import ./scene { Deed }
 
 // Lists Meg's deeds in a rehearsal, each after its beat.
@@ -116,11 +116,12 @@ test "in the dark, an egg sees another leave its own place, but not arrive below
   (dark, lit) = (rehearse(lines, job: :lights_out), rehearse(lines))
   expect beats_of(dark, :pickle, :signal(:knock)) == [18]
   expect beats_of(dark, :meg, :signal(:hum)).is_empty()
+  expect dark.last_scene().figure(:scotch).fate == :benched(:caught, 30)
   expect beats_of(lit, :pickle, :signal(:knock)) == [18]
   expect beats_of(lit, :meg, :signal(:hum)) == [18]
 }
 
-test "in the dark, the kettle fools an egg next door" {
+test "in the dark, the kettle fools an egg next door, and the cat wakes sooner" {
   lines = """
     Dippy: when Florence whistles, hum
     Florence: go to the stove. when the cat wakes up, knock
@@ -130,6 +131,8 @@ test "in the dark, the kettle fools an egg next door" {
   expect inquiry.mix_ups(dark, 6, :dippy).map(each => (each.taken_for, each.was_mimic))
     == [(Who.egg(:florence), true)]
   expect beats_of(lit, :dippy, :signal(:hum)).is_empty()
+  expect beats_of(dark, :florence, :signal(:knock)) == [29]
+  expect beats_of(lit, :florence, :signal(:knock)) == [31]
 }
 
 test "a drill ends when the orders run out, or when the cook comes in" {
@@ -141,6 +144,20 @@ test "a drill ends when the orders run out, or when the cook comes in" {
 test "the escape can be made on every evening" {
   drill = Drill.run(written_plan(winning_orders), :breakout, each(Evening.all), each(Occasion.all))
   expect drill.is_clean()
+}
+
+test "the escape can be made in the dark" {
+  (evening, beats) = each((Evening.ordinary, 23), (Evening.chilly, 18), (Evening.restless, 30))
+  drill = Drill.run(written_plan(lights_out_orders), :lights_out, evening, each(Occasion.all))
+  expect drill.is_clean() and drill.last_scene().beat == beats
+}
+
+test "an egg that listens too early in the dark takes the fridge for its signal" {
+  drill = rehearse(lights_out_orders.replace("after beat 5 is over, ", ""), :restless, :lights_out)
+  expect inquiry.mix_ups(drill, 5, :dippy)
+      .map(each => (each.signal, each.taken_for, each.was_mimic))
+    == [(Signal.hum, Who.egg(:florence), true)]
+  expect drill.last_scene().figure(:dippy).fate == :benched(:caught, 5)
 }
 
 test "a rehearsal goes just as the night would, but for the losses" (

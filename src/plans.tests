@@ -34,6 +34,20 @@ pub const winning_orders = """
   Pickle: when Meg is on the floor, go to the garden
   """
 
+// Nobody on the counter can see the floor, so each egg goes when the one before it has left.
+pub const lights_out_orders = """
+  Florence: go to the stove. when the cat is asleep, hum. go to the counter
+  Florence: when Pickle leaves the counter, go to the garden
+  Scotch: hold the towel until Florence leaves the counter. go to the garden
+  Dippy: go to the counter
+  Dippy: after beat 5 is over, when Florence hums, hold the flap until Meg holds the flap
+  Dippy: go to the garden
+  Meg: go to the counter. when Dippy leaves the counter, go to the garden
+  Meg: hold the flap until everybody is in the garden
+  Benedict: go to the counter. when Meg leaves the counter, go to the garden
+  Pickle: go to the counter. when Benedict leaves the counter, go to the garden
+  """
+
 // Freely generated orders mostly wait for something that never comes. These are drawn from few
 // choices, so that the eggs move, signal, wait for each other and come to grief.
 pub data Sketch { action: u8, clause: u8, who: u8, doing: u8 }

@@ -1,6 +1,6 @@
 // The state of the kitchen at the end of a beat, and how the eggs' deeds change it.
 import ./crew { Egg, crew_size, per_egg }
-import ./evening { Beat, Evening, cat_place, last_beat, noise }
+import ./evening { Beat, Evening, cat_place, early_cat_place, last_beat, noise }
 import ./job { Job }
 import ./kitchen { Lighting, Place, Prop, Signal, can_hold, is_through_flap }
 
@@ -57,7 +57,10 @@ pub spec fn leads_to(
   occasion: Occasion,
 ) -> Bool {
   after.beat == before.beat + 1
-    and after.cat == cat_place(evening, after.beat)
+    and after.cat == match job {
+      :breakout => cat_place(evening, after.beat)
+      :lights_out => early_cat_place(evening, after.beat)
+    }
     and after.noise == noise(evening, after.beat)
     and after.lighting == job.lighting
     and every egg: Egg {
@@ -142,7 +145,11 @@ pub fn Scene.advance(
   }
 
   beat = @beat + 1
-  cat = cat_place(evening, beat)
+  cat = match job {
+    :breakout => cat_place(evening, beat)
+    :lights_out => early_cat_place(evening, beat)
+  }
+
   step = Step {
     beat,
     occasion,
