@@ -95,8 +95,8 @@ None.
 - The cat falls asleep when it does in job 1. It wakes, and makes each later move, two beats sooner.
 - The inquiry says that it was too dark just if the egg, from where it stood, would have noticed the
   cue with the lights on. That counts as a time that the cue came, and goes before "too far off". It's
-  said of an egg that was left waiting or had a mishap while waiting, and of the `unless` of an order
-  that ended in a mishap.
+  said of an egg that was left waiting or had a mishap while waiting, and of an `unless` or
+  `until` that would have called off an order that ended in a mishap.
 
 ### Job 3, The Decoy
 - The cat sits on the floor until a whistle, knock or hum carries to it, where it stands at the end of

@@ -1,5 +1,6 @@
 // The inquiry's report. Unlike a witness, it has the whole record to go on.
 import ./crew { Egg }
+import ./darkness
 import ./drill { Drill }
 import ./evening { last_beat }
 import ./inquiry { Standoff }
@@ -93,7 +94,9 @@ fn mishap(drill: Drill, egg: Egg) -> Text? {
     "{egg.title} had run out of orders."
   }
 
-  "On beat {scene.beat}, {egg.title} {what}. {doing}"
+  missed = darkness.hidden_before_mishap(drill, scene.beat, egg)
+    .map(item => too_dark(drill, item.beat, egg, item.cue))
+  (["On beat {scene.beat}, {egg.title} {what}.", doing] + missed).join(" ")
 }
 
 // Explains why an egg was still in the kitchen at the end.
@@ -118,6 +121,8 @@ fn cause(drill: Drill, waiter: Egg, cue: Cue) -> Text? {
     if was_truly_noticed(drill, beat, waiter, cue) {
       return "{event(drill, beat, waiter, cue)}, {hindrance(drill, beat, waiter)}."
     }
+
+    if darkness.hid(drill, beat, waiter, cue) { return too_dark(drill, beat, waiter, cue) }
   }
 
   for beat in reverse 0..last {
@@ -131,6 +136,14 @@ fn cause(drill: Drill, waiter: Egg, cue: Cue) -> Text? {
   }
 
   none
+}
+
+// Tells of a cue that the dark hid on this beat.
+fn too_dark(drill: Drill, beat: Size, waiter: Egg, cue: Cue) -> Text {
+  // Having left goes on being so, and is dated from when it would first have been noticed.
+  var date = beat
+  while cue is :about(_, :left(_)) and darkness.hid(drill, date - 1, waiter, cue) { date -= 1 }
+  "{event(drill, date, waiter, cue)}, but it was too dark for {waiter.title} to see it."
 }
 
 // Says why a cue that the waiter noticed on this beat didn't end the wait that it was left with.
@@ -188,6 +201,7 @@ fn shortfall(drill: Drill, beat: Size, waiter: Egg, missing: [Cue], due: [Cue]) 
 // Returns a phrase such as "Dippy hummed on beat 1".
 fn event(drill: Drill, beat: Size, waiter: Egg, cue: Cue) -> Text {
   what = match cue {
+    :about(who, :in_sight) => "{who.title()} was close by"
     :about(who, doing) => "{who.title()} {phrases.in_the_past(doing)}"
     :hears(signal) => {
       scene = drill.frames[beat].scene

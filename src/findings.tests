@@ -80,6 +80,74 @@ test "the report says why a wait never ended" {
   expect flat(report(rehearse(lines))).contains(finding)
 }
 
+test "the report says when it was the dark that hid a cue" {
+  (lines, finding) = each(
+    (
+      "Scotch: after beat 15 is over, go down\nMeg: go to the counter. when Scotch is on the floor, hum",
+      "Scotch was on the floor on beat 30",
+    ),
+    ("Dippy: hold the towel for 2 beats\nMeg: when the towel is held, hum", "the towel on beat 3"),
+    ("Meg: go to the counter. When you see the cat, hum", "The cat was close by on beat 33"),
+    ("Meg: go to the counter. When the cat is not on the floor, hum", "the floor on beat 39"),
+    ("Meg: go to the counter. When the cat leaves the floor, hum", "left the floor by beat 34"),
+    (
+      // She did see him on beat 1, before she was ready.
+      "Dippy: go to the counter\nMeg: go to the sink. When Dippy is on the counter, hum",
+      "Dippy was on the counter on beat 39",
+    ),
+    (
+      // She was too far off when the cat came back.
+      "Meg: go to the counter. Wait 5 beats. Go to the stove. After the cat is on the floor, hum",
+      "The cat was on the floor on beat 6",
+    ),
+  )
+
+  expect flat(report(rehearse(lines, job: :lights_out)))
+    .contains("{finding}, but it was too dark for Meg to see it.")
+}
+
+test "the report says what the dark hid from an egg that came to grief" {
+  (lines, finding) = each(
+    ("after beat 4, go down unless the cat is on the floor", ""),
+    ("after beat 4, go to the counter. Go down unless the cat is on the floor", "floor on beat 5"),
+    ("after beat 4, go down until you see the cat", "close by on beat 5"),
+    ("after beat 13, go to the mat. Wait until the cat is on the floor", "floor on beat 33"),
+    ("after beat 4, go to the counter. Go down unless you see the cat and Meg hums", ""),
+  )
+
+  told = mishap(rehearse("Scotch: {lines}", job: :lights_out), :scotch) else panic("he is caught")
+  if finding.is_empty() {
+    expect not told.contains("dark")
+  } else {
+    expect told.ends_with("{finding}, but it was too dark for Scotch to see it.")
+  }
+}
+
+test "a cue is put down to the dark just if it came next door, and otherwise to the distance" (
+  timings: [Timing; 2],
+  place: Place,
+  evening: Evening,
+) {
+  lines = """
+    Scotch: {timings[0].orders(["go to the sink", "go to the stove", "go to the basket"])}
+    Meg: {timings[1].orders(["after Scotch is {place.phrase()}, hum"])}
+    """
+  drill = rehearse(lines, evening, :lights_out)
+  if drill.frames[drill.frames.size - 1].turn(:meg).wait is none { return }
+  visits = drill.frames[..last_beat]
+    .map(frame => frame.scene)
+    .filter(scene => scene.is_present(:scotch) and scene.figure(:scotch).place == place)
+  told = cause(drill, :meg, :about(:egg(:scotch), :at(place))) else ""
+  opening = "Scotch was {place.phrase()} on beat"
+  if visits.last_where(scene => scene.figure(:meg).place.distance(place) <= 1) is some(near) {
+    expect told == "{opening} {near.beat}, but it was too dark for Meg to see it."
+  } else if visits.last() is some(far) {
+    expect told == "{opening} {far.beat}, but Meg was too far off to see it."
+  } else {
+    expect not told.contains(opening)
+  }
+}
+
 test "a cue that an egg was ready for is blamed on what really stopped it" {
   both = "Dippy: hum\nPickle: wait for 2 beats, then knock"
   (lines, finding) = each(
@@ -304,6 +372,7 @@ fn check_reason(drill: Drill, beat: Int, reason: Str) {
 test "each reason why a cue came to nothing is true, and names just what stopped the egg" (
   timings: [Timing; 4],
   picks: [[u8; 2]; 4],
+  job: Job,
   evening: Evening,
 ) {
   clauses = picks.map(pair => Set.of(pair.filter_map(pick => watched.get(Int(pick % 10)))).keys())
@@ -317,7 +386,7 @@ test "each reason why a cue came to nothing is true, and names just what stopped
         Florence: {timings[2].orders(["go to the counter", "go to the stove", "go to the carton"])}
         Meg: {timings[3].orders([order.text()])}
         """
-      drill = rehearse(lines, evening)
+      drill = rehearse(lines, evening, job)
       wait = drill.frames[drill.frames.size - 1].turn(:meg).wait else continue
       if wait.is_veto { continue }
       for cue in wait.cues {
@@ -333,8 +402,12 @@ test "each reason why a cue came to nothing is true, and names just what stopped
         (_, some(rest)) = told.cut_text(" beat ") else panic("a cause has a beat")
         (number, some(reason)) = rest.cut_text(", ") else panic("a cause has a reason")
         beat = number.to_int() else panic("a beat is a number")
-        expect was_so(drill, beat, cue)
-        check_reason(drill, beat, reason)
+        if reason == "but it was too dark for Meg to see it." {
+          expect not was_so(drill, beat, cue) and job == :lights_out
+        } else {
+          expect was_so(drill, beat, cue)
+          check_reason(drill, beat, reason)
+        }
       }
     }
   }
