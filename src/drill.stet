@@ -3,6 +3,7 @@ import ./clauses { gives_true_reasons, obeys, waits_rightly }
 import ./crew { Egg, crew_size, per_egg }
 import ./evening { Evening, cat_place, last_beat }
 import ./job { Job }
+import ./kitchen { Place }
 import ./mind { Turn, think }
 import ./plan { Plan }
 import ./scene { Figure, Occasion, Scene, leads_to }
@@ -56,7 +57,7 @@ spec fn may_end_on(plan: Plan, frame: Frame) -> Bool {
 }
 
 spec fn is_opening(scene: Scene, job: Job, evening: Evening) -> Bool {
-  scene.cat == cat_place(evening, 0)
+  scene.cat == (if job == :decoy { Place.floor } else { cat_place(evening, 0) })
     and scene.noise is none
     and scene.lighting == job.lighting
     and every egg: Egg {

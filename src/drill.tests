@@ -1,6 +1,6 @@
 import ./briefing { written_plan }
 import ./inquiry
-import ./kitchen { Place, Signal }
+import ./kitchen { Signal }
 import ./orders { Who }
 import ./plans { Sketches, can_see, lights_out_orders, rehearse, sketched, winning_orders }
 import ./scene { Deed }

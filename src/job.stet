@@ -4,4 +4,5 @@ import ./kitchen { Lighting }
 pub table Job | lighting: Lighting {
   breakout    | :on
   lights_out  | :off
+  decoy       | :on
 }

@@ -48,6 +48,19 @@ pub const lights_out_orders = """
   Pickle: go to the counter. when Benedict leaves the counter, go to the garden
   """
 
+// Florence keeps the cat in its basket with each of the three sounds in turn.
+pub const decoy_orders = """
+  Florence: go to the stove. whistle. knock. hum. go to the counter
+  Florence: when Pickle is on the floor, go to the garden
+  Scotch: hold the towel until Florence is on the floor. go to the garden
+  Dippy: go to the counter. when Florence whistles, hold the flap until Meg holds the flap
+  Dippy: go to the garden
+  Meg: go to the counter. when Dippy is on the floor, go to the garden
+  Meg: hold the flap until everybody is in the garden
+  Benedict: go to the counter. when Meg is on the floor, go to the garden
+  Pickle: go to the counter. when Benedict is on the floor, go to the garden
+  """
+
 // Freely generated orders mostly wait for something that never comes. These are drawn from few
 // choices, so that the eggs move, signal, wait for each other and come to grief.
 pub data Sketch { action: u8, clause: u8, who: u8, doing: u8 }

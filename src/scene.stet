@@ -1,5 +1,6 @@
 // The state of the kitchen at the end of a beat, and how the eggs' deeds change it.
 import ./crew { Egg, crew_size, per_egg }
+import ./decoy { Interest }
 import ./evening { Beat, Evening, cat_place, early_cat_place, last_beat, noise }
 import ./job { Job }
 import ./kitchen { Lighting, Place, Prop, Signal, can_hold, is_through_flap }
@@ -18,13 +19,14 @@ pub data Scene {
   cat: Place,
   noise: Signal?,
   lighting: Lighting,
+  interest: Interest = Interest {},  // Only the cat of The Decoy takes any.
 }
 
 pub fn Scene.opening(job: Job, evening: Evening) -> Scene {
   Scene {
     beat: 0,
     figures: [Figure {}; crew_size],
-    cat: cat_place(evening, 0),
+    cat: if job == :decoy { decoy.post } else { cat_place(evening, 0) },
     noise: none,
     lighting: job.lighting,
   }
@@ -60,6 +62,7 @@ pub spec fn leads_to(
     and after.cat == match job {
       :breakout => cat_place(evening, after.beat)
       :lights_out => early_cat_place(evening, after.beat)
+      :decoy => before.interest.step(before.cat, after.beat)
     }
     and after.noise == noise(evening, after.beat)
     and after.lighting == job.lighting
@@ -148,6 +151,7 @@ pub fn Scene.advance(
   cat = match job {
     :breakout => cat_place(evening, beat)
     :lights_out => early_cat_place(evening, beat)
+    :decoy => @interest.step(@cat, beat)
   }
 
   step = Step {
@@ -161,7 +165,8 @@ pub fn Scene.advance(
   }
 
   figures = per_egg(egg => step.apply(egg, @figure(egg), deeds[Int(egg)]))
-  Scene { beat, figures, cat, noise: noise(evening, beat), lighting: job.lighting }
+  scene = Scene { beat, figures, cat, noise: noise(evening, beat), lighting: job.lighting }
+  if job == :decoy { Scene { ..scene, interest: @interest.after(scene) } } else { scene }
 }
 
 fn Scene.is_holding(self, egg: Egg, deed: Deed, prop: Prop) -> Bool {
