@@ -1,6 +1,7 @@
 // The inquiry's report. Unlike a witness, it has the whole record to go on.
 import ./crew { Egg }
 import ./darkness
+import ./decoy
 import ./drill { Drill }
 import ./evening { last_beat }
 import ./inquiry { Standoff }
@@ -79,7 +80,8 @@ fn which_meant(drill: Drill, beat: Size, egg: Egg, wait: Wait) -> Text? {
 fn mishap(drill: Drill, egg: Egg) -> Text? {
   frame = try drill.frames.first_where(frame => frame.scene.fresh_mishap(egg) is not none)
   scene = frame.scene
-  what = match try scene.fresh_mishap(egg) {
+  kind = try scene.fresh_mishap(egg)
+  what = match kind {
     :fell => "went down while nobody was holding the towel"
     :collided => "was on the towel at the same time as another egg"
     :caught => "was caught by the cat {scene.figure(egg).place.phrase()}"
@@ -94,9 +96,23 @@ fn mishap(drill: Drill, egg: Egg) -> Text? {
     "{egg.title} had run out of orders."
   }
 
+  is_decoyed = kind == :caught and drill.job == :decoy
+  errand: List<Text> = if is_decoyed { [cats_errand(drill, scene.beat)] } else { [] }
   missed = darkness.hidden_before_mishap(drill, scene.beat, egg)
     .map(item => too_dark(drill, item.beat, egg, item.cue))
-  (["On beat {scene.beat}, {egg.title} {what}.", doing] + missed).join(" ")
+  (["On beat {scene.beat}, {egg.title} {what}.", doing] + errand + missed).join(" ")
+}
+
+// Says why the cat of The Decoy was where it was on this beat.
+fn cats_errand(drill: Drill, beat: Size) -> Text {
+  before = drill.frames[beat - 1].scene
+  if before.interest.followed_on(beat) is some(lure) {
+    "{prose.capitalized(phrases.whose(lure))} on beat {lure.beat} had drawn the cat."
+  } else if before.cat == decoy.post {
+    "The cat was at its post."
+  } else {
+    "The cat was on its way back."
+  }
 }
 
 // Explains why an egg was still in the kitchen at the end.

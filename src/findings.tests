@@ -148,6 +148,45 @@ test "a cue is put down to the dark just if it came next door, and otherwise to 
   }
 }
 
+test "the report says why the decoyed cat was where it caught an egg" {
+  decoys = """
+    Florence: go to the stove. whistle
+    Meg: go to the sink. after beat 7 is over, knock. wait until beat 15 is over
+    """
+  (lines, caught, finding) = each(
+    (
+      "{decoys}\nScotch: after beat 1 is over, go to the mat",
+      "On beat 9",
+      "Meg's knock on beat 8 had drawn the cat.",
+    ),
+    (
+      "{decoys}\nScotch: after beat 1 is over, go to the floor",
+      "On beat 7",
+      "The cat was on its way back.",
+    ),
+    ("{decoys}\nScotch: after beat 6, go down", "On beat 8", "The cat was at its post."),
+    ("{decoys}\nScotch: after beat 1, go to the bowl", "On beat 6", "The cat was on its way back."),
+    (
+      "{decoys}\nScotch: after beat 1, go to the basket",
+      "On beat 5",
+      "Florence's whistle on beat 2 had drawn the cat.",
+    ),
+    (
+      "Scotch: after beat 4, go to the basket",
+      "On beat 8",
+      "The kettle's whistle on beat 5 had drawn the cat.",
+    ),
+    (
+      "Scotch: go to the counter. Hum. Go down",
+      "On beat 3",
+      "Scotch's hum on beat 2 had drawn the cat.",
+    ),
+  )
+
+  told = mishap(rehearse(lines, job: :decoy), :scotch) else panic("he is caught")
+  expect told.starts_with("{caught}, Scotch was caught") and told.ends_with(finding)
+}
+
 test "a cue that an egg was ready for is blamed on what really stopped it" {
   both = "Dippy: hum\nPickle: wait for 2 beats, then knock"
   (lines, finding) = each(

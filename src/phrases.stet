@@ -1,5 +1,6 @@
 // Wording that the tale, the testimony and the findings share.
 import ./crew { Egg }
+import ./decoy { Sound }
 import ./inquiry { MixUp }
 import ./kitchen { Signal }
 import ./mind { Wait }
@@ -53,6 +54,12 @@ pub fn truth(mix_up: MixUp) -> Text {
   var sources = mix_up.signalers.map(egg => Text(egg.title))
   if mix_up.was_mimic { sources.push(mix_up.signal.mimic) }
   prose.listed(sources)
+}
+
+// Returns a phrase such as "Meg's knock" or "the pipes' knock".
+pub fn whose(sound: Sound) -> Text {
+  maker = sound.maker?.title else sound.signal.mimic
+  "{maker}'{if maker.ends_with("s") { "" } else { "s" }} {sound.signal.name}"
 }
 
 pub table past_tense(signal: Signal) -> Str {

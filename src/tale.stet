@@ -1,8 +1,10 @@
 // Tells a drill as a caper. Only what changes from one beat to the next is told.
 import ./crew { Egg }
+import ./decoy { Sound }
 import ./drill { Drill }
 import ./evening { last_beat }
 import ./inquiry
+import ./job { Job }
 import ./kitchen { Place, Prop, Signal }
 import ./phrases { names, subject }
 import ./prose
@@ -14,7 +16,7 @@ pub fn whole(drill: Drill, closing: Str) -> Text {
   if drill.last_scene().beat == last_beat {
     stuck = inquiry.circles_on(drill, drill.frames.size - 1)
     waiting = stuck.map(members => " {subject(members, "is", "are")} waiting still.").join("")
-    ending.insert(0, prose.paragraph("{out_of_time(drill.occasion)}{waiting}"))
+    ending.insert(0, prose.paragraph("{out_of_time(drill.occasion, drill.job)}{waiting}"))
   }
 
   sections = [heading(drill), tell(drill).join("\n"), ending.join("\n"), prose.paragraph(closing)]
@@ -33,9 +35,10 @@ fn heading(drill: Drill) -> Text {
   }
 }
 
-table out_of_time(occasion: Occasion) -> Str {
-  :rehearsal  => "The egg timer runs out. On the night, that would be the cook."
-  :real_night => "The light goes on. It's the cook."
+table out_of_time(occasion: Occasion, job: Job) -> Str {
+  :rehearsal  | _                        => "The egg timer runs out. On the night, that would be the cook."
+  :real_night | :breakout or :lights_out => "The light goes on. It's the cook."
+  :real_night | :decoy                   => "The door opens. It's the cook."
 }
 
 fn tell(drill: Drill) -> List<Text> {
@@ -49,13 +52,14 @@ fn tell(drill: Drill) -> List<Text> {
     }
 
     action = episode.mix_ups() + episode.second_thoughts() + episode.deeds()
-    outcome = episode.mishaps() + episode.standoffs()
+    outcome = episode.lures() + episode.mishaps() + episode.standoffs()
     sentences = action + episode.household() + outcome
     if sentences.is_empty() { continue }
 
-    // The cat's rounds are only worth telling if the eggs have more to do afterward.
+    // The cat's rounds are only worth telling if the eggs have more to do afterward. In The Decoy
+    // it has none, and each move is the answer to a sound.
     background.push(prose.numbered(beat, sentences.join(" ")))
-    if not action.is_empty() or not outcome.is_empty() {
+    if not action.is_empty() or not outcome.is_empty() or drill.job == :decoy {
       lines.append(replace(edit background, []))
     }
   }
@@ -183,7 +187,8 @@ fn Episode.household(self) -> List<Text> {
       if @now.cat == :basket {
         "The cat turns round twice in its basket, and sleeps."
       } else if @before.cat == :basket {
-        "The cat wakes, and makes for the {@now.cat.name}."
+        verb = if @drill.job == :decoy { "pads to" } else { "makes for" }
+        "The cat wakes, and {verb} the {@now.cat.name}."
       } else {
         "The cat {@vary(["pads", "strolls", "drifts"])} to the {@now.cat.name}."
       }
@@ -191,6 +196,36 @@ fn Episode.household(self) -> List<Text> {
   }
 
   sentences
+}
+
+// Tells what the cat of The Decoy makes of this beat's sounds.
+fn Episode.lures(self) -> List<Text> {
+  var sentences = List<Text>()
+  if @now.interest.lure is some(lure) and lure.beat == @beat {
+    sentences.push("{prose.capitalized(phrases.whose(lure))} draws the cat.")
+    for signal in Signal.all.filter(signal => signal != lure.signal) {
+      if @now.interest.is_used_up(signal) and not @before.interest.is_used_up(signal) {
+        sentences.push("The {signal.name} is used up too.")
+      }
+    }
+  }
+
+  for signal in Signal.all {
+    sounds = ignored(@drill, @beat, signal)
+    if sounds.is_empty() { continue }
+    if (every earlier in 1..@beat { ignored(@drill, earlier, signal).is_empty() }) {
+      culprits = prose.listed(sounds.map(sound => phrases.whose(sound)))
+      sentences.push("The cat ignores {culprits}. It has heard that one before.")
+    }
+  }
+
+  sentences
+}
+
+// Returns the sounds of this kind that carried to the cat on this beat, and were already used up.
+fn ignored(drill: Drill, beat: Size, signal: Signal) -> List<Sound> {
+  if not drill.frames[beat - 1].scene.interest.is_used_up(signal) { return [] }
+  decoy.overheard(drill.frames[beat].scene).filter(sound => sound.signal == signal)
 }
 
 table mimicry(signal: Signal) -> Str {

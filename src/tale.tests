@@ -1,5 +1,4 @@
 import ./briefing { written_plan }
-import ./job { Job }
 import ./evening { Evening }
 import ./plans { Sketches, rehearse, sketched }
 
@@ -76,4 +75,47 @@ test "the same fall benches an egg in rehearsal, and loses it on the night" {
     == "{inside} Benched: Meg (fell)."
   expect flat(roll_call(Drill.run(plan, :breakout, :ordinary, :real_night)))
     == "{inside} Lost: Meg (fell)."
+}
+
+test "the tale says what drew the cat, and follows it back to its post" {
+  lines = "Florence: go to the stove. hum. whistle. wait until beat 12 is over"
+  expect tell(rehearse(lines, job: :decoy)).join("\n") == """
+      1  Florence rolls to the stove.
+      2  Florence hums, as if it meant nothing.
+      3  Florence whistles, like a professional. Florence's whistle draws the cat.
+      4  The cat strolls to the bowl.
+      5  The kettle, which nobody has briefed, whistles. The cat turns round twice
+         in its basket, and sleeps. The cat ignores the kettle's whistle. It has
+         heard that one before.
+      7  The cat wakes, and pads to the bowl.
+      8  The cat drifts to the floor.
+    """
+  expect flat(tell(rehearse(lines, :restless, :decoy))).contains(
+    "4 The fridge shudders, and hums. The cat strolls to the bowl. The fridge's hum draws"
+  )
+  expect flat(tell(rehearse(lines, :chilly, :decoy))).contains("The knock is used up too.")
+  expect flat(tell(rehearse("Meg: wait 9 beats", :chilly, :decoy)))
+    .contains("The pipes' knock draws the cat.")
+}
+
+test "only the first sound of each kind that the cat ignores is remarked on" {
+  lines = """
+    Meg: go to the sink. knock
+    Florence: go to the stove. wait until beat 2 is over. whistle
+    Pickle: go to the sink. after beat 9 is over, knock. hum. knock. whistle. hum for 3 beats
+    """
+  told = tell(rehearse(lines, job: :decoy)).map(line => plans.flat(line))
+  remarks = told.filter_map(line => {
+    (start, rest) = line.cut_text(" The cat ignores ")
+    "{start.cut(' ').0} {(try rest).cut('.').0}"
+  })
+
+  expect remarks == ["5 the kettle's whistle", "10 Pickle's knock", "14 Pickle's hum"]
+}
+
+test "the cook doesn't turn on lights that are on already" {
+  plan = written_plan("Meg: wait until Dippy hums")
+  job = each(Job.all)
+  told = whole(Drill.run(plan, job, :ordinary, :real_night), "")
+  expect told.contains("It's the cook.") and told.contains("The light goes on.") == (job != :decoy)
 }
