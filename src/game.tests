@@ -1,5 +1,5 @@
 import ./phrases
-import ./plans { flat, winning_orders }
+import ./plans { decoy_orders, flat, lights_out_orders, winning_orders }
 
 // Types the lines into a new game, and returns the reply to the last.
 fn last_reply(lines: [Str], seed: u64 = 0) -> Text {
@@ -147,7 +147,7 @@ test "a question is answered just as it was put, by all who are named, or else i
 ) {
   var game = Game.new(0)
   for line in ["napkin", "drill"] { _ = game.reply(line) }
-  drill = game.last_drill else panic("there has been a drill")
+  drill = game.caper(:breakout).last_drill else panic("there has been a drill")
   named = [first] + others.first_items(3)
   witnesses = Set.of(named).keys()
   address = phrases.names(named)
@@ -222,7 +222,7 @@ test "the napkin's plan can be mended" {
 const commands: List<Text> = [
   "napkin", "drill", "drill restless", "night", "again", "undo", "inquiry", "inquiry 3", "ask all",
   "ask all 1", "strike all", "strike Meg 1", "Meg: go down", "all: hum", "orders", "help",
-  "help orders", "map", "crew",
+  "help orders", "map", "crew", "jobs", "job 1", "job 2", "job 3", "job 4",
 ]
 
 test "any run of commands is answered in lines that fit a terminal" (picks: [u8; 8], seed: u64) {
@@ -232,3 +232,80 @@ test "any run of commands is answered in lines that fit a terminal" (picks: [u8;
     expect not reply.is_empty() and reply.lines().all(line => line.size <= 80)
   }
 }
+
+// Returns the numbers of the jobs that "jobs" gives this mark, after the lines.
+fn marked(lines: [Str], mark: Str) -> Text {
+  listed = last_reply(lines + ["jobs"])
+  expect listed.lines().size == 3
+  listed.lines().filter(line => line.contains(mark)).map(line => line.trim().cut(' ').0).join(" ")
+}
+
+test "a job starts afresh, and is found again as it was left" {
+  there = ["napkin", "drill", "job 2"]
+  expect last_reply(there).starts_with("JOB 2: LIGHTS OUT") and marked(there, "present") == "2"
+  for line in ["orders", "inquiry", "undo"] {
+    expect last_reply(there[..] + [line]) == last_reply([line])
+  }
+
+  back = there[..] + ["Meg: hum", "drill", "job 1"]
+  expect last_reply(back + ["orders"]) == last_reply(["napkin", "orders"])
+  expect last_reply(back + ["inquiry"]).contains("Standoffs\n  - Benedict, Scotch and Meg,")
+}
+
+test "anything after job but 1, 2 or 3 is refused, with the choices" {
+  line = each("job 4", "job", "job 2 please", "job 0", "job 02", "job two", "job 2 3", "jobs 2")
+  expect last_reply([line]).contains("\"job 1\", \"job 2\" or \"job 3\"")
+  expect marked([line], "present") == "1"
+}
+
+test "a job is pulled off by a night with all six out, and stays so" {
+  briefed = ["job 3"] + decoy_orders.lines()
+  expect marked(briefed + ["drill", "drill", "drill"], "pulled off") == ""
+  expect marked(["job 3", "Meg: hum", "night"], "pulled off") == ""
+
+  won = briefed + ["night"]
+  expect marked(won, "pulled off") == "3"
+  expect marked(won + ["again", "strike Meg", "night"], "pulled off") == "3"
+  expect last_reply(won + ["job 1", "Meg: hum", "drill"]).starts_with("A REHEARSAL")
+  expect last_reply(won + ["job 1", "job 3", "drill"]) == pages.too_late
+}
+
+test "a night that's won points to a job that's still to be pulled off" (seed: u64) {
+  first = winning_orders.lines() + ["night"]
+  second = ["job 2"] + lights_out_orders.lines() + ["night"]
+  third = ["job 3"] + decoy_orders.lines() + ["night"]
+  expect last_reply(first, seed).contains("\"job 2\"")
+  expect last_reply(third, seed).contains("\"job 1\"")
+  expect last_reply(first + second, seed).contains("\"job 3\"")
+  expect not last_reply(first + third + second, seed).contains("\"job")
+  expect not last_reply(["Meg: hum", "night"], seed).contains("\"job")
+}
+
+test "a job goes just as it would if no other had been played" (picks: [(Job, u8); 16], seed: u64) {
+  // The other commands tell of all the jobs, or change job.
+  local = commands.filter(line => not line.starts_with("job"))
+  var game = Game.new(seed), alone = Job.all.map(_ => Game.new(seed))
+  for (job, pick) in picks {
+    edit single = alone[Int(job)]
+    for line in ["job {job.number}", local[Int(pick) % local.size]] {
+      expect game.reply(line) == single.reply(line)
+    }
+  }
+}
+
+test "a night in one job doesn't change which evening comes in another" (seed: u64) {
+  night = ["Meg: hum", "night"]
+  expect last_reply(["job 2"] + night[..] + ["job 1"] + night, seed) == last_reply(night, seed)
+}
+
+test "the map and the briefing give the present job's rules, and no other's" {
+  job = each(Job.all)
+  told = flat(last_reply(["job {job.number}", each("map", "job {job.number}")]))
+  expect told.contains("Only the basket, the mat and the garden are lit.") == (job == :lights_out)
+  expect told.contains("its own place and those beside,") == (job != :lights_out)
+  expect told.contains("two beats sooner") == (job == :lights_out)
+  expect told.contains("takes one nap") == (job != :decoy)
+  expect told.contains("draws it only once") == (job == :decoy)
+}
+
+expect pages.opening.contains("\"jobs\"") and pages.help.contains("jobs")

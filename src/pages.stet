@@ -1,5 +1,6 @@
 // The game's fixed texts.
 import ./crew { Egg }
+import ./job { Job }
 import ./kitchen
 
 pub const opening = """
@@ -10,10 +11,12 @@ pub const opening = """
 
   Give each egg its orders, hold a "drill", and find out what went wrong. Start
   with the "map", then Benedict's plan on the "napkin". Or ask for "help".
+  This is the first of three "jobs".
   """
 
 pub const help = """
   THE BRIEFING
+    jobs, job 2             list the three jobs, or change to another
     map, crew               look over the kitchen, or the eggs
     Meg: ORDER              add an order. Also "Meg and Dippy:", "everybody:"
     help orders             how to word an order
@@ -120,19 +123,100 @@ pub const napkin = """
   Dippy: go to the garden.
   """
 
-const kitchen_notes = """
+const plain_sight = """
   An egg rolls one place in a beat. It sees its own place and those beside,
   above and below it. A hum carries 2 places, a knock 3 and a whistle 5.
+  """
 
+const dim_sight = """
+  Only the basket, the mat and the garden are lit. An egg sees its own place,
+  and one beside, above or below it only if that place is lit. So the mat is
+  seen from the floor, but not the floor from the mat. A sound from a dark
+  place next door is from out of sight.
+
+  An egg rolls one place in a beat. A hum carries 2 places, a knock 3 and a
+  whistle 5.
+  """
+
+const ways_out = """
   The only way down is the tea towel. Somebody on the counter has to hold it,
   it takes one egg at a time, and there is no way back up. The flap opens only
   while somebody holds it, from the mat or from the garden.
+  """
 
+const usual_cat = """
   The cat prowls the lower row, and takes one nap in its basket. The cook comes
   in after beat 40. All six eggs start in the carton.
   """
 
-pub fn map() -> Text { "{kitchen.drawing}\n\n{kitchen_notes}" }
+const early_cat = """
+  The cat prowls the lower row, and takes one nap in its basket. It wakes two
+  beats sooner than in job 1, and makes each later move two beats sooner too.
+  The cook comes in after beat 40. All six eggs start in the carton.
+  """
+
+const curious_cat = """
+  The lights are on, and the cat has no rounds. It sits on the floor until a
+  whistle, knock or hum carries to it, from an egg or from the kitchen. For the
+  next three beats it makes for the lower-row place at or under the sound, one
+  place a beat, and stays there. For the garden, that's the mat. Then it walks
+  back to the floor. In its basket it counts as asleep, and still hears.
+
+  Each kind of sound draws it only once in a drill, but one that doesn't carry
+  to it isn't used up. A new sound replaces the last, with three beats of its
+  own. Of several new ones at once it follows the one furthest left, and all
+  are used up.
+
+  The cook comes in after beat 40. All six eggs start in the carton.
+  """
+
+pub fn map(job: Job) -> Text {
+  (sight, cat) = match job {
+    :breakout => (plain_sight, usual_cat)
+    :lights_out => (dim_sight, early_cat)
+    :decoy => (plain_sight, curious_cat)
+  }
+
+  "{kitchen.drawing}\n\n{sight}\n\n{ways_out}\n\n{cat}"
+}
+
+pub fn briefing(job: Job) -> Text {
+  story = match job {
+    :breakout => """
+      Six eggs, one towel, one flap, and a cat of regular habits. Sooner or later it
+      takes a nap. All that the crew has to do is agree on who goes first.
+      """
+    :lights_out => """
+      The cook has taken to switching things off. The crew will have to go by ear,
+      in the dark, past a cat that isn't sleeping as long as it did.
+      """
+    :decoy => """
+      The cat has given up its rounds, and sits at the foot of the towel. But it
+      has to look into any sound that it hasn't heard before, and there are three.
+      """
+  }
+
+  "JOB {job.number}: {job.title.upper_ascii()}\n\n{story}\n\n{map(job)}\n\n"
+    + "This job has its own \"orders\", and Benedict has a \"napkin\" for it."
+}
+
+pub fn job_line(job: Job, is_present: Bool, is_pulled_off: Bool) -> Text {
+  marks = match (is_present, is_pulled_off) {
+    (false, false) => ""
+    (true, false) => " (present)"
+    (false, true) => " (pulled off)"
+    (true, true) => " (present, pulled off)"
+  }
+
+  "  {job.number}  {job.title.pad_end(14)}{job.about}{marks}"
+}
+
+pub const job_choices =
+  "You can say \"job 1\", \"job 2\" or \"job 3\", or \"jobs\" to hear of each."
+
+pub fn next_job(job: Job) -> Text {
+  "There is still {job.title} to pull off. Say \"job {job.number}\" to take it on."
+}
 
 pub fn crew() -> Text {
   Egg.all.map(egg => "{egg.title.pad_end(10)}{egg.about}").join("\n")
