@@ -6,7 +6,7 @@ import ./pages
 import ./plans { Sketches, flat, rehearse, sketched, winning_orders }
 
 test "the report on the napkin's plan" {
-  expect report(rehearse(pages.napkin)) == """
+  expect report(rehearse(pages.napkin(:breakout))) == """
     THE INQUIRY FINDS
     Mistaken signals
       - Dippy took the whistle on beat 5 for Florence's. It was the kettle, out of
@@ -301,7 +301,7 @@ test "whom somebody stood for is said of each such cue, and of no other" (
 }
 
 test "one beat can be reconstructed" {
-  told = flat(reconstruction(rehearse(pages.napkin), 7))
+  told = flat(reconstruction(rehearse(pages.napkin(:breakout)), 7))
   expect told.contains("- In the carton, Meg (order 1) was waiting for Scotch to hold the towel.")
   expect told.ends_with(
     "- Dippy was out of the running. - The cat was on the floor. "

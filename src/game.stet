@@ -145,7 +145,7 @@ fn Game.obey(edit self, line: Str) -> Text {
   match words[..] {
     [] => ""
     ["help"] => pages.help
-    ["help", "orders"] => pages.orders_help
+    ["help", "orders"] => pages.orders_help(@job)
     ["map"] => pages.map(@job)
     ["crew"] => pages.crew()
     ["orders" | "plan"] => caper.listing(Egg.all)
@@ -173,7 +173,7 @@ fn Game.obey(edit self, line: Str) -> Text {
       pages.fresh_carton
     }
     ["napkin"] => {
-      caper.adopt(briefing.written_plan(pages.napkin))
+      caper.adopt(briefing.written_plan(pages.napkin(caper.job)))
       "{pages.napkin_preface}\n\n{caper.listing(Egg.all)}"
     }
     ["drill" | "rehearse"] => caper.rehearse(caper.evening)
@@ -283,7 +283,7 @@ fn Caper.escape(edit self) -> Text {
   }
 
   free = Egg.all.count(egg => drill.last_scene().is_free(egg))
-  told = "{tale.whole(drill, pages.epilogue(free))}\n\n{pages.afterward}"
+  told = "{tale.whole(drill, pages.epilogue(@job, free))}\n\n{pages.afterward}"
   if drill.is_clean() { @is_pulled_off = true }
   @last_drill = drill
   told

@@ -65,7 +65,7 @@ expect last_reply(["undo"]) == "There is nothing to take back."
 expect not last_reply(["strike \u{1b}[2J"]).contains("\u{1b}")
 
 test "the orders in the help are understood" {
-  examples = pages.orders_help.lines().last_items(2).map(line => last_reply([line]))
+  examples = pages.orders_help(each(Job.all)).lines().last_items(2).map(line => last_reply([line]))
   expect examples[0].starts_with("Scotch:\n") and examples[1].starts_with("Meg:\n")
 }
 
@@ -309,3 +309,53 @@ test "the map and the briefing give the present job's rules, and no other's" {
 }
 
 expect pages.opening.contains("\"jobs\"") and pages.help.contains("jobs")
+
+test "the napkin of Lights Out fails with a standoff, and in the dark" {
+  tried = ["job 2", "napkin", "drill"]
+  expect flat(last_reply(tried)).contains("STANDOFF: Meg and Dippy.")
+  expect flat(last_reply(tried[..] + ["inquiry"]))
+    .contains("Dippy was on the floor on beat 16, but it was too dark for Meg to see it.")
+}
+
+test "the napkin of The Decoy fails with a standoff, and with the cat drawn the wrong way" {
+  tried = ["job 3", "napkin", "drill"]
+  expect flat(last_reply(tried)).contains("STANDOFF: Benedict and Meg.")
+  expect flat(last_reply(tried)).contains("The cat ignores Florence's whistle.")
+  expect flat(last_reply(tried[..] + ["inquiry"]))
+    .contains("Pickle's knock on beat 6 had drawn the cat.")
+}
+
+test "each new napkin can be mended in five changes or fewer" {
+  (job, changes): (Str, List<Str>) = each(
+    (
+      "job 2",
+      [
+        "amend Meg 2: when Dippy leaves the counter, go to the garden",
+        "amend Scotch 1: hold the towel until Florence leaves the counter",
+        "amend Pickle 1: go to the counter",
+        "insert Dippy 2: wait until beat 5 is over",
+      ],
+    ),
+    (
+      "job 3",
+      [
+        "amend Meg 2: when Dippy is on the floor, go to the garden",
+        "amend Florence 3: knock, then hum",
+        "strike Pickle 2",
+      ],
+    ),
+  )
+
+  expect last_reply([job, "napkin"] + changes + ["drill", "drill", "drill"])
+    .contains("every kind of evening")
+}
+
+test "each job has its own ending" {
+  (job, lines, ending) = each(
+    ("job 1", winning_orders, "has toast."),
+    ("job 2", lights_out_orders, "has porridge."),
+    ("job 3", decoy_orders, "cares to discuss."),
+  )
+
+  expect flat(last_reply([job] + lines.lines() + ["night"])).contains("{ending} THE END.")
+}

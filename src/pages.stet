@@ -38,7 +38,7 @@ pub const help = """
     quit                    leave them to it
   """
 
-pub const orders_help = """
+const wording = """
   An egg carries out its orders one after another. Each has one action:
 
     go to PLACE   hold the towel   hold the flap   whistle   knock   hum   wait
@@ -68,10 +68,24 @@ pub const orders_help = """
   "Meg leaves the mat", or "has left", is so when the egg has seen her there
   and can tell that she isn't there now. "Wakes up" is leaving the basket. "Is
   not on" and "is awake" can be so from the start.
-
-    Scotch: hold the towel until Meg is on the floor, then go to the garden.
-    Meg: when Scotch holds the towel, go to the floor unless you see the cat.
   """
+
+pub fn orders_help(job: Job) -> Text {
+  examples = match job.lighting {
+    :on => [
+      "Scotch: hold the towel until Meg is on the floor, then go to the garden.",
+      "Meg: when Scotch holds the towel, go to the floor unless you see the cat.",
+    ]
+
+    // In the dark, neither the floor nor the towel can be seen from next door.
+    :off => [
+      "Scotch: hold the towel until Meg leaves the counter, then go to the garden.",
+      "Meg: go to the counter. When Scotch holds the towel, go to the floor.",
+    ]
+  }
+
+  "{wording}\n\n  {examples.join("\n  ")}"
+}
 
 pub const no_orders = "Nobody has any orders yet. Try \"Meg: go to the counter\", or \"napkin\"."
 
@@ -88,12 +102,9 @@ pub const fresh_carton = """
   """
 
 // `free` is the number of eggs that reached the garden.
-pub fn epilogue(free: Int) -> Text {
+pub fn epilogue(job: Job, free: Int) -> Text {
   text = match free {
-    6 => """
-      Six eggs roll down the path in the moonlight, and not one looks back. In the morning the cook
-      opens the carton, stands there for some time, and has toast.
-      """
+    6 => triumph(job)
     5 => """
       Five eggs wait by the gate a good deal longer than is wise. Then they go. They never work
       together again.
@@ -108,10 +119,35 @@ pub fn epilogue(free: Int) -> Text {
   text.replace("\n", " ")
 }
 
+fn triumph(job: Job) -> Str {
+  match job {
+    :breakout => """
+      Six eggs roll down the path in the moonlight, and not one looks back. In the morning the cook
+      opens the carton, stands there for some time, and has toast.
+      """
+    :lights_out => """
+      Six eggs count each other in the garden, twice, for the pleasure of being able to. Nobody saw
+      them go, and for much of the way nor did they. The cook, who has saved four pence on the
+      lights, has porridge.
+      """
+    :decoy => """
+      Six eggs go down the path without a whistle, a knock or a hum between them. In the morning
+      the cook finds the carton empty and the cat at its post. The cat has heard nothing that it
+      cares to discuss.
+      """
+  }
+}
+
 pub const napkin_preface = "Benedict unfolds the napkin. \"It's foolproof,\" he says."
 
+pub table napkin(job: Job) -> Str {
+  :breakout   => breakout_napkin
+  :lights_out => lights_out_napkin
+  :decoy      => decoy_napkin
+}
+
 // This goes wrong in three ways: a standoff, a mistaken whistle, and a doorman who is left behind.
-pub const napkin = """
+const breakout_napkin = """
   Benedict: go to the counter. When Meg is here, knock. When Meg is on the floor, go to the garden.
   Florence: go to the stove. When the cat is asleep, whistle. Go to the counter.
   Florence: when Pickle is on the floor, go to the garden.
@@ -120,6 +156,36 @@ pub const napkin = """
   Meg: when Scotch holds the towel, go to the counter. When Dippy is on the floor, go to the garden.
   Pickle: go to the counter. When Benedict is on the floor, go to the garden.
   Dippy: go to the counter. When Florence whistles, hold the flap until everybody is in the garden.
+  Dippy: go to the garden.
+  """
+
+// Three eggs watch dark places, which leaves Meg and Dippy in a standoff. On a restless evening,
+// the fridge passes for Florence too.
+const lights_out_napkin = """
+  Benedict: go to the counter. When Meg leaves the counter, go to the garden.
+  Florence: go to the stove. When the cat is asleep, hum. Go to the counter.
+  Florence: when Pickle leaves the counter, go to the garden.
+  Scotch: hold the towel until Florence is on the floor. Go to the garden.
+  Meg: go to the counter. When Dippy is on the floor, go to the garden.
+  Meg: hold the flap until everybody is in the garden.
+  Pickle: when Benedict is on the counter, go to the counter.
+  Pickle: when Benedict leaves the counter, go to the garden.
+  Dippy: go to the counter. When Florence hums, hold the flap until Meg holds the flap.
+  Dippy: go to the garden.
+  """
+
+// Florence's second whistle is ignored, Pickle's all-clear draws the cat to the doorman, and
+// Benedict and Meg each let the other go first.
+const decoy_napkin = """
+  Benedict: go to the counter. When Meg is on the floor, go to the garden.
+  Florence: go to the stove. Whistle. Whistle. Go to the counter.
+  Florence: when Pickle is on the floor, go to the garden.
+  Scotch: hold the towel until Florence is on the floor. Go to the garden.
+  Meg: go to the counter. When Benedict is on the floor, go to the garden.
+  Meg: hold the flap until everybody is in the garden.
+  Pickle: go to the sink. When Dippy holds the flap, knock. Go to the counter.
+  Pickle: after Benedict is on the floor, go to the garden.
+  Dippy: go to the counter. When Florence whistles, hold the flap until Meg holds the flap.
   Dippy: go to the garden.
   """
 
