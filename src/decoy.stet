@@ -1,8 +1,9 @@
 // The cat of The Decoy, which has no rounds, and goes after sounds.
-import ./crew { Egg }
+import ./crew { Egg, crew_size }
 import ./evening { Beat }
 import ./kitchen { Place, Signal }
 import ./scene { Scene }
+import ./senses { apart }
 
 pub const post = Place.floor
 
@@ -19,6 +20,55 @@ pub data Interest {
 
 pub fn Interest.is_used_up(self, signal: Signal) -> Bool { @used_up[Int(signal)] }
 
+// Says that for three beats after a sound draws it, the cat makes for the indoor place at or under
+// the sound, and otherwise for the floor. It goes one place in a beat.
+pub spec fn moves_rightly(interest: Interest, from: Place, to: Place, beat: Int) -> Bool {
+  goal = if interest.lure is some(lure) and beat - lure.beat <= 3 {
+    min(lure.place.column, Place.mat.column)
+  } else {
+    Place.floor.column
+  }
+
+  stride = if from.column < goal { 1 } else if from.column > goal { -1 } else { 0 }
+  not to.is_high and to.column == from.column + stride
+}
+
+// Says that the sound is made in this scene, and carries to the cat.
+spec fn reaches_cat(sound: Sound, scene: Scene) -> Bool {
+  sound.beat == scene.beat
+    and apart(scene.cat, sound.place) <= sound.signal.carries
+    and if sound.maker is some(egg) {
+      scene.figure(egg).deed == :signal(sound.signal) and scene.figure(egg).place == sound.place
+    } else {
+      scene.noise == sound.signal and sound.signal.mimic_place == sound.place
+    }
+}
+
+pub spec fn is_new(sound: Sound, scene: Scene, before: Interest) -> Bool {
+  reaches_cat(sound, scene) and not before.is_used_up(sound.signal)
+}
+
+// Sounds rank from left to right. In one column the eggs come in turn, and then the kitchen.
+spec fn rank(sound: Sound) -> Int {
+  sound.place.column * 7 + if sound.maker is some(egg) { Int(egg) } else { 6 }
+}
+
+// Says that the scene's new sounds are all used up, and that the first in rank is now the lure.
+pub spec fn listens_rightly(before: Interest, scene: Scene, after: Interest) -> Bool {
+  (every signal: Signal {
+    after.is_used_up(signal)
+      == (before.is_used_up(signal)
+        or any sound: Sound { sound.signal == signal and reaches_cat(sound, scene) })
+  })
+    and if (any sound: Sound { is_new(sound, scene, before) }) {
+      after.lure is some(lure) and is_new(lure, scene, before) and every other: Sound {
+        if is_new(other, scene, before) { rank(lure) <= rank(other) }
+      }
+    } else {
+      after.lure == before.lure
+    }
+}
+
 // Returns the sound that the cat is following on this beat, which is after those that it has heard.
 pub fn Interest.followed_on(self, beat: Beat) -> Sound? {
   lure = try @lure
@@ -27,6 +77,8 @@ pub fn Interest.followed_on(self, beat: Beat) -> Sound? {
 
 // Returns where the cat is at the end of this beat.
 pub fn Interest.step(self, from: Place, beat: Beat) -> Place {
+  claim moves_rightly(self, from, result, beat)
+
   goal = haunt((@followed_on(beat)?.place else post).column)
   haunt(from.column + (goal.column - from.column).sign())
 }
@@ -41,23 +93,37 @@ table haunt(column: Int) -> Place {
 
 // Returns the scene's sounds that carry to the cat: the eggs' in turn, and then the kitchen's.
 pub fn overheard(scene: Scene) -> List<Sound> {
-  var sounds = Egg.all.filter_map(egg => {
-    figure = scene.figure(egg)
-    :signal(signal) = figure.deed else return none
-    Sound { maker: egg, signal, place: figure.place, beat: scene.beat }
-  })
+  claim every sound: Sound { result.has(sound) == reaches_cat(sound, scene) }
 
-  if scene.noise is some(signal) {
-    sounds.push(Sound { maker: none, signal, place: signal.mimic_place, beat: scene.beat })
+  var sounds = Egg.all.filter_map(egg => sound_from(scene, egg))
+  if sound_from(scene, none) is some(noise) { sounds.push(noise) }
+  prove every sound: Sound {
+    sounds.has(sound) == (sound_from(scene, sound.maker) == sound)
   }
 
   sounds.filter(sound => scene.cat.hears(sound.signal, sound.place))
 }
 
+fn sound_from(scene: Scene, maker: Egg?) -> Sound? {
+  some(egg) = maker else {
+    signal = try scene.noise
+    return Sound { maker, signal, place: signal.mimic_place, beat: scene.beat }
+  }
+
+  :signal(signal) = scene.figure(egg).deed else return none
+  Sound { maker, signal, place: scene.figure(egg).place, beat: scene.beat }
+}
+
 // Returns what the cat makes of one more scene.
 pub fn Interest.after(self, scene: Scene) -> Interest {
+  claim listens_rightly(self, scene, result)
+
   fresh = overheard(scene).filter(sound => not @is_used_up(sound.signal))
-  var next = Interest { ..self, lure: fresh.min_by(sound => sound.place.column) else @lure }
+  var next = Interest { ..self, lure: fresh.min_by(sound => precedence(sound)) else @lure }
   for sound in fresh { next.used_up[Int(sound.signal)] = true }
   next
+}
+
+fn precedence(sound: Sound) -> (Int, Int) {
+  (sound.place.column, if sound.maker is some(egg) { Int(egg) } else { crew_size })
 }

@@ -1,6 +1,7 @@
 // Runs the plan from the first beat to the last, and keeps the record that the inquiry reads.
 import ./clauses { gives_true_reasons, obeys, waits_rightly }
 import ./crew { Egg, crew_size, per_egg }
+import ./decoy { Interest }
 import ./evening { Evening, cat_place, last_beat }
 import ./job { Job }
 import ./kitchen { Place }
@@ -59,6 +60,7 @@ spec fn may_end_on(plan: Plan, frame: Frame) -> Bool {
 spec fn is_opening(scene: Scene, job: Job, evening: Evening) -> Bool {
   scene.cat == (if job == :decoy { Place.floor } else { cat_place(evening, 0) })
     and scene.noise is none
+    and scene.interest == Interest {}
     and scene.lighting == job.lighting
     and every egg: Egg {
       scene.figure(egg) == Figure { place: :carton, deed: :idle, fate: :in_play }
@@ -228,6 +230,37 @@ proof fn mishaps_are_past(drill: Drill, beat: Int, egg: Egg) {
   if beat > 0 { mishaps_are_past(drill, beat - 1, egg) }
 }
 
+// The decoyed cat never leaps, climbs or gets into the garden, and sits still until it's drawn.
+pub proof fn decoyed_cat_walks(drill: Drill, beat: Int) {
+  require drill.job == :decoy and 0 <= beat < drill.frames.size
+  decreases beat
+
+  spec now = drill.frames[beat].scene
+  claim now.cat is :basket | :bowl | :floor | :mat
+  claim beat == 0 or now.cat.distance(drill.frames[beat - 1].scene.cat) <= 1
+  claim now.cat == :floor or now.interest.lure is not none
+
+  if beat > 0 { decoyed_cat_walks(drill, beat - 1) }
+}
+
+// Once a kind of sound has drawn the cat, no later sound of that kind does.
+pub proof fn each_sound_draws_once(drill: Drill, beat: Int, later: Int) {
+  require drill.job == :decoy and 0 <= beat <= later < drill.frames.size
+  decreases later
+
+  spec now = drill.frames[later].scene.interest
+  claim if now.lure is some(lure) { now.is_used_up(lure.signal) }
+  claim if drill.frames[beat].scene.interest.lure is some(first) {
+    now.is_used_up(first.signal)
+      and now.lure is some(last)
+      and (last == first or last.signal != first.signal)
+  }
+
+  if later > 0 {
+    each_sound_draws_once(drill, min(beat, later - 1), later - 1)
+  }
+}
+
 // If a plan works in one drill, it works in any other on that evening, such as the real night.
 pub proof fn what_works_once_works_again(first: Drill, second: Drill) {
   require first.plan == second.plan and first.job == second.job and first.evening == second.evening
@@ -285,6 +318,7 @@ spec fn is_alike(a: Frame, b: Frame) -> Bool {
     and a.scene.cat == b.scene.cat
     and a.scene.noise == b.scene.noise
     and a.scene.lighting == b.scene.lighting
+    and a.scene.interest == b.scene.interest
     and every egg: Egg {
       a.turn(egg) == b.turn(egg) and a.scene.figure(egg) == b.scene.figure(egg)
     }

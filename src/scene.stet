@@ -1,6 +1,6 @@
 // The state of the kitchen at the end of a beat, and how the eggs' deeds change it.
 import ./crew { Egg, crew_size, per_egg }
-import ./decoy { Interest }
+import ./decoy { Interest, listens_rightly, moves_rightly }
 import ./evening { Beat, Evening, cat_place, early_cat_place, last_beat, noise }
 import ./job { Job }
 import ./kitchen { Lighting, Place, Prop, Signal, can_hold, is_through_flap }
@@ -59,25 +59,35 @@ pub spec fn leads_to(
   occasion: Occasion,
 ) -> Bool {
   after.beat == before.beat + 1
-    and after.cat == match job {
-      :breakout => cat_place(evening, after.beat)
-      :lights_out => early_cat_place(evening, after.beat)
-      :decoy => before.interest.step(before.cat, after.beat)
-    }
+    and cat_keeps_its_rules(before, after, job, evening)
     and after.noise == noise(evening, after.beat)
     and after.lighting == job.lighting
-    and every egg: Egg {
-      if before.is_in_play(egg) {
-        after.figure(egg).place == place_reached(before, after, egg)
-          and after.figure(egg).fate == match (mishap_met(before, after, egg), occasion) {
-            (none, _) => Fate.in_play
-            (some(mishap), :rehearsal) => Fate.benched(mishap, after.beat)
-            (some(mishap), :real_night) => Fate.lost(mishap, after.beat)
-          }
-      } else {
-        after.figure(egg) == Figure { ..before.figure(egg), deed: :idle }
-      }
+    and eggs_keep_their_rules(before, after, occasion)
+}
+
+spec fn eggs_keep_their_rules(before: Scene, after: Scene, occasion: Occasion) -> Bool {
+  every egg: Egg {
+    if before.is_in_play(egg) {
+      after.figure(egg).place == place_reached(before, after, egg)
+        and after.figure(egg).fate == match (mishap_met(before, after, egg), occasion) {
+          (none, _) => Fate.in_play
+          (some(mishap), :rehearsal) => Fate.benched(mishap, after.beat)
+          (some(mishap), :real_night) => Fate.lost(mishap, after.beat)
+        }
+    } else {
+      after.figure(egg) == Figure { ..before.figure(egg), deed: :idle }
     }
+  }
+}
+
+spec fn cat_keeps_its_rules(before: Scene, after: Scene, job: Job, evening: Evening) -> Bool {
+  match job {
+    :breakout => after.cat == cat_place(evening, after.beat) and after.interest == Interest {}
+    :lights_out => after.cat == early_cat_place(evening, after.beat)
+      and after.interest == Interest {}
+    :decoy => moves_rightly(before.interest, before.cat, after.cat, after.beat)
+      and listens_rightly(before.interest, after, after.interest)
+  }
 }
 
 spec fn is_held(before: Scene, after: Scene, prop: Prop) -> Bool {
@@ -122,6 +132,7 @@ pub proof fn occasion_only_matters_in_mishaps(
   }
 
   claim every egg: Egg { a.figure(egg) == b.figure(egg) }
+  claim a.cat == b.cat and a.interest == b.interest
 }
 
 // Plays one beat, in which all the eggs act at once.
@@ -154,8 +165,28 @@ pub fn Scene.advance(
     :decoy => @interest.step(@cat, beat)
   }
 
+  figures = @play_out(deeds, cat, occasion)
+  scene = Scene { beat, figures, cat, noise: noise(evening, beat), lighting: job.lighting }
+  if job == :decoy { Scene { ..scene, interest: @interest.after(scene) } } else { scene }
+}
+
+// Returns what comes of the deeds, on a beat that ends with the cat at `cat`.
+fn Scene.play_out(
+  self,
+  deeds: [Deed; crew_size],
+  cat: Place,
+  occasion: Occasion,
+) -> [Figure; crew_size] {
+  require @beat < last_beat
+
+  claim eggs_keep_their_rules(
+    self,
+    Scene { ..self, beat: @beat + 1, figures: result, cat },
+    occasion,
+  )
+
   step = Step {
-    beat,
+    beat: @beat + 1,
     occasion,
     cat_from: @cat,
     cat_to: cat,
@@ -164,9 +195,7 @@ pub fn Scene.advance(
     going_down: Egg.all.count(egg => @is_in_play(egg) and @figure(egg).drops(deeds[Int(egg)])),
   }
 
-  figures = per_egg(egg => step.apply(egg, @figure(egg), deeds[Int(egg)]))
-  scene = Scene { beat, figures, cat, noise: noise(evening, beat), lighting: job.lighting }
-  if job == :decoy { Scene { ..scene, interest: @interest.after(scene) } } else { scene }
+  per_egg(egg => step.apply(egg, @figure(egg), deeds[Int(egg)]))
 }
 
 fn Scene.is_holding(self, egg: Egg, deed: Deed, prop: Prop) -> Bool {

@@ -22,7 +22,7 @@ pub fn View.sighting(self, egg: Egg) -> Sighting? { @eggs[Int(egg)] }
 pub fn View.heard_unseen(self, signal: Signal) -> Bool { @unseen_sounds[Int(signal)] }
 
 // The number of places from one to the other, going along a row or between the rows.
-spec fn apart(a: Place, b: Place) -> Int {
+pub spec fn apart(a: Place, b: Place) -> Int {
   max(a.column - b.column, b.column - a.column) + if a.is_high == b.is_high { 0 } else { 1 }
 }
 
@@ -69,6 +69,10 @@ pub fn look(scene: Scene, viewer: Egg) -> View {
   claim is_true_view(result, scene, viewer)
 
   place = scene.figure(viewer).place
+  prove every there: Place {
+    place.sees(there, scene.lighting) == is_visible(there, place, scene.lighting)
+  }
+
   View {
     viewer,
     beat: scene.beat,
@@ -111,6 +115,8 @@ pub fn hears_egg(scene: Scene, from: Place, signal: Signal, egg: Egg) -> Bool {
 }
 
 fn is_heard_unseen(scene: Scene, from: Place, signal: Signal, source: Place) -> Bool {
+  claim result == is_only_audible(signal, source, from, scene.lighting)
+
   from.hears(signal, source) and not from.sees(source, scene.lighting)
 }
 
