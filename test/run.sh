@@ -33,6 +33,31 @@ expect_text 'I heard a whistle from out of sight.'
 expect_text 'every kind of evening'
 expect_text 'Six eggs roll down the path'
 
+# The two other jobs, each from its napkin to the garden.
+"$PROGRAM" > out <<'END'
+job 2
+napkin
+drill
+inquiry
+amend Meg 2: when Dippy leaves the counter, go to the garden
+amend Scotch 1: hold the towel until Florence leaves the counter
+amend Pickle 1: go to the counter
+insert Dippy 2: wait until beat 5 is over
+night
+job 3
+napkin
+drill
+amend Meg 2: when Dippy is on the floor, go to the garden
+amend Florence 3: knock, then hum
+strike Pickle 2
+night
+jobs
+END
+expect_text 'too dark for Meg to see it.'
+expect_text "Pickle's knock draws the cat."
+expect_text 'wakes early. (pulled off)'
+expect_text 'any new sound. (present, pulled off)'
+
 # Nothing limits the number of orders or cues, so try far more than anybody would type.
 awk 'BEGIN {
   printf "everybody: "
@@ -54,3 +79,18 @@ awk 'BEGIN {
 }' | timeout 50 "$PROGRAM" > out
 expect_text 'Dippy hummed on beat 1, but'
 expect_text 'Dippy, on beat 3:'
+
+# The same for the cues that the dark hides, and for the sounds that the cat ignores.
+awk 'BEGIN {
+  for (job = 2; job <= 3; job++) {
+    printf "job %d\nScotch: after beat 4, go to the counter. go down unless ", job
+    for (i = 1; i <= 2000; i++) printf "you see the cat and "
+    printf "beat 1\neverybody: "
+    for (i = 1; i <= 2000; i++) printf "hum unless Meg is here. "
+    printf "knock until "
+    for (i = 1; i <= 2000; i++) printf "the cat leaves the bowl and "
+    print "beat 99\ndrill\ninquiry\nask everybody"
+  }
+}' | timeout 50 "$PROGRAM" > out
+expect_text 'The cat was close by'
+expect_text 'The cat ignores'
