@@ -53,11 +53,20 @@ actions and cues.
 There are three kinds of evening to rehearse, each with its own cat and noises. Say `night` when
 you're ready. There is no cushion on the night.
 
+That is the first of three jobs. `jobs` lists them, and `job 2` changes to another at any time. Each
+keeps its own orders and drills, and has its own `map`, `napkin` and ending.
+
+| Job | What's different |
+|-|-|
+| 1, The Breakout | The cat keeps to its rounds, and takes one nap. |
+| 2, Lights Out | An egg sees next door only into the basket, the mat and the garden. The cat wakes two beats sooner. |
+| 3, The Decoy | The cat sits on the floor. Each kind of sound draws it once, for three beats. |
+
 ## What's proved
 
 The numbers are those of the rules in NOTES.md.
 
-1. **An egg acts only on its own orders and what it could see or hear.**
+1. **An egg acts only on its own orders and what it could see or hear, in the dark too.**
    - On every beat, its deed is worked out from its own orders, its memory and its view. Its view has
      all that's in sight or earshot, and nothing else, and it remembers just its earlier views.
    - It does just what the four clauses call for, as src/clauses.stet spells them out. It never acts
@@ -87,16 +96,24 @@ The numbers are those of the rules in NOTES.md.
    to the right eggs, is only tested.
 6. **A plan that gets all six out in every rehearsal gets them out on the night,** and an evening
    counts as cleared only if the present plan works on it. That there is such a plan is only tested,
-   on every evening.
+   for every job and evening.
 7. **An egg takes another to have left a place just if it saw it there itself,** on an earlier beat,
    and can tell that it isn't there now. The cat is judged by the same rule, from the egg's own views.
    That the testimony says no more than that is only tested.
 8. That the inquiry's reasons are true is only tested, by reading them back from generated drills.
+   What it says of the dark before a mishap, and of what drew the cat, is tested on examples.
+9. **No command changes any job but the present one,** and `job` leaves all three as they were. A job
+   is marked as pulled off just by a real night with all six out, and stays so. That a job's replies
+   don't depend on the others, and the printed list of jobs, are only tested.
+10. That the pages and the tale are true of the present job is only tested, on examples.
 
 Each scene also follows from the one before by the rules of the towel, the flap and the cat, with the
-evening's own cat and noises. No egg skips a place or climbs, and a mishap is final.
+job's own lighting and the evening's own noises. No egg skips a place or climbs, and a mishap is
+final. The cat of job 3 follows just the sounds that its rules call for, as src/decoy.stet spells them
+out. It walks the lower row a place at a time, stays on the floor until a sound draws it, and is never
+drawn twice by one kind of sound. That the cat of job 2 is two beats early is only tested.
 
-The proofs take the map and the cat's timetable as given. They are about calls that return, so they
+The proofs take the map and the cat's timetables as given. They are about calls that return, so they
 don't rule out a crash: indexes and sums are checked at run time. Also only tested: the tale, the
 mistaken signals, the reading of questions, that a drill isn't cut short while an egg has orders
 left, and that a rehearsal with mishaps in it goes just as the night would.
