@@ -308,6 +308,16 @@ test "the map and the briefing give the present job's rules, and no other's" {
   expect told.contains("draws it only once") == (job == :decoy)
 }
 
+test "the help says that the cat can be seen awake from the start only where that's so" {
+  job = each(Job.all)
+  can_be = Evening.all.any(evening => {
+    plans.rehearse("Meg: when the cat is awake, hum", evening, job).frames[1].turn(:meg).wait
+      is none
+  })
+
+  expect flat(pages.orders_help(job)).contains("\"is awake\" can be so from the start.") == can_be
+}
+
 expect pages.opening.contains("\"jobs\"") and pages.help.contains("jobs")
 
 test "the napkin of Lights Out fails with a standoff, and in the dark" {

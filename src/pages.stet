@@ -38,6 +38,7 @@ pub const help = """
     quit                    leave them to it
   """
 
+// `orders_help` finishes the last sentence.
 const wording = """
   An egg carries out its orders one after another. Each has one action:
 
@@ -67,7 +68,7 @@ const wording = """
 
   "Meg leaves the mat", or "has left", is so when the egg has seen her there
   and can tell that she isn't there now. "Wakes up" is leaving the basket. "Is
-  not on" and "is awake" can be so from the start.
+  not on" and "is awake"
   """
 
 pub fn orders_help(job: Job) -> Text {
@@ -84,7 +85,9 @@ pub fn orders_help(job: Job) -> Text {
     ]
   }
 
-  "{wording}\n\n  {examples.join("\n  ")}"
+  // Only in job 1 can the cat be seen from the carton as a drill begins.
+  contrast = if job == :breakout { "can be so from the start" } else { "need no earlier sighting" }
+  "{wording} {contrast}.\n\n  {examples.join("\n  ")}"
 }
 
 pub const no_orders = "Nobody has any orders yet. Try \"Meg: go to the counter\", or \"napkin\"."
