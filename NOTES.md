@@ -1,7 +1,9 @@
 # Notes
 
 ## Open questions
-None.
+- Should the inquiry tell the very last time that an egg's signal came? If the waiter heard it once
+  and was too far off for a later one, it tells the one that was heard. For the kettle, the pipes and
+  the fridge it tells the last, heard or not. Signals are as they were, since old plans mustn't change.
 
 ## Rules that must always hold
 1. An egg acts only on its own orders and what it could see or hear, in the dark too.
@@ -21,7 +23,8 @@ None.
   falls if the towel is let go on the very beat that it steps off.
 - An order that's skipped, or is already done, takes no time. The next one may use the same cue.
 - The signal that starts an order doesn't also stop it, as in "when Meg hums, knock until Meg hums".
-  If one kind of signal is named for both, whoever is to give it, `until` waits for the second beat.
+  If one kind of sound is named for both, whoever or whatever is to make it, `until` waits for the
+  second beat.
 - The cues of an `after` may each have been noticed on a different beat, and so may each egg of
   "everybody". Those of the other clauses have to be so at once. An `after` goes by the latest time
   that it was noticed, so the inquiry may call a signal mistaken though the real one came earlier.
@@ -59,11 +62,12 @@ None.
   egg that it has just noticed doing it.
 - Circles that share an egg are reported as one standoff. An egg that waits for itself is a circle too.
   A circle is a standoff even if something outside it could break it.
-- Of a cue that an egg was left waiting for, the inquiry tells the last time that it came. The egg
-  "wasn't ready" only if it hadn't reached that order or, for an `until`, wasn't yet heeding it, as
-  on its way to a prop. Otherwise the inquiry names the other cues that weren't so, the `unless` that
-  held it back, or the flap's swinging shut. It says "Pickle didn't knock then" only if he didn't,
-  and of any other cue that the egg "was still waiting" for it.
+- Of a cue that an egg was left waiting for, the inquiry tells the last time that the egg noticed it,
+  or else the last time that it came. The egg "wasn't ready" only if it hadn't reached that order or,
+  for an `until`, wasn't yet heeding it, as on its way to a prop. Otherwise the inquiry names the other
+  cues that weren't so, the `unless` that held it back, or the flap's swinging shut. It says "Pickle
+  didn't knock then", or "the pipes didn't", only if that's so, and of any other cue that the egg "was
+  still waiting" for it.
 - Two eggs on the towel at once both come to grief, unless one is Scotch, who is unhurt.
 - The cat catches an egg that shares its place or meets it head on, even in its sleep. It ignores
   signals, except in job 3.
@@ -78,6 +82,18 @@ None.
   either word before N may be left out. Anything else is refused, and shown what can be asked.
 - Questions are about the last drill, whatever has been amended since. A lost egg can't be questioned.
 - After a job's real night, its orders can't be changed or rehearsed until `again`. Nothing is saved.
+
+### The kettle, the pipes and the fridge
+- "The kettle whistles" is so when the egg sees the kettle whistle, or can't see the kettle and hears a
+  whistle from out of sight. So an unseen egg's whistle passes for it, however far off the kettle is.
+  That's a mistaken signal, unless the kettle whistled within earshot too. So for the other two.
+- They may be worded as an egg's signal may, in a list of names too, or as "you hear the kettle". Any
+  other cue that names one is refused with its own cue, even "wait for the kettle".
+- "When you hear the kettle hum" is refused, and needs a comma if it's the egg that is to hum. "Wait
+  until the pipes knock and hum" is refused too, but "and go down" is plainly for the egg.
+- A wait for one of them is a wait for no egg, even one that could be mistaken for it.
+- Of one that an egg was left waiting for, the inquiry tells the last time that it came, heard or not,
+  or else that it never came in that drill. The dark never hides one.
 
 ### Choosing a job
 - Anything after `job` but 1, 2 or 3 is refused, with the choices. `job` works even after a night.
