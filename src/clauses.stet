@@ -5,7 +5,7 @@ import ./kitchen { Place, Signal, can_hold, is_through_flap }
 import ./mind { Decision, Evidence, Mind, Turn, Verdict, Wait }
 import ./orders { Cue, Order }
 import ./scene { Deed }
-import ./senses { View, seems, sounds }
+import ./senses { View, seems, seems_mimicked, sounds }
 
 // What an egg goes by besides a view: the others that it remembers, and the beat from which "3
 // beats have passed" is counted.
@@ -15,6 +15,7 @@ pub spec fn shows(view: View, past: Past, cue: Cue) -> Bool {
   match cue {
     :about(who, doing) => seems(view, past.memory, who, doing)
     :hears(signal) => sounds(view, signal)
+    :noise(signal) => seems_mimicked(view, signal)
     :beats_passed(count) => view.beat >= past.since + count
     :beat_over(beat) => view.beat >= beat
   }
@@ -149,7 +150,7 @@ pub spec fn has_one_signal_for_both(order: Order) -> Bool {
 
 pub spec fn mentions(cues: [Cue], signal: Signal) -> Bool {
   any cue in cues {
-    cue is :about(_, :signals(heard)) | :hears(heard) and heard == signal
+    cue is :about(_, :signals(heard)) | :hears(heard) | :noise(heard) and heard == signal
   }
 }
 

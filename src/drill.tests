@@ -1,7 +1,7 @@
 import ./briefing { written_plan }
 import ./inquiry
 import ./kitchen { Signal }
-import ./orders { Who }
+import ./orders { Cue, Who }
 import ./plans { Sketches, can_see, lights_out_orders, rehearse, sketched, winning_orders }
 import ./scene { Deed }
 
@@ -105,6 +105,70 @@ test "an egg that's listening for a knock answers any knock, and not just somebo
 test "an egg hears the kettle that it can see, but doesn't answer itself" {
   expect megs_deeds("Meg: when you hear a whistle, hum") == "6 signal(hum)"
   expect megs_deeds("Meg: knock. When you hear a knock, hum") == "1 signal(knock)"
+}
+
+test "an egg answers the kettle a beat later, whenever it whistles" {
+  (evening, hums): (Evening, List<Int>) = each((:ordinary, [6]), (:chilly, []), (:restless, [16]))
+  drill = rehearse("Meg: when the kettle whistles, hum", evening, each(Job.all))
+  expect beats_of(drill, :meg, :signal(:hum)) == hums
+}
+
+test "the pipes carry to the counter, and not to the sink" {
+  lines = """
+    Meg: go to the counter. when the pipes knock, go to the carton
+    Pickle: go to the sink. when the pipes knock, go to the carton
+    """
+  drill = rehearse(lines, :chilly)
+  expect beats_of(drill, :meg, :roll(:carton)) == [4]
+  expect drill.last_scene().figure(:pickle).place == :sink
+}
+
+test "when misses the fridge in the dark if it hummed early, and after remembers it" {
+  lines = """
+    Meg: wait until beat 8 is over. when the fridge hums, go to the stove
+    Pickle: wait until beat 8 is over. after the fridge hums, go to the stove
+    """
+  drill = rehearse(lines, :restless, :lights_out)
+  expect beats_of(drill, :pickle, :roll(:stove)) == [9]
+  expect drill.frames.all(frame => frame.scene.figure(:meg).place == :carton)
+}
+
+test "the kettle ends an until, and holds an egg back for a beat" {
+  drill = rehearse("""
+    Scotch: hold the towel until the kettle whistles. go to the sink
+    Meg: when beat 5 is over, go to the counter unless the kettle whistles
+    """)
+  expect beats_of(drill, :scotch, :hold(:towel)) == [2, 3, 4, 5]
+  expect beats_of(drill, :scotch, :roll(:sink)) == [6]
+  expect drill.frames[6].turn(:meg).decisions.map(each => each.verdict) == [:held_back]
+  expect beats_of(drill, :meg, :roll(:counter)) == [7]
+}
+
+test "an egg can time a move by the kettle that draws the cat" {
+  drill = rehearse(
+    "Scotch: go to the counter. when the kettle whistles, go to the floor. hold the flap for 3 beats",
+    job: :decoy,
+  )
+  expect drill.frames[5].scene.interest.lure?.beat == 5
+  expect beats_of(drill, :scotch, :roll(:floor)) == [6]
+  expect beats_of(drill, :scotch, :roll(:mat)) == [7]
+  expect drill.last_scene().is_in_play(:scotch)
+}
+
+test "an egg's whistle passes for the kettle only if both are out of sight" {
+  whistler = "Dippy: wait 2 beats. Whistle"
+  expect megs_deeds("{whistler}\nMeg: go to the sink. When the kettle whistles, hum")
+    == "1 roll(counter), 2 roll(sink), 4 signal(hum)"
+  expect megs_deeds("{whistler}\nMeg: go to the counter. When the kettle whistles, hum")
+    == "1 roll(counter), 6 signal(hum)"
+  expect megs_deeds("Dippy: go to the sink. Whistle\nMeg: when the kettle whistles, hum")
+    == "6 signal(hum)"
+}
+
+test "the noise that starts an order doesn't also stop it" {
+  cues = ["the kettle whistles", "you hear a whistle"]
+  drill = rehearse("Meg: when {each(cues)}, knock until {each(cues)}")
+  expect beats_of(drill, :meg, :signal(:knock)) == List.filled_by(35, at => at + 6)
 }
 
 test "in the dark, an egg sees another leave its own place, but not arrive below" {
@@ -326,5 +390,34 @@ test "a sound that's heard is mistaken just if no egg gave it, and its source wa
     is_hidden = not can_see(scene, scene.figure(:meg).place, signal.mimic_place)
     is_mistaken = is_hidden and not is_given_near_meg(scene, signal)
     expect inquiry.mix_ups(drill, beat, :meg).size == if is_mistaken { 1 } else { 0 }
+  }
+}
+
+// Whether the kettle, the pipes or the fridge really makes its noise within Meg's earshot.
+fn is_noise_near_meg(scene: Scene, signal: Signal) -> Bool {
+  scene.noise == signal and scene.figure(:meg).place.distance(signal.mimic_place) <= signal.carries
+}
+
+test "in every clause, a noise is noticed just if it carries, or an unseen egg passes for it" (
+  strolls: Strolls,
+  clause: Clause,
+  job: Job,
+  evening: Evening,
+) {
+  for signal in Signal.all {
+    drill = listening_post(strolls, clause, Cue.noise(signal).text(), job, evening)
+    is_noticed = drill.frames.map(frame => {
+      (scene, here) = (frame.scene, frame.scene.figure(:meg).place)
+      has_impostor = scene.figures.any(figure => {
+        figure.deed == :signal(signal)
+          and figure.place.distance(here) <= signal.carries
+          and not can_see(scene, here, figure.place)
+      })
+
+      is_noise_near_meg(scene, signal)
+        or (has_impostor and not can_see(scene, here, signal.mimic_place))
+    })
+
+    expect beats_of(drill, :meg, :signal(:hum)) == due_hums(drill, clause, [is_noticed])
   }
 }

@@ -226,6 +226,7 @@ fn event(drill: Drill, beat: Size, waiter: Egg, cue: Cue) -> Text {
       makers = (if heard.is_empty() { made } else { heard }).map(((name, _)) => name)
       "{prose.listed(makers)} {phrases.past_tense(signal)}"
     }
+    :noise(signal) => "{signal.mimic} {phrases.past_tense(signal)}"
     :beats_passed(_) | :beat_over(_) => panic("only what happened is an event")
   }
 
@@ -248,6 +249,7 @@ fn was_truly_noticed(drill: Drill, beat: Size, waiter: Egg, cue: Cue) -> Bool {
     :about(who, doing) => view.suggests(frame.memory(waiter), who, doing)
       and (doing is :left(_) or happened(drill, beat, waiter, cue))
     :hears(signal) => view.hears(signal)
+    :noise(signal) => view.suggests_noise(signal) and frame.scene.noise == signal
     :beats_passed(_) | :beat_over(_) => false
   }
 }

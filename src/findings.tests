@@ -355,6 +355,7 @@ fn was_so(drill: Drill, beat: Int, cue: Cue) -> Bool {
   match cue {
     :about(who, doing) => look(frame.scene, :meg).suggests(frame.memory(:meg), who, doing)
     :hears(signal) => look(frame.scene, :meg).hears(signal)
+    :noise(signal) => look(frame.scene, :meg).suggests_noise(signal)
     :beat_over(number) => beat >= number
     :beats_passed(_) => panic("that isn't watched")
   }

@@ -53,6 +53,14 @@ test "a line that's refused says why, and leaves the plan alone" {
     ("amend Meg 1: after Dippy, hum, then knock", "Meg: I was expecting something to notice"),
     ("Meg: when Dippy leaves, hum", "Meg: Which place?"),
     ("Meg: hum until the cat has left", "Meg: Which place?"),
+    (
+      "Meg: when the kettle hums, knock",
+      "Meg: The only cue about the kettle is \"the kettle whistles\".",
+    ),
+    (
+      "Meg: when the fridge is here, knock",
+      "Meg: The only cue about the fridge is \"the fridge hums\".",
+    ),
     ("Meg, Dippy whistles", "Who is that for?"),
     ("tell Meg Dippy whistles", "Who is that for?"),
   )

@@ -41,6 +41,23 @@ test "waiting for somebody is waiting for whoever has the order" {
   expect standoffs(abandoned) == standoffs(rehearse(stuck))
 }
 
+test "a wait for a noise is for no egg, even one that has an order to make that sound" {
+  drill = rehearse(
+    "Meg: when the pipes knock, hum\nDippy: when Meg hums, {each("go to the stove", "knock")}"
+  )
+  expect drill.frames.all(frame => frame.turns.all(turn => turn.deed == :idle))
+  expect standoffs(drill).is_empty() and awaited(drill, 1, :meg).is_empty()
+}
+
+test "an egg that's waiting only for the kettle can be the somebody who comes through" {
+  drill = rehearse("""
+    Meg: when somebody hums, knock
+    Dippy: when Meg knocks, hum
+    Pickle: when the kettle whistles, hum
+    """)
+  expect standoffs(drill).is_empty() and awaited(drill, 2, :meg) == [:pickle]
+}
+
 test "somebody on the stove isn't an egg that will never go there" {
   meg = "Meg: when somebody is on the stove, hum"
   expect standoffs(rehearse("{meg}\nScotch: hold the towel until Meg hums")).is_empty()

@@ -173,7 +173,11 @@ pub fn starts_and_stops_alike(order: Order) -> Bool {
 fn listens_for(cues: [Cue], signal: Signal) -> Bool {
   claim result == mentions(cues, signal)
 
-  cues.any(cue => cue == :hears(signal) or (cue is :about(_, doing) and doing == :signals(signal)))
+  cues.any(cue => match cue {
+    :about(_, doing) => doing == :signals(signal)
+    :hears(sound) | :noise(sound) => sound == signal
+    :beats_passed(_) | :beat_over(_) => false
+  })
 }
 
 // Returns none if the order has now begun.
@@ -332,6 +336,7 @@ fn Mind.notices(self, cue: Cue, view: View) -> Bool {
   match cue {
     :about(who, doing) => view.suggests(@memory, who, doing)
     :hears(signal) => view.hears(signal)
+    :noise(signal) => view.suggests_noise(signal)
     :beats_passed(count) => view.beat - @since >= count
     :beat_over(beat) => view.beat >= beat
   }

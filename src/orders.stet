@@ -50,8 +50,14 @@ pub fn Doing.is_met_by_step(
 
 pub type Count = Int where it >= 1
 
-// Something that an egg can notice. `hears` is any such sound but its own, whatever made it.
-pub type Cue = about(Who, Doing) | hears(Signal) | beats_passed(Count) | beat_over(Count)
+// Something that an egg can notice. `hears` is any such sound but its own, whatever made it, and
+// `noise` is the one that the signal's mimic makes.
+pub type Cue =
+  | about(Who, Doing)
+  | hears(Signal)
+  | noise(Signal)
+  | beats_passed(Count)
+  | beat_over(Count)
 
 // Returns what an egg that waits for this cue needs "somebody" to do, if anything.
 pub fn Cue.for_somebody(self) -> Doing? {
@@ -120,6 +126,8 @@ pub fn Cue.text(self) -> Text {
     :beats_passed(count) => "{beats(count)} {if count == 1 { "has" } else { "have" }} passed"
     :beat_over(beat) => "beat {beat} is over"
     :hears(signal) => "you hear a {signal.name}"
+    :noise(:knock) => "the pipes knock"
+    :noise(signal) => "{signal.mimic} {signal.name}s"
     :about(:cat, :at(:basket)) => "the cat is asleep"
     :about(:cat, :not_at(:basket)) => "the cat is awake"
     :about(:everybody, :away) => "you are alone"

@@ -191,6 +191,21 @@ fn Words.destination(edit self) -> Place {
   if is_down { :floor } else if is_out { :garden } else { fail @puzzled("\"to\" and a place") }
 }
 
+// A mimic is the kettle, the pipes or the fridge, and is known by the signal that it makes.
+type Subject = who(Who) | mimic(Signal)
+
+fn Subject.cue(self, doing: Doing) -> Cue {
+  match self {
+    :who(who) => :about(who, doing)
+    :mimic(signal) if doing == :signals(signal) => :noise(signal)
+    :mimic(signal) => fail only_cue_about(signal)
+  }
+}
+
+fn only_cue_about(signal: Signal) -> Puzzled {
+  Puzzled { reply: "The only cue about {signal.mimic} is \"{Cue.noise(signal).text()}\"." }
+}
+
 // Reads one cue, or one for each subject of a phrase such as "Meg and Dippy are here".
 fn Words.cues(edit self) -> List<Cue> {
   if @clock_cue() is some(cue) { return [cue] }
@@ -199,22 +214,26 @@ fn Words.cues(edit self) -> List<Cue> {
   subjects = @subjects()
   has_plain_verb = plain_verbs.words().has(@peek())
   doing = @doing()
+  cues = subjects.map(subject => subject.cue(doing))
 
   // In "wait for Meg to arrive and hum", either of them might be the one to hum.
-  if has_plain_verb and subjects != [Who.you] and @peek() == "and" and is_action(@peek(1)) {
+  if has_plain_verb
+      and subjects != [Subject.who(:you)]
+      and @peek() == "and"
+      and is_action(@peek(1)) {
     fail Puzzled { reply: "Who is to {@peek(1)}? If it's me, say \"then {@peek(1)}\"." }
   }
 
-  subjects.map(who => :about(who, doing))
+  cues
 }
 
 // A list needs its "and", or "after Meg, Dippy hums" would be taken to mean that both of them hum.
-fn Words.subjects(edit self) -> List<Who> {
-  var subjects: List<Who> = [@who()], is_complete = true
+fn Words.subjects(edit self) -> List<Subject> {
+  var subjects: List<Subject> = [@subject()], is_complete = true
   while @has_name_ahead() {
     @skip(",")
     is_complete = @eat("and")
-    subjects.push(@who())
+    subjects.push(@subject())
   }
 
   if not is_complete {
@@ -222,6 +241,10 @@ fn Words.subjects(edit self) -> List<Who> {
   }
 
   subjects
+}
+
+fn Words.subject(edit self) -> Subject {
+  if @mimic() is some(signal) { :mimic(signal) } else { :who(@who()) }
 }
 
 fn Words.has_name_ahead(self) -> Bool {
@@ -391,6 +414,17 @@ fn Words.signal(edit self) -> Signal? {
   if @eat("knock knocks knocked knocking") { return :knock }
   if @eat("hum hums hummed humming") { return :hum }
   none
+}
+
+fn Words.mimic(edit self) -> Signal? {
+  length = if @peek() == "the" { 2 } else { 1 }
+  signal = try mimic_named(@peek(length - 1))
+  @next += length
+  signal
+}
+
+fn mimic_named(word: Str) -> Signal? {
+  Signal.all.first_where(signal => signal.mimic.trim_prefix("the ") == word)
 }
 
 fn Words.prop(edit self) -> Prop? {

@@ -36,6 +36,7 @@ fn awaited_event(cue: Cue) -> (Text, Text) {
     :beats_passed(count) => (beats(count), "pass")
     :beat_over(beat) => ("beat {beat}", "be over")
     :hears(signal) => ("somebody", signal.name)
+    :noise(signal) => (signal.mimic, signal.name)
     :about(:cat, :at(:basket)) => ("the cat", "fall asleep")
     :about(:cat, :not_at(:basket)) => ("the cat", "be awake")
     :about(who, :not_at(place)) => (who.title(), "not be {place.phrase()}")
@@ -58,9 +59,10 @@ pub fn truth(mix_up: MixUp) -> Text {
 
 // Returns a phrase such as "Meg's knock" or "the pipes' knock".
 pub fn whose(sound: Sound) -> Text {
-  maker = sound.maker?.title else sound.signal.mimic
-  "{maker}'{if maker.ends_with("s") { "" } else { "s" }} {sound.signal.name}"
+  "{possessive(sound.maker?.title else sound.signal.mimic)} {sound.signal.name}"
 }
+
+pub fn possessive(name: Str) -> Text { "{name}'{if name.ends_with("s") { "" } else { "s" }}" }
 
 pub table past_tense(signal: Signal) -> Str {
   :whistle => "whistled"

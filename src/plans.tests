@@ -83,7 +83,7 @@ const actions: List<Action> = [
 fn Sketch.cue(self) -> Cue {
   crowd: List<Who> = Egg.all.map(egg => Who.egg(egg)) + [Who.anybody, Who.everybody, Who.you]
   who = crowd[Int(@who) % crowd.size]
-  match @doing % 21 {
+  match @doing % 22 {
     0 => :about(who, :signals(:whistle))
     1 => :about(who, :signals(:knock))
     2 => :about(who, :signals(:hum))
@@ -104,6 +104,7 @@ fn Sketch.cue(self) -> Cue {
     18 => :about(who, :left(:has_left(:counter)))
     19 => :about(:cat, :left(if @who % 2 == 0 { :wakes_up } else { :leaves(:floor) }))
     20 => :hears(Signal.all[Int(@who) % Signal.all.size])
+    21 => :noise(Signal.all[Int(@who) % Signal.all.size])
     else => :beats_passed(Int(@who % 4) + 1)
   }
 }

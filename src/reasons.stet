@@ -5,7 +5,7 @@ import ./drill { Drill, is_dutiful, mishaps_are_final }
 import ./kitchen { Place }
 import ./mind { Evidence }
 import ./orders { Cue, Departure }
-import ./senses { is_so, look, seems, sounds }
+import ./senses { is_so, look, seems, seems_mimicked, sounds }
 
 // Says that the egg noticed the cue on the beat that the evidence names, which was before `beat`.
 pub spec fn was_noticed(drill: Drill, egg: Egg, item: Evidence, beat: Int) -> Bool {
@@ -15,6 +15,7 @@ pub spec fn was_noticed(drill: Drill, egg: Egg, item: Evidence, beat: Int) -> Bo
       seems(look(frame.scene, egg), frame.memory(egg), who, doing)
     }
     :hears(signal) => sounds(look(drill.frames[item.beat].scene, egg), signal)
+    :noise(signal) => seems_mimicked(look(drill.frames[item.beat].scene, egg), signal)
     :beat_over(number) => item.beat >= number
     :beats_passed(_) => true  // `clauses.Situation.is_ground` says where the count starts.
   }

@@ -309,6 +309,19 @@ pub fn View.hears(self, signal: Signal) -> Bool {
     or @viewer.others().any(egg => @sighting(egg)?.deed == :signal(signal))
 }
 
+// What "the kettle whistles" means to an egg that has this view.
+pub spec fn seems_mimicked(view: View, signal: Signal) -> Bool {
+  is_in_sight = is_visible(signal.mimic_place, view.place, view.lighting)
+  (is_in_sight and view.mimic == signal) or (not is_in_sight and view.heard_unseen(signal))
+}
+
+// Whether the viewer believes that the signal's mimic is making it.
+pub fn View.suggests_noise(self, signal: Signal) -> Bool {
+  claim result == seems_mimicked(self, signal)
+
+  if @place.sees(signal.mimic_place, @lighting) { @mimic == signal } else { @heard_unseen(signal) }
+}
+
 // Whatever an egg does out of sight and out of earshot, the view is the same.
 pub proof fn distant_egg_is_unnoticed(a: Scene, b: Scene, viewer: Egg, distant: Egg) {
   require a.beat == b.beat and a.cat == b.cat and a.noise == b.noise and a.lighting == b.lighting

@@ -164,6 +164,9 @@ fn Statement.grounds(self, evidence: Evidence) -> Text {
     :about(:egg(egg), :signals(signal)) if @turn.mind.memory[evidence.beat].sighting(egg) is none =>
       "I took the {signal.name}{then} for {egg.title}'s"
     :about(:anybody, :signals(signal)) | :hears(signal) => "I had heard a {signal.name}{then}"
+    :noise(signal) if @turn.mind.memory[evidence.beat].mimic != signal =>
+      "I took the {signal.name}{then} for {phrases.possessive(signal.mimic)}"
+    :noise(signal) => "{signal.mimic} {past_tense(signal)}{then}"
     :about(:cat, :at(:basket)) => "the cat was asleep{then}"
     :about(who, :here) => "{who.title()} was with me{then}"
     :about(who, doing) => "{who.title()} {in_the_past(doing)}{then}"

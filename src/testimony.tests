@@ -146,6 +146,14 @@ fn honest_ground(scene: Scene, witness: Egg, cue: Cue, then: Str) -> Text? {
         fact => fact.starts_with("I saw ") and fact.ends_with(signal.name)
           or fact.starts_with("I heard a {signal.name}")
       ) => "I had heard a {signal.name}{then}"
+    :noise(signal) if told.has("I saw {signal.mimic} {signal.name}") =>
+      ["the kettle whistled", "the pipes knocked", "the fridge hummed"][Int(signal)] + then
+    :noise(signal)
+        if not can_see(scene, here, signal.mimic_place)
+          and told.has("I heard a {signal.name} from out of sight") => {
+      owner = ["the kettle's", "the pipes'", "the fridge's"][Int(signal)]
+      "I took the {signal.name}{then} for {owner}"
+    }
     :about(:anybody, doing) => {
       states = witness.others().filter_map(
         egg => honest_state(scene, here, places[Int(egg)], scene.figure(egg).deed, doing)
@@ -281,6 +289,8 @@ test "each kind of reason is put into words" {
       "Dippy: go to the stove. Go to the carton\nMeg: wait 5 beats. After Dippy leaves the carton, hum",
       "order 2 because Dippy had left the carton by beat 1.",
     ),
+    ("Meg: wait 9 beats. After the kettle whistles, hum", "because the kettle whistled on beat 5."),
+    ("Meg: go to the sink. When the kettle whistles, hum", "I took the whistle for the kettle's."),
     ("Dippy: hum\nMeg: when you hear a hum, knock", "order 1 because I had heard a hum."),
     (
       "Meg: go to the sink. Wait 9 beats. After Dippy whistles, hum",
@@ -310,4 +320,10 @@ test "neither an egg nor the inquiry says that it's finished while it has an ord
     """)
   expect not flat(story(drill, :meg)).contains("nothing more to do")
   expect not flat(findings.report(drill)).contains("Meg ran out of orders")
+}
+
+test "an egg says that it was waiting for the kettle" {
+  told = flat(story(rehearse("Meg: when the kettle whistles, hum"), :meg))
+  expect told.contains("1 I was waiting for the kettle to whistle, up to beat 5.")
+  expect told.contains("6 I began order 1 because the kettle whistled. I hummed.")
 }
