@@ -421,3 +421,18 @@ test "in every clause, a noise is noticed just if it carries, or an unseen egg p
     expect beats_of(drill, :meg, :signal(:hum)) == due_hums(drill, clause, [is_noticed])
   }
 }
+
+test "a noise that's answered is mistaken just if it didn't come within earshot" (
+  strolls: Strolls,
+  job: Job,
+  evening: Evening,
+) {
+  for signal in Signal.all {
+    drill = listening_post(strolls, :when, Cue.noise(signal).text(), job, evening)
+    beat = beats_of(drill, :meg, :signal(:hum)).first() else continue
+    mistakes = inquiry.mix_ups(drill, beat, :meg)
+    expect mistakes.size
+      == if is_noise_near_meg(drill.frames[beat - 1].scene, signal) { 0 } else { 1 }
+    expect mistakes.all(each => each.taken_for is none and not each.signalers.is_empty())
+  }
+}

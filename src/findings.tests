@@ -37,6 +37,26 @@ test "a sound that an egg was listening for is a mistake only if it couldn't see
   expect not report(rehearse("Meg: when you hear a whistle, hum")).contains("Mistaken")
 }
 
+test "a noise that really came is no mistake, in sight or not, even if an egg joins in" {
+  (lines, evening) = each(
+    ("Meg: when the kettle whistles, hum", Evening.ordinary),
+    ("Meg: go to the counter. when the pipes knock, go to the carton", Evening.chilly),
+    (
+      "Meg: go to the sink. when the kettle whistles, hum\nDippy: after beat 4, whistle",
+      Evening.ordinary,
+    ),
+  )
+
+  told = report(rehearse(lines, evening, each(Job.all)))
+  expect not told.contains("Mistaken") and not told.contains("waiting")
+}
+
+test "an egg that's taken for the pipes is a mistaken signal, even if they knock out of earshot" {
+  lines = "Meg: go to the sink. when the pipes knock, hum\nDippy: after beat 2, knock"
+  expect flat(report(rehearse(lines, each(Evening.all))))
+    .contains("Meg took the knock on beat 3 for the pipes'. It was Dippy, out of sight.")
+}
+
 test "the report says why a wait never ended" {
   (lines, finding) = each(
     (

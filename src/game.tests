@@ -377,3 +377,14 @@ test "each job has its own ending" {
 
   expect flat(last_reply([job] + lines.lines() + ["night"])).contains("{ending} THE END.")
 }
+
+test "the tale tells of an egg that's taken for the kettle" {
+  lines = [
+    "job 2",
+    "Dippy: go to the stove. whistle",
+    "Meg: when the kettle whistles, hum",
+    "drill",
+  ]
+  expect flat(last_reply(lines))
+    .contains("Meg hears a whistle, and takes it for the kettle's. It was Dippy.")
+}

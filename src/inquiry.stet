@@ -235,12 +235,12 @@ spec fn only_grows(before: [Standoff], after: [Standoff]) -> Bool {
   }
 }
 
-// A sound that the listener took for somebody's signal, and what really made it.
+// A sound that the listener took for somebody's signal or for a noise, and what really made it.
 pub data MixUp {
   listener: Egg,
   signal: Signal,
   heard_on: Size,
-  taken_for: Who,
+  taken_for: Who?,  // This is none if it was taken for the signal's mimic.
   signalers: List<Egg>,
   was_mimic: Bool,
 }
@@ -258,17 +258,21 @@ pub fn mix_ups(drill: Drill, beat: Size, listener: Egg) -> List<MixUp> {
 }
 
 fn mix_up(drill: Drill, listener: Egg, evidence: Evidence) -> MixUp? {
-  (taken_for, signal): (Who, Signal) = match evidence.cue {
+  (taken_for, signal): (Who?, Signal) = match evidence.cue {
     :about(who, :signals(given)) => (who, given)
     :hears(sound) => (:anybody, sound)
+    :noise(sound) => (none, sound)
     else => return none
   }
 
   scene = drill.frames[evidence.beat].scene
   view = look(scene, listener)
 
-  // An egg that was listening for any such sound, and saw what made it, wasn't fooled.
-  if evidence.cue is :hears(_) and view.mimic == signal { return none }
+  // An egg that was listening for the mimic, or any such sound, and saw what made it, wasn't
+  // fooled.
+  if evidence.cue is :hears(_) | :noise(_) and view.mimic == signal { return none }
+  was_mimic = hears_mimic(scene, view.place, signal)
+  if evidence.cue is :noise(_) and was_mimic { return none }
   is_genuine = Egg.all.any(egg => {
     is_meant = taken_for == :egg(egg) or (taken_for == :anybody and egg != listener)
     is_meant
@@ -282,6 +286,6 @@ fn mix_up(drill: Drill, listener: Egg, evidence: Evidence) -> MixUp? {
     heard_on: evidence.beat,
     taken_for,
     signalers: Egg.all.filter(egg => hears_egg(scene, view.place, signal, egg)),
-    was_mimic: hears_mimic(scene, view.place, signal),
+    was_mimic,
   }
 }

@@ -45,9 +45,10 @@ fn awaited_event(cue: Cue) -> (Text, Text) {
   }
 }
 
-// Returns a phrase such as "Florence's" or "a signal".
+// Returns a phrase such as "Florence's", "the kettle's" or "a signal".
 pub fn belief(mix_up: MixUp) -> Text {
-  if mix_up.taken_for is :egg(egg) { "{egg.title}'s" } else { "a signal" }
+  who = mix_up.taken_for else return possessive(mix_up.signal.mimic)
+  if who is :egg(egg) { "{egg.title}'s" } else { "a signal" }
 }
 
 // Returns a phrase such as "the kettle" or "Dippy".
