@@ -132,6 +132,7 @@ fn straggler(drill: Drill, egg: Egg) -> Text? {
 
 // Says why a cue never came, if there's more to it than that it didn't happen.
 fn cause(drill: Drill, waiter: Egg, cue: Cue) -> Text? {
+  if cue is :noise(signal) { return missed_noise(drill, waiter, signal) }
   last = drill.frames.size - 1
   for beat in reverse 0..last {
     if was_truly_noticed(drill, beat, waiter, cue) {
@@ -152,6 +153,20 @@ fn cause(drill: Drill, waiter: Egg, cue: Cue) -> Text? {
   }
 
   none
+}
+
+// Tells of the last time that the signal's mimic made it, whether or not the waiter could hear.
+fn missed_noise(drill: Drill, waiter: Egg, signal: Signal) -> Text {
+  cue = Cue.noise(signal)
+  beat = drill.frames.find_last_where(frame => frame.scene.noise == signal)
+    else return "{prose.capitalized(signal.mimic)} never {phrases.past_tense(signal)} in this drill."
+  why: Text = if was_truly_noticed(drill, beat, waiter, cue) {
+    hindrance(drill, beat, waiter)
+  } else {
+    "but {waiter.title} was too far off to hear it"
+  }
+
+  "{event(drill, beat, waiter, cue)}, {why}."
 }
 
 // Tells of a cue that the dark hid on this beat.
@@ -198,10 +213,10 @@ fn shortfall(drill: Drill, beat: Size, waiter: Egg, missing: [Cue], due: [Cue]) 
   var reasons = List<Text>(), awaited = List<Cue>()
   for cue in missing {
     // A signal that the waiter missed may have been given all the same, out of earshot.
-    if cue is :about(:egg(egg), :signals(signal))
+    if named_sound(cue) is some((maker, signal))
         and due.has(cue)
         and not happened(drill, beat, waiter, cue) {
-      reasons.push_unique("{egg.title} didn't {signal.name} then")
+      reasons.push_unique("{maker} didn't {signal.name} then")
     } else {
       awaited.push(cue)
     }
@@ -212,6 +227,15 @@ fn shortfall(drill: Drill, beat: Size, waiter: Egg, missing: [Cue], due: [Cue]) 
   }
 
   "but {prose.listed(reasons)}"
+}
+
+// Returns who or what is to make which sound, if the cue names both.
+fn named_sound(cue: Cue) -> (Text, Signal)? {
+  match cue {
+    :about(:egg(egg), :signals(signal)) => (egg.title, signal)
+    :noise(signal) => (signal.mimic, signal)
+    else => none
+  }
 }
 
 // Returns a phrase such as "Dippy hummed on beat 1".
@@ -249,7 +273,7 @@ fn was_truly_noticed(drill: Drill, beat: Size, waiter: Egg, cue: Cue) -> Bool {
     :about(who, doing) => view.suggests(frame.memory(waiter), who, doing)
       and (doing is :left(_) or happened(drill, beat, waiter, cue))
     :hears(signal) => view.hears(signal)
-    :noise(signal) => view.suggests_noise(signal) and frame.scene.noise == signal
+    :noise(signal) => view.suggests_noise(signal) and happened(drill, beat, waiter, cue)
     :beats_passed(_) | :beat_over(_) => false
   }
 }
@@ -258,6 +282,7 @@ fn was_truly_noticed(drill: Drill, beat: Size, waiter: Egg, cue: Cue) -> Bool {
 fn happened(drill: Drill, beat: Size, waiter: Egg, cue: Cue) -> Bool {
   (before, scene) = (drill.frames[max(beat - 1, 0)].scene, drill.frames[beat].scene)
   if cue is :hears(signal) { return not sources(scene, waiter, signal).is_empty() }
+  if cue is :noise(signal) { return scene.noise == signal }
   :about(who, doing) = cue else return false
   if who == :cat { return is_there_or_leaving(doing, before.cat, scene.cat) }
   Egg.all.any(egg => {

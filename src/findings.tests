@@ -100,6 +100,61 @@ test "the report says why a wait never ended" {
   expect flat(report(rehearse(lines))).contains(finding)
 }
 
+test "the report says when a noise last came and why it was missed, or that it never came" {
+  (lines, evening, finding): (Str, Evening, Str) = each(
+    (
+      "Pickle: go to the sink. when the pipes knock, go to the carton",
+      :chilly,
+      "The pipes knocked on beat 24, but Pickle was too far off to hear it.",
+    ),
+    (
+      // She did hear them on beat 3, before she was ready.
+      "Meg: wait 5 beats. go to the sink. when the pipes knock, hum",
+      :chilly,
+      "The pipes knocked on beat 24, but Meg was too far off to hear it.",
+    ),
+    (
+      "Meg: wait until beat 8 is over. when the fridge hums, go to the stove",
+      :restless,
+      "The fridge hummed on beat 4, when Meg wasn't ready for it.",
+    ),
+    (
+      "Meg: when the kettle whistles, knock until the kettle whistles",
+      :ordinary,
+      "The kettle whistled on beat 5, when Meg wasn't ready for it.",
+    ),
+    (
+      "Meg: when the kettle whistles, hum unless Dippy is here",
+      :ordinary,
+      "The kettle whistled on beat 5, but Meg was held back by \"unless Dippy is here\".",
+    ),
+    (
+      "Meg: when the kettle whistles and the fridge hums, knock",
+      :restless,
+      "The kettle whistled on beat 15, but the fridge didn't hum then. "
+        + "The fridge hummed on beat 4, but the kettle didn't whistle then.",
+    ),
+    (
+      // They do knock on beat 3, out of earshot.
+      "Meg: go to the sink. when Dippy whistles and the pipes knock, hum\nDippy: after beat 2, whistle",
+      :chilly,
+      "Dippy whistled on beat 3, but Meg was still waiting for the pipes to knock.",
+    ),
+    (
+      "Meg: when the pipes knock, hum\nDippy: when Meg hums, go to the stove",
+      :ordinary,
+      "Meg (order 1) was waiting for the pipes to knock. The pipes never knocked in this drill.",
+    ),
+    (
+      "Meg: go to the sink. wait 3 beats. when the pipes knock, hum\nDippy: after beat 2, knock",
+      :ordinary,
+      "The pipes never knocked in this drill.",
+    ),
+  )
+
+  expect flat(report(rehearse(lines, evening, each(Job.all)))).contains(finding)
+}
+
 test "the report says when it was the dark that hid a cue" {
   (lines, finding) = each(
     (
@@ -350,11 +405,17 @@ test "the report names every circle, and accounts for every egg that didn't get 
   }
 }
 
-// No two of these are worded alike, so a reason can be searched for each.
-const watched: List<Cue> = [
+// A test watches one of these lists of sounds, with `sights`. No two of its cues are worded alike,
+// so a reason can be searched for each.
+const signals: List<Cue> = [
   :about(:egg(:dippy), :signals(:hum)),
   :about(:egg(:pickle), :signals(:knock)),
   :hears(:whistle),
+]
+
+const noises: List<Cue> = [:noise(:hum), :noise(:knock), :noise(:whistle)]
+
+const sights: List<Cue> = [
   :about(:egg(:florence), :at(:counter)),
   :about(:egg(:florence), :left(:leaves(:carton))),
   :about(:cat, :at(:floor)),
@@ -382,7 +443,7 @@ fn was_so(drill: Drill, beat: Int, cue: Cue) -> Bool {
 }
 
 // Checks the reason why a cue that came on this beat didn't end Meg's wait over her last order.
-fn check_reason(drill: Drill, beat: Int, reason: Str) {
+fn check_reason(drill: Drill, beat: Int, reason: Str, watched: [Cue]) {
   index = drill.plan.part(:meg).size - 1
   order = drill.plan.part(:meg)[index]
   began = drill.frames.find_where(frame => {
@@ -425,11 +486,54 @@ fn check_reason(drill: Drill, beat: Int, reason: Str) {
       is_named = true
     }
 
+    if cue is :noise(signal) and reason.contains("{signal.mimic} didn't {signal.name} then") {
+      expect drill.frames[beat].scene.noise != signal
+      is_named = true
+    }
+
     expect is_named == lacking.has(cue)
   }
 }
 
 test "each reason why a cue came to nothing is true, and names just what stopped the egg" (
+  timings: [Timing; 4],
+  picks: [[u8; 2]; 4],
+  job: Job,
+  evening: Evening,
+) {
+  check_causes(signals + sights, timings, picks, job, evening)
+}
+
+test "so is each reason about a noise, which is of the last time that it came" (
+  timings: [Timing; 4],
+  picks: [[u8; 2]; 4],
+  job: Job,
+  evening: Evening,
+) {
+  check_causes(noises + sights, timings, picks, job, evening)
+}
+
+// Checks what's said of a noise that Meg was left waiting for.
+fn check_noise(drill: Drill, signal: Signal, told: Str, watched: [Cue]) {
+  did = ["whistled", "knocked", "hummed"][Int(signal)]
+  maker = ["The kettle", "The pipes", "The fridge"][Int(signal)]
+  came = drill.frames.map(frame => frame.scene).last_where(scene => scene.noise == signal) else {
+    expect told == "{maker} never {did} in this drill."
+    return
+  }
+
+  reason = told.strip_prefix("{maker} {did} on beat {came.beat}, ") else panic("{told}")
+  if reason == "but Meg was too far off to hear it." {
+    expect came.figure(:meg).place.distance(signal.mimic_place) > signal.carries
+  } else {
+    expect was_so(drill, came.beat, :noise(signal))
+    check_reason(drill, came.beat, reason, watched)
+  }
+}
+
+// Gives Meg orders that are made of the watched cues, and checks why each left her waiting.
+fn check_causes(
+  watched: [Cue],
   timings: [Timing; 4],
   picks: [[u8; 2]; 4],
   job: Job,
@@ -453,6 +557,11 @@ test "each reason why a cue came to nothing is true, and names just what stopped
         came =
           drill.frames[..drill.frames.size - 1].any(frame => was_so(drill, frame.scene.beat, cue))
         told = cause(drill, :meg, cue) else ""
+        if cue is :noise(signal) {
+          check_noise(drill, signal, told, watched)
+          continue
+        }
+
         if told.is_empty() or told.contains("too far off") {
           // A signal may seem to have come when it was only the pipes or the fridge.
           expect not came or cue is :about(_, :signals(_))
@@ -466,7 +575,7 @@ test "each reason why a cue came to nothing is true, and names just what stopped
           expect not was_so(drill, beat, cue) and job == :lights_out
         } else {
           expect was_so(drill, beat, cue)
-          check_reason(drill, beat, reason)
+          check_reason(drill, beat, reason, watched)
         }
       }
     }
