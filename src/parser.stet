@@ -202,6 +202,14 @@ fn Subject.cue(self, doing: Doing) -> Cue {
   }
 }
 
+// Whether it could be the one that's meant by the plain verb of an action.
+fn Subject.might(self, verb: Str) -> Bool {
+  match self {
+    :who(_) => is_action(verb)
+    :mimic(_) => Signal.from_name(verb) is not none
+  }
+}
+
 fn only_cue_about(signal: Signal) -> Puzzled {
   Puzzled { reply: "The only cue about {signal.mimic} is \"{Cue.noise(signal).text()}\"." }
 }
@@ -210,6 +218,7 @@ fn only_cue_about(signal: Signal) -> Puzzled {
 fn Words.cues(edit self) -> List<Cue> {
   if @clock_cue() is some(cue) { return [cue] }
   if @sight_cue() is some(cue) { return [cue] }
+  if @heard_mimic() is some(cue) { return [cue] }
   if @idiom() is some(cue) { return [cue] }
   subjects = @subjects()
   has_plain_verb = plain_verbs.words().has(@peek())
@@ -220,7 +229,7 @@ fn Words.cues(edit self) -> List<Cue> {
   if has_plain_verb
       and subjects != [Subject.who(:you)]
       and @peek() == "and"
-      and is_action(@peek(1)) {
+      and subjects.any(subject => subject.might(@peek(1))) {
     fail Puzzled { reply: "Who is to {@peek(1)}? If it's me, say \"then {@peek(1)}\"." }
   }
 
@@ -250,7 +259,9 @@ fn Words.subject(edit self) -> Subject {
 fn Words.has_name_ahead(self) -> Bool {
   var ahead = if @peek() == "," { 1 } else { 0 }
   if @peek(ahead) == "and" { ahead += 1 }
-  Egg.from_name(@peek(ahead)) is not none
+  if Egg.from_name(@peek(ahead)) is not none { return true }
+  if @peek(ahead) == "the" { ahead += 1 }
+  mimic_named(@peek(ahead)) is not none
 }
 
 fn Words.clock_cue(edit self) -> Cue? {
@@ -306,6 +317,28 @@ fn Words.may_list_more(edit self) -> Bool {
   has_singular_verb = @peek().ends_with("s")
   @next = start
   who is some(named) and named != :you and not has_singular_verb
+}
+
+// Reads "you hear the kettle", if what follows can't be more about the kettle.
+fn Words.heard_mimic(edit self) -> Cue? {
+  start = @next
+  if @eat_phrase("you hear") and @mimic() is some(signal) {
+    if ends_phrase(@peek()) or @has_silent_action_ahead() { return :noise(signal) }
+  }
+
+  @next = start
+  none
+}
+
+fn ends_phrase(word: Str) -> Bool {
+  word is "." | "," | "and" | "then" | "or" | "if" or is_clause_word(word)
+}
+
+fn Words.has_silent_action_ahead(edit self) -> Bool {
+  start = @next
+  action: Action? = @action() catch _ { none }
+  @next = start
+  action is some(:go(_) | :hold(_) | :wait)
 }
 
 // Reads any other cue that doesn't begin with whom it's about.
@@ -424,7 +457,7 @@ fn Words.mimic(edit self) -> Signal? {
 }
 
 fn mimic_named(word: Str) -> Signal? {
-  Signal.all.first_where(signal => signal.mimic.trim_prefix("the ") == word)
+  Signal.all.first_where(signal => signal.mimic.trim_prefix("the ") == word.trim_suffix("'"))
 }
 
 fn Words.prop(edit self) -> Prop? {

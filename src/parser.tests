@@ -48,6 +48,65 @@ test "a sound is read back as one to hear, whoever makes it" {
   expect understood("hum when you hear somebody knock") == "when somebody knocks, hum"
 }
 
+test "a noise is read back in one form, however it was put" {
+  expect understood(
+    "wait for the kettle to whistle. when you hear the pipes, hum. "
+      + "after the fridge has hummed and Dippy is here, go to the sink"
+  )
+    == "wait until the kettle whistles / when the pipes knock, hum / "
+      + "after the fridge hums and Dippy is here, go to the sink"
+  expect understood("hum when you hear the pipes' knock") == "when the pipes knock, hum"
+}
+
+test "a noise may be worded in any way that an egg's signal may" {
+  (mimic, cue, verb) = each(
+    ("the kettle", "the kettle whistles", "whistle/whistles/whistling/whistled"),
+    ("the pipes", "the pipes knock", "knock/knocks/knocking/knocked"),
+    ("the fridge", "the fridge hums", "hum/hums/humming/hummed"),
+  )
+
+  forms = verb.split('/').list()
+  for frame in ["when CUE, go down", "go down after CUE", "wait for CUE", "hum unless CUE. knock"] {
+    for subject in ["WHO", "you hear WHO", "WHO and Meg", "Meg and WHO", "Meg, WHO and Pickle"] {
+      for link in [" ", " to ", " is ", " are ", " has ", " have ", " to be ", "'s "] {
+        for form in forms {
+          sentence = frame.replace("CUE", "{subject}{link}{form}")
+          of_dippy = understood(sentence.replace("WHO", "Dippy"))
+          expect of_dippy.contains("Dippy {forms[1]}")
+          expect understood(sentence.replace("WHO", mimic))
+            == of_dippy.replace("Dippy {forms[1]}", cue)
+        }
+      }
+    }
+  }
+}
+
+test "to hear the kettle is to hear it whistle" {
+  (heard, cue) = each(
+    ("you hear the kettle", "the kettle whistles"),
+    ("you hear the pipes", "the pipes knock"),
+    ("you hear the fridge", "the fridge hums"),
+  )
+
+  (sentence, meant) = each(
+    ("when CUE, whistle", "when CUE, whistle"),
+    ("after CUE then knock", "after CUE, knock"),
+    ("when CUE go down", "when CUE, go to the floor"),
+    ("hum until CUE unless CUE", "hum until CUE, unless CUE"),
+    ("wait until CUE and hum", "wait until CUE / hum"),
+    ("wait until CUE and Meg hums and CUE", "wait until CUE and Meg hums and CUE"),
+  )
+
+  expect understood(sentence.replace("CUE", heard)) == meant.replace("CUE", cue)
+}
+
+test "the pipes might be the ones to hum, but not to go anywhere" {
+  expect understood("wait until the pipes knock and hum").starts_with("Who is to hum?")
+  expect understood("wait until the pipes knock and go down")
+    == "wait until the pipes knock / go to the floor"
+  expect understood("wait for Meg and the pipes to knock and go down").starts_with("Who is to go?")
+}
+
 test "there is more than one way to say it" {
   expect understood("wait for Meg to whistle") == "wait until Meg whistles"
   expect understood("wait three beats") == "wait for 3 beats"
@@ -244,6 +303,10 @@ test "a cue that has a verb of its own can follow any other" {
     "you are alone",
     "the coast is clear",
     "you hear a knock",
+    "the kettle whistles",
+    "the pipes knock",
+    "the fridge has hummed",
+    "you hear the fridge",
     "3 beats have passed",
   ]
 
