@@ -157,7 +157,9 @@ fn Words.clause(edit self, edit cues: List<Cue>) {
   }
 
   loop {
+    start = @next
     cues.append(@cues())
+    if not ends_phrase(@peek()) and not is_action(@peek()) { @refuse_mimic(start) }
     @skip(",")
     if starts_order(@peek(1)) or not @eat("and") { return }
   }
@@ -214,15 +216,29 @@ fn only_cue_about(signal: Signal) -> Puzzled {
   Puzzled { reply: "The only cue about {signal.mimic} is \"{Cue.noise(signal).text()}\"." }
 }
 
+// For a cue that has gone wrong. If it names a mimic, from `start` up to the end of the present
+// phrase, this fails with the cue to use.
+fn Words.refuse_mimic(self, start: Size) {
+  end = @next + (@items[@next..].find_where(word => ends_phrase(word)) else @items.size - @next)
+  if @items[start..end].filter_map(word => mimic_named(word)).first() is some(signal) {
+    fail only_cue_about(signal)
+  }
+}
+
 // Reads one cue, or one for each subject of a phrase such as "Meg and Dippy are here".
 fn Words.cues(edit self) -> List<Cue> {
   if @clock_cue() is some(cue) { return [cue] }
   if @sight_cue() is some(cue) { return [cue] }
   if @heard_mimic() is some(cue) { return [cue] }
   if @idiom() is some(cue) { return [cue] }
+  start = @next
   subjects = @subjects()
   has_plain_verb = plain_verbs.words().has(@peek())
-  doing = @doing()
+  doing = @doing() catch e {
+    @refuse_mimic(start)
+    fail e
+  }
+
   cues = subjects.map(subject => subject.cue(doing))
 
   // In "wait for Meg to arrive and hum", either of them might be the one to hum.
@@ -294,7 +310,9 @@ fn Words.sight_cue(edit self) -> Cue? {
     fail Puzzled { reply: "Who is to {@peek()}? If it's me, put a comma in front of it." }
   }
 
-  if cue is not :about(_, :at(_)) and @may_list_more() {
+  if cue is :about(_, :at(_)) { return cue }
+  if @listed_mimic() is some(signal) { fail only_cue_about(signal) }
+  if @may_list_more() {
     fail Puzzled {
       reply: "Is that said of them all? Put the names first, as in \"Meg and Dippy are in sight\".",
     }
@@ -317,6 +335,18 @@ fn Words.may_list_more(edit self) -> Bool {
   has_singular_verb = @peek().ends_with("s")
   @next = start
   who is some(named) and named != :you and not has_singular_verb
+}
+
+// The same for a mimic. "You see Meg and the kettle whistle" might be to see them both whistle.
+fn Words.listed_mimic(edit self) -> Signal? {
+  start = @next
+  @skip(",")
+  signal = if @eat("and") { @mimic() } else { none }
+  has_own_verb = @peek().ends_with("s")
+    or @peek().ends_with("ed")
+    or (signal == :knock and @peek() is "knock" | "are" | "have")
+  @next = start
+  if has_own_verb { none } else { signal }
 }
 
 // Reads "you hear the kettle", if what follows can't be more about the kettle.
@@ -383,6 +413,7 @@ fn Words.who(edit self) -> Who {
 
   @skip("the")
   if not @eat("cat") {
+    @refuse_mimic(@next)
     fail @puzzled("an egg's name, somebody, everybody or the cat")
   }
 

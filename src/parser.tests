@@ -100,6 +100,79 @@ test "to hear the kettle is to hear it whistle" {
   expect understood(sentence.replace("CUE", heard)) == meant.replace("CUE", cue)
 }
 
+test "any other cue about the kettle, the pipes or the fridge is refused, with the one to use" {
+  (mimic, cue, wrong) = each(
+    ("kettle", "the kettle whistles", "hum"),
+    ("pipes", "the pipes knock", "whistle"),
+    ("fridge", "the fridge hums", "knock"),
+  )
+
+  phrases = [
+    "the {mimic}",
+    "the {mimic} {wrong}s",
+    "you hear the {mimic} {wrong}",
+    "you hear the {mimic} open",
+    "you hear the {mimic} go off",
+    "the {mimic} is here",
+    "the {mimic} is open",
+    "the {mimic} holds the towel",
+    "the {mimic} leaves",
+    "the {mimic} boils",
+    "the {mimic} isn't {wrong}ing",
+    "the {mimic} and Meg are away",
+    "Meg and the {mimic} {wrong}",
+    "you see the {mimic}",
+    "you can't see the {mimic}",
+    "you can't hear the {mimic}",
+    "you see Meg and the {mimic}",
+    "you see Meg and the {mimic} {wrong}",
+    "Meg hums and the {mimic} is in sight",
+    "Meg is by the {mimic}",
+    "nobody hears the {mimic}",
+    "you hear a {wrong} from the {mimic}",
+    "{cue} twice",
+  ]
+
+  for phrase in phrases {
+    for sentence in [
+      "when {phrase}, then go down",
+      "hum until {phrase}",
+      "hum unless {phrase}. hum",
+    ] {
+      expect (sentence, understood(sentence))
+        == (sentence, "The only cue about the {mimic} is \"{cue}\".")
+    }
+  }
+}
+
+test "a refusal is about the cue that went wrong" {
+  expect understood("when the kettle and the pipes whistle, hum").contains("\"the pipes knock\"")
+  expect understood("when you see Meg and the kettle whistle, hum").starts_with("The only cue")
+  expect understood("when the kettle whistles and Meg flies, hum").ends_with("said \"flies\".")
+  expect understood("when Meg flies and the kettle whistles, hum").ends_with("said \"flies\".")
+  expect understood("when the kettle whistles or Meg hums, hum").starts_with("No \"or\"")
+}
+
+const noise_words = "the the kettle pipes fridge whistles knock hum you hear see and , is meg here"
+
+test "a jumble about the noises is refused, or has just one cue for each that it names" (
+  picks: [u8; 4],
+) {
+  known = noise_words.words().list()
+  words = picks.map(pick => known[Int(pick) % known.size])
+  for opening in ["", "you hear", "you hear the kettle", "the pipes knock", "Meg hums and"] {
+    for length in 0..=words.size {
+      sentence = "wait until {opening} {words[..length].join(" ")}"
+      parsed = parse(sentence) catch _ { continue }
+      read_back = parsed.map(order => order.text()).join(". ")
+      expect parse(read_back) == parsed
+      for mimic in ["kettle", "pipes", "fridge"] {
+        expect read_back.count(mimic) == sentence.count(mimic)
+      }
+    }
+  }
+}
+
 test "the pipes might be the ones to hum, but not to go anywhere" {
   expect understood("wait until the pipes knock and hum").starts_with("Who is to hum?")
   expect understood("wait until the pipes knock and go down")
