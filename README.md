@@ -50,6 +50,9 @@ actions and cues.
 | `until` | Keep at it until it's so. |
 | `unless` | Don't begin if it's so. The egg skips the order or, if it has a `when`, waits for the next cue. |
 
+A cue can be one of the kitchen's own noises: `the kettle whistles`, `the pipes knock` or `the fridge
+hums`. Mind that an egg that can't see the kettle takes any whistle from out of sight for it.
+
 There are three kinds of evening to rehearse, each with its own cat and noises. Say `night` when
 you're ready. There is no cushion on the night.
 

@@ -77,6 +77,12 @@ test "the orders in the help are understood" {
   expect examples[0].starts_with("Scotch:\n") and examples[1].starts_with("Meg:\n")
 }
 
+test "the help gives the cues about the noises" {
+  cue = each("the kettle whistles", "the pipes knock", "the fridge hums")
+  expect last_reply(["job {each(Job.all).number}", "help orders"]).contains(cue)
+  expect last_reply(["Meg: when {cue}, hum"]) == "Meg:\n  1  when {cue}, hum."
+}
+
 test "the napkin's plan ends in a standoff and a mistaken whistle" {
   told = flat(last_reply(["napkin", "drill"]))
   expect told.contains("STANDOFF: Benedict, Scotch and Meg.")

@@ -59,12 +59,15 @@ const wording = """
     the cat is asleep     the coast is clear       you are alone
     Meg leaves the mat    the cat wakes up         the cat is awake
     you hear a knock      3 beats have passed      beat 12 is over
+    the kettle whistles   the pipes knock          the fridge hums
 
   In place of Meg: any egg, somebody, everybody or the cat. An egg can't tell
   who made a sound unless it can see where it came from.
 
   "You hear a knock" is any knock in earshot but the egg's own, even the pipes.
-  "Somebody knocks" is only one that could have been another egg's.
+  "Somebody knocks" is only one that could have been another egg's. An egg that
+  can't see the pipes takes any knock from out of sight for "the pipes knock",
+  and so for the kettle and the fridge.
 
   "Meg leaves the mat", or "has left", is so when the egg has seen her there
   and can tell that she isn't there now. "Wakes up" is leaving the basket. "Is

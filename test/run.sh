@@ -94,3 +94,17 @@ awk 'BEGIN {
 }' | timeout 50 "$PROGRAM" > out
 expect_text 'The cat was close by'
 expect_text 'The cat ignores'
+
+# The same for the kitchen's noises, and for a long cue about one that's refused.
+awk 'BEGIN {
+  printf "everybody: "
+  for (i = 1; i <= 2000; i++) printf "hum unless the kettle and Meg whistle. when the pipes knock, knock. "
+  printf "\namend Meg 2: wait until "
+  for (i = 1; i <= 10000; i++) printf "you hear the pipes and you see Dippy and the fridge hums and "
+  printf "beat 1\nMeg: when the kettle "
+  for (i = 1; i <= 10000; i++) printf "really "
+  print "boils, hum\ndrill chilly\ninquiry\nask everybody"
+}' | timeout 50 "$PROGRAM" | tr -s ' \n' '  ' > out
+expect_text 'The only cue about the kettle is "the kettle whistles".'
+expect_text "The pipes knocked on beat 24, but the fridge didn't hum then."
+expect_text 'The fridge never hummed in this drill.'
