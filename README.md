@@ -77,11 +77,15 @@ The numbers are those of the rules in NOTES.md.
      it never stands idle over an order without a cue that's holding it up.
    - It's never wrong about another egg, except in who made a sound from out of sight.
    - "You hear a knock" is so for just the knocks within earshot that aren't its own.
+   - "The kettle whistles" is so whenever it does within earshot. Otherwise it's so only for another
+     egg's whistle within earshot, with both that egg and the kettle out of sight. The same goes for
+     the pipes and the fridge.
    - Each step is to a neighboring place. That the steps arrive is only tested, for every route.
 2. **A circle of waiting eggs is found with every member,** on every beat, and is among the drill's
    standoffs.
    - An egg that's held up has a wait, which lists just the cues that are holding it up. It counts as
      waiting for just the eggs that those name, or that "somebody" stands for (src/waiting.stet).
+     One that's waiting only for the kettle, the pipes or the fridge is waiting for no egg.
    - No standoff names an egg that isn't in the circle, or a beat on which it didn't stand.
    - Tracing an egg's route, to tell whether it could be the "somebody" who is in a place or
      leaves one, is only tested. So is printing the standoffs and the waits.

@@ -25,6 +25,12 @@ pub fn awaited(drill: Drill, beat: Size, waiter: Egg) -> List<Egg> {
     result.is_empty()
   }
 
+  // A wait for the kettle, the pipes or the fridge isn't a wait for any egg.
+  claim if drill.frames[beat].turn(waiter).wait is some(wait)
+      and (every cue in wait.cues { cue is :noise(_) }) {
+    every egg: Egg { not result.has(egg) }
+  }
+
   wait = drill.frames[beat].turn(waiter).wait else return []
   unnamed = somebodies(drill, beat, waiter, wait)
   Egg.all.filter(egg => {

@@ -322,6 +322,28 @@ pub fn View.suggests_noise(self, signal: Signal) -> Bool {
   if @place.sees(signal.mimic_place, @lighting) { @mimic == signal } else { @heard_unseen(signal) }
 }
 
+// An egg never misses a noise within earshot. It takes nothing else for one but an egg's signal
+// within earshot, and only if it can see neither that egg nor the mimic.
+pub proof fn only_unseen_eggs_pass_for_a_noise(
+  view: View,
+  scene: Scene,
+  viewer: Egg,
+  signal: Signal,
+) {
+  require is_true_view(view, scene, viewer)
+
+  spec here = scene.figure(viewer).place
+  spec is_real = scene.noise == signal and apart(here, signal.mimic_place) <= signal.carries
+  claim if is_real { seems_mimicked(view, signal) }
+  claim if seems_mimicked(view, signal) and not is_real {
+    not is_visible(signal.mimic_place, here, scene.lighting) and any egg: Egg {
+      egg != viewer
+        and scene.figure(egg).deed == :signal(signal)
+        and is_only_audible(signal, scene.figure(egg).place, here, scene.lighting)
+    }
+  }
+}
+
 // Whatever an egg does out of sight and out of earshot, the view is the same.
 pub proof fn distant_egg_is_unnoticed(a: Scene, b: Scene, viewer: Egg, distant: Egg) {
   require a.beat == b.beat and a.cat == b.cat and a.noise == b.noise and a.lighting == b.lighting
