@@ -67,60 +67,56 @@ keeps its own orders and drills, and has its own `map`, `napkin` and ending.
 
 ## What's proved
 
-The numbers are those of the rules in NOTES.md.
+The proofs cover what happens once a line has been understood, and before it's put into words. **How
+the game reads your lines, and all that it prints, is only tested.** So check your orders as they are
+read back. The numbers are those of the rules in NOTES.md.
 
 1. **An egg acts only on its own orders and what it could see or hear, in the dark too.**
-   - On every beat, its deed is worked out from its own orders, its memory and its view. Its view has
-     all that's in sight or earshot, and nothing else, and it remembers just its earlier views.
-   - It does just what the four clauses call for, as src/clauses.stet spells them out. It never acts
-     on an order before it has noticed the cues of its `when` and `after`. Unless it's told to wait,
-     it never stands idle over an order without a cue that's holding it up.
+   - It notices all that's in sight or earshot and nothing else, and remembers just what it noticed.
+   - It does just what `when`, `after`, `until` and `unless` call for, as src/clauses.stet spells them
+     out. It never starts an order before it has noticed the cues of its `when` and `after`.
+   - While it has orders left, it stands idle only if it's told to wait or a cue is holding it up.
    - It's never wrong about another egg, except in who made a sound from out of sight.
-   - "You hear a knock" is so for just the knocks within earshot that aren't its own.
-   - "The kettle whistles" is so whenever it does within earshot. Otherwise it's so only for another
+   - "You hear a knock" is met by any knock within earshot but the egg's own, and by nothing else.
+   - "The kettle whistles" is met whenever it does within earshot. All that can pass for it is another
      egg's whistle within earshot, with both that egg and the kettle out of sight. The same goes for
      the pipes and the fridge.
-   - Each step is to a neighboring place. That the steps arrive is only tested, for every route.
-2. **A circle of waiting eggs is found with every member,** on every beat, and is among the drill's
-   standoffs.
-   - An egg that's held up has a wait, which lists just the cues that are holding it up. It counts as
-     waiting for just the eggs that those name, or that "somebody" stands for (src/waiting.stet).
-     One that's waiting only for the kettle, the pipes or the fridge is waiting for no egg.
-   - No standoff names an egg that isn't in the circle, or a beat on which it didn't stand.
-   - Tracing an egg's route, to tell whether it could be the "somebody" who is in a place or
-     leaves one, is only tested. So is printing the standoffs and the waits.
-3. **The facts of each egg's testimony match the drill exactly,** for every beat that it was there:
-   what it did, why, and what it saw and heard.
-   - Each decision is the one that its order called for, and none is left out. Its evidence covers
-     the whole clause, and is what the egg noticed on the beat that it names.
-   - Putting the facts into words is only tested, by reading printed testimony back, with its
-     reasons, and comparing it with generated drills.
-4. **No egg is lost on any beat of a rehearsal.** `drill` runs a rehearsal of the plan as it stands,
-   and no command but `night` puts a real night on record. The printed roll call is only tested.
-5. **A command that's refused changes nothing.** Adding, amending, inserting or striking orders
-   changes those of no egg but the ones that it lists for reading back. `undo` goes back to the orders
-   as they were before they last changed. That a line is understood as it was meant, and is given
-   to the right eggs, is only tested.
-6. **A plan that gets all six out in every rehearsal gets them out on the night,** and an evening
-   counts as cleared only if the present plan works on it. That there is such a plan is only tested,
-   for every job and evening.
+   - Each step is to a neighboring place. That the steps get it where it's going is only tested.
+2. **Every circle of waiting eggs is found, with every member,** on every beat.
+   - No standoff includes an egg that isn't in the circle, or a beat on which there was no circle.
+   - An egg is waiting for just the eggs named in the cues that are holding it up, and any that
+     "somebody" stands for there (src/waiting.stet). A wait for only the kettle, the pipes or the
+     fridge is a wait for no egg.
+   - In a wait for "somebody" to be in a place or leave it, an egg counts only if it still has a move
+     to make that would do it. So one that's already standing there unseen may not count, and then
+     there's no standoff. Working out those moves is only tested.
+3. **The facts behind each egg's testimony match the drill exactly,** for every beat that it was there:
+   what it did, why, and what it saw and heard. No decision is left out, and each reason is something
+   that the egg noticed on the beat that it names.
+4. **No egg is lost in a rehearsal.** `drill` rehearses the plan as it stands, and only `night` puts
+   the eggs at risk.
+5. **A command that's refused changes nothing.** `undo` goes back to the orders as they were before
+   they last changed. Adding, amending, inserting or striking orders changes only those of the eggs
+   that the game takes you to mean. That it picks the right eggs and the right order, and takes an
+   order as you said it, is only tested.
+6. **A plan that gets all six out on all three kinds of evening gets them out on the night.** An
+   evening counts as cleared only if the present plan works on it. That each job can be won is only
+   tested.
 7. **An egg takes another to have left a place just if it saw it there itself,** on an earlier beat,
-   and can tell that it isn't there now. The cat is judged by the same rule, from the egg's own views.
-   That the testimony says no more than that is only tested.
-8. That the inquiry's reasons are true is only tested, by reading them back from generated drills.
-   What it says of the dark before a mishap, and of what drew the cat, is tested on examples.
+   and can tell that it isn't there now. It judges the cat in the same way.
+8. That the inquiry's reasons are true, and that it finds the mistaken signals, is only tested.
 9. **No command changes any job but the present one,** and `job` leaves all three as they were. A job
-   is marked as pulled off just by a real night with all six out, and stays so. That a job's replies
-   don't depend on the others, and the printed list of jobs, are only tested.
-10. That the pages and the tale are true of the present job is only tested, on examples.
+   counts as pulled off just after a real night with all six out, and stays so. That a job's replies
+   don't depend on the other jobs is only tested.
+10. That the pages and the tale are true of the present job is only tested.
 
-Each scene also follows from the one before by the rules of the towel, the flap and the cat, with the
-job's own lighting and the evening's own noises. No egg skips a place or climbs, and a mishap is
-final. The cat of job 3 follows just the sounds that its rules call for, as src/decoy.stet spells them
-out. It walks the lower row a place at a time, stays on the floor until a sound draws it, and is never
-drawn twice by one kind of sound. That the cat of job 2 is two beats early is only tested.
+**The kitchen keeps its rules,** too. Each beat follows from the one before by the rules of the towel,
+the flap and the cat, with the job's own lighting and the evening's own noises. No egg skips a place
+or climbs, and a mishap is final. The cat of job 3 stays on the floor until a sound draws it, follows
+just the sounds that it should (src/decoy.stet), walks a place at a time, and is never drawn twice by
+one kind of sound.
 
-The proofs take the map and the cat's timetables as given. They are about calls that return, so they
-don't rule out a crash: indexes and sums are checked at run time. Also only tested: the tale, the
-mistaken signals, the reading of questions, that a drill isn't cut short while an egg has orders
-left, and that a rehearsal with mishaps in it goes just as the night would.
+The proofs take as given the map, how far each sound carries, and the timetables of the cat and the
+noises. They don't rule out a crash. Also only tested: that the cat of job 2 is two beats early, that
+a drill isn't cut short while an egg in the kitchen has orders left, and that a rehearsal with mishaps
+in it goes just as the night would.
