@@ -91,3 +91,105 @@ These agree with NOTES.md, but could send a player the wrong way.
   go to the stove. wait until beat 10 is over. hum` and `Meg: wait for 2 beats. go to the sink. when
   Dippy hums, knock`, it says that Meg wasn't ready on beat 1. The hum that was meant for her came on
   beat 11, out of earshot, and isn't mentioned.
+
+## 2027-01-09, second review, of afd83d4
+
+The code is as it was for the review above, so its five bugs stand, and I don't repeat them. That
+review had no second model. I wrote a throwaway one, after reading the code, and compared it with the
+built program on 6,000 random plans over all jobs and evenings. They agreed on where each egg and the
+cat were on every beat, who held what, the mishaps, and what drew the cat. Checking the inquiry's
+reasons in those drills showed bugs 3 and 5. I also tried 30 more wordings, `undo`, `again`, `napkin`
+and `job` around a night, and the ends of `--seed`, and found no orders lost. Each input below starts a
+new game.
+
+### Bugs, worst first
+
+1. **"You hear Florence" is dropped, and she is given the next egg's verb.**
+
+       Meg: go to the counter. when you hear Florence and Scotch is holding the towel, go down
+       Scotch: hold the towel for 30 beats
+       Florence: when beat 14 is over, whistle
+       drill
+
+   Right: refused, as "when you hear Florence, go down" is, or else Meg goes down on beat 16 (rule 5).
+   "Is holding" is said of Scotch alone. With "you see Florence" or "you hear the kettle" in its place,
+   the line is rightly read as two cues.
+   Seen: it's accepted as "when Florence holds the towel and Scotch holds the towel", and Meg never
+   goes down.
+
+2. **After "Dippy and Pickle are …", their second verb becomes the egg's own order.**
+
+       Meg: go to the stove when Dippy and Pickle are on the counter and hum
+       Dippy and Pickle: go to the counter. when beat 9 is over, hum
+       drill
+
+   Right: refused. NOTES.md refuses "wait for Meg to arrive and whistle", since either might be the one
+   to whistle, and it's the same here. With "reach the counter" for "are on the counter", Meg does ask
+   "Who is to hum?"
+   Seen: it's accepted as two orders. Meg goes on beat 2, eight beats before they hum, and then hums
+   herself. Likewise, `hold the flap until the others are on the mat and go out` lets go of the flap
+   before they go out, and `wait for Dippy's hum and knock` has Meg knock.
+
+3. **The inquiry never says that an egg noticed its cue too soon, for half of the kinds of cue.**
+
+       Meg: go to the counter. wait until beat 36 is over. when you see the cat, hum
+       drill
+       inquiry
+
+   Right: it tells of beat 35, when Meg saw the cat and wasn't ready. By NOTES.md it "tells the last
+   time that the egg noticed" a cue that it was left waiting for, and she testifies to that sighting.
+   With "the cat is on the floor" as the cue, it does so.
+   Seen: only "Meg (order 3) was waiting for the cat to be in sight", as if it had never come. It's the
+   same for "is here", "is away", "is gone" and "is not on", of an egg or the cat. Try `Dippy: wait for
+   2 beats. go to the sink` with `Meg: wait for 5 beats. when Dippy is here, hum`.
+
+4. **"3 beats have passed after Dippy hums" isn't counted from the hum.**
+
+       Meg: when 3 beats have passed after Dippy hums, knock
+       Dippy: when beat 5 is over, hum
+       drill
+
+   Right: Dippy hums on beat 6, so Meg knocks on beat 10, or says that she can't take the order (rule
+   5). NOTES.md counts a bare "3 beats have passed" from when the order came up, but this line says what
+   to count from.
+   Seen: it's accepted as "after Dippy hums, when 3 beats have passed, knock", which reads as if she had
+   understood. She knocks on beat 7, with no delay at all.
+
+5. **A standoff is put down to a wait that ended long before it did.**
+
+       Meg: go to the sink. wait until Dippy whistles. when Dippy knocks, hum
+       Dippy: go to the stove. when Meg hums, whistle
+       drill
+       inquiry
+
+   Right: the standoff from beat 6 to 40 is put down to Meg's order 3, and her wait for a knock (rule
+   8). She testifies that the wait for a whistle ended on beat 5.
+   Seen: "Meg and Dippy, from beat 3 to 40. Meg (order 2) was waiting for Dippy to whistle." The members
+   and the beats are right, and "Left behind" does name order 3.
+
+6. **"Until you arrive" stops an egg before it starts.** This is slight.
+
+       Meg: go to the sink until you arrive
+       drill
+       ask Meg
+
+   Right: Meg goes to the sink, or refuses the order (rule 5).
+   Seen: it's accepted as "until you are here", and she never leaves the carton. She testifies "I was
+   done with order 1 because Meg was with me", as if Meg were another egg.
+
+### For the owner to decide
+
+- **Should an `unless` cover both actions that "and" joins?** With `Scotch: go to the counter. wait
+  until beat 3 is over. unless you see the cat, go down and hold the flap for 9 beats`, it covers only
+  "go down", and is read back so. He skips that, sets off for the flap instead, and drops onto the cat
+  that he can see. On the night he would be lost.
+- **Should "everybody is down" count the eggs that have moved on?** `hold the towel until everybody is
+  down` is taken as "until everybody is on the floor", which needs all five there at once.
+- **Which comes first, a cue that was noticed or one that the dark hid later?** NOTES.md says the one
+  that was noticed, but the game tells the later one, and a test asks for that. It can mislead. In job
+  2, with `Dippy: go to the counter. go to the sink` and `Meg: go to the counter. wait for 4 beats. go
+  to the carton. when Dippy leaves the counter, hum`, it says that he "had left the counter by beat 6,
+  but it was too dark for Meg to see it". She saw him leave on beat 2.
+- **Should the tale say that a signal goes on?** With `Meg: hum for 20 beats` it says "over and over".
+  Add `Dippy: hum`, and it says only "Meg and Dippy hum, a shade flat" on beat 1. An egg that answers
+  Meg's hum on beat 11 then seems to move for no reason.
