@@ -581,3 +581,25 @@ fn check_causes(
     }
   }
 }
+
+test "an egg that's standing unseen where somebody is wanted is that somebody" {
+  (job, place, from) = each((Job.breakout, Place.sink, 3), (Job.lights_out, Place.counter, 2))
+  lines = """
+    Meg: when somebody is {place.phrase()}, go to the {place.name}
+    Dippy: go to the {place.name}
+    """
+  stuck = flat(report(rehearse("{lines}. when Meg is here, hum", job: job)))
+  expect stuck.contains("Standoffs - Meg and Dippy, from beat {from} to 40.")
+
+  idle = flat(report(rehearse(lines, job: job)))
+  expect not idle.contains("Standoffs")
+  for told in [stuck, idle] {
+    expect told.contains("somebody to be {place.phrase()}, which meant Dippy.")
+    expect not told.contains("nobody else")
+  }
+}
+
+test "somebody is already not on the stove, even if the egg that's waiting can't tell" {
+  told = flat(report(rehearse("Meg: go to the sink. when somebody is not on the stove, hum")))
+  expect told.contains("Meg (order 2) was waiting for somebody to not be on the stove.")
+}
