@@ -603,3 +603,54 @@ test "somebody is already not on the stove, even if the egg that's waiting can't
   told = flat(report(rehearse("Meg: go to the sink. when somebody is not on the stove, hum")))
   expect told.contains("Meg (order 2) was waiting for somebody to not be on the stove.")
 }
+
+// The other eggs wander, while Meg stays at her post and waits for somebody.
+fn vigil(sketches: Sketches, post: u8, doing: Doing, job: Job) -> Drill {
+  var plan = sketched(sketches)
+  errand = Order { action: :go(Place.all[Int(post % 4)]) }
+  plan.splice(:meg, 0, 4, [
+    errand,
+    Order { action: :signal(:hum), when: [:about(:anybody, doing)] },
+  ])
+  Drill.run(plan, job, :ordinary, :rehearsal)
+}
+
+test "the inquiry never says that nobody will be where an egg is, or where one gets to" (
+  sketches: Sketches,
+  post: u8,
+  place: Place,
+  job: Job,
+) {
+  for doing in [Doing.at(:carton), Doing.at(place), Doing.not_at(place)] {
+    drill = vigil(sketches, post, doing, job)
+    for beat in 1..drill.frames.size {
+      wait = drill.frames[beat].turn(:meg).wait else continue
+      if not was_waiting(drill, beat, :meg, wait).contains("nobody else") { continue }
+      for later in drill.frames[beat - 1..] {
+        for egg in Egg.meg.others().filter(egg => later.scene.is_in_play(egg)) {
+          there = later.scene.figure(egg).place
+          expect if doing is :at(wanted) { there != wanted } else { there == place }
+        }
+      }
+    }
+  }
+}
+
+test "an egg that waits for Meg where she wants somebody is in a standoff with her" (
+  sketches: Sketches,
+  post: u8,
+  job: Job,
+) {
+  for place in Place.all.filter(place => place.is_high) {
+    drill = vigil(sketches, post, :at(place), job)
+    for beat in 1..drill.frames.size {
+      if drill.frames[beat].turn(:meg).wait is none { continue }
+      before = drill.frames[beat - 1].scene
+      for egg in Egg.meg.others().filter(egg => before.figure(egg).place == place) {
+        if not inquiry.awaited(drill, beat, egg).has(:meg) { continue }
+        expect inquiry.circles_on(drill, beat)
+          .any(members => members.has(:meg) and members.has(egg))
+      }
+    }
+  }
+}

@@ -8,8 +8,8 @@ import ./orders { Cue, Doing, Who }
 import ./routes { steps_ahead }
 import ./senses { hears_egg, hears_mimic, look }
 import ./waiting {
-  comes_through, has_order_to, has_somebody_for, is_held_up_by, is_hoped_for, is_noticed_doing,
-  is_somebody, is_waiting_for, waits_are_real,
+  comes_through, has_somebody_for, is_held_up_by, is_hoped_for, is_noticed_doing, is_somebody,
+  is_waiting_for, might_do, waits_are_real,
 }
 
 // Returns the eggs that `waiter` was waiting for on this beat.
@@ -74,9 +74,7 @@ fn hopes(drill: Drill, beat: Size, waiter: Egg, doing: Doing) -> List<Egg> {
 
   able = waiter.others().filter(egg => may_oblige(drill, beat, waiter, egg, doing))
   rescuers = able.filter(egg => rescues(drill, beat, waiter, egg, doing))
-  prove every egg: Egg {
-    able.has(egg) == has_order_to(drill, beat, waiter, egg, doing)
-  }
+  prove every egg: Egg { able.has(egg) == might_do(drill, beat, waiter, egg, doing) }
 
   prove every egg: Egg {
     rescuers.has(egg) == (able.has(egg) and comes_through(drill, beat, waiter, egg, doing))
@@ -102,7 +100,7 @@ fn obliges(frame: Frame, egg: Egg, waiter: Egg, doing: Doing) -> Bool {
 
 // Whether the egg has an order to do it, as the beat begins.
 fn may_oblige(drill: Drill, beat: Size, waiter: Egg, egg: Egg, doing: Doing) -> Bool {
-  claim result == has_order_to(drill, beat, waiter, egg, doing)
+  claim result == might_do(drill, beat, waiter, egg, doing)
 
   before = drill.frames[beat - 1].scene
   if egg == waiter or not before.is_in_play(egg) { return false }

@@ -2,6 +2,7 @@
 import ./clauses { situation }
 import ./crew { Egg }
 import ./drill { Drill, Frame, is_dutiful }
+import ./kitchen { Place }
 import ./mind { Wait }
 import ./orders { Cue, Doing }
 import ./routes { steps_ahead }
@@ -48,17 +49,29 @@ pub spec fn is_noticed_doing(frame: Frame, egg: Egg, waiter: Egg, doing: Doing) 
     and if doing is :signals(signal) { frame.scene.figure(egg).deed == :signal(signal) }
 }
 
-// Of the eggs that have an order to do it, these are the ones that come through, or else all.
+// Of the eggs that might do it, these are the ones that come through, or else all.
 pub spec fn is_hoped_for(drill: Drill, beat: Size, waiter: Egg, egg: Egg, doing: Doing) -> Bool {
-  has_order_to(drill, beat, waiter, egg, doing)
+  might_do(drill, beat, waiter, egg, doing)
     and (comes_through(drill, beat, waiter, egg, doing) or every other: Egg {
-      not has_order_to(drill, beat, waiter, other, doing)
+      not might_do(drill, beat, waiter, other, doing)
         or not comes_through(drill, beat, waiter, other, doing)
     })
 }
 
+pub spec fn might_do(drill: Drill, beat: Size, waiter: Egg, egg: Egg, doing: Doing) -> Bool {
+  has_order_to(drill, beat, waiter, egg, doing)
+    or (egg != waiter and doing is :at(place) and stands_at(drill, beat, egg, place))
+}
+
+// As the beat begins, the egg is in play at the place.
+spec fn stands_at(drill: Drill, beat: Size, egg: Egg, place: Place) -> Bool {
+  drill.frames.get(beat - 1) is some(before)
+    and before.scene.is_in_play(egg)
+    and before.scene.figure(egg).place == place
+}
+
 // As the beat begins, one of the egg's orders is to do it, or has a step that would make it so.
-pub spec fn has_order_to(drill: Drill, beat: Size, waiter: Egg, egg: Egg, doing: Doing) -> Bool {
+spec fn has_order_to(drill: Drill, beat: Size, waiter: Egg, egg: Egg, doing: Doing) -> Bool {
   if not 1 <= beat < drill.frames.size { return false }
   before = drill.frames[beat - 1].scene
   part = drill.plan.part(egg)
