@@ -4,6 +4,9 @@
 - Should the inquiry tell the very last time that an egg's signal came? If the waiter heard it once
   and was too far off for a later one, it tells the one that was heard. For the kettle, the pipes and
   the fridge it tells the last, heard or not. Signals are as they were, since old plans mustn't change.
+- In a wait for "somebody is not on the stove" or "somebody has left the stove", should an egg that's
+  already elsewhere, unseen, count as "somebody"? Today it counts only if it has a move left to make,
+  so it may be in no standoff. The inquiry doesn't say that nobody was going to not be there.
 
 ## Rules that must always hold
 1. An egg acts only on its own orders and what it could see or hear, in the dark too.
@@ -57,7 +60,8 @@
 - A wait for "somebody" is a wait for each egg that still has an order to do it. But if one that's
   held up by nobody goes on to do it, the wait was for that egg. For a cue about where somebody is,
   that's an egg whose route leads through such a place, taking each `until` and `unless` either way.
-  For leaving a place, its route has to lead out of it.
+  For leaving a place, its route has to lead out of it. In a wait for somebody to be in a place,
+  another egg that's already there unseen counts too.
 - An egg that's held back by `unless` is waiting for the eggs that it names. There, "somebody" is each
   egg that it has just noticed doing it.
 - Circles that share an egg are reported as one standoff. An egg that waits for itself is a circle too.

@@ -87,9 +87,9 @@ read back. The numbers are those of the rules in NOTES.md.
    - An egg is waiting for just the eggs named in the cues that are holding it up, and any that
      "somebody" stands for there (src/waiting.stet). A wait for only the kettle, the pipes or the
      fridge is a wait for no egg.
-   - In a wait for "somebody" to be in a place or leave it, an egg counts only if it still has a move
-     to make that would do it. So one that's already standing there unseen may not count, and then
-     there's no standoff. Working out those moves is only tested.
+   - In a wait for "somebody" to be in a place, an egg counts if it's already there unseen, or still
+     has a move to make that would take it there. In a wait for somebody to leave a place or not be
+     there, it counts only if it has such a move. Working out those moves is only tested.
 3. **The facts behind each egg's testimony match the drill exactly,** for every beat that it was there:
    what it did, why, and what it saw and heard. No decision is left out, and each reason is something
    that the egg noticed on the beat that it names.

@@ -64,12 +64,21 @@ fn was_waiting(drill: Drill, beat: Size, egg: Egg, wait: Wait) -> Text {
   named = wait.cues.filter(cue => cue.for_somebody() is none)
   var events: List<Text> = if named.is_empty() { [] } else { [phrases.awaited_events(named)] }
   for cue in wait.cues.filter(cue => cue.for_somebody() is not none) {
-    finding =
-      which_meant(drill, beat, egg, Wait { cues: [cue] }) else ", which nobody else was going to do"
-    events.push_unique("{phrases.awaited_events([cue])}{finding}")
+    events.push_unique("{phrases.awaited_events([cue])}{prospects(drill, beat, egg, cue)}")
   }
 
   "{opening} waiting for {events.join(", and for ")}."
+}
+
+// Says who was going to be the "somebody" of a cue that the waiter was waiting for.
+fn prospects(drill: Drill, beat: Size, waiter: Egg, cue: Cue) -> Text {
+  if which_meant(drill, beat, waiter, Wait { cues: [cue] }) is some(finding) { return finding }
+
+  // An egg that's already somewhere else isn't waited for, but nor is it nobody.
+  before = drill.frames[beat - 1].scene
+  is_already_so = cue is :about(_, :not_at(place))
+    and waiter.others().any(egg => not before.is_in_play(egg) or before.figure(egg).place != place)
+  if is_already_so { "" } else { ", which nobody else was going to do" }
 }
 
 fn which_meant(drill: Drill, beat: Size, egg: Egg, wait: Wait) -> Text? {

@@ -65,8 +65,8 @@ fn stands_for(drill: Drill, beat: Size, waiter: Egg, is_veto: Bool, egg: Egg, cu
   hopes(drill, beat, waiter, doing).has(egg)
 }
 
-// Returns the eggs that might yet oblige the waiter: those that still have an order to. But if an
-// egg that's held up by nobody goes on to do it, the wait was for that egg, and is no standoff.
+// Returns the eggs that might yet oblige the waiter. But if one that's held up by nobody goes on to
+// do it, the wait was for that egg, and is no standoff.
 fn hopes(drill: Drill, beat: Size, waiter: Egg, doing: Doing) -> List<Egg> {
   claim every egg: Egg {
     result.has(egg) == is_hoped_for(drill, beat, waiter, egg, doing)
@@ -98,12 +98,13 @@ fn obliges(frame: Frame, egg: Egg, waiter: Egg, doing: Doing) -> Bool {
   look(frame.scene, waiter).suggests(frame.memory(waiter), :egg(egg), doing)
 }
 
-// Whether the egg has an order to do it, as the beat begins.
+// Whether, as the beat begins, the egg has an order to do it or is already where it's wanted.
 fn may_oblige(drill: Drill, beat: Size, waiter: Egg, egg: Egg, doing: Doing) -> Bool {
   claim result == might_do(drill, beat, waiter, egg, doing)
 
   before = drill.frames[beat - 1].scene
   if egg == waiter or not before.is_in_play(egg) { return false }
+  if doing == :at(before.figure(egg).place) { return true }
   orders = drill.plan.part(egg)[drill.frames[beat].turn(egg).order..]
   match doing {
     :signals(signal) => orders.any(order => order.action == :signal(signal))

@@ -97,7 +97,7 @@ fn scotchs_steps(orders: [Order], start: Scene) -> List<Scene> {
   steps
 }
 
-test "a wait for somebody to be somewhere is for an egg just if its orders would take it there" (
+test "a wait for somebody to be somewhere is for an egg just if it's there or would go there" (
   actions: [Action; 3],
   doing: Doing,
   job: Job,
@@ -122,7 +122,11 @@ test "a wait for somebody to be somewhere is for an egg just if its orders would
     judge: Egg = if doing is :at(_) | :not_at(_) { :scotch } else { :meg }
     would = scotchs_steps(errands, drill.frames[3].scene)
       .any(scene => look(scene, judge).suggests([], :egg(:scotch), doing))
-    expect awaited(drill, 4, :meg) == if would { [Egg.scotch] } else { [] }
+    on_the_way: List<Egg> = if would { [:scotch] } else { [] }
+
+    // All but Meg are still in the carton.
+    expect awaited(drill, 4, :meg)
+      == if doing == :at(:carton) { Egg.meg.others() } else { on_the_way }
   }
 }
 
