@@ -22,6 +22,12 @@ test "when misses a cue that came early, and after remembers it" {
   expect megs_deeds("Dippy: knock\nMeg: wait 3 beats. After Dippy knocks, hum") == "4 signal(hum)"
 }
 
+test "a wait that begins on a cue is a delay after it" {
+  expect megs_deeds(
+    "Dippy: when beat 5 is over, hum\nMeg: when Dippy hums, wait for 3 beats, then knock"
+  ) == "10 signal(knock)"
+}
+
 test "until keeps an egg at it, and stops it short" {
   expect megs_deeds("Dippy: after beat 1, knock\nMeg: hum until Dippy knocks")
     == "1 signal(hum), 2 signal(hum)"

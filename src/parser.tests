@@ -462,3 +462,23 @@ test "any jumble of words is refused, or understood in a way that reads back" (p
   parsed = parse(picks.map(pick => known[Int(pick) % known.size]).join(" ")) catch _ { return }
   expect parse(parsed.map(order => order.text()).join(". ")) == parsed
 }
+
+test "a delay isn't counted from a cue in another clause, so the egg shows how to say it" {
+  sentence = each(
+    "when Dippy hums, knock after 3 beats",
+    "when 3 beats have passed after Dippy hums, knock",
+    "after Dippy hums, when 3 beats have passed, knock",
+  )
+
+  expect understood(sentence).contains("\"when Dippy hums, wait for 3 beats, then knock\"")
+}
+
+test "a count of beats is taken where it can't be meant as a delay after a cue" {
+  expect understood("after 3 beats, knock") == "after 3 beats have passed, knock"
+  sentence = each(
+    "when Dippy hums and 3 beats have passed, knock",
+    "after beat 5 is over, when Dippy hums, knock",
+  )
+
+  expect understood(sentence) == sentence
+}
