@@ -2,6 +2,7 @@ import ./briefing { written_plan }
 import ./inquiry
 import ./kitchen { Signal }
 import ./orders { Cue, Who }
+import ./parser
 import ./plans { Sketches, can_see, lights_out_orders, rehearse, sketched, winning_orders }
 import ./scene { Deed }
 
@@ -26,6 +27,34 @@ test "a wait that begins on a cue is a delay after it" {
   expect megs_deeds(
     "Dippy: when beat 5 is over, hum\nMeg: when Dippy hums, wait for 3 beats, then knock"
   ) == "10 signal(knock)"
+}
+
+test "however a delay after a cue is worded, the egg keeps to it or refuses the order" (
+  pause: u8,
+  count: u8,
+) {
+  (hum, delay) = (Int(pause % 12) + 2, Int(count % 9) + 1)
+  for cue in ["Dippy hums", "you hear a hum", "Dippy hums and Pickle is here"] {
+    for length in [
+      "{delay} beats",
+      "{delay} beats have passed",
+      "Pickle is here and {delay} beats",
+    ] {
+      for (first, second) in [("when", "after"), ("after", "when"), ("once", "when")] {
+        for sentence in [
+          "{first} {cue}, knock {second} {length}",
+          "{first} {cue}, {second} {length}, knock",
+          "{first} {length} {second} {cue}, knock",
+          "knock {first} {length} {second} {cue}",
+          "{first} {cue}, wait for {length}, then knock",
+        ] {
+          _ = parser.parse(sentence) catch _ { continue }
+          deeds = megs_deeds("Dippy: after beat {hum - 1}, hum\nMeg: {sentence}")
+          expect (sentence, deeds) == (sentence, "{hum + delay + 1} signal(knock)")
+        }
+      }
+    }
+  }
 }
 
 test "until keeps an egg at it, and stops it short" {
