@@ -53,6 +53,12 @@ actions and cues.
 A cue can be one of the kitchen's own noises: `the kettle whistles`, `the pipes knock` or `the fridge
 hums`. Mind that an egg that can't see the kettle takes any whistle from out of sight for it.
 
+An egg refuses an order that it might take the wrong way, and the plan stays as it was. For example:
+
+| Refused | Such as | Say instead |
+|-|-|-|
+| Both `when` and `after`, if either counts beats that have passed | `when Dippy hums, knock after 3 beats` | `when Dippy hums, wait for 3 beats, then knock` |
+
 There are three kinds of evening to rehearse, each with its own cat and noises. Say `night` when
 you're ready. There is no cushion on the night.
 

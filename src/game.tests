@@ -61,6 +61,7 @@ test "a line that's refused says why, and leaves the plan alone" {
       "Meg: when the fridge is here, knock",
       "Meg: The only cue about the fridge is \"the fridge hums\".",
     ),
+    ("Meg: whistle. when Dippy hums, knock after 3 beats", "Meg: Counting from when?"),
     ("Meg, Dippy whistles", "Who is that for?"),
     ("tell Meg Dippy whistles", "Who is that for?"),
   )

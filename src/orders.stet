@@ -88,6 +88,12 @@ pub fn Order.objection(self) -> Str? {
     return "The cat is not in on the job."
   }
 
+  // Beats are counted from when the order comes up, and not from the other clause's cue.
+  has_both = not @after.is_empty() and not @when.is_empty()
+  if has_both and (@after + @when).any(cue => cue is :beats_passed(_)) {
+    return "Counting from when? Say it as in \"when Dippy hums, wait for 3 beats, then knock\"."
+  }
+
   none
 }
 

@@ -52,6 +52,9 @@ const wording = """
     unless CUE   don't begin if it's so. The egg skips the order or, if it has
                  a "when", lets that cue go by and waits for the next.
 
+  An egg refuses an order with both "when" and "after" if either counts beats
+  that have passed. Say "when Dippy hums, wait for 3 beats, then knock".
+
   A cue is something to see or hear. Join cues with "and".
 
     Meg whistles      Meg is on the floor       Meg is here       you see Meg
