@@ -82,6 +82,17 @@ test "unless skips an order, or with when, lets one cue go by" {
     == "4 signal(hum)"
 }
 
+test "an egg that has an unless for each of two actions skips both" {
+  drill = rehearse("""
+    Scotch: go to the counter. wait until beat 3 is over
+    Scotch: go down unless you see the cat, then hold the flap for 9 beats unless you see the cat
+    """)
+  skipped = drill.frames[4].turn(:scotch).decisions.filter(each => each.verdict == :skipped)
+  expect skipped.map(each => each.order) == [2, 3]
+  expect drill.last_scene().figure(:scotch).place == :counter
+  expect drill.last_scene().is_in_play(:scotch)
+}
+
 // Returns the beats on which the egg does the deed.
 fn beats_of(drill: Drill, egg: Egg, deed: Deed) -> List<Int> {
   drill.frames.filter(frame => frame.turn(egg).deed == deed).map(frame => Int(frame.scene.beat))

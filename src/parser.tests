@@ -482,3 +482,17 @@ test "a count of beats is taken where it can't be meant as a delay after a cue" 
 
   expect understood(sentence) == sentence
 }
+
+test "an unless on one of two actions that and joins is refused" {
+  sentence = each(
+    "unless you see the cat, go down and hold the flap for 9 beats",
+    "go down and hold the flap for 9 beats unless you see the cat",
+  )
+
+  expect understood(sentence).starts_with("Which action is that \"unless\" for?")
+}
+
+test "a when may begin two actions that and joins" {
+  expect understood("when Dippy hums, go down and hold the flap for 9 beats")
+    == "when Dippy hums, go to the floor / hold the flap for 9 beats"
+}
