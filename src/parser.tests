@@ -496,3 +496,44 @@ test "a when may begin two actions that and joins" {
   expect understood("when Dippy hums, go down and hold the flap for 9 beats")
     == "when Dippy hums, go to the floor / hold the flap for 9 beats"
 }
+
+// An action, with its clauses and the words that come before it.
+type Link { joint: u8, action: u8, wording: u8 }
+
+const link_joints: List<Text> = [
+  " and", ", and", " and,", " then", ", then", " and then", ".", ". And",
+]
+
+const link_wordings: List<Text> = [
+  "DO",
+  "when Meg hums, DO",
+  "DO until Meg hums",
+  "DO unless Meg is here",
+  "unless you see the cat, DO",
+  "when Meg hums, DO, unless Meg is here and Dippy knocks",
+]
+
+fn Link.joint_text(self) -> Str { link_joints[Int(@joint) % link_joints.size] }
+
+fn Link.text(self) -> Text {
+  action = ["knock", "go down", "escape"][Int(@action % 3)]
+  link_wordings[Int(@wording) % link_wordings.size].replace("DO", action)
+}
+
+test "a run of actions is taken as each would be alone, unless an unless might cover two" (
+  links: [Link; 4],
+) {
+  var sentence = links[0].text(), meant = parse(sentence), is_doubtful = false
+  for at in 1..links.size {
+    (joint, text) = (links[at].joint_text(), links[at].text())
+    is_settled = joint.contains("then") or joint.contains(".")
+    if not is_settled and (links[at - 1].text() + text).contains("unless") { is_doubtful = true }
+    sentence.add("{joint} {text}")
+    meant.append(parse(text))
+    if is_doubtful {
+      expect parse(sentence) fails Puzzled { .. }
+    } else {
+      expect parse(sentence) == meant
+    }
+  }
+}
