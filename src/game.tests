@@ -62,6 +62,7 @@ test "a line that's refused says why, and leaves the plan alone" {
       "Meg: The only cue about the fridge is \"the fridge hums\".",
     ),
     ("Meg: whistle. when Dippy hums, knock after 3 beats", "Meg: Counting from when?"),
+    ("amend Meg 1: go down and knock unless you see the cat", "Meg: Which action is that"),
     ("Meg, Dippy whistles", "Who is that for?"),
     ("tell Meg Dippy whistles", "Who is that for?"),
   )

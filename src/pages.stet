@@ -55,6 +55,9 @@ const wording = """
   An egg refuses an order with both "when" and "after" if either counts beats
   that have passed. Say "when Dippy hums, wait for 3 beats, then knock".
 
+  It refuses an "unless" on either of two actions that "and" joins. Put "then"
+  or a full stop between them, and say it with each one that it's for.
+
   A cue is something to see or hear. Join cues with "and".
 
     Meg whistles      Meg is on the floor       Meg is here       you see Meg

@@ -10,9 +10,23 @@ pub data Puzzled { reply: Text }
 pub fn parse(sentences: Str) -> List<Order> {
   var words = Words { items: split_words(sentences) }, parsed = List<Order>()
   loop {
+    start = words.next
     while words.eat(". , then and to") {}
     if words.is_done() { break }
-    parsed.push(words.order())
+    is_set_apart = words.items[start..words.next].any(word => word is "." | "then")
+    order = words.order()
+
+    // In "unless you see the cat, go down and hum", it might be meant for them both.
+    if not is_set_apart
+        and parsed.last() is some(last)
+        and not (last.unless + order.unless).is_empty() {
+      fail Puzzled {
+        reply: "Which action is that \"unless\" for? Put \"then\" or a full stop between them, "
+          + "and say it with each one that it's for.",
+      }
+    }
+
+    parsed.push(order)
   }
 
   if parsed.is_empty() { fail Puzzled { reply: "Yes? And do what?" } }
