@@ -65,6 +65,12 @@ test "until keeps an egg at it, and stops it short" {
     == "1 roll(counter), 2 hold(towel), 3 hold(towel)"
 }
 
+test "a length that follows an action is the action's, wherever the cue is" {
+  order = each("when Dippy hums, knock for 3 beats", "knock for 3 beats when Dippy hums")
+  expect megs_deeds("Dippy: hum\nMeg: {order}")
+    == "2 signal(knock), 3 signal(knock), 4 signal(knock)"
+}
+
 test "the signal that starts an order doesn't also stop it" {
   cues = ["Dippy hums", "you hear a hum"]
   expect megs_deeds(

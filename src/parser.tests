@@ -537,3 +537,14 @@ test "a run of actions is taken as each would be alone, unless an unless might c
     }
   }
 }
+
+test "a cue can't have a length" {
+  sentence = each(
+    "when Dippy has hummed for 3 beats, knock",
+    "knock when Dippy hums for 3 beats",
+    "after the cat is asleep for 3 beats, go to the garden",
+    "when the kettle whistles for 3 beats, hum",
+  )
+
+  expect understood(sentence).starts_with("A cue can't have a length.")
+}
