@@ -548,3 +548,30 @@ test "a cue can't have a length" {
 
   expect understood(sentence).starts_with("A cue can't have a length.")
 }
+
+test "a length is refused straight after any cue in any clause, and is the action's after a comma" (
+  cue: Cue,
+  count: Count,
+) {
+  if (Order { action: :go(:mat), when: [cue] }).objection() is not none { return }
+  for length in ["for {count} beats", "for two beats", "for a beat", "for 1 beat"] {
+    for opening in [
+      "when", "after", "once", "until", "till", "for", "unless", "when Meg hums and",
+    ] {
+      clause = "{opening} {cue.text()}"
+      for sentence in [
+        "{clause} {length}, knock",
+        "{clause} {length} and Dippy is here, knock",
+        "knock {clause} {length}",
+        "hum. go down, {clause} {length}, then hum",
+      ] {
+        expect understood(sentence).starts_with("A cue can't have a length.")
+      }
+    }
+
+    for opening in ["when", "after", "unless"] {
+      clause = "{opening} {cue.text()}"
+      expect parse("knock {clause}, {length}") == parse("knock {length} {clause}")
+    }
+  }
+}
