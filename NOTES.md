@@ -47,6 +47,8 @@
 - `hold` and `wait` are refused without an `until` or a `for`.
 - A comma may come between the parts of an order, or in a list of names that ends with "and". One
   inside a cue or an action is refused. A colon or a question mark in an order counts as a comma.
+- With a comma between a cue and "for 3 beats", the length is the action's, as in "knock when Dippy
+  hums, for 3 beats".
 - "When you see Meg whistle" and "wait for Meg to arrive and whistle" are refused, since either of them
   might be the one to whistle. An order's verb is the plain one, and never "whistles" or "whistling".
 - A clause that could go with either of two actions is refused, as in "hum, when Meg hums, then knock"

@@ -59,6 +59,7 @@ An egg refuses an order that it might take the wrong way, and the plan stays as 
 |-|-|-|
 | Both `when` and `after`, if either counts beats that have passed | `when Dippy hums, knock after 3 beats` | `when Dippy hums, wait for 3 beats, then knock` |
 | An `unless` on either of two actions that "and" joins | `unless you see the cat, go down and hum` | `go down unless you see the cat, then hum unless you see the cat`. "Then", "and then" or a full stop settles it. |
+| "For N beats" straight after a cue, in any clause. A cue can't have a length. | `when Dippy has hummed for 3 beats, knock` | `when Dippy hums, knock for 3 beats`, if the length is the action's |
 
 There are three kinds of evening to rehearse, each with its own cat and noises. Say `night` when
 you're ready. There is no cushion on the night.

@@ -63,6 +63,7 @@ test "a line that's refused says why, and leaves the plan alone" {
     ),
     ("Meg: whistle. when Dippy hums, knock after 3 beats", "Meg: Counting from when?"),
     ("amend Meg 1: go down and knock unless you see the cat", "Meg: Which action is that"),
+    ("insert Meg 1: knock when Dippy hums for 3 beats", "Meg: A cue can't have a length."),
     ("Meg, Dippy whistles", "Who is that for?"),
     ("tell Meg Dippy whistles", "Who is that for?"),
   )
@@ -83,6 +84,16 @@ test "the help gives the cues about the noises" {
   cue = each("the kettle whistles", "the pipes knock", "the fridge hums")
   expect last_reply(["job {each(Job.all).number}", "help orders"]).contains(cue)
   expect last_reply(["Meg: when {cue}, hum"]) == "Meg:\n  1  when {cue}, hum."
+}
+
+test "the help says which orders are refused for a delay, an unless or a length" {
+  rule = each(
+    "\"when Dippy hums, wait for 3 beats, then knock\"",
+    "an \"unless\" on either of two actions that \"and\" joins",
+    "A cue can't have a length.",
+  )
+
+  expect flat(last_reply(["job {each(Job.all).number}", "help orders"])).contains(rule)
 }
 
 test "the napkin's plan ends in a standoff and a mistaken whistle" {

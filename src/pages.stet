@@ -52,11 +52,13 @@ const wording = """
     unless CUE   don't begin if it's so. The egg skips the order or, if it has
                  a "when", lets that cue go by and waits for the next.
 
-  An egg refuses an order with both "when" and "after" if either counts beats
-  that have passed. Say "when Dippy hums, wait for 3 beats, then knock".
+  An egg refuses an order that it might take the wrong way, such as:
 
-  It refuses an "unless" on either of two actions that "and" joins. Put "then"
-  or a full stop between them, and say it with each one that it's for.
+    - one with both "when" and "after", if either counts beats that have passed.
+      For a delay, say "when Dippy hums, wait for 3 beats, then knock".
+    - an "unless" on either of two actions that "and" joins. Put "then" or a
+      full stop between them, and say it with each one that it's for.
+    - "for 3 beats" straight after a cue. A cue can't have a length.
 
   A cue is something to see or hear. Join cues with "and".
 

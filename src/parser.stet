@@ -174,6 +174,13 @@ fn Words.clause(edit self, edit cues: List<Cue>) {
     start = @next
     cues.append(@cues())
     if not ends_phrase(@peek()) and not is_action(@peek()) { @refuse_mimic(start) }
+    if @peek() == "for" and @peek(2) is "beat" | "beats" {
+      fail Puzzled {
+        reply: "A cue can't have a length. If it's for me, put it straight after the action, as in "
+          + "\"knock for 3 beats\".",
+      }
+    }
+
     @skip(",")
     if starts_order(@peek(1)) or not @eat("and") { return }
   }
