@@ -654,3 +654,35 @@ test "an egg that waits for Meg where she wants somebody is in a standoff with h
     }
   }
 }
+
+test "the report says when a member's wait changed during a standoff, and to what" {
+  drill = rehearse("""
+    Meg: go to the sink. wait until Dippy whistles. when Dippy knocks, hum
+    Dippy: go to the stove. when Meg hums, whistle
+    """)
+  expect flat(report(drill)).contains(
+    "Standoffs - Meg and Dippy, from beat 3 to 40. Meg (order 2) was waiting for Dippy to whistle. "
+      + "Dippy (order 2) was waiting for Meg to hum. "
+      + "From beat 6, Meg (order 3) was waiting for Dippy to knock. Left behind"
+  )
+}
+
+test "a wait can change within one order, in its cues or in whom somebody stands for" {
+  (megs_order, change) = each(
+    (
+      "when Dippy knocks and beat 4 is over",
+      "From beat 5, Meg (order 1) was waiting for Dippy to knock.",
+    ),
+    (
+      "when somebody knocks and Dippy hums",
+      "From beat 7, Meg (order 1) was waiting for Dippy to hum, and for somebody to knock, which meant Dippy.",
+    ),
+  )
+
+  drill = rehearse("""
+    Meg: {megs_order}, hum
+    Dippy: when Meg hums, knock
+    Pickle: wait 4 beats. knock
+    """)
+  expect flat(report(drill)).contains(change)
+}
