@@ -686,3 +686,38 @@ test "a wait can change within one order, in its cues or in whom somebody stands
     """)
   expect flat(report(drill)).contains(change)
 }
+
+// Reads a printed standoff back, as the member's waits and the beat from which each is said to
+// hold.
+fn waits_told(printed: Str, from: Int, egg: Egg) -> List<(Int, Text)> {
+  printed.trim_suffix(".").split_text(". ").filter_map(sentence => {
+    if sentence.starts_with("{egg.title} (") { return (from, Text(sentence)) }
+    (beat, rest) = (try sentence.strip_prefix("From beat ")).cut_text(", ")
+    wait = try rest
+    if wait.starts_with("{egg.title} (") { (try beat.to_int(), Text(wait)) } else { none }
+  })
+}
+
+test "what a standoff says of each wait is what the reconstruction of each of its beats says" (
+  sketches: Sketches,
+  job: Job,
+  evening: Evening,
+) {
+  drill = Drill.run(sketched(sketches), job, evening, :rehearsal)
+  scenes = List.filled_by(drill.frames.size, beat => flat(reconstruction(drill, beat)))
+  for standoff in inquiry.standoffs(drill) {
+    printed = circle(drill, standoff)
+    for egg in standoff.members {
+      waits = waits_told(printed, standoff.from, egg)
+      expect waits.all(((from, _)) => standoff.from <= from <= standoff.to)
+      expect every at in 1..waits.size {
+        waits[at - 1].0 < waits[at].0 and waits[at - 1].1 != waits[at].1
+      }
+
+      for beat in standoff.from..=standoff.to {
+        (_, wait) = waits.last_where(((from, _)) => from <= beat) else panic("{printed}")
+        expect scenes[beat].contains(", {wait}. - ")
+      }
+    }
+  }
+}
