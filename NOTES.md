@@ -68,6 +68,9 @@
   egg that it has just noticed doing it.
 - Circles that share an egg are reported as one standoff. An egg that waits for itself is a circle too.
   A circle is a standoff even if something outside it could break it.
+- The inquiry gives each member's wait as a standoff began. When one changes, it says from which beat,
+  and gives the new order and wait. A change in the cues that are still missing counts, and so does
+  one in whom "somebody" stands for.
 - Of a cue that an egg was left waiting for, the inquiry tells the last time that the egg noticed it,
   or else the last time that it came. The egg "wasn't ready" only if it hadn't reached that order or,
   for an `until`, wasn't yet heeding it, as on its way to a prop. Otherwise the inquiry names the other

@@ -45,11 +45,18 @@ fn mistakes(drill: Drill) -> List<Text> {
   items
 }
 
+// Tells each member's wait as the standoff began, and then each change in one.
 fn circle(drill: Drill, standoff: Standoff) -> Text {
-  waits = standoff.members.map(egg => {
-    wait = drill.frames[standoff.from].turn(egg).wait else panic("an egg in a circle is waiting")
-    was_waiting(drill, standoff.from, egg, wait)
-  })
+  var waits = List<Text>(), latest = Map<Egg, Text>()
+  for beat in standoff.from..=standoff.to {
+    for egg in standoff.members {
+      wait = drill.frames[beat].turn(egg).wait else panic("an egg in a circle is waiting")
+      told = was_waiting(drill, beat, egg, wait)
+      if latest.get(egg) == told { continue }
+      waits.push(if beat == standoff.from { told } else { "From beat {beat}, {told}" })
+      latest[egg] = told
+    }
+  }
 
   "{names(standoff.members)}, {prose.span(standoff.from, standoff.to)}. {waits.join(" ")}"
 }
