@@ -119,3 +119,17 @@ test "the cook doesn't turn on lights that are on already" {
   told = whole(Drill.run(plan, job, :ordinary, :real_night), "")
   expect told.contains("It's the cook.") and told.contains("The light goes on.") == (job != :decoy)
 }
+
+test "the tale says whose signal goes on, when two begin together" {
+  (lines, told) = each(
+    (
+      "Meg: hum until Dippy hums\nDippy: hum until Meg knocks",
+      "1 Meg hums, a shade flat. Dippy hums, over and over.",
+    ),
+    ("Meg: hum for 20 beats\nDippy: hum", "1 Dippy hums, a shade flat. Meg hums, over and over."),
+    ("Meg and Dippy: hum for 2 beats", "1 Meg and Dippy hum, over and over."),
+    ("Meg and Dippy: hum", "1 Meg and Dippy hum, a shade flat."),
+  )
+
+  expect flat(tell(rehearse(lines))) == told
+}
