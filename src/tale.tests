@@ -133,3 +133,36 @@ test "the tale says whose signal goes on, when two begin together" {
 
   expect flat(tell(rehearse(lines))) == told
 }
+
+// Whether the line of the tale has a sentence in which the egg gives the signal, and if so whether
+// it's said to go on.
+fn is_said_to_go_on(line: Str, egg: Egg, signal: Signal) -> Bool? {
+  sentence = try line.split_text(". ").first_where(sentence => {
+    (opening, _) = sentence.replace(", ", " ").cut_text(" {signal.name}")
+    words = opening.words().list()
+    words.has(egg.title)
+      and words.all(word => word == "and" or Egg.all.any(each => each.title == word))
+  })
+
+  sentence.contains("over and over")
+}
+
+test "each signal is told as it begins, and as going on just if that egg's does" (
+  sketches: Sketches,
+  job: Job,
+  evening: Evening,
+) {
+  drill = Drill.run(sketched(sketches), job, evening, :rehearsal)
+  lines = tell(drill).map(line => plans.flat(line))
+  for beat in 1..drill.frames.size {
+    line = lines.filter_map(each => each.strip_prefix("{beat} ")).first() else ""
+    for egg in Egg.all {
+      for signal in Signal.all {
+        is_given = drill.frames.map(frame => frame.scene.figure(egg).deed == :signal(signal))
+        begins = is_given[beat] and not is_given[beat - 1]
+        expect is_said_to_go_on(line, egg, signal)
+          == if begins { some(is_given.get(beat + 1) == true) } else { none }
+      }
+    }
+  }
+}
