@@ -80,6 +80,8 @@
 - Two eggs on the towel at once both come to grief, unless one is Scotch, who is unhurt.
 - The cat catches an egg that shares its place or meets it head on, even in its sleep. It ignores
   signals, except in job 3.
+- The tale tells a signal as it begins. It says "over and over" of just the eggs that give it on the
+  next beat too.
 - A mishap only benches an egg in a rehearsal, but loses it on the real night.
 - An egg is still seen on the beat of its mishap, so others may follow it down. Then it's gone.
 - A drill ends after beat 40, or once no egg is in play indoors, or every egg has run out of orders.

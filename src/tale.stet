@@ -123,7 +123,7 @@ fn Episode.deeds(self) -> List<Text> {
   for signal in Signal.all {
     deed = Deed.signal(signal)
     signalers = @eggs_where((was, now) => was.deed != deed and now.deed == deed)
-    if not signalers.is_empty() { sentences.push(@signaling(signalers, signal)) }
+    sentences.append(@signaling(signalers, signal))
   }
 
   for place in Place.all {
@@ -146,17 +146,24 @@ fn holding(eggs: [Egg], prop: Prop) -> Text {
   }
 }
 
-fn Episode.signaling(self, eggs: [Egg], signal: Signal) -> Text {
+// Tells of the eggs that give the signal just once, and then of those that keep it up.
+fn Episode.signaling(self, eggs: [Egg], signal: Signal) -> List<Text> {
   manner = match signal {
     :whistle => @vary(["like a professional", "two notes, rising", "no mean feat without lips"])
     :knock => @vary(["as hard as an egg dares", "using the only thing to hand", "with a wince"])
     :hum => @vary(["innocently", "a shade flat", "as if it meant nothing"])
   }
 
-  goes_on = @drill.frames.get(@beat + 1) is some(next)
-    and eggs.all(egg => next.turn(egg).deed == :signal(signal))
-  how = if goes_on { "over and over" } else { manner }
-  "{subject(eggs, "{signal.name}s", signal.name)}, {how}."
+  [false, true].filter_map(goes_on => {
+    group = eggs.filter(egg => @goes_on(egg, signal) == goes_on)
+    if group.is_empty() { return none }
+    how = if goes_on { "over and over" } else { manner }
+    "{subject(group, "{signal.name}s", signal.name)}, {how}."
+  })
+}
+
+fn Episode.goes_on(self, egg: Egg, signal: Signal) -> Bool {
+  @drill.frames.get(@beat + 1) is some(next) and next.turn(egg).deed == :signal(signal)
 }
 
 fn Episode.dropping(self, eggs: [Egg]) -> Text {
