@@ -327,3 +327,25 @@ test "an egg says that it was waiting for the kettle" {
   expect told.contains("1 I was waiting for the kettle to whistle, up to beat 5.")
   expect told.contains("6 I began order 1 because the kettle whistled. I hummed.")
 }
+
+test "an egg calls itself I or me" {
+  (order, said) = each(
+    ("when you leave the carton, hum", "2 I began order 2 because I had left the carton."),
+    ("when you are on the counter, hum", "2 I began order 2 because I was on the counter."),
+    ("hum unless Meg is here", "2 I skipped order 2 because I was here."),
+    (
+      "when Dippy and Meg are by the sink, hum",
+      "I was waiting for Dippy and me to be by the sink,",
+    ),
+    (
+      "when beat 1 is over, hum unless you are on the counter",
+      "I was held back by \"unless I am on the counter\",",
+    ),
+    (
+      "when beat 5 is over, hum unless you hear a whistle",
+      "I was held back by \"unless I hear a whistle\".",
+    ),
+  )
+
+  expect flat(story(rehearse("Meg: go to the counter. {order}"), :meg)).contains(said)
+}
