@@ -2,6 +2,7 @@ import ./job { Job }
 import ./evening { Evening }
 import ./findings
 import ./kitchen { Place }
+import ./mind { Wait }
 import ./orders { Cue, Departure, Doing, Who }
 import ./plans { Sketches, can_see, flat, rehearse, sketched }
 import ./scene { Deed, Scene }
@@ -127,6 +128,10 @@ fn honest_state(scene: Scene, here: Place, place: Place?, deed: Deed, doing: Doi
   }
 }
 
+fn name_for(who: Who, witness: Egg) -> Text {
+  if who == :egg(witness) { "I" } else { who.title() }
+}
+
 // How an honest witness would cite a cue of this scene, or none if it couldn't have noticed it.
 // `then` says when that was.
 fn honest_ground(scene: Scene, witness: Egg, cue: Cue, then: Str) -> Text? {
@@ -164,7 +169,8 @@ fn honest_ground(scene: Scene, witness: Egg, cue: Cue, then: Str) -> Text? {
       if honest_state(scene, here, places[Int(egg)], :idle, :out_of_sight) is not none
         and told.has("I heard a {signal.name} from out of sight") =>
           "I took the {signal.name}{then} for {egg.title}'s"
-    :about(:egg(egg), doing) => "{egg.title} {try honest_state(scene, here, places[Int(egg)], scene.figure(egg).deed, doing)}{then}"
+    :about(:egg(egg), :here) if egg == witness => "I was here{then}"
+    :about(:egg(egg), doing) => "{name_for(:egg(egg), witness)} {try honest_state(scene, here, places[Int(egg)], scene.figure(egg).deed, doing)}{then}"
     else => none
   }
 }
@@ -188,7 +194,8 @@ fn honest_departure(
   })
 
   if not has_left { return none }
-  "{who.title()} had {if departure == :wakes_up { "woken up" } else { "left the {place.name}" }}"
+  what: Text = if departure == :wakes_up { "woken up" } else { "left the {place.name}" }
+  "{name_for(who, witness)} had {what}"
 }
 
 fn honest_reason(drill: Drill, witness: Egg, beat: Int, decision: Decision) -> Text? {
@@ -212,12 +219,26 @@ fn honest_reason(drill: Drill, witness: Egg, beat: Int, decision: Decision) -> T
   }
 }
 
+// The wait as the inquiry words it, put into the first person.
+fn honest_wait(wait: Wait, witness: Egg) -> Text {
+  var text = phrases.waiting(wait)
+  if not wait.is_veto { return text.replace(witness.title, "me") }
+  for verb in ["whistle", "knock", "hum", "hold", "leave", "wake"] {
+    text = text.replace("{witness.title} {verb}s", "I {verb}")
+  }
+
+  text
+    .replace("{witness.title} is", "I am")
+    .replace("{witness.title} has", "I have")
+    .replace("you hear", "I hear")
+}
+
 // All that an honest witness would say of one beat, but for who was where.
 fn honest_account(drill: Drill, witness: Egg, beat: Int) -> List<Text> {
   turn = drill.frames[beat].turn(witness)
   var facts = turn.decisions.filter_map(decision => honest_reason(drill, witness, beat, decision))
   if turn.wait is some(wait) {
-    facts.push("I was {phrases.waiting(wait)}")
+    facts.push("I was {honest_wait(wait, witness)}")
   } else if turn.order == drill.plan.part(witness).size {
     facts.push("I had nothing more to do")
   } else if turn.deed == :idle {
@@ -348,4 +369,21 @@ test "an egg calls itself I or me" {
   )
 
   expect flat(story(rehearse("Meg: go to the counter. {order}"), :meg)).contains(said)
+}
+
+test "whatever an egg is to notice of itself, in any clause, it never calls itself by name or you" (
+  doing: Doing,
+  witness: Egg,
+  job: Job,
+) {
+  for cue in [Cue.about(:you, doing), Cue.about(:egg(witness), doing)].map(each => each.text()) {
+    for order in ["hum when", "hum after", "hum until", "hum unless", "when beat 1, hum unless"] {
+      lines = "{witness.name}: go to the counter. knock. {order} {cue}"
+      drill = rehearse(lines, job: job)
+
+      // The first and last lines are the egg's manner.
+      said = read_back(story(drill, witness)).map(((_, fact)) => fact)
+      expect not said.any(fact => fact.contains(witness.title) or fact.contains("you"))
+    }
+  }
 }
