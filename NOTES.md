@@ -91,6 +91,7 @@
 - `ask` takes a list of names, with or without its "and", and each egg answers once, in the order
   named. After the names, or after `inquiry`, there may be only "about beat N" or "into beat N", and
   either word before N may be left out. Anything else is refused, and shown what can be asked.
+- An egg calls itself "I" or "me" throughout its testimony, even where it quotes its `unless`.
 - Questions are about the last drill, whatever has been amended since. A lost egg can't be questioned.
 - After a job's real night, its orders can't be changed or rehearsed until `again`. Nothing is saved.
 

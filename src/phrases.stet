@@ -14,18 +14,28 @@ pub fn subject(eggs: [Egg], singular: Str, plural: Str) -> Text {
   "{names(eggs)} {if eggs.size == 1 { singular } else { plural }}"
 }
 
-// Returns a phrase such as "waiting for Meg and Dippy to be on the floor".
-pub fn waiting(wait: Wait) -> Text {
-  if wait.is_veto { return "held back by \"unless {orders.all_of(wait.cues)}\"" }
-  "waiting for {awaited_events(wait.cues)}"
+// Returns a phrase such as "waiting for Meg and Dippy to be on the floor". `speaker` is the waiter,
+// if it's the one who is telling.
+pub fn waiting(wait: Wait, speaker: Egg? = none) -> Text {
+  if not wait.is_veto { return "waiting for {awaited_events(wait.cues, speaker)}" }
+  "held back by \"unless {wait.cues.map(cue => as_said_by(cue, speaker)).join(" and ")}\""
+}
+
+fn as_said_by(cue: Cue, speaker: Egg?) -> Text {
+  match cue {
+    :about(:egg(egg), doing) if speaker == egg => "I {doing.verb_phrase("am", "")}"
+    :hears(signal) if speaker is not none => "I hear a {signal.name}"
+    else => cue.text()
+  }
 }
 
 // Returns a phrase such as "Meg and Dippy to hum, and for the cat to wake up".
-pub fn awaited_events(cues: [Cue]) -> Text {
+pub fn awaited_events(cues: [Cue], speaker: Egg? = none) -> Text {
   var subjects = Map<Text, Set<Text>>()
   for cue in cues {
     (who, what) = awaited_event(cue)
-    subjects.get_or_insert(what, Set()).add(who)
+    is_speaker = cue is :about(:egg(egg), _) and speaker == egg
+    subjects.get_or_insert(what, Set()).add(if is_speaker { "me" } else { who })
   }
 
   subjects.map((what, who) => "{prose.listed(who.keys())} to {what}").join(", and for ")

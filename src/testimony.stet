@@ -108,7 +108,7 @@ fn Statement.facts(self) -> List<Text> {
     :idle => if @turn.wait is none { facts.push("I waited") }
   }
 
-  if @turn.wait is some(wait) { facts.push("I was {phrases.waiting(wait)}") }
+  if @turn.wait is some(wait) { facts.push("I was {phrases.waiting(wait, @view.viewer)}") }
   facts + noticed(@view)
 }
 
@@ -161,6 +161,7 @@ fn Statement.grounds(self, evidence: Evidence) -> Text {
   match evidence.cue {
     :beats_passed(count) => "{beats(count)} had passed"
     :beat_over(beat) => "beat {beat} was over"
+    :about(:egg(egg), doing) if egg == @view.viewer => "I {in_the_past(doing)}{then}"
     :about(:egg(egg), :signals(signal)) if @turn.mind.memory[evidence.beat].sighting(egg) is none =>
       "I took the {signal.name}{then} for {egg.title}'s"
     :about(:anybody, :signals(signal)) | :hears(signal) => "I had heard a {signal.name}{then}"
