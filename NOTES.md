@@ -1,12 +1,9 @@
 # Notes
 
 ## Open questions
-- Should the inquiry tell the very last time that an egg's signal came? If the waiter heard it once
-  and was too far off for a later one, it tells the one that was heard. For the kettle, the pipes and
-  the fridge it tells the last, heard or not. Signals are as they were, since old plans mustn't change.
 - In a wait for "somebody is not on the stove" or "somebody has left the stove", should an egg that's
   already elsewhere, unseen, count as "somebody"? Today it counts only if it has a move left to make,
-  so it may be in no standoff. The inquiry doesn't say that nobody was going to not be there.
+  so a standoff through it isn't reported. The ticket settled this only for being in a place.
 
 ## Rules that must always hold
 1. An egg acts only on its own orders and what it could see or hear, in the dark too.
@@ -71,9 +68,11 @@
 - The inquiry gives each member's wait as a standoff began. When one changes, it says from which beat,
   and gives the new order and wait. A change in the cues that are still missing counts, and so does
   one in whom "somebody" stands for.
-- Of a cue that an egg was left waiting for, the inquiry tells the last time that the egg noticed it,
-  or else the last time that it came. The egg "wasn't ready" only if it hadn't reached that order or,
-  for an `until`, wasn't yet heeding it, as on its way to a prop. Otherwise the inquiry names the other
+- Of a signal that an egg was left waiting for, the inquiry tells the last time that it came, heard or
+  not. One that's heard on beat 40 came "too late". Of a cue to be seen, it tells the last time that
+  the egg noticed it or the dark hid it, whichever was later, or else the last time that it came.
+- An egg "wasn't ready" for a cue that it noticed only if it hadn't reached that order or, for an
+  `until`, wasn't yet heeding it, as on its way to a prop. Otherwise the inquiry names the other
   cues that weren't so, the `unless` that held it back, or the flap's swinging shut. It says "Pickle
   didn't knock then", or "the pipes didn't", only if that's so, and of any other cue that the egg "was
   still waiting" for it.
@@ -122,9 +121,9 @@
   with the cat next door, and an egg can't tell that somebody "is not on" a dark place by looking at it.
 - The cat falls asleep when it does in job 1. It wakes, and makes each later move, two beats sooner.
 - The inquiry says that it was too dark just if the egg, from where it stood, would have noticed the
-  cue with the lights on. That counts as a time that the cue came, and goes before "too far off". It's
-  said of an egg that was left waiting or had a mishap while waiting, and of an `unless` or
-  `until` that would have called off an order that ended in a mishap.
+  cue with the lights on. That goes before "too far off", and before an earlier time that it was
+  noticed. It's said of an egg that was left waiting or had a mishap while waiting, and of an `unless`
+  or `until` that would have called off an order that ended in a mishap.
 
 ### Job 3, The Decoy
 - The cat sits on the floor until a whistle, knock or hum carries to it, where it stands at the end of

@@ -148,7 +148,15 @@ fn straggler(drill: Drill, egg: Egg) -> Text? {
 
 // Says why a cue never came, if there's more to it than that it didn't happen.
 fn cause(drill: Drill, waiter: Egg, cue: Cue) -> Text? {
-  if cue is :noise(signal) { return missed_noise(drill, waiter, signal) }
+  if cue is :about(_, :signals(_)) | :hears(_) | :noise(_)
+      and missed_sound(drill, waiter, cue) is some(told) {
+    return told
+  }
+
+  if cue is :noise(signal) {
+    return "{prose.capitalized(signal.mimic)} never {phrases.past_tense(signal)} in this drill."
+  }
+
   last = drill.frames.size - 1
   for beat in reverse 0..last {
     if was_truly_noticed(drill, beat, waiter, cue) {
@@ -160,8 +168,7 @@ fn cause(drill: Drill, waiter: Egg, cue: Cue) -> Text? {
 
   for beat in reverse 0..last {
     if not happened(drill, beat, waiter, cue) { continue }
-    sense = if cue is :about(_, :signals(_)) | :hears(_) { "hear" } else { "see" }
-    return "{event(drill, beat, waiter, cue)}, but {waiter.title} was too far off to {sense} it."
+    return "{event(drill, beat, waiter, cue)}, but {waiter.title} was too far off to see it."
   }
 
   if cue is :about(:egg(egg), _) and not drill.last_scene().is_in_play(egg) {
@@ -171,11 +178,9 @@ fn cause(drill: Drill, waiter: Egg, cue: Cue) -> Text? {
   none
 }
 
-// Tells of the last time that the signal's mimic made it, whether or not the waiter could hear.
-fn missed_noise(drill: Drill, waiter: Egg, signal: Signal) -> Text {
-  cue = Cue.noise(signal)
-  beat = drill.frames.find_last_where(frame => frame.scene.noise == signal)
-    else return "{prose.capitalized(signal.mimic)} never {phrases.past_tense(signal)} in this drill."
+// Tells of the last time that a signal or a noise came, whether or not the waiter could hear.
+fn missed_sound(drill: Drill, waiter: Egg, cue: Cue) -> Text? {
+  beat = try drill.frames.find_last_where(frame => happened(drill, frame.scene.beat, waiter, cue))
   why: Text = if was_truly_noticed(drill, beat, waiter, cue) {
     hindrance(drill, beat, waiter)
   } else {
@@ -200,7 +205,8 @@ fn hindrance(drill: Drill, beat: Size, waiter: Egg) -> Text {
   unready = "when {waiter.title} wasn't ready for it"
 
   // An egg acts on what it noticed on the beat before.
-  answer = drill.frames[beat + 1].turn(waiter)
+  next = drill.frames.get(beat + 1) else return "too late for {waiter.title} to act on it"
+  answer = next.turn(waiter)
   view = look(drill.frames[beat].scene, waiter)
   if answer.order < final.order { return unready }
 

@@ -155,6 +155,22 @@ test "the report says when a noise last came and why it was missed, or that it n
   expect flat(report(rehearse(lines, evening, each(Job.all)))).contains(finding)
 }
 
+test "the report tells of the last time that an egg's signal came, heard or not" {
+  (cue, maker) = each(("Meg hums", "Meg"), ("somebody hums", "Somebody"), ("you hear a hum", "Meg"))
+  (orders, finding) = each(
+    ("go to the sink. hum", "beat 8, but Dippy was too far off to hear it."),
+    ("go to the sink", "beat 1, when Dippy wasn't ready for it."),
+    ("go to the sink. hum for 99 beats", "beat 40, but Dippy was too far off to hear it."),
+    ("wait until beat 39 is over. hum", "beat 40, too late for Dippy to act on it."),
+  )
+
+  lines = """
+    Meg: hum. after beat 5 is over, {orders}
+    Dippy: go to the stove. wait until beat 3 is over. when {cue}, knock
+    """
+  expect flat(report(rehearse(lines, job: each(Job.all)))).contains("{maker} hummed on {finding}")
+}
+
 test "the report says when it was the dark that hid a cue" {
   (lines, finding) = each(
     (
@@ -531,6 +547,51 @@ fn check_noise(drill: Drill, signal: Signal, told: Str, watched: [Cue]) {
   }
 }
 
+// Checks what's said of an egg's signal that Meg was left waiting for.
+fn check_signal(drill: Drill, cue: Cue, told: Str, watched: [Cue]) {
+  var last: Int? = none
+  for beat, frame in drill.frames {
+    if not sound_places(frame.scene, cue).is_empty() { last = beat }
+  }
+
+  beat = last else {
+    expect not told.contains(" beat ")
+    return
+  }
+
+  (_, some(reason)) = told.cut_text(" on beat {beat}, ") else panic("{told}")
+  scene = drill.frames[beat].scene
+  if reason == "but Meg was too far off to hear it." {
+    here = scene.figure(:meg).place
+    expect sound_places(scene, cue).all(((signal, place)) => here.distance(place) > signal.carries)
+    return
+  }
+
+  expect was_so(drill, beat, cue)
+  if beat == last_beat {
+    expect reason == "too late for Meg to act on it."
+  } else {
+    check_reason(drill, beat, reason, watched)
+  }
+}
+
+// Returns each sound of this scene that Meg's cue is about, and where it was made.
+fn sound_places(scene: Scene, cue: Cue) -> List<(Signal, Place)> {
+  var sounds = List<(Signal, Place)>()
+  if scene.noise is some(signal) and cue == :hears(signal) {
+    sounds.push((signal, signal.mimic_place))
+  }
+
+  for egg in Egg.meg.others() {
+    :signal(signal) = scene.figure(egg).deed else continue
+    if cue == :hears(signal) or cue == :about(:egg(egg), :signals(signal)) {
+      sounds.push((signal, scene.figure(egg).place))
+    }
+  }
+
+  sounds
+}
+
 // Gives Meg orders that are made of the watched cues, and checks why each left her waiting.
 fn check_causes(
   watched: [Cue],
@@ -562,9 +623,13 @@ fn check_causes(
           continue
         }
 
+        if cue is :about(_, :signals(_)) | :hears(_) {
+          check_signal(drill, cue, told, watched)
+          continue
+        }
+
         if told.is_empty() or told.contains("too far off") {
-          // A signal may seem to have come when it was only the pipes or the fridge.
-          expect not came or cue is :about(_, :signals(_))
+          expect not came
           continue
         }
 
