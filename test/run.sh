@@ -108,3 +108,28 @@ awk 'BEGIN {
 expect_text 'The only cue about the kettle is "the kettle whistles".'
 expect_text "The pipes knocked on beat 24, but the fridge didn't hum then."
 expect_text 'The fridge never hummed in this drill.'
+
+# The same for a standoff over somebody whose waits keep changing, and for long lines that are
+# refused at their very end.
+awk 'BEGIN {
+  printf "Dippy: go to the sink. "
+  for (i = 1; i <= 10000; i++) printf "wait until beat %d and Meg is in the carton. ", i
+  printf "\ninsert Dippy 2: after "
+  for (i = 1; i <= 10000; i++) printf "beat %d and ", i
+  printf "Meg hums, knock\nMeg: when "
+  for (i = 1; i <= 10000; i++) printf "somebody is by the sink and somebody is not on the mat and "
+  print "beat 1, hum"
+  split("knock unless Meg hums/knock when Meg hums for 3 beats/when Meg hums, knock after 3 beats", ends, "/")
+  for (end = 1; end <= 3; end++) {
+    printf "Pickle: "
+    for (i = 1; i <= 10000; i++) printf "hum and "
+    print ends[end]
+  }
+  print "orders Pickle\ndrill\ninquiry\nask everybody"
+}' | timeout 50 "$PROGRAM" | tr -s ' \n' '  ' > out
+expect_text 'Which action is that "unless" for?'
+expect_text "A cue can't have a length."
+expect_text 'Counting from when?'
+expect_text 'Pickle has no orders.'
+expect_text 'Meg and Dippy, from beat 3 to 40.'
+expect_text 'From beat 40, Dippy (order 2) was waiting'
