@@ -97,7 +97,8 @@ read back. The numbers are those of the rules in NOTES.md.
      fridge is a wait for no egg.
    - In a wait for "somebody" to be in a place, an egg counts if it's already there unseen, or still
      has a move to make that would take it there. In a wait for somebody to leave a place or not be
-     there, it counts only if it has such a move. Working out those moves is only tested.
+     there, it counts only if it has such a move. But if one that's held up by nobody goes on to be
+     seen doing it, the wait was just for such eggs. Working out the moves is only tested.
 3. **The facts behind each egg's testimony match the drill exactly,** for every beat that it was there:
    what it did, why, and what it saw and heard. No decision is left out, and each reason is something
    that the egg noticed on the beat that it names.
