@@ -4,6 +4,8 @@
 - In a wait for "somebody is not on the stove" or "somebody has left the stove", should an egg that's
   already elsewhere, unseen, count as "somebody"? Today it counts only if it has a move left to make,
   so a standoff through it isn't reported. The ticket settled this only for being in a place.
+- Should "knock until 3 beats have passed after Dippy hums" be refused too? It has no `when`, so it's
+  taken, and read back, as "after Dippy hums, knock for 3 beats". The egg doesn't knock before the hum.
 
 ## Rules that must always hold
 1. An egg acts only on its own orders and what it could see or hear, in the dark too.
