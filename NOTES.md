@@ -1,22 +1,20 @@
 # Notes
 
-## Open questions
-- In a wait for "somebody is not on the stove" or "somebody has left the stove", should an egg that's
-  already elsewhere, unseen, count as "somebody"? Today it counts only if it has a move left to make,
-  so a standoff through it isn't reported. The ticket settled this only for being in a place.
-- Should "knock until 3 beats have passed after Dippy hums" be refused too? It has no `when`, so it's
-  taken, and read back, as "after Dippy hums, knock for 3 beats". The egg doesn't knock before the hum.
-
 ## Rules that must always hold
+The known limits are listed in README.md, with an example of each.
+
 1. An egg acts only on its own orders and what it could see or hear, in the dark too.
-2. A circle of eggs waiting on each other is reported with every member named.
+2. A circle of eggs waiting on each other is reported with every member named. One known limit is an
+   exception: a circle through "somebody is not on" or "somebody has left" may go unreported.
 3. Each egg's testimony matches the drill exactly.
 4. No egg is lost in a rehearsal.
-5. An egg takes an order as I said it, or tells me why it can't, and then the plan is unchanged.
+5. An egg takes an order as I said it, or tells me why it can't, and then the plan is unchanged. The
+   five wordings among the known limits are exceptions.
 6. Every job can be won, and a plan that works in every rehearsal works on the real night.
 7. An egg knows that somebody has left a place only from what it saw itself, and its testimony says
    no more than that.
-8. Every reason that the inquiry gives is true of the drill.
+8. Every reason that the inquiry gives is true of the drill. One known limit is an exception: an egg
+   that finishes its last order on beat 40 "ran out of time".
 9. Nothing that I do in one job changes another.
 10. No page or story says what's untrue of the present job.
 

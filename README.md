@@ -73,6 +73,35 @@ keeps its own orders and drills, and has its own `map`, `napkin` and ending.
 | 2, Lights Out | An egg sees next door only into the basket, the mat and the garden. The cat wakes two beats sooner. |
 | 3, The Decoy | The cat sits on the floor. Each kind of sound draws it once, for three beats. |
 
+## Known limits
+
+Five wordings are taken the wrong way instead of being refused. You can catch each of them by checking
+the order as it's read back.
+
+| If you say | It's taken as | Say instead |
+|-|-|-|
+| `go to the counter, when Scotch holds the towel, unless you see the cat, then go down` | Both clauses go with the first action, so the egg goes down whatever it sees. | `go to the counter. When Scotch holds the towel, go down unless you see the cat` |
+| `when you hear Florence and Scotch is holding the towel, go down` | Florence has to hold the towel too. | `when Florence whistles and Scotch is holding the towel, go down` |
+| `go to the stove when Dippy and Pickle are on the counter and hum` | The egg goes without waiting for a hum, and then hums itself. | `go to the stove when Dippy and Pickle are on the counter and Dippy and Pickle hum` |
+| `go to the sink until you arrive` | It means "until you are here", which is always so, and the egg never sets off. | `go to the sink` |
+| `knock until 3 beats have passed after Dippy hums` | It means "after Dippy hums, knock for 3 beats", so the egg doesn't knock before the hum. | `knock until Dippy hums, then knock for 3 beats` |
+
+The account of a drill falls short in four ways.
+
+- **A standoff isn't reported over "somebody is not on" or "somebody has left",** if the egg that it
+  needs is already elsewhere, unseen, with no move left to make. `Meg: go to the sink. when somebody
+  is not on the stove, hum` and `Dippy: when Meg hums, knock` leave both waiting, with no word of a
+  standoff. Name the egg instead, as in "when Dippy is not on the stove".
+- **The inquiry doesn't say that a cue was noticed too soon,** if it's "you see", "is here", "is away",
+  "is gone" or "is not on". After `Meg: go to the counter. wait until beat 36 is over. when you see the
+  cat, hum`, it doesn't mention that she saw the cat on beat 35. It does if the cue names a place, as
+  in "when the cat is on the floor". Or you can `ask Meg`.
+- **The inquiry leaves out the dark if an egg came to grief while it was waiting for something else.**
+  In job 2, `Scotch: after beat 14 is over, go to the garden until you see the cat` gets him caught as
+  he waits at the flap, and it doesn't say that the dark hid the cat. It's the same with an `unless`.
+- **An egg that finishes its last order on beat 40 is said to have run "out of time",** though it ran
+  out of orders. `Dippy: when beat 39 is over, hum` shows it.
+
 ## What's proved
 
 The proofs cover what happens once a line has been understood, and before it's put into words. **How

@@ -407,3 +407,58 @@ test "the tale tells of an egg that's taken for the kettle" {
   expect flat(last_reply(lines))
     .contains("Meg hears a whistle, and takes it for the kettle's. It was Dippy.")
 }
+
+// The next three tests pin the known limits, so that README.md is corrected when one of them is
+// mended.
+test "the wordings that are known limits are read back as README.md says" {
+  (order, read_back) = each(
+    (
+      "go to the counter, when Scotch holds the towel, unless you see the cat, then go down",
+      "1 when Scotch holds the towel, go to the counter, unless the cat is in sight. 2 go to the floor.",
+    ),
+    (
+      "when you hear Florence and Scotch is holding the towel, go down",
+      "1 when Florence holds the towel and Scotch holds the towel, go to the floor.",
+    ),
+    (
+      "go to the stove when Dippy and Pickle are on the counter and hum",
+      "1 when Dippy is on the counter and Pickle is on the counter, go to the stove. 2 hum.",
+    ),
+    ("go to the sink until you arrive", "1 go to the sink until you are here."),
+    ("knock until 3 beats have passed after Dippy hums", "1 after Dippy hums, knock for 3 beats."),
+  )
+
+  expect flat(last_reply(["Meg: {order}"])) == "Meg: {read_back}"
+}
+
+test "the inquiry falls short in the known ways that README.md gives" {
+  (lines, finding) = each(
+    (
+      "Meg: go to the counter. wait until beat 36 is over. when you see the cat, hum",
+      "Meg (order 3) was waiting for the cat to be in sight. - Pickle",
+    ),
+    (
+      "job 2\nScotch: after beat 14 is over, go to the garden until you see the cat",
+      "somebody to hold the flap, which nobody else was going to do. Left behind",
+    ),
+    ("Dippy: when beat 39 is over, hum", "Dippy ran out of time in the carton."),
+  )
+
+  expect flat(last_reply(lines.lines() + ["drill", "inquiry"])).contains(finding)
+}
+
+test "a standoff over \"somebody\" who is already elsewhere isn't reported, which is a known limit" {
+  (cue, errand) =
+    each(("is not on the stove", ""), ("has left the stove", "go to the stove. go to the carton. "))
+  inquiries = ["somebody", "Dippy"].map(who => {
+    flat(last_reply([
+      "Meg: go to the sink. when {who} {cue}, hum",
+      "Dippy: {errand}when Meg hums, knock",
+      "drill",
+      "inquiry",
+    ]))
+  })
+
+  expect not inquiries[0].contains("Standoffs")
+  expect inquiries[1].contains("Standoffs - Meg and Dippy, from beat 3 to 40.")
+}
