@@ -31,6 +31,20 @@ test "orders can be amended, inserted, struck and restored" {
   expect last_reply([brief, "strike all", "undo", "orders Meg"]) == last_reply([brief])
 }
 
+test "a second undo restores what the first took back" {
+  briefed = ["Meg: hum", "Meg: knock"]
+  expect last_reply(briefed[..] + ["undo", "plan Meg"]) == "Meg:\n  1  hum."
+  expect last_reply(briefed[..] + ["undo", "undo", "plan Meg"]) == "Meg:\n  1  hum.\n  2  knock."
+}
+
+test "rehearse is another word for drill, and question for ask" {
+  briefed = ["Meg: hum", "Meg: knock", "undo", "undo"]
+  expect last_reply(briefed[..] + ["rehearse"]) == last_reply(briefed[..] + ["drill"])
+  expect last_reply(briefed[..] + ["rehearse", "question Meg"])
+    == last_reply(briefed[..] + ["drill", "ask Meg"])
+  expect last_reply(briefed[..] + ["rehearse", "ask"]) == "Ask whom? Try \"ask Meg\"."
+}
+
 test "a command that leaves the orders as they were doesn't use up the undo" {
   brief = "Meg: hum then knock"
   change = each("strike all", "napkin", "amend Meg 1: whistle")
@@ -70,6 +84,11 @@ test "a line that's refused says why, and leaves the plan alone" {
 
   expect last_reply(["Meg: hum", line]).starts_with(reply)
   expect last_reply(["Meg: hum", line, "orders"]) == last_reply(["Meg: hum", "orders"])
+}
+
+test "an or is refused in the same words, between names or between actions" {
+  expect last_reply([each("Meg: when Dippy or Pickle hums, knock", "Meg: hum or knock")])
+    == "Meg: No \"or\", please. An egg likes to be sure."
 }
 
 expect last_reply(["undo"]) == "There is nothing to take back."
@@ -232,17 +251,16 @@ test "after the night there are only questions, until the player starts again" {
   expect last_reply(["again"]).starts_with("These six haven't")
 }
 
+// These are the changes that README.md makes to the napkin of job 1.
+const napkin_mends = """
+  amend Meg 1: go to the counter
+  amend Dippy 1: when Florence whistles, go to the counter
+  amend Dippy 2: hold the flap until Meg holds the flap
+  Meg: hold the flap until everybody is in the garden
+  """
+
 test "the napkin's plan can be mended" {
-  told = last_reply([
-    "napkin",
-    "amend Meg 1: go to the counter",
-    "amend Dippy 1: when Florence whistles, go to the counter",
-    "amend Dippy 2: hold the flap until Meg holds the flap",
-    "Meg: hold the flap until everybody is in the garden",
-    "drill",
-    "drill",
-    "drill",
-  ])
+  told = last_reply(["napkin"] + napkin_mends.lines() + ["drill", "drill", "drill"])
   expect told.contains("every kind of evening")
 }
 
@@ -397,6 +415,19 @@ test "each job has its own ending" {
   expect flat(last_reply([job] + lines.lines() + ["night"])).contains("{ending} THE END.")
 }
 
+test "a night that isn't won ends according to how many got out" (seed: u64) {
+  expect flat(last_reply(["Meg: hum", "night"], seed))
+    .contains("Morning comes, and the calendar turns out to have been right. THE END.")
+
+  (slip, inside, ending) = each(
+    ("strike Scotch 3", "Scotch (counter)", "Five eggs wait by the gate"),
+    ("strike Florence 4", "Florence (counter) and Scotch (counter)", "Somebody made it"),
+  )
+
+  told = last_reply(["napkin"] + napkin_mends.lines() + [slip, "night"], seed)
+  expect told.contains("Still inside: {inside}.\n\n{ending}")
+}
+
 test "the tale tells of an egg that's taken for the kettle" {
   lines = [
     "job 2",
@@ -406,6 +437,67 @@ test "the tale tells of an egg that's taken for the kettle" {
   ]
   expect flat(last_reply(lines))
     .contains("Meg hears a whistle, and takes it for the kettle's. It was Dippy.")
+}
+
+// Returns the tale of a drill on an ordinary evening in job 1, and the inquiry's report on it.
+fn tale_and_report(lines: Str) -> (Text, Text) {
+  (
+    flat(last_reply(lines.lines() + ["drill"])),
+    flat(last_reply(lines.lines() + ["drill", "inquiry"])),
+  )
+}
+
+test "a whistle that an egg and the kettle both made is put down to both" {
+  (told, report) = tale_and_report("""
+    Meg: go to the sink. wait until beat 9 is over. after Florence whistles, hum
+    Dippy: when beat 4 is over, whistle
+    """)
+  expect told.contains(
+    "10 Meg remembers a whistle, and takes it for Florence's. It was Dippy and the kettle."
+  )
+  expect report.contains(
+    "Meg took the whistle on beat 5 for Florence's. It was Dippy and the kettle, out of sight."
+  )
+}
+
+test "two eggs on the towel at once are both benched, and the inquiry says why" {
+  (told, report) = tale_and_report("""
+    Scotch: hold the towel for 30 beats
+    Meg and Dippy: after beat 14 is over, go down
+    """)
+  expect told.contains(
+    "16 Meg and Dippy ride the towel down to the floor. "
+      + "The towel takes one at a time. Meg hits the cushion, and is benched. "
+      + "The towel takes one at a time. Dippy hits the cushion, and is benched."
+  )
+  expect told.contains("32 Scotch lets go of the towel.")
+  expect report.contains(
+    "On beat 16, Meg was on the towel at the same time as another egg. That was order 1."
+  )
+}
+
+test "the flap swings shut when it's let go, and an egg that's out of orders can still be caught" {
+  (told, report) = tale_and_report("""
+    Dippy: hold the towel for 30 beats
+    Scotch: after beat 13 is over, hold the flap for 3 beats
+    Meg: after beat 16 is over, go to the garden
+    """)
+  expect told.contains("20 Scotch lets go of the flap. The flap swings shut on Meg.")
+  expect report.contains(
+    "On beat 36, Scotch was caught by the cat on the mat. Scotch had run out of orders."
+  )
+}
+
+test "an unless about the egg itself is quoted in the person that suits the teller" {
+  order = "Meg: go to the counter. when beat 1 is over, hum unless you have left the carton"
+  expect last_reply([order])
+    .ends_with("2  when beat 1 is over, hum, unless you have left the carton.")
+  expect flat(last_reply([order, "drill"])).contains(
+    "2 Meg has the cue for order 2, but holds back. "
+      + "STANDOFF: Meg. Meg is held back by \"unless Meg has left the carton\". It may be a while."
+  )
+  expect flat(last_reply([order, "drill", "ask Meg"]))
+    .contains("I was held back by \"unless I have left the carton\", up to beat 40.")
 }
 
 // The next three tests pin the known limits, so that README.md is corrected when one of them is

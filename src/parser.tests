@@ -100,6 +100,11 @@ test "to hear the kettle is to hear it whistle" {
   expect understood(sentence.replace("CUE", heard)) == meant.replace("CUE", cue)
 }
 
+test "an action that the kettle couldn't do needs no comma in front of it" {
+  expect understood("when you hear the kettle hold the towel for 2 beats")
+    == "when the kettle whistles, hold the towel for 2 beats"
+}
+
 test "any other cue about the kettle, the pipes or the fridge is refused, with the one to use" {
   (mimic, cue, wrong) = each(
     ("kettle", "the kettle whistles", "hum"),
