@@ -5,7 +5,7 @@ import ./kitchen { Place, Signal, can_hold, is_through_flap }
 import ./mind { Decision, Evidence, Mind, Turn, Verdict, Wait }
 import ./orders { Cue, Order }
 import ./scene { Deed }
-import ./senses { View, seems, seems_mimicked, sounds }
+import ./senses { View, seems, seems_mimicked, seems_heard }
 
 // What an egg goes by besides a view: the others that it remembers, and the beat from which "3
 // beats have passed" is counted.
@@ -14,7 +14,7 @@ pub spec data Past { memory: List<View>, since: Int }
 pub spec fn shows(view: View, past: Past, cue: Cue) -> Bool {
   match cue {
     :about(who, doing) => seems(view, past.memory, who, doing)
-    :hears(signal) => sounds(view, signal)
+    :hears(signal) => seems_heard(view, signal)
     :noise(signal) => seems_mimicked(view, signal)
     :beats_passed(count) => view.beat >= past.since + count
     :beat_over(beat) => view.beat >= beat

@@ -1,16 +1,14 @@
 // The cat of The Decoy, which has no rounds, and goes after sounds.
-import ./crew { Egg, crew_size }
+import ./crew { crew_size }
 import ./evening { Beat }
 import ./kitchen { Place, Signal }
 import ./scene { Scene }
 import ./senses { apart }
+import ./sounds { Sound, is_made_in }
 
 pub const post = Place.floor
 
 const beats_drawn = 3
-
-// `maker` is none for the kettle, the pipes or the fridge.
-pub data Sound { maker: Egg?, signal: Signal, place: Place, beat: Beat }
 
 // What the cat has made of the sounds so far.
 pub data Interest {
@@ -35,13 +33,7 @@ pub spec fn moves_rightly(interest: Interest, from: Place, to: Place, beat: Int)
 
 // Says that the sound is made in this scene, and carries to the cat.
 spec fn reaches_cat(sound: Sound, scene: Scene) -> Bool {
-  sound.beat == scene.beat
-    and apart(scene.cat, sound.place) <= sound.signal.carries
-    and if sound.maker is some(egg) {
-      scene.figure(egg).deed == :signal(sound.signal) and scene.figure(egg).place == sound.place
-    } else {
-      scene.noise == sound.signal and sound.signal.mimic_place == sound.place
-    }
+  is_made_in(sound, scene) and apart(scene.cat, sound.place) <= sound.signal.carries
 }
 
 pub spec fn is_new(sound: Sound, scene: Scene, before: Interest) -> Bool {
@@ -50,7 +42,7 @@ pub spec fn is_new(sound: Sound, scene: Scene, before: Interest) -> Bool {
 
 // Sounds rank from left to right. In one column the eggs come in turn, and then the kitchen.
 spec fn rank(sound: Sound) -> Int {
-  sound.place.column * 7 + if sound.maker is some(egg) { Int(egg) } else { 6 }
+  sound.place.column * 7 + if sound.maker is :egg(egg) { Int(egg) } else { 6 }
 }
 
 // Says that the scene's new sounds are all used up, and that the first in rank is now the lure.
@@ -95,23 +87,7 @@ table haunt(column: Int) -> Place {
 pub fn overheard(scene: Scene) -> List<Sound> {
   claim every sound: Sound { result.has(sound) == reaches_cat(sound, scene) }
 
-  var sounds = Egg.all.filter_map(egg => sound_from(scene, egg))
-  if sound_from(scene, none) is some(noise) { sounds.push(noise) }
-  prove every sound: Sound {
-    sounds.has(sound) == (sound_from(scene, sound.maker) == sound)
-  }
-
-  sounds.filter(sound => scene.cat.hears(sound.signal, sound.place))
-}
-
-fn sound_from(scene: Scene, maker: Egg?) -> Sound? {
-  some(egg) = maker else {
-    signal = try scene.noise
-    return Sound { maker, signal, place: signal.mimic_place, beat: scene.beat }
-  }
-
-  :signal(signal) = scene.figure(egg).deed else return none
-  Sound { maker, signal, place: scene.figure(egg).place, beat: scene.beat }
+  sounds.made_in(scene).filter(sound => sound.carries_to(scene.cat))
 }
 
 // Returns what the cat makes of one more scene.
@@ -125,5 +101,5 @@ pub fn Interest.after(self, scene: Scene) -> Interest {
 }
 
 fn precedence(sound: Sound) -> (Int, Int) {
-  (sound.place.column, if sound.maker is some(egg) { Int(egg) } else { crew_size })
+  (sound.place.column, if sound.maker is :egg(egg) { Int(egg) } else { crew_size })
 }

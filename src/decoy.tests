@@ -1,4 +1,5 @@
 import ./briefing { written_plan }
+import ./crew { Egg }
 import ./drill { Drill }
 import ./evening { Evening }
 import ./plans { Sketches, decoy_orders, rehearse, sketched }

@@ -1,10 +1,11 @@
 import ./briefing { written_plan }
-import ./inquiry
+import ./inquiry { Guess }
 import ./kitchen { Signal }
 import ./orders { Cue, Who }
 import ./parser
 import ./plans { Sketches, can_see, lights_out_orders, rehearse, sketched, winning_orders }
 import ./scene { Deed }
+import ./sounds { Maker }
 
 // Lists Meg's deeds in a rehearsal, each after its beat.
 fn megs_deeds(lines: Str) -> Text {
@@ -244,8 +245,8 @@ test "in the dark, the kettle fools an egg next door, and the cat wakes sooner" 
     """
   (dark, lit) = (rehearse(lines, job: :lights_out), rehearse(lines))
   expect beats_of(dark, :dippy, :signal(:hum)) == [6]
-  expect inquiry.mix_ups(dark, 6, :dippy).map(each => (each.taken_for, each.was_mimic))
-    == [(Who.egg(:florence), true)]
+  expect inquiry.mix_ups(dark, 6, :dippy).map(each => (each.taken_for, each.makers))
+    == [(Guess.from(:egg(:florence)), [Maker.mimic])]
   expect beats_of(lit, :dippy, :signal(:hum)).is_empty()
   expect beats_of(dark, :florence, :signal(:knock)) == [29]
   expect beats_of(lit, :florence, :signal(:knock)) == [31]
@@ -270,9 +271,8 @@ test "the escape can be made in the dark" {
 
 test "an egg that listens too early in the dark takes the fridge for its signal" {
   drill = rehearse(lights_out_orders.replace("after beat 5 is over, ", ""), :restless, :lights_out)
-  expect inquiry.mix_ups(drill, 5, :dippy)
-      .map(each => (each.signal, each.taken_for, each.was_mimic))
-    == [(Signal.hum, Who.egg(:florence), true)]
+  expect inquiry.mix_ups(drill, 5, :dippy).map(each => (each.signal, each.taken_for, each.makers))
+    == [(Signal.hum, Guess.from(:egg(:florence)), [Maker.mimic])]
   expect drill.last_scene().figure(:dippy).fate == :benched(:caught, 5)
 }
 
@@ -485,6 +485,8 @@ test "a noise that's answered is mistaken just if it didn't come within earshot"
     mistakes = inquiry.mix_ups(drill, beat, :meg)
     expect mistakes.size
       == if is_noise_near_meg(drill.frames[beat - 1].scene, signal) { 0 } else { 1 }
-    expect mistakes.all(each => each.taken_for is none and not each.signalers.is_empty())
+    expect mistakes.all(
+      each => each.taken_for == :from(:mimic) and each.makers.any(maker => maker is :egg(_))
+    )
   }
 }

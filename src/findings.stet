@@ -5,13 +5,13 @@ import ./decoy
 import ./drill { Drill }
 import ./evening { last_beat }
 import ./inquiry { Standoff }
-import ./kitchen { Place, Signal }
+import ./kitchen { Place }
 import ./mind { Wait, starts_and_stops_alike }
 import ./orders { Cue, Doing }
 import ./phrases { names }
 import ./prose
-import ./scene { Scene }
 import ./senses { look }
+import ./sounds { Sound, named_maker }
 
 pub fn report(drill: Drill) -> Text {
   sections = [
@@ -37,7 +37,7 @@ fn mistakes(drill: Drill) -> List<Text> {
     for mix_up in Egg.all.flat_map(egg => inquiry.mix_ups(drill, beat, egg)) {
       items.push_unique(
         "{mix_up.listener.title} took the {mix_up.signal.name} on beat {mix_up.heard_on} for "
-          + "{phrases.belief(mix_up)}. It was {phrases.truth(mix_up)}, out of sight."
+          + "{phrases.belief(mix_up)}. It was {phrases.makers(mix_up.makers, mix_up.signal)}, out of sight."
       )
     }
   }
@@ -148,10 +148,7 @@ fn straggler(drill: Drill, egg: Egg) -> Text? {
 
 // Says why a cue never came, if there's more to it than that it didn't happen.
 fn cause(drill: Drill, waiter: Egg, cue: Cue) -> Text? {
-  if cue is :about(_, :signals(_)) | :hears(_) | :noise(_)
-      and missed_sound(drill, waiter, cue) is some(told) {
-    return told
-  }
+  if cue.signal() is not none and missed_sound(drill, waiter, cue) is some(told) { return told }
 
   if cue is :noise(signal) {
     return "{prose.capitalized(signal.mimic)} never {phrases.past_tense(signal)} in this drill."
@@ -235,10 +232,11 @@ fn shortfall(drill: Drill, beat: Size, waiter: Egg, missing: [Cue], due: [Cue]) 
   var reasons = List<Text>(), awaited = List<Cue>()
   for cue in missing {
     // A signal that the waiter missed may have been given all the same, out of earshot.
-    if named_sound(cue) is some((maker, signal))
+    if named_maker(cue) is some(maker)
+        and cue.signal() is some(signal)
         and due.has(cue)
         and not happened(drill, beat, waiter, cue) {
-      reasons.push_unique("{maker} didn't {signal.name} then")
+      reasons.push_unique("{maker.title(signal)} didn't {signal.name} then")
     } else {
       awaited.push(cue)
     }
@@ -251,26 +249,16 @@ fn shortfall(drill: Drill, beat: Size, waiter: Egg, missing: [Cue], due: [Cue]) 
   "but {prose.listed(reasons)}"
 }
 
-// Returns who or what is to make which sound, if the cue names both.
-fn named_sound(cue: Cue) -> (Text, Signal)? {
-  match cue {
-    :about(:egg(egg), :signals(signal)) => (egg.title, signal)
-    :noise(signal) => (signal.mimic, signal)
-    else => none
-  }
-}
-
 // Returns a phrase such as "Dippy hummed on beat 1".
 fn event(drill: Drill, beat: Size, waiter: Egg, cue: Cue) -> Text {
   what = match cue {
     :about(who, :in_sight) => "{who.title()} was close by"
     :about(who, doing) => "{who.title()} {phrases.in_the_past(doing)}"
     :hears(signal) => {
-      scene = drill.frames[beat].scene
-      made = sources(scene, waiter, signal)
-      heard = made.filter(((_, place)) => scene.figure(waiter).place.hears(signal, place))
-      makers = (if heard.is_empty() { made } else { heard }).map(((name, _)) => name)
-      "{prose.listed(makers)} {phrases.past_tense(signal)}"
+      made = fitting_sounds(drill, beat, waiter, cue)
+      heard = made.filter(sound => sound.carries_to(drill.frames[beat].scene.figure(waiter).place))
+      makers = (if heard.is_empty() { made } else { heard }).map(sound => sound.maker)
+      "{phrases.makers(makers, signal)} {phrases.past_tense(signal)}"
     }
     :noise(signal) => "{signal.mimic} {phrases.past_tense(signal)}"
     :beats_passed(_) | :beat_over(_) => panic("only what happened is an event")
@@ -279,12 +267,8 @@ fn event(drill: Drill, beat: Size, waiter: Egg, cue: Cue) -> Text {
   "{prose.capitalized(what)} {phrases.dated(cue, beat)}"
 }
 
-// Returns all that made the sound, apart from the waiter, and where each was.
-fn sources(scene: Scene, waiter: Egg, signal: Signal) -> List<(Text, Place)> {
-  signalers = waiter.others().filter(egg => scene.figure(egg).deed == :signal(signal))
-  var made = signalers.map(egg => (Text(egg.title), scene.figure(egg).place))
-  if scene.noise == signal { made.push((signal.mimic, signal.mimic_place)) }
-  made
+fn fitting_sounds(drill: Drill, beat: Size, waiter: Egg, cue: Cue) -> List<Sound> {
+  sounds.made_in(drill.frames[beat].scene).filter(sound => sound.fits(cue, waiter))
 }
 
 fn was_truly_noticed(drill: Drill, beat: Size, waiter: Egg, cue: Cue) -> Bool {
@@ -303,8 +287,10 @@ fn was_truly_noticed(drill: Drill, beat: Size, waiter: Egg, cue: Cue) -> Bool {
 // Whether a sound was really made, a prop held or a place reached or left, whoever noticed.
 fn happened(drill: Drill, beat: Size, waiter: Egg, cue: Cue) -> Bool {
   (before, scene) = (drill.frames[max(beat - 1, 0)].scene, drill.frames[beat].scene)
-  if cue is :hears(signal) { return not sources(scene, waiter, signal).is_empty() }
-  if cue is :noise(signal) { return scene.noise == signal }
+  if cue.signal() is not none {
+    return not fitting_sounds(drill, beat, waiter, cue).is_empty()
+  }
+
   :about(who, doing) = cue else return false
   if who == :cat { return is_there_or_leaving(doing, before.cat, scene.cat) }
   Egg.all.any(egg => {
@@ -312,7 +298,6 @@ fn happened(drill: Drill, beat: Size, waiter: Egg, cue: Cue) -> Bool {
     (who == :egg(egg) or (who == :anybody and egg != waiter))
       and scene.is_present(egg)
       and match doing {
-        :signals(signal) => figure.deed == :signal(signal)
         :holds(prop) => figure.deed == :hold(prop)
         else => is_there_or_leaving(doing, before.figure(egg).place, figure.place)
       }

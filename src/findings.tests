@@ -1,9 +1,11 @@
 import ./job { Job }
 import ./evening { Evening }
+import ./kitchen { Signal }
 import ./mind { Turn }
 import ./orders { Action, Order }
 import ./pages
 import ./plans { Sketches, flat, rehearse, sketched, winning_orders }
+import ./scene { Scene }
 
 test "the report on the napkin's plan" {
   expect report(rehearse(pages.napkin(:breakout))) == """
@@ -577,19 +579,19 @@ fn check_signal(drill: Drill, cue: Cue, told: Str, watched: [Cue]) {
 
 // Returns each sound of this scene that Meg's cue is about, and where it was made.
 fn sound_places(scene: Scene, cue: Cue) -> List<(Signal, Place)> {
-  var sounds = List<(Signal, Place)>()
+  var made = List<(Signal, Place)>()
   if scene.noise is some(signal) and cue == :hears(signal) {
-    sounds.push((signal, signal.mimic_place))
+    made.push((signal, signal.mimic_place))
   }
 
   for egg in Egg.meg.others() {
     :signal(signal) = scene.figure(egg).deed else continue
     if cue == :hears(signal) or cue == :about(:egg(egg), :signals(signal)) {
-      sounds.push((signal, scene.figure(egg).place))
+      made.push((signal, scene.figure(egg).place))
     }
   }
 
-  sounds
+  made
 }
 
 // Gives Meg orders that are made of the watched cues, and checks why each left her waiting.

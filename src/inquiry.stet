@@ -4,9 +4,11 @@ import ./crew { Egg }
 import ./drill { Drill, Frame }
 import ./kitchen { Signal }
 import ./mind { Evidence, Wait }
-import ./orders { Cue, Doing, Who }
+import ./orders { Cue, Doing }
 import ./routes { steps_ahead }
-import ./senses { hears_egg, hears_mimic, look }
+import ./scene { Scene }
+import ./senses { look }
+import ./sounds { Maker, Sound, named_maker }
 import ./waiting {
   comes_through, has_somebody_for, is_held_up_by, is_hoped_for, is_noticed_doing, is_somebody,
   is_waiting_for, might_do, waits_are_real,
@@ -245,10 +247,12 @@ pub data MixUp {
   listener: Egg,
   signal: Signal,
   heard_on: Size,
-  taken_for: Who?,  // This is none if it was taken for the signal's mimic.
-  signalers: List<Egg>,
-  was_mimic: Bool,
+  taken_for: Guess,
+  makers: List<Maker>,
 }
+
+// Where an egg thought that a sound came from.
+pub type Guess = from(Maker) | from_some_egg
 
 // Returns the mistakes behind what the egg decided on this beat.
 pub fn mix_ups(drill: Drill, beat: Size, listener: Egg) -> List<MixUp> {
@@ -263,34 +267,26 @@ pub fn mix_ups(drill: Drill, beat: Size, listener: Egg) -> List<MixUp> {
 }
 
 fn mix_up(drill: Drill, listener: Egg, evidence: Evidence) -> MixUp? {
-  (taken_for, signal): (Who?, Signal) = match evidence.cue {
-    :about(who, :signals(given)) => (who, given)
-    :hears(sound) => (:anybody, sound)
-    :noise(sound) => (none, sound)
-    else => return none
-  }
-
+  cue = evidence.cue
+  signal = try cue.signal()
   scene = drill.frames[evidence.beat].scene
-  view = look(scene, listener)
-
-  // An egg that was listening for the mimic, or any such sound, and saw what made it, wasn't
-  // fooled.
-  if evidence.cue is :hears(_) | :noise(_) and view.mimic == signal { return none }
-  was_mimic = hears_mimic(scene, view.place, signal)
-  if evidence.cue is :noise(_) and was_mimic { return none }
-  is_genuine = Egg.all.any(egg => {
-    is_meant = taken_for == :egg(egg) or (taken_for == :anybody and egg != listener)
-    is_meant
-      and (view.sighting(egg)?.deed == :signal(signal) or hears_egg(scene, view.place, signal, egg))
-  })
-
-  if is_genuine { return none }
+  here = scene.figure(listener).place
+  heard = sounds.made_in(scene).filter(sound => sound.signal == signal and sound.carries_to(here))
+  if heard.any(sound => bears_out(sound, cue, scene, listener)) { return none }
+  unseen = heard.filter(sound => not here.sees(sound.place, scene.lighting))
   MixUp {
     listener,
     signal,
     heard_on: evidence.beat,
-    taken_for,
-    signalers: Egg.all.filter(egg => hears_egg(scene, view.place, signal, egg)),
-    was_mimic,
+    taken_for: if named_maker(cue) is some(maker) { :from(maker) } else { :from_some_egg },
+    makers: unseen.map(sound => sound.maker),
   }
+}
+
+// Whether a sound that the listener heard shows that it wasn't fooled. One that was listening for
+// any knock at all takes the pipes for a signal, unless it can see them.
+fn bears_out(sound: Sound, cue: Cue, scene: Scene, listener: Egg) -> Bool {
+  if not sound.fits(cue, listener) { return false }
+  is_seen = scene.figure(listener).place.sees(sound.place, scene.lighting)
+  is_seen or sound.maker != :mimic or cue is not :hears(_)
 }

@@ -4,7 +4,6 @@ import ./kitchen { Place }
 import ./mind { Mind, think }
 import ./orders { Action, Order }
 import ./plans { Sketches, rehearse, sketched, winning_orders }
-import ./scene { Scene }
 
 test "a circle is reported for as long as it stands, without those who only wait on it" {
   drill = rehearse("""
@@ -205,14 +204,13 @@ test "a mistaken whistle is traced to the kettle, or to another egg" {
     listener: :meg,
     signal: :whistle,
     heard_on: 5,
-    taken_for: :egg(:florence),
-    signalers: [],
-    was_mimic: true,
+    taken_for: :from(:egg(:florence)),
+    makers: [:mimic],
   }
 
   expect mix_ups(rehearse(meg_listens), 6, :meg) == [kettle]
   expect mix_ups(rehearse("{meg_listens}\nDippy: after beat 2, whistle"), 4, :meg)
-    == [MixUp { ..kettle, heard_on: 3, signalers: [:dippy], was_mimic: false }]
+    == [MixUp { ..kettle, heard_on: 3, makers: [:egg(:dippy)] }]
 }
 
 test "the right whistle is no mistake, even if the kettle joins in" {

@@ -59,6 +59,14 @@ pub type Cue =
   | beats_passed(Count)
   | beat_over(Count)
 
+// Returns the kind of sound that the cue is about, if it's about one.
+pub fn Cue.signal(self) -> Signal? {
+  match self {
+    :about(_, :signals(signal)) | :hears(signal) | :noise(signal) => signal
+    else => none
+  }
+}
+
 // Returns what an egg that waits for this cue needs "somebody" to do, if anything.
 pub fn Cue.for_somebody(self) -> Doing? {
   match self {

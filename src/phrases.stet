@@ -1,11 +1,11 @@
 // Wording that the tale, the testimony and the findings share.
 import ./crew { Egg }
-import ./decoy { Sound }
 import ./inquiry { MixUp }
 import ./kitchen { Signal }
 import ./mind { Wait }
 import ./orders { Cue, Doing, beats }
 import ./prose
+import ./sounds { Maker, Sound }
 
 pub fn names(eggs: [Egg]) -> Text { prose.listed(eggs.map(egg => Text(egg.title))) }
 
@@ -57,20 +57,20 @@ fn awaited_event(cue: Cue) -> (Text, Text) {
 
 // Returns a phrase such as "Florence's", "the kettle's" or "a signal".
 pub fn belief(mix_up: MixUp) -> Text {
-  who = mix_up.taken_for else return possessive(mix_up.signal.mimic)
-  if who is :egg(egg) { "{egg.title}'s" } else { "a signal" }
+  match mix_up.taken_for {
+    :from(maker) => possessive(maker.title(mix_up.signal))
+    :from_some_egg => "a signal"
+  }
 }
 
-// Returns a phrase such as "the kettle" or "Dippy".
-pub fn truth(mix_up: MixUp) -> Text {
-  var sources = mix_up.signalers.map(egg => Text(egg.title))
-  if mix_up.was_mimic { sources.push(mix_up.signal.mimic) }
-  prose.listed(sources)
+// Returns a phrase such as "Dippy and the kettle".
+pub fn makers(of: [Maker], signal: Signal) -> Text {
+  prose.listed(of.map(maker => Text(maker.title(signal))))
 }
 
 // Returns a phrase such as "Meg's knock" or "the pipes' knock".
 pub fn whose(sound: Sound) -> Text {
-  "{possessive(sound.maker?.title else sound.signal.mimic)} {sound.signal.name}"
+  "{possessive(sound.maker.title(sound.signal))} {sound.signal.name}"
 }
 
 pub fn possessive(name: Str) -> Text { "{name}'{if name.ends_with("s") { "" } else { "s" }}" }

@@ -5,7 +5,7 @@ import ./drill { Drill, is_dutiful, mishaps_are_final }
 import ./kitchen { Place }
 import ./mind { Evidence }
 import ./orders { Cue, Departure }
-import ./senses { is_so, look, seems, seems_mimicked, sounds }
+import ./senses { is_so, look, seems, seems_mimicked, seems_heard }
 
 // Says that the egg noticed the cue on the beat that the evidence names, which was before `beat`.
 pub spec fn was_noticed(drill: Drill, egg: Egg, item: Evidence, beat: Int) -> Bool {
@@ -14,7 +14,7 @@ pub spec fn was_noticed(drill: Drill, egg: Egg, item: Evidence, beat: Int) -> Bo
       frame = drill.frames[item.beat]
       seems(look(frame.scene, egg), frame.memory(egg), who, doing)
     }
-    :hears(signal) => sounds(look(drill.frames[item.beat].scene, egg), signal)
+    :hears(signal) => seems_heard(look(drill.frames[item.beat].scene, egg), signal)
     :noise(signal) => seems_mimicked(look(drill.frames[item.beat].scene, egg), signal)
     :beat_over(number) => item.beat >= number
     :beats_passed(_) => true  // `clauses.Situation.is_ground` says where the count starts.

@@ -104,12 +104,12 @@ fn hears_unseen(scene: Scene, from: Place, signal: Signal) -> Bool {
 }
 
 // Whether the signal's mimic is heard at `from`, and is out of sight.
-pub fn hears_mimic(scene: Scene, from: Place, signal: Signal) -> Bool {
+fn hears_mimic(scene: Scene, from: Place, signal: Signal) -> Bool {
   scene.noise == signal and is_heard_unseen(scene, from, signal, signal.mimic_place)
 }
 
 // Whether the egg's signal is heard at `from`, while the egg is out of sight.
-pub fn hears_egg(scene: Scene, from: Place, signal: Signal, egg: Egg) -> Bool {
+fn hears_egg(scene: Scene, from: Place, signal: Signal, egg: Egg) -> Bool {
   figure = scene.figure(egg)
   figure.deed == :signal(signal) and is_heard_unseen(scene, from, signal, figure.place)
 }
@@ -280,7 +280,7 @@ fn View.rules_out(self, seen_at: Place?, place: Place) -> Bool {
 }
 
 // What "you hear a knock" means to an egg that has this view.
-pub spec fn sounds(view: View, signal: Signal) -> Bool {
+pub spec fn seems_heard(view: View, signal: Signal) -> Bool {
   view.heard_unseen(signal) or view.mimic == signal or any egg: Egg {
     egg != view.viewer and view.sighting(egg)?.deed == :signal(signal)
   }
@@ -292,7 +292,7 @@ pub proof fn hears_all_within_earshot(view: View, scene: Scene, viewer: Egg, sig
   require every egg: Egg { scene.is_present(egg) or scene.figure(egg).deed == :idle }
 
   spec here = scene.figure(viewer).place
-  claim sounds(view, signal)
+  claim seems_heard(view, signal)
     == ((scene.noise == signal and apart(here, signal.mimic_place) <= signal.carries)
       or any egg: Egg {
         egg != viewer
@@ -302,7 +302,7 @@ pub proof fn hears_all_within_earshot(view: View, scene: Scene, viewer: Egg, sig
 }
 
 pub fn View.hears(self, signal: Signal) -> Bool {
-  claim result == sounds(self, signal)
+  claim result == seems_heard(self, signal)
 
   @heard_unseen(signal)
     or @mimic == signal

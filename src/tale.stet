@@ -1,6 +1,6 @@
 // Tells a drill as a caper. Only what changes from one beat to the next is told.
 import ./crew { Egg }
-import ./decoy { Sound }
+import ./decoy
 import ./drill { Drill }
 import ./evening { last_beat }
 import ./inquiry
@@ -9,6 +9,7 @@ import ./kitchen { Place, Prop, Signal }
 import ./phrases { names, subject }
 import ./prose
 import ./scene { Deed, Figure, Mishap, Occasion, Scene }
+import ./sounds { Sound }
 
 // Returns the tale with its heading, its roll call and the closing words.
 pub fn whole(drill: Drill, closing: Str) -> Text {
@@ -77,7 +78,7 @@ fn Episode.mix_ups(self) -> List<Text> {
   Egg.all.flat_map(egg => inquiry.mix_ups(@drill, @beat, egg)).map(mix_up => {
     verb = if mix_up.heard_on == @beat - 1 { "hears" } else { "remembers" }
     "{mix_up.listener.title} {verb} a {mix_up.signal.name}, and takes it for "
-      + "{phrases.belief(mix_up)}. It was {phrases.truth(mix_up)}."
+      + "{phrases.belief(mix_up)}. It was {phrases.makers(mix_up.makers, mix_up.signal)}."
   })
 }
 
@@ -218,10 +219,10 @@ fn Episode.lures(self) -> List<Text> {
   }
 
   for signal in Signal.all {
-    sounds = ignored(@drill, @beat, signal)
-    if sounds.is_empty() { continue }
+    stale = ignored(@drill, @beat, signal)
+    if stale.is_empty() { continue }
     if (every earlier in 1..@beat { ignored(@drill, earlier, signal).is_empty() }) {
-      culprits = prose.listed(sounds.map(sound => phrases.whose(sound)))
+      culprits = prose.listed(stale.map(sound => phrases.whose(sound)))
       sentences.push("The cat ignores {culprits}. It has heard that one before.")
     }
   }
