@@ -1,5 +1,6 @@
 // The inquiry's report. Unlike a witness, it has the whole record to go on.
 import ./crew { Egg }
+import ./cue_words
 import ./darkness
 import ./decoy
 import ./drill { Drill }
@@ -37,7 +38,7 @@ fn mistakes(drill: Drill) -> List<Text> {
     for mix_up in Egg.all.flat_map(egg => inquiry.mix_ups(drill, beat, egg)) {
       items.push_unique(
         "{mix_up.listener.title} took the {mix_up.signal.name} on beat {mix_up.heard_on} for "
-          + "{phrases.belief(mix_up)}. It was {phrases.makers(mix_up.makers, mix_up.signal)}, out of sight."
+          + "{phrases.belief(mix_up)}. It was {sounds.titles(mix_up.makers, mix_up.signal)}, out of sight."
       )
     }
   }
@@ -151,7 +152,7 @@ fn cause(drill: Drill, waiter: Egg, cue: Cue) -> Text? {
   if cue.signal() is not none and missed_sound(drill, waiter, cue) is some(told) { return told }
 
   if cue is :noise(signal) {
-    return "{prose.capitalized(signal.mimic)} never {phrases.past_tense(signal)} in this drill."
+    return "{prose.capitalized(signal.mimic)} never {cue_words.past_tense(signal)} in this drill."
   }
 
   last = drill.frames.size - 1
@@ -251,20 +252,10 @@ fn shortfall(drill: Drill, beat: Size, waiter: Egg, missing: [Cue], due: [Cue]) 
 
 // Returns a phrase such as "Dippy hummed on beat 1".
 fn event(drill: Drill, beat: Size, waiter: Egg, cue: Cue) -> Text {
-  what = match cue {
-    :about(who, :in_sight) => "{who.title()} was close by"
-    :about(who, doing) => "{who.title()} {phrases.in_the_past(doing)}"
-    :hears(signal) => {
-      made = fitting_sounds(drill, beat, waiter, cue)
-      heard = made.filter(sound => sound.carries_to(drill.frames[beat].scene.figure(waiter).place))
-      makers = (if heard.is_empty() { made } else { heard }).map(sound => sound.maker)
-      "{phrases.makers(makers, signal)} {phrases.past_tense(signal)}"
-    }
-    :noise(signal) => "{signal.mimic} {phrases.past_tense(signal)}"
-    :beats_passed(_) | :beat_over(_) => panic("only what happened is an event")
-  }
-
-  "{prose.capitalized(what)} {phrases.dated(cue, beat)}"
+  made = fitting_sounds(drill, beat, waiter, cue)
+  heard = made.filter(sound => sound.carries_to(drill.frames[beat].scene.figure(waiter).place))
+  makers = (if heard.is_empty() { made } else { heard }).map(sound => sound.maker)
+  "{prose.capitalized(cue_words.found(cue, makers))} {cue_words.dated(cue, beat)}"
 }
 
 fn fitting_sounds(drill: Drill, beat: Size, waiter: Egg, cue: Cue) -> List<Sound> {

@@ -1,5 +1,6 @@
 // What an egg can be told, and how an order is written out.
 import ./crew { Egg }
+import ./cue_words
 import ./kitchen { Lighting, Place, Prop, Signal }
 
 pub type Action = go(Place) | hold(Prop) | signal(Signal) | wait
@@ -135,20 +136,7 @@ pub fn beats(count: Int) -> Text {
 
 pub fn all_of(cues: [Cue]) -> Text { cues.map(cue => cue.text()).join(" and ") }
 
-pub fn Cue.text(self) -> Text {
-  match self {
-    :beats_passed(count) => "{beats(count)} {if count == 1 { "has" } else { "have" }} passed"
-    :beat_over(beat) => "beat {beat} is over"
-    :hears(signal) => "you hear a {signal.name}"
-    :noise(:knock) => "the pipes knock"
-    :noise(signal) => "{signal.mimic} {signal.name}s"
-    :about(:cat, :at(:basket)) => "the cat is asleep"
-    :about(:cat, :not_at(:basket)) => "the cat is awake"
-    :about(:everybody, :away) => "you are alone"
-    :about(:you, doing) => "you {doing.verb_phrase("are", "")}"
-    :about(who, doing) => "{who.title()} {doing.verb_phrase("is", "s")}"
-  }
-}
+pub fn Cue.text(self) -> Text { cue_words.ordered(self) }
 
 pub fn Who.title(self) -> Str {
   match self {
@@ -157,23 +145,6 @@ pub fn Who.title(self) -> Str {
     :anybody => "somebody"
     :everybody => "everybody"
     :cat => "the cat"
-  }
-}
-
-// `be` is the form of "to be" that suits the subject, and `ending` is what other verbs end with.
-pub fn Doing.verb_phrase(self, be: Str, ending: Str) -> Text {
-  match self {
-    :signals(signal) => "{signal.name}{ending}"
-    :holds(prop) => "hold{ending} the {prop.name}"
-    :at(place) => "{be} {place.phrase()}"
-    :not_at(place) => "{be} not {place.phrase()}"
-    :left(:leaves(place)) => "leave{ending} the {place.name}"
-    :left(:has_left(place)) => "{if ending == "s" { "has" } else { "have" }} left the {place.name}"
-    :left(:wakes_up) => "wake{ending} up"
-    :here => "{be} here"
-    :away => "{be} away"
-    :in_sight => "{be} in sight"
-    :out_of_sight => "{be} out of sight"
   }
 }
 

@@ -3,6 +3,7 @@ import ./crew { Egg }
 import ./evening { Beat }
 import ./kitchen { Place, Signal }
 import ./orders { Cue }
+import ./prose
 import ./scene { Scene }
 
 // A signal's mimic is the kettle, the pipes or the fridge.
@@ -15,6 +16,11 @@ pub fn Maker.title(self, signal: Signal) -> Str {
     :egg(egg) => egg.title
     :mimic => signal.mimic
   }
+}
+
+// Returns a phrase such as "Dippy and the kettle".
+pub fn titles(makers: [Maker], signal: Signal) -> Text {
+  prose.listed(makers.map(maker => Text(maker.title(signal))))
 }
 
 pub spec fn is_made_in(sound: Sound, scene: Scene) -> Bool {

@@ -78,7 +78,7 @@ fn Episode.mix_ups(self) -> List<Text> {
   Egg.all.flat_map(egg => inquiry.mix_ups(@drill, @beat, egg)).map(mix_up => {
     verb = if mix_up.heard_on == @beat - 1 { "hears" } else { "remembers" }
     "{mix_up.listener.title} {verb} a {mix_up.signal.name}, and takes it for "
-      + "{phrases.belief(mix_up)}. It was {phrases.makers(mix_up.makers, mix_up.signal)}."
+      + "{phrases.belief(mix_up)}. It was {sounds.titles(mix_up.makers, mix_up.signal)}."
   })
 }
 

@@ -1,14 +1,15 @@
 // What an egg says when it's questioned. It tells what it did and noticed, and knows no more.
 import ./crew { Egg }
+import ./cue_words { past_tense }
 import ./drill { Drill }
 import ./kitchen { Signal }
 import ./mind { Decision, Evidence, Turn }
-import ./orders { beats }
-import ./phrases { in_the_past, past_tense }
+import ./phrases
 import ./prose
 import ./reasons { evidence_is_true, has_true_evidence, has_true_memory, memory_is_true }
 import ./scene { Mishap }
 import ./senses { Sighting, View, is_true_view, look }
+import ./sounds { Maker, named_maker }
 
 // An egg's account of one beat: what it chose to do, and what it saw and heard.
 pub data Statement { turn: Turn, view: View, has_orders_left: Bool }
@@ -156,20 +157,23 @@ fn Statement.reason(self, decision: Decision) -> Text? {
 }
 
 fn Statement.grounds(self, evidence: Evidence) -> Text {
-  is_fresh = evidence.beat == @view.beat - 1
-  then = if is_fresh { "" } else { " {phrases.dated(evidence.cue, evidence.beat)}" }
-  match evidence.cue {
-    :beats_passed(count) => "{beats(count)} had passed"
-    :beat_over(beat) => "beat {beat} was over"
-    :about(:egg(egg), doing) if egg == @view.viewer => "I {in_the_past(doing)}{then}"
-    :about(:egg(egg), :signals(signal)) if @turn.mind.memory[evidence.beat].sighting(egg) is none =>
-      "I took the {signal.name}{then} for {egg.title}'s"
-    :about(:anybody, :signals(signal)) | :hears(signal) => "I had heard a {signal.name}{then}"
-    :noise(signal) if @turn.mind.memory[evidence.beat].mimic != signal =>
-      "I took the {signal.name}{then} for {phrases.possessive(signal.mimic)}"
-    :noise(signal) => "{signal.mimic} {past_tense(signal)}{then}"
-    :about(:cat, :at(:basket)) => "the cat was asleep{then}"
-    :about(who, :here) => "{who.title()} was with me{then}"
-    :about(who, doing) => "{who.title()} {in_the_past(doing)}{then}"
+  cue = evidence.cue
+  needs_date = evidence.beat != @view.beat - 1 and cue is not :beats_passed(_) | :beat_over(_)
+  then = if needs_date { " {cue_words.dated(cue, evidence.beat)}" } else { "" }
+
+  // A witness that didn't see who made a sound can only say whose it took it to be.
+  if named_maker(cue) is some(maker)
+      and cue.signal() is some(signal)
+      and not saw(@turn.mind.memory[evidence.beat], maker, signal) {
+    return "I took the {signal.name}{then} for {phrases.possessive(maker.title(signal))}"
+  }
+
+  cue_words.testified(cue, @view.viewer) + then
+}
+
+fn saw(view: View, maker: Maker, signal: Signal) -> Bool {
+  match maker {
+    :egg(egg) => view.sighting(egg) is not none
+    :mimic => view.mimic == signal
   }
 }

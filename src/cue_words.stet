@@ -1,0 +1,157 @@
+// Puts a cue into English. It has the same words however it's told, apart from the forms of its
+// verb, which are in `Verb`, and the exceptions in `Voice.phrase`.
+import ./crew { Egg }
+import ./kitchen { Signal }
+import ./orders { Cue, Doing, Who, beats }
+import ./sounds { Maker }
+
+// Returns words such as "Meg is here". An egg that quotes its own order is the `speaker`.
+pub fn ordered(cue: Cue, speaker: Egg? = none) -> Text {
+  Voice { telling: :ordered, speaker }.statement(cue)
+}
+
+// Returns whom a wait is for and what they are to do, such as "Meg" and "be here".
+pub fn awaited(cue: Cue, speaker: Egg?) -> (Text, Text) {
+  Voice { telling: :awaited, speaker }.phrase(cue)
+}
+
+// Returns words such as "Meg was with me", for an egg that gives the cue as its reason.
+pub fn testified(cue: Cue, speaker: Egg) -> Text {
+  Voice { telling: :testified, speaker }.statement(cue)
+}
+
+// Returns words such as "Meg hummed", for the inquiry. If the cue is a sound, `makers` made it.
+pub fn found(cue: Cue, makers: [Maker]) -> Text {
+  Voice { telling: :found(makers), speaker: none }.statement(cue)
+}
+
+// Says when a cue was so. Somebody who has left may have gone on an earlier beat.
+pub fn dated(cue: Cue, beat: Int) -> Text {
+  "{if cue is :about(_, :left(_)) { "by" } else { "on" }} beat {beat}"
+}
+
+pub fn past_tense(signal: Signal) -> Str { verb_for(signal).past }
+
+type Telling = ordered | awaited | testified | found([Maker])
+
+// How a cue is told, and by which egg, if an egg is telling it.
+type Voice { telling: Telling, speaker: Egg? }
+
+// A subject, and what's said of it.
+type Phrase = (Text, Text)
+
+type Subject { words: Text, person: Person }
+
+// "You" counts as plural, since it takes the same verbs.
+type Person = first | singular | plural
+
+fn singular(take words: Text) -> Subject { Subject { words, person: :singular } }
+fn plural(take words: Text) -> Subject { Subject { words, person: :plural } }
+
+table Verb    | infinitive: Str | first: Str    | singular: Str | plural: Str   | past: Str {
+  be          | "be"            | "am"          | "is"          | "are"         | "was"
+  not_be      | "not be"        | "am not"      | "is not"      | "are not"     | "was not"
+  be_asleep   | "fall asleep"   | "am asleep"   | "is asleep"   | "are asleep"  | "was asleep"
+  whistle     | "whistle"       | "whistle"     | "whistles"    | "whistle"     | "whistled"
+  knock       | "knock"         | "knock"       | "knocks"      | "knock"       | "knocked"
+  hum         | "hum"           | "hum"         | "hums"        | "hum"         | "hummed"
+  hear        | "hear"          | "hear"        | "hears"       | "hear"        | "had heard"
+  hold        | "hold"          | "hold"        | "holds"       | "hold"        | "was holding"
+  leave       | "leave"         | "leave"       | "leaves"      | "leave"       | "had left"
+  have_left   | "leave"         | "have left"   | "has left"    | "have left"   | "had left"
+  wake_up     | "wake up"       | "wake up"     | "wakes up"    | "wake up"     | "had woken up"
+  have_passed | "pass"          | "have passed" | "has passed"  | "have passed" | "had passed"
+}
+
+table verb_for(signal: Signal) -> Verb {
+  :whistle => :whistle
+  :knock   => :knock
+  :hum     => :hum
+}
+
+fn Voice.statement(self, cue: Cue) -> Text {
+  (subject, predicate) = @phrase(cue)
+  "{subject} {predicate}"
+}
+
+// Each arm but the last is a way in which one telling is meant to differ from another.
+fn Voice.phrase(self, cue: Cue) -> Phrase {
+  match (cue, @telling) {
+    // The cat sleeps in its basket. The inquiry tells only where it was, and so does a witness
+    // that saw it wasn't there.
+    (:about(:cat, :at(:basket)), :ordered | :awaited | :testified) =>
+      @say(@subject(:cat), :be_asleep)
+    (:about(:cat, :not_at(:basket)), :ordered | :awaited) => @say(@subject(:cat), :be, "awake")
+
+    // An order is read back in the words that the help gives for it.
+    (:about(:everybody, :away), :ordered) => @say(@subject(:you), :be, "alone")
+
+    // Waiting to hear a knock is waiting for somebody to knock, and the inquiry knows who did.
+    (:hears(signal), :awaited) => @plain_phrase(:about(:anybody, :signals(signal)))
+    (:hears(signal), :found(makers)) =>
+      @say(plural(sounds.titles(makers, signal)), verb_for(signal))
+
+    // A witness swears only to the sound, since it may not have seen who made it.
+    (:about(:anybody, :signals(signal)), :testified) => @plain_phrase(:hears(signal))
+
+    // In testimony, "Dippy was here" would sound as if he had come to the inquiry.
+    (:about(who, :here), :testified) if not @is_speaker(who) => @say(@subject(who), :be, "with me")
+
+    // The inquiry tells of this cue only if the dark hid it, and then it wasn't "in sight".
+    (:about(who, :in_sight), :found(_)) => @say(@subject(who), :be, "close by")
+    else => @plain_phrase(cue)
+  }
+}
+
+fn Voice.plain_phrase(self, cue: Cue) -> Phrase {
+  match cue {
+    :about(who, doing) => @phrase_about(@subject(who), doing)
+    :hears(signal) => @say(@subject(:you), :hear, "a {signal.name}")
+    :noise(:knock) => @say(plural(Signal.knock.mimic), :knock)
+    :noise(signal) => @say(singular(signal.mimic), verb_for(signal))
+    :beats_passed(1) => @say(singular(beats(1)), :have_passed)
+    :beats_passed(count) => @say(plural(beats(count)), :have_passed)
+    :beat_over(beat) => @say(singular("beat {beat}"), :be, "over")
+  }
+}
+
+fn Voice.phrase_about(self, take subject: Subject, doing: Doing) -> Phrase {
+  match doing {
+    :signals(signal) => @say(subject, verb_for(signal))
+    :holds(prop) => @say(subject, :hold, "the {prop.name}")
+    :at(place) => @say(subject, :be, place.phrase())
+    :not_at(place) => @say(subject, :not_be, place.phrase())
+    :left(:leaves(place)) => @say(subject, :leave, "the {place.name}")
+    :left(:has_left(place)) => @say(subject, :have_left, "the {place.name}")
+    :left(:wakes_up) => @say(subject, :wake_up)
+    :here => @say(subject, :be, "here")
+    :away => @say(subject, :be, "away")
+    :in_sight => @say(subject, :be, "in sight")
+    :out_of_sight => @say(subject, :be, "out of sight")
+  }
+}
+
+fn Voice.say(self, take subject: Subject, verb: Verb, rest: Str = "") -> Phrase {
+  form = match (@telling, subject.person) {
+    (:ordered, :first) => verb.first
+    (:ordered, :singular) => verb.singular
+    (:ordered, :plural) => verb.plural
+    (:awaited, _) => verb.infinitive
+    (:testified | :found(_), _) => verb.past
+  }
+
+  (subject.words, if rest.is_empty() { form } else { "{form} {rest}" })
+}
+
+// An egg speaks of itself in the first person, whether its order has its name or "you".
+fn Voice.subject(self, who: Who) -> Subject {
+  if @is_speaker(who) {
+    return Subject { words: if @telling is :awaited { "me" } else { "I" }, person: :first }
+  }
+
+  if who == :you { plural(who.title()) } else { singular(who.title()) }
+}
+
+fn Voice.is_speaker(self, who: Who) -> Bool {
+  @speaker is some(egg) and (who == :egg(egg) or who == :you)
+}
