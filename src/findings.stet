@@ -1,18 +1,17 @@
-// The inquiry's report. Unlike a witness, it has the whole record to go on.
+// Words the inquiry's report. Its facts come from the whole record, which no witness has, by way of
+// inquiry.stet and causes.stet.
+import ./causes { Hindrance, Miss, Shortfall }
 import ./crew { Egg }
 import ./cue_words
-import ./darkness
 import ./decoy
 import ./drill { Drill }
 import ./evening { last_beat }
 import ./inquiry { Standoff }
-import ./kitchen { Place }
-import ./mind { Wait, starts_and_stops_alike }
-import ./orders { Cue, Doing }
+import ./mind { Wait }
+import ./orders { Cue }
 import ./phrases { names }
 import ./prose
-import ./senses { look }
-import ./sounds { Sound, named_maker }
+import ./sounds
 
 pub fn report(drill: Drill) -> Text {
   sections = [
@@ -115,9 +114,8 @@ fn mishap(drill: Drill, egg: Egg) -> Text? {
 
   is_decoyed = kind == :caught and drill.job == :decoy
   errand: List<Text> = if is_decoyed { [cats_errand(drill, scene.beat)] } else { [] }
-  missed = darkness.hidden_before_mishap(drill, scene.beat, egg)
-    .map(item => too_dark(drill, item.beat, egg, item.cue))
-  (["On beat {scene.beat}, {egg.title} {what}.", doing] + errand + missed).join(" ")
+  hidden = causes.hidden_before_mishap(drill, scene.beat, egg).map(miss => missed(miss, egg))
+  (["On beat {scene.beat}, {egg.title} {what}.", doing] + errand + hidden).join(" ")
 }
 
 // Says why the cat of The Decoy was where it was on this beat.
@@ -138,8 +136,8 @@ fn straggler(drill: Drill, egg: Egg) -> Text? {
   if not scene.is_in_play(egg) or scene.is_free(egg) { return none }
   turn = drill.frames[scene.beat].turn(egg)
   if turn.wait is some(wait) {
-    causes = if wait.is_veto { [] } else { wait.cues.filter_map(cue => cause(drill, egg, cue)) }
-    return ([was_waiting(drill, scene.beat, egg, wait)] + causes).join(" ")
+    reasons = if wait.is_veto { [] } else { wait.cues.filter_map(cue => cause(drill, egg, cue)) }
+    return ([was_waiting(drill, scene.beat, egg, wait)] + reasons).join(" ")
   }
 
   was_cut_short = scene.beat == last_beat and drill.has_orders_left(egg, scene.beat)
@@ -147,160 +145,45 @@ fn straggler(drill: Drill, egg: Egg) -> Text? {
   "{egg.title} ran out of {lack} {scene.figure(egg).place.phrase()}."
 }
 
-// Says why a cue never came, if there's more to it than that it didn't happen.
+// Says why a cue didn't end the egg's wait, if there's more to it than that it didn't come.
 fn cause(drill: Drill, waiter: Egg, cue: Cue) -> Text? {
-  if cue.signal() is not none and missed_sound(drill, waiter, cue) is some(told) { return told }
-
-  if cue is :noise(signal) {
-    return "{prose.capitalized(signal.mimic)} never {cue_words.past_tense(signal)} in this drill."
-  }
-
-  last = drill.frames.size - 1
-  for beat in reverse 0..last {
-    if was_truly_noticed(drill, beat, waiter, cue) {
-      return "{event(drill, beat, waiter, cue)}, {hindrance(drill, beat, waiter)}."
-    }
-
-    if darkness.hid(drill, beat, waiter, cue) { return too_dark(drill, beat, waiter, cue) }
-  }
-
-  for beat in reverse 0..last {
-    if not happened(drill, beat, waiter, cue) { continue }
-    return "{event(drill, beat, waiter, cue)}, but {waiter.title} was too far off to see it."
-  }
-
-  if cue is :about(:egg(egg), _) and not drill.last_scene().is_in_play(egg) {
-    return "{egg.title} was out of the running."
-  }
-
-  none
-}
-
-// Tells of the last time that a signal or a noise came, whether or not the waiter could hear.
-fn missed_sound(drill: Drill, waiter: Egg, cue: Cue) -> Text? {
-  beat = try drill.frames.find_last_where(frame => happened(drill, frame.scene.beat, waiter, cue))
-  why: Text = if was_truly_noticed(drill, beat, waiter, cue) {
-    hindrance(drill, beat, waiter)
-  } else {
-    "but {waiter.title} was too far off to hear it"
-  }
-
-  "{event(drill, beat, waiter, cue)}, {why}."
-}
-
-// Tells of a cue that the dark hid on this beat.
-fn too_dark(drill: Drill, beat: Size, waiter: Egg, cue: Cue) -> Text {
-  // Having left goes on being so, and is dated from when it would first have been noticed.
-  var date = beat
-  while cue is :about(_, :left(_)) and darkness.hid(drill, date - 1, waiter, cue) { date -= 1 }
-  "{event(drill, date, waiter, cue)}, but it was too dark for {waiter.title} to see it."
-}
-
-// Says why a cue that the waiter noticed on this beat didn't end the wait that it was left with.
-fn hindrance(drill: Drill, beat: Size, waiter: Egg) -> Text {
-  final = drill.frames[drill.frames.size - 1].turn(waiter)
-  order = drill.plan.part(waiter)[final.order]
-  unready = "when {waiter.title} wasn't ready for it"
-
-  // An egg acts on what it noticed on the beat before.
-  next = drill.frames.get(beat + 1) else return "too late for {waiter.title} to act on it"
-  answer = next.turn(waiter)
-  view = look(drill.frames[beat].scene, waiter)
-  if answer.order < final.order { return unready }
-
-  // An order to go somewhere waits only at the flap, once it has begun. Others wait for `until`.
-  is_for_until = final.mind.has_begun and order.action is not :go(_)
-  if not answer.mind.has_begun {
-    if is_for_until { return unready }
-    wait = answer.wait else panic("an egg that can't begin is waiting")
-    if wait.is_veto { return "but {waiter.title} was {phrases.waiting(wait)}" }
-    return shortfall(drill, beat, waiter, wait.cues, answer.mind.misses(order.when, view))
-  }
-
-  if not is_for_until { return "but it swung shut before {waiter.title} was through" }
-  if order.action is :hold(prop) and answer.deed is :roll(_) {
-    return "{unready}. {waiter.title} was still on the way to the {prop.name}"
-  }
-
-  is_new = answer.decisions.any(each => each.order == final.order and each.verdict == :began)
-  if is_new and starts_and_stops_alike(order) { return unready }
-  missing = answer.mind.misses(order.until, view)
-  shortfall(drill, beat, waiter, missing, missing)
-}
-
-// Names the cues that were missing on this beat. Those in `due` had to come on that very beat.
-fn shortfall(drill: Drill, beat: Size, waiter: Egg, missing: [Cue], due: [Cue]) -> Text {
-  var reasons = List<Text>(), awaited = List<Cue>()
-  for cue in missing {
-    // A signal that the waiter missed may have been given all the same, out of earshot.
-    if named_maker(cue) is some(maker)
-        and cue.signal() is some(signal)
-        and due.has(cue)
-        and not happened(drill, beat, waiter, cue) {
-      reasons.push_unique("{maker.title(signal)} didn't {signal.name} then")
-    } else {
-      awaited.push(cue)
-    }
-  }
-
-  if not awaited.is_empty() {
-    reasons.push("{waiter.title} was still waiting for {phrases.awaited_events(awaited)}")
-  }
-
-  "but {prose.listed(reasons)}"
-}
-
-// Returns a phrase such as "Dippy hummed on beat 1".
-fn event(drill: Drill, beat: Size, waiter: Egg, cue: Cue) -> Text {
-  made = fitting_sounds(drill, beat, waiter, cue)
-  heard = made.filter(sound => sound.carries_to(drill.frames[beat].scene.figure(waiter).place))
-  makers = (if heard.is_empty() { made } else { heard }).map(sound => sound.maker)
-  "{prose.capitalized(cue_words.found(cue, makers))} {cue_words.dated(cue, beat)}"
-}
-
-fn fitting_sounds(drill: Drill, beat: Size, waiter: Egg, cue: Cue) -> List<Sound> {
-  sounds.made_in(drill.frames[beat].scene).filter(sound => sound.fits(cue, waiter))
-}
-
-fn was_truly_noticed(drill: Drill, beat: Size, waiter: Egg, cue: Cue) -> Bool {
-  frame = drill.frames[beat]
-  view = look(frame.scene, waiter)
-  match cue {
-    // An egg may notice that somebody has left some time after they did.
-    :about(who, doing) => view.suggests(frame.memory(waiter), who, doing)
-      and (doing is :left(_) or happened(drill, beat, waiter, cue))
-    :hears(signal) => view.hears(signal)
-    :noise(signal) => view.suggests_noise(signal) and happened(drill, beat, waiter, cue)
-    :beats_passed(_) | :beat_over(_) => false
+  match try causes.cause(drill, waiter, cue) {
+    :missed(miss) => missed(miss, waiter)
+    :noise_never_came(signal) =>
+      "{prose.capitalized(signal.mimic)} never {cue_words.past_tense(signal)} in this drill."
+    :out_of_the_running(egg) => "{egg.title} was out of the running."
   }
 }
 
-// Whether a sound was really made, a prop held or a place reached or left, whoever noticed.
-fn happened(drill: Drill, beat: Size, waiter: Egg, cue: Cue) -> Bool {
-  (before, scene) = (drill.frames[max(beat - 1, 0)].scene, drill.frames[beat].scene)
-  if cue.signal() is not none {
-    return not fitting_sounds(drill, beat, waiter, cue).is_empty()
-  }
-
-  :about(who, doing) = cue else return false
-  if who == :cat { return is_there_or_leaving(doing, before.cat, scene.cat) }
-  Egg.all.any(egg => {
-    figure = scene.figure(egg)
-    (who == :egg(egg) or (who == :anybody and egg != waiter))
-      and scene.is_present(egg)
-      and match doing {
-        :holds(prop) => figure.deed == :hold(prop)
-        else => is_there_or_leaving(doing, before.figure(egg).place, figure.place)
-      }
-  })
+// Returns a sentence such as "Dippy hummed on beat 1, when Meg wasn't ready for it."
+fn missed(miss: Miss, waiter: Egg) -> Text {
+  event = prose.capitalized(cue_words.found(miss.cue, miss.makers))
+  "{event} {cue_words.dated(miss.cue, miss.beat)}, {hindered(miss.hindrance, waiter.title)}."
 }
 
-fn is_there_or_leaving(doing: Doing, from: Place, to: Place) -> Bool {
-  if doing is :left(departure) {
-    from == departure.place() and to != from
-  } else {
-    doing == :at(to)
+fn hindered(hindrance: Hindrance, name: Str) -> Text {
+  match hindrance {
+    :too_far_to_hear => "but {name} was too far off to hear it"
+    :too_far_to_see => "but {name} was too far off to see it"
+    :too_dark => "but it was too dark for {name} to see it"
+    :too_late => "too late for {name} to act on it"
+    :not_ready => "when {name} wasn't ready for it"
+    :on_the_way_to(prop) =>
+      "{hindered(:not_ready, name)}. {name} was still on the way to the {prop.name}"
+    :held_back(wait) => "but {name} was {phrases.waiting(wait)}"
+    :other_cues(shortfall) => "but {lacking(shortfall, name)}"
+    :flap_swung_shut => "but it swung shut before {name} was through"
   }
+}
+
+fn lacking(shortfall: Shortfall, name: Str) -> Text {
+  var reasons =
+    shortfall.unmade.map(((maker, signal)) => "{maker.title(signal)} didn't {signal.name} then")
+  if not shortfall.awaited.is_empty() {
+    reasons.push("{name} was still waiting for {phrases.awaited_events(shortfall.awaited)}")
+  }
+
+  prose.listed(reasons)
 }
 
 // Returns where everybody was at the end of one beat, and whom they were waiting for.

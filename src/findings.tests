@@ -1,11 +1,12 @@
 import ./job { Job }
 import ./evening { Evening }
-import ./kitchen { Signal }
+import ./kitchen { Place, Signal }
 import ./mind { Turn }
-import ./orders { Action, Order }
+import ./orders { Action, Doing, Order }
 import ./pages
 import ./plans { Sketches, flat, rehearse, sketched, winning_orders }
 import ./scene { Scene }
+import ./senses { look }
 
 test "the report on the napkin's plan" {
   expect report(rehearse(pages.napkin(:breakout))) == """

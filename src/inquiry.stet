@@ -8,7 +8,7 @@ import ./orders { Cue, Doing }
 import ./routes { steps_ahead }
 import ./scene { Scene }
 import ./senses { look }
-import ./sounds { Maker, Sound, named_maker }
+import ./sounds { Maker, Sound, named_sound }
 import ./waiting {
   comes_through, has_somebody_for, is_held_up_by, is_hoped_for, is_noticed_doing, is_somebody,
   is_waiting_for, might_do, waits_are_real,
@@ -278,7 +278,7 @@ fn mix_up(drill: Drill, listener: Egg, evidence: Evidence) -> MixUp? {
     listener,
     signal,
     heard_on: evidence.beat,
-    taken_for: if named_maker(cue) is some(maker) { :from(maker) } else { :from_some_egg },
+    taken_for: if named_sound(cue) is some((maker, _)) { :from(maker) } else { :from_some_egg },
     makers: unseen.map(sound => sound.maker),
   }
 }

@@ -330,7 +330,7 @@ fn one_by_one(cue: Cue, viewer: Egg) -> List<Cue> {
   }
 }
 
-fn Mind.notices(self, cue: Cue, view: View) -> Bool {
+pub fn Mind.notices(self, cue: Cue, view: View) -> Bool {
   claim result == shows(view, @past(), cue)
 
   match cue {

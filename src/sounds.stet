@@ -56,18 +56,19 @@ pub fn Sound.carries_to(self, place: Place) -> Bool { place.hears(@signal, @plac
 
 // Whether this is really the sound that the listener's cue asks for, wherever it was made.
 pub fn Sound.fits(self, cue: Cue, listener: Egg) -> Bool {
-  cue.signal() == @signal and match cue {
-    :about(:anybody, _) => @maker is :egg(egg) and egg != listener
-    :hears(_) => @maker != :egg(listener)
-    else => named_maker(cue) == @maker
+  match cue {
+    :about(:anybody, :signals(signal)) =>
+      @signal == signal and @maker is :egg(egg) and egg != listener
+    :hears(signal) => @signal == signal and @maker != :egg(listener)
+    else => named_sound(cue) == (@maker, @signal)
   }
 }
 
-// Returns who or what is to make the sound, if the cue is about a sound and says so.
-pub fn named_maker(cue: Cue) -> Maker? {
+// Returns who or what is to make which sound, if the cue names both.
+pub fn named_sound(cue: Cue) -> (Maker, Signal)? {
   match cue {
-    :about(:egg(egg), :signals(_)) => :egg(egg)
-    :noise(_) => :mimic
+    :about(:egg(egg), :signals(signal)) => (:egg(egg), signal)
+    :noise(signal) => (:mimic, signal)
     else => none
   }
 }

@@ -9,7 +9,7 @@ import ./prose
 import ./reasons { evidence_is_true, has_true_evidence, has_true_memory, memory_is_true }
 import ./scene { Mishap }
 import ./senses { Sighting, View, is_true_view, look }
-import ./sounds { Maker, named_maker }
+import ./sounds { Maker, named_sound }
 
 // An egg's account of one beat: what it chose to do, and what it saw and heard.
 pub data Statement { turn: Turn, view: View, has_orders_left: Bool }
@@ -162,8 +162,7 @@ fn Statement.grounds(self, evidence: Evidence) -> Text {
   then = if needs_date { " {cue_words.dated(cue, evidence.beat)}" } else { "" }
 
   // A witness that didn't see who made a sound can only say whose it took it to be.
-  if named_maker(cue) is some(maker)
-      and cue.signal() is some(signal)
+  if named_sound(cue) is some((maker, signal))
       and not saw(@turn.mind.memory[evidence.beat], maker, signal) {
     return "I took the {signal.name}{then} for {phrases.possessive(maker.title(signal))}"
   }
