@@ -64,33 +64,28 @@ fn circle(drill: Drill, standoff: Standoff) -> Text {
 fn was_waiting(drill: Drill, beat: Size, egg: Egg, wait: Wait) -> Text {
   opening = "{egg.title} (order {drill.frames[beat].turn(egg).order + 1}) was"
   if wait.is_veto {
-    return "{opening} {phrases.waiting(wait)}{which_meant(drill, beat, egg, wait) else ""}."
+    return "{opening} {phrases.waiting(wait)}{which_meant(inquiry.somebodies(drill, beat, egg, wait))}."
   }
 
   // Each "somebody" is told by itself, so that it's plain which cue a finding is about.
   named = wait.cues.filter(cue => cue.for_somebody() is none)
   var events: List<Text> = if named.is_empty() { [] } else { [phrases.awaited_events(named)] }
-  for cue in wait.cues.filter(cue => cue.for_somebody() is not none) {
-    events.push_unique("{phrases.awaited_events([cue])}{prospects(drill, beat, egg, cue)}")
+  for cue in wait.cues {
+    doing = cue.for_somebody() else continue
+    outlook: Text = match inquiry.prospects(drill, beat, egg, doing) {
+      :hoped_for(eggs) => which_meant(eggs)
+      :already_so => ""
+      :nobody => ", which nobody else was going to do"
+    }
+
+    events.push_unique("{phrases.awaited_events([cue])}{outlook}")
   }
 
   "{opening} waiting for {events.join(", and for ")}."
 }
 
-// Says who was going to be the "somebody" of a cue that the waiter was waiting for.
-fn prospects(drill: Drill, beat: Size, waiter: Egg, cue: Cue) -> Text {
-  if which_meant(drill, beat, waiter, Wait { cues: [cue] }) is some(finding) { return finding }
-
-  // An egg that's already somewhere else isn't waited for, but nor is it nobody.
-  before = drill.frames[beat - 1].scene
-  is_already_so = cue is :about(_, :not_at(place))
-    and waiter.others().any(egg => not before.is_in_play(egg) or before.figure(egg).place != place)
-  if is_already_so { "" } else { ", which nobody else was going to do" }
-}
-
-fn which_meant(drill: Drill, beat: Size, egg: Egg, wait: Wait) -> Text? {
-  somebodies = inquiry.somebodies(drill, beat, egg, wait)
-  if somebodies.is_empty() { none } else { ", which meant {names(somebodies)}" }
+fn which_meant(eggs: [Egg]) -> Text {
+  if eggs.is_empty() { "" } else { ", which meant {names(eggs)}" }
 }
 
 fn mishap(drill: Drill, egg: Egg) -> Text? {

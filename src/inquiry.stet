@@ -67,6 +67,29 @@ fn stands_for(drill: Drill, beat: Size, waiter: Egg, is_veto: Bool, egg: Egg, cu
   hopes(drill, beat, waiter, doing).has(egg)
 }
 
+// Who was going to be the "somebody" that an egg was waiting for.
+pub type Prospects =
+  | hoped_for(List<Egg>)
+  | already_so  // No egg is hoped for, but it would be untrue to say that nobody will do it.
+  | nobody
+
+pub fn prospects(drill: Drill, beat: Size, waiter: Egg, doing: Doing) -> Prospects {
+  eggs = hopes(drill, beat, waiter, doing)
+  if not eggs.is_empty() { return :hoped_for(eggs) }
+  if is_already_elsewhere(drill.frames[beat - 1].scene, waiter, doing) {
+    :already_so
+  } else {
+    :nobody
+  }
+}
+
+// For "somebody is not on the stove", whether another egg already isn't. That egg isn't waited for,
+// which is one of the known limits in README.md.
+fn is_already_elsewhere(scene: Scene, waiter: Egg, doing: Doing) -> Bool {
+  doing is :not_at(place)
+    and waiter.others().any(egg => not scene.is_in_play(egg) or scene.figure(egg).place != place)
+}
+
 // Returns the eggs that might yet oblige the waiter. But if one that's held up by nobody goes on to
 // do it, the wait was for that egg, and is no standoff.
 fn hopes(drill: Drill, beat: Size, waiter: Egg, doing: Doing) -> List<Egg> {
