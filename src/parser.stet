@@ -8,7 +8,8 @@ pub data Puzzled { reply: Text }
 
 // Reads one or more orders, with "then", "and" or a full stop between them.
 pub fn parse(sentences: Str) -> List<Order> {
-  var words = Words { items: split_words(sentences) }, parsed = List<Order>()
+  items = split_words(sentences)
+  var words = Words { items }, parsed = List<Order>()
   loop {
     start = words.next
     while words.eat(". , then and to") {}
@@ -49,7 +50,9 @@ fn split_words(sentences: Str) -> List<Text> {
   words
 }
 
-type Words { items: List<Text>, next: Size = 0 }
+// A position in a line's words. It only borrows them, so a method that looks ahead reads on in a
+// copy of it, and has nothing to put back.
+type Words { items: [Text], next: Size = 0 }
 
 fn Words.is_done(self) -> Bool { @next >= @items.size }
 
@@ -65,12 +68,13 @@ fn Words.eat(edit self, choices: Str) -> Bool {
 
 // Moves past the next words if they are all of `phrase`.
 fn Words.eat_phrase(edit self, phrase: Str) -> Bool {
-  wanted = phrase.words().list()
-  for ahead, word in wanted {
-    if @peek(ahead) != word { return false }
+  var length = 0
+  for word in phrase.words() {
+    if @peek(length) != word { return false }
+    length += 1
   }
 
-  @next += wanted.size
+  @next += length
   true
 }
 
@@ -138,14 +142,11 @@ fn Words.may_open_next_order(self, start: Size) -> Bool {
 
 // Whether the clause ahead might be meant for the last action, as in "hum when Meg hums and when
 // Dippy hums, then knock".
-fn Words.may_add_clause(edit self) -> Bool {
-  start = @next
-  if not is_clause_word(@peek(1)) or not @eat("and") { return false }
-  var unused = Order { action: :wait }
-  @clauses(edit unused)
-  has_then = @peek() == "then"
-  @next = start
-  has_then
+fn Words.may_add_clause(self) -> Bool {
+  var ahead = copy self, unused = Order { action: :wait }
+  if not is_clause_word(@peek(1)) or not ahead.eat("and") { return false }
+  ahead.clauses(edit unused)
+  ahead.peek() == "then"
 }
 
 fn Words.clauses(edit self, edit order: Order) {
@@ -332,64 +333,57 @@ fn Words.sight_cue(edit self) -> Cue? {
   }
 
   if cue is :about(_, :at(_)) { return cue }
-  if @listed_mimic() is some(signal) { fail only_cue_about(signal) }
-  if @may_list_more() {
-    fail Puzzled {
+  match @subject_without_verb() {
+    none | some(:who(:you)) => cue
+    some(:mimic(signal)) => fail only_cue_about(signal)
+    some(:who(_)) => fail Puzzled {
       reply: "Is that said of them all? Put the names first, as in \"Meg and Dippy are in sight\".",
     }
   }
-
-  cue
 }
 
-// Whether "and" comes next, with a name that has no verb of its own. "You see Meg and Dippy on the
-// floor" is about them both, but "you see Meg and Dippy is on the floor" is two cues.
-fn Words.may_list_more(edit self) -> Bool {
-  start = @next
-  @skip(",")
-  who: Who? = if @eat("and") and @prop() is none {
-    @who() catch _ { none }
-  } else {
-    none
+// Returns the subject after the "and" that comes next, if it has no verb of its own. "You see Meg
+// and Dippy on the floor" is about them both, but "you see Meg and Dippy is on the floor" is two
+// cues.
+fn Words.subject_without_verb(self) -> Subject? {
+  var ahead = copy self
+  ahead.skip(",")
+  if not ahead.eat("and") or ahead.prop() is not none { return none }
+  subject = ahead.subject() catch _ { return none }
+  if subject.has_own_verb(ahead.peek()) { none } else { subject }
+}
+
+// Whether the word is a verb that's said of this subject alone. A verb that ends in "s" is
+// singular, so it can't be said of the one before as well. The last letters are enough to go by,
+// since the word is then read as part of a cue, and is refused if it's no verb that the eggs know.
+fn Subject.has_own_verb(self, word: Str) -> Bool {
+  word.ends_with("s") or match self {
+    :who(_) => false
+
+    // "The fridge hummed" is a whole cue too, and the pipes have no singular verb.
+    :mimic(signal) =>
+      word.ends_with("ed") or (signal == :knock and word is "knock" | "are" | "have")
   }
-
-  has_singular_verb = @peek().ends_with("s")
-  @next = start
-  who is some(named) and named != :you and not has_singular_verb
-}
-
-// The same for a mimic. "You see Meg and the kettle whistle" might be to see them both whistle.
-fn Words.listed_mimic(edit self) -> Signal? {
-  start = @next
-  @skip(",")
-  signal = if @eat("and") { @mimic() } else { none }
-  has_own_verb = @peek().ends_with("s")
-    or @peek().ends_with("ed")
-    or (signal == :knock and @peek() is "knock" | "are" | "have")
-  @next = start
-  if has_own_verb { none } else { signal }
 }
 
 // Reads "you hear the kettle", if what follows can't be more about the kettle.
 fn Words.heard_mimic(edit self) -> Cue? {
-  start = @next
-  if @eat_phrase("you hear") and @mimic() is some(signal) {
-    if ends_phrase(@peek()) or @has_silent_action_ahead() { return :noise(signal) }
-  }
-
-  @next = start
-  none
+  var ahead = copy self
+  if not ahead.eat_phrase("you hear") { return none }
+  signal = try ahead.mimic()
+  if not ends_phrase(ahead.peek()) and not ahead.has_silent_action_ahead() { return none }
+  self = ahead
+  :noise(signal)
 }
 
 fn ends_phrase(word: Str) -> Bool {
   word is "." | "," | "and" | "then" | "or" | "if" or is_clause_word(word)
 }
 
-fn Words.has_silent_action_ahead(edit self) -> Bool {
-  start = @next
-  action: Action? = @action() catch _ { none }
-  @next = start
-  action is some(:go(_) | :hold(_) | :wait)
+fn Words.has_silent_action_ahead(self) -> Bool {
+  var ahead = copy self
+  action = ahead.action() catch _ { return false }
+  action is not :signal(_)
 }
 
 // Reads any other cue that doesn't begin with whom it's about.
@@ -513,12 +507,18 @@ fn mimic_named(word: Str) -> Signal? {
 }
 
 fn Words.prop(edit self) -> Prop? {
-  start = @next
-  @skip("the")
-  if @eat("towel") or @eat_phrase("tea towel") { return :towel }
-  if @eat("flap") or @eat_phrase("cat flap") { return :flap }
-  @next = start
-  none
+  var ahead = copy self
+  ahead.skip("the")
+  prop: Prop = if ahead.eat("towel") or ahead.eat_phrase("tea towel") {
+    :towel
+  } else if ahead.eat("flap") or ahead.eat_phrase("cat flap") {
+    :flap
+  } else {
+    return none
+  }
+
+  self = ahead
+  prop
 }
 
 fn Words.held_prop(edit self) -> Prop {
