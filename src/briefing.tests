@@ -3,7 +3,7 @@ test "an order goes to the eggs before the colon, just as it was said" (
   others: List<Egg>,
   order: Order,
 ) {
-  if order.objection() is not none { return }
+  if parser.objection(order) is not none { return }
   named = others + [first]
   before = written_plan("everybody: knock")
   amended = amend(before, "{named.map(egg => egg.title).join(", ")}: {order.text()}")

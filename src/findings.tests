@@ -4,6 +4,7 @@ import ./kitchen { Place, Signal }
 import ./mind { Turn }
 import ./orders { Action, Doing, Order }
 import ./pages
+import ./parser
 import ./plans { Sketches, flat, rehearse, sketched, winning_orders }
 import ./scene { Scene }
 import ./senses { look }
@@ -607,7 +608,7 @@ fn check_causes(
   for action in [Action.wait, Action.signal(:hum), Action.hold(:towel)] {
     for after in [List<Cue>(), clauses[0]] {
       order = Order { action, after, when: clauses[1], until: clauses[2], unless: clauses[3] }
-      if order.objection() is not none { continue }
+      if parser.objection(order) is not none { continue }
       lines = """
         Dippy: {timings[0].orders(["hum", "hum", "hum"])}
         Pickle: {timings[1].orders(["knock", "whistle", "knock"])}

@@ -86,26 +86,6 @@ pub data Order {
   unless: List<Cue> = [],
 }
 
-// Returns what's wrong with an order that's good English but can't be carried out.
-pub fn Order.objection(self) -> Str? {
-  if @until.is_empty() and @action is :hold(_) | :wait {
-    return "Until when? Add something like \"until Meg whistles\" or \"for 3 beats\"."
-  }
-
-  cues = @after + @when + @until + @unless
-  if cues.any(cue => cue is :about(:cat, :signals(_) | :holds(_))) {
-    return "The cat is not in on the job."
-  }
-
-  // Beats are counted from when the order comes up, and not from the other clause's cue.
-  has_both = not @after.is_empty() and not @when.is_empty()
-  if has_both and (@after + @when).any(cue => cue is :beats_passed(_)) {
-    return "Counting from when? Say it as in \"when Dippy hums, wait for 3 beats, then knock\"."
-  }
-
-  none
-}
-
 pub fn Order.text(self) -> Text {
   var text = ""
   if not @after.is_empty() { text.add("after {all_of(@after)}, ") }
@@ -163,5 +143,3 @@ test "an order is written with its clauses in a fixed order" {
 }
 
 expect Order { action: :wait, until: [:beats_passed(1)] }.text() == "wait for 1 beat"
-expect Order { action: :hold(:towel) }.objection() is not none
-expect Order { action: :go(:mat) }.objection() is none

@@ -1,4 +1,7 @@
-// Reads orders from the player's English.
+// Reads orders from the player's English. This part has the grammar, and says what it was
+// expecting. What's refused even though it can be read is in objections.stet.
+part objections
+
 import ./crew { Egg }
 import ./kitchen { Place, Prop, Signal }
 import ./orders { Action, Count, Cue, Doing, Order, Who }
@@ -14,19 +17,9 @@ pub fn parse(sentences: Str) -> List<Order> {
     start = words.next
     while words.eat(". , then and to") {}
     if words.is_done() { break }
-    is_set_apart = words.items[start..words.next].any(word => word is "." | "then")
+    joint = items[start..words.next]
     order = words.order()
-
-    // In "unless you see the cat, go down and hum", it might be meant for them both.
-    if not is_set_apart
-        and parsed.last() is some(last)
-        and not (last.unless + order.unless).is_empty() {
-      fail Puzzled {
-        reply: "Which action is that \"unless\" for? Put \"then\" or a full stop between them, "
-          + "and say it with each one that it's for.",
-      }
-    }
-
+    if parsed.last() is some(last) { refuse_shared_unless(last, joint, order) }
     parsed.push(order)
   }
 
@@ -81,14 +74,7 @@ fn Words.eat_phrase(edit self, phrase: Str) -> Bool {
 fn Words.skip(edit self, choices: Str) { _ = @eat(choices) }
 
 fn Words.puzzled(self, wanted: Str) -> Puzzled {
-  if @peek() == "if" {
-    return Puzzled { reply: "No \"if\", please. Is it \"when\" or \"unless\"?" }
-  }
-
-  if @peek() == "or" {
-    return Puzzled { reply: "No \"or\", please. An egg likes to be sure." }
-  }
-
+  if objection_to_word(@peek()) is some(reply) { return Puzzled { reply } }
   found: Text = match @peek() {
     "." => "you stopped"
     "," => "you paused"
@@ -103,9 +89,6 @@ const go_words = "go roll run slide climb jump head"
 const action_words = "{go_words} escape hold open whistle knock hum wait stay"
 const place_words = "at on in by"
 
-// What a cue can have after its names that's in the same form as an order's verb.
-const plain_verbs = "to be hold open whistle knock hum reach arrive leave wake"
-
 fn is_clause_word(word: Str) -> Bool { clause_words.words().has(word) }
 fn is_action(word: Str) -> Bool { action_words.words().has(word) }
 
@@ -117,36 +100,10 @@ fn Words.order(edit self) -> Order {
   if order.action == :wait and number(@peek()) is not none { @clause(edit order.until) }
   start = @next
   @clauses(edit order)
-  ends_in_clause = @items[start..@next].any(word => is_clause_word(word))
-  if @may_open_next_order(start) or (ends_in_clause and @may_add_clause()) {
-    fail Puzzled { reply: "Which order is that clause for? Put a full stop between the orders." }
-  }
-
-  if @peek() == "or" {
-    fail Puzzled { reply: "No \"or\", please. An egg likes to be sure." }
-  }
-
+  @refuse_stray_clause(start)
   if @peek() is not "." | "then" | "and" { fail @puzzled("\"then\" or the end of the order") }
-  if order.objection() is some(reply) { fail Puzzled { reply } }
+  if objection(order) is some(reply) { fail Puzzled { reply } }
   order
-}
-
-// Whether the clauses just read, from `start` on, might be meant for the next action, as in "hum,
-// when Meg hums, then knock".
-fn Words.may_open_next_order(self, start: Size) -> Bool {
-  said = @items[start..@next]
-  last = said.find_last_where(word => is_clause_word(word)) else return false
-  if said[last] is not "when" | "after" | "once" or @peek() != "then" { return false }
-  is_action(@peek(1)) and any at in 1..=last { said[at - 1] == "," and is_clause_word(said[at]) }
-}
-
-// Whether the clause ahead might be meant for the last action, as in "hum when Meg hums and when
-// Dippy hums, then knock".
-fn Words.may_add_clause(self) -> Bool {
-  var ahead = copy self, unused = Order { action: :wait }
-  if not is_clause_word(@peek(1)) or not ahead.eat("and") { return false }
-  ahead.clauses(edit unused)
-  ahead.peek() == "then"
 }
 
 fn Words.clauses(edit self, edit order: Order) {
@@ -167,21 +124,12 @@ fn Words.clauses(edit self, edit order: Order) {
 }
 
 fn Words.clause(edit self, edit cues: List<Cue>) {
-  if not cues.is_empty() {
-    fail Puzzled { reply: "That's two clauses of one kind. Join them with \"and\"." }
-  }
-
+  refuse_second_clause(cues)
   loop {
     start = @next
     cues.append(@cues())
     if not ends_phrase(@peek()) and not is_action(@peek()) { @refuse_mimic(start) }
-    if @peek() == "for" and @peek(2) is "beat" | "beats" {
-      fail Puzzled {
-        reply: "A cue can't have a length. If it's for me, put it straight after the action, as in "
-          + "\"knock for 3 beats\".",
-      }
-    }
-
+    @refuse_length()
     @skip(",")
     if starts_order(@peek(1)) or not @eat("and") { return }
   }
@@ -195,14 +143,9 @@ fn Words.action(edit self) -> Action {
   if @eat("wait stay") { return :wait }
   if @eat("hold open") { return :hold(@held_prop()) }
 
-  // Only the plain verb is an order. In "when Meg is here humming", it's Meg who hums.
   word = Text(@peek())
   signal = @signal() else fail @puzzled("go, hold, whistle, knock, hum or wait")
-  if word != signal.name {
-    be = if word.ends_with("ing") { "is " } else { "" }
-    fail Puzzled { reply: "Who {be}{word}? If it's me, say \"{signal.name}\"." }
-  }
-
+  refuse_inflected_verb(word, signal)
   :signal(signal)
 }
 
@@ -226,27 +169,6 @@ fn Subject.cue(self, doing: Doing) -> Cue {
   }
 }
 
-// Whether it could be the one that's meant by the plain verb of an action.
-fn Subject.might(self, verb: Str) -> Bool {
-  match self {
-    :who(_) => is_action(verb)
-    :mimic(_) => Signal.from_name(verb) is not none
-  }
-}
-
-fn only_cue_about(signal: Signal) -> Puzzled {
-  Puzzled { reply: "The only cue about {signal.mimic} is \"{Cue.noise(signal).text()}\"." }
-}
-
-// For a cue that has gone wrong. If it names a mimic, from `start` up to the end of the present
-// phrase, this fails with the cue to use.
-fn Words.refuse_mimic(self, start: Size) {
-  end = @next + (@items[@next..].find_where(word => ends_phrase(word)) else @items.size - @next)
-  if @items[start..end].filter_map(word => mimic_named(word)).first() is some(signal) {
-    fail only_cue_about(signal)
-  }
-}
-
 // Reads one cue, or one for each subject of a phrase such as "Meg and Dippy are here".
 fn Words.cues(edit self) -> List<Cue> {
   if @clock_cue() is some(cue) { return [cue] }
@@ -255,38 +177,26 @@ fn Words.cues(edit self) -> List<Cue> {
   if @idiom() is some(cue) { return [cue] }
   start = @next
   subjects = @subjects()
-  has_plain_verb = plain_verbs.words().has(@peek())
+  verb_at = @next
   doing = @doing() catch e {
     @refuse_mimic(start)
     fail e
   }
 
   cues = subjects.map(subject => subject.cue(doing))
-
-  // In "wait for Meg to arrive and hum", either of them might be the one to hum.
-  if has_plain_verb
-      and subjects != [Subject.who(:you)]
-      and @peek() == "and"
-      and subjects.any(subject => subject.might(@peek(1))) {
-    fail Puzzled { reply: "Who is to {@peek(1)}? If it's me, say \"then {@peek(1)}\"." }
-  }
-
+  @refuse_shared_verb(subjects, @items[verb_at])
   cues
 }
 
-// A list needs its "and", or "after Meg, Dippy hums" would be taken to mean that both of them hum.
 fn Words.subjects(edit self) -> List<Subject> {
-  var subjects: List<Subject> = [@subject()], is_complete = true
+  var subjects: List<Subject> = [@subject()], has_and = true
   while @has_name_ahead() {
     @skip(",")
-    is_complete = @eat("and")
+    has_and = @eat("and")
     subjects.push(@subject())
   }
 
-  if not is_complete {
-    fail Puzzled { reply: "Who does what? Join the names with \"and\"." }
-  }
-
+  refuse_loose_list(has_and)
   subjects
 }
 
@@ -328,42 +238,9 @@ fn Words.sight_cue(edit self) -> Cue? {
     return none
   }
 
-  if is_action(@peek()) {
-    fail Puzzled { reply: "Who is to {@peek()}? If it's me, put a comma in front of it." }
-  }
-
-  if cue is :about(_, :at(_)) { return cue }
-  match @subject_without_verb() {
-    none | some(:who(:you)) => cue
-    some(:mimic(signal)) => fail only_cue_about(signal)
-    some(:who(_)) => fail Puzzled {
-      reply: "Is that said of them all? Put the names first, as in \"Meg and Dippy are in sight\".",
-    }
-  }
-}
-
-// Returns the subject after the "and" that comes next, if it has no verb of its own. "You see Meg
-// and Dippy on the floor" is about them both, but "you see Meg and Dippy is on the floor" is two
-// cues.
-fn Words.subject_without_verb(self) -> Subject? {
-  var ahead = copy self
-  ahead.skip(",")
-  if not ahead.eat("and") or ahead.prop() is not none { return none }
-  subject = ahead.subject() catch _ { return none }
-  if subject.has_own_verb(ahead.peek()) { none } else { subject }
-}
-
-// Whether the word is a verb that's said of this subject alone. A verb that ends in "s" is
-// singular, so it can't be said of the one before as well. The last letters are enough to go by,
-// since the word is then read as part of a cue, and is refused if it's no verb that the eggs know.
-fn Subject.has_own_verb(self, word: Str) -> Bool {
-  word.ends_with("s") or match self {
-    :who(_) => false
-
-    // "The fridge hummed" is a whole cue too, and the pipes have no singular verb.
-    :mimic(signal) =>
-      word.ends_with("ed") or (signal == :knock and word is "knock" | "are" | "have")
-  }
+  @refuse_watched_action()
+  if cue is not :about(_, :at(_)) { @refuse_watched_list() }
+  cue
 }
 
 // Reads "you hear the kettle", if what follows can't be more about the kettle.

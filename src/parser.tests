@@ -4,7 +4,7 @@ fn understood(sentences: Str) -> Text {
 }
 
 test "any order that's written out reads back the same, or is objected to" (order: Order) {
-  if order.objection() is some(reply) {
+  if objection(order) is some(reply) {
     expect understood(order.text()) == reply
   } else {
     expect parse(order.text()) == [order]
@@ -240,7 +240,7 @@ type ShortOrder = Order
 test "a comma inside a cue or an action is refused, and anywhere else changes nothing" (
   order: ShortOrder,
 ) {
-  if order.objection() is not none { return }
+  if objection(order) is not none { return }
   words = order.text().words().map(word => Text(word))
   for at in 1..words.size {
     sentence = "{words[..at].join(" ")}, {words[at..].join(" ")}"
@@ -558,7 +558,7 @@ test "a length is refused straight after any cue in any clause, and is the actio
   cue: Cue,
   count: Count,
 ) {
-  if (Order { action: :go(:mat), when: [cue] }).objection() is not none { return }
+  if objection(Order { action: :go(:mat), when: [cue] }) is not none { return }
   for length in ["for {count} beats", "for two beats", "for a beat", "for 1 beat"] {
     for opening in [
       "when", "after", "once", "until", "till", "for", "unless", "when Meg hums and",

@@ -6,6 +6,7 @@ import ./evening { Evening }
 import ./job { Job }
 import ./kitchen { Place, Signal }
 import ./orders { Action, Cue, Order, Who }
+import ./parser
 import ./plan { Plan }
 import ./scene { Scene }
 
@@ -124,7 +125,7 @@ fn Sketch.order(self) -> Order {
     else => {}
   }
 
-  if order.objection() is not none { order.until = [:beats_passed(Int(@doing % 6) + 1)] }
+  if parser.objection(order) is not none { order.until = [:beats_passed(Int(@doing % 6) + 1)] }
   order
 }
 
