@@ -41,7 +41,7 @@ pub fn cause(drill: Drill, waiter: Egg, cue: Cue) -> Cause? {
 }
 
 // Returns the cues that the dark hid from an egg that had a mishap on this beat.
-pub fn hidden_before_mishap(drill: Drill, beat: Size, egg: Egg) -> List<Miss> {
+pub fn misses_before_mishap(drill: Drill, beat: Size, egg: Egg) -> List<Miss> {
   darkness.hidden_before_mishap(drill, beat, egg)
     .map(item => hidden(drill, item.beat, egg, item.cue))
 }
@@ -62,7 +62,7 @@ fn last_sound(drill: Drill, waiter: Egg, cue: Cue) -> Miss? {
   Miss {
     cue,
     beat,
-    hindrance: if noticed(drill, beat, waiter, cue) {
+    hindrance: if has_noticed(drill, beat, waiter, cue) {
       hindrance(drill, beat, waiter)
     } else {
       :too_far_to_hear
@@ -85,7 +85,7 @@ fn last_sight(drill: Drill, waiter: Egg, who: Who, doing: Doing) -> Miss? {
   cue = Cue.about(who, doing)
   final = drill.frames.size - 1
   for beat in reverse 0..final {
-    if is_traced(doing) and noticed(drill, beat, waiter, cue) {
+    if is_traced(doing) and has_noticed(drill, beat, waiter, cue) {
       return Miss { cue, beat, hindrance: hindrance(drill, beat, waiter) }
     }
 
@@ -127,7 +127,7 @@ fn is_there_or_leaving(doing: Doing, from: Place, to: Place) -> Bool {
 }
 
 // Whether the waiter took the cue to be so on this beat.
-fn noticed(drill: Drill, beat: Size, waiter: Egg, cue: Cue) -> Bool {
+fn has_noticed(drill: Drill, beat: Size, waiter: Egg, cue: Cue) -> Bool {
   frame = drill.frames[beat]
   frame.turn(waiter).mind.notices(cue, look(frame.scene, waiter))
 }

@@ -6,22 +6,22 @@ import ./orders { Cue, Doing, Who, beats }
 import ./sounds { Maker }
 
 // Returns words such as "Meg is here". An egg that quotes its own order is the `speaker`.
-pub fn ordered(cue: Cue, speaker: Egg? = none) -> Text {
+pub fn as_ordered(cue: Cue, speaker: Egg? = none) -> Text {
   Voice { telling: :ordered, speaker }.statement(cue)
 }
 
 // Returns whom a wait is for and what they are to do, such as "Meg" and "be here".
-pub fn awaited(cue: Cue, speaker: Egg?) -> (Text, Text) {
+pub fn as_awaited(cue: Cue, speaker: Egg?) -> (Text, Text) {
   Voice { telling: :awaited, speaker }.phrase(cue)
 }
 
 // Returns words such as "Meg was with me", for an egg that gives the cue as its reason.
-pub fn testified(cue: Cue, speaker: Egg) -> Text {
+pub fn as_testified(cue: Cue, speaker: Egg) -> Text {
   Voice { telling: :testified, speaker }.statement(cue)
 }
 
 // Returns words such as "Meg hummed", for the inquiry. If the cue is a sound, `makers` made it.
-pub fn found(cue: Cue, makers: [Maker]) -> Text {
+pub fn as_found(cue: Cue, makers: [Maker]) -> Text {
   Voice { telling: :found(makers), speaker: none }.statement(cue)
 }
 
@@ -40,13 +40,13 @@ type Voice { telling: Telling, speaker: Egg? }
 // A subject, and what's said of it.
 type Phrase = (Text, Text)
 
-type Subject { words: Text, person: Person }
+type Noun { words: Text, person: Person }
 
 // "You" counts as plural, since it takes the same verbs.
 type Person = first | singular | plural
 
-fn singular(take words: Text) -> Subject { Subject { words, person: :singular } }
-fn plural(take words: Text) -> Subject { Subject { words, person: :plural } }
+fn singular(take words: Text) -> Noun { Noun { words, person: :singular } }
+fn plural(take words: Text) -> Noun { Noun { words, person: :plural } }
 
 table Verb    | infinitive: Str | first: Str    | singular: Str | plural: Str   | past: Str {
   be          | "be"            | "am"          | "is"          | "are"         | "was"
@@ -79,12 +79,11 @@ fn Voice.phrase(self, cue: Cue) -> Phrase {
   match (cue, @telling) {
     // The cat sleeps in its basket. The inquiry tells only where it was, and so does a witness
     // that saw it wasn't there.
-    (:about(:cat, :at(:basket)), :ordered | :awaited | :testified) =>
-      @say(@subject(:cat), :be_asleep)
-    (:about(:cat, :not_at(:basket)), :ordered | :awaited) => @say(@subject(:cat), :be, "awake")
+    (:about(:cat, :at(:basket)), :ordered | :awaited | :testified) => @say(@noun(:cat), :be_asleep)
+    (:about(:cat, :not_at(:basket)), :ordered | :awaited) => @say(@noun(:cat), :be, "awake")
 
     // An order is read back in the words that the help gives for it.
-    (:about(:everybody, :away), :ordered) => @say(@subject(:you), :be, "alone")
+    (:about(:everybody, :away), :ordered) => @say(@noun(:you), :be, "alone")
 
     // Waiting to hear a knock is waiting for somebody to knock, and the inquiry knows who did.
     (:hears(signal), :awaited) => @plain_phrase(:about(:anybody, :signals(signal)))
@@ -95,18 +94,18 @@ fn Voice.phrase(self, cue: Cue) -> Phrase {
     (:about(:anybody, :signals(signal)), :testified) => @plain_phrase(:hears(signal))
 
     // In testimony, "Dippy was here" would sound as if he had come to the inquiry.
-    (:about(who, :here), :testified) if not @is_speaker(who) => @say(@subject(who), :be, "with me")
+    (:about(who, :here), :testified) if not @is_speaker(who) => @say(@noun(who), :be, "with me")
 
     // The inquiry tells of this cue only if the dark hid it, and then it wasn't "in sight".
-    (:about(who, :in_sight), :found(_)) => @say(@subject(who), :be, "close by")
+    (:about(who, :in_sight), :found(_)) => @say(@noun(who), :be, "close by")
     else => @plain_phrase(cue)
   }
 }
 
 fn Voice.plain_phrase(self, cue: Cue) -> Phrase {
   match cue {
-    :about(who, doing) => @phrase_about(@subject(who), doing)
-    :hears(signal) => @say(@subject(:you), :hear, "a {signal.name}")
+    :about(who, doing) => @phrase_about(@noun(who), doing)
+    :hears(signal) => @say(@noun(:you), :hear, "a {signal.name}")
     :noise(:knock) => @say(plural(Signal.knock.mimic), :knock)
     :noise(signal) => @say(singular(signal.mimic), verb_for(signal))
     :beats_passed(1) => @say(singular(beats(1)), :have_passed)
@@ -115,7 +114,7 @@ fn Voice.plain_phrase(self, cue: Cue) -> Phrase {
   }
 }
 
-fn Voice.phrase_about(self, take subject: Subject, doing: Doing) -> Phrase {
+fn Voice.phrase_about(self, take subject: Noun, doing: Doing) -> Phrase {
   match doing {
     :signals(signal) => @say(subject, verb_for(signal))
     :holds(prop) => @say(subject, :hold, "the {prop.name}")
@@ -131,7 +130,7 @@ fn Voice.phrase_about(self, take subject: Subject, doing: Doing) -> Phrase {
   }
 }
 
-fn Voice.say(self, take subject: Subject, verb: Verb, rest: Str = "") -> Phrase {
+fn Voice.say(self, take subject: Noun, verb: Verb, rest: Str = "") -> Phrase {
   form = match (@telling, subject.person) {
     (:ordered, :first) => verb.first
     (:ordered, :singular) => verb.singular
@@ -144,9 +143,9 @@ fn Voice.say(self, take subject: Subject, verb: Verb, rest: Str = "") -> Phrase 
 }
 
 // An egg speaks of itself in the first person, whether its order has its name or "you".
-fn Voice.subject(self, who: Who) -> Subject {
+fn Voice.noun(self, who: Who) -> Noun {
   if @is_speaker(who) {
-    return Subject { words: if @telling is :awaited { "me" } else { "I" }, person: :first }
+    return Noun { words: if @telling is :awaited { "me" } else { "I" }, person: :first }
   }
 
   if who == :you { plural(who.title()) } else { singular(who.title()) }

@@ -4,13 +4,13 @@ import ./parser
 // the inquiry finds it.
 fn tellings(words: Str) -> Text {
   cue = parser.parse("wait until {words}")[0].until[0]
-  (who, what) = awaited(cue, :meg)
+  (who, what) = as_awaited(cue, :meg)
   [
-    ordered(cue),
-    ordered(cue, :meg),
+    as_ordered(cue),
+    as_ordered(cue, :meg),
     "{who} to {what}",
-    testified(cue, :meg),
-    found(cue, [:egg(:dippy), :mimic]),
+    as_testified(cue, :meg),
+    as_found(cue, [:egg(:dippy), :mimic]),
   ].join(" / ")
 }
 

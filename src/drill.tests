@@ -3,7 +3,7 @@ import ./inquiry { Guess }
 import ./kitchen { Signal }
 import ./orders { Cue, Who }
 import ./parser
-import ./plans { Sketches, can_see, lights_out_orders, rehearse, sketched, winning_orders }
+import ./plans { Sketches, breakout_orders, can_see, lights_out_orders, rehearse, sketched }
 import ./scene { Deed }
 import ./sounds { Maker }
 
@@ -259,7 +259,7 @@ test "a drill ends when the orders run out, or when the cook comes in" {
 }
 
 test "the escape can be made on every evening" {
-  drill = Drill.run(written_plan(winning_orders), :breakout, each(Evening.all), each(Occasion.all))
+  drill = Drill.run(written_plan(breakout_orders), :breakout, each(Evening.all), each(Occasion.all))
   expect drill.is_clean()
 }
 

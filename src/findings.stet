@@ -109,7 +109,7 @@ fn mishap(drill: Drill, egg: Egg) -> Text? {
 
   is_decoyed = kind == :caught and drill.job == :decoy
   errand: List<Text> = if is_decoyed { [cats_errand(drill, scene.beat)] } else { [] }
-  hidden = causes.hidden_before_mishap(drill, scene.beat, egg).map(miss => missed(miss, egg))
+  hidden = causes.misses_before_mishap(drill, scene.beat, egg).map(miss => missed(miss, egg))
   (["On beat {scene.beat}, {egg.title} {what}.", doing] + errand + hidden).join(" ")
 }
 
@@ -131,7 +131,12 @@ fn straggler(drill: Drill, egg: Egg) -> Text? {
   if not scene.is_in_play(egg) or scene.is_free(egg) { return none }
   turn = drill.frames[scene.beat].turn(egg)
   if turn.wait is some(wait) {
-    reasons = if wait.is_veto { [] } else { wait.cues.filter_map(cue => cause(drill, egg, cue)) }
+    reasons = if wait.is_veto {
+      []
+    } else {
+      wait.cues.filter_map(cue => explanation(drill, egg, cue))
+    }
+
     return ([was_waiting(drill, scene.beat, egg, wait)] + reasons).join(" ")
   }
 
@@ -141,7 +146,7 @@ fn straggler(drill: Drill, egg: Egg) -> Text? {
 }
 
 // Says why a cue didn't end the egg's wait, if there's more to it than that it didn't come.
-fn cause(drill: Drill, waiter: Egg, cue: Cue) -> Text? {
+fn explanation(drill: Drill, waiter: Egg, cue: Cue) -> Text? {
   match try causes.cause(drill, waiter, cue) {
     :missed(miss) => missed(miss, waiter)
     :noise_never_came(signal) =>
@@ -152,7 +157,7 @@ fn cause(drill: Drill, waiter: Egg, cue: Cue) -> Text? {
 
 // Returns a sentence such as "Dippy hummed on beat 1, when Meg wasn't ready for it."
 fn missed(miss: Miss, waiter: Egg) -> Text {
-  event = prose.capitalized(cue_words.found(miss.cue, miss.makers))
+  event = prose.capitalized(cue_words.as_found(miss.cue, miss.makers))
   "{event} {cue_words.dated(miss.cue, miss.beat)}, {hindered(miss.hindrance, waiter.title)}."
 }
 

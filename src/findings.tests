@@ -5,7 +5,7 @@ import ./mind { Turn }
 import ./orders { Action, Doing, Order }
 import ./pages
 import ./parser
-import ./plans { Sketches, flat, rehearse, sketched, winning_orders }
+import ./plans { Sketches, breakout_orders, flat, rehearse, sketched }
 import ./scene { Scene }
 import ./senses { look }
 
@@ -32,7 +32,7 @@ test "the report on the napkin's plan" {
 }
 
 test "a clean run leaves nobody to blame" {
-  expect report(rehearse(winning_orders)).contains("Nobody to blame.")
+  expect report(rehearse(breakout_orders)).contains("Nobody to blame.")
 }
 
 test "a sound that an egg was listening for is a mistake only if it couldn't see what made it" {
@@ -232,7 +232,7 @@ test "a cue is put down to the dark just if it came next door, and otherwise to 
   visits = drill.frames[..last_beat]
     .map(frame => frame.scene)
     .filter(scene => scene.is_present(:scotch) and scene.figure(:scotch).place == place)
-  told = cause(drill, :meg, :about(:egg(:scotch), :at(place))) else ""
+  told = explanation(drill, :meg, :about(:egg(:scotch), :at(place))) else ""
   opening = "Scotch was {place.phrase()} on beat"
   if visits.last_where(scene => scene.figure(:meg).place.distance(place) <= 1) is some(near) {
     expect told == "{opening} {near.beat}, but it was too dark for Meg to see it."
@@ -621,7 +621,7 @@ fn check_causes(
       for cue in wait.cues {
         came =
           drill.frames[..drill.frames.size - 1].any(frame => was_so(drill, frame.scene.beat, cue))
-        told = cause(drill, :meg, cue) else ""
+        told = explanation(drill, :meg, cue) else ""
         if cue is :noise(signal) {
           check_noise(drill, signal, told, watched)
           continue

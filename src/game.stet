@@ -153,7 +153,7 @@ fn Game.obey(edit self, line: Str) -> Text {
     ["jobs"] => @job_list()
     ["job" | "jobs", ..] => {
       @job = job_named(words)
-      pages.briefing(@job)
+      pages.job_introduction(@job)
     }
     ["night"] => {
       told = caper.escape()

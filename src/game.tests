@@ -1,5 +1,5 @@
 import ./phrases
-import ./plans { decoy_orders, flat, lights_out_orders, winning_orders }
+import ./plans { breakout_orders, decoy_orders, flat, lights_out_orders }
 
 // Types the lines into a new game, and returns the reply to the last.
 fn last_reply(lines: [Str], seed: u64 = 0) -> Text {
@@ -126,13 +126,13 @@ test "the napkin's plan ends in a standoff and a mistaken whistle" {
 test "drill repeats an evening until it goes well, and then moves on" {
   expect last_reply(["napkin", "drill chilly", "drill"]).starts_with("A REHEARSAL, for a chilly")
 
-  lines = winning_orders.lines()
+  lines = breakout_orders.lines()
   expect last_reply(lines + ["drill", "drill"]).starts_with("A REHEARSAL, for a chilly")
   expect last_reply(lines + ["drill", "drill", "drill"]).contains("every kind of evening")
 }
 
 test "an amended plan has to be rehearsed afresh" {
-  told = last_reply(winning_orders.lines() + ["drill", "drill", "Meg: hum", "drill"])
+  told = last_reply(breakout_orders.lines() + ["drill", "drill", "Meg: hum", "drill"])
   expect flat(told).contains("But will it work on an ordinary evening?")
 }
 
@@ -226,7 +226,7 @@ test "an inquiry needs a drill" {
 }
 
 test "a plan that works in every rehearsal works on the night" (seed: u64) {
-  told = last_reply(winning_orders.lines() + ["night"], seed)
+  told = last_reply(breakout_orders.lines() + ["night"], seed)
   expect told.contains("In the garden: Benedict, Florence, Scotch, Meg, Pickle and Dippy.")
   expect flat(told).contains("has toast.")
 }
@@ -316,7 +316,7 @@ test "a job is pulled off by a night with all six out, and stays so" {
 }
 
 test "a night that's won points to a job that's still to be pulled off" (seed: u64) {
-  first = winning_orders.lines() + ["night"]
+  first = breakout_orders.lines() + ["night"]
   second = ["job 2"] + lights_out_orders.lines() + ["night"]
   third = ["job 3"] + decoy_orders.lines() + ["night"]
   expect last_reply(first, seed).contains("\"job 2\"")
@@ -343,7 +343,7 @@ test "a night in one job doesn't change which evening comes in another" (seed: u
   expect last_reply(["job 2"] + night[..] + ["job 1"] + night, seed) == last_reply(night, seed)
 }
 
-test "the map and the briefing give the present job's rules, and no other's" {
+test "the map and a job's introduction give the present job's rules, and no other's" {
   job = each(Job.all)
   told = flat(last_reply(["job {job.number}", each("map", "job {job.number}")]))
   expect told.contains("Only the basket, the mat and the garden are lit.") == (job == :lights_out)
@@ -407,7 +407,7 @@ test "each new napkin can be mended in five changes or fewer" {
 
 test "each job has its own ending" {
   (job, lines, ending) = each(
-    ("job 1", winning_orders, "has toast."),
+    ("job 1", breakout_orders, "has toast."),
     ("job 2", lights_out_orders, "has porridge."),
     ("job 3", decoy_orders, "cares to discuss."),
   )

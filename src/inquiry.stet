@@ -90,8 +90,8 @@ fn is_already_elsewhere(scene: Scene, waiter: Egg, doing: Doing) -> Bool {
     and waiter.others().any(egg => not scene.is_in_play(egg) or scene.figure(egg).place != place)
 }
 
-// Returns the eggs that might yet oblige the waiter. But if one that's held up by nobody goes on to
-// do it, the wait was for that egg, and is no standoff.
+// Returns the eggs that might yet oblige the waiter. But if one that's waiting for no egg goes on
+// to do it, the wait was for that egg, and is no standoff.
 fn hopes(drill: Drill, beat: Size, waiter: Egg, doing: Doing) -> List<Egg> {
   claim every egg: Egg {
     result.has(egg) == is_hoped_for(drill, beat, waiter, egg, doing)
@@ -111,7 +111,7 @@ fn hopes(drill: Drill, beat: Size, waiter: Egg, doing: Doing) -> List<Egg> {
 fn rescues(drill: Drill, beat: Size, waiter: Egg, egg: Egg, doing: Doing) -> Bool {
   claim result == comes_through(drill, beat, waiter, egg, doing)
 
-  not is_held_up(drill.frames[beat].turn(egg).wait)
+  not is_for_an_egg(drill.frames[beat].turn(egg).wait)
     and drill.frames[beat..].any(later => obliges(later, egg, waiter, doing))
 }
 
@@ -140,7 +140,8 @@ fn may_oblige(drill: Drill, beat: Size, waiter: Egg, egg: Egg, doing: Doing) -> 
   }
 }
 
-fn is_held_up(wait: Wait?) -> Bool {
+// A wait for only the cat, the clock or one of the kitchen's noises is for no egg.
+fn is_for_an_egg(wait: Wait?) -> Bool {
   wait is some(waiting)
     and waiting.cues.any(cue => cue is :about(:egg(_) | :anybody, _) | :hears(_))
 }

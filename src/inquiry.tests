@@ -3,7 +3,7 @@ import ./evening { Evening, last_beat }
 import ./kitchen { Place }
 import ./mind { Mind, think }
 import ./orders { Action, Order }
-import ./plans { Sketches, rehearse, sketched, winning_orders }
+import ./plans { Sketches, breakout_orders, rehearse, sketched }
 
 test "a circle is reported for as long as it stands, without those who only wait on it" {
   drill = rehearse("""
@@ -187,7 +187,7 @@ test "held back by somebody is waiting for whoever is in the way, and not for a 
 }
 
 test "a plan that runs like clockwork has no standoff" {
-  expect standoffs(rehearse(winning_orders, each(Evening.all))).is_empty()
+  expect standoffs(rehearse(breakout_orders, each(Evening.all))).is_empty()
 }
 
 test "no standoff is reported on a beat when it didn't stand" (sketches: Sketches) {

@@ -116,7 +116,7 @@ pub fn beats(count: Int) -> Text {
 
 pub fn all_of(cues: [Cue]) -> Text { cues.map(cue => cue.text()).join(" and ") }
 
-pub fn Cue.text(self) -> Text { cue_words.ordered(self) }
+pub fn Cue.text(self) -> Text { cue_words.as_ordered(self) }
 
 pub fn Who.title(self) -> Str {
   match self {

@@ -38,8 +38,7 @@ pub const help = """
     quit                    leave them to it
   """
 
-// `orders_help` finishes the last sentence.
-const wording = """
+const clauses_and_cues = """
   An egg carries out its orders one after another. Each has one action:
 
     go to PLACE   hold the towel   hold the flap   whistle   knock   hum   wait
@@ -76,11 +75,17 @@ const wording = """
   "Somebody knocks" is only one that could have been another egg's. An egg that
   can't see the pipes takes any knock from out of sight for "the pipes knock",
   and so for the kettle and the fridge.
-
-  "Meg leaves the mat", or "has left", is so when the egg has seen her there
-  and can tell that she isn't there now. "Wakes up" is leaving the basket. "Is
-  not on" and "is awake"
   """
+
+fn leaving_help(job: Job) -> Text {
+  // Only in job 1 can the cat be seen from the carton as a drill begins.
+  contrast = if job == :breakout { "can be so from the start" } else { "need no earlier sighting" }
+  """
+    "Meg leaves the mat", or "has left", is so when the egg has seen her there
+    and can tell that she isn't there now. "Wakes up" is leaving the basket. "Is
+    not on" and "is awake" {contrast}.
+    """
+}
 
 pub fn orders_help(job: Job) -> Text {
   examples = match job.lighting {
@@ -96,9 +101,7 @@ pub fn orders_help(job: Job) -> Text {
     ]
   }
 
-  // Only in job 1 can the cat be seen from the carton as a drill begins.
-  contrast = if job == :breakout { "can be so from the start" } else { "need no earlier sighting" }
-  "{wording} {contrast}.\n\n  {examples.join("\n  ")}"
+  "{clauses_and_cues}\n\n{leaving_help(job)}\n\n  {examples.join("\n  ")}"
 }
 
 pub const no_orders = "Nobody has any orders yet. Try \"Meg: go to the counter\", or \"napkin\"."
@@ -260,7 +263,7 @@ pub fn map(job: Job) -> Text {
   "{kitchen.drawing}\n\n{sight}\n\n{ways_out}\n\n{cat}"
 }
 
-pub fn briefing(job: Job) -> Text {
+pub fn job_introduction(job: Job) -> Text {
   story = match job {
     :breakout => """
       Six eggs, one towel, one flap, and a cat of regular habits. Sooner or later it

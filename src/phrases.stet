@@ -18,14 +18,14 @@ pub fn subject(eggs: [Egg], singular: Str, plural: Str) -> Text {
 // if it's the one who is telling.
 pub fn waiting(wait: Wait, speaker: Egg? = none) -> Text {
   if not wait.is_veto { return "waiting for {awaited_events(wait.cues, speaker)}" }
-  "held back by \"unless {wait.cues.map(cue => cue_words.ordered(cue, speaker)).join(" and ")}\""
+  "held back by \"unless {wait.cues.map(cue => cue_words.as_ordered(cue, speaker)).join(" and ")}\""
 }
 
 // Returns a phrase such as "Meg and Dippy to hum, and for the cat to wake up".
 pub fn awaited_events(cues: [Cue], speaker: Egg? = none) -> Text {
   var subjects = Map<Text, Set<Text>>()
   for cue in cues {
-    (who, what) = cue_words.awaited(cue, speaker)
+    (who, what) = cue_words.as_awaited(cue, speaker)
     subjects.get_or_insert(what, Set()).add(who)
   }
 

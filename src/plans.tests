@@ -17,14 +17,15 @@ pub fn rehearse(lines: Str, evening: Evening = :ordinary, job: Job = :breakout) 
 // Undoes the wrapping of lines.
 pub fn flat(text: Str) -> Text { text.words().list().join(" ") }
 
-// The rule of sight as the brief gives it, for tests that work out what an egg should have seen.
+// The rule of sight as each job's map gives it, for tests that work out what an egg should have
+// seen.
 pub fn can_see(scene: Scene, here: Place, there: Place) -> Bool {
   is_lit = scene.lighting == :on or [Place.basket, Place.mat, Place.garden].has(there)
   here == there or (is_lit and here.distance(there) == 1)
 }
 
 // Dippy stays in the carton, where he sees who whistles and the counter sees him pass it on.
-pub const winning_orders = """
+pub const breakout_orders = """
   Florence: go to the stove. When the cat is asleep, whistle. Go to the counter.
   Florence: when Dippy is on the floor, go to the garden
   Dippy: when Florence whistles, hum. Go to the counter. When Pickle is on the floor, escape

@@ -185,7 +185,7 @@ fn Scene.play_out(
     occasion,
   )
 
-  step = Step {
+  surroundings = Surroundings {
     beat: @beat + 1,
     occasion,
     cat_from: @cat,
@@ -195,7 +195,7 @@ fn Scene.play_out(
     going_down: Egg.all.count(egg => @is_in_play(egg) and @figure(egg).drops(deeds[Int(egg)])),
   }
 
-  per_egg(egg => step.apply(egg, @figure(egg), deeds[Int(egg)]))
+  per_egg(egg => surroundings.apply(egg, @figure(egg), deeds[Int(egg)]))
 }
 
 fn Scene.is_holding(self, egg: Egg, deed: Deed, prop: Prop) -> Bool {
@@ -205,7 +205,7 @@ fn Scene.is_holding(self, egg: Egg, deed: Deed, prop: Prop) -> Bool {
 fn Figure.drops(self, deed: Deed) -> Bool { @place == :counter and deed == :roll(:floor) }
 
 // What's going on around the eggs during one beat.
-type Step {
+type Surroundings {
   beat: Beat,
   occasion: Occasion,
   cat_from: Place,
@@ -215,7 +215,7 @@ type Step {
   going_down: Int,
 }
 
-fn Step.apply(self, egg: Egg, figure: Figure, deed: Deed) -> Figure {
+fn Surroundings.apply(self, egg: Egg, figure: Figure, deed: Deed) -> Figure {
   if figure.fate != :in_play { return Figure { ..figure, deed: :idle } }
   place = match deed {
     :roll(next) if @is_flap_held or not is_through_flap(figure.place, next) => next
@@ -231,7 +231,7 @@ fn Step.apply(self, egg: Egg, figure: Figure, deed: Deed) -> Figure {
   Figure { place, deed, fate }
 }
 
-fn Step.mishap(self, egg: Egg, figure: Figure, deed: Deed, place: Place) -> Mishap? {
+fn Surroundings.mishap(self, egg: Egg, figure: Figure, deed: Deed, place: Place) -> Mishap? {
   if figure.drops(deed) and egg != :scotch {
     if not @is_towel_held { return :fell }
     if @going_down > 1 { return :collided }

@@ -167,7 +167,7 @@ fn Statement.grounds(self, evidence: Evidence) -> Text {
     return "I took the {signal.name}{then} for {phrases.possessive(maker.title(signal))}"
   }
 
-  cue_words.testified(cue, @view.viewer) + then
+  cue_words.as_testified(cue, @view.viewer) + then
 }
 
 fn saw(view: View, maker: Maker, signal: Signal) -> Bool {

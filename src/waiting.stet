@@ -12,10 +12,10 @@ import ./senses { look, seems }
 pub spec fn is_waiting_for(drill: Drill, beat: Size, waiter: Egg, egg: Egg) -> Bool {
   drill.frames.get(beat) is some(frame)
     and frame.turn(waiter).wait is some(wait)
-    and (names(wait, egg) or has_somebody_for(drill, beat, waiter, wait, egg))
+    and (has_cue_about(wait, egg) or has_somebody_for(drill, beat, waiter, wait, egg))
 }
 
-pub spec fn names(wait: Wait, egg: Egg) -> Bool {
+pub spec fn has_cue_about(wait: Wait, egg: Egg) -> Bool {
   any cue in wait.cues { cue is :about(:egg(named), _) and named == egg }
 }
 
@@ -111,7 +111,7 @@ pub proof fn waits_are_real(drill: Drill, beat: Size, waiter: Egg, egg: Egg) {
   require 1 <= beat < drill.frames.size
 
   claim is_held_up_by(drill, beat, waiter, egg)
-    == (drill.frames[beat].turn(waiter).wait is some(wait) and names(wait, egg))
+    == (drill.frames[beat].turn(waiter).wait is some(wait) and has_cue_about(wait, egg))
 
   prove if drill.frames[beat - 1].scene.is_in_play(waiter) {
     is_dutiful(drill.plan, drill.frames[beat - 1], drill.frames[beat], waiter)
