@@ -425,8 +425,8 @@ test "the report names every circle, and accounts for every egg that didn't get 
   }
 }
 
-// A test watches one of these lists of sounds, with `sights`. No two of its cues are worded alike,
-// so a reason can be searched for each.
+// Meg watches for `sights`, and listens for either `signals` or `noises`, which are then the
+// `sound_cues`. No two of her cues are worded alike, so a reason can be searched for each.
 const signals: List<Cue> = [
   :about(:egg(:dippy), :signals(:hum)),
   :about(:egg(:pickle), :signals(:knock)),
@@ -458,12 +458,12 @@ fn was_so(drill: Drill, beat: Int, cue: Cue) -> Bool {
     :hears(signal) => look(frame.scene, :meg).hears(signal)
     :noise(signal) => look(frame.scene, :meg).suggests_noise(signal)
     :beat_over(number) => beat >= number
-    :beats_passed(_) => panic("that isn't watched")
+    :beats_passed(_) => panic("Meg has no such cue")
   }
 }
 
 // Checks the reason why a cue that came on this beat didn't end Meg's wait over her last order.
-fn check_reason(drill: Drill, beat: Int, reason: Str, watched: [Cue]) {
+fn check_reason(drill: Drill, beat: Int, reason: Str, sound_cues: [Cue]) {
   index = drill.plan.part(:meg).size - 1
   order = drill.plan.part(:meg)[index]
   began = drill.frames.find_where(frame => {
@@ -473,7 +473,7 @@ fn check_reason(drill: Drill, beat: Int, reason: Str, watched: [Cue]) {
   // An `until` is ignored on the way to a prop, and as the order begins on the same signal.
   answer: Turn = drill.frames[beat + 1].turn(:meg)
   starts = order.when + order.after
-  is_shared = watched[..3].any(signal => starts.has(signal) and order.until.has(signal))
+  is_shared = sound_cues.any(cue => starts.has(cue) and order.until.has(cue))
   is_early = answer.order < index
     or (began is some(start)
       and (beat + 1 < start or (beat + 1 == start and is_shared) or answer.deed is :roll(_)))
@@ -498,7 +498,7 @@ fn check_reason(drill: Drill, beat: Int, reason: Str, watched: [Cue]) {
     return
   }
 
-  for cue in watched {
+  for cue in sound_cues + sights {
     var is_named = reason.contains(phrases.awaited_events([cue]))
     if cue is :about(:egg(egg), :signals(signal))
         and reason.contains("{egg.title} didn't {signal.name} then") {
@@ -515,74 +515,58 @@ fn check_reason(drill: Drill, beat: Int, reason: Str, watched: [Cue]) {
   }
 }
 
-test "each reason why a cue came to nothing is true, and names just what stopped the egg" (
-  timings: [Timing; 4],
-  picks: [[u8; 2]; 4],
-  job: Job,
-  evening: Evening,
+test "each reason why a signal or a sight came to nothing is true, and names just what stopped the egg" (
+  watch: Watch,
 ) {
-  check_causes(signals + sights, timings, picks, job, evening)
+  for drill in watch.drills(signals + sights) { check_causes(drill, signals) }
 }
 
-test "so is each reason about a noise, which is of the last time that it came" (
-  timings: [Timing; 4],
-  picks: [[u8; 2]; 4],
-  job: Job,
-  evening: Evening,
+test "each reason why a noise or a sight came to nothing is true, and tells of the last such noise" (
+  watch: Watch,
 ) {
-  check_causes(noises + sights, timings, picks, job, evening)
+  for drill in watch.drills(noises + sights) { check_causes(drill, noises) }
 }
 
-// Checks what's said of a noise that Meg was left waiting for.
-fn check_noise(drill: Drill, signal: Signal, told: Str, watched: [Cue]) {
-  did = ["whistled", "knocked", "hummed"][Int(signal)]
-  maker = ["The kettle", "The pipes", "The fridge"][Int(signal)]
-  came = drill.frames.map(frame => frame.scene).last_where(scene => scene.noise == signal) else {
-    expect told == "{maker} never {did} in this drill."
+// Checks what's said of a signal or a noise that Meg was left waiting for.
+fn check_sound(drill: Drill, cue: Cue, told: Str, sound_cues: [Cue]) {
+  scenes = drill.frames.map(frame => frame.scene)
+  came = scenes.last_where(scene => not sound_places(scene, cue).is_empty()) else {
+    if noise_words(cue) is some((maker, did)) {
+      expect told == "{maker} never {did} in this drill."
+    } else {
+      expect not told.contains(" beat ")
+    }
+
     return
   }
 
-  reason = told.strip_prefix("{maker} {did} on beat {came.beat}, ") else panic("{told}")
+  (event, some(reason)) = told.cut_text(" on beat {came.beat}, ") else panic("{told}")
+  if noise_words(cue) is some((maker, did)) { expect event == "{maker} {did}" }
   if reason == "but Meg was too far off to hear it." {
-    expect came.figure(:meg).place.distance(signal.mimic_place) > signal.carries
-  } else {
-    expect was_so(drill, came.beat, :noise(signal))
-    check_reason(drill, came.beat, reason, watched)
-  }
-}
-
-// Checks what's said of an egg's signal that Meg was left waiting for.
-fn check_signal(drill: Drill, cue: Cue, told: Str, watched: [Cue]) {
-  var last: Int? = none
-  for beat, frame in drill.frames {
-    if not sound_places(frame.scene, cue).is_empty() { last = beat }
-  }
-
-  beat = last else {
-    expect not told.contains(" beat ")
+    here = came.figure(:meg).place
+    expect sound_places(came, cue).all(((signal, place)) => here.distance(place) > signal.carries)
     return
   }
 
-  (_, some(reason)) = told.cut_text(" on beat {beat}, ") else panic("{told}")
-  scene = drill.frames[beat].scene
-  if reason == "but Meg was too far off to hear it." {
-    here = scene.figure(:meg).place
-    expect sound_places(scene, cue).all(((signal, place)) => here.distance(place) > signal.carries)
-    return
-  }
-
-  expect was_so(drill, beat, cue)
-  if beat == last_beat {
+  expect was_so(drill, came.beat, cue)
+  if came.beat == last_beat {
     expect reason == "too late for Meg to act on it."
   } else {
-    check_reason(drill, beat, reason, watched)
+    check_reason(drill, came.beat, reason, sound_cues)
   }
+}
+
+table noise_words(cue: Cue) -> (Str, Str)? {
+  :noise(:whistle) => ("The kettle", "whistled")
+  :noise(:knock)   => ("The pipes", "knocked")
+  :noise(:hum)     => ("The fridge", "hummed")
+  else             => none
 }
 
 // Returns each sound of this scene that Meg's cue is about, and where it was made.
 fn sound_places(scene: Scene, cue: Cue) -> List<(Signal, Place)> {
   var made = List<(Signal, Place)>()
-  if scene.noise is some(signal) and cue == :hears(signal) {
+  if scene.noise is some(signal) and (cue == :hears(signal) or cue == :noise(signal)) {
     made.push((signal, signal.mimic_place))
   }
 
@@ -596,57 +580,59 @@ fn sound_places(scene: Scene, cue: Cue) -> List<(Signal, Place)> {
   made
 }
 
-// Gives Meg orders that are made of the watched cues, and checks why each left her waiting.
-fn check_causes(
-  watched: [Cue],
-  timings: [Timing; 4],
-  picks: [[u8; 2]; 4],
-  job: Job,
-  evening: Evening,
-) {
-  clauses = picks.map(pair => Set.of(pair.filter_map(pick => watched.get(Int(pick % 10)))).keys())
+// Checks what's said of any other cue that Meg was left waiting for.
+fn check_sight(drill: Drill, cue: Cue, told: Str, sound_cues: [Cue]) {
+  if told.is_empty() or told.contains("too far off") {
+    expect not any beat in 0..drill.frames.size - 1 { was_so(drill, beat, cue) }
+    return
+  }
+
+  (_, some(rest)) = told.cut_text(" beat ") else panic("a cause has a beat")
+  (number, some(reason)) = rest.cut_text(", ") else panic("a cause has a reason")
+  beat = number.to_int() else panic("a beat is a number")
+  if reason == "but it was too dark for Meg to see it." {
+    expect not was_so(drill, beat, cue) and drill.job == :lights_out
+  } else {
+    expect was_so(drill, beat, cue)
+    check_reason(drill, beat, reason, sound_cues)
+  }
+}
+
+// When and where the other eggs give their cues, and which cues are in each of Meg's clauses.
+type Watch { timings: [Timing; 4], picks: [[u8; 2]; 4], job: Job, evening: Evening }
+
+// Returns a drill for each of several orders for Meg that are made of these cues.
+fn Watch.drills(self, cues: [Cue]) -> List<Drill> {
+  // A pick that's past the end of the cues leaves a clause shorter, or empty.
+  clauses = @picks.map(pair => Set.of(pair.filter_map(pick => cues.get(Int(pick % 10)))).keys())
+  var drills = List<Drill>()
   for action in [Action.wait, Action.signal(:hum), Action.hold(:towel)] {
     for after in [List<Cue>(), clauses[0]] {
       order = Order { action, after, when: clauses[1], until: clauses[2], unless: clauses[3] }
       if parser.objection(order) is not none { continue }
       lines = """
-        Dippy: {timings[0].orders(["hum", "hum", "hum"])}
-        Pickle: {timings[1].orders(["knock", "whistle", "knock"])}
-        Florence: {timings[2].orders(["go to the counter", "go to the stove", "go to the carton"])}
-        Meg: {timings[3].orders([order.text()])}
+        Dippy: {@timings[0].orders(["hum", "hum", "hum"])}
+        Pickle: {@timings[1].orders(["knock", "whistle", "knock"])}
+        Florence: {@timings[2].orders(["go to the counter", "go to the stove", "go to the carton"])}
+        Meg: {@timings[3].orders([order.text()])}
         """
-      drill = rehearse(lines, evening, job)
-      wait = drill.frames[drill.frames.size - 1].turn(:meg).wait else continue
-      if wait.is_veto { continue }
-      for cue in wait.cues {
-        came =
-          drill.frames[..drill.frames.size - 1].any(frame => was_so(drill, frame.scene.beat, cue))
-        told = explanation(drill, :meg, cue) else ""
-        if cue is :noise(signal) {
-          check_noise(drill, signal, told, watched)
-          continue
-        }
+      drills.push(rehearse(lines, @evening, @job))
+    }
+  }
 
-        if cue is :about(_, :signals(_)) | :hears(_) {
-          check_signal(drill, cue, told, watched)
-          continue
-        }
+  drills
+}
 
-        if told.is_empty() or told.contains("too far off") {
-          expect not came
-          continue
-        }
-
-        (_, some(rest)) = told.cut_text(" beat ") else panic("a cause has a beat")
-        (number, some(reason)) = rest.cut_text(", ") else panic("a cause has a reason")
-        beat = number.to_int() else panic("a beat is a number")
-        if reason == "but it was too dark for Meg to see it." {
-          expect not was_so(drill, beat, cue) and job == :lights_out
-        } else {
-          expect was_so(drill, beat, cue)
-          check_reason(drill, beat, reason, watched)
-        }
-      }
+// Checks what's said of each cue that Meg was left waiting for.
+fn check_causes(drill: Drill, sound_cues: [Cue]) {
+  wait = drill.frames[drill.frames.size - 1].turn(:meg).wait else return
+  if wait.is_veto { return }
+  for cue in wait.cues {
+    told = explanation(drill, :meg, cue) else ""
+    if sound_cues.has(cue) {
+      check_sound(drill, cue, told, sound_cues)
+    } else {
+      check_sight(drill, cue, told, sound_cues)
     }
   }
 }
