@@ -3,7 +3,9 @@ import ./inquiry { Guess }
 import ./kitchen { Signal }
 import ./orders { Cue, Who }
 import ./parser
-import ./plans { Sketches, breakout_orders, can_see, lights_out_orders, rehearse, sketched }
+import ./plans {
+  Sketches, breakout_orders, can_see, lights_out_orders, on_the_clock, rehearse, sketched,
+}
 import ./scene { Deed }
 import ./sounds { Maker }
 
@@ -308,12 +310,10 @@ test "a drill doesn't end early while an egg in the kitchen has something left t
   job: Job,
   evening: Evening,
 ) {
-  // With no clause that could hold them up for good, the eggs usually finish early.
+  // The clock can't hold the eggs up for good, so they often finish early.
   var brisk = sketches
   for edit part in brisk {
-    for edit sketch in part {
-      sketch.doing = if sketch.doing % 2 == 0 { 9 } else { 16 }
-    }
+    for edit sketch in part { sketch = on_the_clock(sketch) }
   }
 
   drill = Drill.run(sketched(brisk), job, evening, :rehearsal)

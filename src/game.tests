@@ -259,7 +259,7 @@ const napkin_mends = """
   Meg: hold the flap until everybody is in the garden
   """
 
-test "the napkin's plan can be mended" {
+test "the napkin of The Breakout can be mended" {
   told = last_reply(["napkin"] + napkin_mends.lines() + ["drill", "drill", "drill"])
   expect told.contains("every kind of evening")
 }
@@ -380,7 +380,7 @@ test "the napkin of The Decoy fails with a standoff, and with the cat drawn the 
     .contains("Pickle's knock on beat 6 had drawn the cat.")
 }
 
-test "each new napkin can be mended in five changes or fewer" {
+test "the napkins of Lights Out and The Decoy can each be mended in five changes or fewer" {
   (job, changes): (Str, List<Str>) = each(
     (
       "job 2",

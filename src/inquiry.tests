@@ -101,7 +101,7 @@ test "a wait for somebody to be somewhere is for an egg just if it's there or wo
   doing: Doing,
   job: Job,
 ) {
-  // The next test is about leaving.
+  // Leaving has a test of its own.
   if doing is :signals(_) | :holds(_) | :left(_) { return }
   errands = actions.map(action => {
     Order { action, until: if action is :go(_) { [] } else { [:beats_passed(1)] } }

@@ -82,33 +82,65 @@ const actions: List<Action> = [
   :wait,
 ]
 
+// A sketch's `doing` picks one of these.
+type CueKind =
+  | whistles
+  | knocks
+  | hums
+  | on_counter
+  | on_floor
+  | holds_towel
+  | away
+  | in_sight
+  | cat_off_floor
+  | beat_over
+  | here
+  | out_of_sight
+  | out_of_carton
+  | holds_flap
+  | cat_asleep
+  | somebody_signals
+  | beats_passed
+  | leaves_carton
+  | has_left_counter
+  | cat_leaves
+  | hears
+  | noise
+
 fn Sketch.cue(self) -> Cue {
   crowd: List<Who> = Egg.all.map(egg => Who.egg(egg)) + [Who.anybody, Who.everybody, Who.you]
   who = crowd[Int(@who) % crowd.size]
-  match @doing % 22 {
-    0 => :about(who, :signals(:whistle))
-    1 => :about(who, :signals(:knock))
-    2 => :about(who, :signals(:hum))
-    3 => :about(who, :at(:counter))
-    4 => :about(who, :at(:floor))
-    5 => :about(who, :holds(:towel))
-    6 => :about(who, :away)
-    7 => :about(who, :in_sight)
-    8 => :about(:cat, :not_at(:floor))
-    9 => :beat_over(Int(@who % 20) + 1)
-    10 => :about(who, :here)
-    11 => :about(who, :out_of_sight)
-    12 => :about(who, :not_at(:carton))
-    13 => :about(who, :holds(:flap))
-    14 => :about(:cat, :at(:basket))
-    15 => :about(:anybody, :signals(Signal.all[Int(@who) % Signal.all.size]))
-    17 => :about(who, :left(:leaves(:carton)))
-    18 => :about(who, :left(:has_left(:counter)))
-    19 => :about(:cat, :left(if @who % 2 == 0 { :wakes_up } else { :leaves(:floor) }))
-    20 => :hears(Signal.all[Int(@who) % Signal.all.size])
-    21 => :noise(Signal.all[Int(@who) % Signal.all.size])
-    else => :beats_passed(Int(@who % 4) + 1)
+  signal = Signal.all[Int(@who) % Signal.all.size]
+  match CueKind.all[Int(@doing) % CueKind.all.size] {
+    :whistles => :about(who, :signals(:whistle))
+    :knocks => :about(who, :signals(:knock))
+    :hums => :about(who, :signals(:hum))
+    :on_counter => :about(who, :at(:counter))
+    :on_floor => :about(who, :at(:floor))
+    :holds_towel => :about(who, :holds(:towel))
+    :away => :about(who, :away)
+    :in_sight => :about(who, :in_sight)
+    :cat_off_floor => :about(:cat, :not_at(:floor))
+    :beat_over => :beat_over(Int(@who % 20) + 1)
+    :here => :about(who, :here)
+    :out_of_sight => :about(who, :out_of_sight)
+    :out_of_carton => :about(who, :not_at(:carton))
+    :holds_flap => :about(who, :holds(:flap))
+    :cat_asleep => :about(:cat, :at(:basket))
+    :somebody_signals => :about(:anybody, :signals(signal))
+    :beats_passed => :beats_passed(Int(@who % 4) + 1)
+    :leaves_carton => :about(who, :left(:leaves(:carton)))
+    :has_left_counter => :about(who, :left(:has_left(:counter)))
+    :cat_leaves => :about(:cat, :left(if @who % 2 == 0 { :wakes_up } else { :leaves(:floor) }))
+    :hears => :hears(signal)
+    :noise => :noise(signal)
   }
+}
+
+// Returns the sketch with the clock for its main cue.
+pub fn on_the_clock(sketch: Sketch) -> Sketch {
+  kind: CueKind = if sketch.doing % 2 == 0 { :beat_over } else { :beats_passed }
+  Sketch { ..sketch, doing: u8(Int(kind)) }
 }
 
 fn Sketch.order(self) -> Order {

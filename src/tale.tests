@@ -1,8 +1,9 @@
 import ./briefing { written_plan }
 import ./evening { Evening }
-import ./plans { Sketches, rehearse, sketched }
+import ./plans { Sketches, flat, rehearse, sketched }
 
-fn flat(lines: [Text]) -> Text { plans.flat(lines.join(" ")) }
+fn tale_text(drill: Drill) -> Text { flat(tell(drill).join(" ")) }
+fn roll_call_text(drill: Drill) -> Text { flat(roll_call(drill).join(" ")) }
 
 test "a mistaken whistle is told, and the tale stops when the eggs do" {
   drill = rehearse("""
@@ -20,10 +21,10 @@ test "a mistaken whistle is told, and the tale stops when the eggs do" {
 }
 
 test "a standoff is told when it forms, and when it breaks" {
-  told = flat(tell(rehearse("""
+  told = tale_text(rehearse("""
     Meg: go to the sink. When Dippy whistles, knock
     Dippy: when Meg knocks, whistle
-    """)))
+    """))
   expect told.contains(
     "STANDOFF: Meg and Dippy. Meg is waiting for Dippy to whistle. Dippy is waiting for Meg to knock."
   )
@@ -31,11 +32,11 @@ test "a standoff is told when it forms, and when it breaks" {
 }
 
 test "an order that's skipped, held back or impossible is told once" {
-  told = flat(tell(rehearse("""
+  told = tale_text(rehearse("""
     Meg: hum unless Dippy is here. When Dippy is here, knock, unless Pickle is here
     Pickle: when Meg knocks, go to the sink
     Scotch: jump down. Go to the sink
-    """)))
+    """))
   expect told.count("Meg thinks better of order 1.") == 1
   expect told.count("Meg has the cue for order 2, but holds back.") == 1
   expect told.contains("Meg is held back by \"unless Pickle is here\".")
@@ -47,7 +48,7 @@ test "every ring of eggs is told with all of its members" {
   stride = each(1, size - 1)  // Each egg waits for the next, or each for the one before.
   ring = Egg.all[..size]
   lines = ring.map(egg => "{egg.name}: when {ring[(Int(egg) + stride) % size].name} hums, hum")
-  expect flat(tell(rehearse(lines.join("\n")))).starts_with("1 STANDOFF: {names(ring)}.")
+  expect tale_text(rehearse(lines.join("\n"))).starts_with("1 STANDOFF: {names(ring)}.")
 }
 
 test "the tale names every circle, and the roll call every egg once" (
@@ -57,12 +58,12 @@ test "the tale names every circle, and the roll call every egg once" (
   occasion: Occasion,
 ) {
   drill = Drill.run(sketched(sketches), job, evening, occasion)
-  told = flat(tell(drill))
+  told = tale_text(drill)
   for standoff in inquiry.standoffs(drill) {
     expect told.contains("STANDOFF: {names(standoff.members)}.")
   }
 
-  roll = flat(roll_call(drill))
+  roll = roll_call_text(drill)
   expect Egg.all.all(egg => roll.count(egg.title) == 1)
   expect occasion == :real_night or not roll.contains("Lost")
 }
@@ -71,9 +72,9 @@ test "the same fall benches an egg in rehearsal, and loses it on the night" {
   plan = written_plan("Meg: go down\nScotch: after beat 13, go to the mat")
   inside = "Still inside: Benedict (carton), Florence (carton), Scotch (mat), Pickle (carton) and "
     + "Dippy (carton)."
-  expect flat(roll_call(Drill.run(plan, :breakout, :ordinary, :rehearsal)))
+  expect roll_call_text(Drill.run(plan, :breakout, :ordinary, :rehearsal))
     == "{inside} Benched: Meg (fell)."
-  expect flat(roll_call(Drill.run(plan, :breakout, :ordinary, :real_night)))
+  expect roll_call_text(Drill.run(plan, :breakout, :ordinary, :real_night))
     == "{inside} Lost: Meg (fell)."
 }
 
@@ -90,11 +91,11 @@ test "the tale says what drew the cat, and follows it back to its post" {
       7  The cat wakes, and pads to the bowl.
       8  The cat drifts to the floor.
     """
-  expect flat(tell(rehearse(lines, :restless, :decoy))).contains(
+  expect tale_text(rehearse(lines, :restless, :decoy)).contains(
     "4 The fridge shudders, and hums. The cat strolls to the bowl. The fridge's hum draws"
   )
-  expect flat(tell(rehearse(lines, :chilly, :decoy))).contains("The knock is used up too.")
-  expect flat(tell(rehearse("Meg: wait 9 beats", :chilly, :decoy)))
+  expect tale_text(rehearse(lines, :chilly, :decoy)).contains("The knock is used up too.")
+  expect tale_text(rehearse("Meg: wait 9 beats", :chilly, :decoy))
     .contains("The pipes' knock draws the cat.")
 }
 
@@ -104,7 +105,7 @@ test "only the first sound of each kind that the cat ignores is remarked on" {
     Florence: go to the stove. wait until beat 2 is over. whistle
     Pickle: go to the sink. after beat 9 is over, knock. hum. knock. whistle. hum for 3 beats
     """
-  told = tell(rehearse(lines, job: :decoy)).map(line => plans.flat(line))
+  told = tell(rehearse(lines, job: :decoy)).map(line => flat(line))
   remarks = told.filter_map(line => {
     (start, rest) = line.cut_text(" The cat ignores ")
     "{start.cut(' ').0} {(try rest).cut('.').0}"
@@ -131,7 +132,7 @@ test "the tale says whose signal goes on, when two begin together" {
     ("Meg and Dippy: hum", "1 Meg and Dippy hum, a shade flat."),
   )
 
-  expect flat(tell(rehearse(lines))) == told
+  expect tale_text(rehearse(lines)) == told
 }
 
 // Whether the line of the tale has a sentence in which the egg gives the signal, and if so whether
@@ -153,7 +154,7 @@ test "each signal is told as it begins, and as going on just if that egg's does"
   evening: Evening,
 ) {
   drill = Drill.run(sketched(sketches), job, evening, :rehearsal)
-  lines = tell(drill).map(line => plans.flat(line))
+  lines = tell(drill).map(line => flat(line))
   for beat in 1..drill.frames.size {
     line = lines.filter_map(each => each.strip_prefix("{beat} ")).first() else ""
     for egg in Egg.all {
