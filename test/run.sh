@@ -9,7 +9,7 @@ expect_text 'basket ---- bowl'
 expect_text 'Six blank faces.'
 expect_text 'Hard-boiled.'
 
-# A whole game, from the napkin to the garden.
+# The game that README.md shows, from the napkin to the garden.
 "$PROGRAM" > out <<'END'
 napkin
 drill
