@@ -7,22 +7,22 @@ import ./sounds { Maker }
 
 // Returns words such as "Meg is here". An egg that quotes its own order is the `speaker`.
 pub fn as_ordered(cue: Cue, speaker: Egg? = none) -> Text {
-  Voice { telling: :ordered, speaker }.statement(cue)
+  Voice { telling: :ordered, speaker }.phrase(cue).text
 }
 
 // Returns whom a wait is for and what they are to do, such as "Meg" and "be here".
-pub fn as_awaited(cue: Cue, speaker: Egg?) -> (Text, Text) {
+pub fn as_awaited(cue: Cue, speaker: Egg?) -> Phrase {
   Voice { telling: :awaited, speaker }.phrase(cue)
 }
 
 // Returns words such as "Meg was with me", for an egg that gives the cue as its reason.
 pub fn as_testified(cue: Cue, speaker: Egg) -> Text {
-  Voice { telling: :testified, speaker }.statement(cue)
+  Voice { telling: :testified, speaker }.phrase(cue).text
 }
 
 // Returns words such as "Meg hummed", for the inquiry. If the cue is a sound, `makers` made it.
 pub fn as_found(cue: Cue, makers: [Maker]) -> Text {
-  Voice { telling: :found(makers), speaker: none }.statement(cue)
+  Voice { telling: :found(makers), speaker: none }.phrase(cue).text
 }
 
 // Says when a cue was so. Somebody who has left may have gone on an earlier beat.
@@ -37,16 +37,19 @@ type Telling = ordered | awaited | testified | found([Maker])
 // How a cue is told, and by which egg, if an egg is telling it.
 type Voice { telling: Telling, speaker: Egg? }
 
-// A subject, and what's said of it.
-type Phrase = (Text, Text)
+// A subject, and what's said of it. They share one text, since most callers want them together.
+pub type Phrase { text: Text, subject_size: Size }
 
-type Noun { words: Text, person: Person }
+pub fn Phrase.subject(self) -> Str { @text[..@subject_size] }
+pub fn Phrase.predicate(self) -> Str { @text[@subject_size + 1..] }
+
+type Noun { words: Str, person: Person }
 
 // "You" counts as plural, since it takes the same verbs.
 type Person = first | singular | plural
 
-fn singular(take words: Text) -> Noun { Noun { words, person: :singular } }
-fn plural(take words: Text) -> Noun { Noun { words, person: :plural } }
+fn singular(words: Str) -> Noun { Noun { words, person: :singular } }
+fn plural(words: Str) -> Noun { Noun { words, person: :plural } }
 
 table Verb    | infinitive: Str | first: Str    | singular: Str | plural: Str   | past: Str {
   be          | "be"            | "am"          | "is"          | "are"         | "was"
@@ -67,11 +70,6 @@ table verb_for(signal: Signal) -> Verb {
   :whistle => :whistle
   :knock   => :knock
   :hum     => :hum
-}
-
-fn Voice.statement(self, cue: Cue) -> Text {
-  (subject, predicate) = @phrase(cue)
-  "{subject} {predicate}"
 }
 
 // Each arm but the last is a way in which one telling is meant to differ from another.
@@ -114,7 +112,7 @@ fn Voice.plain_phrase(self, cue: Cue) -> Phrase {
   }
 }
 
-fn Voice.phrase_about(self, take subject: Noun, doing: Doing) -> Phrase {
+fn Voice.phrase_about(self, subject: Noun, doing: Doing) -> Phrase {
   match doing {
     :signals(signal) => @say(subject, verb_for(signal))
     :holds(prop) => @say(subject, :hold, "the {prop.name}")
@@ -130,7 +128,8 @@ fn Voice.phrase_about(self, take subject: Noun, doing: Doing) -> Phrase {
   }
 }
 
-fn Voice.say(self, take subject: Noun, verb: Verb, rest: Str = "") -> Phrase {
+// This is inline so that a long list of cues is worded quickly.
+inline fn Voice.say(self, subject: Noun, verb: Verb, rest: Str = "") -> Phrase {
   form = match (@telling, subject.person) {
     (:ordered, :first) => verb.first
     (:ordered, :singular) => verb.singular
@@ -139,7 +138,9 @@ fn Voice.say(self, take subject: Noun, verb: Verb, rest: Str = "") -> Phrase {
     (:testified | :found(_), _) => verb.past
   }
 
-  (subject.words, if rest.is_empty() { form } else { "{form} {rest}" })
+  words = subject.words
+  text = if rest.is_empty() { "{words} {form}" } else { "{words} {form} {rest}" }
+  Phrase { text, subject_size: words.size }
 }
 
 // An egg speaks of itself in the first person, whether its order has its name or "you".

@@ -4,11 +4,11 @@ import ./parser
 // the inquiry finds it.
 fn tellings(words: Str) -> Text {
   cue = parser.parse("wait until {words}")[0].until[0]
-  (who, what) = as_awaited(cue, :meg)
+  awaited = as_awaited(cue, :meg)
   [
     as_ordered(cue),
     as_ordered(cue, :meg),
-    "{who} to {what}",
+    "{awaited.subject()} to {awaited.predicate()}",
     as_testified(cue, :meg),
     as_found(cue, [:egg(:dippy), :mimic]),
   ].join(" / ")

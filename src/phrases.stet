@@ -7,7 +7,7 @@ import ./orders { Cue }
 import ./prose
 import ./sounds { Sound }
 
-pub fn names(eggs: [Egg]) -> Text { prose.listed(eggs.map(egg => Text(egg.title))) }
+pub fn names(eggs: [Egg]) -> Text { prose.listed(eggs.map(egg => egg.title)) }
 
 // Returns the eggs' names, and the form of the verb that suits their number.
 pub fn subject(eggs: [Egg], singular: Str, plural: Str) -> Text {
@@ -23,10 +23,10 @@ pub fn waiting(wait: Wait, speaker: Egg? = none) -> Text {
 
 // Returns a phrase such as "Meg and Dippy to hum, and for the cat to wake up".
 pub fn awaited_events(cues: [Cue], speaker: Egg? = none) -> Text {
-  var subjects = Map<Text, Set<Text>>()
-  for cue in cues {
-    (who, what) = cue_words.as_awaited(cue, speaker)
-    subjects.get_or_insert(what, Set()).add(who)
+  awaited = cues.map(cue => cue_words.as_awaited(cue, speaker))
+  var subjects = Map<Str, Set<Str>>()
+  for phrase in awaited {
+    subjects.get_or_insert(phrase.predicate(), Set()).add(phrase.subject())
   }
 
   subjects.map((what, who) => "{prose.listed(who.keys())} to {what}").join(", and for ")

@@ -19,7 +19,7 @@ fn with_margin(margin: Str, text: Str) -> Text {
 expect numbered(7, "egg ".repeat(19)) == "  7  {"egg ".repeat(17)}egg\n     egg"
 
 // Returns a phrase such as "Meg, Pickle and Dippy".
-pub fn listed(items: [Text]) -> Text {
+pub fn listed(items: [Str]) -> Text {
   if items.size <= 1 { return items.join("") }
   "{items[..items.size - 1].join(", ")} and {items[items.size - 1]}"
 }

@@ -20,7 +20,7 @@ pub fn Maker.title(self, signal: Signal) -> Str {
 
 // Returns a phrase such as "Dippy and the kettle".
 pub fn titles(makers: [Maker], signal: Signal) -> Text {
-  prose.listed(makers.map(maker => Text(maker.title(signal))))
+  prose.listed(makers.map(maker => maker.title(signal)))
 }
 
 pub spec fn is_made_in(sound: Sound, scene: Scene) -> Bool {

@@ -222,8 +222,8 @@ fn Episode.lures(self) -> List<Text> {
     stale = ignored(@drill, @beat, signal)
     if stale.is_empty() { continue }
     if (every earlier in 1..@beat { ignored(@drill, earlier, signal).is_empty() }) {
-      culprits = prose.listed(stale.map(sound => phrases.whose(sound)))
-      sentences.push("The cat ignores {culprits}. It has heard that one before.")
+      culprits = stale.map(sound => phrases.whose(sound))
+      sentences.push("The cat ignores {prose.listed(culprits)}. It has heard that one before.")
     }
   }
 

@@ -145,7 +145,8 @@ table misadventure(mishap: Mishap) -> Str {
 // Returns none where the deed or the wait already says it all.
 fn Statement.reason(self, decision: Decision) -> Text? {
   order = "order {decision.order + 1}"
-  why = prose.listed(decision.evidence.map(evidence => @grounds(evidence)))
+  grounds = decision.evidence.map(evidence => @grounds(evidence))
+  why = prose.listed(grounds)
   match decision.verdict {
     :began if decision.evidence.is_empty() => none
     :began => "I began {order} because {why}"
