@@ -10,9 +10,8 @@ pub fn objection(order: Order) -> Str? {
   }
 
   starts = order.after + order.when
-  if (starts + order.until + order.unless).any(
-    cue => cue is :about(:cat, :signals(_) | :holds(_))
-  ) {
+  cues = starts + order.until + order.unless
+  if cues.any(cue => cue is :about(:cat, :signals(_) | :holds(_))) {
     return "The cat is not in on the job."
   }
 
@@ -27,6 +26,11 @@ pub fn objection(order: Order) -> Str? {
 
 expect objection(Order { action: :hold(:towel) }) is not none
 expect objection(Order { action: :go(:mat) }) is none
+
+// `prop` is what came after "go down", if anything.
+fn refuse_way_down(prop: Prop?) {
+  if prop == :flap { fail Puzzled { reply: "The way down is the towel." } }
+}
 
 // No order has these words, so they come up wherever the grammar was expecting something else.
 table objection_to_word(word: Str) -> Str? {

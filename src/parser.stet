@@ -153,7 +153,7 @@ fn Words.destination(edit self) -> Place {
   @skip("back over")
   is_down = @eat("down")
   is_out = not is_down and @eat("out outside")
-  if is_down and @prop() == :flap { fail Puzzled { reply: "The way down is the towel." } }
+  if is_down { refuse_way_down(@prop()) }
   if @eat("to into onto") { return @place() }
   if is_down { :floor } else if is_out { :garden } else { fail @puzzled("\"to\" and a place") }
 }
